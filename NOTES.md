@@ -1,0 +1,31 @@
+# Notes
+
+## Open questions about the spec
+- **Is an offer already a permission?** We took it to be, for a repair's first visit, which is confirmed as soon as it's reserved. Since permission "never carries over to a changed time", every later visit for that repair has to fit the offers *and* get a fresh yes from each flat. A landlord who enters the same job again as a new repair gets a new first visit: the app can't tell that it's the same job.
+- **Who sets "the agreed notice"?** Each flat starts at 24 hours. The landlord or the flat proposes another, and it holds once the other side accepts.
+- **Is "home until noon, then use the key" one period?** We count it as two, so a visit can't straddle noon, and each flat has one way in for each visit. Periods with the same way in join when they touch.
+- **Do flatmates answer separately?** No. Any tenant of a flat offers, agrees or withdraws for the whole flat.
+
+## Rules that must always hold
+Who may see and do what:
+- The landlord invites tenants and moves them out, enters repairs, and reserves, moves and cancels visits. They see every flat.
+- The landlord can't offer a time or say yes for a flat.
+- A tenant offers and takes back times, says yes and withdraws, for their own flat alone.
+- A tenant sees only the repairs and visits that need their flat. They never see when a neighbour is home or away, how a neighbour lets people in, or why one withdrew.
+- Nobody joins without an invitation, and someone who has moved out sees nothing.
+
+Visits:
+- A visit lies wholly inside a period offered by every flat it needs, from when it's reserved until it's over or called off.
+- A visit is as long as its repair, and needs the same flats.
+- Nobody gets less notice than was agreed for their flat.
+- A flat's notice only changes when one side has proposed it and the other accepts.
+- No flat has two visits at once, and no repair has two visits to come.
+- If any tenant withdraws, the visit is off for everyone, and it never comes back.
+- A visit's time never changes. A changed time is a new visit, which isn't confirmed until every flat has said yes to it.
+
+## Other rules
+- Times are on the hour or half hour, from 07:00 to 21:00 on the house's clock, up to 26 weeks ahead. A job of several days is entered as a repair for each day.
+- Withdrawing from a visit also takes its time out of that flat's offers. A tenant can withdraw until the visit ends.
+- Taking back an offer withdraws from the visits inside it.
+- When a tenant moves out, their flat's offers are cleared and its coming visits are called off, even if a flatmate stays.
+- An empty flat has nobody to give permission, so the landlord leaves it off the repair.
