@@ -1,0 +1,15 @@
+// The rules that every change has to pass, whichever mutation made it. If one is broken, nothing is
+// saved. The mutations check first, so that they can say what's wrong in the person's own terms.
+import server/saved_state { Tx }
+import ./roles { landlord_rank }
+import ./state { State }
+
+pub fn about_people(before: State, after: State, edit tx: Tx) {
+  is_landlord = tx.role >= landlord_rank
+
+  only_own_name = after.names.all_changes(before.names, (id, _, _) => id == tx.user_id)
+  tx.guard_rule("only the landlord names someone else", is_landlord or only_own_name)
+
+  same_tenants = after.tenancies.all_changes(before.tenancies, (_, _, _) => false)
+  tx.guard_rule("only the landlord moves people in and out", is_landlord or same_tenants)
+}
