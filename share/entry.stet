@@ -1,0 +1,2 @@
+// How someone gets into a flat: a tenant is at home to let them in, or they use the key.
+pub type Entry = home | key
