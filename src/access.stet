@@ -2,7 +2,9 @@
 // test the user themselves. Those that only the landlord may call take `Staff`.
 import calls
 import server/backend { User }
+import server/private_rows
 import ../share/flat { Flat, all_flats }
+import ./periods { Offer }
 import ./roles { landlord_rank }
 import ./state { State, Tenancy }
 
@@ -21,3 +23,17 @@ pub fn Viewer.is_landlord(self) -> Bool { @tenancy is none }
 pub fn Viewer.may_see(self, flat: Flat) -> Bool { @is_landlord() or @tenancy?.flat == flat }
 
 pub fn Viewer.flats(self) -> List<Flat> { all_flats.filter(flat => @may_see(flat)) }
+
+// For what only a tenant may do, which is to give or withdraw permission.
+pub fn Viewer.own_flat(self) -> Flat {
+  @tenancy?.flat else fail calls.forbidden("Only a flat's own tenants can answer for it.")
+}
+
+// A flat's offers, in order of time. It's empty for a neighbour.
+pub fn offers(db: State, viewer: Viewer, flat: Flat) -> List<Offer> {
+  claim if viewer.tenancy is some(tenancy) and tenancy.flat != flat { result.is_empty() }
+
+  if not viewer.may_see(flat) { return [] }
+  stored = db.offers.get(flat) else return []
+  stored.read(private_rows.read_as(stored.owner)) else panic("its owner can read it")
+}

@@ -3,13 +3,17 @@ import server/scenarios { anonymous }
 import server/two_worlds
 import ./account { landlord }
 import ./main { play }
+import ./offers { offer }
 import ./people { id_of, tenant }
 
 // This fails if a tenant can see or change what's another flat's, or use what's only for the
 // landlord. It finds each export by itself.
 test "each route keeps flats apart" with scenarios {
   set_time_limit(5m)
-  access_test.run(play, set_up_flat, [:shared("/_calls/reset/*")])
+  access_test.run(play, set_up_flat, [
+    :shared("/_calls/reset/*"),
+    :shared("/_calls/house_settings/details"),
+  ])
 }
 
 // This plays a scene twice, changing only a secret, and fails if any route then sends an outsider
@@ -33,11 +37,15 @@ fn set_up_flat(name: Str) -> Customer {
   (resident, signed_out, leaver) =
     (tenant(name, flat), tenant("old-{name}", flat), tenant("left-{name}", flat))
   expect signed_out.post("/_calls/sign_out", "").status() == 204
+  offer(resident, 3, 9, 17)
   owner = landlord()
   Customer {
     people: [resident],
     staff: [copy owner],
-    staff_only: ["/_calls/people/* except /_calls/people/tenants"],
+    staff_only: [
+      "/_calls/people/* except /_calls/people/tenants",
+      "/_calls/house_settings/* except /_calls/house_settings/details",
+    ],
     refused: [(signed_out, "/_calls/account/me")],
     leavers: [(leaver, owner.new_call(Server.people.move_out(id_of("left-{name}"))))],
   }

@@ -66,7 +66,10 @@ export mutation cancel_invitation(landlord: Staff, edit db: State, edit tx: Tx, 
 
 // Their account goes, so that they can be invited to another flat. Their name stays in the record.
 export mutation move_out(landlord: Staff, edit db: State, edit tx: Tx, id: Text) {
-  if not db.tenancies.has(id) { fail calls.not_found("They've moved out already.") }
+  flat = db.tenancies.get(id)?.flat else fail calls.not_found("They've moved out already.")
   members.remove_account(edit tx, id, members.as_staff(landlord), database)
   db.tenancies.remove(id)
+
+  // Whoever lives there next hasn't agreed to anything.
+  db.offers.remove(flat)
 }

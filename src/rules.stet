@@ -12,4 +12,16 @@ pub fn about_people(before: State, after: State, edit tx: Tx) {
 
   same_tenants = after.tenancies.all_changes(before.tenancies, (_, _, _) => false)
   tx.guard_rule("only the landlord moves people in and out", is_landlord or same_tenants)
+
+  same_house = after.house == before.house
+  tx.guard_rule("only the landlord changes the house's details", is_landlord or same_house)
+}
+
+pub fn about_offers(before: State, after: State, edit tx: Tx) {
+  // The landlord can clear a flat's offers, as when someone moves out, but never add to them.
+  only_own_offers = after.offers.all_changes(before.offers, (flat, _, offers) => {
+    before.lives_in(tx.user_id, flat) or (offers is none and tx.role >= landlord_rank)
+  })
+
+  tx.guard_rule("only a flat's tenants offer times for it", only_own_offers)
 }

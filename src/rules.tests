@@ -1,6 +1,8 @@
 // These tests break each rule on purpose. The mutations never do, so nothing else would notice if a
 // rule were weakened or removed.
+import server/private_rows { Private }
 import server/saved_state
+import ./periods { by_key }
 import ./state { Tenancy }
 
 const now = Moment.epoch() + 1000h
@@ -34,4 +36,17 @@ test "only the landlord moves people in and out" {
   expect broken_by("landlord", db => db.tenancies.remove("ann")) == ""
   expect broken_by("bo", db => db.tenancies.remove("ann")) == rule
   expect broken_by("bo", db => db.tenancies.put("bo", Tenancy { flat: 1, since: now })) == rule
+}
+
+test "only the landlord changes the house's details" {
+  expect broken_by("landlord", db => { db.house.name = "Elm House" }) == ""
+  expect broken_by("ann", db => { db.house.name = "Elm House" })
+    == "only the landlord changes the house's details"
+}
+
+test "only a flat's tenants offer times for it" {
+  (rule, all_week) =
+    ("only a flat's tenants offer times for it", Private("1", [by_key(0, 168)].list()))
+  expect broken_by("ann", db => db.offers.put(1, all_week)) == ""
+  expect broken_by(each("bo", "landlord", ""), db => db.offers.put(1, all_week)) == rule
 }

@@ -1,8 +1,11 @@
 // What the server saves. Every change to it has to pass the rules in rules.stet.
 import server/members
+import server/private_rows { Private }
 import server/saved_state
 import server/store
 import ../share/flat { Flat }
+import ../share/house { House }
+import ./periods { Offer }
 import ./roles { landlord_rank }
 import ./rules
 
@@ -13,8 +16,12 @@ pub type UserName = Text
 pub data Tenancy { flat: Flat, since: Moment }
 
 pub type State {
+  pub house: House = House {},
   pub names: store.Table<Text, UserName> = store.Table(),     // by user id
   pub tenancies: store.Table<Text, Tenancy> = store.Table(),  // by user id
+
+  // These tell when a home will be empty, so they're private. A row's owner is its flat's number.
+  pub offers: store.Table<Flat, Private<List<Offer>>> = store.Table(),
 }
 
 pub State is store.Tables
@@ -37,10 +44,15 @@ pub State is saved_state.Stored {
 
   fn rules(before: State, after: State, edit tx: saved_state.Tx) {
     // A new table won't compile until it's listed here. Give it a rule too.
-    State { names: _, tenancies: _ } = after
+    State { house: _, names: _, tenancies: _, offers: _ } = after
 
     rules.about_people(before, after, edit tx)
+    rules.about_offers(before, after, edit tx)
   }
 }
 
 pub fn State.name_of(self, user_id: Str) -> Text { @names.get(user_id) else "" }
+
+pub fn State.lives_in(self, user_id: Str, flat: Flat) -> Bool {
+  @tenancies.get(user_id) is some(tenancy) and tenancy.flat == flat
+}

@@ -1,0 +1,68 @@
+// Seven days of offers, with a lane for each flat that the viewer may see.
+import time
+import server/backend { Now, User }
+import ../share/entry { Entry }
+import ../share/flat { Flat }
+import ../share/slot { Slot, weeks_ahead }
+import ./access { Viewer }
+import ./house_clock { HouseClock }
+import ./periods { Offer }
+import ./state { State }
+
+pub data OfferedTime { slot: Slot, entry: Entry }
+pub data Lane { key flat: Flat, offers: List<OfferedTime> }
+pub data Day { key date: time.Date, lanes: List<Lane> }
+
+// `earlier` and `later` are the first days of the weeks on either side, if there are any.
+pub data Week {
+  days: List<Day>,
+  today: time.Date,
+  minutes_now: Int,
+  earlier: time.Date?,
+  later: time.Date?,
+}
+
+pub fn OfferedTime.new(clock: HouseClock, offer: Offer) -> OfferedTime {
+  OfferedTime { slot: clock.slot(offer.period), entry: offer.entry }
+}
+
+// The week starts on `from`, or else today.
+export query week(user: User, db: State, now: Now, from: time.Date?) -> Week {
+  viewer = access.viewer(db, user)
+  week_for(db, viewer, viewer.flats(), from, now)
+}
+
+pub fn week_for(db: State, viewer: Viewer, flats: [Flat], from: time.Date?, now: Moment) -> Week {
+  clock = HouseClock(db.house)
+  today = clock.day(now)
+  last = 7 * weeks_ahead
+  first = time.days_between(today, from else today).clamp(0, last)
+  lanes = flats.map(flat => Lane {
+    flat,
+    offers: access.offers(db, viewer, flat)
+      .filter(offer => now < offer.period.end)
+      .map(offer => OfferedTime(clock, offer)),
+  })
+
+  Week {
+    days: List.filled_by(7, index => day_of(lanes, days_after(today, first + index))),
+    today,
+    minutes_now: clock.minutes(now),
+    earlier: if first > 0 { days_after(today, max(0, first - 7)) } else { none },
+    later: if first + 7 <= last { days_after(today, first + 7) } else { none },
+  }
+}
+
+fn days_after(today: time.Date, count: Int) -> time.Date {
+  today.plus_days(count) else panic("the year 9999 is far off")
+}
+
+fn day_of(lanes: [Lane], date: time.Date) -> Day {
+  Day {
+    date,
+    lanes: lanes.map(lane => Lane {
+      flat: lane.flat,
+      offers: lane.offers.filter(offer => offer.slot.day == date),
+    }),
+  }
+}

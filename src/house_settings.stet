@@ -1,0 +1,38 @@
+// The names of the house and its flats, and its time zone.
+import calls { Edit }
+import tzdata
+import server/backend { Staff, Tx, User }
+import ../share/house { House }
+import ./access
+import ./state { State }
+
+export query details(user: User, db: State) -> House {
+  _ = access.viewer(db, user)
+  db.house
+}
+
+export query time_zones(_: Staff) -> List<Text> { tzdata.names() }
+
+// allow(mass-assignment): every field of a House is the landlord's to set.
+export mutation update(landlord: Staff, edit db: State, edit tx: Tx, change: Edit<House>) -> House {
+  edited = change.over(db.house)
+  if tzdata.load(edited.time_zone) is none {
+    fail calls.invalid("Choose a time zone from the list.", field: "time_zone")
+  }
+
+  // Offers are saved as instants, so another zone would show them at hours that nobody offered.
+  viewer = access.viewer(db, User.of_staff(landlord))
+  has_offers = viewer.flats().any(flat => {
+    access.offers(db, viewer, flat).any(offer => tx.now < offer.period.end)
+  })
+
+  if has_offers and edited.time_zone != db.house.time_zone {
+    fail calls.invalid(
+      "The time zone can't change while tenants have times on offer.",
+      field: "time_zone",
+    )
+  }
+
+  db.house = edited
+  db.house
+}

@@ -1,0 +1,27 @@
+import server/scenarios { wait }
+import ./account { landlord }
+import ./main { play }
+import ./offers { offer, offered }
+import ./people { tenant }
+
+fn set_time_zone(time_zone: Str) {
+  saved = landlord().send(Server.house_settings.details())
+  _ = landlord().send(Server.house_settings.update(Edit.of(saved, House { ..saved, time_zone })))
+}
+
+test "times are on the house's clock, which can't change under an offer" with scenarios {
+  play(() => {
+    ann = tenant("ann", 1)
+    expect set_time_zone("Mars/Olympus") fails e
+      and e.message == "Choose a time zone from the list."
+
+    // It's just after 18:00 in Tokyo.
+    set_time_zone("Asia/Tokyo")
+    expect offer(ann, 1, 16, 18) fails e and e.message == "That time has already passed."
+    offer(ann, 1, 19, 20)
+    expect offered(ann) == ["Mon 1 Mar, 19:00–20:00 home"]
+    expect set_time_zone("Europe/Paris") fails e and e.message.contains("have times on offer")
+    wait(2h)
+    set_time_zone("Europe/Paris")
+  })
+}

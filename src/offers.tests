@@ -1,0 +1,97 @@
+// A scene starts on Monday 1 March 2027, just after 09:00, and the house's clock is London's.
+import server/scenarios { TestClient, wait }
+import ./account { landlord }
+import ./main { play }
+import ./people { id_of, tenant }
+
+pub fn march(day: Int) -> time.Date { time.Date { year: 2027, month: 3, day } }
+
+// Offers whole hours on a day in March.
+pub fn offer(resident: TestClient, day: Int, from: Int, to: Int, entry: Entry = :home) {
+  resident.send(Server.offers.add(NewOffer {
+    day: march(day),
+    from: from * 60,
+    to: to * 60,
+    entry,
+  }))
+}
+
+// What they see on offer in the seven days from a day in March.
+pub fn offered_times(person: TestClient, day: Int = 1) -> List<OfferedTime> {
+  person.send(Server.calendar.week(march(day))).days
+    .flat_map(it => it.lanes.flat_map(lane => copy lane.offers))
+}
+
+pub fn offered(person: TestClient, day: Int = 1) -> List<Text> {
+  offered_times(person, day: day).map(it => "{it.slot.text()} {it.entry.name}")
+}
+
+test "flatmates share their offers, which the landlord sees and a neighbour doesn't"
+    with scenarios {
+  play(() => {
+    (ann, al, bo) = (tenant("ann", 1), tenant("al", 1), tenant("bo", 2))
+    offer(ann, 3, 9, 12)
+    offer(al, 3, 12, 14)
+    offer(al, 2, 8, 10, entry: :key)
+    expect offered(ann) == ["Tue 2 Mar, 08:00–10:00 key", "Wed 3 Mar, 09:00–14:00 home"]
+    expect offered(landlord()) == offered(ann)
+    expect offered(bo).is_empty()
+    expect offer(landlord(), 3, 9, 12) fails e and e.kind is :forbidden
+  })
+}
+
+test "an offer that's passed, backwards or too far off is refused" with scenarios {
+  play(() => {
+    ann = tenant("ann", 1)
+    expect offer(ann, 1, 7, 9) fails e and e.message == "That time has already passed."
+    expect offer(ann, 2, 12, 12) fails e and e.message == "The end has to be after the start."
+    for day in [
+      time.Date { year: 2027, month: 8, day: 24 },
+      time.Date { year: 9999, month: 12, day: 31 },
+    ] {
+      too_far = NewOffer { day, from: 540, to: 600, entry: :home, weeks: 2 }
+      expect ann.send(Server.offers.add(too_far)) fails e and e.message.contains("26 weeks ahead")
+    }
+  })
+}
+
+test "a weekly offer keeps its hours when the clocks go forward" with scenarios {
+  play(() => {
+    ann = tenant("ann", 1)
+    ann.send(Server.offers.add(NewOffer {
+      day: march(24),
+      from: 540,
+      to: 600,
+      entry: :key,
+      weeks: 2,
+    }))
+
+    expect offered(ann, day: 24) == ["Wed 24 Mar, 09:00–10:00 key"]
+    expect offered(ann, day: 31) == ["Wed 31 Mar, 09:00–10:00 key"]
+  })
+}
+
+test "an offer is taken back only as it was seen, and only by its flat" with scenarios {
+  play(() => {
+    (ann, bo) = (tenant("ann", 1), tenant("bo", 2))
+    offer(ann, 3, 9, 12)
+    taking_back = Server.offers.take_back(Seen.of(offered_times(ann)[0]))
+    expect bo.send(taking_back) fails e and e.kind is :not_found
+    offer(ann, 3, 12, 14)
+    expect ann.send(taking_back) fails e and e.message.contains("has been changed")
+    ann.send(Server.offers.take_back(Seen.of(offered_times(ann)[0])))
+    expect offered(ann).is_empty()
+  })
+}
+
+test "an offer goes when it's over, or when a tenant moves out" with scenarios {
+  play(() => {
+    ann = tenant("ann", 1)
+    offer(ann, 1, 9, 10)
+    offer(ann, 2, 9, 10)
+    wait(1h)
+    expect offered(ann) == ["Tue 2 Mar, 09:00–10:00 home"]
+    landlord().send(Server.people.move_out(id_of("ann")))
+    expect offered(tenant("di", 1)).is_empty()
+  })
+}
