@@ -15,7 +15,6 @@
 
 .columns { align-items: start }
 .flat-card { border-top: 4px solid var(--door) }
-.tenants:empty { display: none }
 .tenants small { overflow-wrap: anywhere }
 
 /* Signing in */
@@ -43,3 +42,8 @@
 .sign-in-again[open] { display: grid; gap: 1rem }
 .sign-in-again > .row { order: -1 }
 .sign-in-again::backdrop { background: var(--background) }
+
+/* Small parts that several screens use */
+.pair { display: grid; grid-template-columns: 1fr 1fr; gap: 1rem }
+.sentence::first-letter { text-transform: uppercase }
+.list:empty { display: none }

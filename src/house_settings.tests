@@ -1,3 +1,4 @@
+import test_tabs { css }
 import server/scenarios { wait }
 import ./account { landlord }
 import ./main { play }
@@ -23,5 +24,15 @@ test "times are on the house's clock, which can't change under an offer" with sc
     expect set_time_zone("Europe/Paris") fails e and e.message.contains("have times on offer")
     wait(2h)
     set_time_zone("Europe/Paris")
+  })
+}
+
+test "the landlord names the flats, and a tenant sees their own" with scenarios, test_tabs {
+  play(() => {
+    tab = landlord().open_tab("/")
+    tab.type("Name of flat 2", "First floor")
+    tab.click("Save details")
+    expect tab.texts(css(".flat-card h2")) == ["Flat 1", "First floor", "Flat 3"]
+    expect tenant("bo", 2).open_tab("/").texts(css(".flat-card h2")) == ["First floor"]
   })
 }

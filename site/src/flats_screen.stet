@@ -5,11 +5,14 @@ import widgets/dialog
 import widgets/toasts
 import ../../share/flat { Flat, all_flats }
 import ../../src/account
+import ../../src/house_settings
 import ../../src/people { Tenant }
+import ./house_form { HouseForm }
 import ./layout { Field, Shell }
 
 view FlatsScreen() at "/" in Shell {
   live me = await Server.account.me()
+  live house = await Server.house_settings.details()
   live tenants = await Server.people.tenants()
   live is_landlord = @me.flat is none
   live heading = if @is_landlord { "Flats" } else { "My flat" }
@@ -19,7 +22,7 @@ view FlatsScreen() at "/" in Shell {
   <div class="columns">
     for flat in all_flats if @is_landlord or @me.flat == flat {
       <article class="card stack flat-card flat-{flat}">
-        <h2>"Flat {flat}"</h2>
+        <h2>{@house.flat_name(flat)}</h2>
         <Tenants
           flat={flat}
           tenants={@tenants.filter(it => it.flat == flat)}
@@ -28,6 +31,12 @@ view FlatsScreen() at "/" in Shell {
       </article>
     }
   </div>
+  if @is_landlord {
+    <section>
+      <h2>"The house"</h2>
+      <HouseForm house={@house}/>
+    </section>
+  }
 }
 
 view Tenants(flat: Flat, tenants: List<Tenant>, is_landlord: Bool) {

@@ -4,6 +4,7 @@ import router
 import widgets/dialog
 import widgets/toasts
 import ../../src/account
+import ../../src/house_settings
 import ./sign_in { SignInAgain }
 
 // Goes around every screen.
@@ -26,6 +27,7 @@ pub view VisitorLayout(children: view()) in Layout { <main class="flow narrow">c
 // Goes around the landlord's and the tenants' screens.
 pub view Shell(children: view()) in Layout {
   live me = await Server.account.me()
+  live house = await Server.house_settings.details()
   live section = Text(router.segments().first() else "")
 
   // Shows what the others in the house have done meanwhile.
@@ -33,11 +35,15 @@ pub view Shell(children: view()) in Layout {
 
   <div class="shell">
     <header>
-      <a class="brand" href="/"><Icon name={icons.door_open}/>"All Three Flats"</a>
+      <a class="brand" href="/"><Icon name={icons.door_open}/><span>{@house.name}</span></a>
       <nav>
         <a href="/" aria-current={if @section == "" { "page" }}>
           <Icon name={icons.house}/>
           if @me.flat is none { "Flats" } else { "My flat" }
+        </a>
+        <a href="/calendar" aria-current={if @section == "calendar" { "page" }}>
+          <Icon name={icons.calendar_days}/>
+          if @me.flat is none { "Calendar" } else { "My times" }
         </a>
         <a href="/account" aria-current={if @section == "account" { "page" }}>
           <Icon name={icons.user}/>

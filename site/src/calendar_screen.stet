@@ -1,0 +1,87 @@
+// The landlord sees every flat's offers here, and a tenant sees and changes their own.
+import calls
+import icons { Icon }
+import router
+import time
+import ../../share/slot { Slot }
+import ../../src/account
+import ../../src/calendar { OfferedTime, Week }
+import ../../src/house_settings
+import ../../src/offers
+import ./layout { Shell }
+import ./offer_dialog { OfferDialog }
+import ./week_chart { EntryIcon, Legend, WeekChart, WeekPicker, entry_text }
+
+view CalendarScreen(from: time.Date? = none) at "/calendar" in Shell {
+  live me = await Server.account.me()
+  live house = await Server.house_settings.details()
+  live week = await Server.calendar.week(from)
+  live is_tenant = @me.flat is not none
+  live heading = if @is_tenant { "My times" } else { "Calendar" }
+  var offering: Slot? = none
+
+  <title>{@heading}</title>
+  <header>
+    <hgroup>
+      <h1>{@heading}</h1>
+      <p>
+        if @is_tenant {
+          "Drag along a day to say when someone may come in. Your neighbours can't see this."
+        } else {
+          "When each flat is happy for someone to come in."
+        }
+      </p>
+    </hgroup>
+    if @is_tenant {
+      <button
+        class="primary"
+        on.click={@offering = Slot { day: @week.days[1].date, from: 9 * 60, to: 17 * 60 }}
+      >
+        <Icon name={icons.plus}/>
+        "Offer a time"
+      </button>
+    }
+  </header>
+  <div class="card stack">
+    <WeekPicker week={@week} on.turn={router.replace("/calendar?from={value}")}/>
+    <WeekChart week={@week} house={@house} is_editable={@is_tenant} on.pick={@offering = value}/>
+    <Legend flats={@week.days[0].lanes.map(lane => lane.flat)} house={@house}/>
+  </div>
+  if @is_tenant { <OwnOffers week={@week}/> }
+  if @offering is some(suggested) {
+    <OfferDialog suggested={suggested} on.close={@offering = none}/>
+  }
+}
+
+view OwnOffers(week: Week) {
+  live offered = week.days.flat_map(day => day.lanes.flat_map(lane => copy lane.offers))
+
+  <section>
+    <h2>"On offer in these seven days"</h2>
+    if @offered.is_empty() {
+      <p class="empty">"Nothing yet, so no visit can be reserved for your flat on these days."</p>
+    }
+    <ul class="list offers">
+      for offer in @offered key offer.slot.text() { <OfferRow offer={offer}/> }
+    </ul>
+  </section>
+}
+
+view OfferRow(offer: OfferedTime) {
+  live decision = calls.deciding_on(offer)
+
+  <li>
+    <EntryIcon entry={offer.entry}/>
+    <div>
+      <b>{offer.slot.text()}</b>
+      <small class="sentence">{entry_text(offer.entry)}</small>
+    </div>
+    <button
+      class="ghost small"
+      aria-label="Take back {offer.slot.text()}"
+      on.click={await Server.offers.take_back(@decision.seen)}
+    >
+      "Take back"
+    </button>
+  </li>
+}
