@@ -15,6 +15,8 @@
 
 .columns { align-items: start }
 .flat-card { border-top: 4px solid var(--door) }
+.flat-card { max-width: 34rem }
+.notice { --gap: .6rem; padding-top: .8rem; border-top: 1px solid var(--border) }
 .tenants small { overflow-wrap: anywhere }
 
 /* Signing in */

@@ -6,7 +6,7 @@ import server/private_rows
 import ../share/flat { Flat, all_flats }
 import ./periods { Offer }
 import ./roles { landlord_rank }
-import ./state { State, Tenancy }
+import ./state { Notice, Side, State, Tenancy }
 
 // The landlord or a tenant. Only `viewer` makes one, so a query can't ask as someone else.
 pub check Viewer { pub readonly id: Text, pub readonly tenancy: Tenancy? }
@@ -19,6 +19,10 @@ pub fn viewer(db: State, user: User) -> Viewer {
 }
 
 pub fn Viewer.is_landlord(self) -> Bool { @tenancy is none }
+
+pub fn Viewer.side(self) -> Side {
+  if @is_landlord() { :landlord } else { :flat }
+}
 
 pub fn Viewer.may_see(self, flat: Flat) -> Bool { @is_landlord() or @tenancy?.flat == flat }
 
@@ -36,4 +40,9 @@ pub fn offers(db: State, viewer: Viewer, flat: Flat) -> List<Offer> {
   if not viewer.may_see(flat) { return [] }
   stored = db.offers.get(flat) else return []
   stored.read(private_rows.read_as(stored.owner)) else panic("its owner can read it")
+}
+
+pub fn notice(db: State, viewer: Viewer, flat: Flat) -> Notice {
+  if not viewer.may_see(flat) { fail calls.not_found() }
+  db.notice(flat)
 }

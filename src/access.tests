@@ -3,6 +3,7 @@ import server/scenarios { anonymous }
 import server/two_worlds
 import ./account { landlord }
 import ./main { play }
+import ./notice { agree_notice }
 import ./offers { offer }
 import ./people { id_of, tenant }
 
@@ -38,7 +39,9 @@ fn set_up_flat(name: Str) -> Customer {
     (tenant(name, flat), tenant("old-{name}", flat), tenant("left-{name}", flat))
   expect signed_out.post("/_calls/sign_out", "").status() == 204
   offer(resident, 3, 9, 17)
+  agree_notice(resident, flat, 12)
   owner = landlord()
+  owner.send(Server.notice.propose(flat, 4))
   Customer {
     people: [resident],
     staff: [copy owner],

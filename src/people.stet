@@ -10,6 +10,7 @@ import ../share/flat { Flat }
 import ./access
 import ./account { UserName }
 import ./account_mail
+import ./notice
 import ./roles { landlord_rank }
 import ./state { database, State, Tenancy }
 
@@ -72,4 +73,5 @@ export mutation move_out(landlord: Staff, edit db: State, edit tx: Tx, id: Text)
 
   // Whoever lives there next hasn't agreed to anything.
   db.offers.remove(flat)
+  notice.reset_for_next_tenant(edit db, flat)
 }

@@ -5,6 +5,7 @@ import ./account
 import ./account_mail
 import ./calendar
 import ./house_settings
+import ./notice
 import ./offers
 import ./people
 import ./reset
@@ -22,6 +23,7 @@ pub fn add(edit router: backend.Router) {
   account.add_routes(edit router)
   calendar.add_routes(edit router)
   house_settings.add_routes(edit router)
+  notice.add_routes(edit router)
   offers.add_routes(edit router)
   people.add_routes(edit router)
   reset.add_routes(edit router)

@@ -1,8 +1,9 @@
 // The rules that every change has to pass, whichever mutation made it. If one is broken, nothing is
 // saved. The mutations check first, so that they can say what's wrong in the person's own terms.
 import server/saved_state { Tx }
+import ../share/notice_hours { usual_notice }
 import ./roles { landlord_rank }
-import ./state { State }
+import ./state { Notice, Side, State }
 
 pub fn about_people(before: State, after: State, edit tx: Tx) {
   is_landlord = tx.role >= landlord_rank
@@ -15,6 +16,24 @@ pub fn about_people(before: State, after: State, edit tx: Tx) {
 
   same_house = after.house == before.house
   tx.guard_rule("only the landlord changes the house's details", is_landlord or same_house)
+}
+
+pub fn about_notice(before: State, after: State, edit tx: Tx) {
+  is_agreed = after.notices.all_changes(before.notices, (flat, _, _) => {
+    (was, now) = (before.notice(flat), after.notice(flat))
+    if tx.role >= landlord_rank { return may_change_notice(:landlord, was, now) }
+    before.lives_in(tx.user_id, flat) and may_change_notice(:flat, was, now)
+  })
+
+  tx.guard_rule("notice changes when one side proposes and the other accepts", is_agreed)
+}
+
+fn may_change_notice(side: Side, was: Notice, now: Notice) -> Bool {
+  is_accepted =
+    was.proposal is some(proposal) and proposal.by != side and proposal.hours == now.hours
+  is_reset = side is :landlord and was.hours < now.hours and now.hours == usual_notice
+  is_own_proposal = now.proposal is none or now.proposal?.by == side
+  is_own_proposal and (now.hours == was.hours or is_accepted or is_reset)
 }
 
 pub fn about_offers(before: State, after: State, edit tx: Tx) {

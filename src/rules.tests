@@ -3,16 +3,17 @@
 import server/private_rows { Private }
 import server/saved_state
 import ./periods { by_key }
-import ./state { Tenancy }
+import ./state { Proposal, Tenancy }
 
 const now = Moment.epoch() + 1000h
 
-// Ann, Bo and Cy live in flats 1, 2 and 3.
+// Ann, Bo and Cy live in flats 1, 2 and 3. The landlord has proposed 2 hours' notice to Cy.
 fn sample() -> State {
   var db = State {}
   db.tenancies.put("ann", Tenancy { flat: 1, since: now })
   db.tenancies.put("bo", Tenancy { flat: 2, since: now })
   db.tenancies.put("cy", Tenancy { flat: 3, since: now })
+  db.notices.put(3, Notice { proposal: Proposal { hours: 2, by: :landlord } })
   db
 }
 
@@ -49,4 +50,14 @@ test "only a flat's tenants offer times for it" {
     ("only a flat's tenants offer times for it", Private("1", [by_key(0, 168)].list()))
   expect broken_by("ann", db => db.offers.put(1, all_week)) == ""
   expect broken_by(each("bo", "landlord", ""), db => db.offers.put(1, all_week)) == rule
+}
+
+test "notice changes when one side proposes and the other accepts" {
+  rule = "notice changes when one side proposes and the other accepts"
+  expect broken_by("cy", db => db.notices.put(3, Notice { hours: 2 })) == ""
+  expect broken_by(each("landlord", "bo"), db => db.notices.put(3, Notice { hours: 2 })) == rule
+  expect broken_by("cy", db => db.notices.put(3, Notice { hours: 72 })) == rule
+
+  forged = Notice { proposal: Proposal { hours: 2, by: :flat } }
+  expect broken_by("landlord", db => db.notices.put(1, forged)) == rule
 }

@@ -5,6 +5,7 @@ import server/saved_state
 import server/store
 import ../share/flat { Flat }
 import ../share/house { House }
+import ../share/notice_hours { NoticeHours, usual_notice }
 import ./periods { Offer }
 import ./roles { landlord_rank }
 import ./rules
@@ -15,10 +16,15 @@ pub type UserName = Text
 
 pub data Tenancy { flat: Flat, since: Moment }
 
+pub type Side = landlord | flat
+pub data Proposal { hours: NoticeHours, by: Side }
+pub data Notice { hours: NoticeHours = usual_notice, proposal: Proposal? = none }
+
 pub type State {
   pub house: House = House {},
   pub names: store.Table<Text, UserName> = store.Table(),     // by user id
   pub tenancies: store.Table<Text, Tenancy> = store.Table(),  // by user id
+  pub notices: store.Table<Flat, Notice> = store.Table(),
 
   // These tell when a home will be empty, so they're private. A row's owner is its flat's number.
   pub offers: store.Table<Flat, Private<List<Offer>>> = store.Table(),
@@ -44,9 +50,10 @@ pub State is saved_state.Stored {
 
   fn rules(before: State, after: State, edit tx: saved_state.Tx) {
     // A new table won't compile until it's listed here. Give it a rule too.
-    State { house: _, names: _, tenancies: _, offers: _ } = after
+    State { house: _, names: _, tenancies: _, notices: _, offers: _ } = after
 
     rules.about_people(before, after, edit tx)
+    rules.about_notice(before, after, edit tx)
     rules.about_offers(before, after, edit tx)
   }
 }
@@ -56,3 +63,5 @@ pub fn State.name_of(self, user_id: Str) -> Text { @names.get(user_id) else "" }
 pub fn State.lives_in(self, user_id: Str, flat: Flat) -> Bool {
   @tenancies.get(user_id) is some(tenancy) and tenancy.flat == flat
 }
+
+pub fn State.notice(self, flat: Flat) -> Notice { @notices.get(flat) else Notice {} }

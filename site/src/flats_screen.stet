@@ -3,24 +3,28 @@ import avatar { Avatar }
 import icons { Icon }
 import widgets/dialog
 import widgets/toasts
-import ../../share/flat { Flat, all_flats }
+import ../../share/flat { Flat }
 import ../../src/account
 import ../../src/house_settings
+import ../../src/notice
 import ../../src/people { Tenant }
 import ./house_form { HouseForm }
 import ./layout { Field, Shell }
+import ./notice_panel { NoticePanel }
 
 view FlatsScreen() at "/" in Shell {
   live me = await Server.account.me()
   live house = await Server.house_settings.details()
   live tenants = await Server.people.tenants()
+  live notices = await Server.notice.list()
   live is_landlord = @me.flat is none
   live heading = if @is_landlord { "Flats" } else { "My flat" }
 
   <title>{@heading}</title>
   <h1>{@heading}</h1>
   <div class="columns">
-    for flat in all_flats if @is_landlord or @me.flat == flat {
+    for terms in @notices {
+      flat = terms.flat
       <article class="card stack flat-card flat-{flat}">
         <h2>{@house.flat_name(flat)}</h2>
         <Tenants
@@ -28,6 +32,7 @@ view FlatsScreen() at "/" in Shell {
           tenants={@tenants.filter(it => it.flat == flat)}
           is_landlord={@is_landlord}
         />
+        <NoticePanel terms={terms} is_landlord={@is_landlord}/>
       </article>
     }
   </div>
