@@ -49,3 +49,15 @@
 .pair { display: grid; grid-template-columns: 1fr 1fr; gap: 1rem }
 .sentence::first-letter { text-transform: uppercase }
 .list:empty { display: none }
+.facts { display: flex; flex-wrap: wrap; gap: .3rem 1rem; color: var(--muted-foreground) }
+.facts > span, .flat-tag { display: inline-flex; align-items: center; gap: .35rem }
+.flat-tag { color: var(--foreground) }
+.flat-tag i { flex: none; width: .95rem; border-radius: .5rem .5rem 0 0; background: var(--door); color: var(--background); font: 700 .65rem / 1.15rem var(--font-sans); text-align: center }
+.flat-tag i::before { content: attr(data-flat) }
+.note { white-space: pre-line; overflow-wrap: anywhere }
+
+/* Repairs */
+.repair { --gap: .5rem }
+.repair h3, .job-heading h1 { overflow-wrap: anywhere }
+.repair h3 { font-size: 1.05rem }
+.job-heading { display: grid; gap: .5rem }

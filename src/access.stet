@@ -1,12 +1,12 @@
 // Who may see and do what. Queries and mutations get their rows from these functions, and don't
 // test the user themselves. Those that only the landlord may call take `Staff`.
 import calls
-import server/backend { User }
+import server/backend { Staff, User }
 import server/private_rows
 import ../share/flat { Flat, all_flats }
 import ./periods { Offer }
 import ./roles { landlord_rank }
-import ./state { Notice, Side, State, Tenancy }
+import ./state { Notice, Repair, Side, State, Tenancy }
 
 // The landlord or a tenant. Only `viewer` makes one, so a query can't ask as someone else.
 pub check Viewer { pub readonly id: Text, pub readonly tenancy: Tenancy? }
@@ -45,4 +45,15 @@ pub fn offers(db: State, viewer: Viewer, flat: Flat) -> List<Offer> {
 pub fn notice(db: State, viewer: Viewer, flat: Flat) -> Notice {
   if not viewer.may_see(flat) { fail calls.not_found() }
   db.notice(flat)
+}
+
+// The repairs that need a flat which the viewer may see, by id, with the oldest first.
+pub fn repairs(db: State, viewer: Viewer) -> Map<Text, Repair> {
+  var found = db.repairs.all().to_map()
+  found.retain((_, repair) => repair.job.flats.any(flat => viewer.may_see(flat)))
+  found
+}
+
+pub fn repair(db: State, _landlord: Staff, id: Str) -> Repair {
+  db.repairs.get(id) else fail calls.not_found("There's no such repair.")
 }

@@ -6,6 +6,7 @@ import ./main { play }
 import ./notice { agree_notice }
 import ./offers { offer }
 import ./people { id_of, tenant }
+import ./repairs { add_repair }
 
 // This fails if a tenant can see or change what's another flat's, or use what's only for the
 // landlord. It finds each export by itself.
@@ -40,12 +41,14 @@ fn set_up_flat(name: Str) -> Customer {
   expect signed_out.post("/_calls/sign_out", "").status() == 204
   offer(resident, 3, 9, 17)
   agree_notice(resident, flat, 12)
+  _ = add_repair("Tap for {name}", [flat])
   owner = landlord()
   owner.send(Server.notice.propose(flat, 4))
   Customer {
     people: [resident],
     staff: [copy owner],
     staff_only: [
+      "/_calls/repairs/*",
       "/_calls/people/* except /_calls/people/tenants",
       "/_calls/house_settings/* except /_calls/house_settings/details",
     ],

@@ -29,10 +29,10 @@ test "times are on the house's clock, which can't change under an offer" with sc
 
 test "the landlord names the flats, and a tenant sees their own" with scenarios, test_tabs {
   play(() => {
-    tab = landlord().open_tab("/")
+    tab = landlord().open_tab("/flats")
     tab.type("Name of flat 2", "First floor")
     tab.click("Save details")
     expect tab.texts(css(".flat-card h2")) == ["Flat 1", "First floor", "Flat 3"]
-    expect tenant("bo", 2).open_tab("/").texts(css(".flat-card h2")) == ["First floor"]
+    expect tenant("bo", 2).open_tab("/flats").texts(css(".flat-card h2")) == ["First floor"]
   })
 }

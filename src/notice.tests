@@ -15,14 +15,14 @@ pub fn agree_notice(resident: TestClient, flat: Flat, hours: NoticeHours) {
 
 test "a tenant proposes a notice, which holds once the landlord accepts" with scenarios, test_tabs {
   play(() => {
-    tab = tenant("bo", 2).open_tab("/")
+    tab = tenant("bo", 2).open_tab("/flats")
     tab.click("Change notice for flat 2")
     tab.type("New notice", "3 days")
     tab.click("Propose")
     expect tab.is_visible("Waiting for your landlord to accept 3 days.")
     expect tab.texts(css(".notice b")) == ["24 hours"]
 
-    office = landlord().open_tab("/")
+    office = landlord().open_tab("/flats")
     office.click("Accept 3 days")
     expect office.texts(css(".notice b")) == ["24 hours", "3 days", "24 hours"]
   })

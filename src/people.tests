@@ -19,7 +19,7 @@ pub fn id_of(name: Str) -> Text {
 
 test "the landlord invites a tenant, and later moves them out" with scenarios, test_tabs {
   play(() => {
-    (tab, since) = (landlord().open_tab("/"), checkpoint())
+    (tab, since) = (landlord().open_tab("/flats"), checkpoint())
     tab.click("Invite a tenant to flat 2")
     tab.type("Their name", "ann")
     tab.type("Their email", "ann@example.com")

@@ -3,11 +3,13 @@ import server/backend
 import server/http
 import ./account
 import ./account_mail
+import ./agenda
 import ./calendar
 import ./house_settings
 import ./notice
 import ./offers
 import ./people
+import ./repairs
 import ./reset
 import ./state { database }
 
@@ -21,11 +23,13 @@ pub fn config() -> http.Config {
 // A file's add_routes serves its queries and mutations.
 pub fn add(edit router: backend.Router) {
   account.add_routes(edit router)
+  agenda.add_routes(edit router)
   calendar.add_routes(edit router)
   house_settings.add_routes(edit router)
   notice.add_routes(edit router)
   offers.add_routes(edit router)
   people.add_routes(edit router)
+  repairs.add_routes(edit router)
   reset.add_routes(edit router)
   backend.add_sign_out(edit router, database)
   router.background(() => account_mail.send_links(database))

@@ -36,6 +36,11 @@ fn may_change_notice(side: Side, was: Notice, now: Notice) -> Bool {
   is_own_proposal and (now.hours == was.hours or is_accepted or is_reset)
 }
 
+pub fn about_repairs(before: State, after: State, edit tx: Tx) {
+  same_repairs = after.repairs.all_changes(before.repairs, (_, _, _) => false)
+  tx.guard_rule("only the landlord changes repairs", tx.role >= landlord_rank or same_repairs)
+}
+
 pub fn about_offers(before: State, after: State, edit tx: Tx) {
   // The landlord can clear a flat's offers, as when someone moves out, but never add to them.
   only_own_offers = after.offers.all_changes(before.offers, (flat, _, offers) => {

@@ -2,8 +2,9 @@
 // rule were weakened or removed.
 import server/private_rows { Private }
 import server/saved_state
+import ../share/job { Job }
 import ./periods { by_key }
-import ./state { Proposal, Tenancy }
+import ./state { Proposal, Repair, Tenancy }
 
 const now = Moment.epoch() + 1000h
 
@@ -60,4 +61,10 @@ test "notice changes when one side proposes and the other accepts" {
 
   forged = Notice { proposal: Proposal { hours: 2, by: :flat } }
   expect broken_by("landlord", db => db.notices.put(1, forged)) == rule
+}
+
+test "only the landlord changes repairs" {
+  tap = Repair { job: Job { title: "Tap", flats: [1] } }
+  expect broken_by("landlord", db => db.repairs.put("tap", tap)) == ""
+  expect broken_by("ann", db => db.repairs.put("tap", tap)) == "only the landlord changes repairs"
 }

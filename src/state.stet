@@ -5,6 +5,7 @@ import server/saved_state
 import server/store
 import ../share/flat { Flat }
 import ../share/house { House }
+import ../share/job { Job }
 import ../share/notice_hours { NoticeHours, usual_notice }
 import ./periods { Offer }
 import ./roles { landlord_rank }
@@ -20,11 +21,14 @@ pub type Side = landlord | flat
 pub data Proposal { hours: NoticeHours, by: Side }
 pub data Notice { hours: NoticeHours = usual_notice, proposal: Proposal? = none }
 
+pub data Repair { job: Job, is_closed: Bool = false }
+
 pub type State {
   pub house: House = House {},
   pub names: store.Table<Text, UserName> = store.Table(),     // by user id
   pub tenancies: store.Table<Text, Tenancy> = store.Table(),  // by user id
   pub notices: store.Table<Flat, Notice> = store.Table(),
+  pub repairs: store.Table<Text, Repair> = store.Table(),  // by id
 
   // These tell when a home will be empty, so they're private. A row's owner is its flat's number.
   pub offers: store.Table<Flat, Private<List<Offer>>> = store.Table(),
@@ -50,10 +54,11 @@ pub State is saved_state.Stored {
 
   fn rules(before: State, after: State, edit tx: saved_state.Tx) {
     // A new table won't compile until it's listed here. Give it a rule too.
-    State { house: _, names: _, tenancies: _, notices: _, offers: _ } = after
+    State { house: _, names: _, tenancies: _, notices: _, repairs: _, offers: _ } = after
 
     rules.about_people(before, after, edit tx)
     rules.about_notice(before, after, edit tx)
+    rules.about_repairs(before, after, edit tx)
     rules.about_offers(before, after, edit tx)
   }
 }

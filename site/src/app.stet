@@ -3,8 +3,11 @@ import calls { CallError }
 import site
 import ./layout { Layout }
 import ./account_screen
+import ./agenda_screen
 import ./calendar_screen
 import ./flats_screen
+import ./repair_form
+import ./repair_screen
 import ./reset_screens
 import ./sign_in { Welcome }
 

@@ -12,7 +12,7 @@ import ./house_form { HouseForm }
 import ./layout { Field, Shell }
 import ./notice_panel { NoticePanel }
 
-view FlatsScreen() at "/" in Shell {
+view FlatsScreen() at "/flats" in Shell {
   live me = await Server.account.me()
   live house = await Server.house_settings.details()
   live tenants = await Server.people.tenants()

@@ -28,6 +28,7 @@ pub view VisitorLayout(children: view()) in Layout { <main class="flow narrow">c
 pub view Shell(children: view()) in Layout {
   live me = await Server.account.me()
   live house = await Server.house_settings.details()
+  live is_landlord = @me.flat is none
   live section = Text(router.segments().first() else "")
 
   // Shows what the others in the house have done meanwhile.
@@ -37,18 +38,18 @@ pub view Shell(children: view()) in Layout {
     <header>
       <a class="brand" href="/"><Icon name={icons.door_open}/><span>{@house.name}</span></a>
       <nav>
-        <a href="/" aria-current={if @section == "" { "page" }}>
-          <Icon name={icons.house}/>
-          if @me.flat is none { "Flats" } else { "My flat" }
-        </a>
-        <a href="/calendar" aria-current={if @section == "calendar" { "page" }}>
-          <Icon name={icons.calendar_days}/>
-          if @me.flat is none { "Calendar" } else { "My times" }
-        </a>
-        <a href="/account" aria-current={if @section == "account" { "page" }}>
-          <Icon name={icons.user}/>
+        <NavLink href="/" icon={icons.wrench} is_current={@section is "" | "repairs"}>
+          if @is_landlord { "Repairs" } else { "Visits" }
+        </NavLink>
+        <NavLink href="/calendar" icon={icons.calendar_days} is_current={@section == "calendar"}>
+          if @is_landlord { "Calendar" } else { "My times" }
+        </NavLink>
+        <NavLink href="/flats" icon={icons.house} is_current={@section == "flats"}>
+          if @is_landlord { "Flats" } else { "My flat" }
+        </NavLink>
+        <NavLink href="/account" icon={icons.user} is_current={@section == "account"}>
           "Account"
-        </a>
+        </NavLink>
       </nav>
       <div class="row">
         <span class="muted wide-only">{@me.name}</span>
@@ -57,6 +58,12 @@ pub view Shell(children: view()) in Layout {
     </header>
     <main class="flow">children()</main>
   </div>
+}
+
+view NavLink(icon: icons.Drawing, is_current: Bool, children: view(), ...a) {
+  <a aria-current={if is_current { "page" }} ...>
+    <Icon name={icon}/>children()
+  </a>
 }
 
 // An input and its label. If what's typed is refused, Stet puts the reason after the label, inside
