@@ -8,6 +8,7 @@ import ./layout { Field }
 // `suggested` fills in the form to begin with.
 pub view OfferDialog(suggested: Slot, on.close) {
   <dialog.Dialog aria-label="Offer a time" on.close={on.close()}>
+    // allow(unchecked-edit): the fields only suggest a time, and show nothing that's saved.
     <form
       data-never-store=""
       on.submit={
