@@ -7,6 +7,7 @@ import ../share/flat { Flat, all_flats }
 import ./periods { Offer }
 import ./roles { landlord_rank }
 import ./state { Notice, Repair, Side, State, Tenancy }
+import ./visit { Visit }
 
 // The landlord or a tenant. Only `viewer` makes one, so a query can't ask as someone else.
 pub check Viewer { pub readonly id: Text, pub readonly tenancy: Tenancy? }
@@ -56,4 +57,17 @@ pub fn repairs(db: State, viewer: Viewer) -> Map<Text, Repair> {
 
 pub fn repair(db: State, _landlord: Staff, id: Str) -> Repair {
   db.repairs.get(id) else fail calls.not_found("There's no such repair.")
+}
+
+// The visits that the viewer may see, by id, in the order that they were reserved.
+pub fn visits(db: State, viewer: Viewer) -> Map<Text, Visit> {
+  var found = db.visits.all().to_map()
+  found.retain((_, visit) => viewer.may_see_visit(visit))
+  found
+}
+
+// A tenant isn't shown what was over or off before they moved in.
+fn Viewer.may_see_visit(self, visit: Visit) -> Bool {
+  tenancy = @tenancy else return true
+  visit.flats.has(tenancy.flat) and tenancy.since < (visit.ending?.at else visit.period.end)
 }

@@ -2,6 +2,7 @@ import server/access_test { Customer }
 import server/scenarios { anonymous }
 import server/two_worlds
 import ./account { landlord }
+import ./booking { reserve_at }
 import ./main { play }
 import ./notice { agree_notice }
 import ./offers { offer }
@@ -41,13 +42,14 @@ fn set_up_flat(name: Str) -> Customer {
   expect signed_out.post("/_calls/sign_out", "").status() == 204
   offer(resident, 3, 9, 17)
   agree_notice(resident, flat, 12)
-  _ = add_repair("Tap for {name}", [flat])
+  _ = reserve_at(add_repair("Tap for {name}", [flat]), 3, 9)
   owner = landlord()
   owner.send(Server.notice.propose(flat, 4))
   Customer {
     people: [resident],
     staff: [copy owner],
     staff_only: [
+      "/_calls/booking/*",
       "/_calls/repairs/*",
       "/_calls/people/* except /_calls/people/tenants",
       "/_calls/house_settings/* except /_calls/house_settings/details",

@@ -57,5 +57,10 @@ export mutation take_back(user: User, edit db: State, edit tx: Tx, seen: Seen<Of
 
 // Offers that are over are dropped, so that no record builds up of when a home was empty.
 fn save(edit db: State, flat: Flat, offers: [Offer], now: Moment) {
+  if db.standing_visits(now)
+      .any((_, it) => it.flats.has(flat) and not periods.covers(offers, it.period)) {
+    fail calls.invalid("A visit has been reserved in that time.")
+  }
+
   db.offers.put(flat, Private("{flat}", offers.filter(offer => now < offer.period.end)))
 }

@@ -13,6 +13,7 @@ import ./account_mail
 import ./notice
 import ./roles { landlord_rank }
 import ./state { database, State, Tenancy }
+import ./visit { Ending }
 
 // If the role went to whoever came first, a stranger could take over a new server.
 pub fn add_landlord() {
@@ -73,5 +74,10 @@ export mutation move_out(landlord: Staff, edit db: State, edit tx: Tx, id: Text)
 
   // Whoever lives there next hasn't agreed to anything.
   db.offers.remove(flat)
+  for visit_id, visit in db.standing_visits(tx.now) {
+    if not visit.flats.has(flat) { continue }
+    db.call_off(visit_id, Ending { cause: :tenant_left, by: tx.user_id, at: tx.now })
+  }
+
   notice.reset_for_next_tenant(edit db, flat)
 }

@@ -1,16 +1,23 @@
 // The landlord enters repairs, edits them and closes them.
 import calls { Edit }
-import server/backend { Staff, Tx }
+import server/backend { Now, Staff, Tx, User }
 import ../share/flat { all_flats }
 import ../share/job { Job, NeededFlats }
 import ./access
+import ./booking { Plan }
 import ./state { Repair, State }
+import ./visit_card { VisitCard }
 
-pub data RepairDetails { key id: Text, job: Job, is_closed: Bool }
+pub data RepairDetails { plan: Plan, is_closed: Bool, visits: List<VisitCard> }
 
-export query one(landlord: Staff, db: State, id: Text) -> RepairDetails {
+export query one(landlord: Staff, db: State, now: Now, id: Text) -> RepairDetails {
   repair = access.repair(db, landlord, id)
-  RepairDetails { id, job: repair.job, is_closed: repair.is_closed }
+  cards = visit_card.cards(db, access.viewer(db, User.of_staff(landlord)), now)
+  RepairDetails {
+    plan: Plan(db, id, repair),
+    is_closed: repair.is_closed,
+    visits: cards.filter(card => card.repair_id == id),
+  }
 }
 
 // allow(mass-assignment): every field of a Job is the landlord's to set.
@@ -21,9 +28,21 @@ export mutation add(_: Staff, edit db: State, edit tx: Tx, job: Job) -> Text {
 }
 
 // allow(mass-assignment): every field of a Job is the landlord's to set.
-export mutation update(landlord: Staff, edit db: State, id: Text, change: Edit<Job>) -> Job {
+export mutation update(
+  landlord: Staff,
+  edit db: State,
+  edit tx: Tx,
+  id: Text,
+  change: Edit<Job>,
+) -> Job {
   repair = access.repair(db, landlord, id)
   job = tidied(change.over(repair.job))
+  if db.standing_visits(tx.now).any((_, visit) => visit.repair_id == id and not visit.is_for(job)) {
+    fail calls.invalid(
+      "Tenants have been told the title, the flats and the length. Cancel the visit to change those."
+    )
+  }
+
   db.repairs.put(id, Repair { ..repair, job })
   job
 }
@@ -36,7 +55,17 @@ fn tidied(job: Job) -> Job {
 }
 
 // A repair is closed when it's done, or is no longer wanted.
-export mutation set_closed(landlord: Staff, edit db: State, id: Text, is_closed: Bool) {
+export mutation set_closed(
+  landlord: Staff,
+  edit db: State,
+  edit tx: Tx,
+  id: Text,
+  is_closed: Bool,
+) {
   repair = access.repair(db, landlord, id)
+  if is_closed and db.standing_visits(tx.now).any((_, visit) => visit.repair_id == id) {
+    fail calls.invalid("This repair still has a visit. Cancel it, or wait until it's over.")
+  }
+
   db.repairs.put(id, Repair { ..repair, is_closed })
 }

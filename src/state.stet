@@ -10,6 +10,7 @@ import ../share/notice_hours { NoticeHours, usual_notice }
 import ./periods { Offer }
 import ./roles { landlord_rank }
 import ./rules
+import ./visit { Ending, Visit }
 
 // A form shows the message that follows each `where`.
 pub type UserName = Text
@@ -21,14 +22,23 @@ pub type Side = landlord | flat
 pub data Proposal { hours: NoticeHours, by: Side }
 pub data Notice { hours: NoticeHours = usual_notice, proposal: Proposal? = none }
 
+pub fn Notice.duration(self) -> Duration { 1h * @hours }
+
 pub data Repair { job: Job, is_closed: Bool = false }
+
+pub data VisitIndexes { repair: store.Index<Text> }
+
+pub VisitIndexes is store.Indexes<Text, Visit> {
+  fn add_keys(edit self, _id: Text, visit: Visit) { @repair.add(visit.repair_id) }
+}
 
 pub type State {
   pub house: House = House {},
   pub names: store.Table<Text, UserName> = store.Table(),     // by user id
   pub tenancies: store.Table<Text, Tenancy> = store.Table(),  // by user id
   pub notices: store.Table<Flat, Notice> = store.Table(),
-  pub repairs: store.Table<Text, Repair> = store.Table(),  // by id
+  pub repairs: store.Table<Text, Repair> = store.Table(),                              // by id
+  pub visits: store.Table<Text, Visit, store.InMemory, VisitIndexes> = store.Table(),  // by id
 
   // These tell when a home will be empty, so they're private. A row's owner is its flat's number.
   pub offers: store.Table<Flat, Private<List<Offer>>> = store.Table(),
@@ -54,7 +64,7 @@ pub State is saved_state.Stored {
 
   fn rules(before: State, after: State, edit tx: saved_state.Tx) {
     // A new table won't compile until it's listed here. Give it a rule too.
-    State { house: _, names: _, tenancies: _, notices: _, repairs: _, offers: _ } = after
+    State { house: _, names: _, tenancies: _, notices: _, repairs: _, visits: _, offers: _ } = after
 
     rules.about_people(before, after, edit tx)
     rules.about_notice(before, after, edit tx)
@@ -70,3 +80,19 @@ pub fn State.lives_in(self, user_id: Str, flat: Flat) -> Bool {
 }
 
 pub fn State.notice(self, flat: Flat) -> Notice { @notices.get(flat) else Notice {} }
+
+// How many visits have ever been reserved for a repair.
+pub fn State.visit_count(self, repair_id: Str) -> Int {
+  @visits.count_by(it => it.repair, repair_id)
+}
+
+// The visits that are still to come or under way, by id. Three flats have few enough to read all.
+pub fn State.standing_visits(self, now: Moment) -> Map<Text, Visit> {
+  var standing = @visits.all().to_map()
+  standing.retain((_, visit) => visit.is_standing(now))
+  standing
+}
+
+pub fn State.call_off(edit self, visit_id: Str, ending: Ending) {
+  _ = @visits.update(visit_id, visit => { visit.ending = ending })
+}

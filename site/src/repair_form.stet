@@ -36,7 +36,7 @@ view NewRepair() at "/repairs/new" in Shell {
 view EditRepair(id: Text) at "/repairs/{id}/edit" in Shell {
   live house = await Server.house_settings.details()
   live repair = await Server.repairs.one(id)
-  var draft = Draft.of(@repair.job)
+  var draft = Draft.of(@repair.plan.job)
 
   <title>"Edit repair"</title>
   <h1>"Edit repair"</h1>

@@ -9,11 +9,11 @@ view RepairScreen(id: Text) at "/repairs/{id}" in Shell {
   live house = await Server.house_settings.details()
   live repair = await Server.repairs.one(id)
 
-  <title>{@repair.job.title}</title>
+  <title>{@repair.plan.job.title}</title>
   <header>
     <hgroup class="job-heading">
-      <h1>{@repair.job.title}</h1>
-      <JobFacts job={@repair.job} house={@house}/>
+      <h1>{@repair.plan.job.title}</h1>
+      <JobFacts job={@repair.plan.job} house={@house}/>
     </hgroup>
     if @repair.is_closed {
       <button on.click={await Server.repairs.set_closed(id, false)}>"Reopen"</button>

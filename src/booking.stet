@@ -1,0 +1,86 @@
+// The landlord reserves a time for a repair, or changes it.
+import calls { Seen }
+import time
+import server/backend { Staff, Tx, User }
+import ../share/flat { Flat }
+import ../share/job { Job }
+import ../share/notice_hours { notice_text }
+import ../share/slot { ClockTime }
+import ./access { Viewer }
+import ./finder { Door, Obstacle }
+import ./house_clock { HouseClock }
+import ./periods { Period }
+import ./state { Repair, State }
+import ./visit { Ending, Visit }
+
+// What the landlord had in front of them. With the count of visits here, a screen that's out of
+// date can't move a visit that it never showed.
+pub data Plan { repair_id: Text, job: Job, visits_so_far: Int }
+
+pub fn Plan.new(db: State, repair_id: Str, repair: Repair) -> Plan {
+  Plan { repair_id, job: repair.job, visits_so_far: db.visit_count(repair_id) }
+}
+
+// If the repair has a visit to come, that's called off, and this one takes its place.
+// allow(mass-assignment): the Job in `seen` is only compared.
+export mutation reserve(
+  landlord: Staff,
+  edit db: State,
+  edit tx: Tx,
+  seen: Seen<Plan>,
+  day: time.Date,
+  from: ClockTime,
+) {
+  repair_id = seen.value.repair_id
+  repair = access.repair(db, landlord, repair_id)
+  seen.check_unchanged(Plan(db, repair_id, repair))
+  if repair.is_closed { fail calls.invalid("This repair has been closed.") }
+
+  period = period_from(HouseClock(db.house).moment(day, from), repair.job)
+  check_flats(db, access.viewer(db, User.of_staff(landlord)), repair_id, repair.job, period, tx.now)
+  for id, earlier in db.standing_visits(tx.now) {
+    if earlier.repair_id != repair_id { continue }
+    if earlier.period == period { fail calls.invalid("The visit is at that time already.") }
+    db.call_off(id, Ending { cause: :time_changed, by: tx.user_id, at: tx.now })
+  }
+
+  db.visits.insert(tx.new_id(), Visit {
+    repair_id,
+    title: repair.job.title,
+    flats: repair.job.flats,
+    period,
+    reserved_at: tx.now,
+    is_first: db.visit_count(repair_id) == 0,
+  })
+}
+
+fn period_from(start: Moment, job: Job) -> Period { Period { start, end: start + job.length() } }
+
+fn check_flats(db: State, viewer: Viewer, repair_id: Str, job: Job, period: Period, now: Moment) {
+  for flat in job.flats {
+    obstacle = door(db, viewer, repair_id, flat, now).obstacle(period, now) else continue
+    fail calls.invalid(explain(db, flat, obstacle))
+  }
+}
+
+fn explain(db: State, flat: Flat, obstacle: Obstacle) -> Text {
+  name = db.house.flat_name(flat)
+  match obstacle {
+    :too_soon => "That's too soon. The notice for {name} is {notice_text(db.notice(flat).hours)}."
+    :taken => "{name} has another visit then."
+    :not_offered => "That time isn't on offer from {name}."
+  }
+}
+
+// A repair's own visit isn't in its way, since a new one would replace that.
+pub fn door(db: State, viewer: Viewer, repair_id: Str, flat: Flat, now: Moment) -> Door {
+  Door {
+    flat,
+    offers: access.offers(db, viewer, flat),
+    notice: db.notice(flat).duration(),
+    busy: db.standing_visits(now)
+      .values()
+      .filter(other => other.repair_id != repair_id and other.flats.has(flat))
+      .map(other => other.period),
+  }
+}

@@ -1,0 +1,53 @@
+// One visit for a repair. Its time never changes: a changed time is another visit.
+import ../share/flat { Flat }
+import ../share/job { Job, NeededFlats, Title }
+import ./periods { Period }
+
+pub data Yes { flat: Flat, by: Text, at: Moment }
+
+pub type Cause = withdrawn(Flat) | cancelled | time_changed | tenant_left
+pub data Ending { cause: Cause, by: Text, at: Moment, reason: Text = "" }
+
+// It keeps the title and the flats that were agreed to, since the repair may be edited afterwards.
+pub data Visit {
+  repair_id: Text,
+  title: Title,
+  flats: NeededFlats,
+  period: Period,
+  reserved_at: Moment,
+  is_first: Bool,
+  yeses: List<Yes> = [],
+  ending: Ending? = none,
+}
+
+// Whether it's still to come or under way, even if it isn't confirmed yet.
+pub fn Visit.is_standing(self, now: Moment) -> Bool { @ending is none and now < @period.end }
+
+// A flat's offer is its permission for a repair's first visit. Any later one needs its yes too.
+pub fn Visit.is_waiting_for(self, flat: Flat) -> Bool {
+  @flats.has(flat) and not @is_first and not @yeses.any(yes => yes.flat == flat)
+}
+
+// `:missed` is for one whose time went by before every flat had said yes.
+pub type Status = confirmed | unconfirmed | called_off | over | missed
+
+pub fn Visit.status(self, now: Moment) -> Status {
+  spec all_agree = @is_first or every flat in @flats {
+    any yes in @yeses { yes.flat == flat }
+  }
+
+  claim (result is :confirmed) == (@ending is none and now < @period.end and all_agree)
+  claim (result is :called_off) == (@ending is not none)
+
+  if @ending is not none { return :called_off }
+  is_agreed = not @flats.any(flat => @is_waiting_for(flat))
+  if now < @period.end {
+    if is_agreed { :confirmed } else { :unconfirmed }
+  } else {
+    if is_agreed { :over } else { :missed }
+  }
+}
+
+pub fn Visit.is_for(self, job: Job) -> Bool {
+  @title == job.title and @flats == job.flats and @period.end - @period.start == job.length()
+}

@@ -1,0 +1,58 @@
+// A visit as one person is shown it.
+import ../share/entry { Entry }
+import ../share/flat { Flat }
+import ../share/job { Job }
+import ../share/slot { Slot }
+import ./access { Viewer }
+import ./house_clock { HouseClock }
+import ./state { State }
+import ./visit { Status, Visit }
+
+// `entry` follows the flat's offers, so it's right even if a tenant has since changed the way in.
+pub data WayIn { key flat: Flat, entry: Entry, is_awaited: Bool }
+
+// `ways_in` leaves out a tenant's neighbours, and is empty once the visit is over or off.
+pub data VisitCard {
+  key id: Text,
+  repair_id: Text,
+  job: Job,
+  slot: Slot,
+  status: Status,
+  ways_in: List<WayIn>,
+}
+
+// The visits that the viewer may see, in the order that they were reserved.
+pub fn cards(db: State, viewer: Viewer, now: Moment) -> List<VisitCard> {
+  clock = HouseClock(db.house)
+  access.visits(db, viewer).map((id, visit) => VisitCard {
+    id,
+    repair_id: visit.repair_id,
+    job: job_of(db, visit, now),
+    slot: clock.slot(visit.period),
+    status: visit.status(now),
+    ways_in: if visit.is_standing(now) { ways_in(db, viewer, visit) } else { [] },
+  })
+}
+
+pub fn VisitCard.is_standing(self) -> Bool { @status is :confirmed | :unconfirmed }
+
+// Once a visit is over or off, its repair may be edited, and may no longer concern the same flats.
+fn job_of(db: State, visit: Visit, now: Moment) -> Job {
+  if visit.is_standing(now) and db.repairs.get(visit.repair_id) is some(repair) {
+    return repair.job
+  }
+
+  Job {
+    title: visit.title,
+    flats: visit.flats,
+    minutes: (visit.period.end - visit.period.start) / 1m,
+  }
+}
+
+fn ways_in(db: State, viewer: Viewer, visit: Visit) -> List<WayIn> {
+  visit.flats.filter(flat => viewer.may_see(flat)).map(flat => {
+    offer = access.offers(db, viewer, flat).first_where(it => it.period.contains(visit.period))
+      else panic("the rules keep a visit inside an offer")
+    WayIn { flat, entry: offer.entry, is_awaited: visit.is_waiting_for(flat) }
+  })
+}
