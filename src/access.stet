@@ -71,3 +71,21 @@ fn Viewer.may_see_visit(self, visit: Visit) -> Bool {
   tenancy = @tenancy else return true
   visit.flats.has(tenancy.flat) and tenancy.since < (visit.ending?.at else visit.period.end)
 }
+
+// A visit that can still be answered or cancelled.
+pub fn standing_visit(db: State, viewer: Viewer, id: Str, now: Moment) -> Visit {
+  visit = db.visits.get(id) else fail calls.not_found()
+  if not viewer.may_see_visit(visit) { fail calls.not_found() }
+  if visit.ending is some(ending) {
+    fail calls.invalid(
+      if ending.cause is :time_changed {
+        "That visit's time has been changed, so it's off."
+      } else {
+        "That visit has been called off already."
+      }
+    )
+  }
+
+  if visit.period.end <= now { fail calls.invalid("That visit is over.") }
+  visit
+}

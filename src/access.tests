@@ -1,11 +1,13 @@
+import calls { Seen }
 import server/access_test { Customer }
 import server/scenarios { anonymous }
 import server/two_worlds
 import ./account { landlord }
+import ./answers
 import ./booking { reserve_at }
 import ./main { play }
 import ./notice { agree_notice }
-import ./offers { offer }
+import ./offers { offer, offered_times }
 import ./people { id_of, tenant }
 import ./repairs { add_repair }
 
@@ -40,15 +42,20 @@ fn set_up_flat(name: Str) -> Customer {
   (resident, signed_out, leaver) =
     (tenant(name, flat), tenant("old-{name}", flat), tenant("left-{name}", flat))
   expect signed_out.post("/_calls/sign_out", "").status() == 204
+  offer(resident, 2, 9, 17)
+  resident.send(Server.offers.take_back(Seen.of(offered_times(resident)[0])))
   offer(resident, 3, 9, 17)
   agree_notice(resident, flat, 12)
-  _ = reserve_at(add_repair("Tap for {name}", [flat]), 3, 9)
+  tap = add_repair("Tap for {name}", [flat])
+  resident.send(Server.answers.withdraw(reserve_at(tap, 3, 9), "From {name}"))
+  resident.send(Server.answers.set_entry(reserve_at(tap, 3, 12), :key))
   owner = landlord()
   owner.send(Server.notice.propose(flat, 4))
   Customer {
     people: [resident],
     staff: [copy owner],
     staff_only: [
+      "/_calls/answers/cancel",
       "/_calls/booking/*",
       "/_calls/repairs/*",
       "/_calls/people/* except /_calls/people/tenants",

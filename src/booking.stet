@@ -78,9 +78,9 @@ pub fn door(db: State, viewer: Viewer, repair_id: Str, flat: Flat, now: Moment) 
     flat,
     offers: access.offers(db, viewer, flat),
     notice: db.notice(flat).duration(),
-    busy: db.standing_visits(now)
+    busy: db.visits_to(flat, now)
       .values()
-      .filter(other => other.repair_id != repair_id and other.flats.has(flat))
+      .filter(other => other.repair_id != repair_id)
       .map(other => other.period),
   }
 }

@@ -8,8 +8,10 @@ import ./access { Viewer }
 import ./house_clock { HouseClock }
 import ./periods { Offer }
 import ./state { State }
+import ./visit { Visit }
 
-pub data OfferedTime { slot: Slot, entry: Entry }
+pub data BookedTime { repair_id: Text, title: Text, slot: Slot, is_confirmed: Bool }
+pub data OfferedTime { slot: Slot, entry: Entry, visits: List<BookedTime> }
 pub data Lane { key flat: Flat, offers: List<OfferedTime> }
 pub data Day { key date: time.Date, lanes: List<Lane> }
 
@@ -22,8 +24,24 @@ pub data Week {
   later: time.Date?,
 }
 
-pub fn OfferedTime.new(clock: HouseClock, offer: Offer) -> OfferedTime {
-  OfferedTime { slot: clock.slot(offer.period), entry: offer.entry }
+// `visits` has the flat's standing visits, of which this keeps those that are inside the offer.
+pub fn OfferedTime.new(
+  clock: HouseClock,
+  offer: Offer,
+  visits: Map<Text, Visit>,
+  now: Moment,
+) -> OfferedTime {
+  inside = visits.values().filter(visit => offer.period.contains(visit.period))
+  OfferedTime {
+    slot: clock.slot(offer.period),
+    entry: offer.entry,
+    visits: inside.sorted_by(visit => visit.period.start).map(visit => BookedTime {
+      repair_id: visit.repair_id,
+      title: visit.title,
+      slot: clock.slot(visit.period),
+      is_confirmed: visit.status(now) is :confirmed,
+    }),
+  }
 }
 
 // The week starts on `from`, or else today.
@@ -37,11 +55,10 @@ pub fn week_for(db: State, viewer: Viewer, flats: [Flat], from: time.Date?, now:
   today = clock.day(now)
   last = 7 * weeks_ahead
   first = time.days_between(today, from else today).clamp(0, last)
-  lanes = flats.map(flat => Lane {
-    flat,
-    offers: access.offers(db, viewer, flat)
-      .filter(offer => now < offer.period.end)
-      .map(offer => OfferedTime(clock, offer)),
+  lanes = flats.map(flat => {
+    visits = db.visits_to(flat, now)
+    offers = access.offers(db, viewer, flat).filter(offer => now < offer.period.end)
+    Lane { flat, offers: offers.map(offer => OfferedTime(clock, offer, visits, now)) }
   })
 
   Week {

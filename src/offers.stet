@@ -9,8 +9,9 @@ import ../share/slot { ClockTime, weeks_ahead }
 import ./access
 import ./calendar { OfferedTime }
 import ./house_clock { HouseClock }
-import ./periods { Offer }
+import ./periods { Offer, covers }
 import ./state { State }
+import ./visit { Ending, Visit }
 
 pub type Weeks = Int where 1 <= it <= 12, "Choose from 1 to 12 weeks."
 
@@ -25,7 +26,13 @@ export mutation add(user: User, edit db: State, edit tx: Tx, offer: NewOffer) {
     offers = periods.with_offer(offers, added)
   }
 
-  save(edit db, flat, offers, tx.now)
+  if visits_outside(db, flat, offers, tx.now).values().first() is some(visit) {
+    fail calls.invalid(
+      "That would change the way in partway through “{visit.title}”. Include all of that visit, or none of it."
+    )
+  }
+
+  replace(edit db, edit tx, flat, offers)
 }
 
 fn weekly_offers(clock: HouseClock, offer: NewOffer, now: Moment) -> List<Offer> {
@@ -44,6 +51,8 @@ fn weekly_offers(clock: HouseClock, offer: NewOffer, now: Moment) -> List<Offer>
   })
 }
 
+// This withdraws from the offer's visits, so it's refused if there's one that the tenant hasn't
+// seen.
 export mutation take_back(user: User, edit db: State, edit tx: Tx, seen: Seen<OfferedTime>) {
   viewer = access.viewer(db, user)
   flat = viewer.own_flat()
@@ -51,16 +60,31 @@ export mutation take_back(user: User, edit db: State, edit tx: Tx, seen: Seen<Of
   offer = offers.first_where(it => clock.slot(it.period) == seen.value.slot)
     else fail calls.not_found("That time has been changed or taken back already.")
 
-  seen.check_unchanged(OfferedTime(clock, offer))
-  save(edit db, flat, periods.without(offers, offer.period), tx.now)
+  seen.check_unchanged(OfferedTime(clock, offer, db.visits_to(flat, tx.now), tx.now))
+  replace(edit db, edit tx, flat, periods.without(offers, offer.period))
 }
 
-// Offers that are over are dropped, so that no record builds up of when a home was empty.
-fn save(edit db: State, flat: Flat, offers: [Offer], now: Moment) {
-  if db.standing_visits(now)
-      .any((_, it) => it.flats.has(flat) and not periods.covers(offers, it.period)) {
-    fail calls.invalid("A visit has been reserved in that time.")
+// Saves a flat's offers for one of its tenants, and withdraws from any visit that they leave out.
+pub fn replace(edit db: State, edit tx: Tx, flat: Flat, offers: [Offer], reason: Str = "") {
+  for id, _ in visits_outside(db, flat, offers, tx.now) {
+    db.call_off(id, Ending { cause: :withdrawn(flat), by: tx.user_id, at: tx.now, reason })
   }
 
-  db.offers.put(flat, Private("{flat}", offers.filter(offer => now < offer.period.end)))
+  // Offers that are over are dropped, so that they don't pile up.
+  db.offers.put(flat, Private("{flat}", offers.filter(offer => tx.now < offer.period.end)))
+}
+
+// Whoever lives in the flat next hasn't agreed to anything.
+pub fn clear_for_next_tenant(edit db: State, edit tx: Tx, flat: Flat) {
+  for id, _ in db.visits_to(flat, tx.now) {
+    db.call_off(id, Ending { cause: :tenant_left, by: tx.user_id, at: tx.now })
+  }
+
+  db.offers.remove(flat)
+}
+
+fn visits_outside(db: State, flat: Flat, offers: [Offer], now: Moment) -> Map<Text, Visit> {
+  var outside = db.visits_to(flat, now)
+  outside.retain((_, visit) => not covers(offers, visit.period))
+  outside
 }

@@ -11,9 +11,9 @@ import ./access
 import ./account { UserName }
 import ./account_mail
 import ./notice
+import ./offers
 import ./roles { landlord_rank }
 import ./state { database, State, Tenancy }
-import ./visit { Ending }
 
 // If the role went to whoever came first, a stranger could take over a new server.
 pub fn add_landlord() {
@@ -71,13 +71,6 @@ export mutation move_out(landlord: Staff, edit db: State, edit tx: Tx, id: Text)
   flat = db.tenancies.get(id)?.flat else fail calls.not_found("They've moved out already.")
   members.remove_account(edit tx, id, members.as_staff(landlord), database)
   db.tenancies.remove(id)
-
-  // Whoever lives there next hasn't agreed to anything.
-  db.offers.remove(flat)
-  for visit_id, visit in db.standing_visits(tx.now) {
-    if not visit.flats.has(flat) { continue }
-    db.call_off(visit_id, Ending { cause: :tenant_left, by: tx.user_id, at: tx.now })
-  }
-
+  offers.clear_for_next_tenant(edit db, edit tx, flat)
   notice.reset_for_next_tenant(edit db, flat)
 }

@@ -4,6 +4,7 @@ import server/http
 import ./account
 import ./account_mail
 import ./agenda
+import ./answers
 import ./booking
 import ./calendar
 import ./house_settings
@@ -25,6 +26,7 @@ pub fn config() -> http.Config {
 pub fn add(edit router: backend.Router) {
   account.add_routes(edit router)
   agenda.add_routes(edit router)
+  answers.add_routes(edit router)
   booking.add_routes(edit router)
   calendar.add_routes(edit router)
   house_settings.add_routes(edit router)

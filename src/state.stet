@@ -93,6 +93,13 @@ pub fn State.standing_visits(self, now: Moment) -> Map<Text, Visit> {
   standing
 }
 
+// The standing visits that need this flat.
+pub fn State.visits_to(self, flat: Flat, now: Moment) -> Map<Text, Visit> {
+  var visits = @standing_visits(now)
+  visits.retain((_, visit) => visit.flats.has(flat))
+  visits
+}
+
 pub fn State.call_off(edit self, visit_id: Str, ending: Ending) {
   _ = @visits.update(visit_id, visit => { visit.ending = ending })
 }
