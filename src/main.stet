@@ -17,8 +17,8 @@ import ./people
 import ./routes
 import ./state { database }
 
-// Only access.offers can look at when a flat's tenants are in or out.
-claim never uses private_rows.read_as except [access.offers]
+// Only access.offers and the rules can look at when a flat's tenants are in or out.
+claim never uses private_rows.read_as except [access.offers, state.State.rules]
 
 fn main() {
   system.private_file_modes()  // so that this machine's other users can't read what it saves

@@ -39,6 +39,14 @@ fn may_change_notice(side: Side, was: Notice, now: Notice) -> Bool {
 pub fn about_repairs(before: State, after: State, edit tx: Tx) {
   same_repairs = after.repairs.all_changes(before.repairs, (_, _, _) => false)
   tx.guard_rule("only the landlord changes repairs", tx.role >= landlord_rank or same_repairs)
+
+  keeps_job = after.repairs.all_changes(before.repairs, (id, _, new_repair) => {
+    after.standing_visits(tx.now).all((_, visit) => {
+      visit.repair_id != id or (new_repair is some(repair) and visit.is_for(repair.job))
+    })
+  })
+
+  tx.guard_rule("a repair's title, flats and length don't change under its visit", keeps_job)
 }
 
 pub fn about_offers(before: State, after: State, edit tx: Tx) {

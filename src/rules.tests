@@ -3,10 +3,11 @@
 import server/private_rows { Private }
 import server/saved_state
 import ../share/job { Job }
-import ./periods { by_key }
+import ./periods { by_key, hours }
 import ./state { Proposal, Repair, Tenancy }
+import ./visit { Ending, Visit }
 
-const now = Moment.epoch() + 1000h
+const now = Moment.epoch()
 
 // Ann, Bo and Cy live in flats 1, 2 and 3. The landlord has proposed 2 hours' notice to Cy.
 fn sample() -> State {
@@ -15,11 +16,31 @@ fn sample() -> State {
   db.tenancies.put("bo", Tenancy { flat: 2, since: now })
   db.tenancies.put("cy", Tenancy { flat: 3, since: now })
   db.notices.put(3, Notice { proposal: Proposal { hours: 2, by: :landlord } })
+  for flat in [1, 2] {
+    db.offers.put(flat, Private("{flat}", [by_key(20, 60)].list()))
+  }
+
+  db.repairs.put("ceiling", Repair { job: Job { title: "Ceiling", flats: [1, 2], minutes: 120 } })
+  db.repairs.put("tap", Repair { job: Job { title: "Tap", flats: [2] } })
+  ending = Ending { cause: :withdrawn(1), by: "ann", at: now }
+  db.visits.put("withdrawn", Visit { ..ceiling_visit(), ending })
+  db.visits.put("visit", ceiling_visit())
   db
 }
 
+pub fn ceiling_visit() -> Visit {
+  Visit {
+    repair_id: "ceiling",
+    title: "Ceiling",
+    flats: [1, 2],
+    period: hours(30, 32),
+    reserved_at: now,
+    is_first: true,
+  }
+}
+
 // Returns the name of the rule that stops this edit of the sample, or "" if it's allowed.
-fn broken_by(user_id: Str, make_edit: fn(edit State)) -> Text {
+pub fn broken_by(user_id: Str, make_edit: fn(edit State)) -> Text {
   before = sample()
   role = if user_id == "landlord" { landlord_rank } else { 0 }
   var after = copy before, tx = saved_state.fake_tx(user_id, now, role)
@@ -67,4 +88,10 @@ test "only the landlord changes repairs" {
   tap = Repair { job: Job { title: "Tap", flats: [1] } }
   expect broken_by("landlord", db => db.repairs.put("tap", tap)) == ""
   expect broken_by("ann", db => db.repairs.put("tap", tap)) == "only the landlord changes repairs"
+}
+
+test "a repair's title, flats and length don't change under its visit" {
+  wider = Repair { job: Job { title: "Ceiling", flats: [1, 2, 3], minutes: 120 } }
+  expect broken_by("landlord", db => db.repairs.put("ceiling", wider)).contains("under its visit")
+  expect broken_by("landlord", db => db.repairs.remove("ceiling")).contains("under its visit")
 }

@@ -1,4 +1,5 @@
-// What the server saves. Every change to it has to pass the rules in rules.stet.
+// What the server saves. Every change to it has to pass the rules in rules.stet and
+// visit_rules.stet.
 import server/members
 import server/private_rows { Private }
 import server/saved_state
@@ -11,6 +12,7 @@ import ./periods { Offer }
 import ./roles { landlord_rank }
 import ./rules
 import ./visit { Ending, Visit }
+import ./visit_rules
 
 // A form shows the message that follows each `where`.
 pub type UserName = Text
@@ -70,6 +72,9 @@ pub State is saved_state.Stored {
     rules.about_notice(before, after, edit tx)
     rules.about_repairs(before, after, edit tx)
     rules.about_offers(before, after, edit tx)
+    visit_rules.about_reserving(before, after, edit tx)
+    visit_rules.about_staying_inside_offers(before, after, edit tx)
+    visit_rules.about_answers(before, after, edit tx)
   }
 }
 

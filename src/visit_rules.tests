@@ -1,0 +1,81 @@
+// These break each rule on purpose, starting from the sample in rules.tests. There it's midnight,
+// flats 1 and 2 have offered hours 20 to 60, and the ceiling's visit is at hour 30.
+import server/private_rows { Private }
+import ./periods { home, hours }
+import ./rules { broken_by, ceiling_visit }
+import ./visit { Cause, Ending, Yes }
+
+// A first visit for the tap in flat 2, which takes an hour.
+fn tap_visit(start: Int) -> Visit {
+  Visit {
+    ..ceiling_visit(),
+    repair_id: "tap",
+    title: "Tap",
+    flats: [2],
+    period: hours(start, start + 1),
+  }
+}
+
+fn broken_by_adding(visit: Visit, user_id: Str = "landlord") -> Text {
+  broken_by(user_id, db => db.visits.put("new", visit))
+}
+
+fn call_off(edit db: State, cause: Cause) {
+  db.call_off("visit", Ending { cause, by: "", at: Moment.epoch() })
+}
+
+test "a new visit has to be the landlord's, for the whole job, offered, free and far enough off" {
+  expect broken_by_adding(tap_visit(each(24, 29, 32, 59))) == ""
+  expect broken_by_adding(tap_visit(24), user_id: "bo") == "only the landlord reserves a visit"
+  expect broken_by_adding(tap_visit(23)) == "nobody gets less notice than was agreed"
+  expect broken_by_adding(tap_visit(31)).contains("no flat has two visits at once")
+  expect broken_by_adding(tap_visit(60)).contains("inside an offer from every flat")
+  expect broken_by_adding(Visit { ..tap_visit(24), flats: [1] }).contains("needs the same flats")
+  expect broken_by_adding(Visit { ..tap_visit(24), period: hours(24, 26) }).contains("as long as")
+}
+
+test "a changed time replaces the visit, and starts with nobody's permission" {
+  later = Visit { ..ceiling_visit(), period: hours(40, 42), is_first: false }
+  expect broken_by_adding(later).contains("no repair has two to come")
+  expect broken_by_moving_to(later) == ""
+
+  yes = Yes { flat: 1, by: "ann", at: Moment.epoch() }
+  carried_over = each(Visit { ..later, is_first: true }, Visit { ..later, yeses: [yes] })
+  expect broken_by_moving_to(carried_over) == "permission never carries over to a changed time"
+}
+
+fn broken_by_moving_to(visit: Visit) -> Text {
+  broken_by("landlord", db => {
+    call_off(edit db, :time_changed)
+    db.visits.put("new", visit)
+  })
+}
+
+test "a visit only stands while its time is on offer" {
+  rule = "a visit only stands while its time is on offer"
+  expect broken_by("bo", db => db.offers.put(2, Private("2", [home(30, 32)].list()))) == ""
+  expect broken_by("bo", db => db.offers.put(2, Private("2", [home(31, 60)].list()))) == rule
+  expect broken_by("landlord", db => db.offers.remove(1)) == rule
+}
+
+test "a visit can't be moved, removed or brought back" {
+  moved = Visit { ..ceiling_visit(), period: hours(40, 42) }
+  expect broken_by("landlord", db => db.visits.put("visit", moved)).contains("never change")
+  expect broken_by("landlord", db => db.visits.remove("visit")).contains("never change")
+  expect broken_by("landlord", db => db.visits.put("withdrawn", ceiling_visit()))
+    .contains("stays that way")
+}
+
+test "only a flat's tenants say yes for it" {
+  agreed = Visit { ..ceiling_visit(), yeses: [Yes { flat: 1, by: "ann", at: Moment.epoch() }] }
+  expect broken_by("ann", db => db.visits.put("visit", agreed)) == ""
+  expect broken_by(each("bo", "landlord"), db => db.visits.put("visit", agreed)).contains("say yes")
+}
+
+test "a tenant withdraws for their own flat, and only the landlord cancels" {
+  rule = "a tenant withdraws for their own flat, and only the landlord cancels"
+  expect broken_by("bo", db => call_off(edit db, :withdrawn(2))) == ""
+  expect broken_by(each("ann", "landlord"), db => call_off(edit db, :withdrawn(2))) == rule
+  expect broken_by("cy", db => call_off(edit db, :withdrawn(3))) == rule
+  expect broken_by("bo", db => call_off(edit db, :cancelled)) == rule
+}
