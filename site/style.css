@@ -61,3 +61,6 @@
 .repair h3, .job-heading h1 { overflow-wrap: anywhere }
 .repair h3 { font-size: 1.05rem }
 .job-heading { display: grid; gap: .5rem }
+.agenda { --column-width: 20rem; --gap: 2rem }
+.agenda > section { --gap: .9rem }
+.called-off { overflow-wrap: anywhere }

@@ -1,17 +1,46 @@
 // The first screen, with what's in hand for the whole house or for one flat.
-import server/backend { User }
+import server/backend { Now, User }
 import ../share/job { Job }
-import ./access
+import ../share/slot { Slot }
+import ./access { Viewer }
+import ./booking
+import ./finder
+import ./house_clock { HouseClock }
 import ./state { State }
+import ./visit_card { VisitCard }
 
-pub data WaitingRepair { key id: Text, job: Job }
-pub data Agenda { waiting: List<WaitingRepair> = [] }
+// An open repair that has no visit to come. For a tenant, `earliest` only goes by their own flat.
+pub data WaitingRepair { key id: Text, job: Job, earliest: Slot?, last_visit: VisitCard? }
 
-export query mine(user: User, db: State) -> Agenda {
-  var agenda = Agenda {}
-  for id, repair in access.repairs(db, access.viewer(db, user)) {
-    if not repair.is_closed { agenda.waiting.push(WaitingRepair { id, job: repair.job }) }
+// A visit stays in `called_off` until its time has gone by, so that nobody waits in for it.
+pub data Agenda {
+  coming: List<VisitCard>,
+  called_off: List<VisitCard>,
+  waiting: List<WaitingRepair>,
+}
+
+export query mine(user: User, db: State, now: Now) -> Agenda {
+  viewer = access.viewer(db, user)
+  cards = visit_card.cards(db, viewer, now)
+  ahead =
+    cards.filter(card => not card.has_passed).sorted_by(card => (card.slot.day, card.slot.from))
+  var waiting = List<WaitingRepair>()
+  for id, repair in access.repairs(db, viewer) {
+    if repair.is_closed { continue }
+    last_visit = copy cards.last_where(card => card.repair_id == id)
+    if last_visit is some(card) and card.is_standing() { continue }
+    earliest = earliest_slot(db, viewer, id, repair.job, now)
+    waiting.push(WaitingRepair { id, job: repair.job, earliest, last_visit })
   }
 
-  agenda
+  Agenda {
+    coming: ahead.filter(card => card.is_standing()),
+    called_off: ahead.filter(card => card.status is :called_off),
+    waiting,
+  }
+}
+
+fn earliest_slot(db: State, viewer: Viewer, repair_id: Str, job: Job, now: Moment) -> Slot? {
+  openings = finder.openings(booking.doors(db, viewer, repair_id, job, now), job.length(), now)
+  HouseClock(db.house).slot(try openings.first())
 }

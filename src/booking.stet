@@ -57,9 +57,10 @@ export mutation reserve(
 fn period_from(start: Moment, job: Job) -> Period { Period { start, end: start + job.length() } }
 
 fn check_flats(db: State, viewer: Viewer, repair_id: Str, job: Job, period: Period, now: Moment) {
-  for flat in job.flats {
-    obstacle = door(db, viewer, repair_id, flat, now).obstacle(period, now) else continue
-    fail calls.invalid(explain(db, flat, obstacle))
+  for door in doors(db, viewer, repair_id, job, now) {
+    if door.obstacle(period, now) is some(obstacle) {
+      fail calls.invalid(explain(db, door.flat, obstacle))
+    }
   }
 }
 
@@ -72,9 +73,10 @@ fn explain(db: State, flat: Flat, obstacle: Obstacle) -> Text {
   }
 }
 
-// A repair's own visit isn't in its way, since a new one would replace that.
-pub fn door(db: State, viewer: Viewer, repair_id: Str, flat: Flat, now: Moment) -> Door {
-  Door {
+// The job's flats, leaving out any that the viewer may not see. A repair's own visit isn't in its
+// way, since a new one would replace that.
+pub fn doors(db: State, viewer: Viewer, repair_id: Str, job: Job, now: Moment) -> List<Door> {
+  job.flats.filter(flat => viewer.may_see(flat)).map(flat => Door {
     flat,
     offers: access.offers(db, viewer, flat),
     notice: db.notice(flat).duration(),
@@ -82,5 +84,5 @@ pub fn door(db: State, viewer: Viewer, repair_id: Str, flat: Flat, now: Moment) 
       .values()
       .filter(other => other.repair_id != repair_id)
       .map(other => other.period),
-  }
+  })
 }

@@ -6,7 +6,7 @@ import ../share/slot { Slot }
 import ./access { Viewer }
 import ./house_clock { HouseClock }
 import ./state { State }
-import ./visit { Status, Visit }
+import ./visit { Ending, Status, Visit }
 
 // `entry` follows the flat's offers, so it's right even if a tenant has since changed the way in.
 pub data WayIn { key flat: Flat, entry: Entry, is_awaited: Bool }
@@ -18,6 +18,8 @@ pub data VisitCard {
   job: Job,
   slot: Slot,
   status: Status,
+  has_passed: Bool,
+  why_off: Text,
   ways_in: List<WayIn>,
 }
 
@@ -30,6 +32,8 @@ pub fn cards(db: State, viewer: Viewer, now: Moment) -> List<VisitCard> {
     job: job_of(db, visit, now),
     slot: clock.slot(visit.period),
     status: visit.status(now),
+    has_passed: visit.period.end <= now,
+    why_off: if visit.ending is some(ending) { why_off(db, viewer, ending) } else { "" },
     ways_in: if visit.is_standing(now) { ways_in(db, viewer, visit) } else { [] },
   })
 }
@@ -46,6 +50,19 @@ fn job_of(db: State, visit: Visit, now: Moment) -> Job {
     title: visit.title,
     flats: visit.flats,
     minutes: (visit.period.end - visit.period.start) / 1m,
+  }
+}
+
+fn why_off(db: State, viewer: Viewer, ending: Ending) -> Text {
+  name = db.name_of(ending.by)
+  reason = if ending.reason.is_blank() { "." } else { ": “{ending.reason.trim()}”" }
+  match ending.cause {
+    :withdrawn(flat) if viewer.may_see(flat) =>
+      "{name} withdrew for {db.house.flat_name(flat)}{reason}"
+    :withdrawn(_) => "Another flat withdrew."
+    :cancelled => "{name} cancelled it{reason}"
+    :time_changed => "Its time was changed."
+    :tenant_left => "A tenant moved out."
   }
 }
 

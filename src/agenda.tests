@@ -1,0 +1,107 @@
+import test_tabs { css }
+import server/scenarios { becomes_true, wait }
+import ./account { landlord }
+import ./booking { leaking_ceiling, reserve_at }
+import ./main { play }
+import ./offers { offer }
+import ./people { id_of, tenant }
+import ./repairs { add_repair }
+
+with scenarios, test_tabs
+
+test "visits are listed by time, with how to get into each flat" {
+  play(() => {
+    (ann, bo, ceiling) = leaking_ceiling()
+    _ = (reserve_at(add_repair("Tap", [2], minutes: 30), 4, 8), reserve_at(ceiling, 3, 11))
+    office = landlord().open_tab("/")
+    expect office.texts(css(".visit h3")) == ["Wed 3 Mar, 11:00–13:00", "Thu 4 Mar, 08:00–08:30"]
+    expect office.texts(css(".visit h4")) == ["Ceiling", "Tap"]
+    expect office.texts(css(".ways-in span")) == [
+      "Flat 1",
+      "someone will be home",
+      "Flat 2",
+      "use the key",
+      "Flat 2",
+      "someone will be home",
+    ]
+    expect bo.open_tab("/").texts(css(".way-in"))
+      == ["Getting in: use the key", "Getting in: someone will be home"]
+
+    tab = ann.open_tab("/")
+    expect tab.texts(css(".visit h4")) == ["Ceiling"]
+    tab.click("Use the key instead")
+    expect becomes_true(15s, () => office.texts(css(".ways-in span"))[1] == "use the key")
+  })
+}
+
+test "when a tenant withdraws, everyone's screen shows it, but a neighbour's doesn't say why" {
+  play(() => {
+    (ann, bo, ceiling) = leaking_ceiling()
+    _ = reserve_at(ceiling, 3, 10)
+    (office, below, above) = (landlord().open_tab("/"), ann.open_tab("/"), bo.open_tab("/"))
+    expect below.texts(css(".visit .badge")) == ["Confirmed"]
+    above.click("Withdraw from Wed 3 Mar, 10:00–12:00")
+    above.type("Reason, if you'd like to give one", "I'm on nights.")
+    above.set_network(each(:ok, :lost_reply(1)))
+    above.click("Withdraw")
+
+    expect becomes_true(
+      45s,
+      () => [office, below, above].all(tab => tab.is_visible("No visit is reserved.")),
+    )
+    expect below.texts(css(".called-off small")) == ["Another flat withdrew."]
+    expect office.texts(css(".called-off small")) == ["bo withdrew for Flat 2: “I'm on nights.”"]
+    expect office.texts(css(".waiting .status")) == ["Could be done Thu 4 Mar, 14:00–16:00"]
+  })
+}
+
+test "each flat is asked about a changed time, and the landlord can cancel it" {
+  play(() => {
+    (ann, bo, ceiling) = leaking_ceiling()
+    _ = (reserve_at(ceiling, 3, 10), reserve_at(ceiling, 4, 14))
+    below = ann.open_tab("/")
+    expect below.texts(css(".called-off del")) == ["Wed 3 Mar, 10:00–12:00"]
+    below.click("Say yes to Thu 4 Mar, 14:00–16:00")
+    expect below.texts(css(".visit .badge")) == ["Not confirmed yet"]
+    office = landlord().open_tab("/")
+    expect office.texts(css(".ways-in span"))
+      == ["Flat 1", "someone will be home", "Flat 2", "hasn't said yes to this time"]
+
+    bo.open_tab("/").click("Say yes to Thu 4 Mar, 14:00–16:00")
+    expect becomes_true(15s, () => office.texts(css(".visit .badge")) == ["Confirmed"])
+    office.click("Cancel the visit for Ceiling")
+    office.click("Cancel it")
+    expect becomes_true(
+      15s,
+      () => below.texts(css(".called-off small"))
+        == ["Its time was changed.", "The landlord cancelled it."],
+    )
+  })
+}
+
+test "a waiting repair tells a tenant only about their own offers" {
+  play(() => {
+    (ann, bo) = (tenant("ann", 1), tenant("bo", 2))
+    _ = add_repair("Ceiling", [1, 2])
+    offer(ann, 3, 9, 11)
+    offer(bo, 3, 9, 10)
+    expect ann.open_tab("/").texts(css(".status")) == ["You've offered a time that's long enough"]
+    expect bo.open_tab("/").texts(css(".status")) == ["Please offer at least 2 hours in one go"]
+    expect landlord().open_tab("/").texts(css(".status")) == ["No time suits every flat yet"]
+  })
+}
+
+test "a visit leaves the list when it's over, and a new tenant doesn't see the last one's" {
+  play(() => {
+    (_, _, ceiling) = leaking_ceiling()
+    _ = (reserve_at(ceiling, 3, 10), reserve_at(add_repair("Tap", [1]), 4, 14))
+    wait(52h)
+    office = landlord().open_tab("/")
+    expect office.texts(css(".visit h4")) == ["Tap"]
+    expect office.has_text(css(".status"), "The visit on Wed 3 Mar is over.")
+
+    landlord().send(Server.people.move_out(id_of("ann")))
+    agenda = tenant("di", 1).send(Server.agenda.mine())
+    expect agenda.called_off.is_empty() and agenda.waiting.all(it => it.last_visit is none)
+  })
+}
