@@ -64,3 +64,7 @@
 .agenda { --column-width: 20rem; --gap: 2rem }
 .agenda > section { --gap: .9rem }
 .called-off { overflow-wrap: anywhere }
+.finder { --column-width: 21rem }
+.stretch { display: grid; grid-template-columns: 5.6rem 1fr auto; gap: .5rem; align-items: center; width: 100% }
+.stretch > .form-error { grid-column: 1 / -1 }
+.earlier { overflow-wrap: anywhere }

@@ -58,6 +58,7 @@ fn set_up_flat(name: Str) -> Customer {
       "/_calls/answers/cancel",
       "/_calls/booking/*",
       "/_calls/repairs/*",
+      "/_calls/suggestions/*",
       "/_calls/people/* except /_calls/people/tenants",
       "/_calls/house_settings/* except /_calls/house_settings/details",
     ],

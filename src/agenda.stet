@@ -28,13 +28,13 @@ export query mine(user: User, db: State, now: Now) -> Agenda {
   for id, repair in access.repairs(db, viewer) {
     if repair.is_closed { continue }
     last_visit = copy cards.last_where(card => card.repair_id == id)
-    if last_visit is some(card) and card.is_standing() { continue }
+    if last_visit is some(card) and card.status.is_standing() { continue }
     earliest = earliest_slot(db, viewer, id, repair.job, now)
     waiting.push(WaitingRepair { id, job: repair.job, earliest, last_visit })
   }
 
   Agenda {
-    coming: ahead.filter(card => card.is_standing()),
+    coming: ahead.filter(card => card.status.is_standing()),
     called_off: ahead.filter(card => card.status is :called_off),
     waiting,
   }

@@ -1,6 +1,7 @@
 import test_tabs { css, open_blank_tab }
 import server/scenarios
 import ./account { landlord, sign_in_by_form }
+import ./booking { history, leaking_ceiling, reserve_at }
 import ./main { play }
 import ./offers { offer, offered }
 import ./people { tenant }
@@ -61,5 +62,21 @@ test "dragging along a day, even backwards, fills in the form" {
     tab.pointer_up()
     tab.click("Offer this time")
     expect offered(landlord()) == ["Wed 3 Mar, 09:00–13:00 home"]
+  })
+}
+
+test "a tenant is asked before they take back a time that has a visit in it" {
+  play(() => {
+    (ann, _, ceiling) = leaking_ceiling()
+    _ = reserve_at(ceiling, 3, 10)
+    tab = ann.open_tab("/calendar")
+    expect tab.attribute(css(".bar.booked"), "title") == "Ceiling, 10:00–12:00, confirmed"
+    tab.click("Take back Wed 3 Mar, 09:00–13:00")
+    expect tab.is_visible("This withdraws your permission for Ceiling (10:00–12:00).")
+    tab.click("Keep it")
+    expect history(ceiling) == ["Wed 3 Mar, 10:00–12:00 confirmed"]
+    tab.click("Take back Wed 3 Mar, 09:00–13:00")
+    tab.click("Take it back")
+    expect history(ceiling) == ["Wed 3 Mar, 10:00–12:00 called_off"]
   })
 }

@@ -1,6 +1,7 @@
 // One visit for a repair. Its time never changes: a changed time is another visit.
 import ../share/flat { Flat }
 import ../share/job { Job, NeededFlats, Title }
+import ../share/status { Status }
 import ./periods { Period }
 
 pub data Yes { flat: Flat, by: Text, at: Moment }
@@ -27,9 +28,6 @@ pub fn Visit.is_standing(self, now: Moment) -> Bool { @ending is none and now < 
 pub fn Visit.is_waiting_for(self, flat: Flat) -> Bool {
   @flats.has(flat) and not @is_first and not @yeses.any(yes => yes.flat == flat)
 }
-
-// `:missed` is for one whose time went by before every flat had said yes.
-pub type Status = confirmed | unconfirmed | called_off | over | missed
 
 pub fn Visit.status(self, now: Moment) -> Status {
   spec all_agree = @is_first or every flat in @flats {

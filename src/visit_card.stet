@@ -3,10 +3,11 @@ import ../share/entry { Entry }
 import ../share/flat { Flat }
 import ../share/job { Job }
 import ../share/slot { Slot }
+import ../share/status { Status }
 import ./access { Viewer }
 import ./house_clock { HouseClock }
 import ./state { State }
-import ./visit { Ending, Status, Visit }
+import ./visit { Ending, Visit }
 
 // `entry` follows the flat's offers, so it's right even if a tenant has since changed the way in.
 pub data WayIn { key flat: Flat, entry: Entry, is_awaited: Bool }
@@ -37,8 +38,6 @@ pub fn cards(db: State, viewer: Viewer, now: Moment) -> List<VisitCard> {
     ways_in: if visit.is_standing(now) { ways_in(db, viewer, visit) } else { [] },
   })
 }
-
-pub fn VisitCard.is_standing(self) -> Bool { @status is :confirmed | :unconfirmed }
 
 // Once a visit is over or off, its repair may be edited, and may no longer concern the same flats.
 fn job_of(db: State, visit: Visit, now: Moment) -> Job {

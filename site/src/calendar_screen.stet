@@ -3,6 +3,7 @@ import calls
 import icons { Icon }
 import router
 import time
+import widgets/dialog
 import ../../share/slot { Slot }
 import ../../src/account
 import ../../src/calendar { OfferedTime, Week }
@@ -69,17 +70,32 @@ view OwnOffers(week: Week) {
 
 view OfferRow(offer: OfferedTime) {
   live decision = calls.deciding_on(offer)
+  live visits = offer.visits.map(visit => "{visit.title} ({visit.slot.hours_text()})").join(", ")
+
+  fn take_back() {
+    is_sure = offer.visits.is_empty()
+      or await dialog.confirm(
+        "Take back this time, and call off what's in it?",
+        detail: "This withdraws your permission for {@visits}.",
+        accept: "Take it back",
+        decline: "Keep it",
+        is_destructive: true,
+      )
+    if is_sure { await Server.offers.take_back(@decision.seen) }
+  }
 
   <li>
     <EntryIcon entry={offer.entry}/>
     <div>
       <b>{offer.slot.text()}</b>
-      <small class="sentence">{entry_text(offer.entry)}</small>
+      <small class="sentence">
+        {entry_text(offer.entry)} if not offer.visits.is_empty() { ". Reserved for {@visits}" }
+      </small>
     </div>
     <button
       class="ghost small"
       aria-label="Take back {offer.slot.text()}"
-      on.click={await Server.offers.take_back(@decision.seen)}
+      on.click={await take_back()}
     >
       "Take back"
     </button>

@@ -1,13 +1,21 @@
-// One repair, for the landlord.
+// One repair, for the landlord, with its visit, the times that it could have, and its past.
 import icons { Icon }
+import time
 import ../../src/house_settings
 import ../../src/repairs
+import ../../src/suggestions
+import ../../src/visit_card { VisitCard }
 import ./job_facts { JobFacts }
 import ./layout { Shell }
+import ./time_finder { TimeFinder }
+import ./visit_panel { StatusBadge, VisitPanel }
 
-view RepairScreen(id: Text) at "/repairs/{id}" in Shell {
+view RepairScreen(id: Text, from: time.Date? = none) at "/repairs/{id}" in Shell {
   live house = await Server.house_settings.details()
   live repair = await Server.repairs.one(id)
+  live found = await Server.suggestions.for_repair(id, from)
+  live standing = @repair.visits.filter(card => card.status.is_standing())
+  live earlier = @repair.visits.filter(card => not card.status.is_standing())
 
   <title>{@repair.plan.job.title}</title>
   <header>
@@ -19,10 +27,45 @@ view RepairScreen(id: Text) at "/repairs/{id}" in Shell {
       <button on.click={await Server.repairs.set_closed(id, false)}>"Reopen"</button>
     } else {
       <a class="button ghost" href="/repairs/{id}/edit"><Icon name={icons.pencil}/>"Edit"</a>
-      <button on.click={await Server.repairs.set_closed(id, true)}>
-        <Icon name={icons.check}/>"Close repair"
-      </button>
+      if @standing.is_empty() {
+        <button on.click={await Server.repairs.set_closed(id, true)}>
+          <Icon name={icons.check}/>"Close repair"
+        </button>
+      }
     }
   </header>
-  if @repair.is_closed { <p class="alert">"This repair is closed."</p> }
+  for card in @standing {
+    <VisitPanel card={card} house={@house} is_landlord={true} is_brief={true}/>
+  }
+  if @repair.is_closed {
+    <p class="alert">"This repair is closed."</p>
+  } else {
+    <section>
+      <h2>
+        if @standing.is_empty() { "Find a time" } else { "Change the time" }
+      </h2>
+      if not @repair.visits.is_empty() {
+        <p class="muted">
+          if not @standing.is_empty() { "Reserving another time calls off the visit above. " }
+          "Permission doesn't carry over, so each flat will have to say yes to the new time."
+        </p>
+      }
+      <TimeFinder plan={@repair.plan} found={@found} house={@house}/>
+    </section>
+  }
+  if not @earlier.is_empty() { <EarlierVisits cards={@earlier.reversed()}/> }
+}
+
+view EarlierVisits(cards: List<VisitCard>) {
+  <section>
+    <h2>"Earlier visits"</h2>
+    <ul class="list earlier">
+      for card in cards {
+        <li>
+          <div><b>{card.slot.text()}</b> <small>{card.why_off}</small></div>
+          <StatusBadge status={card.status}/>
+        </li>
+      }
+    </ul>
+  </section>
 }

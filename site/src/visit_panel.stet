@@ -4,8 +4,8 @@ import widgets/dialog
 import widgets/toasts
 import ../../share/house { House }
 import ../../share/slot
+import ../../share/status { Status }
 import ../../src/answers { Reason }
-import ../../src/visit { Status }
 import ../../src/visit_card { VisitCard, WayIn }
 import ./job_facts { FlatTag, JobFacts }
 import ./week_chart { EntryIcon, entry_text }
@@ -44,14 +44,6 @@ pub view VisitPanel(card: VisitCard, house: House, is_landlord: Bool, is_brief: 
   </article>
 }
 
-pub table status_text(status: Status) -> Str {
-  :confirmed   => "Confirmed"
-  :unconfirmed => "Not confirmed yet"
-  :called_off  => "Called off"
-  :over        => "Over"
-  :missed      => "Never confirmed"
-}
-
 pub view StatusBadge(status: Status) {
   <span
     class="badge"
@@ -59,7 +51,7 @@ pub view StatusBadge(status: Status) {
     class.warning={status is :unconfirmed}
     class.danger={status is :called_off}
   >
-    {status_text(status)}
+    {status.label()}
   </span>
 }
 

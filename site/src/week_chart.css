@@ -27,6 +27,11 @@
 
 .offer { --tint: color-mix(in srgb, var(--door, var(--muted-foreground)) 26%, var(--card)); background: var(--tint); box-shadow: inset 0 0 0 1px var(--door, var(--muted-foreground)) }
 .offer.by-key { background: repeating-linear-gradient(135deg, var(--tint) 0 4px, var(--card) 4px 8px) }
+.booked { background: var(--foreground); color: var(--background) }
+.booked.unconfirmed { background: var(--card); color: var(--foreground); outline: 1.5px dashed var(--foreground); outline-offset: -1.5px }
+.booked b { overflow: hidden; text-overflow: ellipsis; font-weight: 600 }
+.fit { border: 2px solid var(--success); pointer-events: none }
+.bar.fit { inset-block: -4px }
 .dragged { background: var(--primary); color: var(--primary-foreground) }
 
 .legend { display: flex; flex-wrap: wrap; gap: .4rem 1.1rem; margin: 0; padding: 0; list-style: none; font-size: .82rem; color: var(--muted-foreground) }

@@ -5,10 +5,16 @@ import ../../share/entry { Entry }
 import ../../share/flat { Flat }
 import ../../share/house { House }
 import ../../share/slot { Slot, day_begins, day_ends, step }
-import ../../src/calendar { Day, Lane, OfferedTime, Week }
+import ../../src/calendar { BookedTime, Lane, Week }
 
-// If `is_editable`, dragging along a lane picks a slot.
-pub view WeekChart(week: Week, house: House, is_editable: Bool = false, on.pick: Slot) {
+// If `is_editable`, dragging along a lane picks a slot. Each of `fits` is outlined.
+pub view WeekChart(
+  week: Week,
+  house: House,
+  fits: List<Slot> = [],
+  is_editable: Bool = false,
+  on.pick: Slot,
+) {
   <div class="week" class.editable={is_editable}>
     <div class="hours" aria-hidden="true">
       for hour in day_begins / 60..=day_ends / 60 {
@@ -32,6 +38,9 @@ pub view WeekChart(week: Week, house: House, is_editable: Bool = false, on.pick:
               is_editable={is_editable}
               on.pick={on.pick(value)}
             />
+          }
+          for fit in fits if fit.day == day.date key fit.from {
+            <Bar class="fit" at={fit} title="{fit.hours_text()} suits every flat"></Bar>
           }
           if day.date == week.today and week.minutes_now > day_begins {
             <div class="past" style.width="{percent(min(week.minutes_now, day_ends))}%"></div>
@@ -75,11 +84,25 @@ view FlatLane(day: time.Date, lane: Lane, house: House, is_editable: Bool, on.pi
         <span>{offer.slot.hours_text()}</span>
         <span class="sr-only">", {entry_text(offer.entry)}"</span>
       </Bar>
+      for visit in offer.visits key visit.slot.from { <VisitBar visit={visit}/> }
     }
     if @dragged is some(picked) {
       <Bar class="dragged" at={picked}><span>{picked.hours_text()}</span></Bar>
     }
   </div>
+}
+
+view VisitBar(visit: BookedTime) {
+  live status = if visit.is_confirmed { "confirmed" } else { "not confirmed yet" }
+
+  <Bar
+    class="booked"
+    class.unconfirmed={not visit.is_confirmed}
+    at={visit.slot}
+    title="{visit.title}, {visit.slot.hours_text()}, {@status}"
+  >
+    <b>{visit.title}</b>
+  </Bar>
 }
 
 view Bar(at: Slot, children: view(), ...div) {
@@ -108,7 +131,7 @@ pub view EntryIcon(entry: Entry) {
 }
 
 // Says which flat each lane is, and what the bars mean.
-pub view Legend(flats: List<Flat>, house: House) {
+pub view Legend(flats: List<Flat>, house: House, has_fits: Bool = false) {
   <ul class="legend">
     if flats.size > 1 {
       for flat in flats {
@@ -117,6 +140,9 @@ pub view Legend(flats: List<Flat>, house: House) {
     }
     <li><i class="swatch offer by-home"></i>"Someone's home"</li>
     <li><i class="swatch offer by-key"></i>"Use the key"</li>
+    <li><i class="swatch booked"></i>"Visit"</li>
+    <li><i class="swatch booked unconfirmed"></i>"Not confirmed yet"</li>
+    if has_fits { <li><i class="swatch fit"></i>"Suits every flat"</li> }
   </ul>
 }
 

@@ -1,0 +1,86 @@
+// The times that the landlord can choose from for a repair, a week at a time.
+import time
+import server/backend { Now, Staff, User }
+import ../share/flat { Flat }
+import ../share/slot { Slot, step }
+import ./access
+import ./booking
+import ./calendar { Week }
+import ./finder
+import ./house_clock { HouseClock }
+import ./state { State }
+
+// A stretch of one day in which a visit can start at any half hour, and still end in time.
+pub data Stretch { slot: Slot, last_start: Int }
+
+// `if_offered` would work if this flat offered it.
+pub data Hint { key flat: Flat, has_offered: Bool, if_offered: Slot? }
+
+// `stretches` has this week's, and `next` is the first time after those. There are only `hints` if
+// no time works in any week.
+pub data Suggestions { week: Week, stretches: List<Stretch>, next: Slot?, hints: List<Hint> }
+
+// Without `from`, it's the seven days from today, or from the first time that works if that's
+// later.
+export query for_repair(
+  landlord: Staff,
+  db: State,
+  now: Now,
+  id: Text,
+  from: time.Date?,
+) -> Suggestions {
+  (job, clock) = (access.repair(db, landlord, id).job, HouseClock(db.house))
+  viewer = access.viewer(db, User.of_staff(landlord))
+  doors = booking.doors(db, viewer, id, job, now)
+  current = db.standing_visits(now).values().first_where(visit => visit.repair_id == id)?.period
+  slots = finder.openings(doors, job.length(), now)
+    .filter(period => some(period) != current)
+    .map(period => clock.slot(period))
+
+  week = calendar.week_for(db, viewer, job.flats, from else first_day(slots, clock.day(now)), now)
+  (first, last) = (week.days[0].date, week.days[6].date)
+  Suggestions {
+    week,
+    stretches: stretches(slots.filter(it => first <= it.day <= last)),
+    next: slots.first_where(it => last < it.day),
+    hints: if slots.is_empty() { hints(doors, job.length(), clock, now) } else { [] },
+  }
+}
+
+fn first_day(slots: [Slot], today: time.Date) -> time.Date {
+  if slots.first() is some(first) and time.days_between(today, first.day) >= 7 {
+    first.day
+  } else {
+    today
+  }
+}
+
+// Joins up slots that start half an hour apart.
+fn stretches(slots: [Slot]) -> List<Stretch> {
+  var joined = List<Stretch>()
+  for next in slots {
+    if joined.last() is some(last)
+        and last.slot.day == next.day
+        and last.last_start + step == next.from {
+      joined[joined.size - 1] = Stretch {
+        slot: Slot { ..last.slot, to: next.to },
+        last_start: next.from,
+      }
+    } else {
+      joined.push(Stretch { slot: next, last_start: next.from })
+    }
+  }
+
+  joined
+}
+
+fn hints(doors: [finder.Door], length: Duration, clock: HouseClock, now: Moment) -> List<Hint> {
+  near_misses = finder.near_misses(doors, length, now)
+  doors.map(door => Hint {
+    flat: door.flat,
+    has_offered: not finder.openings([copy door], length, now).is_empty(),
+    if_offered: near_misses
+      .first_where(it => it.flat == door.flat)
+      .map(it => clock.slot(it.period)),
+  })
+}
