@@ -1,2 +1,7 @@
 // How someone gets into a flat: a tenant is at home to let them in, or they use the key.
 pub type Entry = home | key
+
+pub table Entry.label(self) -> Str {
+  :home => "someone will be home"
+  :key  => "use the key"
+}

@@ -2,6 +2,7 @@
 // test the user themselves. Those that only the landlord may call take `Staff`.
 import calls
 import server/backend { Staff, User }
+import server/members { Member }
 import server/private_rows
 import ../share/flat { Flat, all_flats }
 import ./periods { Offer }
@@ -9,14 +10,21 @@ import ./roles { landlord_rank }
 import ./state { Notice, Repair, Side, State, Tenancy }
 import ./visit { Visit }
 
-// The landlord or a tenant. Only `viewer` makes one, so a query can't ask as someone else.
-pub check Viewer { pub readonly id: Text, pub readonly tenancy: Tenancy? }
+// The landlord or a tenant. Only this file makes one.
+pub check Viewer { pub readonly tenancy: Tenancy? }
 
 pub fn viewer(db: State, user: User) -> Viewer {
-  if user.role >= landlord_rank { return Viewer { id: user.id, tenancy: none } }
+  find_viewer(db, user.id, user.role) else fail calls.forbidden("You don't live in this house.")
+}
 
-  tenancy = db.tenancies.get(user.id) else fail calls.forbidden("You don't live in this house.")
-  Viewer { id: user.id, tenancy }
+// Whom a mail is written for. It's none if they've moved out.
+pub fn reader_of_mail(db: State, member: Member) -> Viewer? {
+  find_viewer(db, member.id, member.role)
+}
+
+fn find_viewer(db: State, id: Str, role: Int) -> Viewer? {
+  if role >= landlord_rank { return Viewer { tenancy: none } }
+  Viewer { tenancy: some(try db.tenancies.get(id)) }
 }
 
 pub fn Viewer.is_landlord(self) -> Bool { @tenancy is none }

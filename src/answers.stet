@@ -34,9 +34,7 @@ export mutation set_entry(user: User, edit db: State, edit tx: Tx, visit_id: Tex
   viewer = access.viewer(db, user)
   flat = viewer.own_flat()
   visit = access.standing_visit(db, viewer, visit_id, tx.now)
-  updated =
-    periods.with_offer(access.offers(db, viewer, flat), Offer { period: visit.period, entry })
-  offers.replace(edit db, edit tx, flat, updated)
+  offers.put_in(edit db, edit tx, viewer, flat, [Offer { period: visit.period, entry }])
 }
 
 export mutation cancel(

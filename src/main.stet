@@ -13,12 +13,16 @@ import server/http
 import server/private_rows
 import server/saved_state
 import ./access
+import ./news
 import ./people
 import ./routes
 import ./state { database }
 
 // Only access.offers and the rules can look at when a flat's tenants are in or out.
 claim never uses private_rows.read_as except [access.offers, state.State.rules]
+
+// So a query can only ask as its own caller.
+claim never uses access.reader_of_mail except [news.send_queued]
 
 fn main() {
   system.private_file_modes()  // so that this machine's other users can't read what it saves

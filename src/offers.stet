@@ -6,12 +6,13 @@ import server/private_rows { Private }
 import ../share/entry { Entry }
 import ../share/flat { Flat }
 import ../share/slot { ClockTime, weeks_ahead }
-import ./access
+import ./access { Viewer }
 import ./calendar { OfferedTime }
 import ./house_clock { HouseClock }
+import ./news
 import ./periods { Offer, covers }
 import ./state { State }
-import ./visit { Ending, Visit }
+import ./visit { Ending }
 
 pub type Weeks = Int where 1 <= it <= 12, "Choose from 1 to 12 weeks."
 
@@ -21,15 +22,23 @@ pub data NewOffer { day: time.Date, from: ClockTime, to: ClockTime, entry: Entry
 export mutation add(user: User, edit db: State, edit tx: Tx, offer: NewOffer) {
   viewer = access.viewer(db, user)
   flat = viewer.own_flat()
-  var offers = access.offers(db, viewer, flat)
-  for added in weekly_offers(HouseClock(db.house), offer, tx.now) {
-    offers = periods.with_offer(offers, added)
-  }
+  put_in(edit db, edit tx, viewer, flat, weekly_offers(HouseClock(db.house), offer, tx.now))
+}
 
-  if visits_outside(db, flat, offers, tx.now).values().first() is some(visit) {
-    fail calls.invalid(
+// Adds to a flat's offers. That can change the way in for a visit, but never calls one off.
+pub fn put_in(edit db: State, edit tx: Tx, viewer: Viewer, flat: Flat, added: [Offer]) {
+  earlier = access.offers(db, viewer, flat)
+  var offers = copy earlier
+  for offer in added { offers = periods.with_offer(offers, offer) }
+
+  for id, visit in db.visits_to(flat, tx.now) {
+    entry = periods.entry_during(offers, visit.period) else fail calls.invalid(
       "That would change the way in partway through “{visit.title}”. Include all of that visit, or none of it."
     )
+
+    if periods.entry_during(earlier, visit.period) != some(entry) {
+      news.tell_of_new_way_in(db, edit tx, flat, id)
+    }
   }
 
   replace(edit db, edit tx, flat, offers)
@@ -66,7 +75,8 @@ export mutation take_back(user: User, edit db: State, edit tx: Tx, seen: Seen<Of
 
 // Saves a flat's offers for one of its tenants, and withdraws from any visit that they leave out.
 pub fn replace(edit db: State, edit tx: Tx, flat: Flat, offers: [Offer], reason: Str = "") {
-  for id, _ in visits_outside(db, flat, offers, tx.now) {
+  for id, visit in db.visits_to(flat, tx.now) {
+    if covers(offers, visit.period) { continue }
     db.call_off(id, Ending { cause: :withdrawn(flat), by: tx.user_id, at: tx.now, reason })
   }
 
@@ -81,10 +91,4 @@ pub fn clear_for_next_tenant(edit db: State, edit tx: Tx, flat: Flat) {
   }
 
   db.offers.remove(flat)
-}
-
-fn visits_outside(db: State, flat: Flat, offers: [Offer], now: Moment) -> Map<Text, Visit> {
-  var outside = db.visits_to(flat, now)
-  outside.retain((_, visit) => not covers(offers, visit.period))
-  outside
 }

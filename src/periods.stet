@@ -27,6 +27,11 @@ pub fn covers(offers: [Offer], period: Period) -> Bool {
   offers.any(offer => offer.period.contains(period))
 }
 
+// How someone gets in during `period`, or none if it isn't wholly inside one offer.
+pub fn entry_during(offers: [Offer], period: Period) -> Entry? {
+  offers.first_where(offer => offer.period.contains(period))?.entry
+}
+
 // Takes `gap` out of the offers, and keeps what's on either side of it.
 pub fn without(offers: [Offer], gap: Period) -> List<Offer> {
   claim every kept in result { not kept.period.overlaps(gap) }

@@ -8,6 +8,7 @@ import ./answers
 import ./booking
 import ./calendar
 import ./house_settings
+import ./news
 import ./notice
 import ./offers
 import ./people
@@ -39,6 +40,7 @@ pub fn add(edit router: backend.Router) {
   suggestions.add_routes(edit router)
   backend.add_sign_out(edit router, database)
   router.background(() => account_mail.send_links(database))
+  router.background(() => news.send_queued())
 }
 
 // Says who sent each request.

@@ -8,6 +8,7 @@ import ../share/flat { Flat }
 import ../share/house { House }
 import ../share/job { Job }
 import ../share/notice_hours { NoticeHours, usual_notice }
+import ./news
 import ./periods { Offer }
 import ./roles { landlord_rank }
 import ./rules
@@ -63,6 +64,10 @@ pub State is saved_state.Stored {
   keeps_members = true
   keeps_jobs = true
   staff_role = landlord_rank
+
+  fn add_to_change(before: State, edit after: State, edit tx: saved_state.Tx) {
+    news.queue_for_change(before, after, edit tx)
+  }
 
   fn rules(before: State, after: State, edit tx: saved_state.Tx) {
     // A new table won't compile until it's listed here. Give it a rule too.

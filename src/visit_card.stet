@@ -6,6 +6,7 @@ import ../share/slot { Slot }
 import ../share/status { Status }
 import ./access { Viewer }
 import ./house_clock { HouseClock }
+import ./periods
 import ./state { State }
 import ./visit { Ending, Visit }
 
@@ -67,8 +68,8 @@ fn why_off(db: State, viewer: Viewer, ending: Ending) -> Text {
 
 fn ways_in(db: State, viewer: Viewer, visit: Visit) -> List<WayIn> {
   visit.flats.filter(flat => viewer.may_see(flat)).map(flat => {
-    offer = access.offers(db, viewer, flat).first_where(it => it.period.contains(visit.period))
+    entry = periods.entry_during(access.offers(db, viewer, flat), visit.period)
       else panic("the rules keep a visit inside an offer")
-    WayIn { flat, entry: offer.entry, is_awaited: visit.is_waiting_for(flat) }
+    WayIn { flat, entry, is_awaited: visit.is_waiting_for(flat) }
   })
 }

@@ -11,7 +11,7 @@ import ../../src/house_settings
 import ../../src/offers
 import ./layout { Shell }
 import ./offer_dialog { OfferDialog }
-import ./week_chart { EntryIcon, Legend, WeekChart, WeekPicker, entry_text }
+import ./week_chart { EntryIcon, Legend, WeekChart, WeekPicker }
 
 view CalendarScreen(from: time.Date? = none) at "/calendar" in Shell {
   live me = await Server.account.me()
@@ -89,7 +89,7 @@ view OfferRow(offer: OfferedTime) {
     <div>
       <b>{offer.slot.text()}</b>
       <small class="sentence">
-        {entry_text(offer.entry)} if not offer.visits.is_empty() { ". Reserved for {@visits}" }
+        {offer.entry.label()} if not offer.visits.is_empty() { ". Reserved for {@visits}" }
       </small>
     </div>
     <button

@@ -8,7 +8,7 @@ import ../../share/status { Status }
 import ../../src/answers { Reason }
 import ../../src/visit_card { VisitCard, WayIn }
 import ./job_facts { FlatTag, JobFacts }
-import ./week_chart { EntryIcon, entry_text }
+import ./week_chart { EntryIcon }
 
 // On a repair's own screen, `is_brief` leaves out what's shown above it.
 pub view VisitPanel(card: VisitCard, house: House, is_landlord: Bool, is_brief: Bool = false) {
@@ -65,7 +65,7 @@ view LandlordPart(card: VisitCard, house: House) {
         if way_in.is_awaited {
           <span class="warning"><Icon name={icons.hourglass}/>"hasn't said yes to this time"</span>
         } else {
-          <span><EntryIcon entry={way_in.entry}/>{entry_text(way_in.entry)}</span>
+          <span><EntryIcon entry={way_in.entry}/>{way_in.entry.label()}</span>
         }
       </li>
     }
@@ -100,7 +100,7 @@ view TenantPart(card: VisitCard, way_in: WayIn) {
   } else if card.status is :unconfirmed {
     <p class="alert">"Your flat has said yes. It's confirmed once every flat has."</p>
   }
-  <p class="way-in"><EntryIcon entry={way_in.entry}/>"Getting in: {entry_text(way_in.entry)}"</p>
+  <p class="way-in"><EntryIcon entry={way_in.entry}/>"Getting in: {way_in.entry.label()}"</p>
   <div class="row">
     if way_in.is_awaited {
       <button

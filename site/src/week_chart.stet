@@ -78,11 +78,11 @@ view FlatLane(day: time.Date, lane: Lane, house: House, is_editable: Bool, on.pi
       <Bar
         class="offer by-{offer.entry.name}"
         at={offer.slot}
-        title="{offer.slot.hours_text()}, {entry_text(offer.entry)}"
+        title="{offer.slot.hours_text()}, {offer.entry.label()}"
       >
         <EntryIcon entry={offer.entry}/>
         <span>{offer.slot.hours_text()}</span>
-        <span class="sr-only">", {entry_text(offer.entry)}"</span>
+        <span class="sr-only">", {offer.entry.label()}"</span>
       </Bar>
       for visit in offer.visits key visit.slot.from { <VisitBar visit={visit}/> }
     }
@@ -119,11 +119,6 @@ fn percent(minutes: Int) -> F64 {
 fn half_hour_under(pointer: PointerEvent) -> Int {
   count = (day_ends - day_begins) / step
   day_begins + step * (pointer.x / pointer.width * F64(count)).floor().to_int_clamped(0, count - 1)
-}
-
-pub table entry_text(entry: Entry) -> Str {
-  :home => "someone will be home"
-  :key  => "use the key"
 }
 
 pub view EntryIcon(entry: Entry) {

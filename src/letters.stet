@@ -1,0 +1,51 @@
+// The words of the mails about repairs and visits.
+import ../share/house { House }
+import ../share/job { Job, length_text }
+import ./visit_card { VisitCard, WayIn }
+
+pub data Letter { subject: Text, text: Text }
+
+pub fn about_repair(house: House, job: Job) -> Letter {
+  request = "It takes {length_text(job.minutes)}. Please offer some times when someone may come in."
+  Letter {
+    subject: "Times wanted: {one_line(job.title)}",
+    text: paragraphs([describe(house, job), request]),
+  }
+}
+
+pub fn about_visit(house: House, card: VisitCard) -> Letter {
+  news: Text = match card.status {
+    :confirmed => "This visit is confirmed. A tenant can withdraw until it's over."
+    :unconfirmed => "This is a new time. Nobody may come in until every flat has said yes to it."
+    :called_off => "This visit is off, so nobody may come in. {card.why_off}"
+    :over | :missed => "This visit's time has passed."
+  }
+
+  Letter {
+    subject: "{card.status.label()}: {one_line(card.job.title)}, {card.slot.text()}",
+    text: paragraphs([
+      "{card.slot.text()}\n{describe(house, card.job)}",
+      news,
+      card.ways_in.map(way_in => way_in_line(house, way_in)).join("\n"),
+    ]),
+  }
+}
+
+fn describe(house: House, job: Job) -> Text {
+  var lines: List<Text> = [
+    "{job.title} ({job.flats.map(flat => house.flat_name(flat)).join(", ")})",
+  ]
+  if not job.worker.is_blank() { lines.push("Who's coming: {job.worker}") }
+  if not job.note.is_blank() { lines.push(job.note) }
+  lines.join("\n")
+}
+
+fn way_in_line(house: House, way_in: WayIn) -> Text {
+  answer = if way_in.is_awaited { "hasn't said yes yet" } else { way_in.entry.label() }
+  "{house.flat_name(way_in.flat)}: {answer}"
+}
+
+fn paragraphs(texts: [Text]) -> Text { texts.filter(text => not text.is_empty()).join("\n\n") }
+
+// A subject can't have a line break in it.
+fn one_line(text: Str) -> Text { text.replace("\r", " ").replace("\n", " ") }

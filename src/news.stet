@@ -1,0 +1,103 @@
+// Emails people about the repairs and visits that concern them. A job only names who and what, and
+// its mail is written as it's sent. So one that's held up never says that a visit is on when it's
+// off, and never reaches someone who has moved out.
+import error
+import json { Json }
+import logging
+import smtp
+import server/jobs
+import server/mail
+import server/members { Member }
+import server/saved_state { Tx }
+import ../share/flat { Flat }
+import ./access
+import ./letters { Letter }
+import ./mail_settings { Mailer }
+import ./roles { landlord_rank }
+import ./state { database, State }
+import ./visit_card
+
+type Topic = repair(Text) | visit(Text)
+Topic is Json { is_saved = true }
+
+data Item { to: Text, topic: Topic }
+Item is Json { is_saved = true }
+
+data Outbox {}
+
+Outbox is jobs.Queue {
+  name = "news"
+  Value = Item
+}
+
+// This runs as part of every change, so no mutation can reserve or call off a visit in silence.
+pub fn queue_for_change(before: State, after: State, edit tx: Tx) {
+  _ = after.repairs.all_changes(before.repairs, (id, old_repair, new_repair) => {
+    if old_repair is none and new_repair is some(repair) {
+      tell(after, edit tx, repair.job.flats, :repair(id))
+    }
+
+    true
+  })
+
+  _ = after.visits.all_changes(before.visits, (id, old_visit, new_visit) => {
+    if new_visit is some(visit)
+        and old_visit.map(it => it.status(tx.now)) != some(visit.status(tx.now)) {
+      tell(after, edit tx, visit.flats, :visit(id))
+    }
+
+    true
+  })
+}
+
+pub fn tell_of_new_way_in(db: State, edit tx: Tx, flat: Flat, visit_id: Str) {
+  tell(db, edit tx, [flat], :visit(visit_id))
+}
+
+// Tells the landlord and these flats' tenants, apart from whoever made the change. Someone who
+// hasn't accepted their invitation is left out, since their address may have been mistyped.
+fn tell(db: State, edit tx: Tx, flats: [Flat], topic: Topic) {
+  for member in tx.members.list().items {
+    is_concerned = member.role >= landlord_rank or flats.any(flat => db.lives_in(member.id, flat))
+    if is_concerned and not member.invited and member.id != tx.user_id {
+      Outbox {}.add(edit tx, member.id, Item { to: member.id, topic })
+    }
+  }
+}
+
+// Sends the mail until the server stops.
+pub fn send_queued() {
+  (mailer, site_url) = (mail_settings.mailer(), mail_settings.site_url()) catch e {
+    logging.warn("nobody is emailed about visits, since mail can't be sent: {e}")
+    return
+  }
+
+  Outbox {}.run_calls(database, :one_peer, job => send(mailer, site_url, job.value))
+}
+
+fn send(mailer: Mailer, site_url: Href, item: Item) {
+  member = database.members().get(item.to) else return
+  letter = write(database.state(), member, item.topic, Clock.now()) else return
+  address =
+    smtp.Address.parse_international(member.name) else fail jobs.give_up(error.other("bad address"))
+  message = smtp.Mail {
+    sender: smtp.Mailbox { name: "", address: mailer.sender },
+    to: [smtp.Mailbox { name: "", address }],
+    subject: letter.subject,
+    text: "{letter.text}\n\n{site_url}\n",
+  }
+
+  with mail.Transport = mailer.relay { jobs.require_sent(mail.try_send("", message)) }
+}
+
+// A mail is written from what its reader could see on the page, and so gives nothing else away.
+fn write(db: State, member: Member, topic: Topic, now: Moment) -> Letter? {
+  viewer = try access.reader_of_mail(db, member)
+  match topic {
+    :repair(id) => letters.about_repair(db.house, (try access.repairs(db, viewer).get(id)).job)
+    :visit(id) => letters.about_visit(
+      db.house,
+      try visit_card.cards(db, viewer, now).first_where(it => it.id == id),
+    )
+  }
+}

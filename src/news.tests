@@ -1,0 +1,86 @@
+import server/scenarios { Checkpoint, checkpoint, kill, last_as_reply, start, wait }
+import ./booking { leaking_ceiling, reserve_at }
+import ./main { play }
+import ./offers { offer }
+import ./people { tenant }
+import ./repairs { add_repair }
+import ./answers
+
+with scenarios
+
+// The text of each mail that someone has been sent, once there's been time for it to go.
+fn mails_to(name: Str, since: Checkpoint) -> List<Text> {
+  wait(30s)
+  since.outgoing_calls("MAIL {name}@example.com").map(call => Text(last_as_reply([copy call]).body))
+}
+
+test "a new repair asks its flats for times, and nobody else" {
+  play(() => {
+    _ = (tenant("ann", 1), tenant("cy", 3))
+    since = checkpoint()
+    _ = add_repair("Ceiling\r\nBcc: cy@example.com", [1, 2])
+    expect mails_to("ann", since) is [letter] and letter.contains("It takes 2 hours. Please offer")
+    expect mails_to(each("cy", "landlord"), since).is_empty()
+  })
+}
+
+test "each tenant is told of a visit, with only their own way in, even across a restart" {
+  play(() => {
+    (_, _, ceiling) = leaking_ceiling()
+    wait(30s)
+    since = checkpoint()
+    _ = reserve_at(ceiling, 3, 10)
+    kill()
+    start([])
+    letter = mails_to("ann", since).last() else panic("no mail")
+    expect letter.contains("Wed 3 Mar, 10:00–12:00") and letter.contains("This visit is confirmed.")
+    expect letter.contains("Flat 1: someone will be home") and not letter.contains("key")
+    expect mails_to("bo", since).any(it => it.contains("Flat 2: use the key"))
+  })
+}
+
+test "a withdrawal is mailed to everyone else, and its reason to the landlord" {
+  play(() => {
+    (_, bo, ceiling) = leaking_ceiling()
+    visit = reserve_at(ceiling, 3, 10)
+    wait(30s)
+    since = checkpoint()
+    bo.send(Server.answers.withdraw(visit, "I'm on nights."))
+    expect mails_to("landlord", since) is [full]
+      and full.contains("bo withdrew for Flat 2: “I'm on nights.”")
+    expect mails_to("ann", since) is [brief]
+      and brief.contains("This visit is off")
+      and not brief.contains("nights")
+    expect mails_to("bo", since).is_empty()
+  })
+}
+
+test "a changed time asks for a yes, and the last yes is mailed as a confirmation" {
+  play(() => {
+    (ann, bo, ceiling) = leaking_ceiling()
+    _ = reserve_at(ceiling, 3, 10)
+    wait(30s)
+    since = checkpoint()
+    visit = reserve_at(ceiling, 4, 14)
+    expect mails_to("ann", since).count(it => it.contains("This is a new time.")) == 1
+    ann.send(Server.answers.say_yes(visit))
+    expect mails_to("landlord", since).is_empty()
+    bo.send(Server.answers.say_yes(visit))
+    expect mails_to("landlord", since) is [letter] and letter.contains("This visit is confirmed.")
+  })
+}
+
+test "the landlord is told when the key may no longer be used" {
+  play(() => {
+    (_, bo, ceiling) = leaking_ceiling()
+    _ = reserve_at(ceiling, 3, 10)
+    wait(30s)
+    since = checkpoint()
+    offer(bo, 3, 8, 18, entry: :key)
+    expect mails_to("landlord", since).is_empty()
+    offer(bo, 3, 8, 18, entry: :home)
+    expect mails_to("landlord", since) is [letter]
+      and letter.contains("Flat 2: someone will be home")
+    expect mails_to("ann", since).is_empty()
+  })
+}
