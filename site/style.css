@@ -68,3 +68,4 @@
 .stretch { display: grid; grid-template-columns: 5.6rem 1fr auto; gap: .5rem; align-items: center; width: 100% }
 .stretch > .form-error { grid-column: 1 / -1 }
 .earlier { overflow-wrap: anywhere }
+.record small { display: block; color: var(--muted-foreground) }

@@ -12,6 +12,7 @@ import ./news
 import ./notice
 import ./offers
 import ./people
+import ./record
 import ./repairs
 import ./reset
 import ./state { database }
@@ -35,6 +36,7 @@ pub fn add(edit router: backend.Router) {
   notice.add_routes(edit router)
   offers.add_routes(edit router)
   people.add_routes(edit router)
+  record.add_routes(edit router)
   repairs.add_routes(edit router)
   reset.add_routes(edit router)
   suggestions.add_routes(edit router)

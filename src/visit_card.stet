@@ -53,7 +53,7 @@ fn job_of(db: State, visit: Visit, now: Moment) -> Job {
   }
 }
 
-fn why_off(db: State, viewer: Viewer, ending: Ending) -> Text {
+pub fn why_off(db: State, viewer: Viewer, ending: Ending) -> Text {
   name = db.name_of(ending.by)
   reason = if ending.reason.is_blank() { "." } else { ": “{ending.reason.trim()}”" }
   match ending.cause {

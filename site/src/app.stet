@@ -6,6 +6,7 @@ import ./account_screen
 import ./agenda_screen
 import ./calendar_screen
 import ./flats_screen
+import ./record_screen
 import ./repair_form
 import ./repair_screen
 import ./reset_screens

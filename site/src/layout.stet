@@ -44,6 +44,9 @@ pub view Shell(children: view()) in Layout {
         <NavLink href="/calendar" icon={icons.calendar_days} is_current={@section == "calendar"}>
           if @is_landlord { "Calendar" } else { "My times" }
         </NavLink>
+        <NavLink href="/record" icon={icons.scroll_text} is_current={@section == "record"}>
+          "Record"
+        </NavLink>
         <NavLink href="/flats" icon={icons.house} is_current={@section == "flats"}>
           if @is_landlord { "Flats" } else { "My flat" }
         </NavLink>

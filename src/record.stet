@@ -1,0 +1,74 @@
+// The record of every visit: when it was reserved, who said yes, and what became of it.
+import fields
+import server/backend { Now, User }
+import ../share/slot { clock_text, day_text }
+import ./access { Viewer }
+import ./house_clock { HouseClock }
+import ./state { State }
+import ./visit { Visit }
+import ./visit_card
+
+// The table sorts by `start` and `reserved_at`, and shows `when` and `reserved` in their place.
+pub data VisitRow {
+  key id: Text,
+  repair_id: Text,
+  title: Text,
+  start: Moment,
+  when: Text,
+  flats: Text,
+  reserved_at: Moment,
+  reserved: Text,
+  status: Text,
+  details: Text,
+}
+
+pub VisitRow is fields.Fields
+
+pub data ClosedRepair { key id: Text, title: Text }
+pub data Record { visits: List<VisitRow>, closed: List<ClosedRepair> }
+
+export query mine(user: User, db: State, now: Now) -> Record {
+  (viewer, clock) = (access.viewer(db, user), HouseClock(db.house))
+  closed = if viewer.is_landlord() { closed_repairs(db, viewer) } else { [] }
+  visits = access.visits(db, viewer).map((id, visit) => {
+    slot = clock.slot(visit.period)
+    VisitRow {
+      id,
+      repair_id: visit.repair_id,
+      title: visit.title,
+      start: visit.period.start,
+      when: "{day_text(slot.day)} {slot.day.year}, {slot.hours_text()}",
+      flats: visit.flats.map(flat => db.house.flat_name(flat)).join(", "),
+      reserved_at: visit.reserved_at,
+      reserved: stamp(clock, visit.reserved_at),
+      status: visit.status(now).label(),
+      details: details(db, viewer, clock, visit),
+    }
+  })
+
+  Record { visits, closed }
+}
+
+fn closed_repairs(db: State, viewer: Viewer) -> List<ClosedRepair> {
+  var closed = List<ClosedRepair>()
+  for id, repair in access.repairs(db, viewer) {
+    if repair.is_closed { closed.push(ClosedRepair { id, title: repair.job.title }) }
+  }
+
+  closed.reversed()
+}
+
+fn details(db: State, viewer: Viewer, clock: HouseClock, visit: Visit) -> Text {
+  var lines = visit.yeses
+    .filter(yes => viewer.may_see(yes.flat))
+    .map(yes => Text("{stamp(clock, yes.at)}: {db.name_of(yes.by)} said yes."))
+  if visit.ending is some(ending) {
+    lines.push("{stamp(clock, ending.at)}: {visit_card.why_off(db, viewer, ending)}")
+  }
+
+  lines.join("\n")
+}
+
+fn stamp(clock: HouseClock, moment: Moment) -> Text {
+  "{day_text(clock.day(moment))}, {clock_text(clock.minutes(moment))}"
+}
