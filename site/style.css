@@ -13,11 +13,16 @@
 .flat-2 { --door: light-dark(#96660a, #e2b452) }
 .flat-3 { --door: light-dark(#74489d, #bb97de) }
 
+main section { border-top: 1px solid var(--border) }
 .columns { align-items: start }
+.alert { max-width: none }
+.list small { white-space: normal; overflow-wrap: anywhere }
+
+/* Flats */
+.house-form { max-width: none }
 .flat-card { border-top: 4px solid var(--door) }
 .flat-card { max-width: 34rem }
 .notice { --gap: .6rem; padding-top: .8rem; border-top: 1px solid var(--border) }
-.tenants small { overflow-wrap: anywhere }
 
 /* Signing in */
 .welcome {
@@ -58,14 +63,19 @@
 
 /* Repairs */
 .repair { --gap: .5rem }
+.repair > p { margin-block: 0 }
 .repair h3, .job-heading h1 { overflow-wrap: anywhere }
+.repair .status { align-items: baseline; margin: .3rem 0 0; white-space: normal }
 .repair h3 { font-size: 1.05rem }
 .job-heading { display: grid; gap: .5rem }
 .agenda { --column-width: 20rem; --gap: 2rem }
 .agenda > section { --gap: .9rem }
 .called-off { overflow-wrap: anywhere }
-.finder { --column-width: 21rem }
-.stretch { display: grid; grid-template-columns: 5.6rem 1fr auto; gap: .5rem; align-items: center; width: 100% }
+.finder { display: grid; grid-template-columns: minmax(0, 1fr) 23rem }
+@media (width < 60rem) {
+  .finder { grid-template-columns: minmax(0, 1fr) }
+  .finder .choices { order: -1 }
+}
+.stretch { display: grid; grid-template-columns: 5.2rem 1fr auto; gap: .5rem; align-items: center; width: 100% }
 .stretch > .form-error { grid-column: 1 / -1 }
-.earlier { overflow-wrap: anywhere }
 .record small { display: block; color: var(--muted-foreground) }

@@ -65,7 +65,7 @@ test "each flat is asked about a changed time, and the landlord can cancel it" {
     expect below.texts(css(".visit .badge")) == ["Not confirmed yet"]
     office = landlord().open_tab("/")
     expect office.texts(css(".ways-in span"))
-      == ["Flat 1", "someone will be home", "Flat 2", "hasn't said yes to this time"]
+      == ["Flat 1", "someone will be home", "Flat 2", "hasn't said yes yet"]
 
     bo.open_tab("/").click("Say yes to Thu 4 Mar, 14:00–16:00")
     expect becomes_true(15s, () => office.texts(css(".visit .badge")) == ["Confirmed"])
@@ -98,6 +98,7 @@ test "a visit leaves the list when it's over, and a new tenant doesn't see the l
     wait(52h)
     office = landlord().open_tab("/")
     expect office.texts(css(".visit h4")) == ["Tap"]
+    expect office.is_visible("No repair is waiting for a time.")
     expect office.has_text(css(".status"), "The visit on Wed 3 Mar is over.")
 
     landlord().send(Server.people.move_out(id_of("ann")))

@@ -2,7 +2,7 @@
 import time
 import server/backend { Now, Staff, User }
 import ../share/flat { Flat }
-import ../share/slot { Slot, step }
+import ../share/slot { Slot }
 import ./access
 import ./booking
 import ./calendar { Week }
@@ -10,8 +10,8 @@ import ./finder
 import ./house_clock { HouseClock }
 import ./state { State }
 
-// A stretch of one day in which a visit can start at any half hour, and still end in time.
-pub data Stretch { slot: Slot, last_start: Int }
+// A stretch of one day that suits every flat, and the times in it at which a visit could start.
+pub data Stretch { slot: Slot, starts: List<Int> }
 
 // `if_offered` would work if this flat offered it.
 pub data Hint { key flat: Flat, has_offered: Bool, if_offered: Slot? }
@@ -55,19 +55,16 @@ fn first_day(slots: [Slot], today: time.Date) -> time.Date {
   }
 }
 
-// Joins up slots that start half an hour apart.
+// Joins up slots that overlap or touch.
 fn stretches(slots: [Slot]) -> List<Stretch> {
   var joined = List<Stretch>()
   for next in slots {
-    if joined.last() is some(last)
-        and last.slot.day == next.day
-        and last.last_start + step == next.from {
-      joined[joined.size - 1] = Stretch {
-        slot: Slot { ..last.slot, to: next.to },
-        last_start: next.from,
-      }
+    if joined.last() is some(last) and last.slot.day == next.day and next.from <= last.slot.to {
+      edit stretch = joined[joined.size - 1]
+      stretch.slot.to = next.to
+      stretch.starts.push(next.from)
     } else {
-      joined.push(Stretch { slot: next, last_start: next.from })
+      joined.push(Stretch { slot: next, starts: [next.from] })
     }
   }
 

@@ -30,6 +30,7 @@ test "the landlord is shown the times that fit, reserves one, and then changes i
     expect tab.texts(css(".stretches li:first-child option")) == ["10:00–12:00", "10:30–12:30"]
 
     tab.click("Reserve in Thu 4 Mar, 14:00–17:00")
+    tab.click("Change the time")
     expect tab.texts(css(".visit .badge")) == ["Not confirmed yet"]
     expect tab.texts(css(".earlier b")) == ["Wed 3 Mar, 11:00–13:00"]
     expect history(ceiling).size == 2

@@ -20,6 +20,8 @@ view AgendaScreen() at "/" in Shell {
   live tenants = await Server.people.tenants()
   live notices = await Server.notice.list()
   live is_landlord = @me.flat is none
+  live visited = @agenda.waiting.filter(repair => repair.last_visit?.status == :over)
+  live unvisited = @agenda.waiting.filter(repair => repair.last_visit?.status != :over)
   live heading = if @is_landlord { "Repairs" } else { "Visits" }
 
   <title>{@heading}</title>
@@ -59,8 +61,12 @@ view AgendaScreen() at "/" in Shell {
     </section>
     <section class="waiting">
       <h2>"Waiting for a time"</h2>
-      if @agenda.waiting.is_empty() { <p class="empty">"No repair is waiting for a time."</p> }
-      for repair in @agenda.waiting {
+      if @unvisited.is_empty() { <p class="empty">"No repair is waiting for a time."</p> }
+      for repair in @unvisited {
+        <WaitingCard repair={repair} house={@house} is_landlord={@is_landlord}/>
+      }
+      if not @visited.is_empty() { <h2>"Visited, and still open"</h2> }
+      for repair in @visited {
         <WaitingCard repair={repair} house={@house} is_landlord={@is_landlord}/>
       }
     </section>

@@ -10,7 +10,7 @@ pub view HouseForm(house: House) {
   var draft = Draft.of(house)
 
   <form
-    class="card"
+    class="card house-form"
     edits={edit @draft}
     key={1}
     on.submit={

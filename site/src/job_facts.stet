@@ -10,9 +10,9 @@ pub view FlatTag(flat: Flat, house: House) {
   </span>
 }
 
-pub view JobFacts(job: Job, house: House) {
+pub view JobFacts(job: Job, house: House, has_flats: Bool = true) {
   <p class="facts">
-    for flat in job.flats { <FlatTag flat={flat} house={house}/> }
+    for flat in job.flats if has_flats { <FlatTag flat={flat} house={house}/> }
     <span><Icon name={icons.clock}/>{length_text(job.minutes)}</span>
     if not job.worker.is_blank() { <span><Icon name={icons.hard_hat}/>{job.worker}</span> }
   </p>

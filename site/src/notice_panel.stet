@@ -61,7 +61,7 @@ view ProposalForm(flat: Flat, agreed: NoticeHours, on.close) {
   >
     <label>
       "New notice"
-      <select name="hours" autofocus>
+      <select name="hours" value={if agreed == 48 { "24" } else { "48" }} autofocus>
         for hours in choices if hours != agreed {
           <option value="{hours}">{notice_text(hours)}</option>
         }

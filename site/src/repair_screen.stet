@@ -26,7 +26,7 @@ view RepairScreen(id: Text, from: time.Date? = none) at "/repairs/{id}" in Shell
     if @repair.is_closed {
       <button on.click={await Server.repairs.set_closed(id, false)}>"Reopen"</button>
     } else {
-      <a class="button ghost" href="/repairs/{id}/edit"><Icon name={icons.pencil}/>"Edit"</a>
+      <a class="button" href="/repairs/{id}/edit"><Icon name={icons.pencil}/>"Edit"</a>
       if @standing.is_empty() {
         <button on.click={await Server.repairs.set_closed(id, true)}>
           <Icon name={icons.check}/>"Close repair"
@@ -46,11 +46,15 @@ view RepairScreen(id: Text, from: time.Date? = none) at "/repairs/{id}" in Shell
       </h2>
       if not @repair.visits.is_empty() {
         <p class="muted">
-          if not @standing.is_empty() { "Reserving another time calls off the visit above. " }
           "Permission doesn't carry over, so each flat will have to say yes to the new time."
         </p>
       }
-      <TimeFinder plan={@repair.plan} found={@found} house={@house}/>
+      <TimeFinder
+        plan={@repair.plan}
+        found={@found}
+        house={@house}
+        has_visit={not @standing.is_empty()}
+      />
     </section>
   }
   if not @earlier.is_empty() { <EarlierVisits cards={@earlier.reversed()}/> }

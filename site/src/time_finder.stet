@@ -1,18 +1,19 @@
 // Where the landlord picks a time for a repair, from those that suit every flat it needs.
 import calls
 import router
+import widgets/dialog
 import widgets/toasts
 import ../../share/house { House }
 import ../../share/job { length_text }
-import ../../share/slot { Slot }
+import ../../share/slot { ClockTime, Slot }
 import ../../src/booking { Plan }
 import ../../src/suggestions { Hint, Stretch, Suggestions }
 import ./job_facts { FlatTag }
 import ./week_chart { Legend, WeekChart, WeekPicker }
 
-pub view TimeFinder(plan: Plan, found: Suggestions, house: House) {
+pub view TimeFinder(plan: Plan, found: Suggestions, house: House, has_visit: Bool) {
   <div class="columns finder">
-    <div class="card stack wide">
+    <div class="card stack">
       <WeekPicker
         week={found.week}
         on.turn={router.replace("/repairs/{plan.repair_id}?from={value}")}
@@ -20,13 +21,13 @@ pub view TimeFinder(plan: Plan, found: Suggestions, house: House) {
       <WeekChart week={found.week} house={house} fits={found.stretches.map(it => it.slot)}/>
       <Legend flats={plan.job.flats} house={house} has_fits={true}/>
     </div>
-    <div class="card stack">
+    <div class="card stack choices">
       if found.hints.is_empty() {
         <h3>"Times that suit every flat"</h3>
         if found.stretches.is_empty() { <p class="muted">"There are none in these seven days."</p> }
         <ul class="list stretches">
           for stretch in found.stretches key stretch.slot.text() {
-            <StretchRow plan={plan} stretch={stretch}/>
+            <StretchRow plan={plan} stretch={stretch} has_visit={has_visit}/>
           }
         </ul>
         if found.next is some(next) {
@@ -35,7 +36,7 @@ pub view TimeFinder(plan: Plan, found: Suggestions, house: House) {
           </a>
         }
       } else {
-        <h3>"No time suits every flat yet"</h3>
+        <h3>"No {if has_visit { "other time" } else { "time" }} suits every flat yet"</h3>
         <ul class="list hints">
           for hint in found.hints {
             <HintRow hint={hint} minutes={plan.job.minutes} house={house}/>
@@ -47,22 +48,27 @@ pub view TimeFinder(plan: Plan, found: Suggestions, house: House) {
   </div>
 }
 
-view StretchRow(plan: Plan, stretch: Stretch) {
+view StretchRow(plan: Plan, stretch: Stretch, has_visit: Bool) {
   live decision = calls.deciding_on(plan)
   live day = stretch.slot.day
 
+  fn reserve(from: ClockTime) {
+    is_sure = not has_visit
+      or await dialog.confirm(
+        "Change the visit to {slot.day_text(@day)} at {slot.clock_text(from)}?",
+        detail: "Its present time is called off straight away, and the new one isn't confirmed until every flat says yes.",
+        accept: "Change the time",
+      )
+    if not is_sure { return }
+    await Server.booking.reserve(@decision.seen, @day, from)
+    toasts.show("Reserved. The tenants will be told.", kind: :success)
+  }
+
   <li>
-    <form
-      class="stretch"
-      data-never-store=""
-      on.submit={
-        await Server.booking.reserve(@decision.seen, @day, form)
-        toasts.show("Reserved. The tenants will be told.", kind: :success)
-      }
-    >
+    <form class="stretch" data-never-store="" on.submit={await reserve(form)}>
       <b>{slot.day_text(@day)}</b>
       <select name="from" aria-label="Time in {stretch.slot.text()}">
-        for from in slot.steps(stretch.slot.from, stretch.last_start) {
+        for from in stretch.starts {
           <option value="{from}">
             {Slot { day: @day, from, to: from + plan.job.minutes }.hours_text()}
           </option>

@@ -33,7 +33,7 @@ pub view VisitPanel(card: VisitCard, house: House, is_landlord: Bool, is_brief: 
             {card.job.title}
           }
         </h4>
-        <JobFacts job={card.job} house={house}/>
+        <JobFacts job={card.job} house={house} has_flats={not is_landlord}/>
       }
       if is_landlord {
         <LandlordPart card={card} house={house}/>
@@ -63,7 +63,7 @@ view LandlordPart(card: VisitCard, house: House) {
       <li>
         <FlatTag flat={way_in.flat} house={house}/>
         if way_in.is_awaited {
-          <span class="warning"><Icon name={icons.hourglass}/>"hasn't said yes to this time"</span>
+          <span class="warning"><Icon name={icons.hourglass}/>"hasn't said yes yet"</span>
         } else {
           <span><EntryIcon entry={way_in.entry}/>{way_in.entry.label()}</span>
         }

@@ -16,22 +16,24 @@
   background: linear-gradient(to right, var(--border) 1px, transparent 0) 0 0 / calc(100% / 14), color-mix(in srgb, var(--door) 5%, transparent);
   user-select: none;
 }
-.lane:not(:only-of-type)::before { content: attr(data-flat); position: absolute; right: calc(100% + .3rem); font-size: .68rem; font-weight: 700; line-height: var(--lane); color: var(--door) }
+.lane::before { content: attr(data-flat); position: absolute; right: calc(100% + .3rem); font-size: .68rem; font-weight: 700; line-height: var(--lane); color: var(--door) }
 .editable .lane { cursor: cell; touch-action: pan-y }
 .editable .lane::before { display: none }
 .past { position: absolute; inset: 0 auto 0 0; border-right: 2px solid var(--primary); background: color-mix(in srgb, var(--muted-foreground) 16%, transparent); pointer-events: none }
 
-.bar { position: absolute; inset-block: 0; display: flex; align-items: center; gap: .3rem; padding-inline: .35rem; overflow: hidden; border-radius: 5px; font-size: .75rem; white-space: nowrap; container-type: inline-size }
+.bar { position: absolute; inset-block: 0; display: flex; align-items: center; gap: .3rem; overflow: hidden; border-radius: 5px; font-size: .75rem; white-space: nowrap; container-type: inline-size }
 .bar :global(svg) { flex: none; width: .85rem; height: .85rem }
-@container (width < 5.6rem) { .bar > span:not(.sr-only) { position: absolute; opacity: 0 } }
+.bar > :global(:first-child) { margin-left: .35rem }
+@container (width < 6.2rem) { .bar > span { position: absolute; opacity: 0 } }
+@container (width < 1.3rem) { .bar > :global(svg) { display: none } }
 
-.offer { --tint: color-mix(in srgb, var(--door, var(--muted-foreground)) 26%, var(--card)); background: var(--tint); box-shadow: inset 0 0 0 1px var(--door, var(--muted-foreground)) }
+.offer { --tint: color-mix(in srgb, var(--door, var(--muted-foreground)) 22%, var(--card)); background: var(--tint); box-shadow: inset 0 0 0 1px var(--door, var(--muted-foreground)) }
 .offer.by-key { background: repeating-linear-gradient(135deg, var(--tint) 0 4px, var(--card) 4px 8px) }
 .booked { background: var(--foreground); color: var(--background) }
 .booked.unconfirmed { background: var(--card); color: var(--foreground); outline: 1.5px dashed var(--foreground); outline-offset: -1.5px }
-.booked b { overflow: hidden; text-overflow: ellipsis; font-weight: 600 }
-.fit { border: 2px solid var(--success); pointer-events: none }
-.bar.fit { inset-block: -4px }
+.booked span { overflow: hidden; text-overflow: ellipsis; font-weight: 600 }
+.fits { position: relative; height: var(--lane) }
+.fit { background: var(--success); color: var(--background); font-weight: 600 }
 .dragged { background: var(--primary); color: var(--primary-foreground) }
 
 .legend { display: flex; flex-wrap: wrap; gap: .4rem 1.1rem; margin: 0; padding: 0; list-style: none; font-size: .82rem; color: var(--muted-foreground) }

@@ -7,7 +7,7 @@ import ../../share/house { House }
 import ../../share/slot { Slot, day_begins, day_ends, step }
 import ../../src/calendar { BookedTime, Lane, Week }
 
-// If `is_editable`, dragging along a lane picks a slot. Each of `fits` is outlined.
+// If `is_editable`, dragging along a lane picks a slot. Each of `fits` gets a green bar.
 pub view WeekChart(
   week: Week,
   house: House,
@@ -39,8 +39,15 @@ pub view WeekChart(
               on.pick={on.pick(value)}
             />
           }
-          for fit in fits if fit.day == day.date key fit.from {
-            <Bar class="fit" at={fit} title="{fit.hours_text()} suits every flat"></Bar>
+          if fits.any(fit => fit.day == day.date) {
+            <div class="fits">
+              for fit in fits if fit.day == day.date key fit.from {
+                <Bar class="fit" at={fit} title="{fit.hours_text()} suits every flat">
+                  <Icon name={icons.check}/>
+                  <span>{fit.hours_text()}</span>
+                </Bar>
+              }
+            </div>
           }
           if day.date == week.today and week.minutes_now > day_begins {
             <div class="past" style.width="{percent(min(week.minutes_now, day_ends))}%"></div>
@@ -81,7 +88,7 @@ view FlatLane(day: time.Date, lane: Lane, house: House, is_editable: Bool, on.pi
         title="{offer.slot.hours_text()}, {offer.entry.label()}"
       >
         <EntryIcon entry={offer.entry}/>
-        <span>{offer.slot.hours_text()}</span>
+        <span class.sr-only={not offer.visits.is_empty()}>{offer.slot.hours_text()}</span>
         <span class="sr-only">", {offer.entry.label()}"</span>
       </Bar>
       for visit in offer.visits key visit.slot.from { <VisitBar visit={visit}/> }
@@ -101,7 +108,8 @@ view VisitBar(visit: BookedTime) {
     at={visit.slot}
     title="{visit.title}, {visit.slot.hours_text()}, {@status}"
   >
-    <b>{visit.title}</b>
+    <Icon name={icons.wrench}/>
+    <span>{visit.title}</span>
   </Bar>
 }
 
