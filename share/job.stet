@@ -26,7 +26,11 @@ pub data Job {
 // The flats that it needs may read all of it, and the landlord may set all of it.
 pub Job is Json
 
-pub fn Job.length(self) -> Duration { 1m * @minutes }
+pub fn Job.length(self) -> Duration {
+  claim result.seconds() == @minutes * 60
+
+  1m * @minutes
+}
 
 pub fn length_text(minutes: Int) -> Text {
   if minutes < 60 { return "{minutes} minutes" }

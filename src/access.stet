@@ -17,6 +17,8 @@ pub fn viewer(db: State, user: User) -> Viewer {
   find_viewer(db, user.id, user.role) else fail calls.forbidden("You don't live in this house.")
 }
 
+pub fn as_landlord(_landlord: Staff) -> Viewer { Viewer { tenancy: none } }
+
 // Whom a mail is written for. It's none if they've moved out.
 pub fn reader_of_mail(db: State, member: Member) -> Viewer? {
   find_viewer(db, member.id, member.role)
@@ -44,7 +46,11 @@ pub fn Viewer.own_flat(self) -> Flat {
 
 // A flat's offers, in order of time. It's empty for a neighbour.
 pub fn offers(db: State, viewer: Viewer, flat: Flat) -> List<Offer> {
-  claim if viewer.tenancy is some(tenancy) and tenancy.flat != flat { result.is_empty() }
+  claim if viewer.tenancy is some(tenancy) and tenancy.flat != flat {
+    result.is_empty()
+  } else {
+    result == db.offered(flat)
+  }
 
   if not viewer.may_see(flat) { return [] }
   stored = db.offers.get(flat) else return []

@@ -22,6 +22,10 @@ export mutation say_yes(user: User, edit db: State, edit tx: Tx, visit_id: Text)
 
 // The time comes out of the flat's offers too, so that it can't just be reserved again.
 export mutation withdraw(user: User, edit db: State, edit tx: Tx, visit_id: Text, reason: Reason) {
+  claim if succeeds {
+    db.visits.row(visit_id) is some(it) and it.status(tx.now) is :called_off
+  }
+
   viewer = access.viewer(db, user)
   flat = viewer.own_flat()
   visit = access.standing_visit(db, viewer, visit_id, tx.now)
@@ -44,6 +48,7 @@ export mutation cancel(
   visit_id: Text,
   reason: Reason,
 ) {
-  _ = access.standing_visit(db, access.viewer(db, User.of_staff(landlord)), visit_id, tx.now)
-  db.call_off(visit_id, Ending { cause: :cancelled, by: tx.user_id, at: tx.now, reason })
+  var visit = access.standing_visit(db, access.as_landlord(landlord), visit_id, tx.now)
+  visit.ending = Ending { cause: :cancelled, by: tx.user_id, at: tx.now, reason }
+  db.visits.put(visit_id, visit)
 }

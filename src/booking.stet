@@ -9,7 +9,7 @@ import ../share/slot { ClockTime }
 import ./access { Viewer }
 import ./finder { Door, Obstacle }
 import ./house_clock { HouseClock }
-import ./periods { Period }
+import ./periods { Period, covers }
 import ./state { Repair, State }
 import ./visit { Ending, Visit }
 
@@ -37,31 +37,51 @@ export mutation reserve(
   if repair.is_closed { fail calls.invalid("This repair has been closed.") }
 
   period = period_from(HouseClock(db.house).moment(day, from), repair.job)
-  check_flats(db, access.viewer(db, User.of_staff(landlord)), repair_id, repair.job, period, tx.now)
-  for id, earlier in db.standing_visits(tx.now) {
-    if earlier.repair_id != repair_id { continue }
-    if earlier.period == period { fail calls.invalid("The visit is at that time already.") }
-    db.call_off(id, Ending { cause: :time_changed, by: tx.user_id, at: tx.now })
+  check_flats(db, access.as_landlord(landlord), repair_id, repair.job, period, tx.now)
+  replaced = db.visits_for(repair_id, tx.now)
+  if replaced.any((_, earlier) => earlier.period == period) {
+    fail calls.invalid("The visit is at that time already.")
   }
 
+  is_first = db.visit_count(repair_id) == 0
+  db.call_off(replaced, Ending { cause: :time_changed, by: tx.user_id, at: tx.now })
   db.visits.insert(tx.new_id(), Visit {
     repair_id,
     title: repair.job.title,
     flats: repair.job.flats,
     period,
     reserved_at: tx.now,
-    is_first: db.visit_count(repair_id) == 0,
+    is_first,
   })
 }
 
 fn period_from(start: Moment, job: Job) -> Period { Period { start, end: start + job.length() } }
 
 fn check_flats(db: State, viewer: Viewer, repair_id: Str, job: Job, period: Period, now: Moment) {
-  for door in doors(db, viewer, repair_id, job, now) {
-    if door.obstacle(period, now) is some(obstacle) {
-      fail calls.invalid(explain(db, door.flat, obstacle))
+  // The rules would all hold if every time were refused, so this claims just when one is accepted.
+  claim succeeds == every flat in job.flats { suits(db, repair_id, flat, period, now) }
+  proved require viewer.is_landlord()
+
+  for flat in job.flats { check_flat(db, viewer, repair_id, flat, period, now) }
+}
+
+fn check_flat(db: State, viewer: Viewer, repair_id: Str, flat: Flat, period: Period, now: Moment) {
+  claim if succeeds { suits(db, repair_id, flat, period, now) }
+  claim if fails { not suits(db, repair_id, flat, period, now) }
+  proved require viewer.is_landlord()
+
+  obstacle = door(db, viewer, repair_id, flat, now).obstacle(period, now) else return
+  fail calls.invalid(explain(db, flat, obstacle))
+}
+
+spec fn suits(db: State, repair_id: Str, flat: Flat, period: Period, now: Moment) -> Bool {
+  period.start - now >= db.notice(flat).duration()
+    and covers(db.offered(flat), period)
+    and every id: Text {
+      if db.visits.row(id) is some(other) and other.is_standing(now) and other.flats.has(flat) {
+        other.repair_id == repair_id or not other.period.overlaps(period)
+      }
     }
-  }
 }
 
 fn explain(db: State, flat: Flat, obstacle: Obstacle) -> Text {
@@ -73,16 +93,18 @@ fn explain(db: State, flat: Flat, obstacle: Obstacle) -> Text {
   }
 }
 
-// The job's flats, leaving out any that the viewer may not see. A repair's own visit isn't in its
-// way, since a new one would replace that.
+// The job's flats, leaving out any that the viewer may not see.
 pub fn doors(db: State, viewer: Viewer, repair_id: Str, job: Job, now: Moment) -> List<Door> {
-  job.flats.filter(flat => viewer.may_see(flat)).map(flat => Door {
+  job.flats.filter(flat => viewer.may_see(flat)).map(flat => door(db, viewer, repair_id, flat, now))
+}
+
+// A repair's own visit isn't in its way, since a new one would replace that.
+fn door(db: State, viewer: Viewer, repair_id: Str, flat: Flat, now: Moment) -> Door {
+  others = db.visits_to(flat, now).values().filter(other => other.repair_id != repair_id)
+  Door {
     flat,
     offers: access.offers(db, viewer, flat),
     notice: db.notice(flat).duration(),
-    busy: db.visits_to(flat, now)
-      .values()
-      .filter(other => other.repair_id != repair_id)
-      .map(other => other.period),
-  })
+    busy: others.map(other => other.period),
+  }
 }

@@ -21,7 +21,7 @@ export mutation update(landlord: Staff, edit db: State, edit tx: Tx, change: Edi
   }
 
   // Offers are saved as instants, so another zone would show them at hours that nobody offered.
-  viewer = access.viewer(db, User.of_staff(landlord))
+  viewer = access.as_landlord(landlord)
   has_offers = viewer.flats().any(flat => {
     access.offers(db, viewer, flat).any(offer => tx.now < offer.period.end)
   })

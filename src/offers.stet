@@ -75,20 +75,27 @@ export mutation take_back(user: User, edit db: State, edit tx: Tx, seen: Seen<Of
 
 // Saves a flat's offers for one of its tenants, and withdraws from any visit that they leave out.
 pub fn replace(edit db: State, edit tx: Tx, flat: Flat, offers: [Offer], reason: Str = "") {
-  for id, visit in db.visits_to(flat, tx.now) {
-    if covers(offers, visit.period) { continue }
-    db.call_off(id, Ending { cause: :withdrawn(flat), by: tx.user_id, at: tx.now, reason })
-  }
+  var left_out = db.visits_to(flat, tx.now)
+  left_out.retain((_, visit) => not covers(offers, visit.period))
+  db.call_off(left_out, Ending { cause: :withdrawn(flat), by: tx.user_id, at: tx.now, reason })
 
   // Offers that are over are dropped, so that they don't pile up.
   db.offers.put(flat, Private("{flat}", offers.filter(offer => tx.now < offer.period.end)))
+  prove every offer in offers {
+    if tx.now < offer.period.end { db.offered(flat).has(offer) }
+  }
+
+  prove every id: Text {
+    if db.visits.row(id) is some(visit) and visit.is_standing(tx.now) and visit.flats.has(flat) {
+      covers(offers, visit.period) and covers(db.offered(flat), visit.period)
+    }
+  }
 }
 
 // Whoever lives in the flat next hasn't agreed to anything.
 pub fn clear_for_next_tenant(edit db: State, edit tx: Tx, flat: Flat) {
-  for id, _ in db.visits_to(flat, tx.now) {
-    db.call_off(id, Ending { cause: :tenant_left, by: tx.user_id, at: tx.now })
-  }
-
+  ending = Ending { cause: :tenant_left, by: tx.user_id, at: tx.now }
+  visits = db.visits_to(flat, tx.now)
+  db.call_off(visits, ending)
   db.offers.remove(flat)
 }

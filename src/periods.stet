@@ -65,8 +65,14 @@ pub fn with_offer(offers: [Offer], added: Offer) -> List<Offer> {
     offer.entry == added.entry and offer.period.contains(added.period)
   }
 
+  // Joining up never offers a moment, or the key, that the tenant didn't.
+  claim every offer in result { is_from(offers, added, offer) }
+
   var period = added.period, updated = List<Offer>()
   for offer in without(offers, added.period) {
+    invariant is_from(offers, added, Offer { period, entry: added.entry })
+    invariant every kept in updated { is_from(offers, added, kept) }
+
     if offer.entry == added.entry and offer.period.end == period.start {
       period = Period { start: offer.period.start, end: period.end }
     } else if offer.entry == added.entry and offer.period.start == period.end {
@@ -78,4 +84,19 @@ pub fn with_offer(offers: [Offer], added: Offer) -> List<Offer> {
 
   updated.push(Offer { period, entry: added.entry })
   updated.sorted_by(offer => offer.period.start)
+}
+
+// Whether every moment of `joined` was offered with its way in, either earlier or in `added`.
+spec fn is_from(earlier: [Offer], added: Offer, joined: Offer) -> Bool {
+  every moment: Moment {
+    if joined.period.start <= moment < joined.period.end {
+      if added.period.start <= moment < added.period.end {
+        joined.entry == added.entry
+      } else {
+        any offer in earlier {
+          offer.entry == joined.entry and offer.period.start <= moment < offer.period.end
+        }
+      }
+    }
+  }
 }

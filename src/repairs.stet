@@ -12,7 +12,7 @@ pub data RepairDetails { plan: Plan, is_closed: Bool, visits: List<VisitCard> }
 
 export query one(landlord: Staff, db: State, now: Now, id: Text) -> RepairDetails {
   repair = access.repair(db, landlord, id)
-  cards = visit_card.cards(db, access.viewer(db, User.of_staff(landlord)), now)
+  cards = visit_card.cards(db, access.as_landlord(landlord), now)
   RepairDetails {
     plan: Plan(db, id, repair),
     is_closed: repair.is_closed,
@@ -37,7 +37,7 @@ export mutation update(
 ) -> Job {
   repair = access.repair(db, landlord, id)
   job = tidied(change.over(repair.job))
-  if db.standing_visits(tx.now).any((_, visit) => visit.repair_id == id and not visit.is_for(job)) {
+  if db.visits_for(id, tx.now).any((_, visit) => not visit.is_for(job)) {
     fail calls.invalid(
       "Tenants have been told the title, the flats and the length. Cancel the visit to change those."
     )
@@ -63,7 +63,7 @@ export mutation set_closed(
   is_closed: Bool,
 ) {
   repair = access.repair(db, landlord, id)
-  if is_closed and db.standing_visits(tx.now).any((_, visit) => visit.repair_id == id) {
+  if is_closed and not db.visits_for(id, tx.now).is_empty() {
     fail calls.invalid("This repair still has a visit. Cancel it, or wait until it's over.")
   }
 

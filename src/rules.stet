@@ -1,33 +1,30 @@
-// The rules that every change has to pass, whichever mutation made it. If one is broken, nothing is
-// saved. The mutations check first, so that they can say what's wrong in the person's own terms.
+// The rules about people, notice, repairs and offers. Each says whether a change, from `before` to
+// `after`, keeps to it. `State.rules` lists them all, with those in visit_rules.stet.
 import server/saved_state { Tx }
 import ../share/notice_hours { usual_notice }
 import ./roles { landlord_rank }
 import ./state { Notice, Side, State }
 
-pub fn about_people(before: State, after: State, edit tx: Tx) {
-  is_landlord = tx.role >= landlord_rank
-
-  only_own_name = after.names.all_changes(before.names, (id, _, _) => id == tx.user_id)
-  tx.guard_rule("only the landlord names someone else", is_landlord or only_own_name)
-
-  same_tenants = after.tenancies.all_changes(before.tenancies, (_, _, _) => false)
-  tx.guard_rule("only the landlord moves people in and out", is_landlord or same_tenants)
-
-  same_house = after.house == before.house
-  tx.guard_rule("only the landlord changes the house's details", is_landlord or same_house)
+pub fn only_landlord_manages(before: State, after: State, tx: Tx) -> Bool {
+  tx.role >= landlord_rank
+    or (after.house == before.house
+      and after.tenancies.all_changes(before.tenancies, (_, _, _) => false)
+      and after.repairs.all_changes(before.repairs, (_, _, _) => false))
 }
 
-pub fn about_notice(before: State, after: State, edit tx: Tx) {
-  is_agreed = after.notices.all_changes(before.notices, (flat, _, _) => {
+pub fn names_are_own(before: State, after: State, tx: Tx) -> Bool {
+  tx.role >= landlord_rank or after.names.all_changes(before.names, (id, _, _) => id == tx.user_id)
+}
+
+pub fn notice_is_agreed(before: State, after: State, tx: Tx) -> Bool {
+  after.notices.all_changes(before.notices, (flat, _, _) => {
     (was, now) = (before.notice(flat), after.notice(flat))
     if tx.role >= landlord_rank { return may_change_notice(:landlord, was, now) }
     before.lives_in(tx.user_id, flat) and may_change_notice(:flat, was, now)
   })
-
-  tx.guard_rule("notice changes when one side proposes and the other accepts", is_agreed)
 }
 
+// The landlord alone can put a short notice back up to the usual one, as when someone moves out.
 fn may_change_notice(side: Side, was: Notice, now: Notice) -> Bool {
   is_accepted =
     was.proposal is some(proposal) and proposal.by != side and proposal.hours == now.hours
@@ -36,24 +33,18 @@ fn may_change_notice(side: Side, was: Notice, now: Notice) -> Bool {
   is_own_proposal and (now.hours == was.hours or is_accepted or is_reset)
 }
 
-pub fn about_repairs(before: State, after: State, edit tx: Tx) {
-  same_repairs = after.repairs.all_changes(before.repairs, (_, _, _) => false)
-  tx.guard_rule("only the landlord changes repairs", tx.role >= landlord_rank or same_repairs)
-
-  keeps_job = after.repairs.all_changes(before.repairs, (id, _, new_repair) => {
+pub fn repairs_match_visits(before: State, after: State, tx: Tx) -> Bool {
+  after.repairs.all_changes(before.repairs, (id, old_repair, new_repair) => {
+    if old_repair is none or old_repair?.job == new_repair?.job { return true }
     after.standing_visits(tx.now).all((_, visit) => {
       visit.repair_id != id or (new_repair is some(repair) and visit.is_for(repair.job))
     })
   })
-
-  tx.guard_rule("a repair's title, flats and length don't change under its visit", keeps_job)
 }
 
-pub fn about_offers(before: State, after: State, edit tx: Tx) {
-  // The landlord can clear a flat's offers, as when someone moves out, but never add to them.
-  only_own_offers = after.offers.all_changes(before.offers, (flat, _, offers) => {
+// The landlord can clear a flat's offers, as when someone moves out, but never add to them.
+pub fn offers_are_own(before: State, after: State, tx: Tx) -> Bool {
+  after.offers.all_changes(before.offers, (flat, _, offers) => {
     before.lives_in(tx.user_id, flat) or (offers is none and tx.role >= landlord_rank)
   })
-
-  tx.guard_rule("only a flat's tenants offer times for it", only_own_offers)
 }

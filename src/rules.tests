@@ -7,6 +7,7 @@ import ./periods { by_key, hours }
 import ./state { Proposal, Repair, Tenancy }
 import ./visit { Ending, Visit }
 
+const for_the_landlord = "only the landlord changes the house, its tenants and its repairs"
 const now = Moment.epoch()
 
 // Ann, Bo and Cy live in flats 1, 2 and 3. The landlord has proposed 2 hours' notice to Cy.
@@ -55,7 +56,7 @@ test "only the landlord names someone else" {
 }
 
 test "only the landlord moves people in and out" {
-  rule = "only the landlord moves people in and out"
+  rule = for_the_landlord
   expect broken_by("landlord", db => db.tenancies.remove("ann")) == ""
   expect broken_by("bo", db => db.tenancies.remove("ann")) == rule
   expect broken_by("bo", db => db.tenancies.put("bo", Tenancy { flat: 1, since: now })) == rule
@@ -63,8 +64,7 @@ test "only the landlord moves people in and out" {
 
 test "only the landlord changes the house's details" {
   expect broken_by("landlord", db => { db.house.name = "Elm House" }) == ""
-  expect broken_by("ann", db => { db.house.name = "Elm House" })
-    == "only the landlord changes the house's details"
+  expect broken_by("ann", db => { db.house.name = "Elm House" }) == for_the_landlord
 }
 
 test "only a flat's tenants offer times for it" {
@@ -87,7 +87,7 @@ test "notice changes when one side proposes and the other accepts" {
 test "only the landlord changes repairs" {
   tap = Repair { job: Job { title: "Tap", flats: [1] } }
   expect broken_by("landlord", db => db.repairs.put("tap", tap)) == ""
-  expect broken_by("ann", db => db.repairs.put("tap", tap)) == "only the landlord changes repairs"
+  expect broken_by("ann", db => db.repairs.put("tap", tap)) == for_the_landlord
 }
 
 test "a repair's title, flats and length don't change under its visit" {

@@ -1,5 +1,7 @@
 // What the server saves. Every change to it has to pass the rules in rules.stet and
 // visit_rules.stet.
+part visit_table
+
 import server/members
 import server/private_rows { Private }
 import server/saved_state
@@ -25,7 +27,11 @@ pub type Side = landlord | flat
 pub data Proposal { hours: NoticeHours, by: Side }
 pub data Notice { hours: NoticeHours = usual_notice, proposal: Proposal? = none }
 
-pub fn Notice.duration(self) -> Duration { 1h * @hours }
+pub fn Notice.duration(self) -> Duration {
+  claim result.seconds() == @hours * 3600
+
+  1h * @hours
+}
 
 pub data Repair { job: Job, is_closed: Bool = false }
 
@@ -69,17 +75,98 @@ pub State is saved_state.Stored {
     news.queue_for_change(before, after, edit tx)
   }
 
+  // Each rule is tested at every change, and `stet prove` shows that no mutation can break it.
   fn rules(before: State, after: State, edit tx: saved_state.Tx) {
     // A new table won't compile until it's listed here. Give it a rule too.
     State { house: _, names: _, tenancies: _, notices: _, repairs: _, visits: _, offers: _ } = after
 
-    rules.about_people(before, after, edit tx)
-    rules.about_notice(before, after, edit tx)
-    rules.about_repairs(before, after, edit tx)
-    rules.about_offers(before, after, edit tx)
-    visit_rules.about_reserving(before, after, edit tx)
-    visit_rules.about_staying_inside_offers(before, after, edit tx)
-    visit_rules.about_answers(before, after, edit tx)
+    managed = tx.keeps_rule(
+      "only the landlord changes the house, its tenants and its repairs",
+      rules.only_landlord_manages(before, after, tx),
+    )
+    proved require managed
+
+    named =
+      tx.keeps_rule("only the landlord names someone else", rules.names_are_own(before, after, tx))
+    proved require named
+
+    agreed = tx.keeps_rule(
+      "notice changes when one side proposes and the other accepts",
+      rules.notice_is_agreed(before, after, tx),
+    )
+    proved require agreed
+
+    matched = tx.keeps_rule(
+      "a repair's title, flats and length don't change under its visit",
+      rules.repairs_match_visits(before, after, tx),
+    )
+    proved require matched
+
+    offered = tx.keeps_rule(
+      "only a flat's tenants offer times for it",
+      rules.offers_are_own(before, after, tx),
+    )
+    proved require offered
+
+    reserved = tx.keeps_rule(
+      "only the landlord reserves a visit, and it's for the whole job",
+      visit_rules.landlord_reserves_whole_job(before, after, tx),
+    )
+    proved require reserved
+
+    notified = tx.keeps_rule(
+      "nobody gets less notice than was agreed",
+      visit_rules.notice_is_given(before, after, tx),
+    )
+    proved require notified
+
+    apart = tx.keeps_rule(
+      "no flat has two visits at once, and no repair has two to come",
+      visit_rules.nothing_clashes(before, after, tx),
+    )
+    proved require apart
+
+    afresh = tx.keeps_rule(
+      "permission never carries over to a changed time",
+      visit_rules.permission_starts_afresh(before, after),
+    )
+    proved require afresh
+
+    inside = tx.keeps_rule(
+      "a visit is reserved inside an offer from every flat it needs",
+      visit_rules.starts_inside_offers(before, after),
+    )
+    proved require inside
+
+    still_inside = tx.keeps_rule(
+      "a visit only stands while its time is on offer",
+      visit_rules.stays_inside_offers(before, after, tx),
+    )
+    proved require still_inside
+
+    fixed = tx.keeps_rule(
+      "a visit's time and flats never change",
+      visit_rules.time_is_fixed(before, after),
+    )
+    proved require fixed
+
+    off = tx.keeps_rule(
+      "a visit that's off or over stays that way",
+      visit_rules.stays_off(before, after, tx),
+    )
+    proved require off
+
+    answered = tx.keeps_rule(
+      "only a flat's tenants say yes for it",
+      visit_rules.yeses_are_own(before, after, tx),
+    )
+    proved require answered
+
+    ended = tx.keeps_rule(
+      "a tenant withdraws for their own flat, and only the landlord cancels",
+      visit_rules.endings_are_own(before, after, tx),
+    )
+    proved require ended
   }
 }
 
@@ -91,25 +178,8 @@ pub fn State.lives_in(self, user_id: Str, flat: Flat) -> Bool {
 
 pub fn State.notice(self, flat: Flat) -> Notice { @notices.get(flat) else Notice {} }
 
-// How many visits have ever been reserved for a repair.
-pub fn State.visit_count(self, repair_id: Str) -> Int {
-  @visits.count_by(it => it.repair, repair_id)
-}
-
-// The visits that are still to come or under way, by id. Three flats have few enough to read all.
-pub fn State.standing_visits(self, now: Moment) -> Map<Text, Visit> {
-  var standing = @visits.all().to_map()
-  standing.retain((_, visit) => visit.is_standing(now))
-  standing
-}
-
-// The standing visits that need this flat.
-pub fn State.visits_to(self, flat: Flat, now: Moment) -> Map<Text, Visit> {
-  var visits = @standing_visits(now)
-  visits.retain((_, visit) => visit.flats.has(flat))
-  visits
-}
-
-pub fn State.call_off(edit self, visit_id: Str, ending: Ending) {
-  _ = @visits.update(visit_id, visit => { visit.ending = ending })
+// A flat's offers, for claims. Code gets them from access.offers.
+pub spec fn State.offered(self, flat: Flat) -> [Offer] {
+  stored = @offers.row(flat) else return []
+  stored.read(private_rows.read_as(stored.owner)) else []
 }

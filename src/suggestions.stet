@@ -30,9 +30,9 @@ export query for_repair(
   from: time.Date?,
 ) -> Suggestions {
   (job, clock) = (access.repair(db, landlord, id).job, HouseClock(db.house))
-  viewer = access.viewer(db, User.of_staff(landlord))
+  viewer = access.as_landlord(landlord)
   doors = booking.doors(db, viewer, id, job, now)
-  current = db.standing_visits(now).values().first_where(visit => visit.repair_id == id)?.period
+  current = db.visits_for(id, now).values().first()?.period
   slots = finder.openings(doors, job.length(), now)
     .filter(period => some(period) != current)
     .map(period => clock.slot(period))

@@ -22,7 +22,11 @@ pub data Visit {
 }
 
 // Whether it's still to come or under way, even if it isn't confirmed yet.
-pub fn Visit.is_standing(self, now: Moment) -> Bool { @ending is none and now < @period.end }
+pub fn Visit.is_standing(self, now: Moment) -> Bool {
+  claim result == (@status(now) is :confirmed | :unconfirmed)
+
+  @ending is none and now < @period.end
+}
 
 // A flat's offer is its permission for a repair's first visit. Any later one needs its yes too.
 pub fn Visit.is_waiting_for(self, flat: Flat) -> Bool {

@@ -21,17 +21,19 @@ fn broken_by_adding(visit: Visit, user_id: Str = "landlord") -> Text {
 }
 
 fn call_off(edit db: State, cause: Cause) {
-  db.call_off("visit", Ending { cause, by: "", at: Moment.epoch() })
+  visits = db.standing_visits(Moment.epoch())
+  db.call_off(visits, Ending { cause, by: "", at: Moment.epoch() })
 }
 
 test "a new visit has to be the landlord's, for the whole job, offered, free and far enough off" {
   expect broken_by_adding(tap_visit(each(24, 29, 32, 59))) == ""
-  expect broken_by_adding(tap_visit(24), user_id: "bo") == "only the landlord reserves a visit"
+  expect broken_by_adding(tap_visit(24), user_id: "bo").contains("only the landlord reserves")
   expect broken_by_adding(tap_visit(23)) == "nobody gets less notice than was agreed"
   expect broken_by_adding(tap_visit(31)).contains("no flat has two visits at once")
   expect broken_by_adding(tap_visit(60)).contains("inside an offer from every flat")
-  expect broken_by_adding(Visit { ..tap_visit(24), flats: [1] }).contains("needs the same flats")
-  expect broken_by_adding(Visit { ..tap_visit(24), period: hours(24, 26) }).contains("as long as")
+  expect broken_by_adding(Visit { ..tap_visit(24), flats: [1] }).contains("for the whole job")
+  expect broken_by_adding(Visit { ..tap_visit(24), period: hours(24, 26) })
+    .contains("for the whole job")
 }
 
 test "a changed time replaces the visit, and starts with nobody's permission" {

@@ -53,6 +53,7 @@ pub view NoticePanel(terms: FlatNotice, is_landlord: Bool) {
 }
 
 view ProposalForm(flat: Flat, agreed: NoticeHours, on.close) {
+  // allow(unchecked-edit): the field only suggests a notice, and shows nothing that's saved.
   <form
     on.submit={
       await Server.notice.propose(flat, form)
