@@ -81,6 +81,8 @@ pub fn replace(edit db: State, edit tx: Tx, flat: Flat, offers: [Offer], reason:
 
   // Offers that are over are dropped, so that they don't pile up.
   db.offers.put(flat, Private("{flat}", offers.filter(offer => tx.now < offer.period.end)))
+
+  // No visit needed one of those, since an offer lasts as long as any visit inside it.
   prove every offer in offers {
     if tx.now < offer.period.end { db.offered(flat).has(offer) }
   }

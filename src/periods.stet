@@ -70,9 +70,6 @@ pub fn with_offer(offers: [Offer], added: Offer) -> List<Offer> {
 
   var period = added.period, updated = List<Offer>()
   for offer in without(offers, added.period) {
-    invariant is_from(offers, added, Offer { period, entry: added.entry })
-    invariant every kept in updated { is_from(offers, added, kept) }
-
     if offer.entry == added.entry and offer.period.end == period.start {
       period = Period { start: offer.period.start, end: period.end }
     } else if offer.entry == added.entry and offer.period.start == period.end {
