@@ -33,10 +33,9 @@ Outbox is jobs.Queue {
 // This runs as part of every change, so no mutation can reserve or call off a visit in silence.
 pub fn queue_for_change(before: State, after: State, edit tx: Tx) {
   _ = after.repairs.all_changes(before.repairs, (id, old_repair, new_repair) => {
-    if old_repair is none and new_repair is some(repair) {
-      tell(after, edit tx, repair.job.flats, :repair(id))
-    }
-
+    needed = new_repair?.job.flats else return true
+    newly_needed = needed.filter(flat => not (old_repair is some(was) and was.job.flats.has(flat)))
+    if not newly_needed.is_empty() { tell(after, edit tx, newly_needed, :repair(id)) }
     true
   })
 

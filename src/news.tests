@@ -1,10 +1,13 @@
+import calls { Edit }
 import server/scenarios { Checkpoint, checkpoint, kill, last_as_reply, start, wait }
+import ../share/job { Job }
+import ./account { landlord }
+import ./answers
 import ./booking { leaking_ceiling, reserve_at }
 import ./main { play }
 import ./offers { offer }
 import ./people { tenant }
 import ./repairs { add_repair }
-import ./answers
 
 with scenarios
 
@@ -21,6 +24,17 @@ test "a new repair asks its flats for times, and nobody else" {
     _ = add_repair("Ceiling\r\nBcc: cy@example.com", [1, 2])
     expect mails_to("ann", since) is [letter] and letter.contains("It takes 2 hours. Please offer")
     expect mails_to(each("cy", "landlord"), since).is_empty()
+  })
+}
+
+test "a flat that's added to a repair is asked for times, and the others aren't asked again" {
+  play(() => {
+    (_, _, ceiling) = leaking_ceiling()
+    _ = tenant("cy", 3)
+    wait(30s)
+    (since, job) = (checkpoint(), Job { title: "Ceiling", flats: [1, 2], minutes: 120 })
+    _ = landlord().send(Server.repairs.update(ceiling, Edit.of(job, Job { ..job, flats: [1, 3] })))
+    expect mails_to("cy", since).size == 1 and mails_to("ann", since).is_empty()
   })
 }
 
