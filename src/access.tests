@@ -1,13 +1,14 @@
 import calls { Seen }
 import server/access_test { Customer }
+import server/request_search
 import server/scenarios { anonymous }
 import server/two_worlds
 import ./account { landlord }
 import ./answers
-import ./booking { reserve_at }
+import ./booking { leaking_ceiling, reserve_at }
 import ./main { play }
 import ./notice { agree_notice }
-import ./offers { offer, offered_times }
+import ./offers { NewOffer, march, offer, offered_times }
 import ./people { id_of, tenant }
 import ./repairs { add_repair }
 
@@ -21,8 +22,56 @@ test "each route keeps flats apart" with scenarios {
   ])
 }
 
-// This plays a scene twice, changing only a secret, and fails if any route then sends an outsider
-// something different.
+// This sends generated requests, moves the clock and restarts the server.
+test "no request breaks a rule or panics" (seed: request_search.Seed) with scenarios {
+  set_time_limit(10m)
+  request_search.run(play, seed, set_up_flat)
+}
+
+// The next tests play a scene twice, changing only a secret, and fail if any route then sends an
+// outsider something different.
+test "a neighbour can't tell when a flat is in or out, even with a repair that needs both"
+    with scenarios {
+  set_time_limit(5m)
+  two_worlds.run(play, worlds => {
+    (ann, bo, _) = leaking_ceiling()
+    away = NewOffer { day: march(2), from: 600, to: 1200, entry: :key }
+    _ = worlds.secretly(
+      owner: bo,
+      outsiders: [ann, anonymous()],
+      () => bo.post_call(Server.offers.add(away)),
+    )
+    offer(ann, 2, 10, 20)
+  })
+}
+
+test "a neighbour can't tell how a flat lets someone in" with scenarios {
+  set_time_limit(5m)
+  two_worlds.run(play, worlds => {
+    (ann, bo, ceiling) = leaking_ceiling()
+    visit = reserve_at(ceiling, 3, 10)
+    _ = worlds.secretly(
+      owner: bo,
+      outsiders: [ann],
+      () => bo.post_call(Server.answers.set_entry(visit, :home)),
+    )
+  })
+}
+
+test "a neighbour can't tell why a flat withdrew" with scenarios {
+  set_time_limit(5m)
+  two_worlds.run(play, worlds => {
+    (ann, bo, ceiling) = leaking_ceiling()
+    visit = reserve_at(ceiling, 3, 10)
+    _ = worlds.secretly_either(
+      owner: bo,
+      outsiders: [ann],
+      () => bo.post_call(Server.answers.withdraw(visit, "I'm in hospital.")),
+      () => bo.post_call(Server.answers.withdraw(visit, "I'm on holiday.")),
+    )
+  })
+}
+
 test "a neighbour can't tell what a tenant's email address is" with scenarios {
   set_time_limit(5m)
   two_worlds.run(play, worlds => {
