@@ -1,7 +1,7 @@
 import calls { Seen }
 import server/access_test { Customer }
 import server/request_search
-import server/scenarios { anonymous }
+import server/scenarios { TestClient, anonymous }
 import server/two_worlds
 import ./account { landlord }
 import ./answers
@@ -42,6 +42,7 @@ test "a neighbour can't tell when a flat is in or out, even with a repair that n
       () => bo.post_call(Server.offers.add(away)),
     )
     offer(ann, 2, 10, 20)
+    take_back_last_offer(ann)
   })
 }
 
@@ -55,6 +56,7 @@ test "a neighbour can't tell how a flat lets someone in" with scenarios {
       outsiders: [ann],
       () => bo.post_call(Server.answers.set_entry(visit, :home)),
     )
+    take_back_last_offer(ann)
   })
 }
 
@@ -69,6 +71,7 @@ test "a neighbour can't tell why a flat withdrew" with scenarios {
       () => bo.post_call(Server.answers.withdraw(visit, "I'm in hospital.")),
       () => bo.post_call(Server.answers.withdraw(visit, "I'm on holiday.")),
     )
+    take_back_last_offer(ann)
   })
 }
 
@@ -83,6 +86,12 @@ test "a neighbour can't tell what a tenant's email address is" with scenarios {
       () => owner.post_call(Server.people.invite(1, "Ann", "amy@example.com")),
     )
   })
+}
+
+// two_worlds can't make up this call by itself.
+fn take_back_last_offer(resident: TestClient) {
+  last = offered_times(resident).last() else panic("nothing is on offer")
+  resident.send(Server.offers.take_back(Seen.of(last)))
 }
 
 // This is called for each of two flats, on one server.

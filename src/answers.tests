@@ -121,31 +121,29 @@ test "a move out calls off that flat's visits, and no others" {
 
 test "if a time is taken back as it's reserved, one of the two is refused" {
   play(() => {
-    simulate(only: [], () => {
-      (ann, _, ceiling) = leaking_ceiling()
-      people = [landlord(), copy ann]
-      attempts = [
-        reserving(ceiling, 3, 10),
-        Server.offers.take_back(Seen.of(offered_times(ann)[0])),
-      ]
-      succeeded = tasks.map_index(2, i => people[i].post_call(attempts[i]).status() == 200)
-      expect succeeded[0] != succeeded[1]
-      expect visits_of(ceiling).is_empty() == succeeded[1]
-    })
+    (ann, _, ceiling) = leaking_ceiling()
+    people = [landlord(), copy ann]
+    attempts = [reserving(ceiling, 3, 10), Server.offers.take_back(Seen.of(offered_times(ann)[0]))]
+    wait(30s)  // so that the set-up's mail isn't part of the race
+    succeeded = simulate(
+      only: [],
+      () => tasks.map_index(2, i => people[i].post_call(attempts[i]).status() == 200),
+    )
+    expect succeeded[0] != succeeded[1]
+    expect visits_of(ceiling).is_empty() == succeeded[1]
   })
 }
 
 test "a withdrawal wins over a yes that's sent at the same time" {
   play(() => {
-    simulate(only: [], () => {
-      (ann, bo, ceiling) = leaking_ceiling()
-      _ = reserve_at(ceiling, 3, 10)
-      visit = reserve_at(ceiling, 4, 14)
-      ann.send(Server.answers.say_yes(visit))
-      (people, attempts) =
-        ([bo, ann], [Server.answers.say_yes(visit), Server.answers.withdraw(visit, "")])
-      _ = tasks.map_index(2, i => people[i].post_call(attempts[i]))
-      expect visits_of(ceiling)[1].status is :called_off
-    })
+    (ann, bo, ceiling) = leaking_ceiling()
+    _ = reserve_at(ceiling, 3, 10)
+    visit = reserve_at(ceiling, 4, 14)
+    ann.send(Server.answers.say_yes(visit))
+    people = [bo, ann]
+    attempts = [Server.answers.say_yes(visit), Server.answers.withdraw(visit, "")]
+    wait(30s)
+    _ = simulate(only: [], () => tasks.map_index(2, i => people[i].post_call(attempts[i])))
+    expect visits_of(ceiling)[1].status is :called_off
   })
 }
