@@ -1,11 +1,14 @@
 import test_tabs { css }
 import server/scenarios { becomes_true, wait }
+import ../share/job { Job }
 import ./account { landlord }
 import ./booking { leaking_ceiling, reserve_at }
 import ./main { play }
 import ./offers { offer }
 import ./people { id_of, tenant }
 import ./repairs { add_repair }
+import ./answers
+import ./notice
 
 with scenarios, test_tabs
 
@@ -104,5 +107,41 @@ test "a visit leaves the list when it's over, and a new tenant doesn't see the l
     landlord().send(Server.people.move_out(id_of("ann")))
     agenda = tenant("di", 1).send(Server.agenda.mine())
     expect agenda.called_off.is_empty() and agenda.waiting.all(it => it.last_visit is none)
+  })
+}
+
+test "a tenant reads who's coming, and can say that they'll be home after all" {
+  play(() => {
+    (_, bo, ceiling) = leaking_ceiling()
+    job = Job { title: "Tap", flats: [2], worker: "Dev", note: "Clear the sink." }
+    _ = (reserve_at(landlord().send(Server.repairs.add(job)), 3, 15), reserve_at(ceiling, 4, 14))
+    tab = bo.open_tab("/")
+    expect tab.texts(css(".leaf > *")) == ["Wed", "3", "Mar", "Thu", "4", "Mar"]
+    expect tab.is_visible("Dev") and tab.is_visible("Clear the sink.")
+    tab.click("I'll be home instead")
+    expect tab.texts(css(".way-in"))[0] == "Getting in: someone will be home"
+  })
+}
+
+test "a day's visits are in order, and one that's off is listed until its time has gone by" {
+  play(() => {
+    (_, bo, ceiling) = leaking_ceiling()
+    _ = (reserve_at(add_repair("Tap", [2]), 4, 16), reserve_at(add_repair("Lock", [2]), 4, 8))
+    bo.send(Server.answers.withdraw(reserve_at(ceiling, 3, 10), ""))
+    wait(50h)
+    tab = bo.open_tab("/")
+    expect tab.texts(css(".visit h4")) == ["Lock", "Tap"] and tab.count(css(".called-off li")) == 1
+    wait(1h)
+    tab.reload()
+    expect tab.count(css(".called-off li")) == 0
+  })
+}
+
+test "a proposed notice is pointed out to the side that has to answer it" {
+  play(() => {
+    (bo, reminder) = (tenant("bo", 2), "A change of notice is waiting for your answer.")
+    bo.send(Server.notice.propose(2, 48))
+    expect landlord().open_tab("/").is_visible(reminder)
+    expect not bo.open_tab("/").is_visible(reminder)
   })
 }

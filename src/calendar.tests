@@ -1,5 +1,5 @@
 import test_tabs { css, open_blank_tab }
-import server/scenarios
+import server/scenarios { wait }
 import ./account { landlord, sign_in_by_form }
 import ./booking { history, leaking_ceiling, reserve_at }
 import ./main { play }
@@ -78,5 +78,20 @@ test "a tenant is asked before they take back a time that has a visit in it" {
     tab.click("Take back Wed 3 Mar, 09:00–13:00")
     tab.click("Take it back")
     expect history(ceiling) == ["Wed 3 Mar, 10:00–12:00 called_off"]
+  })
+}
+
+test "the chart marks the time now and an unconfirmed visit, and turns a week at a time" {
+  play(() => {
+    (_, _, ceiling) = leaking_ceiling()
+    _ = (reserve_at(ceiling, 3, 10), reserve_at(ceiling, 4, 14))
+    wait(5h)
+    tab = landlord().open_tab("/calendar")
+    expect tab.attribute(css(".today .past"), "style") == "width: 50%;"
+    expect tab.attribute(css(".flat-2 .booked"), "title")
+      == "Ceiling, 14:00–16:00, not confirmed yet"
+    expect tab.is_disabled("Earlier week")
+    for button in ["Later week", "Later week", "Earlier week"] { tab.click(button) }
+    expect tab.is_visible("Mon 8 Mar to Sun 14 Mar")
   })
 }

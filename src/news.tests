@@ -98,3 +98,13 @@ test "the landlord is told when the key may no longer be used" {
     expect mails_to("ann", since).is_empty()
   })
 }
+
+test "someone who hasn't accepted their invitation isn't told about the flat" {
+  play(() => {
+    landlord().send(Server.people.invite(1, "Ann", "typo@example.com"))
+    wait(30s)
+    since = checkpoint()
+    _ = add_repair("Ceiling", [1])
+    expect mails_to("typo", since).is_empty()
+  })
+}

@@ -86,3 +86,15 @@ test "a time that's taken back while the landlord reserves it is refused, and th
     expect history(ceiling).is_empty()
   })
 }
+
+test "a gap splits a day's times, and the week's last day has its own" {
+  play(() => {
+    ann = tenant("ann", 1)
+    offer(ann, 7, 9, 11)
+    offer(ann, 7, 12, 15)
+    tab = landlord().open_tab("/repairs/{add_repair("Tap", [1])}")
+    expect tab.texts(css(`[data-day="2027-03-07"] .fit`)) == ["09:00–11:00", "12:00–15:00"]
+    expect tab.texts(css(".stretch option"))
+      == ["09:00–11:00", "12:00–14:00", "12:30–14:30", "13:00–15:00"]
+  })
+}
