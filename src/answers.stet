@@ -1,6 +1,5 @@
 // What people do about a visit once it's reserved. A visit's time never changes, so its id says
 // exactly what a tenant is answering, however old their screen is.
-import calls
 import server/backend { Staff, Tx, User }
 import ../share/entry { Entry }
 import ./access

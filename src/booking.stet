@@ -1,7 +1,7 @@
 // The landlord reserves a time for a repair, or changes it.
 import calls { Seen }
 import time
-import server/backend { Staff, Tx, User }
+import server/backend { Staff, Tx }
 import ../share/flat { Flat }
 import ../share/job { Job }
 import ../share/notice_hours { notice_text }

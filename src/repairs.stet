@@ -1,6 +1,6 @@
 // The landlord enters repairs, edits them and closes them.
 import calls { Edit }
-import server/backend { Now, Staff, Tx, User }
+import server/backend { Now, Staff, Tx }
 import ../share/flat { all_flats }
 import ../share/job { Job, NeededFlats }
 import ./access

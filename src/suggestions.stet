@@ -1,6 +1,6 @@
 // The times that the landlord can choose from for a repair, a week at a time.
 import time
-import server/backend { Now, Staff, User }
+import server/backend { Now, Staff }
 import ../share/flat { Flat }
 import ../share/slot { Slot }
 import ./access
