@@ -36,3 +36,13 @@ test "the landlord names the flats, and a tenant sees their own" with scenarios,
     expect tenant("bo", 2).open_tab("/flats").texts(css(".flat-card h2")) == ["First floor"]
   })
 }
+
+test "the landlord finds their time zone by typing a city" with scenarios, test_tabs {
+  play(() => {
+    tab = landlord().open_tab("/flats")
+    tab.type("Time zone", "dublin")
+    tab.click(css("[role=option]", text: "Europe/Dublin"))
+    tab.click("Save details")
+    expect landlord().send(Server.house_settings.details()).time_zone == "Europe/Dublin"
+  })
+}

@@ -1,12 +1,13 @@
 // The landlord's form for the names of the house and its flats, and its time zone.
 import editing { Draft }
+import text_search
+import widgets/combobox
 import widgets/toasts
 import ../../share/house { House }
 import ../../src/house_settings
 import ./layout { Field }
 
 pub view HouseForm(house: House) {
-  live time_zones = Server.house_settings.time_zones()
   var draft = Draft.of(house)
 
   <form
@@ -20,16 +21,7 @@ pub view HouseForm(house: House) {
   >
     <div class="columns">
       <Field label="Name of the house" value={edit @draft.name} required/>
-      <div>
-        <label>
-          "Time zone"
-          <select value={edit @draft.time_zone}>
-            for name in @time_zones else [copy house.time_zone] {
-              <option value={name}>{name}</option>
-            }
-          </select>
-        </label>
-      </div>
+      <TimeZoneField time_zone={edit @draft.time_zone}/>
     </div>
     <div class="columns">
       <Field label="Name of flat 1" value={edit @draft.flat_1} required/>
@@ -38,4 +30,25 @@ pub view HouseForm(house: House) {
     </div>
     <footer><button>"Save details"</button></footer>
   </form>
+}
+
+view TimeZoneField(edit time_zone: Draft<Text>) {
+  live names = Server.house_settings.time_zones()
+  live matches = (@names else []).filter(name => text_search.contains(name, @time_zone.text()))
+
+  <div>
+    <label>
+      "Time zone"
+      <combobox.Combobox
+        text={@time_zone.text()}
+        options={@matches}
+        no_options="Try the name of a large city nearby."
+        form-part={edit @time_zone}
+        on.input={@time_zone.set(value)}
+        on.pick={@time_zone.set(value)}
+      >
+        view row(name) { {name} }
+      </combobox.Combobox>
+    </label>
+  </div>
 }
