@@ -10,7 +10,7 @@ import ./periods { Offer }
 import ./state { State }
 import ./visit { Visit }
 
-pub data BookedTime { repair_id: Text, title: Text, slot: Slot, is_confirmed: Bool }
+pub data BookedTime { title: Text, slot: Slot, is_confirmed: Bool }
 pub data OfferedTime { slot: Slot, entry: Entry, visits: List<BookedTime> }
 pub data Lane { key flat: Flat, offers: List<OfferedTime> }
 pub data Day { key date: time.Date, lanes: List<Lane> }
@@ -36,7 +36,6 @@ pub fn OfferedTime.new(
     slot: clock.slot(offer.period),
     entry: offer.entry,
     visits: inside.sorted_by(visit => visit.period.start).map(visit => BookedTime {
-      repair_id: visit.repair_id,
       title: visit.title,
       slot: clock.slot(visit.period),
       is_confirmed: visit.status(now) is :confirmed,

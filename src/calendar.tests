@@ -44,9 +44,9 @@ test "the landlord's chart has each offer in its own day and lane, wherever they
 
     (anns, cys) =
       (css(`[data-day="2027-03-02"] .flat-1 .bar`), css(`[data-day="2027-03-03"] .flat-3 .bar`))
-    expect tab.attribute(anns, "title") == "07:00–14:00, someone will be home"
+    expect tab.attribute(anns, "data-tip") == "07:00–14:00, someone will be home"
     expect tab.attribute(anns, "style") == "left: 0%; right: 50%;"
-    expect tab.attribute(cys, "title") == "14:00–21:00, use the key"
+    expect tab.attribute(cys, "data-tip") == "14:00–21:00, use the key"
     expect tab.attribute(cys, "style") == "left: 50%; right: 0%;"
   })
 }
@@ -70,7 +70,7 @@ test "a tenant is asked before they take back a time that has a visit in it" {
     (ann, _, ceiling) = leaking_ceiling()
     _ = reserve_at(ceiling, 3, 10)
     tab = ann.open_tab("/calendar")
-    expect tab.attribute(css(".bar.booked"), "title") == "Ceiling, 10:00–12:00, confirmed"
+    expect tab.attribute(css(".bar.booked"), "data-tip") == "Ceiling, 10:00–12:00, confirmed"
     tab.click("Take back Wed 3 Mar, 09:00–13:00")
     expect tab.is_visible("This withdraws your permission for Ceiling (10:00–12:00).")
     tab.click("Keep it")
@@ -88,7 +88,7 @@ test "the chart marks the time now and an unconfirmed visit, and turns a week at
     wait(5h)
     tab = landlord().open_tab("/calendar")
     expect tab.attribute(css(".today .past"), "style") == "width: 50%;"
-    expect tab.attribute(css(".flat-2 .booked"), "title")
+    expect tab.attribute(css(".flat-2 .booked"), "data-tip")
       == "Ceiling, 14:00–16:00, not confirmed yet"
     expect tab.is_disabled("Earlier week")
     for button in ["Later week", "Later week", "Earlier week"] { tab.click(button) }

@@ -18,7 +18,7 @@ test "the landlord is shown the times that fit, reserves one, and then changes i
     expect tab.texts(css(".stretch b")) == ["Wed 3 Mar", "Thu 4 Mar"]
     expect tab.texts(css(".stretches li:first-child option"))
       == ["10:00–12:00", "10:30–12:30", "11:00–13:00"]
-    expect tab.attribute(css(`[data-day="2027-03-04"] .fit`), "title")
+    expect tab.attribute(css(`[data-day="2027-03-04"] .fit`), "data-tip")
       == "14:00–17:00 suits every flat"
     expect tab.count(css(".lane.flat-3")) == 0
 

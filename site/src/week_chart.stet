@@ -42,7 +42,7 @@ pub view WeekChart(
           if fits.any(fit => fit.day == day.date) {
             <div class="fits">
               for fit in fits if fit.day == day.date key fit.from {
-                <Bar class="fit" at={fit} title="{fit.hours_text()} suits every flat">
+                <Bar class="fit" at={fit} data-tip="{fit.hours_text()} suits every flat">
                   <Icon name={icons.check}/>
                   <span>{fit.hours_text()}</span>
                 </Bar>
@@ -85,7 +85,7 @@ view FlatLane(day: time.Date, lane: Lane, house: House, is_editable: Bool, on.pi
       <Bar
         class="offer by-{offer.entry.name}"
         at={offer.slot}
-        title="{offer.slot.hours_text()}, {offer.entry.label()}"
+        data-tip="{offer.slot.hours_text()}, {offer.entry.label()}"
       >
         <EntryIcon entry={offer.entry}/>
         <span class.sr-only={not offer.visits.is_empty()}>{offer.slot.hours_text()}</span>
@@ -106,7 +106,7 @@ view VisitBar(visit: BookedTime) {
     class="booked"
     class.unconfirmed={not visit.is_confirmed}
     at={visit.slot}
-    title="{visit.title}, {visit.slot.hours_text()}, {@status}"
+    data-tip="{visit.title}, {visit.slot.hours_text()}, {@status}"
   >
     <Icon name={icons.wrench}/>
     <span>{visit.title}</span>
