@@ -53,6 +53,7 @@ data Invitation { flat: Flat, name: UserName, email: Text }
 Invitation is backend.Change {
   fn save(self, landlord: Staff, edit db: State, edit tx: Tx) {
     member = password_reset.invite(edit tx, @email, members.as_staff(landlord), database)
+    if member.id == tx.user_id { panic("an address that's in use can't be invited") }
     db.names.put(member.id, @name)
     db.tenancies.put(member.id, Tenancy { flat: @flat, since: tx.now })
   }

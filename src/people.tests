@@ -65,3 +65,11 @@ test "a tenant who has joined can't be put in another flat by a second invitatio
     expect ann.send(Server.account.me()).flat == 1
   })
 }
+
+test "the landlord can't invite their own account to a flat" with scenarios {
+  play(() => {
+    address = each("landlord@example.com", "LANDLORD@example.com")
+    expect landlord().send(Server.people.invite(1, "Me", address)) fails e and e.code == "taken"
+    expect landlord().send(Server.people.tenants()).is_empty()
+  })
+}

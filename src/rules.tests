@@ -11,7 +11,7 @@ const for_the_landlord = "only the landlord changes the house, its tenants and i
 const now = Moment.epoch()
 
 // Ann, Bo and Cy live in flats 1, 2 and 3. The landlord has proposed 2 hours' notice to Cy.
-fn sample() -> State {
+pub fn sample() -> State {
   var db = State {}
   db.tenancies.put("ann", Tenancy { flat: 1, since: now })
   db.tenancies.put("bo", Tenancy { flat: 2, since: now })
@@ -42,7 +42,10 @@ pub fn ceiling_visit() -> Visit {
 
 // Returns the name of the rule that stops this edit of the sample, or "" if it's allowed.
 pub fn broken_by(user_id: Str, make_edit: fn(edit State)) -> Text {
-  before = sample()
+  broken_from(sample(), user_id, make_edit)
+}
+
+pub fn broken_from(before: State, user_id: Str, make_edit: fn(edit State)) -> Text {
   role = if user_id == "landlord" { landlord_rank } else { 0 }
   var after = copy before, tx = saved_state.fake_tx(user_id, now, role)
   make_edit(edit after)
@@ -62,6 +65,20 @@ test "only the landlord moves people in and out" {
   expect broken_by("bo", db => db.tenancies.put("bo", Tenancy { flat: 1, since: now })) == rule
 }
 
+test "the landlord can't give themselves a tenancy" {
+  tenancy = Tenancy { flat: 1, since: now }
+  expect broken_by("landlord", db => db.tenancies.put("di", tenancy)) == ""
+  expect broken_by("landlord", db => db.tenancies.put("landlord", tenancy))
+    == "nobody gives themselves a tenancy"
+}
+
+// No change can lead here, but the rules don't rely on that.
+pub fn sample_with_landlord_in_flat_1() -> State {
+  var db = sample()
+  db.tenancies.put("landlord", Tenancy { flat: 1, since: now })
+  db
+}
+
 test "only the landlord changes the house's details" {
   expect broken_by("landlord", db => { db.house.name = "Elm House" }) == ""
   expect broken_by("ann", db => { db.house.name = "Elm House" }) == for_the_landlord
@@ -72,6 +89,8 @@ test "only a flat's tenants offer times for it" {
     ("only a flat's tenants offer times for it", Private("1", [by_key(0, 168)].list()))
   expect broken_by("ann", db => db.offers.put(1, all_week)) == ""
   expect broken_by(each("bo", "landlord", ""), db => db.offers.put(1, all_week)) == rule
+  expect broken_from(sample_with_landlord_in_flat_1(), "landlord", db => db.offers.put(1, all_week))
+    == rule
 }
 
 test "notice changes when one side proposes and the other accepts" {

@@ -86,6 +86,12 @@ pub State is saved_state.Stored {
     )
     proved require managed
 
+    moved_in = tx.keeps_rule(
+      "nobody gives themselves a tenancy",
+      rules.nobody_moves_themselves_in(before, after, tx),
+    )
+    proved require moved_in
+
     named =
       tx.keeps_rule("only the landlord names someone else", rules.names_are_own(before, after, tx))
     proved require named

@@ -4,6 +4,7 @@ import server/saved_state { Tx }
 import ../share/flat { Flat }
 import ./periods { Offer, covers }
 import ./roles { landlord_rank }
+import ./rules { is_by_tenant }
 import ./state { State }
 import ./visit { Visit }
 
@@ -82,10 +83,16 @@ pub fn stays_off(before: State, after: State, tx: Tx) -> Bool {
   after.visits.all_old_rows(before.visits, visit => visit.is_standing(tx.now))
 }
 
+// A yes is recorded under the name of whoever gave it, and stays in the record.
 pub fn yeses_are_own(before: State, after: State, tx: Tx) -> Bool {
   after.visits.all_changes(before.visits, (_, old_visit, new_visit) => {
     (some(was), some(now)) = (old_visit, new_visit) else return true
-    now.yeses.all(yes => was.yeses.has(yes) or before.lives_in(tx.user_id, yes.flat))
+    is_own = now.yeses.all(yes => {
+      was.yeses.has(yes)
+        or (is_by_tenant(before, tx, yes.flat) and yes.by == tx.user_id and yes.at == tx.now)
+    })
+
+    is_own and was.yeses.all(yes => now.yeses.has(yes))
   })
 }
 
@@ -93,8 +100,9 @@ pub fn endings_are_own(before: State, after: State, tx: Tx) -> Bool {
   after.visits.all_changes(before.visits, (_, _, new_visit) => {
     visit = new_visit else return true
     ending = visit.ending else return true
+    if ending.by != tx.user_id or ending.at != tx.now { return false }
     if ending.cause is :withdrawn(flat) {
-      return visit.flats.has(flat) and before.lives_in(tx.user_id, flat)
+      return visit.flats.has(flat) and is_by_tenant(before, tx, flat)
     }
 
     tx.role >= landlord_rank

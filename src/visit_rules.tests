@@ -2,7 +2,7 @@
 // flats 1 and 2 have offered hours 20 to 60, and the ceiling's visit is at hour 30.
 import server/private_rows { Private }
 import ./periods { home, hours }
-import ./rules { broken_by, ceiling_visit }
+import ./rules { broken_by, broken_from, ceiling_visit, sample, sample_with_landlord_in_flat_1 }
 import ./visit { Cause, Ending, Yes }
 
 // A first visit for the tap in flat 2, which takes an hour.
@@ -20,9 +20,9 @@ fn broken_by_adding(visit: Visit, user_id: Str = "landlord") -> Text {
   broken_by(user_id, db => db.visits.put("new", visit))
 }
 
-fn call_off(edit db: State, cause: Cause) {
+fn call_off(edit db: State, cause: Cause, by: Str, at: Moment = Moment.epoch()) {
   visits = db.standing_visits(Moment.epoch())
-  db.call_off(visits, Ending { cause, by: "", at: Moment.epoch() })
+  db.call_off(visits, Ending { cause, by, at })
 }
 
 test "a new visit has to be the landlord's, for the whole job, offered, free and far enough off" {
@@ -48,7 +48,7 @@ test "a changed time replaces the visit, and starts with nobody's permission" {
 
 fn broken_by_moving_to(visit: Visit) -> Text {
   broken_by("landlord", db => {
-    call_off(edit db, :time_changed)
+    call_off(edit db, :time_changed, "landlord")
     db.visits.put("new", visit)
   })
 }
@@ -68,16 +68,50 @@ test "a visit can't be moved, removed or brought back" {
     .contains("stays that way")
 }
 
+fn say_yes_for_flat_1(edit db: State, by: Str, at: Moment = Moment.epoch()) {
+  db.visits.put("visit", Visit { ..ceiling_visit(), yeses: [Yes { flat: 1, by, at }] })
+}
+
 test "only a flat's tenants say yes for it" {
-  agreed = Visit { ..ceiling_visit(), yeses: [Yes { flat: 1, by: "ann", at: Moment.epoch() }] }
-  expect broken_by("ann", db => db.visits.put("visit", agreed)) == ""
-  expect broken_by(each("bo", "landlord"), db => db.visits.put("visit", agreed)).contains("say yes")
+  (rule, other) = ("only a flat's tenants say yes for it", each("bo", "landlord"))
+  expect broken_by("ann", db => say_yes_for_flat_1(edit db, "ann")) == ""
+  expect broken_by(other, db => say_yes_for_flat_1(edit db, "ann")) == rule
+  expect broken_from(
+    sample_with_landlord_in_flat_1(),
+    other,
+    db => say_yes_for_flat_1(edit db, other),
+  ) == rule
+}
+
+test "a yes is recorded truthfully, and stays in the record" {
+  rule = "only a flat's tenants say yes for it"
+  expect broken_by("ann", db => say_yes_for_flat_1(edit db, "al")) == rule
+  expect broken_by("ann", db => say_yes_for_flat_1(edit db, "ann", at: hours(1, 2).start)) == rule
+
+  var agreed = sample()
+  say_yes_for_flat_1(edit agreed, "ann")
+  expect broken_from(agreed, each("bo", "landlord"), db => db.visits.put("visit", ceiling_visit()))
+    == rule
 }
 
 test "a tenant withdraws for their own flat, and only the landlord cancels" {
   rule = "a tenant withdraws for their own flat, and only the landlord cancels"
-  expect broken_by("bo", db => call_off(edit db, :withdrawn(2))) == ""
-  expect broken_by(each("ann", "landlord"), db => call_off(edit db, :withdrawn(2))) == rule
-  expect broken_by("cy", db => call_off(edit db, :withdrawn(3))) == rule
-  expect broken_by("bo", db => call_off(edit db, :cancelled)) == rule
+  other = each("ann", "landlord")
+  expect broken_by("bo", db => call_off(edit db, :withdrawn(2), "bo")) == ""
+  expect broken_by(other, db => call_off(edit db, :withdrawn(2), other)) == rule
+  expect broken_by("cy", db => call_off(edit db, :withdrawn(3), "cy")) == rule
+  expect broken_by("bo", db => call_off(edit db, :cancelled, "bo")) == rule
+  expect broken_from(
+    sample_with_landlord_in_flat_1(),
+    "landlord",
+    db => call_off(edit db, :withdrawn(1), "landlord"),
+  ) == rule
+}
+
+test "the record says who really called a visit off, and when" {
+  rule = "a tenant withdraws for their own flat, and only the landlord cancels"
+  expect broken_by("landlord", db => call_off(edit db, :cancelled, "landlord")) == ""
+  expect broken_by("landlord", db => call_off(edit db, :cancelled, "bo")) == rule
+  expect broken_by("bo", db => call_off(edit db, :withdrawn(2), "bo", at: hours(1, 2).start))
+    == rule
 }
