@@ -12,6 +12,8 @@ limits src/main.stet
   nobody may use backend.sign_up, backend.sign_up_with_code, members.add_account
   // The landlord can't take over a tenant's account, or pass off their own as one.
   nobody may use members.set_password, members.set_name, members.set_role
+  // An account only goes at a move out, or with its invitation.
+  nobody may use members.delete_account
   // No change is let off the proof of the rules.
   nobody may use saved_state.Tx.skip_proof
 

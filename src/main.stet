@@ -10,6 +10,7 @@ import server/compression
 import server/config
 import server/earlier_pages
 import server/http
+import server/members
 import server/private_rows
 import server/saved_state
 import ./access
@@ -23,6 +24,10 @@ claim never uses private_rows.read_as except [access.offers, state.State.rules]
 
 // So a query can only ask as its own caller.
 claim never uses access.reader_of_mail except [news.send_queued]
+
+// Only a move out removes someone who has joined. The rules would take it for a cancelled
+// invitation if anything else did, and removed their name too.
+claim never uses members.remove_account except [people.move_out, members.withdraw_invitation]
 
 fn main() {
   system.private_file_modes()  // so that this machine's other users can't read what it saves

@@ -70,6 +70,7 @@ export mutation cancel_invitation(landlord: Staff, edit db: State, edit tx: Tx, 
 // Their account goes, so that they can be invited to another flat. Their name stays in the record.
 export mutation move_out(landlord: Staff, edit db: State, edit tx: Tx, id: Text) {
   flat = db.tenancies.get(id)?.flat else fail calls.not_found("They've moved out already.")
+  if not db.names.has(id) { panic("every account is added with a name") }
   members.remove_account(edit tx, id, members.as_staff(landlord), database)
   db.tenancies.remove(id)
   offers.clear_for_next_tenant(edit db, edit tx, flat)

@@ -2,6 +2,7 @@ import test_tabs { css }
 import server/scenarios { TestClient, anonymous, checkpoint }
 import ./account { landlord, mailed_code, signed_in }
 import ./main { play }
+import ./offers { offer, offered }
 import ./reset
 
 // Has the landlord invite someone to a flat, and signs them in.
@@ -71,5 +72,24 @@ test "the landlord can't invite their own account to a flat" with scenarios {
     address = each("landlord@example.com", "LANDLORD@example.com")
     expect landlord().send(Server.people.invite(1, "Me", address)) fails e and e.code == "taken"
     expect landlord().send(Server.people.tenants()).is_empty()
+  })
+}
+
+test "cancelling or redirecting an invitation leaves the flat's offers alone" with scenarios {
+  play(() => {
+    (owner, ann) = (landlord(), tenant("ann", 1))
+    offer(ann, 3, 9, 12)
+    for name in ["al", "di"] {
+      owner.send(Server.people.invite(1, name, "{name}@example.com"))
+    }
+
+    owner.send(Server.people.cancel_invitation(id_of("al")))
+    owner.send(Server.people.invite(2, "di", "di@example.com"))
+    expect offered(ann) == ["Wed 3 Mar, 09:00–12:00 home"]
+
+    // That would be a move out which left her permission behind.
+    expect owner.send(Server.people.cancel_invitation(id_of("ann"))) fails e and e.code == "in_use"
+    expect owner.send(Server.people.tenants()).map(it => (it.flat, it.is_invited))
+      == [(1, false), (2, true)]
   })
 }

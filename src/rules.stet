@@ -1,7 +1,7 @@
 // The rules about people, notice, repairs and offers. Each says whether a change, from `before` to
 // `after`, keeps to it. `State.rules` lists them all, with those in visit_rules.stet.
 import server/saved_state { Tx }
-import ../share/flat { Flat }
+import ../share/flat { Flat, all_flats }
 import ../share/notice_hours { usual_notice }
 import ./roles { landlord_rank }
 import ./state { Notice, Side, State }
@@ -22,6 +22,34 @@ pub fn nobody_moves_themselves_in(before: State, after: State, tx: Tx) -> Bool {
   after.tenancies.all_changes(before.tenancies, (id, _, now) => now is none or id != tx.user_id)
 }
 
+// So nobody who has joined can be put in another flat, or taken out of theirs, except by a move
+// out.
+pub fn tenancies_follow_accounts(before: State, after: State, tx: Tx) -> Bool {
+  after.tenancies.all_changes(before.tenancies, (id, _, now) => {
+    account = tx.members.get(id)
+    if now is none { account is none } else { account?.invited == true }
+  })
+}
+
+// Whether someone moves out of this flat. A cancelled invitation also ends a tenancy, but takes its
+// name away too, where a tenant's stays for the record.
+pub fn is_move_out(before: State, after: State, flat: Flat) -> Bool {
+  not after.tenancies.all_changes(before.tenancies, (id, was, now) => {
+    not (was?.flat == flat and now is none and after.names.has(id))
+  })
+}
+
+// Nobody is called on with the last tenant's permission, or at the short notice that they allowed.
+pub fn move_out_ends_permission(before: State, after: State, tx: Tx) -> Bool {
+  all_flats.all(flat => {
+    not is_move_out(before, after, flat)
+      or (not after.offers.has(flat)
+        and after.visits_to(flat, tx.now).is_empty()
+        and after.notice(flat).hours >= usual_notice
+        and after.notice(flat).proposal is none)
+  })
+}
+
 pub fn names_are_own(before: State, after: State, tx: Tx) -> Bool {
   tx.role >= landlord_rank or after.names.all_changes(before.names, (id, _, _) => id == tx.user_id)
 }
@@ -29,18 +57,17 @@ pub fn names_are_own(before: State, after: State, tx: Tx) -> Bool {
 pub fn notice_is_agreed(before: State, after: State, tx: Tx) -> Bool {
   after.notices.all_changes(before.notices, (flat, _, _) => {
     (was, now) = (before.notice(flat), after.notice(flat))
+    if is_move_out(before, after, flat) { return now.hours == max(was.hours, usual_notice) }
     if tx.role >= landlord_rank { return may_change_notice(:landlord, was, now) }
     is_by_tenant(before, tx, flat) and may_change_notice(:flat, was, now)
   })
 }
 
-// The landlord alone can put a short notice back up to the usual one, as when someone moves out.
 fn may_change_notice(side: Side, was: Notice, now: Notice) -> Bool {
   is_accepted =
     was.proposal is some(proposal) and proposal.by != side and proposal.hours == now.hours
-  is_reset = side is :landlord and was.hours < now.hours and now.hours == usual_notice
   is_own_proposal = now.proposal is none or now.proposal?.by == side
-  is_own_proposal and (now.hours == was.hours or is_accepted or is_reset)
+  is_own_proposal and (now.hours == was.hours or is_accepted)
 }
 
 pub fn repairs_match_visits(before: State, after: State, tx: Tx) -> Bool {
@@ -52,9 +79,9 @@ pub fn repairs_match_visits(before: State, after: State, tx: Tx) -> Bool {
   })
 }
 
-// The landlord can clear a flat's offers, as when someone moves out, but never add to them.
+// The landlord clears a flat's offers when someone moves out, and can't touch them otherwise.
 pub fn offers_are_own(before: State, after: State, tx: Tx) -> Bool {
   after.offers.all_changes(before.offers, (flat, _, offers) => {
-    is_by_tenant(before, tx, flat) or (offers is none and tx.role >= landlord_rank)
+    is_by_tenant(before, tx, flat) or (offers is none and is_move_out(before, after, flat))
   })
 }

@@ -1,5 +1,7 @@
 // These tests break each rule on purpose. The mutations never do, so nothing else would notice if a
 // rule were weakened or removed.
+import server/members
+import server/password_reset
 import server/private_rows { Private }
 import server/saved_state
 import ../share/job { Job }
@@ -10,12 +12,16 @@ import ./visit { Ending, Visit }
 const for_the_landlord = "only the landlord changes the house, its tenants and its repairs"
 const now = Moment.epoch()
 
-// Ann, Bo and Cy live in flats 1, 2 and 3. The landlord has proposed 2 hours' notice to Cy.
+// Ann, Bo and Cy live in flats 1, 2 and 3. Ann has agreed to 12 hours' notice, and the landlord has
+// proposed 2 to Cy.
 pub fn sample() -> State {
   var db = State {}
-  db.tenancies.put("ann", Tenancy { flat: 1, since: now })
-  db.tenancies.put("bo", Tenancy { flat: 2, since: now })
-  db.tenancies.put("cy", Tenancy { flat: 3, since: now })
+  for index, name in ["ann", "bo", "cy"] {
+    db.tenancies.put(name, Tenancy { flat: index + 1, since: now })
+    db.names.put(name, name)
+  }
+
+  db.notices.put(1, Notice { hours: 12 })
   db.notices.put(3, Notice { proposal: Proposal { hours: 2, by: :landlord } })
   for flat in [1, 2] {
     db.offers.put(flat, Private("{flat}", [by_key(20, 60)].list()))
@@ -49,6 +55,10 @@ pub fn broken_from(before: State, user_id: Str, make_edit: fn(edit State)) -> Te
   role = if user_id == "landlord" { landlord_rank } else { 0 }
   var after = copy before, tx = saved_state.fake_tx(user_id, now, role)
   make_edit(edit after)
+  first_broken(before, after, edit tx)
+}
+
+fn first_broken(before: State, after: State, edit tx: Tx) -> Text {
   saved_state.run_rules(before, after, edit tx)
   if tx.broken_rule is some(rule) { "{rule.text()}" } else { "" }
 }
@@ -60,16 +70,77 @@ test "only the landlord names someone else" {
 
 test "only the landlord moves people in and out" {
   rule = for_the_landlord
-  expect broken_by("landlord", db => db.tenancies.remove("ann")) == ""
+  expect broken_by("landlord", db => move_out(edit db, "ann", 1)) == ""
   expect broken_by("bo", db => db.tenancies.remove("ann")) == rule
   expect broken_by("bo", db => db.tenancies.put("bo", Tenancy { flat: 1, since: now })) == rule
 }
 
 test "the landlord can't give themselves a tenancy" {
   tenancy = Tenancy { flat: 1, since: now }
-  expect broken_by("landlord", db => db.tenancies.put("di", tenancy)) == ""
   expect broken_by("landlord", db => db.tenancies.put("landlord", tenancy))
     == "nobody gives themselves a tenancy"
+}
+
+test "a tenancy starts with an invitation, and ends with its account" {
+  rule = "a tenancy starts with an invitation, and ends with its account"
+  var tx = saved_state.fake_tx("landlord", now, landlord_rank)
+  di = password_reset.invite(edit tx, "di@example.com", members.allowed_by_app(), state.database)
+  var invited = sample()
+  invited.tenancies.put(di.id, Tenancy { flat: 1, since: now })
+  expect first_broken(sample(), invited, edit tx) == ""
+  expect first_broken(invited, sample(), edit tx) == rule
+  expect broken_by("landlord", db => db.tenancies.put("ann", Tenancy { flat: 3, since: now }))
+    == rule
+}
+
+// All that has to happen when someone moves out.
+fn move_out(edit db: State, id: Str, flat: Flat) {
+  db.tenancies.remove(id)
+  db.offers.remove(flat)
+  db.notices.put(flat, Notice {})
+  visits = db.visits_to(flat, now)
+  db.call_off(visits, Ending { cause: :tenant_left, by: "landlord", at: now })
+}
+
+type Leftover = offers | visit | short_notice | proposal
+
+test "a move out leaves none of the last tenant's permission behind" {
+  expect broken_by("landlord", db => move_out(edit db, "ann", 1)) == ""
+  broken = broken_by("landlord", db => {
+    move_out(edit db, "ann", 1)
+    match each(Leftover.offers, :visit, :short_notice, :proposal) {
+      :offers => { db.offers = sample().offers }
+      :visit => { db.visits = sample().visits }
+      :short_notice => db.notices.put(1, Notice { hours: 12 })
+      :proposal => db.notices.put(1, Notice { proposal: Proposal { hours: 1, by: :flat } })
+    }
+  })
+
+  expect broken == "a move out ends the flat's offers, its visits and a short notice"
+}
+
+test "the landlord only raises a notice, clears offers or blames a move out when there is one" {
+  expect broken_by("landlord", db => db.notices.put(1, Notice {})).contains("the other accepts")
+  expect broken_by("landlord", db => db.offers.remove(2)).contains("tenants offer times")
+
+  // Cy's flat has no part in the ceiling, or in Ann's notice.
+  blamed = Visit {
+    ..ceiling_visit(),
+    ending: Ending { cause: :tenant_left, by: "landlord", at: now },
+  }
+
+  expect broken_as_cy_leaves(db => db.visits.put("visit", blamed))
+    .contains("only the landlord cancels")
+  expect broken_as_cy_leaves(db => db.notices.put(1, Notice {})).contains("the other accepts")
+  expect broken_as_cy_leaves(db => db.notices.put(3, Notice { hours: 48 }))
+    .contains("the other accepts")
+}
+
+fn broken_as_cy_leaves(make_edit: fn(edit State)) -> Text {
+  broken_by("landlord", db => {
+    move_out(edit db, "cy", 3)
+    make_edit(edit db)
+  })
 }
 
 // No change can lead here, but the rules don't rely on that.
@@ -100,7 +171,7 @@ test "notice changes when one side proposes and the other accepts" {
   expect broken_by("cy", db => db.notices.put(3, Notice { hours: 72 })) == rule
 
   forged = Notice { proposal: Proposal { hours: 2, by: :flat } }
-  expect broken_by("landlord", db => db.notices.put(1, forged)) == rule
+  expect broken_by("landlord", db => db.notices.put(2, forged)) == rule
 }
 
 test "only the landlord changes repairs" {

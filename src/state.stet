@@ -92,6 +92,12 @@ pub State is saved_state.Stored {
     )
     proved require moved_in
 
+    moved_out = tx.keeps_rule(
+      "a move out ends the flat's offers, its visits and a short notice",
+      rules.move_out_ends_permission(before, after, tx),
+    )
+    proved require moved_out
+
     named =
       tx.keeps_rule("only the landlord names someone else", rules.names_are_own(before, after, tx))
     proved require named
@@ -173,6 +179,12 @@ pub State is saved_state.Stored {
       visit_rules.endings_are_own(before, after, tx),
     )
     proved require ended
+
+    // This one is only tested at each change, since a proof can't see into the library's accounts.
+    tx.guard_rule(
+      "a tenancy starts with an invitation, and ends with its account",
+      rules.tenancies_follow_accounts(before, after, tx),
+    )
   }
 }
 

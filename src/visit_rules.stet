@@ -4,7 +4,7 @@ import server/saved_state { Tx }
 import ../share/flat { Flat }
 import ./periods { Offer, covers }
 import ./roles { landlord_rank }
-import ./rules { is_by_tenant }
+import ./rules { is_by_tenant, is_move_out }
 import ./state { State }
 import ./visit { Visit }
 
@@ -101,10 +101,10 @@ pub fn endings_are_own(before: State, after: State, tx: Tx) -> Bool {
     visit = new_visit else return true
     ending = visit.ending else return true
     if ending.by != tx.user_id or ending.at != tx.now { return false }
-    if ending.cause is :withdrawn(flat) {
-      return visit.flats.has(flat) and is_by_tenant(before, tx, flat)
+    match ending.cause {
+      :withdrawn(flat) => visit.flats.has(flat) and is_by_tenant(before, tx, flat)
+      :tenant_left => visit.flats.any(flat => is_move_out(before, after, flat))
+      :cancelled | :time_changed => tx.role >= landlord_rank
     }
-
-    tx.role >= landlord_rank
   })
 }

@@ -57,7 +57,7 @@ test "a visit only stands while its time is on offer" {
   rule = "a visit only stands while its time is on offer"
   expect broken_by("bo", db => db.offers.put(2, Private("2", [home(30, 32)].list()))) == ""
   expect broken_by("bo", db => db.offers.put(2, Private("2", [home(31, 60)].list()))) == rule
-  expect broken_by("landlord", db => db.offers.remove(1)) == rule
+  expect broken_by("ann", db => db.offers.remove(1)) == rule
 }
 
 test "a visit can't be moved, removed or brought back" {
