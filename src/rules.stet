@@ -79,6 +79,16 @@ pub fn repairs_match_visits(before: State, after: State, tx: Tx) -> Bool {
   })
 }
 
+// `landlord_reserves_whole_job` has the other half, which is that a closed repair gets no new
+// visit.
+pub fn closing_leaves_no_visit(before: State, after: State, tx: Tx) -> Bool {
+  after.repairs.all_changes(before.repairs, (id, old_repair, new_repair) => {
+    is_closing = old_repair?.is_closed == false and new_repair?.is_closed == true
+    if not is_closing { return true }
+    after.standing_visits(tx.now).all((_, visit) => visit.repair_id != id)
+  })
+}
+
 // The landlord clears a flat's offers when someone moves out, and can't touch them otherwise.
 pub fn offers_are_own(before: State, after: State, tx: Tx) -> Bool {
   after.offers.all_changes(before.offers, (flat, _, offers) => {

@@ -185,3 +185,13 @@ test "a repair's title, flats and length don't change under its visit" {
   expect broken_by("landlord", db => db.repairs.put("ceiling", wider)).contains("under its visit")
   expect broken_by("landlord", db => db.repairs.remove("ceiling")).contains("under its visit")
 }
+
+test "a repair isn't closed while it has a visit to come" {
+  expect broken_by("landlord", db => close(edit db, "tap")) == ""
+  expect broken_by("landlord", db => close(edit db, "ceiling"))
+    == "a repair isn't closed while it has a visit to come"
+}
+
+pub fn close(edit db: State, id: Str) {
+  _ = db.repairs.update(id, repair => { repair.is_closed = true })
+}

@@ -114,6 +114,12 @@ pub State is saved_state.Stored {
     )
     proved require matched
 
+    closed = tx.keeps_rule(
+      "a repair isn't closed while it has a visit to come",
+      rules.closing_leaves_no_visit(before, after, tx),
+    )
+    proved require closed
+
     offered = tx.keeps_rule(
       "only a flat's tenants offer times for it",
       rules.offers_are_own(before, after, tx),
@@ -121,7 +127,7 @@ pub State is saved_state.Stored {
     proved require offered
 
     reserved = tx.keeps_rule(
-      "only the landlord reserves a visit, and it's for the whole job",
+      "only the landlord reserves a visit, and it's for the whole job of an open repair",
       visit_rules.landlord_reserves_whole_job(before, after, tx),
     )
     proved require reserved
@@ -194,7 +200,12 @@ pub fn State.lives_in(self, user_id: Str, flat: Flat) -> Bool {
   @tenancies.get(user_id) is some(tenancy) and tenancy.flat == flat
 }
 
-pub fn State.notice(self, flat: Flat) -> Notice { @notices.get(flat) else Notice {} }
+pub fn State.notice(self, flat: Flat) -> Notice {
+  // The rules and the code both call this, so only this claim would notice a mistake in it.
+  claim result == (@notices.row(flat) else Notice { hours: 24, proposal: none })
+
+  @notices.get(flat) else Notice {}
+}
 
 // A flat's offers, for claims. Code gets them from access.offers.
 pub spec fn State.offered(self, flat: Flat) -> [Offer] {

@@ -14,13 +14,15 @@ pub fn landlord_reserves_whole_job(before: State, after: State, tx: Tx) -> Bool 
   all_new_visits(before, after, (_, visit) => {
     tx.role >= landlord_rank
       and after.repairs.get(visit.repair_id) is some(repair)
+      and not repair.is_closed
       and visit.is_for(repair.job)
   })
 }
 
 pub fn notice_is_given(before: State, after: State, tx: Tx) -> Bool {
   all_new_visits(before, after, (_, visit) => {
-    visit.flats.all(flat => visit.period.start - tx.now >= before.notice(flat).duration())
+    visit.reserved_at == tx.now
+      and visit.flats.all(flat => visit.period.start - tx.now >= before.notice(flat).duration())
   })
 }
 

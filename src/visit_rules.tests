@@ -2,7 +2,9 @@
 // flats 1 and 2 have offered hours 20 to 60, and the ceiling's visit is at hour 30.
 import server/private_rows { Private }
 import ./periods { home, hours }
-import ./rules { broken_by, broken_from, ceiling_visit, sample, sample_with_landlord_in_flat_1 }
+import ./rules {
+  broken_by, broken_from, ceiling_visit, close, sample, sample_with_landlord_in_flat_1,
+}
 import ./visit { Cause, Ending, Yes }
 
 // A first visit for the tap in flat 2, which takes an hour.
@@ -34,6 +36,18 @@ test "a new visit has to be the landlord's, for the whole job, offered, free and
   expect broken_by_adding(Visit { ..tap_visit(24), flats: [1] }).contains("for the whole job")
   expect broken_by_adding(Visit { ..tap_visit(24), period: hours(24, 26) })
     .contains("for the whole job")
+}
+
+test "a closed repair gets no visit" {
+  var closed = sample()
+  close(edit closed, "tap")
+  expect broken_from(closed, "landlord", db => db.visits.put("new", tap_visit(24)))
+    .contains("of an open repair")
+}
+
+test "the record can't show more notice than was given" {
+  backdated = Visit { ..tap_visit(24), reserved_at: Moment.epoch() - 1h }
+  expect broken_by_adding(backdated) == "nobody gets less notice than was agreed"
 }
 
 test "a changed time replaces the visit, and starts with nobody's permission" {
