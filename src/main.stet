@@ -20,7 +20,11 @@ import ./routes
 import ./state { database }
 
 // Only access.offers and the rules can look at when a flat's tenants are in or out.
-claim never uses private_rows.read_as except [access.offers, state.State.rules]
+claim never uses private_rows.read_as except [
+  access.offers,
+  state.State.rules,
+  state.State.invariants,
+]
 
 // So a query can only ask as its own caller.
 claim never uses access.reader_of_mail except [news.send_queued]

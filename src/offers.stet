@@ -29,7 +29,11 @@ export mutation add(user: User, edit db: State, edit tx: Tx, offer: NewOffer) {
 pub fn put_in(edit db: State, edit tx: Tx, viewer: Viewer, flat: Flat, added: [Offer]) {
   earlier = access.offers(db, viewer, flat)
   var offers = copy earlier
-  for offer in added { offers = periods.with_offer(offers, offer) }
+  for offer in added {
+    invariant if periods.in_order(earlier) { periods.in_order(offers) }
+
+    offers = periods.with_offer(offers, offer)
+  }
 
   for id, visit in db.visits_to(flat, tx.now) {
     entry = periods.entry_during(offers, visit.period) else fail calls.invalid(
@@ -75,6 +79,15 @@ export mutation take_back(user: User, edit db: State, edit tx: Tx, seen: Seen<Of
 
 // Saves a flat's offers for one of its tenants, and withdraws from any visit that they leave out.
 pub fn replace(edit db: State, edit tx: Tx, flat: Flat, offers: [Offer], reason: Str = "") {
+  claim db.offered(flat) == offers.filter(offer => tx.now < offer.period.end)
+  claim if periods.in_order(offers) { periods.in_order(db.offered(flat)) }
+  claim db.offers.differs_only_at(old db.offers, flat)
+  claim every id: Text {
+    if db.visits.row(id) is some(visit) and visit.is_standing(tx.now) and visit.flats.has(flat) {
+      covers(db.offered(flat), visit.period)
+    }
+  }
+
   var left_out = db.visits_to(flat, tx.now)
   left_out.retain((_, visit) => not covers(offers, visit.period))
   db.call_off(left_out, Ending { cause: :withdrawn(flat), by: tx.user_id, at: tx.now, reason })

@@ -27,14 +27,45 @@ pub fn covers(offers: [Offer], period: Period) -> Bool {
   offers.any(offer => offer.period.contains(period))
 }
 
+// Whether each offer ends by the time that the next starts, as a flat's saved offers do.
+pub fn are_in_order(offers: [Offer]) -> Bool {
+  claim result == in_order(offers)
+
+  for i in 1..offers.size {
+    if offers[i].period.start < offers[i - 1].period.end { return false }
+  }
+
+  true
+}
+
+// Such offers never overlap, so no moment has two ways in.
+pub spec fn in_order(offers: [Offer]) -> Bool {
+  every j in 0..offers.size {
+    every i in 0..j { offers[i].period.end <= offers[j].period.start }
+  }
+}
+
 // How someone gets in during `period`, or none if it isn't wholly inside one offer.
 pub fn entry_during(offers: [Offer], period: Period) -> Entry? {
+  claim (result is not none) == covers(offers, period)
+  claim if result is some(entry) { is_offered(offers, period, entry) }
+
+  // The key is never used at a moment when a tenant said that they'd be home, or the reverse.
+  claim if result is some(entry) and in_order(offers) {
+    every offer in offers { offer.entry == entry or not offer.period.overlaps(period) }
+  }
+
   offers.first_where(offer => offer.period.contains(period))?.entry
+}
+
+pub spec fn is_offered(offers: [Offer], period: Period, entry: Entry) -> Bool {
+  any offer in offers { offer.entry == entry and offer.period.contains(period) }
 }
 
 // Takes `gap` out of the offers, and keeps what's on either side of it.
 pub fn without(offers: [Offer], gap: Period) -> List<Offer> {
   claim every kept in result { not kept.period.overlaps(gap) }
+  claim if in_order(offers) { in_order(result) }
 
   // Taking time back never offers any more, or changes how someone gets in.
   claim every kept in result {
@@ -65,11 +96,23 @@ pub fn with_offer(offers: [Offer], added: Offer) -> List<Offer> {
     offer.entry == added.entry and offer.period.contains(added.period)
   }
 
+  claim if in_order(offers) { in_order(result) }
+
   // Joining up never offers a moment, or the key, that the tenant didn't.
   claim every offer in result { is_from(offers, added, offer) }
 
   var period = added.period, updated = List<Offer>()
-  for offer in without(offers, added.period) {
+  rest = without(offers, added.period)
+  for at, offer in rest {
+    invariant if in_order(offers) {
+      in_order(updated)
+        and (every done in updated { not done.period.overlaps(period) })
+        and every later in at..rest.size {
+          not rest[later].period.overlaps(period)
+            and every done in updated { done.period.end <= rest[later].period.start }
+        }
+    }
+
     if offer.entry == added.entry and offer.period.end == period.start {
       period = Period { start: offer.period.start, end: period.end }
     } else if offer.entry == added.entry and offer.period.start == period.end {
@@ -80,7 +123,20 @@ pub fn with_offer(offers: [Offer], added: Offer) -> List<Offer> {
   }
 
   updated.push(Offer { period, entry: added.entry })
-  updated.sorted_by(offer => offer.period.start)
+  sorted(updated)
+}
+
+fn sorted(offers: [Offer]) -> List<Offer> {
+  claim is_permutation(result, offers)
+  claim if are_apart(offers) { in_order(result) }
+
+  offers.sorted_by(offer => offer.period.start)
+}
+
+spec fn are_apart(offers: [Offer]) -> Bool {
+  every i in 0..offers.size {
+    every j in 0..offers.size { i == j or not offers[i].period.overlaps(offers[j].period) }
+  }
 }
 
 // Whether every moment of `joined` was offered with its way in, either earlier or in `added`.

@@ -12,6 +12,13 @@ test "a period may fill an offer, but not stick out of it or straddle two" {
   expect not covers([], hours(9, 10))
 }
 
+test "the way in is that of the offer which holds the whole period" {
+  offers = [home(9, 12), by_key(12, 15)]
+  expect entry_during(offers, hours(11, 12)) == some(:home)
+  expect entry_during(offers, hours(12, 13)) == some(:key)
+  expect entry_during(offers, hours(11, 13)) is none
+}
+
 test "taking back the middle of an offer leaves both ends" {
   expect without([home(9, 17)], hours(12, 14)) == [home(9, 12), home(14, 17)]
   expect without([home(9, 12)], hours(9, 12)).is_empty()

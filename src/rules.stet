@@ -3,8 +3,10 @@
 import server/saved_state { Tx }
 import ../share/flat { Flat, all_flats }
 import ../share/notice_hours { usual_notice }
+import ./periods
 import ./roles { landlord_rank }
 import ./state { Notice, Side, State }
+import ./visit_rules
 
 // Whether a change is made by one of this flat's tenants. A landlord never is, even with a tenancy.
 pub fn is_by_tenant(db: State, tx: Tx, flat: Flat) -> Bool {
@@ -94,4 +96,10 @@ pub fn offers_are_own(before: State, after: State, tx: Tx) -> Bool {
   after.offers.all_changes(before.offers, (flat, _, offers) => {
     is_by_tenant(before, tx, flat) or (offers is none and is_move_out(before, after, flat))
   })
+}
+
+pub fn offers_are_in_order(db: State) -> Bool {
+  claim result == db.is_valid()
+
+  all_flats.all(flat => periods.are_in_order(visit_rules.offers_of(db, flat)))
 }

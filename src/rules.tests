@@ -5,7 +5,7 @@ import server/password_reset
 import server/private_rows { Private }
 import server/saved_state
 import ../share/job { Job }
-import ./periods { by_key, hours }
+import ./periods { Offer, by_key, home, hours }
 import ./state { Proposal, Repair, Tenancy }
 import ./visit { Ending, Visit }
 
@@ -162,6 +162,21 @@ test "only a flat's tenants offer times for it" {
   expect broken_by(each("bo", "landlord", ""), db => db.offers.put(1, all_week)) == rule
   expect broken_from(sample_with_landlord_in_flat_1(), "landlord", db => db.offers.put(1, all_week))
     == rule
+}
+
+test "a flat's offers are in order, and never overlap" {
+  expect broken_by_offering([home(20, 40), by_key(40, 60)]) == ""
+  for offers in [
+    [home(20, 41), by_key(40, 60)],
+    [home(20, 60), home(20, 60)],
+    [by_key(40, 60), home(20, 40)],
+  ] {
+    expect broken_by_offering(offers) == "a flat's offers are in order, and never overlap"
+  }
+}
+
+fn broken_by_offering(offers: [Offer]) -> Text {
+  broken_by("cy", db => db.offers.put(3, Private("3", offers.list())))
 }
 
 test "notice changes when one side proposes and the other accepts" {

@@ -186,11 +186,22 @@ pub State is saved_state.Stored {
     )
     proved require ended
 
+    // So no mutation is ever refused by `invariants`.
+    if not tx.skips_proof {
+      proved require if before.is_valid() { after.is_valid() }
+    }
+
     // This one is only tested at each change, since a proof can't see into the library's accounts.
     tx.guard_rule(
       "a tenancy starts with an invitation, and ends with its account",
       rules.tenancies_follow_accounts(before, after, tx),
     )
+  }
+
+  // A release also tests this on the rows that it starts with.
+  fn invariants(before: State, after: State, edit checks: saved_state.Checks) {
+    are_apart = rules.offers_are_in_order(after)
+    checks.guard_rule("a flat's offers are in order, and never overlap", are_apart)
   }
 }
 
@@ -212,3 +223,10 @@ pub spec fn State.offered(self, flat: Flat) -> [Offer] {
   stored = @offers.row(flat) else return []
   stored.read(private_rows.read_as(stored.owner)) else []
 }
+
+// What's true of every State that's saved.
+pub spec fn State.is_valid(self) -> Bool {
+  every flat: Flat { periods.in_order(@offered(flat)) }
+}
+
+pub proof fn new_state_is_valid() { claim State {}.is_valid() }

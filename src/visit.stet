@@ -52,7 +52,9 @@ pub fn Visit.status(self, now: Moment) -> Status {
 
 pub fn Visit.is_for(self, job: Job) -> Bool {
   // The rules and the code both call this, so only this claim would notice a mistake in it.
-  claim if result { @flats == job.flats and @period.end - @period.start == job.length() }
+  claim if result {
+    @flats == job.flats and @period.end - @period.start == job.length()
+  }
 
   @title == job.title and @flats == job.flats and @period.end - @period.start == job.length()
 }

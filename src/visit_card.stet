@@ -27,8 +27,40 @@ pub data VisitCard {
 
 // The visits that the viewer may see, in the order that they were reserved.
 pub fn cards(db: State, viewer: Viewer, now: Moment) -> List<VisitCard> {
+  claim every card in result { is_true(db, card, now) }
+
   clock = HouseClock(db.house)
-  access.visits(db, viewer).map((id, visit) => VisitCard {
+  access.visits(db, viewer).map((id, visit) => card_for(db, viewer, clock, id, visit, now))
+}
+
+// Whether a card says what's saved: the visit's status, and for each way in, what its flat offered.
+pub spec fn is_true(db: State, card: VisitCard, now: Moment) -> Bool {
+  visit = db.visits.row(card.id) else return false
+  card.status == visit.status(now)
+    and every way_in in card.ways_in { visit.is_standing(now) and is_permitted(db, visit, way_in) }
+}
+
+spec fn is_permitted(db: State, visit: Visit, way_in: WayIn) -> Bool {
+  offers = db.offered(way_in.flat)
+  visit.flats.has(way_in.flat)
+    and way_in.is_awaited == visit.is_waiting_for(way_in.flat)
+    and periods.is_offered(offers, visit.period, way_in.entry)
+    and if db.is_valid() {
+      every offer in offers {
+        offer.entry == way_in.entry or not offer.period.overlaps(visit.period)
+      }
+    }
+}
+
+fn card_for(
+  db: State,
+  viewer: Viewer,
+  clock: HouseClock,
+  id: Str,
+  visit: Visit,
+  now: Moment,
+) -> VisitCard {
+  VisitCard {
     id,
     repair_id: visit.repair_id,
     job: job_of(db, visit, now),
@@ -37,7 +69,7 @@ pub fn cards(db: State, viewer: Viewer, now: Moment) -> List<VisitCard> {
     has_passed: visit.period.end <= now,
     why_off: if visit.ending is some(ending) { why_off(db, viewer, ending) } else { "" },
     ways_in: if visit.is_standing(now) { ways_in(db, viewer, visit) } else { [] },
-  })
+  }
 }
 
 // Once a visit is over or off, its repair may be edited, and may no longer concern the same flats.
@@ -67,6 +99,9 @@ pub fn why_off(db: State, viewer: Viewer, ending: Ending) -> Text {
 }
 
 fn ways_in(db: State, viewer: Viewer, visit: Visit) -> List<WayIn> {
+  claim result.map(way_in => way_in.flat) == visit.flats.filter(flat => viewer.may_see(flat))
+  claim every way_in in result { is_permitted(db, visit, way_in) }
+
   visit.flats.filter(flat => viewer.may_see(flat)).map(flat => {
     entry = periods.entry_during(access.offers(db, viewer, flat), visit.period)
       else panic("the rules keep a visit inside an offer")

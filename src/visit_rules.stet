@@ -65,7 +65,7 @@ pub fn stays_inside_offers(before: State, after: State, tx: Tx) -> Bool {
   })
 }
 
-fn offers_of(db: State, flat: Flat) -> List<Offer> {
+pub fn offers_of(db: State, flat: Flat) -> List<Offer> {
   claim result == db.offered(flat)
 
   stored = db.offers.get(flat) else return []
