@@ -14,6 +14,9 @@ import ./visit { Visit }
 pub check Viewer { pub readonly tenancy: Tenancy? }
 
 pub fn viewer(db: State, user: User) -> Viewer {
+  claim succeeds == is_in_house(db, user)
+  claim if succeeds { result.is_of(db, user.id, user.role) }
+
   find_viewer(db, user.id, user.role) else fail calls.forbidden("You don't live in this house.")
 }
 
@@ -21,6 +24,8 @@ pub fn as_landlord(_landlord: Staff) -> Viewer { Viewer { tenancy: none } }
 
 // Whom a mail is written for. It's none if they've moved out.
 pub fn reader_of_mail(db: State, member: Member) -> Viewer? {
+  claim if result is some(reader) { reader.is_of(db, member.id, member.role) }
+
   find_viewer(db, member.id, member.role)
 }
 
@@ -29,13 +34,35 @@ fn find_viewer(db: State, id: Str, role: Int) -> Viewer? {
   Viewer { tenancy: some(try db.tenancies.get(id)) }
 }
 
+// The landlord sees as the landlord, and anyone else as the tenant that they are today.
+spec fn Viewer.is_of(self, db: State, id: Str, role: Int) -> Bool {
+  if role >= landlord_rank {
+    @tenancy is none
+  } else {
+    @tenancy is not none and @tenancy == db.tenancies.row(id)
+  }
+}
+
+pub spec fn is_in_house(db: State, user: User) -> Bool {
+  user.role >= landlord_rank or db.tenancies.row(user.id) is not none
+}
+
+// Whether the user is the landlord, or lives in one of these flats.
+pub spec fn is_concerned(db: State, user: User, flats: [Flat]) -> Bool {
+  user.role >= landlord_rank or (db.tenancies.row(user.id) is some(own) and flats.has(own.flat))
+}
+
 pub fn Viewer.is_landlord(self) -> Bool { @tenancy is none }
 
 pub fn Viewer.side(self) -> Side {
   if @is_landlord() { :landlord } else { :flat }
 }
 
-pub fn Viewer.may_see(self, flat: Flat) -> Bool { @is_landlord() or @tenancy?.flat == flat }
+pub fn Viewer.may_see(self, flat: Flat) -> Bool {
+  claim result == if @tenancy is some(own) { own.flat == flat }
+
+  @is_landlord() or @tenancy?.flat == flat
+}
 
 pub fn Viewer.flats(self) -> List<Flat> { all_flats.filter(flat => @may_see(flat)) }
 
@@ -64,9 +91,22 @@ pub fn notice(db: State, viewer: Viewer, flat: Flat) -> Notice {
 
 // The repairs that need a flat which the viewer may see, by id, with the oldest first.
 pub fn repairs(db: State, viewer: Viewer) -> Map<Text, Repair> {
+  claim every id, repair in result {
+    db.repairs.row(id) == some(repair) and viewer.is_among(repair.job.flats)
+  }
+
+  claim every id: Text {
+    if db.repairs.row(id) is some(repair) and viewer.is_among(repair.job.flats) { result.has(id) }
+  }
+
   var found = db.repairs.all().to_map()
   found.retain((_, repair) => repair.job.flats.any(flat => viewer.may_see(flat)))
   found
+}
+
+// The landlord is among any flats.
+pub spec fn Viewer.is_among(self, flats: [Flat]) -> Bool {
+  if @tenancy is some(own) { flats.has(own.flat) }
 }
 
 pub fn repair(db: State, _landlord: Staff, id: Str) -> Repair {
@@ -74,22 +114,52 @@ pub fn repair(db: State, _landlord: Staff, id: Str) -> Repair {
 }
 
 // The visits that the viewer may see, by id, in the order that they were reserved.
-pub fn visits(db: State, viewer: Viewer) -> Map<Text, Visit> {
+pub fn visits(db: State, viewer: Viewer, now: Moment) -> Map<Text, Visit> {
+  claim every id, visit in result {
+    db.visits.row(id) == some(visit) and viewer.is_among(visit.flats)
+  }
+
+  // A new tenant isn't shown what was over or off before they were invited.
+  claim every _, visit in result {
+    if viewer.tenancy is some(own) and not visit.is_standing(now) {
+      if visit.ending is some(ending) {
+        own.since < ending.at
+      } else {
+        own.since < visit.period.end
+      }
+    }
+  }
+
+  // Nobody is called on without being shown the visit.
+  claim every id: Text {
+    if db.visits.row(id) is some(visit)
+        and visit.is_standing(now)
+        and viewer.is_among(visit.flats) {
+      result.get(id) == some(visit)
+    }
+  }
+
   var found = db.visits.all().to_map()
-  found.retain((_, visit) => viewer.may_see_visit(visit))
+  found.retain((_, visit) => viewer.may_see_visit(visit, now))
   found
 }
 
-// A tenant isn't shown what was over or off before they moved in.
-fn Viewer.may_see_visit(self, visit: Visit) -> Bool {
+// A tenant isn't shown what was over or off before they moved in. A visit that's still to come is
+// shown whatever `since` says, as the server's clock may have been fast when they were invited.
+fn Viewer.may_see_visit(self, visit: Visit, now: Moment) -> Bool {
   tenancy = @tenancy else return true
-  visit.flats.has(tenancy.flat) and tenancy.since < (visit.ending?.at else visit.period.end)
+  visit.flats.has(tenancy.flat)
+    and (visit.is_standing(now) or tenancy.since < (visit.ending?.at else visit.period.end))
 }
 
 // A visit that can still be answered or cancelled.
 pub fn standing_visit(db: State, viewer: Viewer, id: Str, now: Moment) -> Visit {
+  claim succeeds
+    == (db.visits.row(id) is some(it) and it.is_standing(now) and viewer.is_among(it.flats))
+  claim if succeeds { db.visits.row(id) == some(result) }
+
   visit = db.visits.get(id) else fail calls.not_found()
-  if not viewer.may_see_visit(visit) { fail calls.not_found() }
+  if not viewer.may_see_visit(visit, now) { fail calls.not_found() }
   if visit.ending is some(ending) {
     fail calls.invalid(
       if ending.cause is :time_changed {

@@ -20,6 +20,23 @@ pub data Agenda {
 }
 
 export query mine(user: User, db: State, now: Now) -> Agenda {
+  claim succeeds == access.is_in_house(db, user)
+  claim if succeeds {
+    viewer = access.viewer(db, user)
+    (every card in result.coming { may_show(db, viewer, card, now) })
+      and (every card in result.called_off { may_show(db, viewer, card, now) })
+      and every waiting in result.waiting { may_list(db, viewer, waiting, now) }
+  }
+
+  // Nobody is called on without being shown the visit.
+  claim every id: Text {
+    if db.visits.row(id) is some(visit)
+        and visit.is_standing(now)
+        and access.is_concerned(db, user, visit.flats) {
+      succeeds and any card in result.coming { card.id == id }
+    }
+  }
+
   viewer = access.viewer(db, user)
   cards = visit_card.cards(db, viewer, now)
   ahead =
@@ -38,6 +55,16 @@ export query mine(user: User, db: State, now: Now) -> Agenda {
     called_off: ahead.filter(card => card.status is :called_off),
     waiting,
   }
+}
+
+spec fn may_show(db: State, viewer: Viewer, card: VisitCard, now: Moment) -> Bool {
+  visit_card.is_true(db, card, now) and visit_card.is_for(db, viewer, card, now)
+}
+
+spec fn may_list(db: State, viewer: Viewer, waiting: WaitingRepair, now: Moment) -> Bool {
+  db.repairs.row(waiting.id)?.job == some(waiting.job)
+    and viewer.is_among(waiting.job.flats)
+    and if waiting.last_visit is some(card) { may_show(db, viewer, card, now) }
 }
 
 fn earliest_slot(db: State, viewer: Viewer, repair_id: Str, job: Job, now: Moment) -> Slot? {

@@ -1,12 +1,13 @@
 import calls { Seen }
 import tasks
-import server/scenarios { wait }
+import server/scenarios { move_clock, wait }
 import ./account { landlord }
 import ./booking { history, leaking_ceiling, reserve_at, reserving, visits_of }
 import ./main { play }
 import ./offers { offer, offered, offered_times }
 import ./people { id_of, tenant }
 import ./repairs { add_repair }
+import ./agenda
 
 with scenarios
 
@@ -145,5 +146,19 @@ test "a withdrawal wins over a yes that's sent at the same time" {
     wait(30s)
     _ = simulate(only: [], () => tasks.map_index(2, i => people[i].post_call(attempts[i])))
     expect visits_of(ceiling)[1].status is :called_off
+  })
+}
+
+test "a tenant who was invited while the server's clock was fast still sees a visit, and can withdraw" {
+  play(() => {
+    move_clock(240h)
+    ann = tenant("ann", 1)
+    move_clock(-240h)
+    offer(ann, 3, 9, 12)
+    tap = add_repair("Tap", [1])
+    visit = reserve_at(tap, 3, 9)
+    expect ann.send(Server.agenda.mine()).coming.map(card => copy card.id) == [copy visit]
+    ann.send(Server.answers.withdraw(visit, ""))
+    expect history(tap) == ["Wed 3 Mar, 09:00–11:00 called_off"]
   })
 }

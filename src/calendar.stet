@@ -45,6 +45,13 @@ pub fn OfferedTime.new(
 
 // The week starts on `from`, or else today.
 export query week(user: User, db: State, now: Now, from: time.Date?) -> Week {
+  claim succeeds == access.is_in_house(db, user)
+  claim if succeeds {
+    every day in result.days {
+      every lane in day.lanes { access.is_concerned(db, user, [lane.flat]) }
+    }
+  }
+
   viewer = access.viewer(db, user)
   week_for(db, viewer, viewer.flats(), from, now)
 }

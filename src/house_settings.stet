@@ -7,6 +7,8 @@ import ./access
 import ./state { State }
 
 export query details(user: User, db: State) -> House {
+  claim succeeds == access.is_in_house(db, user)
+
   _ = access.viewer(db, user)
   db.house
 }

@@ -91,6 +91,13 @@ fn send(mailer: Mailer, site_url: Href, item: Item) {
 
 // A mail is written from what its reader could see on the page, and so gives nothing else away.
 fn write(db: State, member: Member, topic: Topic, now: Moment) -> Letter? {
+  claim if result is not none and member.role < landlord_rank {
+    db.tenancies.row(member.id) is some(own) and match topic {
+      :repair(id) => db.repairs.row(id) is some(repair) and repair.job.flats.has(own.flat)
+      :visit(id) => db.visits.row(id) is some(visit) and visit.flats.has(own.flat)
+    }
+  }
+
   viewer = try access.reader_of_mail(db, member)
   match topic {
     :repair(id) => letters.about_repair(db.house, (try access.repairs(db, viewer).get(id)).job)

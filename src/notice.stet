@@ -24,6 +24,13 @@ fn FlatNotice.new(viewer: Viewer, flat: Flat, notice: Notice) -> FlatNotice {
 }
 
 export query list(user: User, db: State) -> List<FlatNotice> {
+  claim succeeds == access.is_in_house(db, user)
+  claim if succeeds {
+    every listed in result {
+      access.is_concerned(db, user, [listed.flat]) and listed.agreed == db.notice(listed.flat).hours
+    }
+  }
+
   viewer = access.viewer(db, user)
   viewer.flats().map(flat => FlatNotice(viewer, flat, access.notice(db, viewer, flat)))
 }

@@ -4,6 +4,7 @@ import server/backend { Now, User }
 import ../share/slot { clock_text, day_text }
 import ./access { Viewer }
 import ./house_clock { HouseClock }
+import ./roles { landlord_rank }
 import ./state { State }
 import ./visit { Visit }
 import ./visit_card
@@ -28,9 +29,18 @@ pub data ClosedRepair { key id: Text, title: Text }
 pub data Record { visits: List<VisitRow>, closed: List<ClosedRepair> }
 
 export query mine(user: User, db: State, now: Now) -> Record {
+  claim succeeds == access.is_in_house(db, user)
+  claim if succeeds {
+    every row in result.visits {
+      db.visits.row(row.id) is some(visit) and access.is_concerned(db, user, visit.flats)
+    }
+  }
+
+  claim if succeeds and user.role < landlord_rank { result.closed.is_empty() }
+
   (viewer, clock) = (access.viewer(db, user), HouseClock(db.house))
   closed = if viewer.is_landlord() { closed_repairs(db, viewer) } else { [] }
-  visits = access.visits(db, viewer).map((id, visit) => {
+  visits = access.visits(db, viewer, now).map((id, visit) => {
     slot = clock.slot(visit.period)
     VisitRow {
       id,

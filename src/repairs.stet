@@ -11,6 +11,10 @@ import ./visit_card { VisitCard }
 pub data RepairDetails { plan: Plan, is_closed: Bool, visits: List<VisitCard> }
 
 export query one(landlord: Staff, db: State, now: Now, id: Text) -> RepairDetails {
+  claim if succeeds {
+    every card in result.visits { visit_card.is_true(db, card, now) }
+  }
+
   repair = access.repair(db, landlord, id)
   cards = visit_card.cards(db, access.as_landlord(landlord), now)
   RepairDetails {

@@ -27,16 +27,25 @@ pub data VisitCard {
 
 // The visits that the viewer may see, in the order that they were reserved.
 pub fn cards(db: State, viewer: Viewer, now: Moment) -> List<VisitCard> {
-  claim every card in result { is_true(db, card, now) }
+  claim every card in result { is_true(db, card, now) and is_for(db, viewer, card, now) }
+  claim every id: Text {
+    if db.visits.row(id) is some(visit)
+        and visit.is_standing(now)
+        and viewer.is_among(visit.flats) {
+      any card in result { card.id == id }
+    }
+  }
 
   clock = HouseClock(db.house)
-  access.visits(db, viewer).map((id, visit) => card_for(db, viewer, clock, id, visit, now))
+  access.visits(db, viewer, now).map((id, visit) => card_for(db, viewer, clock, id, visit, now))
 }
 
 // Whether a card says what's saved: the visit's status, and for each way in, what its flat offered.
 pub spec fn is_true(db: State, card: VisitCard, now: Moment) -> Bool {
   visit = db.visits.row(card.id) else return false
-  card.status == visit.status(now)
+  card.slot == HouseClock(db.house).slot(visit.period)
+    and card.status == visit.status(now)
+    and card.has_passed == (visit.period.end <= now)
     and every way_in in card.ways_in { visit.is_standing(now) and is_permitted(db, visit, way_in) }
 }
 
@@ -49,6 +58,21 @@ spec fn is_permitted(db: State, visit: Visit, way_in: WayIn) -> Bool {
       every offer in offers {
         offer.entry == way_in.entry or not offer.period.overlaps(visit.period)
       }
+    }
+}
+
+// Whether a card is of a visit that needs the viewer's flat, and has nothing of a neighbour's.
+// That includes the repair's later edits, once the visit is over or off.
+pub spec fn is_for(db: State, viewer: Viewer, card: VisitCard, now: Moment) -> Bool {
+  visit = db.visits.row(card.id) else return false
+  viewer.is_among(visit.flats)
+    and (visit.is_standing(now)
+      or (card.job.title == visit.title
+        and card.job.note.is_empty()
+        and card.job.worker.is_empty()))
+    and (every way_in in card.ways_in { viewer.may_see(way_in.flat) })
+    and if visit.ending?.cause is some(:withdrawn(flat)) and not viewer.may_see(flat) {
+      card.why_off == "Another flat withdrew."
     }
 }
 
@@ -86,6 +110,11 @@ fn job_of(db: State, visit: Visit, now: Moment) -> Job {
 }
 
 pub fn why_off(db: State, viewer: Viewer, ending: Ending) -> Text {
+  // A neighbour isn't told who withdrew, or why.
+  claim if ending.cause is :withdrawn(flat) and not viewer.may_see(flat) {
+    result == "Another flat withdrew."
+  }
+
   name = db.name_of(ending.by)
   reason = if ending.reason.is_blank() { "." } else { ": “{ending.reason.trim()}”" }
   match ending.cause {
