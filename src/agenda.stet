@@ -67,7 +67,7 @@ spec fn may_list(db: State, viewer: Viewer, waiting: WaitingRepair, now: Moment)
     and if waiting.last_visit is some(card) { may_show(db, viewer, card, now) }
 }
 
-fn earliest_slot(db: State, viewer: Viewer, repair_id: Str, job: Job, now: Moment) -> Slot? {
+pub fn earliest_slot(db: State, viewer: Viewer, repair_id: Str, job: Job, now: Moment) -> Slot? {
   openings = finder.openings(booking.doors(db, viewer, repair_id, job, now), job.length(), now)
   HouseClock(db.house).slot(try openings.first())
 }

@@ -6,7 +6,7 @@ import ./access { Viewer }
 import ./house_clock { HouseClock }
 import ./roles { landlord_rank }
 import ./state { State }
-import ./visit { Visit }
+import ./visit { Ending, Visit }
 import ./visit_card
 
 // The table sorts by `start` and `reserved_at`, and shows `when` and `reserved` in their place.
@@ -77,6 +77,28 @@ fn details(db: State, viewer: Viewer, clock: HouseClock, visit: Visit) -> Text {
   }
 
   lines.join("\n")
+}
+
+// A tenant's record doesn't show a neighbour's yes, or who withdrew for them and why.
+pub proof fn details_hide_neighbours(
+  db: State,
+  viewer: Viewer,
+  clock: HouseClock,
+  one: Visit,
+  other: Visit,
+) {
+  require one.yeses.filter(yes => viewer.may_see(yes.flat))
+    == other.yeses.filter(yes => viewer.may_see(yes.flat))
+  require one.ending == other.ending or differ_in_secret(viewer, one.ending, other.ending)
+  claim details(db, viewer, clock, one) == details(db, viewer, clock, other)
+}
+
+spec fn differ_in_secret(viewer: Viewer, one: Ending?, other: Ending?) -> Bool {
+  one?.at == other?.at
+    and one?.cause is some(:withdrawn(flat))
+    and not viewer.may_see(flat)
+    and other?.cause is some(:withdrawn(other_flat))
+    and not viewer.may_see(other_flat)
 }
 
 fn stamp(clock: HouseClock, moment: Moment) -> Text {

@@ -76,7 +76,7 @@ pub spec fn is_for(db: State, viewer: Viewer, card: VisitCard, now: Moment) -> B
     }
 }
 
-fn card_for(
+pub fn card_for(
   db: State,
   viewer: Viewer,
   clock: HouseClock,
