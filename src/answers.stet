@@ -4,13 +4,34 @@ import server/backend { Staff, Tx, User }
 import ../share/entry { Entry }
 import ./access
 import ./offers
-import ./periods { Offer }
+import ./periods { Offer, is_offered }
+import ./roles { landlord_rank }
 import ./state { State }
 import ./visit { Ending, Yes }
 
 pub type Reason = Text where it.char_count() <= 300, "Keep this to 300 characters."
 
+// Whether the user lives in a flat that the visit needs, and it's neither off nor over. The rules
+// would all hold if every answer were refused, so each mutation here claims when it's accepted.
+spec fn may_answer(db: State, user: User, visit_id: Str, now: Moment) -> Bool {
+  user.role < landlord_rank
+    and db.tenancies.row(user.id) is some(own)
+    and db.visits.row(visit_id) is some(visit)
+    and visit.flats.has(own.flat)
+    and visit.ending is none
+    and now < visit.period.end
+}
+
 export mutation say_yes(user: User, edit db: State, edit tx: Tx, visit_id: Text) {
+  claim succeeds == may_answer(old db, user, visit_id, tx.now)
+  claim db.visits.differs_only_at(old db.visits, visit_id)
+  claim if succeeds {
+    db.tenancies.row(user.id) is some(own)
+      and db.visits.row(visit_id) is some(it)
+      and it.ending is none
+      and not it.is_waiting_for(own.flat)
+  }
+
   viewer = access.viewer(db, user)
   flat = viewer.own_flat()
   var visit = access.standing_visit(db, viewer, visit_id, tx.now)
@@ -21,8 +42,18 @@ export mutation say_yes(user: User, edit db: State, edit tx: Tx, visit_id: Text)
 
 // The time comes out of the flat's offers too, so that it can't just be reserved again.
 export mutation withdraw(user: User, edit db: State, edit tx: Tx, visit_id: Text, reason: Reason) {
+  claim succeeds == may_answer(old db, user, visit_id, tx.now)
   claim if succeeds {
     db.visits.row(visit_id) is some(it) and it.status(tx.now) is :called_off
+  }
+
+  claim if succeeds
+      and db.tenancies.row(user.id) is some(own)
+      and db.visits.row(visit_id) is some(it) {
+    every kept in db.offered(own.flat) {
+      not kept.period.overlaps(it.period)
+        and is_offered((old db).offered(own.flat), kept.period, kept.entry)
+    }
   }
 
   viewer = access.viewer(db, user)
@@ -34,6 +65,13 @@ export mutation withdraw(user: User, edit db: State, edit tx: Tx, visit_id: Text
 
 // For a tenant who can't be home after all, or who would rather be.
 export mutation set_entry(user: User, edit db: State, edit tx: Tx, visit_id: Text, entry: Entry) {
+  claim if succeeds {
+    db.tenancies.row(user.id) is some(own)
+      and db.visits.row(visit_id) is some(it)
+      and it.ending is none
+      and is_offered(db.offered(own.flat), it.period, entry)
+  }
+
   viewer = access.viewer(db, user)
   flat = viewer.own_flat()
   visit = access.standing_visit(db, viewer, visit_id, tx.now)
@@ -47,6 +85,11 @@ export mutation cancel(
   visit_id: Text,
   reason: Reason,
 ) {
+  claim succeeds == ((old db).visits.row(visit_id) is some(it) and it.is_standing(tx.now))
+  claim if succeeds {
+    db.visits.row(visit_id) is some(it) and it.status(tx.now) is :called_off
+  }
+
   var visit = access.standing_visit(db, access.as_landlord(landlord), visit_id, tx.now)
   visit.ending = Ending { cause: :cancelled, by: tx.user_id, at: tx.now, reason }
   db.visits.put(visit_id, visit)

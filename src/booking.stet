@@ -31,34 +31,96 @@ export mutation reserve(
   day: time.Date,
   from: ClockTime,
 ) {
+  // The rules would all hold if every time were refused, so this claims just when one is accepted.
+  claim succeeds == may_reserve(old db, seen.value, day, from, tx.now)
+
+  // The visit is for the repair that the landlord saw, at the time that they chose.
+  claim if succeeds {
+    any id: Text {
+      (old db).visits.row(id) is none and db.visits.row(id) is not none
+    }
+  }
+
+  claim every id: Text {
+    if (old db).visits.row(id) is none and db.visits.row(id) is some(visit) {
+      is_as_chosen(old db, visit, seen.value, day, from)
+    }
+  }
+
+  // No other repair loses its visit.
+  claim every id: Text {
+    if (old db).visits.row(id) is some(other) and other.repair_id != seen.value.repair_id {
+      db.visits.row(id) == some(other)
+    }
+  }
+
+  visit = checked_visit(db, landlord, seen, day, from, tx.now)
+  replaced = db.visits_for(visit.repair_id, tx.now)
+  db.call_off(replaced, Ending { cause: :time_changed, by: tx.user_id, at: tx.now })
+  db.visits.insert(tx.new_id(), visit)
+}
+
+// The visit that the landlord asked for, if it can be reserved.
+fn checked_visit(
+  db: State,
+  landlord: Staff,
+  seen: Seen<Plan>,
+  day: time.Date,
+  from: ClockTime,
+  now: Moment,
+) -> Visit {
+  claim succeeds == may_reserve(db, seen.value, day, from, now)
+  claim if succeeds { is_as_chosen(db, result, seen.value, day, from) }
+
   repair_id = seen.value.repair_id
   repair = access.repair(db, landlord, repair_id)
   seen.check_unchanged(Plan(db, repair_id, repair))
   if repair.is_closed { fail calls.invalid("This repair has been closed.") }
 
   period = period_from(HouseClock(db.house).moment(day, from), repair.job)
-  check_flats(db, access.as_landlord(landlord), repair_id, repair.job, period, tx.now)
-  replaced = db.visits_for(repair_id, tx.now)
-  if replaced.any((_, earlier) => earlier.period == period) {
+  check_flats(db, access.as_landlord(landlord), repair_id, repair.job, period, now)
+  if db.visits_for(repair_id, now).any((_, earlier) => earlier.period == period) {
     fail calls.invalid("The visit is at that time already.")
   }
 
-  is_first = db.visit_count(repair_id) == 0
-  db.call_off(replaced, Ending { cause: :time_changed, by: tx.user_id, at: tx.now })
-  db.visits.insert(tx.new_id(), Visit {
+  Visit {
     repair_id,
     title: repair.job.title,
     flats: repair.job.flats,
     period,
-    reserved_at: tx.now,
-    is_first,
-  })
+    reserved_at: now,
+    is_first: db.visit_count(repair_id) == 0,
+  }
+}
+
+spec fn is_as_chosen(db: State, visit: Visit, plan: Plan, day: time.Date, from: ClockTime) -> Bool {
+  visit.repair_id == plan.repair_id
+    and visit.is_for(plan.job)
+    and HouseClock(db.house).moment(day, from) returns start
+    and visit.period.start == start
+    and visit.ending is none
+}
+
+// Whether the plan is up to date, and the time suits every flat and isn't the visit's already.
+spec fn may_reserve(db: State, plan: Plan, day: time.Date, from: ClockTime, now: Moment) -> Bool {
+  db.repairs.row(plan.repair_id) == some(Repair { job: plan.job, is_closed: false })
+    and db.visit_count(plan.repair_id) == plan.visits_so_far
+    and HouseClock(db.house).moment(day, from) returns start
+    and (every flat in plan.job.flats {
+      suits(db, plan.repair_id, flat, period_from(start, plan.job), now)
+    })
+    and every id: Text {
+      if db.visits.row(id) is some(own)
+          and own.is_standing(now)
+          and own.repair_id == plan.repair_id {
+        own.period != period_from(start, plan.job)
+      }
+    }
 }
 
 fn period_from(start: Moment, job: Job) -> Period { Period { start, end: start + job.length() } }
 
 fn check_flats(db: State, viewer: Viewer, repair_id: Str, job: Job, period: Period, now: Moment) {
-  // The rules would all hold if every time were refused, so this claims just when one is accepted.
   claim succeeds == every flat in job.flats { suits(db, repair_id, flat, period, now) }
   proved require viewer.is_landlord()
 

@@ -39,6 +39,16 @@ pub fn State.visits_to(self, flat: Flat, now: Moment) -> Map<Text, Visit> {
 
 // The standing visits for this repair, of which the rules allow at most one.
 pub fn State.visits_for(self, repair_id: Str, now: Moment) -> Map<Text, Visit> {
+  claim every id, visit in result {
+    @visits.row(id) == some(visit) and visit.is_standing(now) and visit.repair_id == repair_id
+  }
+
+  claim every id: Text {
+    if @visits.row(id) is some(visit) and visit.is_standing(now) and visit.repair_id == repair_id {
+      result.get(id) == some(visit)
+    }
+  }
+
   var visits = @standing_visits(now)
   visits.retain((_, visit) => visit.repair_id == repair_id)
   visits
