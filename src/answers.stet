@@ -4,7 +4,7 @@ import server/backend { Staff, Tx, User }
 import ../share/entry { Entry }
 import ./access
 import ./offers
-import ./periods { Offer, is_offered }
+import ./periods { Offer, adds_only, is_offered }
 import ./roles { landlord_rank }
 import ./state { State }
 import ./visit { Ending, Yes }
@@ -70,6 +70,17 @@ export mutation set_entry(user: User, edit db: State, edit tx: Tx, visit_id: Tex
       and db.visits.row(visit_id) is some(it)
       and it.ending is none
       and is_offered(db.offered(own.flat), it.period, entry)
+  }
+
+  // It lets nobody in at any other time.
+  claim if succeeds
+      and db.tenancies.row(user.id) is some(own)
+      and db.visits.row(visit_id) is some(it) {
+    adds_only(
+      (old db).offered(own.flat),
+      [Offer { period: it.period, entry }],
+      db.offered(own.flat),
+    )
   }
 
   viewer = access.viewer(db, user)

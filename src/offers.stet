@@ -10,7 +10,7 @@ import ./access { Viewer }
 import ./calendar { OfferedTime }
 import ./house_clock { HouseClock }
 import ./news
-import ./periods { Offer, covers }
+import ./periods { Offer, adds_only, covers }
 import ./state { State }
 import ./visit { Ending }
 
@@ -20,6 +20,15 @@ pub type Weeks = Int where 1 <= it <= 12, "Choose from 1 to 12 weeks."
 pub data NewOffer { day: time.Date, from: ClockTime, to: ClockTime, entry: Entry, weeks: Weeks = 1 }
 
 export mutation add(user: User, edit db: State, edit tx: Tx, offer: NewOffer) {
+  claim if succeeds {
+    db.tenancies.row(user.id) is some(own)
+      and adds_only(
+        (old db).offered(own.flat),
+        weekly_offers(HouseClock(db.house), offer, tx.now),
+        db.offered(own.flat),
+      )
+  }
+
   viewer = access.viewer(db, user)
   flat = viewer.own_flat()
   put_in(edit db, edit tx, viewer, flat, weekly_offers(HouseClock(db.house), offer, tx.now))
@@ -27,9 +36,13 @@ export mutation add(user: User, edit db: State, edit tx: Tx, offer: NewOffer) {
 
 // Adds to a flat's offers. That can change the way in for a visit, but never calls one off.
 pub fn put_in(edit db: State, edit tx: Tx, viewer: Viewer, flat: Flat, added: [Offer]) {
+  claim if succeeds { adds_only((old db).offered(flat), added, db.offered(flat)) }
+  claim every id: Text { db.visits.row(id) == (old db).visits.row(id) }
+
   earlier = access.offers(db, viewer, flat)
   var offers = copy earlier
-  for offer in added {
+  for at, offer in added {
+    invariant adds_only(earlier, added[..at], offers)
     invariant if periods.in_order(earlier) { periods.in_order(offers) }
 
     offers = periods.with_offer(offers, offer)
@@ -67,6 +80,16 @@ fn weekly_offers(clock: HouseClock, offer: NewOffer, now: Moment) -> List<Offer>
 // This withdraws from the offer's visits, so it's refused if there's one that the tenant hasn't
 // seen.
 export mutation take_back(user: User, edit db: State, edit tx: Tx, seen: Seen<OfferedTime>) {
+  claim if succeeds {
+    db.tenancies.row(user.id) is some(own) and any offer in (old db).offered(own.flat) {
+      HouseClock(db.house).slot(offer.period) == seen.value.slot
+        and every kept in db.offered(own.flat) {
+          not kept.period.overlaps(offer.period)
+            and periods.is_offered((old db).offered(own.flat), kept.period, kept.entry)
+        }
+    }
+  }
+
   viewer = access.viewer(db, user)
   flat = viewer.own_flat()
   (clock, offers) = (HouseClock(db.house), access.offers(db, viewer, flat))

@@ -1,5 +1,6 @@
 // A scene starts on Monday 1 March 2027, just after 09:00, and the house's clock is London's.
 import server/scenarios { TestClient, wait }
+import ../share/house { House }
 import ./account { landlord }
 import ./main { play }
 import ./people { id_of, tenant }
@@ -94,4 +95,19 @@ test "an offer goes when it's over, or when a tenant moves out" with scenarios {
     landlord().send(Server.people.move_out(id_of("ann")))
     expect offered(tenant("di", 1)).is_empty()
   })
+}
+
+test "a weekly offer has just the hours that were entered, once for each week" (
+  weeks: Weeks,
+  entry: Entry,
+) {
+  clock = HouseClock(House {})
+  entered = NewOffer { day: march(3), from: 540, to: 690, entry, weeks }
+  offers = weekly_offers(clock, entered, march(1).start_of_day())
+  expect offers.size == weeks
+  for week, made in offers {
+    slot = clock.slot(made.period)
+    expect time.days_between(march(3), slot.day) == 7 * week
+    expect (slot.from, slot.to, made.entry) == (540, 690, entry)
+  }
 }

@@ -62,6 +62,23 @@ pub spec fn is_offered(offers: [Offer], period: Period, entry: Entry) -> Bool {
   any offer in offers { offer.entry == entry and offer.period.contains(period) }
 }
 
+pub spec fn lets_in(offers: [Offer], moment: Moment, entry: Entry) -> Bool {
+  any offer in offers {
+    offer.entry == entry and offer.period.start <= moment < offer.period.end
+  }
+}
+
+// Whether `offers` has no moment, and no use of the key, that isn't in `earlier` or `added`.
+pub spec fn adds_only(earlier: [Offer], added: [Offer], offers: [Offer]) -> Bool {
+  every moment: Moment {
+    every entry: Entry {
+      if lets_in(offers, moment, entry) {
+        lets_in(earlier, moment, entry) or lets_in(added, moment, entry)
+      }
+    }
+  }
+}
+
 // Takes `gap` out of the offers, and keeps what's on either side of it.
 pub fn without(offers: [Offer], gap: Period) -> List<Offer> {
   claim every kept in result { not kept.period.overlaps(gap) }
