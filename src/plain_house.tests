@@ -1,0 +1,186 @@
+// A slow, plain version of the rules in NOTES.md, for one Wednesday in whole hours. It shares no
+// logic with the server, which races.tests compares it with.
+import ../share/entry { Entry }
+import ../share/flat { Flat }
+import ../share/status { Status }
+
+pub type Hour = Int where 9 <= it <= 13
+
+pub table Fault | hours: Int {
+  ceiling       | 2
+  tap           | 1
+  wiring        | 1
+}
+
+pub fn Fault.flats(self) -> List<Flat> {
+  match self {
+    :ceiling => [1, 2]
+    :tap => [1]
+    :wiring => [1, 2, 3]
+  }
+}
+
+// A step that names a fault is about its latest visit, as the screens last showed it.
+pub type Step =
+  | reserve(Fault, Hour)
+  | say_yes(Fault, Flat)
+  | withdraw(Fault, Flat)
+  | set_entry(Fault, Flat, Entry)
+  | cancel(Fault)
+  | set_closed(Fault, Bool)
+  | offer(Flat, first: Hour, last: Hour, Entry)
+  | take_back(Flat, Hour)
+  | move_out(Flat)
+
+pub data PlainVisit { fault: Fault, from: Int, to: Int, awaited: List<Flat>, is_off: Bool = false }
+pub data Run { from: Int, to: Int, entry: Entry }
+
+// `now` is the hour that has just struck, counting from the start of Wednesday.
+pub data PlainHouse {
+  now: Int,
+  notices: Map<Flat, Int>,
+  diary: Map<(Flat, Int), Entry> = Map(),
+  visits: List<PlainVisit> = [],
+  closed: Set<Fault> = Set(),
+  empty: Set<Flat> = Set(),
+}
+
+// Returns whether the step is accepted. `seen` is the house as its sender's screen showed it.
+pub fn PlainHouse.apply(edit self, step: Step, seen: PlainHouse) -> Bool {
+  match step {
+    :reserve(fault, hour) => @count(fault) == seen.count(fault) and @reserve(fault, hour)
+    :say_yes(fault, flat) => {
+      index = @answerable(fault, flat, seen) else return false
+      @visits[index].awaited.retain(other => other != flat)
+      true
+    }
+    :withdraw(fault, flat) => {
+      index = @answerable(fault, flat, seen) else return false
+      @fill(flat, @visits[index].from, @visits[index].to, none)
+    }
+    :set_entry(fault, flat, entry) => {
+      index = @answerable(fault, flat, seen) else return false
+      @fill(flat, @visits[index].from, @visits[index].to, entry)
+    }
+    :cancel(fault) => {
+      index = @answerable(fault, none, seen) else return false
+      @visits[index].is_off = true
+      true
+    }
+    :set_closed(fault, is_closed) => {
+      if is_closed and @coming().any(it => it.fault == fault) { return false }
+      if is_closed { @closed.add(fault) } else { _ = @closed.swap_remove(fault) }
+      true
+    }
+    :offer(flat, first, last, entry) => {
+      to = max(first, last) + 1
+      not @empty.has(flat) and @now < to and @fill(flat, min(first, last), to, entry)
+    }
+    :take_back(flat, hour) => {
+      run = seen.run_at(flat, hour) else return false
+      is_as_seen = @runs(flat).has(run) and @shown_in(flat, run) == seen.shown_in(flat, run)
+      is_as_seen and @fill(flat, run.from, run.to, none)
+    }
+    :move_out(flat) => {
+      if @empty.has(flat) { return false }
+      @empty.add(flat)
+      @notices[flat] = max(@notice(flat), 24)
+      @fill(flat, 0, 24, none)
+    }
+  }
+}
+
+fn PlainHouse.reserve(edit self, fault: Fault, from: Int) -> Bool {
+  (to, flats) = (from + fault.hours, fault.flats())
+  if @closed.has(fault) { return false }
+  if flats.any(flat => from - @now <= @notice(flat) or @entry(flat, from, to) is none) { return false }
+  for other in @coming() {
+    if other.fault == fault {
+      if other.from == from { return false }
+    } else if other.from < to and from < other.to and other.fault.flats().any(it => flats.has(it)) {
+      return false
+    }
+  }
+
+  is_first = @count(fault) == 0
+  now = @now
+  for edit earlier in @visits {
+    if earlier.fault == fault and now < earlier.to { earlier.is_off = true }
+  }
+
+  @visits.push(PlainVisit { fault, from, to, awaited: if is_first { [] } else { flats } })
+  true
+}
+
+// Writes in a flat's diary, or rubs it out. Only rubbing out may cost the flat a visit.
+fn PlainHouse.fill(edit self, flat: Flat, from: Int, to: Int, entry: Entry?) -> Bool {
+  var next = copy self
+  for hour in from..to {
+    if entry is some(way) { next.diary[(flat, hour)] = way } else { _ = next.diary.swap_remove((flat, hour)) }
+  }
+
+  for index, visit in @visits {
+    if not @is_coming(visit) or not visit.fault.flats().has(flat) { continue }
+    if next.entry(flat, visit.from, visit.to) is not none { continue }
+    if entry is not none { return false }
+    next.visits[index].is_off = true
+  }
+
+  kept = next.runs(flat)
+  next.diary.retain(((of, hour), _) => of != flat or kept.any(run => run.from <= hour < run.to))
+  self = next
+  true
+}
+
+// The visit that a screen's button is for, if the flat may still answer. The landlord has no flat.
+fn PlainHouse.answerable(self, fault: Fault, flat: Flat?, seen: PlainHouse) -> Int? {
+  index = try seen.visits.find_last_where(it => it.fault == fault)
+  if flat is some(own) and (@empty.has(own) or not fault.flats().has(own)) { return none }
+  if @is_coming(@visits[index]) { index } else { none }
+}
+
+fn PlainHouse.notice(self, flat: Flat) -> Int { @notices.get(flat) else 24 }
+fn PlainHouse.count(self, fault: Fault) -> Int { @visits.count(it => it.fault == fault) }
+fn PlainHouse.is_coming(self, visit: PlainVisit) -> Bool { not visit.is_off and @now < visit.to }
+pub fn PlainHouse.coming(self) -> List<PlainVisit> { @visits.filter(it => @is_coming(it)) }
+
+pub fn PlainHouse.status(self, visit: PlainVisit) -> Status {
+  match (visit.is_off, @now < visit.to, visit.awaited.is_empty()) {
+    (true, _, _) => :called_off
+    (_, true, true) => :confirmed
+    (_, true, false) => :unconfirmed
+    (_, false, true) => :over
+    (_, false, false) => :missed
+  }
+}
+
+// The way in, if every one of these hours is offered with the same one.
+pub fn PlainHouse.entry(self, flat: Flat, from: Int, to: Int) -> Entry? {
+  first = try @diary.get((flat, from))
+  for hour in from..to {
+    if @diary.get((flat, hour)) != some(first) { return none }
+  }
+
+  first
+}
+
+// The flat's offers that aren't over.
+pub fn PlainHouse.runs(self, flat: Flat) -> List<Run> {
+  var runs = List<Run>(), from = 0
+  for hour in 1..=24 {
+    if @entry(flat, from, hour + 1) is not none { continue }
+    if @entry(flat, from, hour) is some(entry) and @now < hour { runs.push(Run { from, to: hour, entry }) }
+    from = hour
+  }
+
+  runs
+}
+
+fn PlainHouse.run_at(self, flat: Flat, hour: Int) -> Run? {
+  copy @runs(flat).first_where(run => run.from <= hour < run.to)
+}
+
+fn PlainHouse.shown_in(self, flat: Flat, run: Run) -> Set<(Fault, Int, Status)> {
+  inside = @coming().filter(it => it.fault.flats().has(flat) and run.from <= it.from < run.to)
+  Set.of(inside.map(it => (it.fault, it.from, @status(it))))
+}

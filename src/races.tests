@@ -1,0 +1,251 @@
+// Several people act at once, from screens that all show the same moment. Whatever they do, the
+// server has to answer as plain_house.tests does for some order of their steps.
+import calls { ExportCall, Seen }
+import sim
+import tasks
+import server/scenarios { TestClient, move_clock, wait }
+import ../share/flat { Flat, all_flats }
+import ./account { landlord }
+import ./agenda
+import ./answers
+import ./booking
+import ./main { play }
+import ./notice { agree_notice }
+import ./offers { NewOffer, march, offered_times }
+import ./people { tenant }
+import ./plain_house { Fault, PlainHouse, Run, Step }
+import ./repairs { add_repair }
+import ./visit_card { VisitCard }
+
+with scenarios
+
+table Pause | hours: Int {
+  brief     | 0
+  an_hour   | 1
+  a_day     | 24
+}
+
+data Round { first: Step, second: Step?, third: Step?, then: Pause }
+type Rounds = List<Round> where it.size <= 8
+
+test "steps that are taken together are answered as if they came one by one" (rounds: Rounds) {
+  set_time_limit(5m)
+  play(() => {
+    var scene = Scene.new()
+    for round in rounds {
+      _ = scene.race([some(round.first), round.second, round.third].filter_map(step => step))
+      scene.pass(round.then.hours)
+    }
+  })
+}
+
+// Each of these is accepted by itself, and most change what happens to some of the others.
+const clashing: List<Step> = [
+  :reserve(:ceiling, 9),
+  :reserve(:wiring, 9),
+  :say_yes(:ceiling, 2),
+  :withdraw(:ceiling, 1),
+  :set_entry(:ceiling, 2, :home),
+  :cancel(:ceiling),
+  :set_closed(:wiring, true),
+  :offer(1, 9, 9, :key),
+  :take_back(1, 9),
+  :move_out(2),
+]
+
+// The store makes one change at a time, so every race of two ends as one of these does.
+test "each pair of steps that clash is answered rightly, in both orders" {
+  set_time_limit(5m)
+  (first, second) = (each(clashing), each(clashing))
+  play(() => {
+    var scene = Scene.new()
+    expect scene.race([first, second], gap: 1s)[0]
+  })
+}
+
+// Each input runs the tasks in another order.
+test "a withdrawal is accepted whatever it races with, and the visit ends up off" (_order: u32) {
+  set_time_limit(5m)
+  play(() => {
+    var scene = Scene.new()
+    withdrawal = Step.withdraw(:ceiling, 1)
+    var steps: List<Step> = [:say_yes(:ceiling, 2), :reserve(:wiring, 9), :take_back(3, 9)]
+    at = Sim.below(steps.size + 1)
+    steps.insert(at, withdrawal)
+    expect scene.race(steps, gap: 1ms * Sim.below(3))[at]
+    expect scene.details(:ceiling).visits.all(card => card.status is :called_off)
+  })
+}
+
+// `tenants` goes by flat, and `repairs` by fault.
+type Scene { owner: TestClient, tenants: List<TestClient>, repairs: List<Text>, plain: PlainHouse }
+
+// It's 08:00 on Tuesday, and every flat has offered all of Wednesday from 9 to 14. The ceiling has
+// been moved to 10, and only flat 1 has said yes to that. The tap is at 12.
+fn Scene.new() -> Scene {
+  var scene = Scene {
+    owner: landlord(),
+    tenants: all_flats.map(flat => tenant("t{flat}", flat)),
+    repairs: Fault.all.map(it => add_repair(it.name, it.flats(), minutes: it.hours * 60)),
+    plain: PlainHouse { now: -39, notices: Map.of_pairs([(1, 1), (2, 2), (3, 24)]) },
+  }
+
+  for flat in [1, 2] { agree_notice(scene.tenants[flat - 1], flat, flat) }
+  for flat in all_flats {
+    scene.do_all([:offer(flat, 9, 13, if flat == 2 { :key } else { :home })])
+  }
+
+  scene.do_all([
+    :reserve(:ceiling, 9), :reserve(:ceiling, 10), :say_yes(:ceiling, 1), :reserve(:tap, 12),
+  ])
+  scene.pass(23)
+  scene
+}
+
+fn Scene.do_all(edit self, steps: [Step]) {
+  for step in steps { expect @race([step]) == [true] }
+}
+
+fn Scene.pass(edit self, hours: Int) {
+  if hours == 0 { return }
+  move_clock(1h * hours)
+  @plain.now += hours
+  expect @screens() == screens_for(@plain)
+}
+
+// Sends the steps `gap` apart, and returns which were accepted.
+fn Scene.race(edit self, steps: [Step], gap: Duration = 0s) -> List<Bool> {
+  attempts = steps.filter_map(step => @prepare(step))
+  statuses = tasks.map_index(attempts.size, i => {
+    wait(gap * i)
+    attempts[i].sender.post_call(attempts[i].call).status()
+  })
+
+  expect statuses.all(status => status < 500)
+
+  // A flat that's been left gets a new tenant, who finds it as the last one left it.
+  for i, attempt in attempts {
+    if attempt.step is :move_out(flat) and statuses[i] == 200 {
+      @tenants[flat - 1] = tenant("t{flat}", flat)
+    }
+  }
+
+  outcomes = List.filled_by(attempts.size, i => (attempts[i].step, statuses[i] == 200))
+  (possible, shown) = (endings(@plain, @plain, outcomes), @screens())
+  expect possible.map(screens_for).has(shown)
+  @plain = possible.first_where(it => screens_for(it) == shown) else panic("it's just been found")
+  @plain.empty = Set()
+  statuses.map(status => status == 200)
+}
+
+// Each way that the house could end up, by an order in which just the accepted steps are accepted.
+fn endings(house: PlainHouse, seen: PlainHouse, outcomes: [(Step, Bool)]) -> List<PlainHouse> {
+  if outcomes.is_empty() { return [house] }
+  var found = List<PlainHouse>()
+  for i, (step, is_accepted) in outcomes {
+    var next = copy house
+    if next.apply(step, seen) != is_accepted { continue }
+    found.append(endings(next, seen, outcomes[..i].list() + outcomes[i + 1..].list()))
+  }
+
+  found
+}
+
+// ## Sending steps
+
+data Attempt { step: Step, sender: TestClient, call: ExportCall<()> }
+
+// Returns none if no screen has a button for the step.
+fn Scene.prepare(self, step: Step) -> Attempt? {
+  (flat, call): (Flat?, ExportCall<()>) = match step {
+    :reserve(fault, hour) =>
+      (none, Server.booking.reserve(Seen.of(@details(fault).plan), march(3), hour * 60))
+    :say_yes(fault, flat) => (flat, Server.answers.say_yes(try @visit_id(fault)))
+    :withdraw(fault, flat) => (flat, Server.answers.withdraw(try @visit_id(fault), ""))
+    :set_entry(fault, flat, entry) => (flat, Server.answers.set_entry(try @visit_id(fault), entry))
+    :cancel(fault) => (none, Server.answers.cancel(try @visit_id(fault), ""))
+    :set_closed(fault, is_closed) =>
+      (none, Server.repairs.set_closed(@repairs[Int(fault)], is_closed))
+    :offer(flat, first, last, entry) => {
+      (from, to) = (min(first, last) * 60, max(first, last) * 60 + 60)
+      (flat, Server.offers.add(NewOffer { day: march(3), from, to, entry }))
+    }
+    :take_back(flat, hour) => {
+      shown = try offered_times(@tenants[flat - 1])
+        .first_where(it => it.slot.from <= hour * 60 < it.slot.to)
+      (flat, Server.offers.take_back(Seen.of(shown)))
+    }
+    :move_out(flat) =>
+      (none, Server.people.move_out(@tenants[flat - 1].send(Server.people.tenants())[0].id))
+  }
+
+  Attempt { step, sender: if flat is some(own) { @tenants[own - 1] } else { @owner }, call }
+}
+
+fn Scene.details(self, fault: Fault) -> repairs.RepairDetails {
+  @owner.send(Server.repairs.one(@repairs[Int(fault)]))
+}
+
+fn Scene.visit_id(self, fault: Fault) -> Text? { @details(fault).visits.last()?.id }
+
+// ## What everyone is shown
+
+// A line for each visit, offer and closed repair that the landlord or a tenant is shown.
+fn Scene.screens(self) -> List<Text> {
+  var lines = List<Text>()
+  for fault in Fault.all {
+    details = @details(fault)
+    if details.is_closed { lines.push("{fault.name} is closed") }
+    for card in details.visits { lines.push(card_line("landlord", card)) }
+  }
+
+  for flat in all_flats {
+    resident = copy @tenants[flat - 1]
+    for card in resident.send(Server.agenda.mine()).coming {
+      lines.push(card_line("t{flat}", card))
+    }
+
+    for it in offered_times(resident) {
+      lines.push("t{flat} offers {it.slot.from / 60}-{it.slot.to / 60} {it.entry.name}")
+    }
+  }
+
+  lines.sorted()
+}
+
+fn card_line(reader: Str, card: VisitCard) -> Text {
+  ways = card.ways_in.map(it => Text("{it.flat} {it.entry.name} {it.is_awaited}")).join(", ")
+  "{reader}: {card.job.title} {card.slot.from / 60}-{card.slot.to / 60} {card.status.name} ({ways})"
+}
+
+fn screens_for(house: PlainHouse) -> List<Text> {
+  var lines = List<Text>()
+  for fault in house.closed { lines.push("{fault.name} is closed") }
+  for visit in house.visits {
+    flats = if house.status(visit).is_standing() { visit.fault.flats() } else { [] }
+    lines.push(plain_line("landlord", house, visit, flats))
+    for flat in flats { lines.push(plain_line("t{flat}", house, visit, [flat])) }
+  }
+
+  for flat in all_flats {
+    for run in house.runs(flat) {
+      lines.push("t{flat} offers {run.from}-{run.to} {run.entry.name}")
+    }
+  }
+
+  lines.sorted()
+}
+
+fn plain_line(
+  reader: Str,
+  house: PlainHouse,
+  visit: plain_house.PlainVisit,
+  flats: [Flat],
+) -> Text {
+  ways = flats.map(flat => {
+    entry = house.entry(flat, visit.from, visit.to) else panic("a visit to come is on offer")
+    Text("{flat} {entry.name} {visit.awaited.has(flat)}")
+  })
+
+  "{reader}: {visit.fault.name} {visit.from}-{visit.to} {house.status(visit).name} ({ways.join(", ")})"
+}
