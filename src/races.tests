@@ -43,6 +43,7 @@ test "steps that are taken together are answered as if they came one by one" (ro
 const clashing: List<Step> = [
   :reserve(:ceiling, 9),
   :reserve(:wiring, 9),
+  :reserve(:wiring, 13),
   :say_yes(:ceiling, 2),
   :withdraw(:ceiling, 1),
   :set_entry(:ceiling, 2, :home),
@@ -113,7 +114,7 @@ fn Scene.pass(edit self, hours: Int) {
   expect @screens() == screens_for(@plain)
 }
 
-// Sends the steps `gap` apart, and returns which were accepted.
+// Sends the steps `gap` apart, and returns which were accepted. A second apart, they go in turn.
 fn Scene.race(edit self, steps: [Step], gap: Duration = 0s) -> List<Bool> {
   attempts = steps.filter_map(step => @prepare(step))
   statuses = tasks.map_index(attempts.size, i => {
@@ -131,7 +132,7 @@ fn Scene.race(edit self, steps: [Step], gap: Duration = 0s) -> List<Bool> {
   }
 
   outcomes = List.filled_by(attempts.size, i => (attempts[i].step, statuses[i] == 200))
-  (possible, shown) = (endings(@plain, @plain, outcomes), @screens())
+  (possible, shown) = (endings(@plain, @plain, outcomes, gap >= 1s), @screens())
   expect possible.map(screens_for).has(shown)
   @plain = possible.first_where(it => screens_for(it) == shown) else panic("it's just been found")
   @plain.empty = Set()
@@ -139,13 +140,19 @@ fn Scene.race(edit self, steps: [Step], gap: Duration = 0s) -> List<Bool> {
 }
 
 // Each way that the house could end up, by an order in which just the accepted steps are accepted.
-fn endings(house: PlainHouse, seen: PlainHouse, outcomes: [(Step, Bool)]) -> List<PlainHouse> {
+fn endings(
+  house: PlainHouse,
+  seen: PlainHouse,
+  outcomes: [(Step, Bool)],
+  is_in_turn: Bool,
+) -> List<PlainHouse> {
   if outcomes.is_empty() { return [house] }
   var found = List<PlainHouse>()
   for i, (step, is_accepted) in outcomes {
+    if is_in_turn and i > 0 { break }
     var next = copy house
     if next.apply(step, seen) != is_accepted { continue }
-    found.append(endings(next, seen, outcomes[..i].list() + outcomes[i + 1..].list()))
+    found.append(endings(next, seen, outcomes[..i].list() + outcomes[i + 1..].list(), is_in_turn))
   }
 
   found
