@@ -1,16 +1,22 @@
-import calls { Seen }
+import calls { ExportCall, Seen }
+import json
 import server/access_test { Customer }
 import server/request_search
-import server/scenarios { TestClient, anonymous }
+import server/scenarios { StoredRow, TestClient, anonymous, checkpoint, stored_rows, wait }
 import server/two_worlds
+import ../share/job { Job }
 import ./account { landlord }
 import ./answers
-import ./booking { leaking_ceiling, reserve_at }
+import ./booking { leaking_ceiling, reserve_at, reserving, visits_of }
 import ./main { play }
-import ./notice { agree_notice }
+import ./notice { agree_notice, terms }
 import ./offers { NewOffer, march, offer, offered_times }
 import ./people { id_of, tenant }
 import ./repairs { add_repair }
+import ./agenda
+import ./calendar
+import ./house_settings
+import ./record
 
 // This fails if a tenant can see or change what's another flat's, or use what's only for the
 // landlord. It finds each export by itself.
@@ -20,6 +26,94 @@ test "each route keeps flats apart" with scenarios {
     :shared("/_calls/reset/*"),
     :shared("/_calls/house_settings/details"),
   ])
+}
+
+// That test can't try a call that only works once as someone else, or tell what someone who has
+// left could do before. So here outsiders send each such call just before its rightful sender does.
+test "a neighbour and someone who has left are refused the calls that only work once"
+    with scenarios {
+  play(() => {
+    (owner, ann, bo, al) = (landlord(), tenant("ann", 1), tenant("bo", 2), tenant("al", 1))
+    owner.send(Server.people.move_out(id_of("al")))
+    tap = add_repair("Tap", [1])
+    offer(ann, 3, 9, 17)
+
+    for hour in [9, 12] {
+      works_only_for(owner, reserving(tap, 3, hour), [ann, bo], al)
+    }
+
+    visit = copy visits_of(tap)[1].id
+    works_only_for(ann, Server.answers.say_yes(visit), [bo, owner], al)
+    works_only_for(ann, Server.answers.set_entry(visit, :key), [bo, owner], al)
+    works_only_for(ann, Server.answers.withdraw(visit, ""), [bo, owner], al)
+    works_only_for(owner, Server.answers.cancel(reserve_at(tap, 3, 15), ""), [ann, bo], al)
+    works_only_for(ann, Server.offers.take_back(Seen.of(offered_times(ann)[0])), [bo, owner], al)
+
+    owner.send(Server.notice.propose(1, 4))
+    works_only_for(ann, Server.notice.decline(Seen.of(terms(ann, 1))), [bo], al)
+    owner.send(Server.notice.propose(1, 6))
+    works_only_for(ann, Server.notice.accept(Seen.of(terms(ann, 1))), [bo], al)
+
+    works_only_for(owner, Server.people.invite(1, "di", "di@example.com"), [ann, bo], al)
+    works_only_for(owner, Server.people.cancel_invitation(id_of("di")), [ann, bo], al)
+    works_only_for(owner, Server.people.move_out(id_of("ann")), [ann, bo], al)
+  })
+}
+
+fn works_only_for(
+  sender: TestClient,
+  call: ExportCall<()>,
+  others: [TestClient],
+  leaver: TestClient,
+) {
+  before = saved_rows()
+  for other in others {
+    expect other.send(call) fails e and e.kind is :forbidden | :not_found
+  }
+
+  for outsider in [leaver, anonymous()] {
+    expect outsider.send(call) fails e and e.kind is :signed_out
+  }
+
+  expect saved_rows() == before
+  sender.send(call)
+  expect saved_rows() != before
+}
+
+fn saved_rows() -> List<StoredRow> {
+  ["tenancies", "names", "notices", "repairs", "visits", "offers"].flat_map(stored_rows)
+}
+
+test "someone who has moved out loses all that they could see, and is mailed no more"
+    with scenarios {
+  play(() => {
+    (ann, _, ceiling) = leaking_ceiling()
+    al = tenant("al", 1)
+    _ = reserve_at(ceiling, 3, 10)
+    expect read_everything(al).all(status => status == 200)
+    landlord().send(Server.people.move_out(id_of("al")))
+    since = checkpoint()
+    expect read_everything(al).all(status => status == 401)
+    expect anonymous().send(Server.account.sign_in("al@example.com", "a-password")) fails _
+
+    offer(ann, 4, 14, 17)
+    _ = reserve_at(ceiling, 4, 14)
+    wait(30s)
+    expect not since.outgoing_calls("MAIL ann@example.com").is_empty()
+    expect since.outgoing_calls("MAIL al@example.com").is_empty()
+  })
+}
+
+fn read_everything(person: TestClient) -> List<Int> {
+  [
+    person.post_call(Server.account.me()),
+    person.post_call(Server.agenda.mine()),
+    person.post_call(Server.calendar.week(none)),
+    person.post_call(Server.house_settings.details()),
+    person.post_call(Server.notice.list()),
+    person.post_call(Server.people.tenants()),
+    person.post_call(Server.record.mine()),
+  ].map(reply => reply.status())
 }
 
 // This sends generated requests, moves the clock and restarts the server.
@@ -75,6 +169,29 @@ test "a neighbour can't tell why a flat withdrew" with scenarios {
   })
 }
 
+test "a neighbour can't tell what a flat's own repair is, or when its visit is" with scenarios {
+  set_time_limit(5m)
+  two_worlds.run(play, worlds => {
+    (ann, _, _) = leaking_ceiling()
+    owner = landlord()
+    added = worlds.secretly_either(
+      owner: owner,
+      outsiders: [ann],
+      () => owner.post_call(Server.repairs.add(Job { title: "Damp", flats: [2] })),
+      () => owner.post_call(Server.repairs.add(Job { title: "Mice", flats: [2] })),
+    )
+    repair_id = json.decode<Text>(added.body)
+    _ = worlds.secretly_either(
+      owner: owner,
+      outsiders: [ann],
+      () => owner.post_call(reserving(repair_id, 3, 10)),
+      () => owner.post_call(reserving(repair_id, 4, 8)),
+    )
+    expect ann.send(reserving(repair_id, 3, 10)) fails e and e.kind is :forbidden
+    take_back_last_offer(ann)
+  })
+}
+
 test "a neighbour can't tell what a tenant's email address is" with scenarios {
   set_time_limit(5m)
   two_worlds.run(play, worlds => {
@@ -85,6 +202,11 @@ test "a neighbour can't tell what a tenant's email address is" with scenarios {
       () => owner.post_call(Server.people.invite(1, "Ann", "ann@example.com")),
       () => owner.post_call(Server.people.invite(1, "Ann", "amy@example.com")),
     )
+    offer(bo, 3, 9, 12)
+    take_back_last_offer(bo)
+    cancelling = Server.people.cancel_invitation(id_of("Ann"))
+    expect bo.send(cancelling) fails e and e.kind is :forbidden
+    expect anonymous().send(cancelling) fails e and e.kind is :signed_out
   })
 }
 

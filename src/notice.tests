@@ -4,7 +4,7 @@ import ./account { landlord }
 import ./main { play }
 import ./people { id_of, tenant }
 
-fn terms(person: TestClient, flat: Flat) -> FlatNotice {
+pub fn terms(person: TestClient, flat: Flat) -> FlatNotice {
   person.send(Server.notice.list()).first_where(it => it.flat == flat) else panic("not listed")
 }
 
