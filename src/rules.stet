@@ -20,6 +20,12 @@ pub fn only_landlord_manages(before: State, after: State, tx: Tx) -> Bool {
       and after.repairs.all_changes(before.repairs, (_, _, _) => false))
 }
 
+// Times are saved as instants, so another zone would show every offer and visit at another hour.
+pub fn clock_is_fixed_under_offers(before: State, after: State, tx: Tx) -> Bool {
+  after.house.time_zone == before.house.time_zone
+    or all_flats.all(flat => visit_rules.offers_of(before, flat).all(it => it.period.end <= tx.now))
+}
+
 pub fn nobody_moves_themselves_in(before: State, after: State, tx: Tx) -> Bool {
   after.tenancies.all_changes(before.tenancies, (id, _, now) => now is none or id != tx.user_id)
 }

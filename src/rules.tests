@@ -155,6 +155,12 @@ test "only the landlord changes the house's details" {
   expect broken_by("ann", db => { db.house.name = "Elm House" }) == for_the_landlord
 }
 
+test "the time zone doesn't change while a time is on offer" {
+  expect broken_from(State {}, "landlord", db => { db.house.time_zone = "Europe/Paris" }) == ""
+  expect broken_by("landlord", db => { db.house.time_zone = "Europe/Paris" })
+    == "the time zone doesn't change while a time is on offer"
+}
+
 test "only a flat's tenants offer times for it" {
   (rule, all_week) =
     ("only a flat's tenants offer times for it", Private("1", [by_key(0, 168)].list()))

@@ -75,7 +75,8 @@ pub State is saved_state.Stored {
     news.queue_for_change(before, after, edit tx)
   }
 
-  // Each rule is tested at every change, and `stet prove` shows that no mutation can break it.
+  // Each rule is tested at every change, and `stet prove` shows that no mutation can break one
+  // that says `keeps_rule`.
   fn rules(before: State, after: State, edit tx: saved_state.Tx) {
     // A new table won't compile until it's listed here. Give it a rule too.
     State { house: _, names: _, tenancies: _, notices: _, repairs: _, visits: _, offers: _ } = after
@@ -85,6 +86,12 @@ pub State is saved_state.Stored {
       rules.only_landlord_manages(before, after, tx),
     )
     proved require managed
+
+    zoned = tx.keeps_rule(
+      "the time zone doesn't change while a time is on offer",
+      rules.clock_is_fixed_under_offers(before, after, tx),
+    )
+    proved require zoned
 
     moved_in = tx.keeps_rule(
       "nobody gives themselves a tenancy",
