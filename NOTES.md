@@ -9,9 +9,9 @@
 ## Rules that must always hold
 Who may see and do what:
 - The landlord invites tenants and moves them out, enters repairs, and reserves, moves and cancels visits. They see every flat.
-- The landlord can't offer a time or say yes for a flat.
+- The landlord can't offer a time, say yes or withdraw for a flat, or give their own account a tenancy.
 - A tenant offers and takes back times, says yes and withdraws, for their own flat alone.
-- A tenant sees only the repairs and visits that need their flat. They never see a neighbour's offers, how a neighbour lets people in, or why one withdrew.
+- A tenant sees only the repairs and visits that need their flat, and always sees those visits that are still to come. They never see a neighbour's offers, how a neighbour lets people in, or why one withdrew.
 - Nobody joins without an invitation, and someone who has moved out sees nothing.
 
 Visits:
@@ -19,19 +19,21 @@ Visits:
 - A visit is as long as its repair, and needs the same flats.
 - Nobody gets less notice than was agreed for their flat.
 - A flat's notice only changes when one side has proposed it and the other accepts, except that a move out raises a short one to 24 hours.
-- No flat has two visits at once, and no repair has two visits to come.
-- If any tenant withdraws, the visit is off for everyone, and it never comes back.
+- No flat has two visits at once, no repair has two visits to come, and a closed repair has none.
+- A flat's offers never overlap, and the way in that's shown for a visit is the one that its flat offered.
+- When a tenant moves out, their flat's offers are cleared and its coming visits are called off, even if a flatmate stays.
+- A tenant can withdraw until the visit ends. If any does, the visit is off for everyone, and it never comes back.
 - A visit's time never changes. A changed time is a new visit, which isn't confirmed until every flat has said yes to it.
 
 ## Other rules
 - Times are on the hour or half hour, from 07:00 to 21:00 on the house's clock, up to 26 weeks ahead. A job of several days is entered as a repair for each day.
-- Withdrawing from a visit also takes its time out of that flat's offers. A tenant can withdraw until the visit ends.
+- Withdrawing from a visit also takes its time out of that flat's offers.
 - Taking back an offer withdraws from the visits inside it.
-- When a tenant moves out, their flat's offers are cleared and its coming visits are called off, even if a flatmate stays.
+- A move out also drops any notice that's been proposed. Cancelling an invitation changes nothing about its flat.
 - An empty flat has nobody to give permission, so the landlord leaves it off the repair.
 - A change of notice holds for visits reserved after it's accepted. Notice counts from when a visit is reserved, even if a flat says yes later.
 - Changing a visit's time calls off the old one at once. A flat can say yes to the new one until it ends.
 - A tenant can switch a visit between being home and the key without calling it off, and the landlord is emailed. An offer that would change the way in for only part of a visit is refused.
-- While a repair has a visit to come, it can't be closed, and only its note and who's coming can be edited.
+- While a repair has a visit to come, only its note and who's coming can be edited.
 - A new tenant doesn't see visits that were over or off before they were invited, and gets no mail about repairs until they've accepted.
 - The time zone starts as London's, and can't change while any flat has times on offer.

@@ -7,29 +7,52 @@ A repair calendar for a house with three flats. Tenants offer times when they'll
 Open http://127.0.0.1:8081 and sign in as the landlord. Under Flats, check the time zone and invite the tenants. `stet run` prints each mail, with its link, in place of sending it.
 
 ## What's proved
-`stet prove` shows these for every mutation, taking Stet's store on trust. The server also checks them at each change.
+`stet prove` shows these for every mutation, including any that's added later. The server also checks them at each change.
 - A visit is only reserved inside one offer from each flat that its repair needs, and for the repair's whole length. Until it's over, a change of offers either keeps it inside one or calls it off.
-- It's reserved at least each flat's agreed notice ahead. That notice only changes when one side accepts the other's proposal, or when the landlord raises a shorter one to 24 hours.
-- No flat has two visits at once, and no repair has two to come.
-- A visit's time never changes, and one that's off stays off. A repair's later visits start with nobody's yes.
-- Only a flat's tenants offer, say yes or withdraw for it. The landlord can clear a flat's offers, but not add to them.
+- It's reserved at least each flat's agreed notice ahead. That notice only changes when one side accepts the other's proposal, or when a move out raises a shorter one to 24 hours.
+- No flat has two visits at once, no repair has two to come, and a closed repair has none.
+- A visit's time never changes, and one that's off stays off. A repair's later visits start with nobody's yes. The time zone doesn't change while a time is on offer.
+- Only a flat's tenants offer, say yes or withdraw for it, and each yes or withdrawal is saved under whoever sent it. A landlord's account can do none of those, even if it had a tenancy. It can only clear a flat's offers, at a move out.
+- A move out leaves its flat with no offers, no visit to come, no proposed notice and at least 24 hours' agreed notice.
+- A flat's saved offers never overlap. A new release checks that of the older data too.
 
-It also shows these of the functions that decide:
-- A visit counts as confirmed just when it's neither off nor over, and either it's the repair's first or every flat has said yes. A withdrawal that's accepted calls it off.
-- The check on a time passes just when it's offered, free and far enough ahead for each flat.
-- The search only finds times that suit each flat it's given. Joining up offers adds no time or use of the key that wasn't offered.
-- The one function that reads offers for people gives a tenant none of another flat's.
+Refusing everything would keep those rules, so it also shows what these calls do:
+- A tenant's withdrawal or yes is accepted just when the visit needs their flat and is neither off nor over. A withdrawal calls it off and takes its time out of their offers.
+- A reservation is accepted just when the landlord's screen is up to date, the repair is open, and the time is a new one that's offered, free and far enough ahead for each flat. The visit is for the repair and time that they chose, and no other repair loses its visit.
+- Offering a time, changing the way in or taking an offer back saves no time, and no use of the key, beyond what was there and what the tenant asked for. The first two never call a visit off.
+
+And it shows these of what the server sends:
+- The first screen lists every visit to come that needs the reader's flat. It calls one confirmed just when it's neither off nor over, and either it's the repair's first or every flat has said yes.
+- On the first screen and a repair's, each way in is one that its flat offered for the whole visit, and the flat has offered no other for any part of it.
+- A tenant's first screen and record have only repairs and visits that need their flat, and they're only mailed about those. The visits there have no neighbour's way in, and don't say which neighbour withdrew or why. The record's details leave out a neighbour's yes.
+- Whatever a neighbour's offers and notice are, a tenant gets the same week chart, record, list of notices, house details and account, or the same refusal. On the first screen that's proved of each visit and each earliest time, and only tested of the reply as a whole.
+- Someone who isn't a landlord and has no tenancy is refused the first screen, the chart, the record, the notices and the house's details.
+- The search only finds times that suit each flat it's given.
+
+### Where the proofs stop
+- They take Stet's store and accounts on trust, including who the caller is. They cover calls that end without a panic, and "accepted" doesn't cover a full disk.
+- They end at the server's reply. What the page draws from it, and a mail's words, are only tested.
+- "The time that they chose" and "what the tenant asked for" are the instants that src/house_clock.stet and `weekly_offers` work out, and those are only tested.
+- The rules know a move out as a tenancy that ends while its name stays in the record. A cancelled invitation takes the name too, and leaves the flat alone. Stet's accounts refuse to cancel one that's been accepted.
+- "Over" is by the server's clock. If that's set back to before the end of a visit whose offer has since been dropped, the screens that list the visit fail for the landlord and that flat, until it's over again.
+- What a tenant is sent is proved of today's queries. A new one can't read a neighbour's offers, but needs claims of its own for the rest.
+
+## What's checked, but not proved
+- At each change, the server checks that nobody gives themselves a tenancy, that only someone who hasn't joined yet is given one, and that whoever loses theirs loses their account.
+- The compiler checks that the app calls none of Stet's functions for signing up, or for setting someone's password, address or role, and that only a move out or a cancelled invitation removes an account. Those lists are in package.stet and src/main.stet.
 
 ## What's only tested
-- That the search misses no time, against a plain version, and that hours on the house's clock become the right instants.
-- That a tenant's withdrawal is accepted, and that the landlord's reservation is for the time that they chose.
-- That no reply tells a neighbour when a flat is in or out, how it lets people in, or why it withdrew. They do know the time of a visit that they share.
-- Every screen and mail, and what happens with races, lost replies, old screens and crashes. Notice counts from when a visit is reserved, and nothing checks that its mail was read.
+- That the search misses no time, and that changing some offers loses no others, against plain versions. Also that the landlord's suggested times are the search's.
+- That offers, changes of notice, repairs and invitations are accepted when they should be.
+- That no other reply, such as a refused change, tells a neighbour when a flat is in or out, how it lets people in, why it withdrew or what its own repairs are. They do know the time of a visit that they share, and whether it's confirmed. Ids and the time that a reply takes aren't hidden.
+- That a tenant's list of people has only their flat's, and that someone who has moved out is signed out.
+- Races. src/races.tests sends several steps at once, and compares the replies and everyone's visits and offers with a plain version of the rules.
+- Every screen and mail, and what happens with lost replies, old screens and crashes. Notice counts from when a visit is reserved, and nothing checks that its mail was read.
 
-The landlord chooses who is invited, and so could invite an address of their own to a flat. Its tenants would see that person under My flat.
+The landlord chooses who is invited, and so could invite a second address of their own to a flat, and answer for it from that account. Its tenants would see that person under My flat.
 
 ## Finding your way
-- src/ is the server. Start with state.stet, which has the data and lists the rules, and access.stet, which says who sees what. finder.stet has the search.
+- src/ is the server. Start with state.stet, which has the data and lists the rules, and access.stet, which says who sees what. finder.stet has the search, and privacy.stet the proofs about neighbours.
 - site/ is the page, and share/ has what both sides use.
 - `stet test` runs the .tests files, and `stet accept` records the saved types after they change.
 - The page uses Stet's look, data table, combobox, dialogs, toasts and tooltips. The week chart is drawn by hand, since no part has a time axis. An offer's hours are two selects and not the range slider, since a drag on the chart already does that job. There are no tabs, since each section has its own address.
