@@ -65,6 +65,7 @@ export mutation withdraw(user: User, edit db: State, edit tx: Tx, visit_id: Text
 
 // For a tenant who can't be home after all, or who would rather be.
 export mutation set_entry(user: User, edit db: State, edit tx: Tx, visit_id: Text, entry: Entry) {
+  claim every id: Text { db.visits.row(id) == (old db).visits.row(id) }
   claim if succeeds {
     db.tenancies.row(user.id) is some(own)
       and db.visits.row(visit_id) is some(it)

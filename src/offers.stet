@@ -20,6 +20,7 @@ pub type Weeks = Int where 1 <= it <= 12, "Choose from 1 to 12 weeks."
 pub data NewOffer { day: time.Date, from: ClockTime, to: ClockTime, entry: Entry, weeks: Weeks = 1 }
 
 export mutation add(user: User, edit db: State, edit tx: Tx, offer: NewOffer) {
+  claim every id: Text { db.visits.row(id) == (old db).visits.row(id) }
   claim if succeeds {
     db.tenancies.row(user.id) is some(own)
       and adds_only(

@@ -93,7 +93,10 @@ pub fn PlainHouse.apply(edit self, step: Step, seen: PlainHouse) -> Bool {
 fn PlainHouse.reserve(edit self, fault: Fault, from: Int) -> Bool {
   (to, flats) = (from + fault.hours, fault.flats())
   if @closed.has(fault) { return false }
-  if flats.any(flat => from - @now <= @notice(flat) or @entry(flat, from, to) is none) { return false }
+  if flats.any(flat => from - @now <= @notice(flat) or @entry(flat, from, to) is none) {
+    return false
+  }
+
   for other in @coming() {
     if other.fault == fault {
       if other.from == from { return false }
@@ -116,7 +119,11 @@ fn PlainHouse.reserve(edit self, fault: Fault, from: Int) -> Bool {
 fn PlainHouse.fill(edit self, flat: Flat, from: Int, to: Int, entry: Entry?) -> Bool {
   var next = copy self
   for hour in from..to {
-    if entry is some(way) { next.diary[(flat, hour)] = way } else { _ = next.diary.swap_remove((flat, hour)) }
+    if entry is some(way) {
+      next.diary[(flat, hour)] = way
+    } else {
+      _ = next.diary.swap_remove((flat, hour))
+    }
   }
 
   for index, visit in @visits {
@@ -169,7 +176,10 @@ pub fn PlainHouse.runs(self, flat: Flat) -> List<Run> {
   var runs = List<Run>(), from = 0
   for hour in 1..=24 {
     if @entry(flat, from, hour + 1) is not none { continue }
-    if @entry(flat, from, hour) is some(entry) and @now < hour { runs.push(Run { from, to: hour, entry }) }
+    if @entry(flat, from, hour) is some(entry) and @now < hour {
+      runs.push(Run { from, to: hour, entry })
+    }
+
     from = hour
   }
 
