@@ -1,0 +1,50 @@
+// The server's clock may be wrong for a while, and then be put right.
+import calls { Edit }
+import server/scenarios { move_clock }
+import ../share/job { Job }
+import ./account { landlord }
+import ./agenda
+import ./answers
+import ./booking { history, leaking_ceiling, reserve_at }
+import ./main { play }
+import ./offers { offer }
+import ./people { id_of }
+import ./repairs
+
+with scenarios
+
+test "a visit still stands after a tenant has offered a time while the clock was fast" {
+  play(() => {
+    (ann, _, ceiling) = leaking_ceiling()
+    visit = reserve_at(ceiling, 3, 10)
+    move_clock(120h)
+    offer(ann, 20, 9, 12)
+    move_clock(-120h)
+    expect history(ceiling) == ["Wed 3 Mar, 10:00–12:00 confirmed"]
+    ann.send(Server.answers.withdraw(visit, ""))
+    expect history(ceiling) == ["Wed 3 Mar, 10:00–12:00 called_off"]
+  })
+}
+
+type Sequel = tenant_leaves | repair_is_closed | repair_is_edited | next_visit
+
+test "setting the clock back doesn't bring back a visit that people have moved on from" {
+  play(() => {
+    (_, bo, ceiling) = leaking_ceiling()
+    visit = reserve_at(ceiling, 3, 10)
+    move_clock(51h)
+    (owner, job) = (landlord(), Job { title: "Ceiling", flats: [1, 2], minutes: 120 })
+    match each(Sequel.all) {
+      :tenant_leaves => owner.send(Server.people.move_out(id_of("ann")))
+      :repair_is_closed => owner.send(Server.repairs.set_closed(ceiling, true))
+      :repair_is_edited => {
+        _ = owner.send(Server.repairs.update(ceiling, Edit.of(job, Job { ..job, flats: [3] })))
+      }
+      :next_visit => { _ = reserve_at(ceiling, 4, 14) }
+    }
+
+    move_clock(-1h)
+    expect history(ceiling)[0] == "Wed 3 Mar, 10:00–12:00 over"
+    expect bo.send(Server.agenda.mine()).coming.all(card => card.id != visit)
+  })
+}
