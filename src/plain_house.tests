@@ -32,7 +32,16 @@ pub type Step =
   | take_back(Flat, Hour)
   | move_out(Flat)
 
-pub data PlainVisit { fault: Fault, from: Int, to: Int, awaited: List<Flat>, is_off: Bool = false }
+// `is_history` is for one that's over even if the clock is set back.
+pub data PlainVisit {
+  fault: Fault,
+  from: Int,
+  to: Int,
+  awaited: List<Flat>,
+  is_off: Bool = false,
+  is_history: Bool = false,
+}
+
 pub data Run { from: Int, to: Int, entry: Entry }
 
 // `now` is the hour that has just struck, counting from the start of Wednesday.
@@ -70,6 +79,7 @@ pub fn PlainHouse.apply(edit self, step: Step, seen: PlainHouse) -> Bool {
     :set_closed(fault, is_closed) => {
       if is_closed and @coming().any(it => it.fault == fault) { return false }
       if is_closed { @closed.add(fault) } else { _ = @closed.swap_remove(fault) }
+      if is_closed { @end_visits(fault) }
       true
     }
     :offer(flat, first, last, entry) => {
@@ -106,13 +116,23 @@ fn PlainHouse.reserve(edit self, fault: Fault, from: Int) -> Bool {
   }
 
   is_first = @count(fault) == 0
-  now = @now
-  for edit earlier in @visits {
-    if earlier.fault == fault and now < earlier.to { earlier.is_off = true }
-  }
-
+  @end_visits(fault)
   @visits.push(PlainVisit { fault, from, to, awaited: if is_first { [] } else { flats } })
   true
+}
+
+fn PlainHouse.end_visits(edit self, fault: Fault) {
+  for index in 0..@visits.size {
+    if @visits[index].fault == fault { @end_visit(index) }
+  }
+}
+
+fn PlainHouse.end_visit(edit self, index: Int) {
+  if @is_ahead(@visits[index]) {
+    @visits[index].is_off = true
+  } else {
+    @visits[index].is_history = true
+  }
 }
 
 // Writes in a flat's diary, or rubs it out. Only rubbing out may cost the flat a visit.
@@ -127,13 +147,17 @@ fn PlainHouse.fill(edit self, flat: Flat, from: Int, to: Int, entry: Entry?) -> 
   }
 
   for index, visit in @visits {
-    if not @is_coming(visit) or not visit.fault.flats().has(flat) { continue }
+    if visit.is_off or not visit.fault.flats().has(flat) { continue }
     if next.entry(flat, visit.from, visit.to) is not none { continue }
-    if entry is not none { return false }
-    next.visits[index].is_off = true
+    if entry is not none and @is_coming(visit) { return false }
+    next.end_visit(index)
   }
 
-  kept = next.runs(flat)
+  // An offer that's over is thrown away, unless a visit in it could come back.
+  held =
+    next.visits.filter(it => not it.is_off and not it.is_history and it.fault.flats().has(flat))
+  kept = next.all_runs(flat)
+    .filter(run => @now < run.to or held.any(visit => run.from <= visit.from < run.to))
   next.diary.retain(((of, hour), _) => of != flat or kept.any(run => run.from <= hour < run.to))
   self = next
   true
@@ -148,11 +172,12 @@ fn PlainHouse.answerable(self, fault: Fault, flat: Flat?, seen: PlainHouse) -> I
 
 fn PlainHouse.notice(self, flat: Flat) -> Int { @notices.get(flat) else 24 }
 fn PlainHouse.count(self, fault: Fault) -> Int { @visits.count(it => it.fault == fault) }
-fn PlainHouse.is_coming(self, visit: PlainVisit) -> Bool { not visit.is_off and @now < visit.to }
+fn PlainHouse.is_ahead(self, visit: PlainVisit) -> Bool { not visit.is_history and @now < visit.to }
+fn PlainHouse.is_coming(self, visit: PlainVisit) -> Bool { not visit.is_off and @is_ahead(visit) }
 pub fn PlainHouse.coming(self) -> List<PlainVisit> { @visits.filter(it => @is_coming(it)) }
 
 pub fn PlainHouse.status(self, visit: PlainVisit) -> Status {
-  match (visit.is_off, @now < visit.to, visit.awaited.is_empty()) {
+  match (visit.is_off, @is_ahead(visit), visit.awaited.is_empty()) {
     (true, _, _) => :called_off
     (_, true, true) => :confirmed
     (_, true, false) => :unconfirmed
@@ -173,12 +198,14 @@ pub fn PlainHouse.entry(self, flat: Flat, from: Int, to: Int) -> Entry? {
 
 // The flat's offers that aren't over.
 pub fn PlainHouse.runs(self, flat: Flat) -> List<Run> {
+  @all_runs(flat).filter(run => @now < run.to)
+}
+
+fn PlainHouse.all_runs(self, flat: Flat) -> List<Run> {
   var runs = List<Run>(), from = 0
   for hour in 1..=24 {
     if @entry(flat, from, hour + 1) is not none { continue }
-    if @entry(flat, from, hour) is some(entry) and @now < hour {
-      runs.push(Run { from, to: hour, entry })
-    }
+    if @entry(flat, from, hour) is some(entry) { runs.push(Run { from, to: hour, entry }) }
 
     from = hour
   }

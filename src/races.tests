@@ -19,10 +19,12 @@ import ./visit_card { VisitCard }
 
 with scenarios
 
-table Pause | hours: Int {
-  brief     | 0
-  an_hour   | 1
-  a_day     | 24
+table Pause    | hours: Int {
+  brief        | 0
+  an_hour      | 1
+  a_day        | 24
+  an_hour_back | -1
+  a_day_back   | -24
 }
 
 data Round { first: Step, second: Step?, third: Step?, then: Pause }
@@ -36,6 +38,29 @@ test "steps that are taken together are answered as if they came one by one" (ro
       _ = scene.race([some(round.first), round.second, round.third].filter_map(step => step))
       scene.pass(round.then.hours)
     }
+  })
+}
+
+// At noon on Wednesday the ceiling's visit has just ended, and the tap's has just begun.
+const at_noon: List<Step> = [
+  :set_closed(:ceiling, true),
+  :take_back(2, 9),
+  :move_out(2),
+  :offer(2, 11, 13, :home),
+  :offer(2, 9, 13, :home),
+  :withdraw(:tap, 1),
+  :set_entry(:tap, 1, :key),
+]
+
+test "whatever is done while the clock is fast, the rules hold once it's put right" {
+  set_time_limit(5m)
+  (first, second) = (each(at_noon), each(at_noon))
+  play(() => {
+    var scene = Scene.new()
+    scene.pass(28)
+    expect scene.race([first, second], gap: 1s)[0]
+    scene.pass(-28)
+    for step in clashing { _ = scene.race([step]) }
   })
 }
 

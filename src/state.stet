@@ -193,6 +193,12 @@ pub State is saved_state.Stored {
     )
     proved require ended
 
+    sound = tx.keeps_rule(
+      "setting the clock back brings back no visit that breaks a rule",
+      visit_rules.nothing_unsound_comes_back(after, tx),
+    )
+    proved require sound
+
     // So no mutation is ever refused by `invariants`.
     if not tx.skips_proof {
       proved require if before.is_valid() { after.is_valid() }

@@ -28,6 +28,13 @@ pub fn Visit.is_standing(self, now: Moment) -> Bool {
   @ending is none and now < @period.end
 }
 
+// Whether it stands at some time, and so would if the server's clock were set back far enough.
+pub fn Visit.can_stand(self) -> Bool {
+  claim every now: Moment { result or not @is_standing(now) }
+
+  @is_standing(@period.start)
+}
+
 // A flat's offer is its permission for a repair's first visit. Any later one needs its yes too.
 pub fn Visit.is_waiting_for(self, flat: Flat) -> Bool {
   @flats.has(flat) and not @is_first and not @yeses.any(yes => yes.flat == flat)

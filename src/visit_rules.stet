@@ -110,3 +110,23 @@ pub fn endings_are_own(before: State, after: State, tx: Tx) -> Bool {
     }
   })
 }
+
+// ## Once it's over
+
+// The rules above leave a visit alone once its time has gone by, but the clock may be set back.
+pub fn nothing_unsound_comes_back(after: State, tx: Tx) -> Bool {
+  after.visits.all().to_map().all((id, visit) => {
+    not visit.can_stand() or visit.is_standing(tx.now) or is_sound(after, id, visit)
+  })
+}
+
+// Whether it's the one visit for an open repair, and every flat has its time on offer, and free.
+pub fn is_sound(db: State, id: Str, visit: Visit) -> Bool {
+  db.repairs.get(visit.repair_id) is some(repair)
+    and not repair.is_closed
+    and visit.is_for(repair.job)
+    and visit.flats.all(flat => covers(offers_of(db, flat), visit.period))
+    and db.visits.all().to_map().all((other_id, other) => {
+      other_id == id or not other.can_stand() or not clash(visit, other)
+    })
+}
