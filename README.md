@@ -14,6 +14,7 @@ Open http://127.0.0.1:8081 and sign in as the landlord. Under Flats, check the t
 - A visit's time never changes, and one that's off stays off. A repair's later visits start with nobody's yes. The time zone doesn't change while a time is on offer.
 - Only a flat's tenants offer, say yes or withdraw for it, and each yes or withdrawal is saved under whoever sent it. A landlord's account can do none of those, even if it had a tenancy. It can only clear a flat's offers, at a move out.
 - A move out leaves its flat with no offers, no visit to come, no proposed notice and at least 24 hours' agreed notice.
+- Even if the server's clock is set back, a visit that's to come is inside its flats' offers, is its open repair's only one, and clashes with no other.
 - A flat's saved offers never overlap. A new release checks that of the older data too.
 
 Refusing everything would keep those rules, so it also shows what these calls do:
@@ -34,7 +35,7 @@ And it shows these of what the server sends:
 - They end at the server's reply. What the page draws from it, and a mail's words, are only tested.
 - "The time that they chose" and "what the tenant asked for" are the instants that src/house_clock.stet and `weekly_offers` work out, and those are only tested.
 - The rules know a move out as a tenancy that ends while its name stays in the record. A cancelled invitation takes the name too, and leaves the flat alone. Stet's accounts refuse to cancel one that's been accepted.
-- "Over" is by the server's clock. If that's set back to before the end of a visit whose offer has since been dropped, the screens that list the visit fail for the landlord and that flat, until it's over again.
+- "Over" is by the server's clock. While that's fast, a visit can be taken for over too soon, and while it's slow, one can be reserved at less than the real notice. The proof about setting it back starts from a new server. In data from an earlier release, past visits are brought into line at the first change.
 - What a tenant is sent is proved of today's queries. A new one can't read a neighbour's offers, but needs claims of its own for the rest.
 
 ## What's checked, but not proved
@@ -46,7 +47,7 @@ And it shows these of what the server sends:
 - That offers, changes of notice, repairs and invitations are accepted when they should be.
 - That no other reply, such as a refused change, tells a neighbour when a flat is in or out, how it lets people in, why it withdrew or what its own repairs are. They do know the time of a visit that they share, and whether it's confirmed. Ids and the time that a reply takes aren't hidden.
 - That a tenant's list of people has only their flat's, and that someone who has moved out is signed out.
-- Races. src/races.tests sends several steps at once, and compares the replies and everyone's visits and offers with a plain version of the rules.
+- Races. src/races.tests sends several steps at once, and compares the replies and everyone's visits and offers with a plain version of the rules. It moves the clock both ways too.
 - Every screen and mail, and what happens with lost replies, old screens and crashes. Notice counts from when a visit is reserved, and nothing checks that its mail was read.
 
 The landlord chooses who is invited, and so could invite a second address of their own to a flat, and answer for it from that account. Its tenants would see that person under My flat.

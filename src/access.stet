@@ -170,6 +170,6 @@ pub fn standing_visit(db: State, viewer: Viewer, id: Str, now: Moment) -> Visit 
     )
   }
 
-  if visit.period.end <= now { fail calls.invalid("That visit is over.") }
+  if visit.has_passed(now) { fail calls.invalid("That visit is over.") }
   visit
 }

@@ -19,6 +19,7 @@ spec fn may_answer(db: State, user: User, visit_id: Str, now: Moment) -> Bool {
     and db.visits.row(visit_id) is some(visit)
     and visit.flats.has(own.flat)
     and visit.ending is none
+    and not visit.stays_over
     and now < visit.period.end
 }
 

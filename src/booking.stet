@@ -43,7 +43,7 @@ export mutation reserve(
 
   claim every id: Text {
     if (old db).visits.row(id) is none and db.visits.row(id) is some(visit) {
-      is_as_chosen(old db, visit, seen.value, day, from)
+      is_as_chosen(old db, visit, seen.value, day, from) and visit.is_standing(tx.now)
     }
   }
 
@@ -70,7 +70,9 @@ fn checked_visit(
   now: Moment,
 ) -> Visit {
   claim succeeds == may_reserve(db, seen.value, day, from, now)
-  claim if succeeds { is_as_chosen(db, result, seen.value, day, from) }
+  claim if succeeds {
+    is_as_chosen(db, result, seen.value, day, from) and result.is_standing(now)
+  }
 
   repair_id = seen.value.repair_id
   repair = access.repair(db, landlord, repair_id)

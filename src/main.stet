@@ -20,9 +20,11 @@ import ./privacy
 import ./routes
 import ./state { database }
 
-// Only access.offers and the rules can look at when a flat's tenants are in or out.
+// Only access.offers, the rules and past_visits.stet can look at when a flat's tenants are in or
+// out.
 claim never uses private_rows.read_as except [
   access.offers,
+  state.State.add_to_change,
   state.State.rules,
   state.State.invariants,
 ]

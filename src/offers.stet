@@ -103,7 +103,11 @@ export mutation take_back(user: User, edit db: State, edit tx: Tx, seen: Seen<Of
 
 // Saves a flat's offers for one of its tenants, and withdraws from any visit that they leave out.
 pub fn replace(edit db: State, edit tx: Tx, flat: Flat, offers: [Offer], reason: Str = "") {
-  claim db.offered(flat) == offers.filter(offer => tx.now < offer.period.end)
+  claim every offer in db.offered(flat) { offers.has(offer) }
+  claim every offer in offers {
+    if tx.now < offer.period.end { db.offered(flat).has(offer) }
+  }
+
   claim if periods.in_order(offers) { periods.in_order(db.offered(flat)) }
   claim db.offers.differs_only_at(old db.offers, flat)
   claim every id: Text {
@@ -116,10 +120,11 @@ pub fn replace(edit db: State, edit tx: Tx, flat: Flat, offers: [Offer], reason:
   left_out.retain((_, visit) => not covers(offers, visit.period))
   db.call_off(left_out, Ending { cause: :withdrawn(flat), by: tx.user_id, at: tx.now, reason })
 
-  // Offers that are over are dropped, so that they don't pile up.
-  db.offers.put(flat, Private("{flat}", offers.filter(offer => tx.now < offer.period.end)))
+  past = db.revivable_visits(tx.now).values().filter(visit => visit.flats.has(flat))
+  kept = periods.still_needed(offers, past.map(visit => visit.period), tx.now)
+  db.offers.put(flat, Private("{flat}", kept))
 
-  // No visit needed one of those, since an offer lasts as long as any visit inside it.
+  // No visit to come needed a dropped one, since an offer lasts as long as any visit inside it.
   prove every offer in offers {
     if tx.now < offer.period.end { db.offered(flat).has(offer) }
   }

@@ -106,6 +106,28 @@ pub fn without(offers: [Offer], gap: Period) -> List<Offer> {
   kept
 }
 
+// Drops the offers that are over, so that they don't pile up. But the clock may be fast, so it
+// keeps any with one of `visits` in it.
+pub fn still_needed(offers: [Offer], visits: [Period], now: Moment) -> List<Offer> {
+  claim every offer in result { offers.has(offer) }
+  claim every offer in offers {
+    if now < offer.period.end or any visit in visits { offer.period.contains(visit) } {
+      result.has(offer)
+    }
+  }
+
+  claim if in_order(offers) { in_order(result) }
+
+  var kept = List<Offer>()
+  for offer in offers {
+    if now < offer.period.end or visits.any(visit => offer.period.contains(visit)) {
+      kept.push(offer)
+    }
+  }
+
+  kept
+}
+
 // Adds an offer in place of whatever was offered for its time. It joins up with any neighbour that
 // touches it and has the same way in. The result is in order of time.
 pub fn with_offer(offers: [Offer], added: Offer) -> List<Offer> {

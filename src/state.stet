@@ -11,6 +11,7 @@ import ../share/house { House }
 import ../share/job { Job }
 import ../share/notice_hours { NoticeHours, usual_notice }
 import ./news
+import ./past_visits
 import ./periods { Offer }
 import ./roles { landlord_rank }
 import ./rules
@@ -72,6 +73,7 @@ pub State is saved_state.Stored {
   staff_role = landlord_rank
 
   fn add_to_change(before: State, edit after: State, edit tx: saved_state.Tx) {
+    past_visits.keep_unsound_visits_over(edit after, tx.now)
     news.queue_for_change(before, after, edit tx)
   }
 
@@ -204,6 +206,14 @@ pub State is saved_state.Stored {
       proved require if before.is_valid() { after.is_valid() }
     }
 
+    // Together, the rules keep every visit that stands sound, whatever the clock does next.
+    if not tx.skips_proof {
+      proof visit_rules.clash_is_mutual()
+      proved require if past_visits.all_could_go_ahead(before) {
+        past_visits.all_could_go_ahead(after)
+      }
+    }
+
     // This one is only tested at each change, since a proof can't see into the library's accounts.
     tx.guard_rule(
       "a tenancy starts with an invitation, and ends with its account",
@@ -242,4 +252,6 @@ pub spec fn State.is_valid(self) -> Bool {
   every flat: Flat { periods.in_order(@offered(flat)) }
 }
 
-pub proof fn new_state_is_valid() { claim State {}.is_valid() }
+pub proof fn new_state_is_valid() {
+  claim State {}.is_valid() and past_visits.all_could_go_ahead(State {})
+}

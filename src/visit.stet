@@ -19,20 +19,25 @@ pub data Visit {
   is_first: Bool,
   yeses: List<Yes> = [],
   ending: Ending? = none,
+
+  // Once something has been done that relies on its being over, no clock can bring it back.
+  stays_over: Bool = false,
 }
+
+pub fn Visit.has_passed(self, now: Moment) -> Bool { @stays_over or @period.end <= now }
 
 // Whether it's still to come or under way, even if it isn't confirmed yet.
 pub fn Visit.is_standing(self, now: Moment) -> Bool {
   claim result == (@status(now) is :confirmed | :unconfirmed)
 
-  @ending is none and now < @period.end
+  @ending is none and not @has_passed(now)
 }
 
 // Whether it stands at some time, and so would if the server's clock were set back far enough.
 pub fn Visit.can_stand(self) -> Bool {
   claim every now: Moment { result or not @is_standing(now) }
 
-  @is_standing(@period.start)
+  @ending is none and not @stays_over
 }
 
 // A flat's offer is its permission for a repair's first visit. Any later one needs its yes too.
@@ -45,15 +50,16 @@ pub fn Visit.status(self, now: Moment) -> Status {
     any yes in @yeses { yes.flat == flat }
   }
 
-  claim (result is :confirmed) == (@ending is none and now < @period.end and all_agree)
+  claim (result is :confirmed)
+    == (@ending is none and not @stays_over and now < @period.end and all_agree)
   claim (result is :called_off) == (@ending is not none)
 
   if @ending is not none { return :called_off }
   is_agreed = not @flats.any(flat => @is_waiting_for(flat))
-  if now < @period.end {
-    if is_agreed { :confirmed } else { :unconfirmed }
-  } else {
+  if @has_passed(now) {
     if is_agreed { :over } else { :missed }
+  } else {
+    if is_agreed { :confirmed } else { :unconfirmed }
   }
 }
 

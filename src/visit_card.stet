@@ -45,7 +45,7 @@ pub spec fn is_true(db: State, card: VisitCard, now: Moment) -> Bool {
   visit = db.visits.row(card.id) else return false
   card.slot == HouseClock(db.house).slot(visit.period)
     and card.status == visit.status(now)
-    and card.has_passed == (visit.period.end <= now)
+    and card.has_passed == visit.has_passed(now)
     and every way_in in card.ways_in { visit.is_standing(now) and is_permitted(db, visit, way_in) }
 }
 
@@ -90,7 +90,7 @@ pub fn card_for(
     job: job_of(db, visit, now),
     slot: clock.slot(visit.period),
     status: visit.status(now),
-    has_passed: visit.period.end <= now,
+    has_passed: visit.has_passed(now),
     why_off: if visit.ending is some(ending) { why_off(db, viewer, ending) } else { "" },
     ways_in: if visit.is_standing(now) { ways_in(db, viewer, visit) } else { [] },
   }

@@ -2,6 +2,7 @@
 import server/private_rows
 import server/saved_state { Tx }
 import ../share/flat { Flat }
+import ./past_visits
 import ./periods { Offer, covers }
 import ./roles { landlord_rank }
 import ./rules { is_by_tenant, is_move_out }
@@ -33,9 +34,15 @@ pub fn nothing_clashes(before: State, after: State, tx: Tx) -> Bool {
   })
 }
 
-fn clash(one: Visit, other: Visit) -> Bool {
+pub fn clash(one: Visit, other: Visit) -> Bool {
   shares_flat = one.flats.any(flat => other.flats.has(flat))
   one.repair_id == other.repair_id or (shares_flat and one.period.overlaps(other.period))
+}
+
+pub proof fn clash_is_mutual() {
+  claim every one: Visit {
+    every other: Visit { clash(one, other) == clash(other, one) }
+  }
 }
 
 pub fn permission_starts_afresh(before: State, after: State) -> Bool {
@@ -77,12 +84,20 @@ pub fn offers_of(db: State, flat: Flat) -> List<Offer> {
 pub fn time_is_fixed(before: State, after: State) -> Bool {
   after.visits.all_changes(before.visits, (_, old_visit, new_visit) => {
     was = old_visit else return true
-    new_visit is some(now) and now == Visit { ..was, yeses: now.yeses, ending: now.ending }
+    new_visit is some(now)
+      and now == Visit { ..was, yeses: now.yeses, ending: now.ending, stays_over: now.stays_over }
   })
 }
 
+// A visit is only marked as over once it is, or that would be a way to call it off in silence.
 pub fn stays_off(before: State, after: State, tx: Tx) -> Bool {
-  after.visits.all_old_rows(before.visits, visit => visit.is_standing(tx.now))
+  after.visits.all_changes(before.visits, (_, old_visit, new_visit) => {
+    if old_visit is some(was) and not was.is_standing(tx.now) {
+      was.can_stand() and new_visit == some(Visit { ..was, stays_over: true })
+    } else {
+      new_visit?.stays_over != true
+    }
+  })
 }
 
 // A yes is recorded under the name of whoever gave it, and stays in the record.
@@ -115,18 +130,5 @@ pub fn endings_are_own(before: State, after: State, tx: Tx) -> Bool {
 
 // The rules above leave a visit alone once its time has gone by, but the clock may be set back.
 pub fn nothing_unsound_comes_back(after: State, tx: Tx) -> Bool {
-  after.visits.all().to_map().all((id, visit) => {
-    not visit.can_stand() or visit.is_standing(tx.now) or is_sound(after, id, visit)
-  })
-}
-
-// Whether it's the one visit for an open repair, and every flat has its time on offer, and free.
-pub fn is_sound(db: State, id: Str, visit: Visit) -> Bool {
-  db.repairs.get(visit.repair_id) is some(repair)
-    and not repair.is_closed
-    and visit.is_for(repair.job)
-    and visit.flats.all(flat => covers(offers_of(db, flat), visit.period))
-    and db.visits.all().to_map().all((other_id, other) => {
-      other_id == id or not other.can_stand() or not clash(visit, other)
-    })
+  after.revivable_visits(tx.now).all((id, visit) => past_visits.is_sound(after, id, visit))
 }

@@ -129,3 +129,49 @@ test "the record says who really called a visit off, and when" {
   expect broken_by("bo", db => call_off(edit db, :withdrawn(2), "bo", at: hours(1, 2).start))
     == rule
 }
+
+// In this sample, the ceiling's visit ended at midnight, and is still inside its offers.
+fn sample_after_visit() -> State {
+  var db = sample()
+  db.visits.put("visit", Visit { ..ceiling_visit(), period: hours(-2, 0) })
+  for flat in [1, 2] {
+    db.offers.put(flat, Private("{flat}", [home(-2, 60)].list()))
+  }
+
+  db
+}
+
+type Sequel = offer_dropped | repair_closed | repair_edited | next_visit
+
+fn move_on(edit db: State, sequel: Sequel) {
+  match sequel {
+    :offer_dropped => db.offers.remove(1)
+    :repair_closed => close(edit db, "ceiling")
+    :repair_edited => {
+      _ = db.repairs.update("ceiling", repair => { repair.job.flats = [3] })
+    }
+    :next_visit => db.visits.put("new", Visit { ..ceiling_visit(), is_first: false })
+  }
+}
+
+// `broken_from` can't break this rule, since every change goes on to keep such visits over.
+test "once people have moved on from a visit, it has to stay over" {
+  var db = sample_after_visit()
+  tx = saved_state.fake_tx("landlord", Moment.epoch(), landlord_rank)
+  expect nothing_unsound_comes_back(db, tx)
+  move_on(edit db, each(Sequel.all))
+  expect not nothing_unsound_comes_back(db, tx)
+  past_visits.keep_unsound_visits_over(edit db, tx.now)
+  expect nothing_unsound_comes_back(db, tx)
+}
+
+test "a visit isn't marked as over before it is, and the mark can't be taken off" {
+  rule = "a visit that's off or over stays that way"
+  marked = Visit { ..ceiling_visit(), stays_over: true }
+  expect broken_by("landlord", db => db.visits.put("visit", marked)) == rule
+  expect broken_by_adding(Visit { ..tap_visit(24), stays_over: true }) == rule
+
+  var over = sample()
+  over.visits.put("visit", marked)
+  expect broken_from(over, "landlord", db => db.visits.put("visit", ceiling_visit())) == rule
+}

@@ -54,6 +54,23 @@ pub fn State.visits_for(self, repair_id: Str, now: Moment) -> Map<Text, Visit> {
   visits
 }
 
+// The visits that are over, but would stand again if the clock were set back.
+pub fn State.revivable_visits(self, now: Moment) -> Map<Text, Visit> {
+  claim every id, visit in result {
+    @visits.row(id) == some(visit) and visit.can_stand() and not visit.is_standing(now)
+  }
+
+  claim every id: Text {
+    if @visits.row(id) is some(visit) and visit.can_stand() and not visit.is_standing(now) {
+      result.get(id) == some(visit)
+    }
+  }
+
+  var visits = @visits.all().to_map()
+  visits.retain((_, visit) => visit.can_stand() and not visit.is_standing(now))
+  visits
+}
+
 // Calls off each of these visits, and leaves the rest alone.
 pub fn State.call_off(edit self, visits: Map<Text, Visit>, ending: Ending) {
   claim identical(self, State { ..old self, visits: @visits })
