@@ -12,7 +12,7 @@ import ./repairs { add_repair }
 with scenarios
 
 // The text of each mail that someone has been sent, once there's been time for it to go.
-fn mails_to(name: Str, since: Checkpoint) -> List<Text> {
+pub fn mails_to(name: Str, since: Checkpoint) -> List<Text> {
   wait(30s)
   since.outgoing_calls("MAIL {name}@example.com").map(call => Text(last_as_reply([copy call]).body))
 }

@@ -1,15 +1,17 @@
 // The server's clock may be wrong for a while, and then be put right.
 import calls { Edit }
-import server/scenarios { move_clock }
+import server/scenarios { checkpoint, move_clock, wait }
 import ../share/job { Job }
 import ./account { landlord }
 import ./agenda
 import ./answers
 import ./booking { history, leaking_ceiling, reserve_at }
 import ./main { play }
+import ./news { mails_to }
 import ./offers { offer }
-import ./people { id_of }
-import ./repairs
+import ./people { id_of, tenant }
+import ./record
+import ./repairs { add_repair }
 
 with scenarios
 
@@ -46,5 +48,30 @@ test "setting the clock back doesn't bring back a visit that people have moved o
     move_clock(-1h)
     expect history(ceiling)[0] == "Wed 3 Mar, 10:00–12:00 over"
     expect bo.send(Server.agenda.mine()).coming.all(card => card.id != visit)
+  })
+}
+
+test "a tenant who was invited while the clock was fast is told when a visit is off" {
+  play(() => {
+    move_clock(240h)
+    ann = tenant("ann", 1)
+    move_clock(-240h)
+    offer(ann, 3, 9, 12)
+    visit = reserve_at(add_repair("Tap", [1]), 3, 9)
+    wait(30s)
+    since = checkpoint()
+    landlord().send(Server.answers.cancel(visit, ""))
+    expect mails_to("ann", since) is [letter] and letter.contains("This visit is off")
+    expect ann.send(Server.agenda.mine()).called_off.size == 1
+  })
+}
+
+test "a tenant who was invited while the clock was slow can't read why the last one withdrew" {
+  play(() => {
+    (ann, _, ceiling) = leaking_ceiling()
+    ann.send(Server.answers.withdraw(reserve_at(ceiling, 3, 10), "I'm in hospital."))
+    landlord().send(Server.people.move_out(id_of("ann")))
+    move_clock(-1h)
+    expect tenant("di", 1).send(Server.record.mine()).visits.is_empty()
   })
 }
