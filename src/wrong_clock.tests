@@ -1,8 +1,8 @@
 // The server's clock may be wrong for a while, and then be put right.
 import calls { Edit }
-import server/scenarios { checkpoint, move_clock, wait }
+import server/scenarios { TestClient, checkpoint, move_clock, wait }
 import ../share/job { Job }
-import ./account { landlord }
+import ./account { landlord, signed_in }
 import ./agenda
 import ./answers
 import ./booking { history, leaking_ceiling, reserve_at }
@@ -74,4 +74,39 @@ test "a tenant who was invited while the clock was slow can't read why the last 
     move_clock(-1h)
     expect tenant("di", 1).send(Server.record.mine()).visits.is_empty()
   })
+}
+
+type Fate = withdrawn | cancelled | moved | neighbour_left | held
+
+test "a tenant's record has what ended after their invitation, and nothing from before it" {
+  set_time_limit(5m)
+  (fate, is_invited_first) = (each(Fate.all), each(true, false))
+  error = each(-240h, -1h, 0s, 1h, 240h)
+
+  // By that clock the visit is over already, and nothing later says that it was still to be held.
+  is_taken_for_over = fate is :held and error == 240h
+  play(() => {
+    (_, bo, ceiling) = leaking_ceiling()
+    visit = reserve_at(ceiling, 3, 10)
+    if not is_invited_first { end_visit(fate, bo, ceiling, visit) }
+    move_clock(error)
+    _ = tenant("al", 1)
+    move_clock(-error)
+    if is_invited_first { end_visit(fate, bo, ceiling, visit) }
+    is_listed = signed_in("al").send(Server.record.mine()).visits.any(row => row.id == visit)
+    expect is_listed == (is_invited_first and not is_taken_for_over)
+  })
+}
+
+fn end_visit(fate: Fate, neighbour: TestClient, repair_id: Str, visit: Str) {
+  match fate {
+    :withdrawn => neighbour.send(Server.answers.withdraw(visit, ""))
+    :cancelled => landlord().send(Server.answers.cancel(visit, ""))
+    :moved => { _ = reserve_at(repair_id, 4, 14) }
+    :neighbour_left => landlord().send(Server.people.move_out(id_of("bo")))
+    :held => {
+      move_clock(51h)
+      landlord().send(Server.repairs.set_closed(repair_id, true))
+    }
+  }
 }
