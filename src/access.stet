@@ -7,7 +7,8 @@ import server/private_rows
 import ../share/flat { Flat, all_flats }
 import ./periods { Offer }
 import ./roles { landlord_rank }
-import ./state { Notice, Repair, Side, State, Tenancy }
+import ./state { Notice, Repair, Side, State }
+import ./tenancy { Tenancy }
 import ./visit { Visit }
 
 // The landlord or a tenant. Only this file makes one.
@@ -120,14 +121,8 @@ pub fn visits(db: State, viewer: Viewer, now: Moment) -> Map<Text, Visit> {
   }
 
   // A new tenant isn't shown what was over or off before they were invited.
-  claim every _, visit in result {
-    if viewer.tenancy is some(own) and not visit.is_standing(now) {
-      if visit.ending is some(ending) {
-        own.since < ending.at
-      } else {
-        own.since < visit.period.end
-      }
-    }
+  claim every id, visit in result {
+    if viewer.tenancy is some(own) and not visit.is_standing(now) { not own.came_after(id, visit) }
   }
 
   // Nobody is called on without being shown the visit.
@@ -139,17 +134,25 @@ pub fn visits(db: State, viewer: Viewer, now: Moment) -> Map<Text, Visit> {
     }
   }
 
+  // Nor is one that has ended in their time kept from them.
+  claim every id: Text {
+    if db.visits.row(id) is some(visit)
+        and viewer.is_among(visit.flats)
+        and if viewer.tenancy is some(own) { not own.came_after(id, visit) } {
+      result.get(id) == some(visit)
+    }
+  }
+
   var found = db.visits.all().to_map()
-  found.retain((_, visit) => viewer.may_see_visit(visit, now))
+  found.retain((id, visit) => viewer.may_see_visit(id, visit, now))
   found
 }
 
 // A tenant isn't shown what was over or off before they moved in. A visit that's still to come is
-// shown whatever `since` says, as the server's clock may have been fast when they were invited.
-fn Viewer.may_see_visit(self, visit: Visit, now: Moment) -> Bool {
+// always shown, even if a fast clock made it seem over then.
+fn Viewer.may_see_visit(self, id: Str, visit: Visit, now: Moment) -> Bool {
   tenancy = @tenancy else return true
-  visit.flats.has(tenancy.flat)
-    and (visit.is_standing(now) or tenancy.since < (visit.ending?.at else visit.period.end))
+  visit.flats.has(tenancy.flat) and (visit.is_standing(now) or not tenancy.came_after(id, visit))
 }
 
 // A visit that can still be answered or cancelled.
@@ -159,7 +162,7 @@ pub fn standing_visit(db: State, viewer: Viewer, id: Str, now: Moment) -> Visit 
   claim if succeeds { db.visits.row(id) == some(result) }
 
   visit = db.visits.get(id) else fail calls.not_found()
-  if not viewer.may_see_visit(visit, now) { fail calls.not_found() }
+  if not viewer.may_see_visit(id, visit, now) { fail calls.not_found() }
   if visit.ending is some(ending) {
     fail calls.invalid(
       if ending.cause is :time_changed {

@@ -13,7 +13,8 @@ import ./account_mail
 import ./notice
 import ./offers
 import ./roles { landlord_rank }
-import ./state { database, State, Tenancy }
+import ./state { database, State }
+import ./tenancy { Tenancy }
 
 // If the role went to whoever came first, a stranger could take over a new server.
 pub fn add_landlord() {
@@ -55,7 +56,7 @@ Invitation is backend.Change {
     member = password_reset.invite(edit tx, @email, members.as_staff(landlord), database)
     if member.id == tx.user_id { panic("an address that's in use can't be invited") }
     db.names.put(member.id, @name)
-    db.tenancies.put(member.id, Tenancy { flat: @flat, since: tx.now })
+    db.tenancies.put(member.id, Tenancy(@flat, db.visits.all().to_map(), tx.now))
   }
 }
 

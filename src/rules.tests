@@ -6,7 +6,8 @@ import server/private_rows { Private }
 import server/saved_state
 import ../share/job { Job }
 import ./periods { Offer, by_key, home, hours }
-import ./state { Proposal, Repair, Tenancy }
+import ./state { Proposal, Repair }
+import ./tenancy { Tenancy }
 import ./visit { Ending, Visit }
 
 const for_the_landlord = "only the landlord changes the house, its tenants and its repairs"

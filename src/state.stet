@@ -15,14 +15,13 @@ import ./past_visits
 import ./periods { Offer }
 import ./roles { landlord_rank }
 import ./rules
+import ./tenancy { Tenancy }
 import ./visit { Ending, Visit }
 import ./visit_rules
 
 // A form shows the message that follows each `where`.
 pub type UserName = Text
   where not it.is_blank() and it.char_count() <= 60, "Enter a name of up to 60 characters."
-
-pub data Tenancy { flat: Flat, since: Moment }
 
 pub type Side = landlord | flat
 pub data Proposal { hours: NoticeHours, by: Side }
