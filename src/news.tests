@@ -1,5 +1,5 @@
 import calls { Edit }
-import server/scenarios { Checkpoint, checkpoint, kill, last_as_reply, start, wait }
+import server/scenarios { Checkpoint, checkpoint, kill, last_as_reply, set_peer, start, wait }
 import ../share/job { Job }
 import ./account { landlord }
 import ./answers
@@ -106,5 +106,37 @@ test "someone who hasn't accepted their invitation isn't told about the flat" {
     since = checkpoint()
     _ = add_repair("Ceiling", [1])
     expect mails_to("typo", since).is_empty()
+  })
+}
+
+test "a tenant is told of a visit once the relay is back, even if that takes days" {
+  set_time_limit(5m)
+  play(() => {
+    offer(tenant("ann", 1), 20, 9, 12, entry: :key)
+    tap = add_repair("Tap", [1])
+    wait(30s)
+    set_peer("smtp", :down)
+    _ = reserve_at(tap, 20, 9)
+    wait(80h)
+    set_peer("smtp", :ok)
+    since = checkpoint()
+    wait(1h)
+    expect mails_to("ann", since) is [letter] and letter.contains("Flat 1: use the key")
+  })
+}
+
+// A relay words a full mailbox or a sending limit as it does an unknown address.
+test "a withdrawal reaches the landlord even if the relay refuses it at first" {
+  play(() => {
+    (_, bo, ceiling) = leaking_ceiling()
+    visit = reserve_at(ceiling, 3, 10)
+    wait(30s)
+    set_peer("smtp", :status(each(451, 550, 552, 554)))
+    bo.send(Server.answers.withdraw(visit, ""))
+    wait(5m)
+    set_peer("smtp", :ok)
+    since = checkpoint()
+    wait(1h)
+    expect mails_to("landlord", since) is [letter] and letter.contains("This visit is off")
   })
 }
