@@ -71,7 +71,14 @@ pub fn send_queued() {
     return
   }
 
-  Outbox {}.run_calls(database, :one_peer, job => send(mailer, site_url, job.value))
+  // A visit may be months off, and a refusal may only mean that a mailbox is full today.
+  options = jobs.Options { give_up: :not_ever }
+  Outbox {}.run_calls(
+    database,
+    :one_peer,
+    job => send(mailer, site_url, job.value),
+    options: options,
+  )
 }
 
 fn send(mailer: Mailer, site_url: Href, item: Item) {
