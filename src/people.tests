@@ -93,3 +93,15 @@ test "cancelling or redirecting an invitation leaves the flat's offers alone" wi
       == [(1, false), (2, true)]
   })
 }
+
+test "someone who never accepted can't be moved out, which would clear the flat's offers"
+    with scenarios {
+  play(() => {
+    (owner, ann) = (landlord(), tenant("ann", 1))
+    offer(ann, 3, 9, 12)
+    owner.send(Server.people.invite(1, "al", "al@example.com"))
+    expect owner.send(Server.people.move_out(id_of("al"))) fails e
+      and e.message.contains("Cancel their invitation")
+    expect offered(ann) == ["Wed 3 Mar, 09:00–12:00 home"]
+  })
+}
