@@ -34,7 +34,8 @@ claim never uses access.reader_of_mail except [news.send_queued]
 
 // Only a move out removes someone who has joined. The rules would take it for a cancelled
 // invitation if anything else did, and removed their name too.
-claim never uses members.remove_account except [people.move_out, members.withdraw_invitation]
+claim never uses members.remove_account except [people.close_account, members.withdraw_invitation]
+claim never uses people.close_account except [people.move_out]
 
 fn main() {
   system.private_file_modes()  // so that this machine's other users can't read what it saves

@@ -72,8 +72,15 @@ export mutation cancel_invitation(landlord: Staff, edit db: State, edit tx: Tx, 
 export mutation move_out(landlord: Staff, edit db: State, edit tx: Tx, id: Text) {
   flat = db.tenancies.get(id)?.flat else fail calls.not_found("They've moved out already.")
   if not db.names.has(id) { panic("every account is added with a name") }
-  members.remove_account(edit tx, id, members.as_staff(landlord), database)
+  close_account(landlord, edit tx, id)
   db.tenancies.remove(id)
   offers.clear_for_next_tenant(edit db, edit tx, flat)
   notice.reset_for_next_tenant(edit db, flat)
+}
+
+pub fn close_account(landlord: Staff, edit tx: Tx, id: Str) {
+  // Only someone who has joined can move out. The rules can't see that once the account has gone.
+  claim if succeeds { (old tx).members.get(id)?.invited != true }
+
+  members.remove_account(edit tx, id, members.as_staff(landlord), database)
 }
