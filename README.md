@@ -13,7 +13,7 @@ Open http://127.0.0.1:8081 and sign in as the landlord. Under Flats, check the t
 - No flat has two visits at once, no repair has two to come, and a closed repair has none.
 - A visit's time never changes, and one that's off stays off. A repair's later visits start with nobody's yes. The time zone doesn't change while a time is on offer.
 - Only a flat's tenants offer, say yes or withdraw for it, and each yes or withdrawal is saved under whoever sent it. A landlord's account can do none of those, even if it had a tenancy. It can only clear a flat's offers, at a move out.
-- A move out leaves its flat with no offers, no visit to come, no proposed notice and at least 24 hours' agreed notice.
+- Someone who has only been invited can't be moved out. A move out leaves its flat with no offers, no visit to come, no proposed notice and at least 24 hours' agreed notice.
 - Even if the server's clock is set back, a visit that's to come is inside its flats' offers, is its open repair's only one, and clashes with no other.
 - A flat's saved offers never overlap. A new release checks that of the older data too.
 

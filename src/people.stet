@@ -82,5 +82,9 @@ pub fn close_account(landlord: Staff, edit tx: Tx, id: Str) {
   // Only someone who has joined can move out. The rules can't see that once the account has gone.
   claim if succeeds { (old tx).members.get(id)?.invited != true }
 
+  if tx.members.get(id)?.invited == true {
+    fail calls.invalid("They haven't joined yet. Cancel their invitation instead.")
+  }
+
   members.remove_account(edit tx, id, members.as_staff(landlord), database)
 }
