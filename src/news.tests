@@ -140,3 +140,30 @@ test "a withdrawal reaches the landlord even if the relay refuses it at first" {
     expect mails_to("landlord", since) is [letter] and letter.contains("This visit is off")
   })
 }
+
+test "nobody is asked for times while a repair is closed, and they are once it's reopened" {
+  play(() => {
+    (owner, _) = (landlord(), tenant("ann", 1))
+    (tap, job) = (add_repair("Tap", [2]), Job { title: "Tap", flats: [2], minutes: 120 })
+    owner.send(Server.repairs.set_closed(tap, true))
+    since = checkpoint()
+    _ = owner.send(Server.repairs.update(tap, Edit.of(job, Job { ..job, flats: [1, 2] })))
+    expect mails_to("ann", since).is_empty()
+    owner.send(Server.repairs.set_closed(tap, false))
+    expect mails_to("ann", since) is [letter] and letter.contains("Please offer")
+  })
+}
+
+test "a request for times that's held up isn't sent once its repair is closed" {
+  play(() => {
+    _ = tenant("ann", 1)
+    set_peer("smtp", :down)
+    tap = add_repair("Tap", [1])
+    wait(30s)
+    landlord().send(Server.repairs.set_closed(tap, true))
+    set_peer("smtp", :ok)
+    since = checkpoint()
+    wait(20m)
+    expect mails_to("ann", since).is_empty()
+  })
+}
