@@ -105,6 +105,9 @@ fn write(db: State, member: Member, topic: Topic, now: Moment) -> Letter? {
     }
   }
 
+  // Nobody is asked to open their home for a repair that isn't wanted.
+  claim if result is not none and topic is :repair(id) { db.repairs.row(id)?.is_closed == false }
+
   viewer = try access.reader_of_mail(db, member)
   match topic {
     :repair(id) => letters.about_repair(db.house, (try access.repairs(db, viewer).get(id)).job)
