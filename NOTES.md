@@ -35,6 +35,7 @@ Visits:
 - A change of notice holds for visits reserved after it's accepted. Notice counts from when a visit is reserved, even if a flat says yes later.
 - Changing a visit's time calls off the old one at once. A flat can say yes to the new one until it ends.
 - A tenant can switch a visit between being home and the key without calling it off, and the landlord is emailed. An offer that would change the way in for only part of a visit is refused.
+- A flat is mailed for times when a repair that needs it is entered or reopened, or it's added to an open one.
 - While a repair has a visit to come, only its note and who's coming can be edited.
 - A new tenant doesn't see visits that were over or off before they were invited, including one that was held later but that a fast clock made seem over. A new tenant gets no mail about repairs until they've accepted.
 - The time zone starts as London's, and can't change while any flat has times on offer.

@@ -26,7 +26,7 @@ And it shows these of what the server sends:
 - The first screen lists every visit to come that needs the reader's flat. It calls one confirmed just when it's neither off nor over, and either it's the repair's first or every flat has said yes.
 - On the first screen and a repair's, each way in is one that its flat offered for the whole visit, and the flat has offered no other for any part of it.
 - The visits that a tenant may see leave out those that were over or off when they were invited, and include any of their flat's that's called off later, whatever the clock said. It's only tested that an invitation saves what had ended, and that screens and mails show the visits that are off. A tenancy from an earlier release still goes by the clock.
-- A tenant's first screen and record have only repairs and visits that need their flat, and they're only mailed about those. The visits there have no neighbour's way in, and don't say which neighbour withdrew or why. The record's details leave out a neighbour's yes.
+- A tenant's first screen and record have only repairs and visits that need their flat, and they're only mailed about those, and never asked for times for a closed repair. The visits there have no neighbour's way in, and don't say which neighbour withdrew or why. The record's details leave out a neighbour's yes.
 - Whatever a neighbour's offers and notice are, a tenant gets the same week chart, record, list of notices, house details and account, or the same refusal. On the first screen that's proved of each visit and each earliest time, and only tested of the reply as a whole.
 - Someone who isn't a landlord and has no tenancy is refused the first screen, the chart, the record, the notices and the house's details.
 - The search only finds times that suit each flat it's given.

@@ -9,12 +9,12 @@ import server/jobs
 import server/mail
 import server/members { Member }
 import server/saved_state { Tx }
-import ../share/flat { Flat }
+import ../share/flat { Flat, all_flats }
 import ./access
 import ./letters { Letter }
 import ./mail_settings { Mailer }
 import ./roles { landlord_rank }
-import ./state { database, State }
+import ./state { database, Repair, State }
 import ./visit_card
 
 type Topic = repair(Text) | visit(Text)
@@ -33,8 +33,7 @@ Outbox is jobs.Queue {
 // This runs as part of every change, so no mutation can reserve or call off a visit in silence.
 pub fn queue_for_change(before: State, after: State, edit tx: Tx) {
   _ = after.repairs.all_changes(before.repairs, (id, old_repair, new_repair) => {
-    needed = new_repair?.job.flats else return true
-    newly_needed = needed.filter(flat => not (old_repair is some(was) and was.job.flats.has(flat)))
+    newly_needed = all_flats.filter(flat => needs(new_repair, flat) and not needs(old_repair, flat))
     if not newly_needed.is_empty() { tell(after, edit tx, newly_needed, :repair(id)) }
     true
   })
@@ -47,6 +46,10 @@ pub fn queue_for_change(before: State, after: State, edit tx: Tx) {
 
     true
   })
+}
+
+fn needs(repair: Repair?, flat: Flat) -> Bool {
+  repair is some(it) and not it.is_closed and it.job.flats.has(flat)
 }
 
 pub fn tell_of_new_way_in(db: State, edit tx: Tx, flat: Flat, visit_id: Str) {
@@ -110,7 +113,10 @@ fn write(db: State, member: Member, topic: Topic, now: Moment) -> Letter? {
 
   viewer = try access.reader_of_mail(db, member)
   match topic {
-    :repair(id) => letters.about_repair(db.house, (try access.repairs(db, viewer).get(id)).job)
+    :repair(id) => {
+      repair = try access.repairs(db, viewer).get(id)
+      if repair.is_closed { none } else { letters.about_repair(db.house, repair.job) }
+    }
     :visit(id) => letters.about_visit(
       db.house,
       try visit_card.cards(db, viewer, now).first_where(it => it.id == id),
