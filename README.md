@@ -13,17 +13,18 @@ Open http://127.0.0.1:8081 and sign in as the landlord. Under Flats, check the t
 - No flat has two visits at once, no repair has two to come, and a closed repair has none.
 - A visit's time never changes, and one that's off stays off. A repair's later visits start with nobody's yes. The time zone doesn't change while a time is on offer.
 - Only a flat's tenants offer, say yes or withdraw for it, and each yes or withdrawal is saved under whoever sent it. A landlord's account can do none of those, even if it had a tenancy. It can only clear a flat's offers, at a move out.
-- Someone who has only been invited can't be moved out. A move out leaves its flat with no offers, no visit to come, no proposed notice and at least 24 hours' agreed notice.
+- A move out leaves its flat with no offers, no visit to come, no proposed notice and at least 24 hours' agreed notice.
 - Even if the server's clock is set back, a visit that's to come is inside its flats' offers, is its open repair's only one, and clashes with no other.
 - A flat's saved offers never overlap. A new release checks that of the older data too.
 
 Refusing everything would keep those rules, so it also shows what these calls do:
 - A tenant's withdrawal or yes is accepted just when the visit needs their flat and is neither off nor over. A withdrawal calls it off and takes its time out of their offers.
 - A reservation is accepted just when the landlord's screen is up to date, the repair is open, and the time is a new one that's offered, free and far enough ahead for each flat. The visit is for the repair and time that they chose, and no other repair loses its visit.
+- Cancelling a visit touches no other, and a move out is refused for someone who has only been invited.
 - Offering a time, changing the way in or taking an offer back saves no time, and no use of the key, beyond what was there and what the tenant asked for. The first two never call a visit off.
 
 And it shows these of what the server sends:
-- The first screen lists every visit to come that needs the reader's flat. It calls one confirmed just when it's neither off nor over, and either it's the repair's first or every flat has said yes.
+- The first screen lists every visit to come that needs the reader's flat, with its repair's details and their own way in. It calls one confirmed just when it's neither off nor over, and either it's the repair's first or every flat has said yes.
 - On the first screen and a repair's, each way in is one that its flat offered for the whole visit, and the flat has offered no other for any part of it.
 - The visits that a tenant may see leave out those that were over or off when they were invited, and include any of their flat's that's called off later, whatever the clock said. It's only tested that an invitation saves what had ended, and that screens and mails show the visits that are off. A tenancy from an earlier release still goes by the clock.
 - A tenant's first screen and record have only repairs and visits that need their flat, and they're only mailed about those, and never asked for times for a closed repair. The visits there have no neighbour's way in, and don't say which neighbour withdrew or why. The record's details leave out a neighbour's yes.
@@ -45,6 +46,7 @@ And it shows these of what the server sends:
 
 ## What's only tested
 - That the search misses no time, and that changing some offers loses no others, against plain versions. Also that the landlord's suggested times are the search's.
+- That a withdrawal leaves the flat's other visits alone, and that everyone concerned is mailed.
 - That offers, changes of notice, repairs and invitations are accepted when they should be.
 - That no other reply, such as a refused change, tells a neighbour when a flat is in or out, how it lets people in, why it withdrew or what its own repairs are. They do know the time of a visit that they share, and whether it's confirmed. Ids and the time that a reply takes aren't hidden.
 - That a tenant's list of people has only their flat's, and that someone who has moved out is signed out.

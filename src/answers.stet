@@ -99,6 +99,7 @@ export mutation cancel(
   reason: Reason,
 ) {
   claim succeeds == ((old db).visits.row(visit_id) is some(it) and it.is_standing(tx.now))
+  claim db.visits.differs_only_at(old db.visits, visit_id)
   claim if succeeds {
     db.visits.row(visit_id) is some(it) and it.status(tx.now) is :called_off
   }

@@ -40,10 +40,17 @@ pub fn cards(db: State, viewer: Viewer, now: Moment) -> List<VisitCard> {
   access.visits(db, viewer, now).map((id, visit) => card_for(db, viewer, clock, id, visit, now))
 }
 
-// Whether a card says what's saved: the visit's status, and for each way in, what its flat offered.
+// Whether a card says what's saved: the visit's job and status, and for each way in, what its flat
+// offered.
 pub spec fn is_true(db: State, card: VisitCard, now: Moment) -> Bool {
   visit = db.visits.row(card.id) else return false
-  card.slot == HouseClock(db.house).slot(visit.period)
+  card.repair_id == visit.repair_id
+    and (if visit.is_standing(now) and db.repairs.row(visit.repair_id) is some(repair) {
+      card.job == repair.job
+    } else {
+      card.job.title == visit.title and card.job.flats == visit.flats
+    })
+    and card.slot == HouseClock(db.house).slot(visit.period)
     and card.status == visit.status(now)
     and card.has_passed == visit.has_passed(now)
     and every way_in in card.ways_in { visit.is_standing(now) and is_permitted(db, visit, way_in) }
@@ -62,7 +69,8 @@ spec fn is_permitted(db: State, visit: Visit, way_in: WayIn) -> Bool {
 }
 
 // Whether a card is of a visit that needs the viewer's flat, and has nothing of a neighbour's.
-// That includes the repair's later edits, once the visit is over or off.
+// That includes the repair's later edits, once the visit is over or off. Until then it has their
+// own way in, without which the page has no button to withdraw.
 pub spec fn is_for(db: State, viewer: Viewer, card: VisitCard, now: Moment) -> Bool {
   visit = db.visits.row(card.id) else return false
   viewer.is_among(visit.flats)
@@ -71,6 +79,9 @@ pub spec fn is_for(db: State, viewer: Viewer, card: VisitCard, now: Moment) -> B
         and card.job.note.is_empty()
         and card.job.worker.is_empty()))
     and (every way_in in card.ways_in { viewer.may_see(way_in.flat) })
+    and (if visit.is_standing(now) {
+      card.ways_in.map(way_in => way_in.flat) == visit.flats.filter(flat => viewer.may_see(flat))
+    })
     and if visit.ending?.cause is some(:withdrawn(flat)) and not viewer.may_see(flat) {
       card.why_off == "Another flat withdrew."
     }
