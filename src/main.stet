@@ -15,6 +15,7 @@ import server/private_rows
 import server/saved_state
 import ./access
 import ./news
+import ./past_visits
 import ./people
 import ./privacy
 import ./routes
@@ -24,7 +25,7 @@ import ./state { database }
 // out.
 claim never uses private_rows.read_as except [
   access.offers,
-  state.State.add_to_change,
+  past_visits.keep_unsound_visits_over,
   state.State.rules,
   state.State.invariants,
 ]

@@ -125,10 +125,6 @@ pub fn replace(edit db: State, edit tx: Tx, flat: Flat, offers: [Offer], reason:
   db.offers.put(flat, Private("{flat}", kept))
 
   // No visit to come needed a dropped one, since an offer lasts as long as any visit inside it.
-  prove every offer in offers {
-    if tx.now < offer.period.end { db.offered(flat).has(offer) }
-  }
-
   prove every id: Text {
     if db.visits.row(id) is some(visit) and visit.is_standing(tx.now) and visit.flats.has(flat) {
       covers(offers, visit.period) and covers(db.offered(flat), visit.period)

@@ -65,6 +65,7 @@ spec fn could_go_ahead(db: State, id: Str, visit: Visit) -> Bool {
     }
 }
 
+// What keeps a visit from breaking a rule at any time that the clock might show.
 pub spec fn all_could_go_ahead(db: State) -> Bool {
   every id: Text {
     if db.visits.row(id) is some(visit) and visit.can_stand() { could_go_ahead(db, id, visit) }
