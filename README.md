@@ -11,7 +11,7 @@ Open http://127.0.0.1:8081 and sign in as the landlord. Under Flats, check the t
 - A visit is only reserved inside one offer from each flat that its repair needs, and for the repair's whole length. Until it's over, a change of offers either keeps it inside one or calls it off.
 - It's reserved at least each flat's agreed notice ahead. That notice only changes when one side accepts the other's proposal, or when a move out raises a shorter one to 24 hours.
 - No flat has two visits at once, no repair has two to come, and a closed repair has none.
-- A visit's time never changes, and one that's off stays off. A repair's later visits start with nobody's yes. The time zone doesn't change while a time is on offer.
+- A visit's saved time never changes, and one that's off stays off. A repair's later visits start with nobody's yes. The time zone doesn't change while a time is on offer.
 - Only a flat's tenants offer, say yes or withdraw for it, and each yes or withdrawal is saved under whoever sent it. A landlord's account can do none of those, even if it had a tenancy. It can only clear a flat's offers, at a move out.
 - A move out leaves its flat with no offers, no visit to come, no proposed notice and at least 24 hours' agreed notice.
 - Even if the server's clock is set back, a visit that's to come is inside its flats' offers, is its open repair's only one, and clashes with no other.
@@ -46,6 +46,7 @@ And it shows these of what the server sends:
 
 ## What's only tested
 - That the search misses no time, and that changing some offers loses no others, against plain versions. Also that the landlord's suggested times are the search's.
+- That a visit which could still go ahead does stand again when a fast clock is put right.
 - That a withdrawal leaves the flat's other visits alone, and that everyone concerned is mailed.
 - That offers, changes of notice, repairs and invitations are accepted when they should be.
 - That no other reply, such as a refused change, tells a neighbour when a flat is in or out, how it lets people in, why it withdrew or what its own repairs are. They do know the time of a visit that they share, and whether it's confirmed. Ids and the time that a reply takes aren't hidden.
@@ -53,7 +54,7 @@ And it shows these of what the server sends:
 - Races. src/races.tests sends several steps at once, and compares the replies and everyone's visits and offers with a plain version of the rules. It moves the clock both ways too.
 - Every screen and mail, and what happens with lost replies, old screens and crashes. Notice counts from when a visit is reserved, and nothing checks that its mail was read.
 
-The landlord chooses who is invited, and so could invite a second address of their own to a flat, and answer for it from that account. Its tenants would see that person under My flat.
+"A flat's tenants" means the accounts that the landlord has invited to it, which could include a second one of their own. NOTES.md asks what to do about that. Nothing limits how often a signed-in tenant calls, and each change of the way in mails the landlord.
 
 ## Finding your way
 - src/ is the server. Start with state.stet, which has the data and lists the rules, and access.stet, which says who sees what. finder.stet has the search, and privacy.stet the proofs about neighbours.
