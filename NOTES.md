@@ -2,7 +2,7 @@
 
 ## Open questions about the spec
 The first three let someone into a flat on a permission that its tenant didn't give for that visit, so please answer them before a release.
-- **Should a flat's tenants have to approve a new flatmate?** Today they don't, and aren't mailed about one. So the landlord can invite a second address of their own to a flat, agree an hour's notice from it, offer the key and reserve a confirmed visit. The real tenant first hears of it in the mail about that visit. Approval would stop that, though the landlord could still move them out. A mail at each invitation would only show it.
+- **Should a flat's tenants have to approve a new flatmate?** Today they don't, and aren't mailed about one. So the landlord can invite a second address of their own to a flat, agree an hour's notice from it, offer the key and reserve a confirmed visit. The real tenant is mailed about the repair and the visit, but not about the flatmate or the shorter notice. Approval would stop that, though the landlord could still move them out. A mail at each invitation would only show it.
 - **Is "Use the key instead" for that one visit?** Today it changes the flat's offer for those hours, which stays if the visit is cancelled. Another repair's first visit can then be confirmed there, by key. The alternative is to take those hours out of the offers when the visit is off.
 - **Does a tenant agree to a particular person?** Today the landlord can change who's coming, and the note, under a confirmed visit, and nobody is mailed. The alternatives are to mail the tenants, or to ask for a fresh yes.
 - **Is an offer already a permission?** We took it to be, for a repair's first visit, which is confirmed as soon as it's reserved. Since permission "never carries over to a changed time", every later visit for that repair has to fit the offers *and* get a fresh yes from each flat. A landlord who enters the same job again as a new repair gets a new first visit: the app can't tell that it's the same job. Asking for a yes to every visit would close that.
