@@ -12,7 +12,7 @@ import ./house_clock { HouseClock }
 import ./news
 import ./periods { Offer, adds_only, covers }
 import ./state { State }
-import ./visit { Ending }
+import ./visit { Ending, Visit }
 
 pub type Weeks = Int where 1 <= it <= 12, "Choose from 1 to 12 weeks."
 
@@ -111,6 +111,18 @@ pub fn replace(edit db: State, edit tx: Tx, flat: Flat, offers: [Offer], reason:
   claim if periods.in_order(offers) { periods.in_order(db.offered(flat)) }
   claim db.offers.differs_only_at(old db.offers, flat)
   claim every id: Text {
+    db.visits.row(id) == (old db).visits.row(id)
+      or ((old db).visits.row(id) is some(was)
+        and was.is_standing(tx.now)
+        and was.flats.has(flat)
+        and not covers(offers, was.period)
+        and db.visits.row(id) == some(Visit {
+          ..was,
+          ending: Ending { cause: :withdrawn(flat), by: tx.user_id, at: tx.now, reason },
+        }))
+  }
+
+  claim every id: Text {
     if db.visits.row(id) is some(visit) and visit.is_standing(tx.now) and visit.flats.has(flat) {
       covers(db.offered(flat), visit.period)
     }
@@ -125,6 +137,10 @@ pub fn replace(edit db: State, edit tx: Tx, flat: Flat, offers: [Offer], reason:
   db.offers.put(flat, Private("{flat}", kept))
 
   // No visit to come needed a dropped one, since an offer lasts as long as any visit inside it.
+  prove every offer in offers {
+    if tx.now < offer.period.end { db.offered(flat).has(offer) }
+  }
+
   prove every id: Text {
     if db.visits.row(id) is some(visit) and visit.is_standing(tx.now) and visit.flats.has(flat) {
       covers(offers, visit.period) and covers(db.offered(flat), visit.period)

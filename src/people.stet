@@ -76,6 +76,17 @@ export mutation move_out(landlord: Staff, edit db: State, edit tx: Tx, id: Text)
   db.tenancies.remove(id)
   offers.clear_for_next_tenant(edit db, edit tx, flat)
   notice.reset_for_next_tenant(edit db, flat)
+
+  // No other flat loses a tenant, and this one has no visit left to come.
+  prove every other: Text {
+    other == id or db.tenancies.row(other) == (old db).tenancies.row(other)
+  }
+
+  prove every visit_id: Text {
+    if db.visits.row(visit_id) is some(visit) and visit.flats.has(flat) {
+      not visit.is_standing(tx.now)
+    }
+  }
 }
 
 pub fn close_account(landlord: Staff, edit tx: Tx, id: Str) {

@@ -95,6 +95,14 @@ pub fn card_for(
   visit: Visit,
   now: Moment,
 ) -> VisitCard {
+  claim if db.visits.row(id) == some(visit) and identical(clock, HouseClock(db.house)) {
+    is_true(db, result, now)
+  }
+
+  claim if db.visits.row(id) == some(visit) and viewer.is_among(visit.flats) {
+    is_for(db, viewer, result, now)
+  }
+
   VisitCard {
     id,
     repair_id: visit.repair_id,

@@ -32,6 +32,10 @@ pub fn State.visits_to(self, flat: Flat, now: Moment) -> Map<Text, Visit> {
     }
   }
 
+  claim result.is_empty() == every id: Text {
+    if @visits.row(id) is some(visit) and visit.flats.has(flat) { not visit.is_standing(now) }
+  }
+
   var visits = @standing_visits(now)
   visits.retain((_, visit) => visit.flats.has(flat))
   visits
