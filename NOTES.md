@@ -1,15 +1,10 @@
 # Notes
 
 ## Open questions about the spec
-The first three let someone into a flat on a permission that its tenant didn't give for that visit, so please answer them before a release.
+These let someone into a flat on a permission that its tenant didn't give for that visit, so please answer them before a release.
 - **Should a flat's tenants have to approve a new flatmate?** Today they don't, and aren't mailed about one. So the landlord can invite a second address of their own to a flat, agree an hour's notice from it, offer the key and reserve a confirmed visit. The real tenant is mailed about the repair and the visit, but not about the flatmate or the shorter notice. Approval would stop that, though the landlord could still move them out. A mail at each invitation would only show it.
 - **Is "Use the key instead" for that one visit?** Today it changes the flat's offer for those hours, which stays if the visit is cancelled. Another repair's first visit can then be confirmed there, by key. The alternative is to take those hours out of the offers when the visit is off.
 - **Does a tenant agree to a particular person?** Today the landlord can change who's coming, and the note, under a confirmed visit, and nobody is mailed. The alternatives are to mail the tenants, or to ask for a fresh yes.
-- **Is an offer already a permission?** We took it to be, for a repair's first visit, which is confirmed as soon as it's reserved. Since permission "never carries over to a changed time", every later visit for that repair has to fit the offers *and* get a fresh yes from each flat. A landlord who enters the same job again as a new repair gets a new first visit: the app can't tell that it's the same job. Asking for a yes to every visit would close that.
-- **Who sets "the agreed notice"?** Each flat starts at 24 hours. The landlord or the flat proposes another, and it holds once the other side accepts.
-- **Is "home until noon, then use the key" one period?** We count it as two, so a visit can't straddle noon, and each flat has one way in for each visit. Periods with the same way in join when they touch.
-- **Do flatmates answer separately?** No. Any tenant of a flat offers, agrees or withdraws for the whole flat.
-- **Should the record keep the hours that people were told, if the time zone changes?** Today it shows old visits on the new clock, so one that was at 14:00 in London reads 09:00 after a change to New York. The alternative is to save the zone with each visit.
 
 ## Rules that must always hold
 Who may see and do what:
@@ -32,6 +27,10 @@ Visits:
 
 ## Other rules
 - Times are on the hour or half hour, from 07:00 to 21:00 on the house's clock, up to 26 weeks ahead. A job of several days is entered as a repair for each day.
+- An offer is permission for a repair's first visit, which is confirmed as soon as it's reserved, even if the same job was entered before. Any later visit for that repair needs a fresh yes from each flat too.
+- A visit has one way in for each flat, so it can't straddle "home until noon, then use the key". Periods with the same way in join when they touch.
+- Any tenant of a flat offers, agrees or withdraws for the whole flat.
+- Each flat's notice starts at 24 hours. The landlord or the flat proposes another, and the other side accepts it.
 - Withdrawing from a visit also takes its time out of that flat's offers.
 - Taking back an offer withdraws from the visits inside it.
 - A move out also drops any notice that's been proposed. Cancelling an invitation changes nothing about its flat.
@@ -43,4 +42,4 @@ Visits:
 - A flat is mailed for times when a repair that needs it is entered or reopened, or it's added to an open one.
 - While a repair has a visit to come, only its note and who's coming can be edited.
 - A new tenant doesn't see visits that were over or off before they were invited, including one that was held later but that a fast clock made seem over. A new tenant gets no mail about repairs until they've accepted.
-- The time zone starts as London's, and can't change while any flat has times on offer.
+- The time zone starts as London's, and can't change while any flat has times on offer. The record follows the house's current zone.

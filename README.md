@@ -54,7 +54,11 @@ And it shows these of what the server sends:
 - Races. src/races.tests sends several steps at once, and compares the replies and everyone's visits and offers with a plain version of the rules. It moves the clock both ways too.
 - Every screen and mail, and what happens with lost replies, old screens and crashes. Notice counts from when a visit is reserved, and nothing checks that its mail was read.
 
-"A flat's tenants" means the accounts that the landlord has invited to it, which could include a second one of their own. NOTES.md asks what to do about that. Nothing limits how often a signed-in tenant calls, and each change of the way in mails the landlord.
+## Limits
+- The app can't tell when a job is entered again as a new repair. That gets a new first visit, which the flats' offers confirm with no fresh yes.
+- The record follows the house's current time zone. A visit that was at 14:00 in London reads 09:00 after a change to New York.
+- "A flat's tenants" means the accounts that the landlord has invited to it, which could include a second one of their own. NOTES.md asks what to do about that.
+- Nothing limits how often a signed-in tenant calls, and each change of the way in mails the landlord.
 
 ## Finding your way
 - src/ is the server. Start with state.stet, which has the data and lists the rules, and access.stet, which says who sees what. finder.stet has the search, and privacy.stet the proofs about neighbours.
