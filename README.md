@@ -22,6 +22,7 @@ Refusing everything would keep those rules, so it also shows what these calls do
 - A reservation is accepted just when the landlord's screen is up to date, the repair is open, and the time is a new one that's offered, free and far enough ahead for each flat. The visit is for the repair and time that they chose, and no other repair loses its visit.
 - Cancelling a visit touches no other, and a move out is refused for someone who has only been invited.
 - Offering a time, changing the way in or taking an offer back saves no time, and no use of the key, beyond what was there and what the tenant asked for. The first two never call a visit off.
+- When a flat changes its offers, one that's over is kept only if a visit in it could come back, should the clock be set back.
 
 And it shows these of what the server sends:
 - The first screen lists every visit to come that needs the reader's flat, with its repair's details and their own way in. It calls one confirmed just when it's neither off nor over, and either it's the repair's first or every flat has said yes.

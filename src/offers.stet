@@ -10,7 +10,7 @@ import ./access { Viewer }
 import ./calendar { OfferedTime }
 import ./house_clock { HouseClock }
 import ./news
-import ./periods { Offer, adds_only, covers }
+import ./periods { Offer, Period, adds_only, covers }
 import ./state { State }
 import ./visit { Ending, Visit }
 
@@ -108,6 +108,16 @@ pub fn replace(edit db: State, edit tx: Tx, flat: Flat, offers: [Offer], reason:
     if tx.now < offer.period.end { db.offered(flat).has(offer) }
   }
 
+  // An offer that's over is kept only while a visit in it could come back.
+  claim every offer in db.offered(flat) {
+    tx.now < offer.period.end or any id: Text {
+      db.visits.row(id) is some(visit)
+        and visit.can_stand()
+        and visit.flats.has(flat)
+        and offer.period.contains(visit.period)
+    }
+  }
+
   claim if periods.in_order(offers) { periods.in_order(db.offered(flat)) }
   claim db.offers.differs_only_at(old db.offers, flat)
   claim every id: Text {
@@ -132,8 +142,7 @@ pub fn replace(edit db: State, edit tx: Tx, flat: Flat, offers: [Offer], reason:
   left_out.retain((_, visit) => not covers(offers, visit.period))
   db.call_off(left_out, Ending { cause: :withdrawn(flat), by: tx.user_id, at: tx.now, reason })
 
-  past = db.revivable_visits(tx.now).values().filter(visit => visit.flats.has(flat))
-  kept = periods.still_needed(offers, past.map(visit => visit.period), tx.now)
+  kept = periods.still_needed(offers, revivable_periods(db, flat, tx.now), tx.now)
   db.offers.put(flat, Private("{flat}", kept))
 
   // No visit to come needed a dropped one, since an offer lasts as long as any visit inside it.
@@ -146,6 +155,23 @@ pub fn replace(edit db: State, edit tx: Tx, flat: Flat, offers: [Offer], reason:
       covers(offers, visit.period) and covers(db.offered(flat), visit.period)
     }
   }
+}
+
+// The times of the flat's visits that are over, but could come back.
+fn revivable_periods(db: State, flat: Flat, now: Moment) -> List<Period> {
+  claim every period in result {
+    any id: Text {
+      db.visits.row(id) is some(visit)
+        and visit.can_stand()
+        and visit.flats.has(flat)
+        and visit.period == period
+    }
+  }
+
+  db.revivable_visits(now)
+    .values()
+    .filter(visit => visit.flats.has(flat))
+    .map(visit => visit.period)
 }
 
 // Whoever lives in the flat next hasn't agreed to anything.

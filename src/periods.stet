@@ -111,9 +111,8 @@ pub fn without(offers: [Offer], gap: Period) -> List<Offer> {
 pub fn still_needed(offers: [Offer], visits: [Period], now: Moment) -> List<Offer> {
   claim every offer in result { offers.has(offer) }
   claim every offer in offers {
-    if now < offer.period.end or any visit in visits { offer.period.contains(visit) } {
-      result.has(offer)
-    }
+    result.has(offer)
+      == (now < offer.period.end or any visit in visits { offer.period.contains(visit) })
   }
 
   claim if in_order(offers) { in_order(result) }
