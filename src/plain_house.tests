@@ -42,13 +42,16 @@ pub data PlainVisit {
   is_history: Bool = false,
 }
 
-pub data Run { from: Int, to: Int, entry: Entry }
+// What a flat's diary says of an hour. `only_for` is the one visit that may use it, if any is.
+pub data Mark { entry: Entry, only_for: Int? = none }
+
+pub data Run { from: Int, to: Int, mark: Mark }
 
 // `now` is the hour that has just struck, counting from the start of Wednesday.
 pub data PlainHouse {
   now: Int,
   notices: Map<Flat, Int>,
-  diary: Map<(Flat, Int), Entry> = Map(),
+  diary: Map<(Flat, Int), Mark> = Map(),
   visits: List<PlainVisit> = [],
   closed: Set<Fault> = Set(),
   empty: Set<Flat> = Set(),
@@ -69,11 +72,13 @@ pub fn PlainHouse.apply(edit self, step: Step, seen: PlainHouse) -> Bool {
     }
     :set_entry(fault, flat, entry) => {
       index = @answerable(fault, flat, seen) else return false
-      @fill(flat, @visits[index].from, @visits[index].to, entry)
+      (from, to) = (@visits[index].from, @visits[index].to)
+      if entry is :home { return @fill(flat, from, to, Mark { entry }) }
+      @entry(flat, from, to) == some(:key) or @fill(flat, from, to, Mark { entry, only_for: index })
     }
     :cancel(fault) => {
       index = @answerable(fault, none, seen) else return false
-      @visits[index].is_off = true
+      @end_visit(index)
       true
     }
     :set_closed(fault, is_closed) => {
@@ -84,7 +89,7 @@ pub fn PlainHouse.apply(edit self, step: Step, seen: PlainHouse) -> Bool {
     }
     :offer(flat, first, last, entry) => {
       to = max(first, last) + 1
-      not @empty.has(flat) and @now < to and @fill(flat, min(first, last), to, entry)
+      not @empty.has(flat) and @now < to and @fill(flat, min(first, last), to, Mark { entry })
     }
     :take_back(flat, hour) => {
       run = seen.run_at(flat, hour) else return false
@@ -104,6 +109,10 @@ fn PlainHouse.reserve(edit self, fault: Fault, from: Int) -> Bool {
   (to, flats) = (from + fault.hours, fault.flats())
   if @closed.has(fault) { return false }
   if flats.any(flat => from - @now <= @notice(flat) or @entry(flat, from, to) is none) {
+    return false
+  }
+
+  if @diary.any(((flat, hour), mark) => flats.has(flat) and from <= hour < to and mark.only_for is not none) {
     return false
   }
 
@@ -133,14 +142,16 @@ fn PlainHouse.end_visit(edit self, index: Int) {
   } else {
     @visits[index].is_history = true
   }
+
+  @diary.retain((_, mark) => mark.only_for != some(index))
 }
 
 // Writes in a flat's diary, or rubs it out. Only rubbing out may cost the flat a visit.
-fn PlainHouse.fill(edit self, flat: Flat, from: Int, to: Int, entry: Entry?) -> Bool {
+fn PlainHouse.fill(edit self, flat: Flat, from: Int, to: Int, mark: Mark?) -> Bool {
   var next = copy self
   for hour in from..to {
-    if entry is some(way) {
-      next.diary[(flat, hour)] = way
+    if mark is some(written) {
+      next.diary[(flat, hour)] = written
     } else {
       _ = next.diary.swap_remove((flat, hour))
     }
@@ -149,18 +160,35 @@ fn PlainHouse.fill(edit self, flat: Flat, from: Int, to: Int, entry: Entry?) -> 
   for index, visit in @visits {
     if visit.is_off or not visit.fault.flats().has(flat) { continue }
     if next.entry(flat, visit.from, visit.to) is not none { continue }
-    if entry is not none and @is_coming(visit) { return false }
+    if mark is not none and @is_coming(visit) { return false }
     next.end_visit(index)
   }
 
-  // An offer that's over is thrown away, unless a visit in it could come back.
-  held =
-    next.visits.filter(it => not it.is_off and not it.is_history and it.fault.flats().has(flat))
-  kept = next.all_runs(flat)
-    .filter(run => @now < run.to or held.any(visit => run.from <= visit.from < run.to))
-  next.diary.retain(((of, hour), _) => of != flat or kept.any(run => run.from <= hour < run.to))
+  for run in next.all_runs(flat) {
+    if run.to <= @now { next.throw_away(flat, run) }
+  }
+
   self = next
   true
+}
+
+// An offer that's over is thrown away, unless a visit in it could come back. A visit that's only
+// partly in it keeps its own hours.
+fn PlainHouse.throw_away(edit self, flat: Flat, run: Run) {
+  var held = Map<Int, Int>()  // each hour's visit
+  for index, visit in @visits {
+    if visit.is_off or visit.is_history or not visit.fault.flats().has(flat) { continue }
+    if run.from <= visit.from and visit.to <= run.to { return }
+    for hour in visit.from..visit.to { held[hour] = index }
+  }
+
+  for hour in run.from..run.to {
+    if held.get(hour) is some(index) {
+      @diary[(flat, hour)] = Mark { ..run.mark, only_for: index }
+    } else {
+      _ = @diary.swap_remove((flat, hour))
+    }
+  }
 }
 
 // The visit that a screen's button is for, if the flat may still answer. The landlord has no flat.
@@ -188,9 +216,9 @@ pub fn PlainHouse.status(self, visit: PlainVisit) -> Status {
 
 // The way in, if every one of these hours is offered with the same one.
 pub fn PlainHouse.entry(self, flat: Flat, from: Int, to: Int) -> Entry? {
-  first = try @diary.get((flat, from))
+  first = try @diary.get((flat, from))?.entry
   for hour in from..to {
-    if @diary.get((flat, hour)) != some(first) { return none }
+    if @diary.get((flat, hour))?.entry != some(first) { return none }
   }
 
   first
@@ -204,8 +232,8 @@ pub fn PlainHouse.runs(self, flat: Flat) -> List<Run> {
 fn PlainHouse.all_runs(self, flat: Flat) -> List<Run> {
   var runs = List<Run>(), from = 0
   for hour in 1..=24 {
-    if @entry(flat, from, hour + 1) is not none { continue }
-    if @entry(flat, from, hour) is some(entry) { runs.push(Run { from, to: hour, entry }) }
+    if @diary.get((flat, hour)) == @diary.get((flat, from)) { continue }
+    if @diary.get((flat, from)) is some(mark) { runs.push(Run { from, to: hour, mark }) }
 
     from = hour
   }
@@ -218,6 +246,6 @@ fn PlainHouse.run_at(self, flat: Flat, hour: Int) -> Run? {
 }
 
 fn PlainHouse.shown_in(self, flat: Flat, run: Run) -> Set<(Fault, Int, Status)> {
-  inside = @coming().filter(it => it.fault.flats().has(flat) and run.from <= it.from < run.to)
+  inside = @coming().filter(it => it.fault.flats().has(flat) and run.from < it.to and it.from < run.to)
   Set.of(inside.map(it => (it.fault, it.from, @status(it))))
 }

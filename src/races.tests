@@ -89,6 +89,39 @@ test "each pair of steps that clash is answered rightly, in both orders" {
   })
 }
 
+// What may follow once flat 1 has lent its key for the ceiling's visit, from 10 to 12.
+const after_lending: List<Step> = [
+  :cancel(:ceiling),
+  :withdraw(:ceiling, 1),
+  :withdraw(:ceiling, 2),
+  :move_out(2),
+  :reserve(:ceiling, 9),
+  :set_closed(:ceiling, true),
+  :set_entry(:ceiling, 1, :home),
+  :set_entry(:ceiling, 1, :key),
+  :set_entry(:tap, 1, :key),
+  :offer(1, 9, 10, :key),
+  :offer(1, 11, 13, :key),
+  :offer(1, 11, 13, :home),
+  :take_back(1, 11),
+]
+
+// With the clock 27 hours fast that visit is under way, and with 28 it's over.
+test "whatever follows, a key that's lent for one visit lets in no other" {
+  set_time_limit(10m)
+  (error, first, second) = (each(0, 27, 28), each(after_lending), each(after_lending))
+  play(() => {
+    var scene = Scene.new()
+    scene.do_all([:set_entry(:ceiling, 1, :key)])
+    scene.pass(error)
+    for step in [first, second] { _ = scene.race([step]) }
+    scene.pass(-error)
+    for step in [Step.cancel(:ceiling), :reserve(:tap, 10), :reserve(:tap, 11)] {
+      _ = scene.race([step])
+    }
+  })
+}
+
 // Each input runs the tasks in another order.
 test "a withdrawal is accepted whatever it races with, and the visit ends up off" (_order: u32) {
   set_time_limit(5m)
@@ -261,7 +294,7 @@ fn screens_for(house: PlainHouse) -> List<Text> {
 
   for flat in all_flats {
     for run in house.runs(flat) {
-      lines.push("t{flat} offers {run.from}-{run.to} {run.entry.name}")
+      lines.push("t{flat} offers {run.from}-{run.to} {run.mark.entry.name}")
     }
   }
 
