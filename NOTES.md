@@ -3,7 +3,6 @@
 ## Open questions about the spec
 These let someone into a flat on a permission that its tenant didn't give for that visit, so please answer them before a release.
 - **Should a flat's tenants have to approve a new flatmate?** Today they don't, and aren't mailed about one. So the landlord can invite a second address of their own to a flat, agree an hour's notice from it, offer the key and reserve a confirmed visit. The real tenant is mailed about the repair and the visit, but not about the flatmate or the shorter notice. Approval would stop that, though the landlord could still move them out. A mail at each invitation would only show it.
-- **Is "Use the key instead" for that one visit?** Today it changes the flat's offer for those hours, which stays if the visit is cancelled. Another repair's first visit can then be confirmed there, by key. The alternative is to take those hours out of the offers when the visit is off.
 - **Does a tenant agree to a particular person?** Today the landlord can change who's coming, and the note, under a confirmed visit, and nobody is mailed. The alternatives are to mail the tenants, or to ask for a fresh yes.
 
 ## Rules that must always hold
@@ -21,6 +20,8 @@ Visits:
 - A flat's notice only changes when one side has proposed it and the other accepts, except that a move out raises a short one to 24 hours.
 - No flat has two visits at once, no repair has two visits to come, and a closed repair has none.
 - A flat's offers never overlap, and the way in that's shown for a visit is the one that its flat offered.
+- A key that's allowed for one visit never lets anyone in for another, even the same repair's at a changed time.
+- A cancellation, a changed time or a neighbour's withdrawal takes the hours of such a key out of a flat's offers, and no others.
 - When a tenant moves out, their flat's offers are cleared and its coming visits are called off, even if a flatmate stays.
 - A tenant can withdraw until the visit ends. If any does, the visit is off for everyone, and it never comes back.
 - A visit's time never changes. A changed time is a new visit, which isn't confirmed until every flat has said yes to it.
@@ -39,6 +40,8 @@ Visits:
 - A change of notice holds for visits reserved after it's accepted. Notice counts from when a visit is reserved, even if a flat says yes later.
 - Changing a visit's time calls off the old one at once. A flat can say yes to the new one until it ends.
 - A tenant can switch a visit between being home and the key without calling it off, and the landlord is emailed. An offer that would change the way in for only part of a visit is refused.
+- "Use the key instead" allows the key for that visit alone, and changes nothing if the way in is the key already. Once the visit is off, or stays over, its hours aren't on offer at all. A switch that an earlier release saved is an ordinary offer.
+- Those hours are an ordinary offer again after "I'll be home instead", and so is any part that the flat offers afresh. Taking back either part withdraws from the visit.
 - A flat is mailed for times when a repair that needs it is entered or reopened, or it's added to an open one.
 - While a repair has a visit to come, only its note and who's coming can be edited.
 - A new tenant doesn't see visits that were over or off before they were invited, including one that was held later but that a fast clock made seem over. A new tenant gets no mail about repairs until they've accepted.

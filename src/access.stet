@@ -85,6 +85,19 @@ pub fn offers(db: State, viewer: Viewer, flat: Flat) -> List<Offer> {
   stored.read(private_rows.read_as(stored.owner)) else panic("its owner can read it")
 }
 
+// The ids of the visits that a flat has lent its key for. It's empty for a neighbour.
+pub fn keys_lent(db: State, viewer: Viewer, flat: Flat) -> List<Text> {
+  claim if viewer.tenancy is some(tenancy) and tenancy.flat != flat {
+    result.is_empty()
+  } else {
+    result == db.lent_for(flat)
+  }
+
+  if not viewer.may_see(flat) { return [] }
+  stored = db.lent_keys.get(flat) else return []
+  stored.read(private_rows.read_as(stored.owner)) else panic("its owner can read it")
+}
+
 pub fn notice(db: State, viewer: Viewer, flat: Flat) -> Notice {
   if not viewer.may_see(flat) { fail calls.not_found() }
   db.notice(flat)

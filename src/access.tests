@@ -9,6 +9,7 @@ import ./account { landlord }
 import ./answers
 import ./booking { leaking_ceiling, reserve_at, reserving, visits_of }
 import ./main { play }
+import ./news { mails_to }
 import ./notice { agree_notice, terms }
 import ./offers { NewOffer, march, offer, offered_times }
 import ./people { id_of, tenant }
@@ -81,7 +82,9 @@ fn works_only_for(
 }
 
 fn saved_rows() -> List<StoredRow> {
-  ["tenancies", "names", "notices", "repairs", "visits", "offers"].flat_map(stored_rows)
+  ["tenancies", "names", "notices", "repairs", "visits", "offers", "lent_keys"].flat_map(
+    stored_rows
+  )
 }
 
 test "someone who has moved out loses all that they could see, and is mailed no more"
@@ -151,6 +154,25 @@ test "a neighbour can't tell how a flat lets someone in" with scenarios {
       () => bo.post_call(Server.answers.set_entry(visit, :home)),
     )
     take_back_last_offer(ann)
+  })
+}
+
+test "a neighbour can't tell that a flat has lent its key, even by withdrawing" with scenarios {
+  set_time_limit(5m)
+  withdraws = each(false, true)
+  two_worlds.run(play, worlds => {
+    (ann, bo, ceiling) = leaking_ceiling()
+    (shared, own) = (reserve_at(ceiling, 3, 10), reserve_at(add_repair("Tap", [1]), 4, 14))
+    wait(30s)
+    since = checkpoint()
+    _ = worlds.secretly(owner: ann, outsiders: [bo], () => {
+      ann.send(Server.answers.set_entry(own, :key))
+      ann.post_call(Server.answers.set_entry(shared, :key))
+    })
+
+    if withdraws { bo.send(Server.answers.withdraw(shared, "")) }
+    expect mails_to("bo", since).is_empty()
+    take_back_last_offer(bo)
   })
 }
 

@@ -3,6 +3,7 @@
 import server/backend { Staff, Tx, User }
 import ../share/entry { Entry }
 import ./access
+import ./lent_keys
 import ./offers
 import ./periods { Offer, adds_only, is_offered }
 import ./roles { landlord_rank }
@@ -51,17 +52,13 @@ export mutation withdraw(user: User, edit db: State, edit tx: Tx, visit_id: Text
   claim if succeeds
       and db.tenancies.row(user.id) is some(own)
       and db.visits.row(visit_id) is some(it) {
-    every kept in db.offered(own.flat) {
-      not kept.period.overlaps(it.period)
-        and is_offered((old db).offered(own.flat), kept.period, kept.entry)
-    }
+    offers.is_taken_out(old db, db, own.flat, it.period)
   }
 
   viewer = access.viewer(db, user)
   flat = viewer.own_flat()
   visit = access.standing_visit(db, viewer, visit_id, tx.now)
-  remaining = periods.without(access.offers(db, viewer, flat), visit.period)
-  offers.replace(edit db, edit tx, flat, remaining, reason: reason)
+  offers.take_out(edit db, edit tx, viewer, flat, visit.period, reason: reason)
 }
 
 // For a tenant who can't be home after all, or who would rather be.
@@ -71,10 +68,11 @@ export mutation set_entry(user: User, edit db: State, edit tx: Tx, visit_id: Tex
     db.tenancies.row(user.id) is some(own)
       and db.visits.row(visit_id) is some(it)
       and it.ending is none
-      and is_offered(db.offered(own.flat), it.period, entry)
+      and (is_offered(db.offered(own.flat), it.period, entry)
+        or (entry is :key and db.lent_for(own.flat).has(visit_id)))
   }
 
-  // It lets nobody in at any other time.
+  // It lets nobody in at any other time, and lends the key for no other visit.
   claim if succeeds
       and db.tenancies.row(user.id) is some(own)
       and db.visits.row(visit_id) is some(it) {
@@ -83,12 +81,31 @@ export mutation set_entry(user: User, edit db: State, edit tx: Tx, visit_id: Tex
       [Offer { period: it.period, entry }],
       db.offered(own.flat),
     )
+      and every id in db.lent_for(own.flat) {
+        id == visit_id or (old db).lent_for(own.flat).has(id)
+      }
+  }
+
+  // Asking for the key leaves none of those hours to another visit, unless it changes nothing.
+  claim if succeeds
+      and entry is :key
+      and db.tenancies.row(user.id) is some(own)
+      and db.visits.row(visit_id) is some(it) {
+    was_lent = (old db).lent_for(own.flat).has(visit_id)
+    if lent_keys.entry_for((old db).offered(own.flat), was_lent, it.period) == some(:key) {
+      identical(db, old db)
+    } else {
+      every kept in db.offered(own.flat) { not kept.period.overlaps(it.period) }
+    }
   }
 
   viewer = access.viewer(db, user)
   flat = viewer.own_flat()
   visit = access.standing_visit(db, viewer, visit_id, tx.now)
-  offers.put_in(edit db, edit tx, viewer, flat, [Offer { period: visit.period, entry }])
+  match entry {
+    :home => offers.put_in(edit db, edit tx, viewer, flat, [Offer { period: visit.period, entry }])
+    :key => offers.lend_key(edit db, edit tx, viewer, flat, visit_id, visit.period)
+  }
 }
 
 export mutation cancel(

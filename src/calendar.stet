@@ -6,12 +6,13 @@ import ../share/flat { Flat }
 import ../share/slot { Slot, weeks_ahead }
 import ./access { Viewer }
 import ./house_clock { HouseClock }
+import ./lent_keys
 import ./periods { Offer }
 import ./state { State }
 import ./visit { Visit }
 
 pub data BookedTime { title: Text, slot: Slot, is_confirmed: Bool }
-pub data OfferedTime { slot: Slot, entry: Entry, visits: List<BookedTime> }
+pub data OfferedTime { slot: Slot, entry: Entry, is_for_one_visit: Bool, visits: List<BookedTime> }
 pub data Lane { key flat: Flat, offers: List<OfferedTime> }
 pub data Day { key date: time.Date, lanes: List<Lane> }
 
@@ -24,17 +25,19 @@ pub data Week {
   later: time.Date?,
 }
 
-// `visits` has the flat's standing visits, of which this keeps those that are inside the offer.
+// `visits` has the flat's standing visits, of which this keeps those that need the offer.
 pub fn OfferedTime.new(
   clock: HouseClock,
   offer: Offer,
+  is_for_one_visit: Bool,
   visits: Map<Text, Visit>,
   now: Moment,
 ) -> OfferedTime {
-  inside = visits.values().filter(visit => offer.period.contains(visit.period))
+  inside = visits.values().filter(visit => offer.period.overlaps(visit.period))
   OfferedTime {
     slot: clock.slot(offer.period),
     entry: offer.entry,
+    is_for_one_visit,
     visits: inside.sorted_by(visit => visit.period.start).map(visit => BookedTime {
       title: visit.title,
       slot: clock.slot(visit.period),
@@ -62,9 +65,11 @@ pub fn week_for(db: State, viewer: Viewer, flats: [Flat], from: time.Date?, now:
   last = 7 * weeks_ahead
   first = time.days_between(today, from else today).clamp(0, last)
   lanes = flats.map(flat => {
-    visits = db.visits_to(flat, now)
-    offers = access.offers(db, viewer, flat).filter(offer => now < offer.period.end)
-    Lane { flat, offers: offers.map(offer => OfferedTime(clock, offer, visits, now)) }
+    (visits, lent) = (db.visits_to(flat, now), lent_keys.hours(db, viewer, flat, now))
+    offers = (access.offers(db, viewer, flat) + lent)
+      .filter(offer => now < offer.period.end)
+      .sorted_by(offer => offer.period.start)
+    Lane { flat, offers: offers.map(it => OfferedTime(clock, it, lent.has(it), visits, now)) }
   })
 
   Week {

@@ -28,7 +28,9 @@ export mutation update(landlord: Staff, edit db: State, edit tx: Tx, change: Edi
     access.offers(db, viewer, flat).any(offer => tx.now < offer.period.end)
   })
 
-  if has_offers and edited.time_zone != db.house.time_zone {
+  // A visit whose key is lent has hours of its own.
+  has_visits = not db.standing_visits(tx.now).is_empty()
+  if (has_offers or has_visits) and edited.time_zone != db.house.time_zone {
     fail calls.invalid(
       "The time zone can't change while tenants have times on offer.",
       field: "time_zone",

@@ -1,13 +1,18 @@
 // All of these are on Thursday 4 March.
-import server/scenarios { TestClient, kill, start }
+import calls { Edit, Seen }
+import server/scenarios { TestClient, checkpoint, kill, start, wait }
+import ../share/house { House }
 import ./account { landlord }
 import ./agenda
 import ./answers
-import ./booking { reserve_at }
+import ./booking { history, reserve_at }
+import ./house_settings
 import ./main { play }
+import ./news { mails_to }
 import ./offers { offer, offered_times }
 import ./people { tenant }
 import ./repairs { add_repair }
+import ./suggestions
 
 with scenarios
 
@@ -37,5 +42,97 @@ test "the key's hours leave the offers when its visit is cancelled, even after a
     expect hours_offered(ann) == ["09:00–10:00 home", "12:00–17:00 home"]
     waiting = landlord().send(Server.agenda.mine()).waiting
     expect waiting.first_where(it => it.id == window)?.earliest?.hours_text() == "12:00–14:00"
+  })
+}
+
+test "a changed time can't use the key's hours, even beside an offer of the key" {
+  play(() => {
+    (ann, tap) = (tenant("ann", 1), add_repair("Tap", [1]))
+    offer(ann, 4, 7, 10, entry: :key)
+    offer(ann, 4, 10, 17)
+    ann.send(Server.answers.set_entry(reserve_at(tap, 4, 10), :key))
+
+    suggested = landlord().send(Server.suggestions.for_repair(tap, none)).stretches
+    expect suggested.map(it => it.slot.hours_text()) == ["07:00–10:00", "12:00–17:00"]
+    expect reserve_at(tap, 4, 9) fails e and e.message.contains("isn't on offer")
+    expect history(tap) == ["Thu 4 Mar, 10:00–12:00 confirmed"]
+    _ = reserve_at(tap, 4, 8)
+    expect history(tap)[1] == "Thu 4 Mar, 08:00–10:00 unconfirmed"
+    expect hours_offered(ann) == ["07:00–10:00 key", "12:00–17:00 home"]
+  })
+}
+
+test "the key's hours leave the offers when a neighbour withdraws" {
+  play(() => {
+    bo = tenant("bo", 2)
+    offer(bo, 4, 9, 17)
+    (ann, visit) = lent_at_ten(add_repair("Ceiling", [1, 2]))
+    bo.send(Server.answers.withdraw(visit, ""))
+    expect hours_offered(ann) == ["09:00–10:00 home", "12:00–17:00 home"]
+    expect hours_offered(bo) == hours_offered(ann)
+  })
+}
+
+test "the hours are an ordinary offer again once the flat says that it will be home" {
+  play(() => {
+    (ann, visit) = lent_at_ten(add_repair("Tap", [1]))
+    ann.send(Server.answers.set_entry(visit, :home))
+    landlord().send(Server.answers.cancel(visit, ""))
+    expect hours_offered(ann) == ["09:00–17:00 home"]
+  })
+}
+
+test "a part that's offered afresh outlasts the visit" {
+  play(() => {
+    tap = add_repair("Tap", [1])
+    (ann, visit) = lent_at_ten(tap)
+    expect offer(ann, 4, 10, 11) fails e and e.message.contains("partway through “Tap”")
+    offer(ann, 4, 10, 11, entry: :key)
+    expect history(tap) == ["Thu 4 Mar, 10:00–12:00 confirmed"]
+
+    // A second press, from an old screen, doesn't undo that.
+    if each(false, true) { ann.send(Server.answers.set_entry(visit, :key)) }
+    landlord().send(Server.answers.cancel(visit, ""))
+    expect hours_offered(ann) == ["09:00–10:00 home", "10:00–11:00 key", "12:00–17:00 home"]
+  })
+}
+
+test "asking for the key changes nothing if it's the way in already" {
+  play(() => {
+    (ann, window) = (tenant("ann", 1), add_repair("Window", [1]))
+    offer(ann, 4, 9, 17, entry: :key)
+    visit = reserve_at(add_repair("Tap", [1]), 4, 10)
+    wait(30s)
+    since = checkpoint()
+    ann.send(Server.answers.set_entry(visit, :key))
+    expect mails_to("landlord", since).is_empty()
+
+    landlord().send(Server.answers.cancel(visit, ""))
+    expect hours_offered(ann) == ["09:00–17:00 key"]
+    _ = reserve_at(window, 4, 10)
+    expect history(window) == ["Thu 4 Mar, 10:00–12:00 confirmed"]
+  })
+}
+
+test "taking back either part of the visit's hours withdraws from it" {
+  play(() => {
+    tap = add_repair("Tap", [1])
+    (ann, _) = lent_at_ten(tap)
+    offer(ann, 4, 10, 11, entry: :key)
+    shown = copy offered_times(ann)[each(1, 2)]
+    expect shown.visits is [visit] and visit.title == "Tap"
+    ann.send(Server.offers.take_back(Seen.of(shown)))
+    expect history(tap) == ["Thu 4 Mar, 10:00–12:00 called_off"]
+  })
+}
+
+test "the time zone can't change when the key's hours are all that's on offer" {
+  play(() => {
+    ann = tenant("ann", 1)
+    offer(ann, 4, 10, 12)
+    ann.send(Server.answers.set_entry(reserve_at(add_repair("Tap", [1]), 4, 10), :key))
+    change = Edit.of(House {}, House { time_zone: "Europe/Paris" })
+    expect landlord().send(Server.house_settings.update(change)) fails e
+      and e.message.contains("times on offer")
   })
 }

@@ -21,9 +21,10 @@ import ./privacy
 import ./routes
 import ./state { database }
 
-// Only access.offers, the rules and past_visits.stet can look at when a flat's tenants are in or
+// Only access.stet, the rules and past_visits.stet can look at when a flat's tenants are in or
 // out.
 claim never uses private_rows.read_as except [
+  access.keys_lent,
   access.offers,
   past_visits.keep_unsound_visits_over,
   state.State.rules,

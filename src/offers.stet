@@ -9,6 +9,7 @@ import ../share/slot { ClockTime, weeks_ahead }
 import ./access { Viewer }
 import ./calendar { OfferedTime }
 import ./house_clock { HouseClock }
+import ./lent_keys { admits, entry_for }
 import ./news
 import ./periods { Offer, Period, adds_only, covers }
 import ./state { State }
@@ -28,6 +29,7 @@ export mutation add(user: User, edit db: State, edit tx: Tx, offer: NewOffer) {
         weekly_offers(HouseClock(db.house), offer, tx.now),
         db.offered(own.flat),
       )
+      and every id in db.lent_for(own.flat) { (old db).lent_for(own.flat).has(id) }
   }
 
   viewer = access.viewer(db, user)
@@ -38,6 +40,7 @@ export mutation add(user: User, edit db: State, edit tx: Tx, offer: NewOffer) {
 // Adds to a flat's offers. That can change the way in for a visit, but never calls one off.
 pub fn put_in(edit db: State, edit tx: Tx, viewer: Viewer, flat: Flat, added: [Offer]) {
   claim if succeeds { adds_only((old db).offered(flat), added, db.offered(flat)) }
+  claim every id in db.lent_for(flat) { (old db).lent_for(flat).has(id) }
   claim every id: Text { db.visits.row(id) == (old db).visits.row(id) }
 
   earlier = access.offers(db, viewer, flat)
@@ -49,17 +52,43 @@ pub fn put_in(edit db: State, edit tx: Tx, viewer: Viewer, flat: Flat, added: [O
     offers = periods.with_offer(offers, offer)
   }
 
+  lent = access.keys_lent(db, viewer, flat)
+  review_ways_in(db, edit tx, viewer, flat, offers, lent)
+  replace(edit db, edit tx, flat, offers, lent)
+}
+
+// Allows the key for this visit alone, unless that's its way in already.
+pub fn lend_key(edit db: State, edit tx: Tx, viewer: Viewer, flat: Flat, id: Str, period: Period) {
+  earlier = access.offers(db, viewer, flat)
+  var lent = access.keys_lent(db, viewer, flat)
+  if entry_for(earlier, lent.has(id), period) == some(:key) { return }
+
+  offers = periods.without(earlier, period)
+  lent.push(id)
+  review_ways_in(db, edit tx, viewer, flat, offers, lent)
+  replace(edit db, edit tx, flat, offers, lent)
+}
+
+// Fails if these offers and keys would leave a visit with no way in, and mails any that they
+// change.
+fn review_ways_in(
+  db: State,
+  edit tx: Tx,
+  viewer: Viewer,
+  flat: Flat,
+  offers: [Offer],
+  lent: [Text],
+) {
+  (earlier, lent_earlier) = (access.offers(db, viewer, flat), access.keys_lent(db, viewer, flat))
   for id, visit in db.visits_to(flat, tx.now) {
-    entry = periods.entry_during(offers, visit.period) else fail calls.invalid(
+    entry = entry_for(offers, lent.has(id), visit.period) else fail calls.invalid(
       "That would change the way in partway through “{visit.title}”. Include all of that visit, or none of it."
     )
 
-    if periods.entry_during(earlier, visit.period) != some(entry) {
+    if entry_for(earlier, lent_earlier.has(id), visit.period) != some(entry) {
       news.tell_of_new_way_in(db, edit tx, flat, id)
     }
   }
-
-  replace(edit db, edit tx, flat, offers)
 }
 
 fn weekly_offers(clock: HouseClock, offer: NewOffer, now: Moment) -> List<Offer> {
@@ -82,27 +111,93 @@ fn weekly_offers(clock: HouseClock, offer: NewOffer, now: Moment) -> List<Offer>
 // seen.
 export mutation take_back(user: User, edit db: State, edit tx: Tx, seen: Seen<OfferedTime>) {
   claim if succeeds {
-    db.tenancies.row(user.id) is some(own) and any offer in (old db).offered(own.flat) {
-      HouseClock(db.house).slot(offer.period) == seen.value.slot
-        and every kept in db.offered(own.flat) {
-          not kept.period.overlaps(offer.period)
-            and periods.is_offered((old db).offered(own.flat), kept.period, kept.entry)
-        }
+    db.tenancies.row(user.id) is some(own) and any offer: Offer {
+      ((old db).offered(own.flat).has(offer)
+          or lent_keys.hours(old db, access.viewer(old db, user), own.flat, tx.now).has(offer))
+        and HouseClock(db.house).slot(offer.period) == seen.value.slot
+        and is_taken_out(old db, db, own.flat, offer.period)
     }
   }
 
   viewer = access.viewer(db, user)
   flat = viewer.own_flat()
-  (clock, offers) = (HouseClock(db.house), access.offers(db, viewer, flat))
+  offer = offer_as_seen(db, viewer, flat, seen, tx.now)
+  take_out(edit db, edit tx, viewer, flat, offer.period)
+}
+
+fn offer_as_seen(
+  db: State,
+  viewer: Viewer,
+  flat: Flat,
+  seen: Seen<OfferedTime>,
+  now: Moment,
+) -> Offer {
+  (clock, lent) = (HouseClock(db.house), lent_keys.hours(db, viewer, flat, now))
+  offers = access.offers(db, viewer, flat) + lent
   offer = offers.first_where(it => clock.slot(it.period) == seen.value.slot)
     else fail calls.not_found("That time has been changed or taken back already.")
 
-  seen.check_unchanged(OfferedTime(clock, offer, db.visits_to(flat, tx.now), tx.now))
-  replace(edit db, edit tx, flat, periods.without(offers, offer.period))
+  seen.check_unchanged(OfferedTime(clock, offer, lent.has(offer), db.visits_to(flat, now), now))
+  offer
 }
 
-// Saves a flat's offers for one of its tenants, and withdraws from any visit that they leave out.
-pub fn replace(edit db: State, edit tx: Tx, flat: Flat, offers: [Offer], reason: Str = "") {
+// Ends all of a flat's permission for `gap`, which withdraws from any visit that needs some of it.
+pub fn take_out(
+  edit db: State,
+  edit tx: Tx,
+  viewer: Viewer,
+  flat: Flat,
+  gap: Period,
+  reason: Str = "",
+) {
+  claim is_taken_out(old db, db, flat, gap)
+  claim every id: Text {
+    if db.visits.row(id) is some(visit) and visit.is_standing(tx.now) and visit.flats.has(flat) {
+      db.admits(flat, id, visit)
+    }
+  }
+
+  claim every id: Text {
+    db.visits.row(id) == (old db).visits.row(id)
+      or ((old db).visits.row(id) is some(was)
+        and was.is_standing(tx.now)
+        and was.flats.has(flat)
+        and db.visits.row(id) == some(Visit {
+          ..was,
+          ending: Ending { cause: :withdrawn(flat), by: tx.user_id, at: tx.now, reason },
+        }))
+  }
+
+  offers = periods.without(access.offers(db, viewer, flat), gap)
+  lent = access.keys_lent(db, viewer, flat)
+    .filter(id => db.visits.get(id) is some(visit) and not visit.period.overlaps(gap))
+  replace(edit db, edit tx, flat, offers, lent, reason: reason)
+}
+
+// Whether the flat lets nobody in during `gap`, and has allowed nothing new.
+pub spec fn is_taken_out(before: State, after: State, flat: Flat, gap: Period) -> Bool {
+  (every kept in after.offered(flat) {
+    not kept.period.overlaps(gap)
+      and periods.is_offered(before.offered(flat), kept.period, kept.entry)
+  })
+    and every id in after.lent_for(flat) {
+      before.lent_for(flat).has(id)
+        and before.visits.row(id) is some(visit)
+        and not visit.period.overlaps(gap)
+    }
+}
+
+// Saves a flat's offers and lent keys for one of its tenants, and withdraws from any visit that
+// they leave out.
+pub fn replace(
+  edit db: State,
+  edit tx: Tx,
+  flat: Flat,
+  offers: [Offer],
+  lent: [Text],
+  reason: Str = "",
+) {
+  claim every id in db.lent_for(flat) { lent.has(id) }
   claim every offer in db.offered(flat) { offers.has(offer) }
   claim every offer in offers {
     if tx.now < offer.period.end { db.offered(flat).has(offer) }
@@ -120,12 +215,13 @@ pub fn replace(edit db: State, edit tx: Tx, flat: Flat, offers: [Offer], reason:
 
   claim if periods.in_order(offers) { periods.in_order(db.offered(flat)) }
   claim db.offers.differs_only_at(old db.offers, flat)
+  claim db.lent_keys.differs_only_at(old db.lent_keys, flat)
   claim every id: Text {
     db.visits.row(id) == (old db).visits.row(id)
       or ((old db).visits.row(id) is some(was)
         and was.is_standing(tx.now)
         and was.flats.has(flat)
-        and not covers(offers, was.period)
+        and not admits(offers, lent.has(id), was.period)
         and db.visits.row(id) == some(Visit {
           ..was,
           ending: Ending { cause: :withdrawn(flat), by: tx.user_id, at: tx.now, reason },
@@ -134,27 +230,45 @@ pub fn replace(edit db: State, edit tx: Tx, flat: Flat, offers: [Offer], reason:
 
   claim every id: Text {
     if db.visits.row(id) is some(visit) and visit.is_standing(tx.now) and visit.flats.has(flat) {
-      covers(db.offered(flat), visit.period)
+      db.admits(flat, id, visit)
     }
   }
 
   var left_out = db.visits_to(flat, tx.now)
-  left_out.retain((_, visit) => not covers(offers, visit.period))
+  left_out.retain((id, visit) => not admits(offers, lent.has(id), visit.period))
   db.call_off(left_out, Ending { cause: :withdrawn(flat), by: tx.user_id, at: tx.now, reason })
 
   kept = periods.still_needed(offers, revivable_periods(db, flat, tx.now), tx.now)
-  db.offers.put(flat, Private("{flat}", kept))
+  still_lent = keys_still_needed(db, offers, lent)
 
   // No visit to come needed a dropped one, since an offer lasts as long as any visit inside it.
-  prove every offer in offers {
-    if tx.now < offer.period.end { db.offered(flat).has(offer) }
+  prove every period: Period {
+    if tx.now < period.end and covers(offers, period) { covers(kept, period) }
   }
 
   prove every id: Text {
     if db.visits.row(id) is some(visit) and visit.is_standing(tx.now) and visit.flats.has(flat) {
-      covers(offers, visit.period) and covers(db.offered(flat), visit.period)
+      admits(offers, lent.has(id), visit.period) and admits(kept, still_lent.has(id), visit.period)
     }
   }
+
+  db.offers.put(flat, Private("{flat}", kept))
+  db.lent_keys.put(flat, Private("{flat}", still_lent))
+}
+
+// A visit that's inside an ordinary offer again mustn't fall back on a lent key later.
+fn keys_still_needed(db: State, offers: [Offer], lent: [Text]) -> List<Text> {
+  claim every id: Text {
+    result.has(id)
+      == (lent.has(id)
+        and db.visits.row(id) is some(visit)
+        and visit.can_stand()
+        and not covers(offers, visit.period))
+  }
+
+  lent.filter(id => {
+    db.visits.get(id) is some(visit) and visit.can_stand() and not covers(offers, visit.period)
+  })
 }
 
 // The times of the flat's visits that are over, but could come back.
@@ -180,4 +294,5 @@ pub fn clear_for_next_tenant(edit db: State, edit tx: Tx, flat: Flat) {
   visits = db.visits_to(flat, tx.now)
   db.call_off(visits, ending)
   db.offers.remove(flat)
+  db.lent_keys.remove(flat)
 }

@@ -1,9 +1,8 @@
 // A visit is over by the server's clock, which may be wrong. If that's set back, a visit comes back
 // as long as it could still go ahead, and otherwise stays over.
-import ./periods { covers }
 import ./state { State }
 import ./visit { Visit }
-import ./visit_rules { clash, offers_of }
+import ./visit_rules { admits, clash }
 
 // This runs as part of every change, so that no mutation has to think about the clock.
 pub fn keep_unsound_visits_over(edit db: State, now: Moment) {
@@ -46,7 +45,7 @@ pub fn is_sound(db: State, id: Str, visit: Visit) -> Bool {
   db.repairs.get(visit.repair_id) is some(repair)
     and not repair.is_closed
     and visit.is_for(repair.job)
-    and visit.flats.all(flat => covers(offers_of(db, flat), visit.period))
+    and visit.flats.all(flat => admits(db, flat, id, visit))
     and db.visits.all().to_map().all((other_id, other) => {
       other_id == id or not other.can_stand() or not clash(visit, other)
     })
@@ -57,7 +56,7 @@ spec fn could_go_ahead(db: State, id: Str, visit: Visit) -> Bool {
   db.repairs.row(visit.repair_id) is some(repair)
     and not repair.is_closed
     and visit.is_for(repair.job)
-    and (every flat in visit.flats { covers(db.offered(flat), visit.period) })
+    and (every flat in visit.flats { db.admits(flat, id, visit) })
     and every other_id: Text {
       if db.visits.row(other_id) is some(other) and other_id != id and other.can_stand() {
         not clash(visit, other)

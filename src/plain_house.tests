@@ -112,7 +112,9 @@ fn PlainHouse.reserve(edit self, fault: Fault, from: Int) -> Bool {
     return false
   }
 
-  if @diary.any(((flat, hour), mark) => flats.has(flat) and from <= hour < to and mark.only_for is not none) {
+  if @diary.any(
+    ((flat, hour), mark) => flats.has(flat) and from <= hour < to and mark.only_for is not none
+  ) {
     return false
   }
 
@@ -246,6 +248,7 @@ fn PlainHouse.run_at(self, flat: Flat, hour: Int) -> Run? {
 }
 
 fn PlainHouse.shown_in(self, flat: Flat, run: Run) -> Set<(Fault, Int, Status)> {
-  inside = @coming().filter(it => it.fault.flats().has(flat) and run.from < it.to and it.from < run.to)
+  inside =
+    @coming().filter(it => it.fault.flats().has(flat) and run.from < it.to and it.from < run.to)
   Set.of(inside.map(it => (it.fault, it.from, @status(it))))
 }

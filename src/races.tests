@@ -271,7 +271,8 @@ fn Scene.screens(self) -> List<Text> {
     }
 
     for it in offered_times(resident) {
-      lines.push("t{flat} offers {it.slot.from / 60}-{it.slot.to / 60} {it.entry.name}")
+      (from, to) = (it.slot.from / 60, it.slot.to / 60)
+      lines.push("t{flat} offers {from}-{to} {it.entry.name} {it.is_for_one_visit}")
     }
   }
 
@@ -294,7 +295,8 @@ fn screens_for(house: PlainHouse) -> List<Text> {
 
   for flat in all_flats {
     for run in house.runs(flat) {
-      lines.push("t{flat} offers {run.from}-{run.to} {run.mark.entry.name}")
+      Run { from, to, mark } = run
+      lines.push("t{flat} offers {from}-{to} {mark.entry.name} {mark.only_for is not none}")
     }
   }
 

@@ -23,7 +23,10 @@ pub fn only_landlord_manages(before: State, after: State, tx: Tx) -> Bool {
 // Times are saved as instants, so another zone would show every offer and visit at another hour.
 pub fn clock_is_fixed_under_offers(before: State, after: State, tx: Tx) -> Bool {
   after.house.time_zone == before.house.time_zone
-    or all_flats.all(flat => visit_rules.offers_of(before, flat).all(it => it.period.end <= tx.now))
+    or (before.standing_visits(tx.now).is_empty()
+      and all_flats.all(
+        flat => visit_rules.offers_of(before, flat).all(it => it.period.end <= tx.now)
+      ))
 }
 
 pub fn nobody_moves_themselves_in(before: State, after: State, tx: Tx) -> Bool {
@@ -52,6 +55,7 @@ pub fn move_out_ends_permission(before: State, after: State, tx: Tx) -> Bool {
   all_flats.all(flat => {
     not is_move_out(before, after, flat)
       or (not after.offers.has(flat)
+        and not after.lent_keys.has(flat)
         and after.visits_to(flat, tx.now).is_empty()
         and after.notice(flat).hours >= usual_notice
         and after.notice(flat).proposal is none)
@@ -101,6 +105,12 @@ pub fn closing_leaves_no_visit(before: State, after: State, tx: Tx) -> Bool {
 pub fn offers_are_own(before: State, after: State, tx: Tx) -> Bool {
   after.offers.all_changes(before.offers, (flat, _, offers) => {
     is_by_tenant(before, tx, flat) or (offers is none and is_move_out(before, after, flat))
+  })
+}
+
+pub fn keys_are_own(before: State, after: State, tx: Tx) -> Bool {
+  after.lent_keys.all_changes(before.lent_keys, (flat, _, lent) => {
+    is_by_tenant(before, tx, flat) or (lent is none and is_move_out(before, after, flat))
   })
 }
 

@@ -103,14 +103,15 @@ fn move_out(edit db: State, id: Str, flat: Flat) {
   db.call_off(visits, Ending { cause: :tenant_left, by: "landlord", at: now })
 }
 
-type Leftover = offers | visit | short_notice | proposal
+type Leftover = offers | lent_key | visit | short_notice | proposal
 
 test "a move out leaves none of the last tenant's permission behind" {
   expect broken_by("landlord", db => move_out(edit db, "ann", 1)) == ""
   broken = broken_by("landlord", db => {
     move_out(edit db, "ann", 1)
-    match each(Leftover.offers, :visit, :short_notice, :proposal) {
+    match each(Leftover.offers, :lent_key, :visit, :short_notice, :proposal) {
       :offers => { db.offers = sample().offers }
+      :lent_key => lend_key(edit db, "visit")
       :visit => { db.visits = sample().visits }
       :short_notice => db.notices.put(1, Notice { hours: 12 })
       :proposal => db.notices.put(1, Notice { proposal: Proposal { hours: 1, by: :flat } })
@@ -169,6 +170,16 @@ test "only a flat's tenants offer times for it" {
   expect broken_by(each("bo", "landlord", ""), db => db.offers.put(1, all_week)) == rule
   expect broken_from(sample_with_landlord_in_flat_1(), "landlord", db => db.offers.put(1, all_week))
     == rule
+}
+
+pub fn lend_key(edit db: State, visit_id: Str) {
+  db.lent_keys.put(1, Private("1", [Text(visit_id)].list()))
+}
+
+test "only a flat's tenants lend its key" {
+  expect broken_by("ann", db => lend_key(edit db, "visit")) == ""
+  expect broken_by(each("bo", "landlord", ""), db => lend_key(edit db, "visit"))
+    == "only a flat's tenants lend its key"
 }
 
 test "a flat's offers are in order, and never overlap" {

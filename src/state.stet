@@ -10,6 +10,7 @@ import ../share/flat { Flat }
 import ../share/house { House }
 import ../share/job { Job }
 import ../share/notice_hours { NoticeHours, usual_notice }
+import ./lent_keys
 import ./news
 import ./past_visits
 import ./periods { Offer }
@@ -51,6 +52,7 @@ pub type State {
 
   // These tell when a home will be empty, so they're private. A row's owner is its flat's number.
   pub offers: store.Table<Flat, Private<List<Offer>>> = store.Table(),
+  pub lent_keys: store.Table<Flat, Private<List<Text>>> = store.Table(),  // the visits' ids
 }
 
 pub State is store.Tables
@@ -80,7 +82,16 @@ pub State is saved_state.Stored {
   // that says `keeps_rule`.
   fn rules(before: State, after: State, edit tx: saved_state.Tx) {
     // A new table won't compile until it's listed here. Give it a rule too.
-    State { house: _, names: _, tenancies: _, notices: _, repairs: _, visits: _, offers: _ } = after
+    State {
+      house: _,
+      names: _,
+      tenancies: _,
+      notices: _,
+      repairs: _,
+      visits: _,
+      offers: _,
+      lent_keys: _,
+    } = after
 
     managed = tx.keeps_rule(
       "only the landlord changes the house, its tenants and its repairs",
@@ -133,6 +144,10 @@ pub State is saved_state.Stored {
       rules.offers_are_own(before, after, tx),
     )
     proved require offered
+
+    lent =
+      tx.keeps_rule("only a flat's tenants lend its key", rules.keys_are_own(before, after, tx))
+    proved require lent
 
     reserved = tx.keeps_rule(
       "only the landlord reserves a visit, and it's for the whole job of an open repair",
@@ -244,6 +259,16 @@ pub fn State.notice(self, flat: Flat) -> Notice {
 pub spec fn State.offered(self, flat: Flat) -> [Offer] {
   stored = @offers.row(flat) else return []
   stored.read(private_rows.read_as(stored.owner)) else []
+}
+
+// The visits that a flat has lent its key for. Code gets them from access.keys_lent.
+pub spec fn State.lent_for(self, flat: Flat) -> [Text] {
+  stored = @lent_keys.row(flat) else return []
+  stored.read(private_rows.read_as(stored.owner)) else []
+}
+
+pub spec fn State.admits(self, flat: Flat, id: Str, visit: Visit) -> Bool {
+  lent_keys.admits(@offered(flat), @lent_for(flat).has(id), visit.period)
 }
 
 // What's true of every State that's saved.

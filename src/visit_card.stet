@@ -6,12 +6,13 @@ import ../share/slot { Slot }
 import ../share/status { Status }
 import ./access { Viewer }
 import ./house_clock { HouseClock }
+import ./lent_keys
 import ./periods
 import ./state { State }
 import ./visit { Ending, Visit }
 
 // `entry` follows the flat's offers, so it's right even if a tenant has since changed the way in.
-pub data WayIn { key flat: Flat, entry: Entry, is_awaited: Bool }
+pub data WayIn { key flat: Flat, entry: Entry, is_for_one_visit: Bool, is_awaited: Bool }
 
 // `ways_in` leaves out a tenant's neighbours, and is empty once the visit is over or off.
 pub data VisitCard {
@@ -53,14 +54,21 @@ pub spec fn is_true(db: State, card: VisitCard, now: Moment) -> Bool {
     and card.slot == HouseClock(db.house).slot(visit.period)
     and card.status == visit.status(now)
     and card.has_passed == visit.has_passed(now)
-    and every way_in in card.ways_in { visit.is_standing(now) and is_permitted(db, visit, way_in) }
+    and every way_in in card.ways_in {
+      visit.is_standing(now) and is_permitted(db, card.id, visit, way_in)
+    }
 }
 
-spec fn is_permitted(db: State, visit: Visit, way_in: WayIn) -> Bool {
+// The way in is on offer to any visit, or else it's the key, and that was lent for this very one.
+spec fn is_permitted(db: State, id: Str, visit: Visit, way_in: WayIn) -> Bool {
   offers = db.offered(way_in.flat)
   visit.flats.has(way_in.flat)
     and way_in.is_awaited == visit.is_waiting_for(way_in.flat)
-    and periods.is_offered(offers, visit.period, way_in.entry)
+    and (if way_in.is_for_one_visit {
+      way_in.entry is :key and db.lent_for(way_in.flat).has(id)
+    } else {
+      periods.is_offered(offers, visit.period, way_in.entry)
+    })
     and if db.is_valid() {
       every offer in offers {
         offer.entry == way_in.entry or not offer.period.overlaps(visit.period)
@@ -111,7 +119,7 @@ pub fn card_for(
     status: visit.status(now),
     has_passed: visit.has_passed(now),
     why_off: if visit.ending is some(ending) { why_off(db, viewer, ending) } else { "" },
-    ways_in: if visit.is_standing(now) { ways_in(db, viewer, visit) } else { [] },
+    ways_in: if visit.is_standing(now) { ways_in(db, viewer, id, visit) } else { [] },
   }
 }
 
@@ -146,13 +154,15 @@ pub fn why_off(db: State, viewer: Viewer, ending: Ending) -> Text {
   }
 }
 
-fn ways_in(db: State, viewer: Viewer, visit: Visit) -> List<WayIn> {
+fn ways_in(db: State, viewer: Viewer, id: Str, visit: Visit) -> List<WayIn> {
   claim result.map(way_in => way_in.flat) == visit.flats.filter(flat => viewer.may_see(flat))
-  claim every way_in in result { is_permitted(db, visit, way_in) }
+  claim every way_in in result { is_permitted(db, id, visit, way_in) }
 
   visit.flats.filter(flat => viewer.may_see(flat)).map(flat => {
-    entry = periods.entry_during(access.offers(db, viewer, flat), visit.period)
+    (offers, lent) = (access.offers(db, viewer, flat), access.keys_lent(db, viewer, flat))
+    entry = lent_keys.entry_for(offers, lent.has(id), visit.period)
       else panic("the rules keep a visit inside an offer")
-    WayIn { flat, entry, is_awaited: visit.is_waiting_for(flat) }
+    is_for_one_visit = not periods.covers(offers, visit.period)
+    WayIn { flat, entry, is_for_one_visit, is_awaited: visit.is_waiting_for(flat) }
   })
 }

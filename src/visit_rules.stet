@@ -2,6 +2,7 @@
 import server/private_rows
 import server/saved_state { Tx }
 import ../share/flat { Flat }
+import ./lent_keys
 import ./past_visits
 import ./periods { Offer, covers }
 import ./roles { landlord_rank }
@@ -59,6 +60,7 @@ fn all_new_visits(before: State, after: State, rule: fn(Text, Visit) -> Bool) ->
 
 // ## Staying inside the offers
 // This takes two rules, since it can be broken by saving a visit or by changing a flat's offers.
+// A key that's lent only counts for the second, so it never lets a new visit in.
 
 pub fn starts_inside_offers(before: State, after: State) -> Bool {
   all_new_visits(before, after, (_, visit) => {
@@ -67,9 +69,28 @@ pub fn starts_inside_offers(before: State, after: State) -> Bool {
 }
 
 pub fn stays_inside_offers(before: State, after: State, tx: Tx) -> Bool {
-  after.offers.all_changes(before.offers, (flat, _, _) => {
-    after.visits_to(flat, tx.now).all((_, visit) => covers(offers_of(after, flat), visit.period))
-  })
+  after.offers.all_changes(before.offers, (flat, _, _) => admits_all(after, flat, tx.now))
+    and after.lent_keys.all_changes(
+      before.lent_keys,
+      (flat, _, _) => admits_all(after, flat, tx.now),
+    )
+}
+
+fn admits_all(db: State, flat: Flat, now: Moment) -> Bool {
+  db.visits_to(flat, now).all((id, visit) => admits(db, flat, id, visit))
+}
+
+pub fn admits(db: State, flat: Flat, id: Str, visit: Visit) -> Bool {
+  claim result == db.admits(flat, id, visit)
+
+  lent_keys.admits(offers_of(db, flat), keys_lent_by(db, flat).has(id), visit.period)
+}
+
+fn keys_lent_by(db: State, flat: Flat) -> List<Text> {
+  claim result == db.lent_for(flat)
+
+  stored = db.lent_keys.get(flat) else return []
+  stored.read(private_rows.read_as(stored.owner)) else panic("its owner can read it")
 }
 
 pub fn offers_of(db: State, flat: Flat) -> List<Offer> {

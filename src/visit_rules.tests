@@ -3,7 +3,7 @@
 import server/private_rows { Private }
 import ./periods { home, hours }
 import ./rules {
-  broken_by, broken_from, ceiling_visit, close, sample, sample_with_landlord_in_flat_1,
+  broken_by, broken_from, ceiling_visit, close, lend_key, sample, sample_with_landlord_in_flat_1,
 }
 import ./visit { Cause, Ending, Yes }
 
@@ -72,6 +72,25 @@ test "a visit only stands while its time is on offer" {
   expect broken_by("bo", db => db.offers.put(2, Private("2", [home(30, 32)].list()))) == ""
   expect broken_by("bo", db => db.offers.put(2, Private("2", [home(31, 60)].list()))) == rule
   expect broken_by("ann", db => db.offers.remove(1)) == rule
+}
+
+test "a lent key keeps its own visit standing, and lets in no other" {
+  rule = "a visit only stands while its time is on offer"
+  var lent = sample()
+  lend_key(edit lent, "visit")
+  expect broken_from(lent, "ann", db => db.offers.remove(1)) == ""
+
+  lent.offers.remove(1)
+  expect broken_from(lent, "ann", db => lend_key(edit db, "withdrawn")) == rule
+  expect broken_from(lent, "ann", db => db.offers.put(1, Private("1", [home(31, 40)].list())))
+    == rule
+
+  broken = broken_from(lent, "landlord", db => {
+    call_off(edit db, :time_changed, "landlord")
+    db.visits.put("new", Visit { ..ceiling_visit(), is_first: false })
+  })
+
+  expect broken.contains("inside an offer from every flat")
 }
 
 test "a visit can't be moved, removed or brought back" {
