@@ -1,5 +1,6 @@
 // All of these are on Thursday 4 March.
 import calls { Edit, Seen }
+import test_tabs { css }
 import server/scenarios { TestClient, checkpoint, kill, start, wait }
 import ../share/house { House }
 import ./account { landlord }
@@ -14,7 +15,7 @@ import ./people { tenant }
 import ./repairs { add_repair }
 import ./suggestions
 
-with scenarios
+with scenarios, test_tabs
 
 // Ann is home from 9 to 17, but has pressed "Use the key instead" for this repair's visit at 10.
 fn lent_at_ten(repair_id: Str) -> (TestClient, Text) {
@@ -134,5 +135,41 @@ test "the time zone can't change when the key's hours are all that's on offer" {
     change = Edit.of(House {}, House { time_zone: "Europe/Paris" })
     expect landlord().send(Server.house_settings.update(change)) fails e
       and e.message.contains("times on offer")
+  })
+}
+
+test "the tenant's screens say that the key is for this visit only, until that's no longer so" {
+  play(() => {
+    ann = tenant("ann", 1)
+    offer(ann, 4, 9, 17)
+    _ = reserve_at(add_repair("Tap", [1]), 4, 10)
+    tab = ann.open_tab("/")
+    tab.click("Use the key instead")
+    expect tab.texts(css(".way-in")) == ["Getting in: use the key, for this visit only"]
+
+    offer(ann, 4, 10, 11, entry: :key)
+    tab.visit("/calendar")
+    expect tab.texts(css(".offers small")) == [
+      "someone will be home",
+      "use the key. Reserved for Tap (10:00–12:00)",
+      "use the key, for this visit only. Reserved for Tap (10:00–12:00)",
+      "someone will be home",
+    ]
+    expect tab.count(css(`[data-tip="11:00–12:00, use the key, for this visit only"]`)) == 1
+    expect tab.texts(css(".bar.booked")) == ["Tap"]
+
+    offer(ann, 4, 11, 12, entry: :key)
+    tab.visit("/")
+    expect tab.texts(css(".way-in")) == ["Getting in: use the key"]
+  })
+}
+
+test "the landlord isn't told to ask for the key's hours" {
+  play(() => {
+    offer(tenant("bo", 2), 4, 10, 13)
+    ceiling = add_repair("Ceiling", [1, 2])
+    _ = lent_at_ten(ceiling)
+    hints = landlord().send(Server.suggestions.for_repair(ceiling, none)).hints
+    expect hints[0].if_offered is none and hints[1].if_offered?.hours_text() == "12:00–14:00"
   })
 }

@@ -3,11 +3,12 @@ import time
 import server/backend { Now, Staff }
 import ../share/flat { Flat }
 import ../share/slot { Slot }
-import ./access
+import ./access { Viewer }
 import ./booking
 import ./calendar { Week }
 import ./finder
 import ./house_clock { HouseClock }
+import ./lent_keys
 import ./state { State }
 
 // A stretch of one day that suits every flat, and the times in it at which a visit could start.
@@ -43,7 +44,11 @@ export query for_repair(
     week,
     stretches: stretches(slots.filter(it => first <= it.day <= last)),
     next: slots.first_where(it => last < it.day),
-    hints: if slots.is_empty() { hints(doors, job.length(), clock, now) } else { [] },
+    hints: if slots.is_empty() {
+      hints(with_lent_hours_busy(db, viewer, doors, now), job.length(), clock, now)
+    } else {
+      []
+    },
   }
 }
 
@@ -69,6 +74,19 @@ fn stretches(slots: [Slot]) -> List<Stretch> {
   }
 
   joined
+}
+
+// So that no flat is asked about hours that it has given to one visit alone.
+fn with_lent_hours_busy(
+  db: State,
+  viewer: Viewer,
+  doors: [finder.Door],
+  now: Moment,
+) -> List<finder.Door> {
+  doors.map(door => {
+    lent = lent_keys.hours(db, viewer, door.flat, now).map(offer => offer.period)
+    finder.Door { ..door, busy: door.busy + lent }
+  })
 }
 
 fn hints(doors: [finder.Door], length: Duration, clock: HouseClock, now: Moment) -> List<Hint> {

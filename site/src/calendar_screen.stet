@@ -89,7 +89,8 @@ view OfferRow(offer: OfferedTime) {
     <div>
       <b>{offer.slot.text()}</b>
       <small class="sentence">
-        {offer.entry.label()} if not offer.visits.is_empty() { ". Reserved for {@visits}" }
+        {offer.entry.text(offer.is_for_one_visit)}
+        if not offer.visits.is_empty() { ". Reserved for {@visits}" }
       </small>
     </div>
     <button

@@ -100,7 +100,9 @@ view TenantPart(card: VisitCard, way_in: WayIn) {
   } else if card.status is :unconfirmed {
     <p class="alert">"Your flat has said yes. It's confirmed once every flat has."</p>
   }
-  <p class="way-in"><EntryIcon entry={way_in.entry}/>"Getting in: {way_in.entry.label()}"</p>
+  <p class="way-in">
+    <EntryIcon entry={way_in.entry}/>"Getting in: {way_in.entry.text(way_in.is_for_one_visit)}"
+  </p>
   <div class="row">
     if way_in.is_awaited {
       <button

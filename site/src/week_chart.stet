@@ -82,16 +82,20 @@ view FlatLane(day: time.Date, lane: Lane, house: House, is_editable: Bool, on.pi
     on.pointercancel={@drag = none}
   >
     for offer in lane.offers key offer.slot.from {
+      way_in = offer.entry.text(offer.is_for_one_visit)
       <Bar
         class="offer by-{offer.entry.name}"
         at={offer.slot}
-        data-tip="{offer.slot.hours_text()}, {offer.entry.label()}"
+        data-tip="{offer.slot.hours_text()}, {way_in}"
       >
         <EntryIcon entry={offer.entry}/>
         <span class.sr-only={not offer.visits.is_empty()}>{offer.slot.hours_text()}</span>
-        <span class="sr-only">", {offer.entry.label()}"</span>
+        <span class="sr-only">", {way_in}"</span>
       </Bar>
-      for visit in offer.visits key visit.slot.from { <VisitBar visit={visit}/> }
+      // A visit whose key is lent may be in several offers, so it's drawn over the last of them.
+      for visit in offer.visits if visit.slot.to <= offer.slot.to key visit.slot.from {
+        <VisitBar visit={visit}/>
+      }
     }
     if @dragged is some(picked) {
       <Bar class="dragged" at={picked}><span>{picked.hours_text()}</span></Bar>
