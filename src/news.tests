@@ -17,6 +17,11 @@ pub fn mails_to(name: Str, since: Checkpoint) -> List<Text> {
   since.outgoing_calls("MAIL {name}@example.com").map(call => Text(last_as_reply([copy call]).body))
 }
 
+pub fn once_mail_has_gone() -> Checkpoint {
+  wait(30s)
+  checkpoint()
+}
+
 test "a new repair asks its flats for times, and nobody else" {
   play(() => {
     _ = (tenant("ann", 1), tenant("cy", 3))
