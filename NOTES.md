@@ -3,7 +3,6 @@
 ## Open questions about the spec
 These let someone into a flat on a permission that its tenant didn't give for that visit, so please answer them before a release.
 - **Should a flat's tenants have to approve a new flatmate?** Today they don't, and aren't mailed about one. So the landlord can invite a second address of their own to a flat, agree an hour's notice from it, offer the key and reserve a confirmed visit. The real tenant is mailed about the repair and the visit, but not about the flatmate or the shorter notice. Approval would stop that, though the landlord could still move them out. A mail at each invitation would only show it.
-- **Does a tenant agree to a particular person?** Today the landlord can change who's coming, and the note, under a confirmed visit, and nobody is mailed. The alternatives are to mail the tenants, or to ask for a fresh yes.
 
 ## Rules that must always hold
 Who may see and do what:
@@ -26,6 +25,10 @@ Visits:
 - A tenant can withdraw until the visit ends. If any does, the visit is off for everyone, and it never comes back.
 - A visit's time never changes. A changed time is a new visit, which isn't confirmed until every flat has said yes to it.
 
+Mail:
+- When who's coming or the note changes under a visit that's neither off nor over, the tenants of every flat that it needs are mailed.
+- No mail tells a tenant anything about a neighbour that their screens wouldn't.
+
 ## Other rules
 - Times are on the hour or half hour, from 07:00 to 21:00 on the house's clock, up to 26 weeks ahead. A job of several days is entered as a repair for each day.
 - An offer is permission for a repair's first visit, which is confirmed as soon as it's reserved, even if the same job was entered before. Any later visit for that repair needs a fresh yes from each flat too.
@@ -43,6 +46,6 @@ Visits:
 - "Use the key instead" allows the key for that visit alone, and changes nothing if the way in is the key already. Once the visit is off, or stays over, its hours aren't on offer at all. A switch that an earlier release saved is an ordinary offer.
 - Those hours are an ordinary offer again after "I'll be home instead", and so is any part that the flat offers afresh. Taking back either part withdraws from the visit.
 - A flat is mailed for times when a repair that needs it is entered or reopened, or it's added to an open one.
-- While a repair has a visit to come, only its note and who's coming can be edited.
+- While a repair has a visit to come, only its note and who's coming can be edited. The visit keeps its status and its yeses. The mail about that gives the details as they are when it's sent, or says that the visit is off or over by then.
 - A new tenant doesn't see visits that were over or off before they were invited, including one that was held later but that a fast clock made seem over. A new tenant gets no mail about repairs until they've accepted.
 - The time zone starts as London's, and can't change while any flat has times on offer. The record follows the house's current zone.

@@ -31,6 +31,20 @@ pub fn about_visit(house: House, card: VisitCard) -> Letter {
   }
 }
 
+// If it was held up until the visit was off or over, it says that in place of the details.
+pub fn about_new_details(house: House, card: VisitCard) -> Letter {
+  var news = "The details of this visit have changed."
+  if card.status.is_standing() {
+    if card.job.worker.is_blank() { news.add(" Your landlord hasn't said who's coming.") }
+    if card.job.note.is_blank() { news.add(" There's no note.") }
+  }
+
+  Letter {
+    subject: "Details changed: {one_line(card.job.title)}, {card.slot.text()}",
+    text: paragraphs([news, about_visit(house, card).text]),
+  }
+}
+
 fn describe(house: House, job: Job) -> Text {
   var lines: List<Text> = [
     "{job.title} ({job.flats.map(flat => house.flat_name(flat)).join(", ")})",

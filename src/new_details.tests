@@ -1,6 +1,6 @@
 // Tenants are mailed when who's coming to their visit changes, or its note does.
 import calls { Edit }
-import server/scenarios { checkpoint, move_clock }
+import server/scenarios { checkpoint, move_clock, set_peer, wait }
 import ../share/job { Job }
 import ./account { landlord }
 import ./agenda
@@ -42,6 +42,31 @@ test "each flat is mailed when who's coming changes, but only while there's a vi
     cancelled = once_mail_has_gone()
     set_details(ceiling, "Kim")
     for name in ["ann", "bo", "landlord"] { expect mails_to(name, cancelled).is_empty() }
+  })
+}
+
+test "a held-up mail has the latest details, or none if the visit is off by then" {
+  play(() => {
+    (_, _, ceiling) = leaking_ceiling()
+    (visit, is_off) = (reserve_at(ceiling, 3, 10), each(false, true))
+    wait(30s)
+    set_peer("smtp", :down)
+    set_details(ceiling, "Lee")
+    if is_off { landlord().send(Server.answers.cancel(visit, "")) }
+    set_details(ceiling, "", note: "Water off")
+    wait(5m)
+    set_peer("smtp", :ok)
+    since = checkpoint()
+    wait(20m)
+
+    letters = mails_to("ann", since).filter(it => it.contains("have changed"))
+    expect letters.size == if is_off { 1 } else { 2 }
+    for letter in letters {
+      expect letter.contains("This visit is off") == is_off and not letter.contains("Lee")
+      for detail in ["Water off", "hasn't said who's coming"] {
+        expect letter.contains(detail) != is_off
+      }
+    }
   })
 }
 

@@ -10,14 +10,14 @@ import server/mail
 import server/members { Member }
 import server/saved_state { Tx }
 import ../share/flat { Flat, all_flats }
-import ./access
+import ./access { Viewer }
 import ./letters { Letter }
 import ./mail_settings { Mailer }
 import ./roles { landlord_rank }
 import ./state { database, Repair, State }
-import ./visit_card
+import ./visit_card { VisitCard }
 
-type Topic = repair(Text) | visit(Text)
+type Topic = repair(Text) | visit(Text) | new_details(visit_id: Text)
 Topic is Json { is_saved = true }
 
 data Item { to: Text, topic: Topic }
@@ -35,6 +35,12 @@ pub fn queue_for_change(before: State, after: State, edit tx: Tx) {
   _ = after.repairs.all_changes(before.repairs, (id, old_repair, new_repair) => {
     newly_needed = all_flats.filter(flat => needs(new_repair, flat) and not needs(old_repair, flat))
     if not newly_needed.is_empty() { tell(after, edit tx, newly_needed, :repair(id)) }
+    if old_repair is not none and old_repair?.job != new_repair?.job {
+      for visit_id, visit in after.visits_for(id, tx.now) {
+        tell(after, edit tx, visit.flats, :new_details(visit_id))
+      }
+    }
+
     true
   })
 
@@ -56,11 +62,16 @@ pub fn tell_of_new_way_in(db: State, edit tx: Tx, flat: Flat, visit_id: Str) {
   tell(db, edit tx, [flat], :visit(visit_id))
 }
 
-// Tells the landlord and these flats' tenants, apart from whoever made the change. Someone who
-// hasn't accepted their invitation is left out, since their address may have been mistyped.
+// Tells these flats' tenants, and for most topics the landlord, apart from whoever made the change.
+// Someone who hasn't accepted their invitation is left out, since their address may be mistyped.
 fn tell(db: State, edit tx: Tx, flats: [Flat], topic: Topic) {
   for member in tx.members.list().items {
-    is_concerned = member.role >= landlord_rank or flats.any(flat => db.lives_in(member.id, flat))
+    is_concerned = if member.role >= landlord_rank {
+      topic is not :new_details(_)
+    } else {
+      flats.any(flat => db.lives_in(member.id, flat))
+    }
+
     if is_concerned and not member.invited and member.id != tx.user_id {
       Outbox {}.add(edit tx, member.id, Item { to: member.id, topic })
     }
@@ -104,7 +115,8 @@ fn write(db: State, member: Member, topic: Topic, now: Moment) -> Letter? {
   claim if result is not none and member.role < landlord_rank {
     db.tenancies.row(member.id) is some(own) and match topic {
       :repair(id) => db.repairs.row(id) is some(repair) and repair.job.flats.has(own.flat)
-      :visit(id) => db.visits.row(id) is some(visit) and visit.flats.has(own.flat)
+      :visit(id) | :new_details(id) =>
+        db.visits.row(id) is some(visit) and visit.flats.has(own.flat)
     }
   }
 
@@ -117,9 +129,11 @@ fn write(db: State, member: Member, topic: Topic, now: Moment) -> Letter? {
       repair = try access.repairs(db, viewer).get(id)
       if repair.is_closed { none } else { letters.about_repair(db.house, repair.job) }
     }
-    :visit(id) => letters.about_visit(
-      db.house,
-      try visit_card.cards(db, viewer, now).first_where(it => it.id == id),
-    )
+    :visit(id) => letters.about_visit(db.house, try card(db, viewer, id, now))
+    :new_details(id) => letters.about_new_details(db.house, try card(db, viewer, id, now))
   }
+}
+
+fn card(db: State, viewer: Viewer, visit_id: Str, now: Moment) -> VisitCard? {
+  copy visit_card.cards(db, viewer, now).first_where(it => it.id == visit_id)
 }
