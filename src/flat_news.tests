@@ -1,7 +1,8 @@
 // Tenants are mailed when someone is invited to their flat, or its notice changes.
 import calls { Seen }
 import server/scenarios { checkpoint, set_peer, wait }
-import ./account { landlord }
+import ../share/flat { Flat }
+import ./account { landlord, signed_in }
 import ./main { play }
 import ./news { mails_to, once_mail_has_gone }
 import ./notice { terms }
@@ -42,4 +43,106 @@ test "a change of notice is mailed to the flat and the landlord, but not to whoe
 
     for name in ["bo", "cy"] { expect mails_to(name, since).is_empty() }
   })
+}
+
+type Person = ann | al | bo | di
+type Hours = Int where 23 <= it <= 26
+
+// `join` is an invitation that's accepted. The landlord proposes the notice that a tenant accepts
+// or declines, and accepts the one that they ask for.
+type Event =
+  | invite(Flat)
+  | join(Flat)
+  | uninvite
+  | move_out
+  | accept(Hours)
+  | decline(Hours)
+  | ask_for(Hours)
+
+type Events = List<(Person, Event)> where it.size <= 10
+
+test "each invitation and agreed notice is mailed to just those that it concerns" (events: Events) {
+  set_time_limit(5m)
+  check_mail_after(events)
+}
+
+test "that holds for a repeated invitation, one to another flat, and a move out" {
+  check_mail_after([
+    (:di, :invite(1)), (:di, :invite(1)), (:al, :accept(23)), (:di, :invite(2)), (:di, :join(1)),
+    (:al, :move_out), (:di, :ask_for(26)), (:al, :invite(1)), (:al, :uninvite),
+  ])
+}
+
+fn check_mail_after(events: List<(Person, Event)>) {
+  play(() => {
+    _ = (tenant("ann", 1), tenant("al", 1), tenant("bo", 2))
+    for (person, event) in events {
+      since = once_mail_has_gone()
+      (readers, words) = bring_about(person.name, event) else continue
+      for name in ["ann", "al", "bo", "di", "landlord"] {
+        letters = mails_to(name, since).filter(it => not it.contains("To choose a password"))
+        expect letters.size == readers.count(it => it == name)
+        expect letters.all(it => it.contains(words))
+      }
+    }
+  })
+}
+
+// Returns who should be mailed and with what words, or none if this can't happen to them now.
+fn bring_about(name: Str, event: Event) -> (List<Text>, Text)? {
+  (owner, email) = (landlord(), Text("{name}@example.com"))
+  listed = copy owner.send(Server.people.tenants()).first_where(it => it.name == name)
+  match event {
+    :invite(flat) | :join(flat) => {
+      if listed?.is_invited == false { return none }
+      readers = living_in(flat)
+      if event is :join(_) {
+        _ = tenant(name, flat)
+      } else {
+        owner.send(Server.people.invite(flat, name, email))
+      }
+
+      (readers, "{name} ({email})")
+    }
+    :uninvite | :move_out => {
+      if listed?.is_invited != (event is :uninvite) { return none }
+      id = id_of(name)
+      owner.send(
+        if event is :uninvite {
+          Server.people.cancel_invitation(id)
+        } else {
+          Server.people.move_out(id)
+        }
+      )
+      ([], "")
+    }
+    :accept(hours) | :decline(hours) | :ask_for(hours) => {
+      flat = try listed?.flat
+      was = terms(owner, flat).agreed
+      if listed?.is_invited == true or was == hours { return none }
+      (proposer, answerer) = if event is :ask_for(_) {
+        (name, "landlord")
+      } else {
+        ("landlord", name)
+      }
+
+      signed_in(proposer).send(Server.notice.propose(flat, hours))
+      seen = Seen.of(terms(signed_in(answerer), flat))
+      if event is :decline(_) {
+        signed_in(answerer).send(Server.notice.decline(seen))
+        return ([], "")
+      }
+
+      signed_in(answerer).send(Server.notice.accept(seen))
+      (
+        (living_in(flat) + [Text("landlord")]).filter(it => it != answerer),
+        "from {was} hours to {hours} hours",
+      )
+    }
+  }
+}
+
+fn living_in(flat: Flat) -> List<Text> {
+  everyone = landlord().send(Server.people.tenants())
+  everyone.filter(it => it.flat == flat and not it.is_invited).map(it => copy it.name)
 }
