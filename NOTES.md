@@ -1,8 +1,7 @@
 # Notes
 
 ## Open questions about the spec
-These let someone into a flat on a permission that its tenant didn't give for that visit, so please answer them before a release.
-- **Should a flat's tenants have to approve a new flatmate?** Today they don't, and aren't mailed about one. So the landlord can invite a second address of their own to a flat, agree an hour's notice from it, offer the key and reserve a confirmed visit. The real tenant is mailed about the repair and the visit, but not about the flatmate or the shorter notice. Approval would stop that, though the landlord could still move them out. A mail at each invitation would only show it.
+- **Should a visit come back if its details changed while a fast clock made it seem over?** Today it does once the clock is put right, and nobody has been mailed, since an edit under a visit that's over sends no mail. The alternatives are to keep it over, or to mail about any edit after a visit.
 
 ## Rules that must always hold
 Who may see and do what:
@@ -27,6 +26,9 @@ Visits:
 
 Mail:
 - When who's coming or the note changes under a visit that's neither off nor over, the tenants of every flat that it needs are mailed.
+- Each invitation to a flat, a repeated one too, is mailed to its tenants with the name and address, even if that person has gone by then. It needs no approval.
+- Each accepted change of notice is mailed to the flat's tenants and the landlord, apart from whoever accepted it, with the old notice and the new.
+- These mails go only to people who have joined and haven't moved out, and are tried until the relay takes them.
 - No mail tells a tenant anything about a neighbour that their screens wouldn't.
 
 ## Other rules
@@ -37,7 +39,7 @@ Mail:
 - Each flat's notice starts at 24 hours. The landlord or the flat proposes another, and the other side accepts it.
 - Withdrawing from a visit also takes its time out of that flat's offers.
 - Taking back an offer withdraws from the visits inside it.
-- A move out also drops any notice that's been proposed. Cancelling an invitation changes nothing about its flat.
+- A move out also drops any notice that's been proposed, and nobody is mailed if it raises a short one. Cancelling an invitation changes nothing about its flat.
 - An empty flat has nobody to give permission, so the landlord leaves it off the repair.
 - If the server's clock is set back, a visit that had seemed over stands again. It stays over if, meanwhile, its repair was closed, given another visit or edited beyond its note and who's coming, or a flat's offer no longer covers it. Offers with no visit in them may be lost while the clock is fast.
 - A change of notice holds for visits reserved after it's accepted. Notice counts from when a visit is reserved, even if a flat says yes later.

@@ -1,11 +1,11 @@
 // Tenants are mailed when someone is invited to their flat, or its notice changes.
 import calls { Seen }
-import server/scenarios { checkpoint, set_peer, wait }
+import server/scenarios { checkpoint, kill, set_peer, start, wait }
 import ../share/flat { Flat }
 import ./account { landlord, signed_in }
 import ./main { play }
 import ./news { mails_to, once_mail_has_gone }
-import ./notice { terms }
+import ./notice { agree_notice, terms }
 import ./people { id_of, tenant }
 
 with scenarios
@@ -42,6 +42,29 @@ test "a change of notice is mailed to the flat and the landlord, but not to whoe
     }
 
     for name in ["bo", "cy"] { expect mails_to(name, since).is_empty() }
+  })
+}
+
+test "held-up news outlasts a restart and its cause, but doesn't follow someone who has left" {
+  play(() => {
+    _ = (tenant("ann", 1), tenant("al", 1))
+    cy = tenant("cy", 1)
+    wait(30s)
+    set_peer("smtp", :down)
+    agree_notice(cy, 1, 1)
+    landlord().send(Server.people.invite(1, "Di", "di@example.com"))
+    for name in ["cy", "al"] { landlord().send(Server.people.move_out(id_of(name))) }
+    kill()
+    set_peer("smtp", :ok)
+    since = checkpoint()
+    start([])
+    wait(20m)
+
+    expect mails_to("ann", since).sorted() is [notice_mail, invitation_mail]
+      and notice_mail.contains("from 24 hours to 1 hour.")
+      and notice_mail.contains("is now 24 hours.")
+      and invitation_mail.contains("Di (di@example.com)")
+    for name in ["cy", "al"] { expect mails_to(name, since).is_empty() }
   })
 }
 

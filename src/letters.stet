@@ -1,6 +1,8 @@
-// The words of the mails about repairs and visits.
+// The words of the mails about repairs, visits and flats.
+import ../share/flat { Flat }
 import ../share/house { House }
 import ../share/job { Job, length_text }
+import ../share/notice_hours { NoticeHours, notice_text }
 import ./visit_card { VisitCard, WayIn }
 
 pub data Letter { subject: Text, text: Text }
@@ -42,6 +44,39 @@ pub fn about_new_details(house: House, card: VisitCard) -> Letter {
   Letter {
     subject: "Details changed: {one_line(card.job.title)}, {card.slot.text()}",
     text: paragraphs([news, about_visit(house, card).text]),
+  }
+}
+
+pub fn about_invitation(house: House, flat: Flat, name: Str, email: Str) -> Letter {
+  place = one_line(house.flat_name(flat))
+  Letter {
+    subject: "{one_line(name)} has been invited to {place}",
+    text: paragraphs([
+      "Your landlord has invited {one_line(name)} ({email}) to {place}.",
+      "Once they've joined, this person will be able to offer times and allow the key for your flat.",
+    ]),
+  }
+}
+
+// Mails that are held up can arrive in any order, so it also gives the `current` notice.
+pub fn about_notice(
+  house: House,
+  flat: Flat,
+  from: NoticeHours,
+  to: NoticeHours,
+  current: NoticeHours,
+) -> Letter {
+  place = one_line(house.flat_name(flat))
+  Letter {
+    subject: "Notice changed: {place}",
+    text: paragraphs([
+      "The notice for visits to {place} went from {notice_text(from)} to {notice_text(to)}.",
+      if current == to {
+        ""
+      } else {
+        "It has changed again since, and is now {notice_text(current)}."
+      },
+    ]),
   }
 }
 

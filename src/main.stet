@@ -11,6 +11,7 @@ import server/config
 import server/earlier_pages
 import server/http
 import server/members
+import server/password_reset
 import server/private_rows
 import server/saved_state
 import ./access
@@ -38,6 +39,9 @@ claim never uses access.reader_of_mail except [news.send_queued]
 // invitation if anything else did, and removed their name too.
 claim never uses members.remove_account except [people.close_account, members.withdraw_invitation]
 claim never uses people.close_account except [people.move_out]
+
+// That one tells the flat's tenants.
+claim never uses password_reset.invite except [people.Invitation.save]
 
 fn main() {
   system.private_file_modes()  // so that this machine's other users can't read what it saves

@@ -1,6 +1,6 @@
-// Emails people about the repairs and visits that concern them. A job only names who and what, and
-// its mail is written as it's sent. So one that's held up never says that a visit is on when it's
-// off, and never reaches someone who has moved out.
+// Emails people about the repairs, visits and flats that concern them. A job only names who and
+// what, and its mail is written as it's sent. So one that's held up never says that a visit is on
+// when it's off, and never reaches someone who has moved out.
 import error
 import json { Json }
 import logging
@@ -10,14 +10,23 @@ import server/mail
 import server/members { Member }
 import server/saved_state { Tx }
 import ../share/flat { Flat, all_flats }
+import ../share/notice_hours { NoticeHours }
 import ./access { Viewer }
 import ./letters { Letter }
 import ./mail_settings { Mailer }
 import ./roles { landlord_rank }
+import ./rules { is_move_out }
 import ./state { database, Repair, State }
 import ./visit_card { VisitCard }
 
-type Topic = repair(Text) | visit(Text) | new_details(visit_id: Text)
+// The last two hold their own facts, which may have left the State by the time that they're sent.
+type Topic =
+  | repair(Text)
+  | visit(Text)
+  | new_details(visit_id: Text)
+  | invitation(flat: Flat, name: Text, email: Text)
+  | new_notice(flat: Flat, from: NoticeHours, to: NoticeHours)
+
 Topic is Json { is_saved = true }
 
 data Item { to: Text, topic: Topic }
@@ -52,6 +61,14 @@ pub fn queue_for_change(before: State, after: State, edit tx: Tx) {
 
     true
   })
+
+  // Apart from a move out, which never shortens it, the rules only allow a change that's accepted.
+  for flat in all_flats {
+    (from, to) = (before.notice(flat).hours, after.notice(flat).hours)
+    if from != to and not is_move_out(before, after, flat) {
+      tell(after, edit tx, [flat], :new_notice(flat, from, to))
+    }
+  }
 }
 
 fn needs(repair: Repair?, flat: Flat) -> Bool {
@@ -62,12 +79,17 @@ pub fn tell_of_new_way_in(db: State, edit tx: Tx, flat: Flat, visit_id: Str) {
   tell(db, edit tx, [flat], :visit(visit_id))
 }
 
+// A repeated invitation may change no row, so `queue_for_change` can't do this.
+pub fn tell_of_invitation(db: State, edit tx: Tx, flat: Flat, name: Str, email: Str) {
+  tell(db, edit tx, [flat], :invitation(flat, name, email))
+}
+
 // Tells these flats' tenants, and for most topics the landlord, apart from whoever made the change.
 // Someone who hasn't accepted their invitation is left out, since their address may be mistyped.
 fn tell(db: State, edit tx: Tx, flats: [Flat], topic: Topic) {
   for member in tx.members.list().items {
     is_concerned = if member.role >= landlord_rank {
-      topic is not :new_details(_)
+      topic is :repair(_) | :visit(_) | :new_notice(_, _, _)
     } else {
       flats.any(flat => db.lives_in(member.id, flat))
     }
@@ -117,11 +139,18 @@ fn write(db: State, member: Member, topic: Topic, now: Moment) -> Letter? {
       :repair(id) => db.repairs.row(id) is some(repair) and repair.job.flats.has(own.flat)
       :visit(id) | :new_details(id) =>
         db.visits.row(id) is some(visit) and visit.flats.has(own.flat)
+      :invitation(flat, _, _) | :new_notice(flat, _, _) => flat == own.flat
     }
   }
 
   // Nobody is asked to open their home for a repair that isn't wanted.
   claim if result is not none and topic is :repair(id) { db.repairs.row(id)?.is_closed == false }
+
+  // Whatever has happened meanwhile, news of a flat is written for anyone who still lives there.
+  claim if topic is :invitation(flat, _, _) | :new_notice(flat, _, _)
+      and db.tenancies.row(member.id)?.flat == flat {
+    result is not none
+  }
 
   viewer = try access.reader_of_mail(db, member)
   match topic {
@@ -131,6 +160,10 @@ fn write(db: State, member: Member, topic: Topic, now: Moment) -> Letter? {
     }
     :visit(id) => letters.about_visit(db.house, try card(db, viewer, id, now))
     :new_details(id) => letters.about_new_details(db.house, try card(db, viewer, id, now))
+    :invitation(flat, _, _) | :new_notice(flat, _, _) if not viewer.may_see(flat) => none
+    :invitation(flat, name, email) => letters.about_invitation(db.house, flat, name, email)
+    :new_notice(flat, from, to) =>
+      letters.about_notice(db.house, flat, from, to, db.notice(flat).hours)
   }
 }
 

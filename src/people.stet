@@ -10,6 +10,7 @@ import ../share/flat { Flat }
 import ./access
 import ./account { UserName }
 import ./account_mail
+import ./news
 import ./notice
 import ./offers
 import ./roles { landlord_rank }
@@ -53,10 +54,13 @@ data Invitation { flat: Flat, name: UserName, email: Text }
 
 Invitation is backend.Change {
   fn save(self, landlord: Staff, edit db: State, edit tx: Tx) {
+    claim if succeeds { news.tell_of_invitation(flat: @flat) called }
+
     member = password_reset.invite(edit tx, @email, members.as_staff(landlord), database)
     if member.id == tx.user_id { panic("an address that's in use can't be invited") }
     db.names.put(member.id, @name)
     db.tenancies.put(member.id, Tenancy(@flat, db.visits.all().to_map(), tx.now))
+    news.tell_of_invitation(db, edit tx, @flat, @name, member.name)
   }
 }
 
