@@ -68,6 +68,15 @@ test "held-up news outlasts a restart and its cause, but doesn't follow someone 
   })
 }
 
+test "a name that no subject could hold doesn't keep an invitation quiet" {
+  play(() => {
+    _ = tenant("ann", 1)
+    since = checkpoint()
+    landlord().send(Server.people.invite(1, "C\r\n\u{b}\u{0}y", "cy@example.com"))
+    expect mails_to("ann", since) is [letter] and letter.contains("(cy@example.com)")
+  })
+}
+
 type Person = ann | al | bo | di
 type Hours = Int where 23 <= it <= 26
 
