@@ -88,7 +88,9 @@ test "a waiting repair tells a tenant only about their own offers" {
     _ = add_repair("Ceiling", [1, 2])
     offer(ann, 3, 9, 11)
     offer(bo, 3, 9, 10)
-    expect ann.open_tab("/").texts(css(".status")) == ["You've offered a time that's long enough"]
+    tab = ann.open_tab("/")
+    expect tab.texts(css(".status")) == ["No visit is reserved yet. Offering more times may help."]
+    expect tab.count(css(".status.success")) == 0
     expect bo.open_tab("/").texts(css(".status")) == ["Please offer at least 2 hours in one go"]
     expect landlord().open_tab("/").texts(css(".status")) == ["No time suits every flat yet"]
   })

@@ -109,7 +109,7 @@ view WaitingCard(repair: WaitingRepair, house: House, is_landlord: Bool) {
         <p class="status warning">"No time suits every flat yet"</p>
       }
     } else if repair.earliest is not none {
-      <p class="status success">"You've offered a time that's long enough"</p>
+      <p class="status">"No visit is reserved yet. Offering more times may help."</p>
     } else {
       <p class="status warning">
         <a href="/calendar">"Please offer at least {length_text(repair.job.minutes)} in one go"</a>
