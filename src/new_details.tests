@@ -13,7 +13,7 @@ import ./repairs { add_repair }
 
 with scenarios
 
-fn set_details(repair_id: Str, worker: Str, note: Str = "") {
+pub fn set_details(repair_id: Str, worker: Str, note: Str = "") {
   job = landlord().send(Server.repairs.one(repair_id)).plan.job
   _ = landlord().send(Server.repairs.update(repair_id, Edit.of(job, Job { ..job, worker, note })))
 }

@@ -1,11 +1,11 @@
 // A visit is over by the server's clock, which may be wrong. If that's set back, a visit comes back
-// as long as it could still go ahead, and otherwise stays over.
+// as long as it could still go ahead as its tenants were told, and otherwise stays over.
 import ./state { State }
 import ./visit { Visit }
 import ./visit_rules { admits, clash }
 
 // This runs as part of every change, so that no mutation has to think about the clock.
-pub fn keep_unsound_visits_over(edit db: State, now: Moment) {
+pub fn keep_unsound_visits_over(before: State, edit db: State, now: Moment) {
   claim identical(db, State { ..old db, visits: db.visits })
   claim db.visits.has_same_origin(old db.visits)
   claim every id: Text {
@@ -18,12 +18,12 @@ pub fn keep_unsound_visits_over(edit db: State, now: Moment) {
 
   claim every id: Text {
     if db.visits.row(id) is some(visit) and visit.can_stand() and visit.period.end <= now {
-      could_go_ahead(db, id, visit)
+      could_go_ahead(db, id, visit) and not is_edited(before, db, visit.repair_id)
     }
   }
 
   var unsound = db.revivable_visits(now)
-  unsound.retain((id, visit) => not is_sound(db, id, visit))
+  unsound.retain((id, visit) => not is_sound(db, id, visit) or is_edited(before, db, visit.repair_id))
   for id, visit in unsound {
     invariant db.visits.has_same_origin(old db.visits)
     invariant every key: Text {
@@ -36,6 +36,11 @@ pub fn keep_unsound_visits_over(edit db: State, now: Moment) {
 
     db.visits.put(id, Visit { ..visit, stays_over: true })
   }
+}
+
+// Nobody is mailed about an edit under a visit that seems over, so that visit mustn't come back.
+fn is_edited(before: State, after: State, repair_id: Str) -> Bool {
+  before.repairs.get(repair_id)?.job != after.repairs.get(repair_id)?.job
 }
 
 pub fn is_sound(db: State, id: Str, visit: Visit) -> Bool {

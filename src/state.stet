@@ -74,7 +74,7 @@ pub State is saved_state.Stored {
   staff_role = landlord_rank
 
   fn add_to_change(before: State, edit after: State, edit tx: saved_state.Tx) {
-    past_visits.keep_unsound_visits_over(edit after, tx.now)
+    past_visits.keep_unsound_visits_over(before, edit after, tx.now)
     news.queue_for_change(before, after, edit tx)
   }
 
@@ -214,6 +214,12 @@ pub State is saved_state.Stored {
       visit_rules.nothing_unsound_comes_back(after, tx),
     )
     proved require sound
+
+    as_told = tx.keeps_rule(
+      "a visit whose details are edited while it seems over stays over",
+      visit_rules.nothing_edited_comes_back(before, after, tx),
+    )
+    proved require as_told
 
     // So no mutation is ever refused by `invariants`.
     if not tx.skips_proof {

@@ -153,3 +153,10 @@ pub fn endings_are_own(before: State, after: State, tx: Tx) -> Bool {
 pub fn nothing_unsound_comes_back(after: State, tx: Tx) -> Bool {
   after.revivable_visits(tx.now).all((id, visit) => past_visits.is_sound(after, id, visit))
 }
+
+pub fn nothing_edited_comes_back(before: State, after: State, tx: Tx) -> Bool {
+  after.repairs.all_changes(before.repairs, (id, old_repair, new_repair) => {
+    old_repair?.job == new_repair?.job
+      or after.revivable_visits(tx.now).all((_, visit) => visit.repair_id != id)
+  })
+}

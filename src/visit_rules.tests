@@ -180,8 +180,18 @@ test "once people have moved on from a visit, it has to stay over" {
   expect nothing_unsound_comes_back(db, tx)
   move_on(edit db, each(Sequel.all))
   expect not nothing_unsound_comes_back(db, tx)
-  past_visits.keep_unsound_visits_over(edit db, tx.now)
+  past_visits.keep_unsound_visits_over(sample_after_visit(), edit db, tx.now)
   expect nothing_unsound_comes_back(db, tx)
+}
+
+test "once a visit's details have been edited after it, it has to stay over" {
+  before = sample_after_visit()
+  tx = saved_state.fake_tx("landlord", Moment.epoch(), landlord_rank)
+  var db = copy before
+  _ = db.repairs.update("ceiling", repair => { repair.job.worker = "Lee" })
+  expect not nothing_edited_comes_back(before, db, tx)
+  past_visits.keep_unsound_visits_over(before, edit db, tx.now)
+  expect nothing_edited_comes_back(before, db, tx)
 }
 
 test "a visit isn't marked as over before it is, and the mark can't be taken off" {

@@ -7,6 +7,7 @@ import ./agenda
 import ./answers
 import ./booking { history, leaking_ceiling, reserve_at }
 import ./main { play }
+import ./new_details { set_details }
 import ./news { mails_to }
 import ./offers { offer }
 import ./people { id_of, tenant }
@@ -48,6 +49,22 @@ test "setting the clock back doesn't bring back a visit that people have moved o
     move_clock(-1h)
     expect history(ceiling)[0] == "Wed 3 Mar, 10:00–12:00 over"
     expect bo.send(Server.agenda.mine()).coming.all(card => card.id != visit)
+  })
+}
+
+test "a visit stays over if its details are edited while it seems over" {
+  (worker, note) = each(("Lee", ""), ("Sam", "Water off"), ("Sam", ""))
+  play(() => {
+    offer(tenant("ann", 1), 4, 9, 17, entry: :key)
+    (tap, lock) = (add_repair("Tap", [1]), add_repair("Lock", [1]))
+    set_details(tap, "Sam")
+    _ = (reserve_at(tap, 4, 10), reserve_at(lock, 4, 14))
+    move_clock(96h)
+    set_details(tap, worker, note: note)
+    move_clock(-96h)
+    status = if worker == "Sam" and note == "" { "confirmed" } else { "over" }
+    expect history(tap) == ["Thu 4 Mar, 10:00–12:00 {status}"]
+    expect history(lock) == ["Thu 4 Mar, 14:00–16:00 confirmed"]
   })
 }
 
