@@ -6,6 +6,7 @@ import server/members { Member }
 import server/private_rows
 import ../share/flat { Flat, all_flats }
 import ./periods { Offer }
+import ./request { Request }
 import ./roles { landlord_rank }
 import ./state { Notice, Repair, Side, State }
 import ./tenancy { Tenancy }
@@ -125,6 +126,19 @@ pub spec fn Viewer.is_among(self, flats: [Flat]) -> Bool {
 
 pub fn repair(db: State, _landlord: Staff, id: Str) -> Repair {
   db.repairs.get(id) else fail calls.not_found("There's no such repair.")
+}
+
+// A request that hasn't ended. A neighbour gets the same refusal whether it has or not.
+pub fn request(db: State, viewer: Viewer, repair_id: Str, request_id: Str) -> Request {
+  if db.requests.get(repair_id) is some(found)
+      and found.id == request_id
+      and (viewer.is_landlord()
+        or (db.repairs.get(repair_id) is some(asked_for)
+          and asked_for.job.flats.any(flat => viewer.may_see(flat)))) {
+    return found
+  }
+
+  fail calls.not_found("That request has ended.")
 }
 
 // The visits that the viewer may see, by id, in the order that they were reserved.

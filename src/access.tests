@@ -14,10 +14,12 @@ import ./notice { agree_notice, terms }
 import ./offers { NewOffer, march, offer, offered_times }
 import ./people { id_of, tenant }
 import ./repairs { add_repair }
+import ./requests { ask_about, asking, at, card_of }
 import ./agenda
 import ./calendar
 import ./house_settings
 import ./record
+import ./request_cards
 
 // This fails if a tenant can see or change what's another flat's, or use what's only for the
 // landlord. It finds each export by itself.
@@ -49,6 +51,9 @@ test "a neighbour and someone who has left are refused the calls that only work 
     works_only_for(ann, Server.answers.withdraw(visit, ""), [bo, owner], al)
     works_only_for(owner, Server.answers.cancel(reserve_at(tap, 3, 15), ""), [ann, bo], al)
     works_only_for(ann, Server.offers.take_back(Seen.of(offered_times(ann)[0])), [bo, owner], al)
+
+    works_only_for(owner, asking(tap, [at(10)]), [ann, bo], al)
+    works_only_for(owner, Server.requests.drop(tap, card_of(ann, tap).id), [ann, bo], al)
 
     owner.send(Server.notice.propose(1, 4))
     works_only_for(ann, Server.notice.decline(Seen.of(terms(ann, 1))), [bo], al)
@@ -82,9 +87,9 @@ fn works_only_for(
 }
 
 fn saved_rows() -> List<StoredRow> {
-  ["tenancies", "names", "notices", "repairs", "visits", "offers", "lent_keys"].flat_map(
-    stored_rows
-  )
+  [
+    "tenancies", "names", "notices", "repairs", "visits", "requests", "offers", "lent_keys",
+  ].flat_map(stored_rows)
 }
 
 test "someone who has moved out loses all that they could see, and is mailed no more"
@@ -116,6 +121,7 @@ fn read_everything(person: TestClient) -> List<Int> {
     person.post_call(Server.notice.list()),
     person.post_call(Server.people.tenants()),
     person.post_call(Server.record.mine()),
+    person.post_call(Server.request_cards.mine()),
   ].map(reply => reply.status())
 }
 
@@ -251,6 +257,7 @@ fn set_up_flat(name: Str) -> Customer {
   tap = add_repair("Tap for {name}", [flat])
   resident.send(Server.answers.withdraw(reserve_at(tap, 3, 9), "From {name}"))
   resident.send(Server.answers.set_entry(reserve_at(tap, 3, 12), :key))
+  ask_about(tap, [at(10), at(14)])
   owner = landlord()
   owner.send(Server.notice.propose(flat, 4))
   Customer {
@@ -260,6 +267,7 @@ fn set_up_flat(name: Str) -> Customer {
       "/_calls/answers/cancel",
       "/_calls/booking/*",
       "/_calls/repairs/*",
+      "/_calls/requests/*",
       "/_calls/suggestions/*",
       "/_calls/people/* except /_calls/people/tenants",
       "/_calls/house_settings/* except /_calls/house_settings/details",

@@ -75,24 +75,29 @@ fn checked_visit(
   }
 
   repair_id = seen.value.repair_id
-  repair = access.repair(db, landlord, repair_id)
-  seen.check_unchanged(Plan(db, repair_id, repair))
-  if repair.is_closed { fail calls.invalid("This repair has been closed.") }
-
-  period = period_from(HouseClock(db.house).moment(day, from), repair.job)
-  check_flats(db, access.as_landlord(landlord), repair_id, repair.job, period, now)
+  job = open_job(db, landlord, seen)
+  period = period_from(HouseClock(db.house).moment(day, from), job)
+  check_flats(db, access.as_landlord(landlord), repair_id, job, period, now)
   if db.visits_for(repair_id, now).any((_, earlier) => earlier.period == period) {
     fail calls.invalid("The visit is at that time already.")
   }
 
   Visit {
     repair_id,
-    title: repair.job.title,
-    flats: repair.job.flats,
+    title: job.title,
+    flats: job.flats,
     period,
     reserved_at: now,
     is_first: db.visit_count(repair_id) == 0,
   }
+}
+
+// Fails unless the repair is open, and as the landlord saw it.
+pub fn open_job(db: State, landlord: Staff, seen: Seen<Plan>) -> Job {
+  repair = access.repair(db, landlord, seen.value.repair_id)
+  seen.check_unchanged(Plan(db, seen.value.repair_id, repair))
+  if repair.is_closed { fail calls.invalid("This repair has been closed.") }
+  repair.job
 }
 
 spec fn is_as_chosen(db: State, visit: Visit, plan: Plan, day: time.Date, from: ClockTime) -> Bool {
@@ -120,7 +125,7 @@ spec fn may_reserve(db: State, plan: Plan, day: time.Date, from: ClockTime, now:
     }
 }
 
-fn period_from(start: Moment, job: Job) -> Period { Period { start, end: start + job.length() } }
+pub fn period_from(start: Moment, job: Job) -> Period { Period { start, end: start + job.length() } }
 
 fn check_flats(db: State, viewer: Viewer, repair_id: Str, job: Job, period: Period, now: Moment) {
   claim succeeds == every flat in job.flats { suits(db, repair_id, flat, period, now) }
@@ -148,7 +153,7 @@ spec fn suits(db: State, repair_id: Str, flat: Flat, period: Period, now: Moment
     }
 }
 
-fn explain(db: State, flat: Flat, obstacle: Obstacle) -> Text {
+pub fn explain(db: State, flat: Flat, obstacle: Obstacle) -> Text {
   name = db.house.flat_name(flat)
   match obstacle {
     :too_soon => "That's too soon. The notice for {name} is {notice_text(db.notice(flat).hours)}."

@@ -15,6 +15,7 @@ import ./house_settings
 import ./notice
 import ./periods { Offer }
 import ./record
+import ./request_cards
 import ./roles { landlord_rank }
 import ./state { Notice, State }
 import ./visit { Visit }
@@ -45,6 +46,13 @@ pub fn record_keeps(secrets: Secrets, edit db: State, user: User, now: Now) -> P
   claim result
 
   keeps(secrets, edit db, user, it => record.mine(user, it, now))
+}
+
+pub fn requests_keep(secrets: Secrets, edit db: State, user: User, now: Now) -> ProofOnly<Bool>
+    fails nothing {
+  claim result
+
+  keeps(secrets, edit db, user, it => request_cards.mine(user, it, now))
 }
 
 pub fn notice_list_keeps(secrets: Secrets, edit db: State, user: User) -> ProofOnly<Bool>

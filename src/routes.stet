@@ -14,6 +14,8 @@ import ./offers
 import ./people
 import ./record
 import ./repairs
+import ./request_cards
+import ./requests
 import ./reset
 import ./state { database }
 import ./suggestions
@@ -38,6 +40,8 @@ pub fn add(edit router: backend.Router) {
   people.add_routes(edit router)
   record.add_routes(edit router)
   repairs.add_routes(edit router)
+  request_cards.add_routes(edit router)
+  requests.add_routes(edit router)
   reset.add_routes(edit router)
   suggestions.add_routes(edit router)
   backend.add_sign_out(edit router, database)

@@ -17,7 +17,8 @@ pub fn only_landlord_manages(before: State, after: State, tx: Tx) -> Bool {
   tx.role >= landlord_rank
     or (after.house == before.house
       and after.tenancies.all_changes(before.tenancies, (_, _, _) => false)
-      and after.repairs.all_changes(before.repairs, (_, _, _) => false))
+      and after.repairs.all_changes(before.repairs, (_, _, _) => false)
+      and after.requests.all_changes(before.requests, (_, _, _) => false))
 }
 
 // Times are saved as instants, so another zone would show every offer and visit at another hour.

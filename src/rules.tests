@@ -6,6 +6,7 @@ import server/private_rows { Private }
 import server/saved_state
 import ../share/job { Job }
 import ./periods { Offer, by_key, home, hours }
+import ./request { Request }
 import ./state { Proposal, Repair }
 import ./tenancy { Tenancy }
 import ./visit { Ending, Visit }
@@ -211,6 +212,15 @@ test "only the landlord changes repairs" {
   tap = Repair { job: Job { title: "Tap", flats: [1] } }
   expect broken_by("landlord", db => db.repairs.put("tap", tap)) == ""
   expect broken_by("ann", db => db.repairs.put("tap", tap)) == for_the_landlord
+}
+
+pub fn ask(edit db: State, repair_id: Str) {
+  db.requests.put(repair_id, Request { id: "asked", times: [hours(70, 72)] })
+}
+
+test "only the landlord asks about a time" {
+  expect broken_by("landlord", db => ask(edit db, "ceiling")) == ""
+  expect broken_by("ann", db => ask(edit db, "ceiling")) == for_the_landlord
 }
 
 test "a repair's title, flats and length don't change under its visit" {

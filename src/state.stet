@@ -14,6 +14,7 @@ import ./lent_keys
 import ./news
 import ./past_visits
 import ./periods { Offer }
+import ./request { Request }
 import ./roles { landlord_rank }
 import ./rules
 import ./tenancy { Tenancy }
@@ -49,6 +50,7 @@ pub type State {
   pub notices: store.Table<Flat, Notice> = store.Table(),
   pub repairs: store.Table<Text, Repair> = store.Table(),                              // by id
   pub visits: store.Table<Text, Visit, store.InMemory, VisitIndexes> = store.Table(),  // by id
+  pub requests: store.Table<Text, Request> = store.Table(),  // by their repair's id
 
   // These tell when a home will be empty, so they're private. A row's owner is its flat's number.
   pub offers: store.Table<Flat, Private<List<Offer>>> = store.Table(),
@@ -89,6 +91,7 @@ pub State is saved_state.Stored {
       notices: _,
       repairs: _,
       visits: _,
+      requests: _,
       offers: _,
       lent_keys: _,
     } = after

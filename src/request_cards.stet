@@ -1,0 +1,31 @@
+// Requests as people are shown them.
+import server/backend { Now, User }
+import ../share/job { Job }
+import ../share/slot { Slot }
+import ./access
+import ./house_clock { HouseClock }
+import ./state { State }
+
+pub data AskedTime { slot: Slot }
+pub data RequestCard { key id: Text, repair_id: Text, job: Job, times: List<AskedTime> }
+
+// The requests that a tenant's flat is asked, until their times have passed. The landlord has none.
+export query mine(user: User, db: State, now: Now) -> List<RequestCard> {
+  claim succeeds == access.is_in_house(db, user)
+  claim if succeeds {
+    every card in result {
+      db.requests.row(card.repair_id)?.id == card.id
+        and db.repairs.row(card.repair_id)?.job == card.job
+        and access.is_concerned(db, user, card.job.flats)
+    }
+  }
+
+  (viewer, clock) = (access.viewer(db, user), HouseClock(db.house))
+  if viewer.is_landlord() { return [] }
+  access.repairs(db, viewer).filter_map((repair_id, repair) => {
+    request = try db.requests.get(repair_id)
+    if request.has_passed(now) { return none }
+    times = request.times.map(period => AskedTime { slot: clock.slot(period) })
+    RequestCard { id: request.id, repair_id, job: repair.job, times }
+  })
+}

@@ -1,0 +1,88 @@
+// The landlord asks a repair's flats about some times, or drops that request.
+import calls { Seen }
+import time
+import server/backend { Staff, Tx }
+import ../share/job { Job }
+import ../share/slot { ClockTime, clock_text, day_ends, weeks_ahead }
+import ./access { Viewer }
+import ./booking { Plan }
+import ./house_clock { HouseClock }
+import ./periods { Period }
+import ./request { Request }
+import ./state { State }
+
+pub data Start { day: time.Date, from: ClockTime }
+pub type Starts = List<Start> where 1 <= it.size <= 3, "Choose from one to three times."
+
+// This takes the place of any request that the repair has.
+// allow(mass-assignment): the Job in `seen` is only compared.
+export mutation ask(
+  landlord: Staff,
+  edit db: State,
+  edit tx: Tx,
+  seen: Seen<Plan>,
+  starts: Starts,
+) {
+  // Asking holds no hours, and leaves a visit to come standing.
+  claim identical(db, State { ..old db, requests: db.requests })
+  claim db.requests.differs_only_at(old db.requests, seen.value.repair_id)
+
+  repair_id = seen.value.repair_id
+  job = booking.open_job(db, landlord, seen)
+  (viewer, clock) = (access.as_landlord(landlord), HouseClock(db.house))
+  var times = List<Period>()
+  for start in starts {
+    period = within_limits(clock, start, job, tx.now)
+    if objection(db, viewer, repair_id, job, period, tx.now) is some(reason) {
+      fail calls.invalid("{clock.slot(period).text()}: {reason}")
+    }
+
+    if times.any(other => other.overlaps(period)) { fail calls.invalid("The times can't overlap.") }
+    times.push(period)
+  }
+
+  db.requests.put(repair_id, Request { id: tx.new_id(), times: times.sorted_by(it => it.start) })
+}
+
+fn within_limits(clock: HouseClock, start: Start, job: Job, now: Moment) -> Period {
+  if time.days_between(clock.day(now), start.day) > 7 * weeks_ahead {
+    fail calls.invalid("You can ask about times up to {weeks_ahead} weeks ahead.")
+  }
+
+  if start.from + job.minutes > day_ends {
+    fail calls.invalid("A visit has to end by {clock_text(day_ends)}.")
+  }
+
+  booking.period_from(clock.moment(start.day, start.from), job)
+}
+
+// Why this time couldn't be reserved even if every flat said yes, or none if it could.
+fn objection(
+  db: State,
+  viewer: Viewer,
+  repair_id: Str,
+  job: Job,
+  period: Period,
+  now: Moment,
+) -> Text? {
+  if db.visits_for(repair_id, now).any((_, visit) => visit.period == period) {
+    return "The visit is at that time already."
+  }
+
+  for door in booking.doors(db, viewer, repair_id, job, now) {
+    if door.obstacle(period, now) is some(obstacle) and obstacle is :too_soon | :taken {
+      return booking.explain(db, door.flat, obstacle)
+    }
+  }
+
+  none
+}
+
+export mutation drop(landlord: Staff, edit db: State, repair_id: Text, request_id: Text) {
+  claim succeeds == ((old db).requests.row(repair_id)?.id == request_id)
+  claim if succeeds { db.requests.row(repair_id) is none }
+  claim db.requests.differs_only_at(old db.requests, repair_id)
+
+  _ = access.request(db, access.as_landlord(landlord), repair_id, request_id)
+  db.requests.remove(repair_id)
+}

@@ -1,0 +1,124 @@
+// Times are on Thursday 4 March, unless a test gives a day.
+import calls { ExportCall }
+import server/scenarios { TestClient }
+import ./account { landlord }
+import ./booking { history, reserve_at }
+import ./main { play }
+import ./notice { agree_notice }
+import ./offers { march, offer }
+import ./people { tenant }
+import ./repairs { add_repair }
+import ./request_cards { RequestCard }
+import ./answers
+
+with scenarios
+
+// Ann, Bo and Cy live in flats 1, 2 and 3. The tap needs flat 1, and the ceiling flats 1 and 2.
+pub data Cast { ann: TestClient, bo: TestClient, cy: TestClient, tap: Text, ceiling: Text }
+
+pub fn cast() -> Cast {
+  Cast {
+    ann: tenant("ann", 1),
+    bo: tenant("bo", 2),
+    cy: tenant("cy", 3),
+    tap: add_repair("Tap", [1]),
+    ceiling: add_repair("Ceiling", [1, 2]),
+  }
+}
+
+pub fn at(hour: Int, day: Int = 4) -> Start { Start { day: march(day), from: hour * 60 } }
+
+pub fn asking(repair_id: Str, starts: Starts) -> ExportCall<()> {
+  Server.requests.ask(Seen.of(landlord().send(Server.repairs.one(repair_id)).plan), starts)
+}
+
+pub fn ask_about(repair_id: Str, starts: Starts) { landlord().send(asking(repair_id, starts)) }
+
+pub fn card_of(resident: TestClient, repair_id: Str) -> RequestCard {
+  cards = resident.send(Server.request_cards.mine())
+  cards.first_where(it => it.repair_id == repair_id) else panic("not asked")
+}
+
+// A line for each time that they're asked about.
+pub fn asked(resident: TestClient) -> List<Text> {
+  resident.send(Server.request_cards.mine()).flat_map(card => {
+    card.times.map(it => Text("{card.job.title} {it.slot.text()}"))
+  })
+}
+
+test "a repair's flats are asked, in order of time, until the landlord asks again or drops it" {
+  play(() => {
+    Cast { ann, bo, cy, ceiling, .. } = cast()
+    ask_about(ceiling, [at(14, day: 5), at(10)])
+    expect asked(ann) == ["Ceiling Thu 4 Mar, 10:00–12:00", "Ceiling Fri 5 Mar, 14:00–16:00"]
+    expect asked(bo) == asked(ann) and asked(cy).is_empty()
+
+    from_an_old_screen = Server.requests.drop(ceiling, card_of(ann, ceiling).id)
+    ask_about(ceiling, [at(7), at(9), at(19)])
+    expect landlord().send(from_an_old_screen) fails e and e.message == "That request has ended."
+    expect asked(ann).size == 3
+    landlord().send(Server.requests.drop(ceiling, card_of(ann, ceiling).id))
+    expect asked(ann).is_empty()
+  })
+}
+
+test "a request is refused whole if one time won't do, and the last request stays" {
+  play(() => {
+    Cast { ann, bo, tap, ceiling, .. } = cast()
+    for resident in [ann, bo] { offer(resident, 5, 9, 17) }
+    _ = (reserve_at(tap, 5, 9), reserve_at(ceiling, 5, 14))
+    agree_notice(bo, 2, 48)
+    ask_about(ceiling, [at(9)])
+    before = card_of(ann, ceiling)
+
+    too_far = Start { day: time.Date { year: 2027, month: 8, day: 31 }, from: 600 }
+    for (start, reason) in [
+      (at(11), "The times can't overlap."),
+      (at(10), "The times can't overlap."),
+      (at(20), "A visit has to end by 21:00."),
+      (too_far, "You can ask about times up to 26 weeks ahead."),
+      (
+        at(14, day: 2),
+        "Tue 2 Mar, 14:00–16:00: That's too soon. The notice for Flat 2 is 48 hours.",
+      ),
+      (
+        at(7, day: 1),
+        "Mon 1 Mar, 07:00–09:00: That's too soon. The notice for Flat 1 is 24 hours.",
+      ),
+      (at(10, day: 5), "Fri 5 Mar, 10:00–12:00: Flat 1 has another visit then."),
+      (at(14, day: 5), "Fri 5 Mar, 14:00–16:00: The visit is at that time already."),
+    ] {
+      expect ask_about(ceiling, [at(10), start]) fails e and e.message == reason
+    }
+
+    expect ann.send(asking(ceiling, [at(10)])) fails e and e.kind is :forbidden
+    expect card_of(ann, ceiling) == before
+
+    // These only just fit, and leave the visit standing.
+    last_day = Start { day: time.Date { year: 2027, month: 8, day: 30 }, from: 19 * 60 }
+    ask_about(ceiling, [at(11, day: 5), at(15, day: 5), last_day])
+    expect history(ceiling) == ["Fri 5 Mar, 14:00–16:00 confirmed"]
+  })
+}
+
+test "a closed repair's flats can't be asked, nor from a screen that's out of date" {
+  play(() => {
+    Cast { ann, tap, .. } = cast()
+    from_an_old_screen = asking(tap, [at(10)])
+    offer(ann, 5, 9, 17)
+    landlord().send(Server.answers.cancel(reserve_at(tap, 5, 9), ""))
+    expect landlord().send(from_an_old_screen) fails e and e.code == "changed_elsewhere"
+    landlord().send(Server.repairs.set_closed(tap, true))
+    expect ask_about(tap, [at(10)]) fails e and e.message == "This repair has been closed."
+  })
+}
+
+test "asking holds no hours" {
+  play(() => {
+    Cast { ann, tap, ceiling, .. } = cast()
+    offer(ann, 4, 9, 17)
+    ask_about(ceiling, [at(10)])
+    _ = reserve_at(tap, 4, 10)
+    expect history(tap) == ["Thu 4 Mar, 10:00–12:00 confirmed"] and asked(ann).size == 1
+  })
+}
