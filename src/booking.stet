@@ -57,6 +57,7 @@ export mutation reserve(
   visit = checked_visit(db, landlord, seen, day, from, tx.now)
   replaced = db.visits_for(visit.repair_id, tx.now)
   db.call_off(replaced, Ending { cause: :time_changed, by: tx.user_id, at: tx.now })
+  db.requests.remove(visit.repair_id)
   db.visits.insert(tx.new_id(), visit)
 }
 

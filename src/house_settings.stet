@@ -37,6 +37,13 @@ export mutation update(landlord: Staff, edit db: State, edit tx: Tx, change: Edi
     )
   }
 
+  if edited.time_zone != db.house.time_zone and db.has_asked_time_to_come(tx.now) {
+    fail calls.invalid(
+      "The time zone can't change while a time that you've asked about is to come.",
+      field: "time_zone",
+    )
+  }
+
   db.house = edited
   db.house
 }

@@ -79,6 +79,7 @@ export mutation move_out(landlord: Staff, edit db: State, edit tx: Tx, id: Text)
   close_account(landlord, edit tx, id)
   db.tenancies.remove(id)
   offers.clear_for_next_tenant(edit db, edit tx, flat)
+  db.end_requests_to(flat)
   notice.reset_for_next_tenant(edit db, flat)
 
   // No other flat loses a tenant, and this one has no visit left to come.

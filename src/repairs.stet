@@ -47,6 +47,7 @@ export mutation update(
     )
   }
 
+  if job != Job { ..repair.job, worker: job.worker, note: job.note } { db.requests.remove(id) }
   db.repairs.put(id, Repair { ..repair, job })
   job
 }
@@ -71,5 +72,6 @@ export mutation set_closed(
     fail calls.invalid("This repair still has a visit. Cancel it, or wait until it's over.")
   }
 
+  if is_closed != repair.is_closed { db.requests.remove(id) }
   db.repairs.put(id, Repair { ..repair, is_closed })
 }

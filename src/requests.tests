@@ -1,15 +1,18 @@
 // Times are on Thursday 4 March, unless a test gives a day.
-import calls { ExportCall }
-import server/scenarios { TestClient }
+import calls { Edit, ExportCall }
+import server/scenarios { TestClient, move_clock }
+import ../share/house { House }
 import ./account { landlord }
 import ./booking { history, reserve_at }
 import ./main { play }
+import ./new_details { set_details }
 import ./notice { agree_notice }
 import ./offers { march, offer }
-import ./people { tenant }
+import ./people { id_of, tenant }
 import ./repairs { add_repair }
 import ./request_cards { RequestCard }
 import ./answers
+import ./house_settings
 
 with scenarios
 
@@ -120,5 +123,68 @@ test "asking holds no hours" {
     ask_about(ceiling, [at(10)])
     _ = reserve_at(tap, 4, 10)
     expect history(tap) == ["Thu 4 Mar, 10:00–12:00 confirmed"] and asked(ann).size == 1
+  })
+}
+
+pub fn edit_job(repair_id: Str, change: fn(edit Job)) {
+  saved = landlord().send(Server.repairs.one(repair_id)).plan.job
+  var job = copy saved
+  change(edit job)
+  _ = landlord().send(Server.repairs.update(repair_id, Edit.of(saved, job)))
+}
+
+// The ways to end the ceiling's request that its tenants are mailed about.
+pub type End = dropped | lengthened | retitled | narrowed | closed | bo_leaves
+
+pub fn bring_about(end: End, house: Cast) {
+  ceiling = copy house.ceiling
+  match end {
+    :dropped => landlord().send(Server.requests.drop(ceiling, card_of(house.ann, ceiling).id))
+    :lengthened => edit_job(ceiling, job => { job.minutes = 180 })
+    :retitled => edit_job(ceiling, job => { job.title = "Damp" })
+    :narrowed => edit_job(ceiling, job => { job.flats = [2, 3] })
+    :closed => landlord().send(Server.repairs.set_closed(ceiling, true))
+    :bo_leaves => landlord().send(Server.people.move_out(id_of("bo")))
+  }
+}
+
+test "a request ends with a change of job or a move out, and another repair's goes on" {
+  play(() => {
+    house = cast()
+    for repair_id in [house.tap, house.ceiling] { ask_about(repair_id, [at(10)]) }
+    bring_about(each(End.all), house)
+    landlord().send(Server.repairs.set_closed(house.ceiling, false))
+    expect asked(house.ann) == ["Tap Thu 4 Mar, 10:00–12:00"] and asked(house.cy).is_empty()
+  })
+}
+
+test "a request outlasts new details and other flats' changes, and ends with any reservation" {
+  play(() => {
+    Cast { ann, tap, .. } = cast()
+    ask_about(tap, [at(10)])
+    set_details(tap, "Lee", note: "Water off")
+    landlord().send(Server.repairs.set_closed(tap, false))
+    landlord().send(Server.people.move_out(id_of("bo")))
+    landlord().send(Server.people.invite(1, "di", "di@example.com"))
+    landlord().send(Server.people.cancel_invitation(id_of("di")))
+    expect card_of(ann, tap).job.worker == "Lee"
+
+    offer(ann, 5, 9, 17)
+    _ = reserve_at(tap, 5, 9)
+    expect asked(ann).is_empty()
+  })
+}
+
+test "a request is shown, and holds the time zone, until its last time has passed" {
+  play(() => {
+    Cast { ann, tap, .. } = cast()
+    ask_about(tap, [at(10, day: 3), at(10)])
+    to_paris = Server.house_settings.update(Edit.of(House {}, House { time_zone: "Europe/Paris" }))
+    move_clock(74h)
+    expect landlord().send(to_paris) fails e and e.message.contains("asked about is to come")
+    expect asked(ann).size == 2
+    move_clock(1h)
+    _ = landlord().send(to_paris)
+    expect asked(ann).is_empty()
   })
 }

@@ -1,5 +1,5 @@
 // The rules about people, notice, repairs and offers. Each says whether a change, from `before` to
-// `after`, keeps to it. `State.rules` lists them all, with those in visit_rules.stet.
+// `after`, keeps to it. `State.rules` lists them all, with those about visits and requests.
 import server/saved_state { Tx }
 import ../share/flat { Flat, all_flats }
 import ../share/notice_hours { usual_notice }

@@ -96,7 +96,7 @@ test "a tenancy starts with an invitation, and ends with its account" {
 }
 
 // All that has to happen when someone moves out.
-fn move_out(edit db: State, id: Str, flat: Flat) {
+pub fn move_out(edit db: State, id: Str, flat: Flat) {
   db.tenancies.remove(id)
   db.offers.remove(flat)
   db.notices.put(flat, Notice {})

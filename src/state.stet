@@ -1,5 +1,6 @@
-// What the server saves. Every change to it has to pass the rules in rules.stet and
-// visit_rules.stet.
+// What the server saves. Every change to it has to pass the rules in rules.stet,
+// visit_rules.stet and request_rules.stet.
+part request_table
 part visit_table
 
 import server/members
@@ -15,6 +16,7 @@ import ./news
 import ./past_visits
 import ./periods { Offer }
 import ./request { Request }
+import ./request_rules
 import ./roles { landlord_rank }
 import ./rules
 import ./tenancy { Tenancy }
@@ -223,6 +225,18 @@ pub State is saved_state.Stored {
       visit_rules.nothing_edited_comes_back(before, after, tx),
     )
     proved require as_told
+
+    overtaken = tx.keeps_rule(
+      "a request ends with a reservation, a change of job or a move out",
+      request_rules.requests_end_when_overtaken(before, after),
+    )
+    proved require overtaken
+
+    same_clock = tx.keeps_rule(
+      "the time zone doesn't change while an asked time is to come",
+      request_rules.clock_is_fixed_under_requests(before, after, tx),
+    )
+    proved require same_clock
 
     // So no mutation is ever refused by `invariants`.
     if not tx.skips_proof {

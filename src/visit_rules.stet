@@ -52,7 +52,7 @@ pub fn permission_starts_afresh(before: State, after: State) -> Bool {
   })
 }
 
-fn all_new_visits(before: State, after: State, rule: fn(Text, Visit) -> Bool) -> Bool {
+pub fn all_new_visits(before: State, after: State, rule: fn(Text, Visit) -> Bool) -> Bool {
   after.visits.all_changes(before.visits, (id, old_visit, new_visit) => {
     if old_visit is none and new_visit is some(visit) { rule(id, visit) } else { true }
   })

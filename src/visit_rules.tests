@@ -8,7 +8,7 @@ import ./rules {
 import ./visit { Cause, Ending, Yes }
 
 // A first visit for the tap in flat 2, which takes an hour.
-fn tap_visit(start: Int) -> Visit {
+pub fn tap_visit(start: Int) -> Visit {
   Visit {
     ..ceiling_visit(),
     repair_id: "tap",
