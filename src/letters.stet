@@ -1,8 +1,9 @@
-// The words of the mails about repairs, visits and flats.
+// The words of the mails about repairs, visits, requests and flats.
 import ../share/flat { Flat }
 import ../share/house { House }
 import ../share/job { Job, length_text }
 import ../share/notice_hours { NoticeHours, notice_text }
+import ./request_cards { RequestCard }
 import ./visit_card { VisitCard, WayIn }
 
 pub data Letter { subject: Text, text: Text }
@@ -44,6 +45,28 @@ pub fn about_new_details(house: House, card: VisitCard) -> Letter {
   Letter {
     subject: "Details changed: {one_line(card.job.title)}, {card.slot.text()}",
     text: paragraphs([news, about_visit(house, card).text]),
+  }
+}
+
+pub fn about_request(house: House, card: RequestCard) -> Letter {
+  Letter {
+    subject: "Please answer: {one_line(card.job.title)}",
+    text: paragraphs([
+      describe(house, card.job),
+      "Your landlord asks whether someone may come in at these times. None is reserved yet.",
+      card.times.map(it => it.slot.text()).join("\n"),
+    ]),
+  }
+}
+
+// It gives no reason, which might be a neighbour's business.
+pub fn about_ended_request(title: Str, times: [Text]) -> Letter {
+  Letter {
+    subject: "No longer asked: {one_line(title)}",
+    text: paragraphs([
+      "The request about these times for {title} has ended, and your answers no longer count.",
+      times.join("\n"),
+    ]),
   }
 }
 

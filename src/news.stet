@@ -1,4 +1,4 @@
-// Emails people about the repairs, visits and flats that concern them. A job only names who and
+// Emails people about the repairs, visits, requests and flats that concern them. A job only names who and
 // what, and its mail is written as it's sent. So one that's held up never says that a visit is on
 // when it's off, and never reaches someone who has moved out.
 import error
@@ -12,20 +12,25 @@ import server/saved_state { Tx }
 import ../share/flat { Flat, all_flats }
 import ../share/notice_hours { NoticeHours }
 import ./access { Viewer }
+import ./house_clock { HouseClock }
 import ./letters { Letter }
 import ./mail_settings { Mailer }
+import ./request { Request }
+import ./request_cards
 import ./roles { landlord_rank }
 import ./rules { is_move_out }
 import ./state { database, Repair, State }
 import ./visit_card { VisitCard }
 
-// The last two hold their own facts, which may have left the State by the time that they're sent.
+// The last three hold their own facts, which may have left the State by the time that they're sent.
 type Topic =
   | repair(Text)
   | visit(Text)
   | new_details(visit_id: Text)
+  | request(request_id: Text)
   | invitation(flat: Flat, name: Text, email: Text)
   | new_notice(flat: Flat, from: NoticeHours, to: NoticeHours)
+  | request_ended(flat: Flat, title: Text, times: List<Text>)
 
 Topic is Json { is_saved = true }
 
@@ -62,6 +67,16 @@ pub fn queue_for_change(before: State, after: State, edit tx: Tx) {
     true
   })
 
+  _ = after.requests.all_changes(before.requests, (repair_id, old_request, new_request) => {
+    if new_request is some(request) and after.repairs.get(repair_id) is some(repair) {
+      tell(after, edit tx, repair.job.flats, :request(request.id))
+    } else if old_request is some(request) {
+      tell_of_end(before, after, edit tx, repair_id, request)
+    }
+
+    true
+  })
+
   // Apart from a move out, which never shortens it, the rules only allow a change that's accepted.
   for flat in all_flats {
     (from, to) = (before.notice(flat).hours, after.notice(flat).hours)
@@ -69,6 +84,17 @@ pub fn queue_for_change(before: State, after: State, edit tx: Tx) {
       tell(after, edit tx, [flat], :new_notice(flat, from, to))
     }
   }
+}
+
+// It's about the job as it was asked, since an edit may have taken a flat off it. A reservation has
+// a mail of its own.
+fn tell_of_end(before: State, after: State, edit tx: Tx, repair_id: Str, request: Request) {
+  is_reserved = after.visit_count(repair_id) != before.visit_count(repair_id)
+  if is_reserved or request.has_passed(tx.now) { return }
+  job = before.repairs.get(repair_id)?.job else panic("a repair is never removed")
+  clock = HouseClock(before.house)
+  times = request.times.map(period => clock.slot(period).text())
+  for flat in job.flats { tell(after, edit tx, [flat], :request_ended(flat, job.title, times)) }
 }
 
 fn needs(repair: Repair?, flat: Flat) -> Bool {
@@ -139,7 +165,12 @@ fn write(db: State, member: Member, topic: Topic, now: Moment) -> Letter? {
       :repair(id) => db.repairs.row(id) is some(repair) and repair.job.flats.has(own.flat)
       :visit(id) | :new_details(id) =>
         db.visits.row(id) is some(visit) and visit.flats.has(own.flat)
-      :invitation(flat, _, _) | :new_notice(flat, _, _) => flat == own.flat
+      :request(request_id) => any id: Text {
+        db.requests.row(id)?.id == request_id
+          and db.repairs.row(id) is some(repair)
+          and repair.job.flats.has(own.flat)
+      }
+      :invitation(flat, _, _) | :new_notice(flat, _, _) | :request_ended(flat, _, _) => flat == own.flat
     }
   }
 
@@ -147,7 +178,7 @@ fn write(db: State, member: Member, topic: Topic, now: Moment) -> Letter? {
   claim if result is not none and topic is :repair(id) { db.repairs.row(id)?.is_closed == false }
 
   // Whatever has happened meanwhile, news of a flat is written for anyone who still lives there.
-  claim if topic is :invitation(flat, _, _) | :new_notice(flat, _, _)
+  claim if topic is :invitation(flat, _, _) | :new_notice(flat, _, _) | :request_ended(flat, _, _)
       and db.tenancies.row(member.id)?.flat == flat {
     result is not none
   }
@@ -160,10 +191,15 @@ fn write(db: State, member: Member, topic: Topic, now: Moment) -> Letter? {
     }
     :visit(id) => letters.about_visit(db.house, try card(db, viewer, id, now))
     :new_details(id) => letters.about_new_details(db.house, try card(db, viewer, id, now))
-    :invitation(flat, _, _) | :new_notice(flat, _, _) if not viewer.may_see(flat) => none
+    :request(id) => {
+      asked = request_cards.cards(db, viewer, now)
+      letters.about_request(db.house, try asked.first_where(it => it.id == id))
+    }
+    :invitation(flat, _, _) | :new_notice(flat, _, _) | :request_ended(flat, _, _) if not viewer.may_see(flat) => none
     :invitation(flat, name, email) => letters.about_invitation(db.house, flat, name, email)
     :new_notice(flat, from, to) =>
       letters.about_notice(db.house, flat, from, to, db.notice(flat).hours)
+    :request_ended(_, title, times) => letters.about_ended_request(title, times)
   }
 }
 

@@ -2,7 +2,7 @@
 import server/backend { Now, User }
 import ../share/job { Job }
 import ../share/slot { Slot }
-import ./access
+import ./access { Viewer }
 import ./house_clock { HouseClock }
 import ./state { State }
 
@@ -20,8 +20,12 @@ export query mine(user: User, db: State, now: Now) -> List<RequestCard> {
     }
   }
 
-  (viewer, clock) = (access.viewer(db, user), HouseClock(db.house))
+  cards(db, access.viewer(db, user), now)
+}
+
+pub fn cards(db: State, viewer: Viewer, now: Moment) -> List<RequestCard> {
   if viewer.is_landlord() { return [] }
+  clock = HouseClock(db.house)
   access.repairs(db, viewer).filter_map((repair_id, repair) => {
     request = try db.requests.get(repair_id)
     if request.has_passed(now) { return none }

@@ -136,10 +136,9 @@ pub fn edit_job(repair_id: Str, change: fn(edit Job)) {
 // The ways to end the ceiling's request that its tenants are mailed about.
 pub type End = dropped | lengthened | retitled | narrowed | closed | bo_leaves
 
-pub fn bring_about(end: End, house: Cast) {
-  ceiling = copy house.ceiling
+pub fn bring_about(end: End, ceiling: Str, request_id: Str) {
   match end {
-    :dropped => landlord().send(Server.requests.drop(ceiling, card_of(house.ann, ceiling).id))
+    :dropped => landlord().send(Server.requests.drop(ceiling, request_id))
     :lengthened => edit_job(ceiling, job => { job.minutes = 180 })
     :retitled => edit_job(ceiling, job => { job.title = "Damp" })
     :narrowed => edit_job(ceiling, job => { job.flats = [2, 3] })
@@ -152,7 +151,7 @@ test "a request ends with a change of job or a move out, and another repair's go
   play(() => {
     house = cast()
     for repair_id in [house.tap, house.ceiling] { ask_about(repair_id, [at(10)]) }
-    bring_about(each(End.all), house)
+    bring_about(each(End.all), house.ceiling, card_of(house.ann, house.ceiling).id)
     landlord().send(Server.repairs.set_closed(house.ceiling, false))
     expect asked(house.ann) == ["Tap Thu 4 Mar, 10:00–12:00"] and asked(house.cy).is_empty()
   })

@@ -1,0 +1,79 @@
+// Who is mailed about a request.
+import server/scenarios { checkpoint, move_clock, set_peer, wait }
+import ./booking { reserve_at }
+import ./main { play }
+import ./new_details { set_details }
+import ./news { mails_to, once_mail_has_gone }
+import ./offers { offer }
+import ./people { tenant }
+import ./requests { End, ask_about, at, bring_about, card_of, cast }
+
+with scenarios
+
+test "each tenant of the flats gets one mail with the details and times, whenever they're asked" {
+  play(() => {
+    (house, _) = (cast(), tenant("al", 1))
+    set_details(house.ceiling, "Sam", note: "Water off")
+    for _ in 0..2 {
+      since = once_mail_has_gone()
+      ask_about(house.ceiling, [at(10), at(14, day: 5)])
+      for name in ["ann", "al", "bo"] {
+        expect mails_to(name, since) is [letter]
+          and letter.contains("Ceiling (Flat 1, Flat 2)\nWho's coming: Sam\nWater off")
+          and letter.contains("Thu 4 Mar, 10:00–12:00\nFri 5 Mar, 14:00–16:00")
+      }
+
+      for name in ["cy", "landlord"] { expect mails_to(name, since).is_empty() }
+    }
+  })
+}
+
+test "those who were asked get one mail when a request ends, unless its times have passed" {
+  (end, has_passed) = (each(End.all), each(false, true))
+  play(() => {
+    house = cast()
+    ask_about(house.ceiling, [at(10, day: 3), at(10)])
+    since = once_mail_has_gone()
+    request_id = card_of(house.ann, house.ceiling).id
+    move_clock(if has_passed { 75h } else { 74h })
+    bring_about(end, house.ceiling, request_id)
+    for name in ["ann", "bo"] {
+      if has_passed or (name == "bo" and end is :bo_leaves) {
+        expect mails_to(name, since).is_empty()
+      } else {
+        expect mails_to(name, since) is [letter]
+          and letter.contains("The request about these times for Ceiling has ended")
+          and letter.contains("Wed 3 Mar, 10:00–12:00\nThu 4 Mar, 10:00–12:00")
+      }
+    }
+
+    expect mails_to("cy", since).all(it => it.contains("Please offer"))
+    expect mails_to("landlord", since).is_empty()
+  })
+}
+
+test "a request that ends with a reservation only gets the visit's mail" {
+  play(() => {
+    house = cast()
+    offer(house.ann, 5, 9, 17)
+    ask_about(house.tap, [at(10)])
+    since = once_mail_has_gone()
+    _ = reserve_at(house.tap, 5, 9)
+    expect mails_to("ann", since) is [letter] and letter.contains("This visit is confirmed.")
+  })
+}
+
+test "a mail that's held up doesn't ask about a request that has ended" {
+  play(() => {
+    house = cast()
+    wait(30s)
+    set_peer("smtp", :down)
+    ask_about(house.tap, [at(10)])
+    ask_about(house.tap, [at(14)])
+    wait(5m)
+    set_peer("smtp", :ok)
+    since = checkpoint()
+    wait(20m)
+    expect mails_to("ann", since) is [letter] and letter.contains("Thu 4 Mar, 14:00–16:00")
+  })
+}
