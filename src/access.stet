@@ -6,7 +6,7 @@ import server/members { Member }
 import server/private_rows
 import ../share/flat { Flat, all_flats }
 import ./periods { Offer }
-import ./request { Request }
+import ./request { Replies, Request }
 import ./roles { landlord_rank }
 import ./state { Notice, Repair, Side, State }
 import ./tenancy { Tenancy }
@@ -96,6 +96,19 @@ pub fn keys_lent(db: State, viewer: Viewer, flat: Flat) -> List<Text> {
 
   if not viewer.may_see(flat) { return [] }
   stored = db.lent_keys.get(flat) else return []
+  stored.read(private_rows.read_as(stored.owner)) else panic("its owner can read it")
+}
+
+// A flat's answers to asked times. It's empty for a neighbour.
+pub fn replies(db: State, viewer: Viewer, flat: Flat) -> Replies {
+  claim if viewer.tenancy is some(tenancy) and tenancy.flat != flat {
+    result.is_empty()
+  } else {
+    result == db.replied(flat)
+  }
+
+  if not viewer.may_see(flat) { return Map() }
+  stored = db.replies.get(flat) else return Map()
   stored.read(private_rows.read_as(stored.owner)) else panic("its owner can read it")
 }
 

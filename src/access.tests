@@ -14,6 +14,7 @@ import ./notice { agree_notice, terms }
 import ./offers { NewOffer, march, offer, offered_times }
 import ./people { id_of, tenant }
 import ./repairs { add_repair }
+import ./replies { reply, replying }
 import ./requests { ask_about, asking, at, card_of }
 import ./agenda
 import ./calendar
@@ -53,6 +54,7 @@ test "a neighbour and someone who has left are refused the calls that only work 
     works_only_for(ann, Server.offers.take_back(Seen.of(offered_times(ann)[0])), [bo, owner], al)
 
     works_only_for(owner, asking(tap, [at(10)]), [ann, bo], al)
+    works_only_for(ann, replying(ann, tap, :key), [bo, owner], al)
     works_only_for(owner, Server.requests.drop(tap, card_of(ann, tap).id), [ann, bo], al)
 
     owner.send(Server.notice.propose(1, 4))
@@ -89,6 +91,7 @@ fn works_only_for(
 fn saved_rows() -> List<StoredRow> {
   [
     "tenancies", "names", "notices", "repairs", "visits", "requests", "offers", "lent_keys",
+    "replies",
   ].flat_map(stored_rows)
 }
 
@@ -258,6 +261,7 @@ fn set_up_flat(name: Str) -> Customer {
   resident.send(Server.answers.withdraw(reserve_at(tap, 3, 9), "From {name}"))
   resident.send(Server.answers.set_entry(reserve_at(tap, 3, 12), :key))
   ask_about(tap, [at(10), at(14)])
+  reply(resident, tap, :key)
   owner = landlord()
   owner.send(Server.notice.propose(flat, 4))
   Customer {

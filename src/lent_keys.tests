@@ -26,7 +26,7 @@ fn lent_at_ten(repair_id: Str) -> (TestClient, Text) {
   (ann, visit)
 }
 
-fn hours_offered(resident: TestClient) -> List<Text> {
+pub fn hours_offered(resident: TestClient) -> List<Text> {
   offered_times(resident).map(it => "{it.slot.hours_text()} {it.entry.name}")
 }
 

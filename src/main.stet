@@ -27,6 +27,7 @@ import ./state { database }
 claim never uses private_rows.read_as except [
   access.keys_lent,
   access.offers,
+  access.replies,
   past_visits.keep_unsound_visits_over,
   state.State.rules,
   state.State.invariants,

@@ -12,6 +12,7 @@ import ./house_clock { HouseClock }
 import ./lent_keys { admits, entry_for }
 import ./news
 import ./periods { Offer, Period, adds_only, covers }
+import ./request { Replies }
 import ./state { State }
 import ./visit { Ending, Visit }
 
@@ -54,7 +55,7 @@ pub fn put_in(edit db: State, edit tx: Tx, viewer: Viewer, flat: Flat, added: [O
 
   lent = access.keys_lent(db, viewer, flat)
   review_ways_in(db, edit tx, viewer, flat, offers, lent)
-  replace(edit db, edit tx, flat, offers, lent)
+  replace(edit db, edit tx, flat, offers, lent, access.replies(db, viewer, flat))
 }
 
 // Allows the key for this visit alone, unless that's its way in already.
@@ -66,7 +67,7 @@ pub fn lend_key(edit db: State, edit tx: Tx, viewer: Viewer, flat: Flat, id: Str
   offers = periods.without(earlier, period)
   lent.push(id)
   review_ways_in(db, edit tx, viewer, flat, offers, lent)
-  replace(edit db, edit tx, flat, offers, lent)
+  replace(edit db, edit tx, flat, offers, lent, access.replies(db, viewer, flat))
 }
 
 // Fails if these offers and keys would leave a visit with no way in, and mails any that they
@@ -171,7 +172,16 @@ pub fn take_out(
   offers = periods.without(access.offers(db, viewer, flat), gap)
   lent = access.keys_lent(db, viewer, flat)
     .filter(id => db.visits.get(id) is some(visit) and not visit.period.overlaps(gap))
-  replace(edit db, edit tx, flat, offers, lent, reason: reason)
+
+  // A visit that's only partly in the gap is withdrawn from as a whole.
+  withdrawn = db.visits_to(flat, tx.now).values().map(it => it.period).filter(it => it.overlaps(gap))
+  var replies = access.replies(db, viewer, flat)
+  replies.retain((question, reply) => {
+    reply.answer is :no
+      or not (question.period.overlaps(gap) or withdrawn.any(it => question.period.overlaps(it)))
+  })
+
+  replace(edit db, edit tx, flat, offers, lent, replies, reason: reason)
 }
 
 // Whether the flat lets nobody in during `gap`, and has allowed nothing new.
@@ -187,14 +197,15 @@ pub spec fn is_taken_out(before: State, after: State, flat: Flat, gap: Period) -
     }
 }
 
-// Saves a flat's offers and lent keys for one of its tenants, and withdraws from any visit that
-// they leave out.
+// Saves a flat's offers, lent keys and answers for one of its tenants, and withdraws from any visit
+// that they leave out.
 pub fn replace(
   edit db: State,
   edit tx: Tx,
   flat: Flat,
   offers: [Offer],
   lent: [Text],
+  replies: Replies,
   reason: Str = "",
 ) {
   claim every id in db.lent_for(flat) { lent.has(id) }
@@ -254,6 +265,11 @@ pub fn replace(
 
   db.offers.put(flat, Private("{flat}", kept))
   db.lent_keys.put(flat, Private("{flat}", still_lent))
+  db.replies.put(flat, Private("{flat}", replies_still_needed(db, replies)))
+}
+
+fn replies_still_needed(db: State, replies: Replies) -> Replies {
+  replies.filter((question, _) => db.is_asking(question))
 }
 
 // A visit that's inside an ordinary offer again mustn't fall back on a lent key later.
@@ -295,4 +311,5 @@ pub fn clear_for_next_tenant(edit db: State, edit tx: Tx, flat: Flat) {
   db.call_off(visits, ending)
   db.offers.remove(flat)
   db.lent_keys.remove(flat)
+  db.replies.remove(flat)
 }

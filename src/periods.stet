@@ -106,6 +106,29 @@ pub fn without(offers: [Offer], gap: Period) -> List<Offer> {
   kept
 }
 
+// Takes `gap` out of the offers, apart from any of it that's in one of `spared`.
+pub fn without_except(offers: [Offer], gap: Period, spared: [Period]) -> List<Offer> {
+  var pieces: List<Period> = [gap]
+  for period in spared { pieces = pieces.flat_map(piece => piece.outside(period)) }
+
+  var kept = offers.list()
+  for piece in pieces { kept = without(kept, piece) }
+  kept
+}
+
+fn Period.outside(self, other: Period) -> List<Period> {
+  var parts = List<Period>()
+  if @start < other.start {
+    parts.push(Period { start: @start, end: min(@end, other.start) })
+  }
+
+  if other.end < @end {
+    parts.push(Period { start: max(@start, other.end), end: @end })
+  }
+
+  parts
+}
+
 // Drops the offers that are over, so that they don't pile up. But the clock may be fast, so it
 // keeps any with one of `visits` in it.
 pub fn still_needed(offers: [Offer], visits: [Period], now: Moment) -> List<Offer> {

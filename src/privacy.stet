@@ -1,6 +1,6 @@
-// Proves that what a tenant reads doesn't depend on a neighbour's offers, lent keys or notice.
-// Nothing calls this code. There's a function for each query that a tenant may call and that takes
-// the State, so add one for any that's new.
+// Proves that what a tenant reads doesn't depend on a neighbour's offers, lent keys, answers or
+// notice. Nothing calls this code. There's a function for each query that a tenant may call and that
+// takes the State, so add one for any that's new.
 import time
 import server/backend { Now, User }
 import server/private_rows { Private }
@@ -15,6 +15,7 @@ import ./house_settings
 import ./notice
 import ./periods { Offer }
 import ./record
+import ./request { Replies }
 import ./request_cards
 import ./roles { landlord_rank }
 import ./state { Notice, State }
@@ -26,6 +27,7 @@ pub data Secrets {
   flat: Flat,
   offers: Private<List<Offer>>?,
   lent: Private<List<Text>>?,
+  replies: Private<Replies>?,
   notice: Notice,
 }
 
@@ -121,7 +123,7 @@ fn keeps<T: Owned, E>(
   query: fn(State) -> T fails E,
 ) -> ProofOnly<Bool> {
   // This doesn't ask access.stet, or a mistake there would change the claim along with the code.
-  Secrets { flat, offers, lent, notice: other_notice } = secrets
+  Secrets { flat, offers, lent, replies, notice: other_notice } = secrets
   if user.role >= landlord_rank or db.tenancies.get(user.id)?.flat == flat {
     return proof_only(true)
   }
@@ -129,6 +131,7 @@ fn keeps<T: Owned, E>(
   before = outcome(() => query(db))
   if offers is some(other) { db.offers.put(flat, other) } else { db.offers.remove(flat) }
   if lent is some(other) { db.lent_keys.put(flat, other) } else { db.lent_keys.remove(flat) }
+  if replies is some(other) { db.replies.put(flat, other) } else { db.replies.remove(flat) }
   db.notices.put(flat, other_notice)
   after = outcome(() => query(db))
   proof_only(identical(before, after))

@@ -1,4 +1,8 @@
-// The landlord's request that a repair's flats answer about some times.
+// The landlord's request that a repair's flats answer about some times, and their answers.
+//
+// A flat's answers are saved with its offers, and only its own tenants change them. Each names the
+// request that it's for, so once that has ended it counts for nothing, and there's nothing to undo.
+import ../share/answer { Answer }
 import ./periods { Period }
 
 // Its times never change. Asking again makes another request, with a new id.
@@ -9,3 +13,9 @@ pub fn Request.has_passed(self, now: Moment) -> Bool {
 
   @times.all(period => period.end <= now)
 }
+
+// One time of one request.
+pub data Question { repair_id: Text, request_id: Text, period: Period }
+
+pub data Reply { answer: Answer, by: Text, at: Moment }
+pub type Replies = Map<Question, Reply>

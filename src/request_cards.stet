@@ -1,12 +1,16 @@
 // Requests as people are shown them.
 import server/backend { Now, User }
+import ../share/answer { Answer }
 import ../share/job { Job }
 import ../share/slot { Slot }
 import ./access { Viewer }
 import ./house_clock { HouseClock }
+import ./request { Question }
 import ./state { State }
 
-pub data AskedTime { slot: Slot }
+// The answer is the reader's own flat's, and `may_answer` only goes by that flat's notice.
+pub data AskedTime { slot: Slot, answer: Answer?, may_answer: Bool }
+
 pub data RequestCard { key id: Text, repair_id: Text, job: Job, times: List<AskedTime> }
 
 // The requests that a tenant's flat is asked, until their times have passed. The landlord has none.
@@ -24,12 +28,17 @@ export query mine(user: User, db: State, now: Now) -> List<RequestCard> {
 }
 
 pub fn cards(db: State, viewer: Viewer, now: Moment) -> List<RequestCard> {
-  if viewer.is_landlord() { return [] }
-  clock = HouseClock(db.house)
+  flat = viewer.tenancy?.flat else return []
+  (clock, replies) = (HouseClock(db.house), access.replies(db, viewer, flat))
   access.repairs(db, viewer).filter_map((repair_id, repair) => {
     request = try db.requests.get(repair_id)
     if request.has_passed(now) { return none }
-    times = request.times.map(period => AskedTime { slot: clock.slot(period) })
+    times = request.times.map(period => AskedTime {
+      slot: clock.slot(period),
+      answer: replies.get(Question { repair_id, request_id: request.id, period })?.answer,
+      may_answer: db.notice(flat).allows(period, now),
+    })
+
     RequestCard { id: request.id, repair_id, job: repair.job, times }
   })
 }

@@ -1,9 +1,29 @@
 // The rules about requests. Each says whether a change, from `before` to `after`, keeps to it.
 import server/saved_state { Tx }
 import ../share/flat { all_flats }
-import ./rules { is_move_out }
+import ./rules { is_by_tenant, is_move_out }
 import ./state { State }
-import ./visit_rules { all_new_visits }
+import ./visit_rules { all_new_visits, replies_of }
+
+// An answer is saved under whoever gave it. The landlord only clears them, at a move out.
+pub fn replies_are_own(before: State, after: State, tx: Tx) -> Bool {
+  after.replies.all_changes(before.replies, (flat, _, stored) => {
+    if stored is none and is_move_out(before, after, flat) { return true }
+    earlier = replies_of(before, flat)
+    is_by_tenant(before, tx, flat) and replies_of(after, flat).all((question, reply) => {
+      earlier.get(question) == reply
+        or (reply.by == tx.user_id and reply.at == tx.now and before.is_asking(question))
+    })
+  })
+}
+
+pub fn requests_start_afresh(before: State, after: State) -> Bool {
+  after.requests.all_changes(before.requests, (_, old_request, new_request) => {
+    id = new_request?.id else return true
+    old_request?.id != id
+      and all_flats.all(flat => replies_of(after, flat).all((it, _) => it.request_id != id))
+  })
+}
 
 // So an answer is only ever used for the job that was asked about, by those who were asked.
 pub fn requests_end_when_overtaken(before: State, after: State) -> Bool {

@@ -1,6 +1,9 @@
 // These break each rule on purpose, starting from the sample in rules.tests, in which the landlord
 // has also asked flat 2 about the tap at hour 70.
+import server/private_rows { Private }
+import ../share/answer { Answer }
 import ./periods { hours }
+import ./request { Question, Reply, Request }
 import ./rules { ask, broken_from, close, move_out, sample }
 import ./visit_rules { tap_visit }
 
@@ -8,6 +11,52 @@ fn sample_with_request() -> State {
   var db = sample()
   ask(edit db, "tap")
   db
+}
+
+const question = Question { repair_id: "tap", request_id: "asked", period: hours(70, 71) }
+
+fn save_reply(
+  edit db: State,
+  about: Question,
+  answer: Answer,
+  by: Str = "bo",
+  at: Moment = Moment.epoch(),
+) {
+  db.replies.put(2, Private("2", Map.of_pairs([(about, Reply { answer, by, at })])))
+}
+
+test "only a flat's tenants answer for it, truthfully, and only what it's being asked" {
+  (rule, db) =
+    ("only a flat's tenants answer for it, and only what it's being asked", sample_with_request())
+  expect broken_from(db, "bo", it => save_reply(edit it, question, :key)) == ""
+  for other in ["ann", "landlord"] {
+    expect broken_from(db, other, it => save_reply(edit it, question, :key, by: other)) == rule
+  }
+
+  expect broken_from(db, "bo", it => save_reply(edit it, question, :key, by: "al")) == rule
+  expect broken_from(db, "bo", it => save_reply(edit it, question, :key, at: hours(1, 2).start))
+    == rule
+  for unasked in [
+    Question { ..question, repair_id: "ceiling" },
+    Question { ..question, request_id: "ended" },
+    Question { ..question, period: hours(71, 72) },
+  ] {
+    expect broken_from(db, "bo", it => save_reply(edit it, unasked, :key)) == rule
+  }
+
+  var refused = copy db
+  save_reply(edit refused, question, :no)
+  expect broken_from(refused, "landlord", it => it.replies.remove(2)) == rule
+}
+
+test "a request starts with no answers, and its times never change" {
+  rule = "a request starts with no answers, and its times never change"
+  moved = Request { id: "asked", times: [hours(80, 81)] }
+  expect broken_from(sample_with_request(), "landlord", it => it.requests.put("tap", moved)) == rule
+
+  var ended = sample()
+  save_reply(edit ended, question, :key)
+  expect broken_from(ended, "landlord", it => ask(edit it, "tap")) == rule
 }
 
 type Sequel = reserved | closed | retitled | widened | lengthened | tenant_left

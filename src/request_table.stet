@@ -13,6 +13,13 @@ pub fn State.requests_to(self, flat: Flat) -> Map<Text, Request> {
   requests
 }
 
+// Whether it's from a request that hasn't ended.
+pub fn State.is_asking(self, question: Question) -> Bool {
+  @requests.get(question.repair_id) is some(request)
+    and request.id == question.request_id
+    and request.times.has(question.period)
+}
+
 pub fn State.has_asked_time_to_come(self, now: Moment) -> Bool {
   // The rule and the code both call this, so only this claim would notice a mistake in it.
   claim result == any id: Text {

@@ -14,6 +14,7 @@ import ./offers
 import ./people
 import ./record
 import ./repairs
+import ./replies
 import ./request_cards
 import ./requests
 import ./reset
@@ -40,6 +41,7 @@ pub fn add(edit router: backend.Router) {
   people.add_routes(edit router)
   record.add_routes(edit router)
   repairs.add_routes(edit router)
+  replies.add_routes(edit router)
   request_cards.add_routes(edit router)
   requests.add_routes(edit router)
   reset.add_routes(edit router)

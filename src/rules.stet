@@ -57,6 +57,7 @@ pub fn move_out_ends_permission(before: State, after: State, tx: Tx) -> Bool {
     not is_move_out(before, after, flat)
       or (not after.offers.has(flat)
         and not after.lent_keys.has(flat)
+        and not after.replies.has(flat)
         and after.visits_to(flat, tx.now).is_empty()
         and after.notice(flat).hours >= usual_notice
         and after.notice(flat).proposal is none)

@@ -6,7 +6,7 @@ import server/private_rows { Private }
 import server/saved_state
 import ../share/job { Job }
 import ./periods { Offer, by_key, home, hours }
-import ./request { Request }
+import ./request { Replies, Request }
 import ./state { Proposal, Repair }
 import ./tenancy { Tenancy }
 import ./visit { Ending, Visit }
@@ -104,15 +104,16 @@ pub fn move_out(edit db: State, id: Str, flat: Flat) {
   db.call_off(visits, Ending { cause: :tenant_left, by: "landlord", at: now })
 }
 
-type Leftover = offers | lent_key | visit | short_notice | proposal
+type Leftover = offers | lent_key | answers | visit | short_notice | proposal
 
 test "a move out leaves none of the last tenant's permission behind" {
   expect broken_by("landlord", db => move_out(edit db, "ann", 1)) == ""
   broken = broken_by("landlord", db => {
     move_out(edit db, "ann", 1)
-    match each(Leftover.offers, :lent_key, :visit, :short_notice, :proposal) {
+    match each(Leftover.offers, :lent_key, :answers, :visit, :short_notice, :proposal) {
       :offers => { db.offers = sample().offers }
       :lent_key => lend_key(edit db, "visit")
+      :answers => db.replies.put(1, Private("1", Replies()))
       :visit => { db.visits = sample().visits }
       :short_notice => db.notices.put(1, Notice { hours: 12 })
       :proposal => db.notices.put(1, Notice { proposal: Proposal { hours: 1, by: :flat } })
@@ -215,7 +216,7 @@ test "only the landlord changes repairs" {
 }
 
 pub fn ask(edit db: State, repair_id: Str) {
-  db.requests.put(repair_id, Request { id: "asked", times: [hours(70, 72)] })
+  db.requests.put(repair_id, Request { id: "asked", times: [hours(70, 71)] })
 }
 
 test "only the landlord asks about a time" {

@@ -14,8 +14,8 @@ import ../share/notice_hours { NoticeHours, usual_notice }
 import ./lent_keys
 import ./news
 import ./past_visits
-import ./periods { Offer }
-import ./request { Request }
+import ./periods { Offer, Period }
+import ./request { Question, Replies, Request }
 import ./request_rules
 import ./roles { landlord_rank }
 import ./rules
@@ -35,6 +35,10 @@ pub fn Notice.duration(self) -> Duration {
   claim result.seconds() == @hours * 3600
 
   1h * @hours
+}
+
+pub fn Notice.allows(self, period: Period, now: Moment) -> Bool {
+  period.start - now >= @duration()
 }
 
 pub data Repair { job: Job, is_closed: Bool = false }
@@ -57,6 +61,7 @@ pub type State {
   // These tell when a home will be empty, so they're private. A row's owner is its flat's number.
   pub offers: store.Table<Flat, Private<List<Offer>>> = store.Table(),
   pub lent_keys: store.Table<Flat, Private<List<Text>>> = store.Table(),  // the visits' ids
+  pub replies: store.Table<Flat, Private<Replies>> = store.Table(),
 }
 
 pub State is store.Tables
@@ -96,6 +101,7 @@ pub State is saved_state.Stored {
       requests: _,
       offers: _,
       lent_keys: _,
+      replies: _,
     } = after
 
     managed = tx.keeps_rule(
@@ -232,6 +238,12 @@ pub State is saved_state.Stored {
     )
     proved require overtaken
 
+    replied = tx.keeps_rule(
+      "only a flat's tenants answer for it, and only what it's being asked",
+      request_rules.replies_are_own(before, after, tx),
+    )
+    proved require replied
+
     same_clock = tx.keeps_rule(
       "the time zone doesn't change while an asked time is to come",
       request_rules.clock_is_fixed_under_requests(before, after, tx),
@@ -251,7 +263,13 @@ pub State is saved_state.Stored {
       }
     }
 
-    // This one is only tested at each change, since a proof can't see into the library's accounts.
+    // This one is only tested at each change, since a proof doesn't know that an id is new.
+    tx.guard_rule(
+      "a request starts with no answers, and its times never change",
+      request_rules.requests_start_afresh(before, after),
+    )
+
+    // So is this, since a proof can't see into the library's accounts.
     tx.guard_rule(
       "a tenancy starts with an invitation, and ends with its account",
       rules.tenancies_follow_accounts(before, after, tx),
@@ -288,6 +306,12 @@ pub spec fn State.offered(self, flat: Flat) -> [Offer] {
 pub spec fn State.lent_for(self, flat: Flat) -> [Text] {
   stored = @lent_keys.row(flat) else return []
   stored.read(private_rows.read_as(stored.owner)) else []
+}
+
+// A flat's answers to asked times. Code gets them from access.replies.
+pub spec fn State.replied(self, flat: Flat) -> Replies {
+  stored = @replies.row(flat) else return Map()
+  stored.read(private_rows.read_as(stored.owner)) else Map()
 }
 
 pub spec fn State.admits(self, flat: Flat, id: Str, visit: Visit) -> Bool {

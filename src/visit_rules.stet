@@ -5,6 +5,7 @@ import ../share/flat { Flat }
 import ./lent_keys
 import ./past_visits
 import ./periods { Offer, covers }
+import ./request { Replies }
 import ./roles { landlord_rank }
 import ./rules { is_by_tenant, is_move_out }
 import ./state { State }
@@ -90,6 +91,13 @@ fn keys_lent_by(db: State, flat: Flat) -> List<Text> {
   claim result == db.lent_for(flat)
 
   stored = db.lent_keys.get(flat) else return []
+  stored.read(private_rows.read_as(stored.owner)) else panic("its owner can read it")
+}
+
+pub fn replies_of(db: State, flat: Flat) -> Replies {
+  claim result == db.replied(flat)
+
+  stored = db.replies.get(flat) else return Map()
   stored.read(private_rows.read_as(stored.owner)) else panic("its owner can read it")
 }
 

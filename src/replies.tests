@@ -1,0 +1,139 @@
+// Times are on Thursday 4 March, unless a test gives a day.
+import calls { ExportCall, Seen }
+import server/scenarios { TestClient, move_clock }
+import ./account { landlord }
+import ./answers
+import ./booking { history, reserve_at }
+import ./lent_keys { hours_offered }
+import ./main { play }
+import ./new_details { set_details }
+import ./notice { agree_notice }
+import ./offers { offer, offered_times }
+import ./people { tenant }
+import ./repairs { add_repair }
+import ./requests { ask_about, at, card_of, cast }
+
+with scenarios
+
+pub fn replying(
+  resident: TestClient,
+  repair_id: Str,
+  answer: Answer,
+  index: Int = 0,
+) -> ExportCall<()> {
+  Server.replies.give(repair_id, card_of(resident, repair_id).id, index, answer)
+}
+
+pub fn reply(resident: TestClient, repair_id: Str, answer: Answer, index: Int = 0) {
+  resident.send(replying(resident, repair_id, answer, index: index))
+}
+
+// What their screen shows for each time, with "-" for no answer.
+pub fn answered(resident: TestClient, repair_id: Str) -> Text {
+  card_of(resident, repair_id).times.map(it => Text(it.answer?.name else "-")).join(" ")
+}
+
+test "a tenant answers for their own flat, and a yes changes no ordinary offer" {
+  play(() => {
+    (house, al) = (cast(), tenant("al", 1))
+    (ann, ceiling) = (copy house.ann, copy house.ceiling)
+    offer(ann, 4, 9, 17)
+    ask_about(ceiling, [at(10), at(18)])
+    reply(ann, ceiling, :home)
+    reply(al, ceiling, :key)
+    reply(ann, ceiling, :home, index: 1)
+    set_details(ceiling, "Lee")
+    expect answered(ann, ceiling) == "key home" and answered(house.bo, ceiling) == "- -"
+    expect hours_offered(ann) == ["09:00–17:00 home"]
+
+    call = replying(ann, ceiling, :no)
+    expect house.cy.send(call) fails e and e.kind is :not_found
+    expect landlord().send(call) fails e and e.kind is :forbidden
+    for index in [-1, 2] {
+      expect reply(ann, ceiling, :no, index: index) fails e and e.kind is :not_found
+    }
+  })
+}
+
+test "asking again starts with no answers, and refuses one from an old screen" {
+  play(() => {
+    house = cast()
+    ask_about(house.ceiling, [at(10)])
+    for resident in [house.ann, house.bo] { reply(resident, house.ceiling, :key) }
+    from_an_old_screen = replying(house.ann, house.ceiling, :key)
+    ask_about(house.ceiling, [at(10)])
+    expect house.ann.send(from_an_old_screen) fails e and e.message == "That request has ended."
+    expect answered(house.ann, house.ceiling) == "-" and answered(house.bo, house.ceiling) == "-"
+  })
+}
+
+test "a flat can answer until its own notice rules the time out, whatever its neighbour's is" {
+  play(() => {
+    house = cast()
+    agree_notice(house.bo, 2, 48)
+    ask_about(house.ceiling, [at(10), at(14)])
+    reply(house.bo, house.ceiling, :home)
+    earlier = card_of(house.ann, house.ceiling)
+    move_clock(26h)
+    expect reply(house.bo, house.ceiling, :no) fails e and e.message.contains("too late")
+    expect card_of(house.bo, house.ceiling).times.map(it => it.may_answer) == [false, true]
+    expect answered(house.bo, house.ceiling) == "home -"
+    expect card_of(house.ann, house.ceiling) == earlier
+    reply(house.ann, house.ceiling, :home)
+  })
+}
+
+test "a no takes those hours out of the offers, except where the flat has a visit" {
+  play(() => {
+    (ann, wiring) = (cast().ann, add_repair("Wiring", [1], minutes: 360))
+    offer(ann, 4, 7, 12)
+    offer(ann, 4, 12, 19, entry: :key)
+    ask_about(wiring, [at(9)])
+    (lock, bell) = (add_repair("Lock", [1]), add_repair("Bell", [1], minutes: 60))
+    _ = (reserve_at(lock, 4, 8), reserve_at(bell, 4, 12))
+    reply(ann, wiring, :no)
+    left = hours_offered(ann)
+    expect left == ["07:00–10:00 home", "12:00–13:00 key", "15:00–19:00 key"]
+    expect history(lock) + history(bell)
+      == ["Thu 4 Mar, 08:00–10:00 confirmed", "Thu 4 Mar, 12:00–13:00 confirmed"]
+    reply(ann, wiring, :home)
+    expect hours_offered(ann) == left
+  })
+}
+
+test "withdrawing or taking back an offer drops the flat's yeses that overlap it, and no other answer" {
+  withdraws = each(false, true)
+  play(() => {
+    house = cast()
+    (ann, lock) = (copy house.ann, add_repair("Lock", [1]))
+    ask_about(house.ceiling, [at(9), at(12)])
+    ask_about(lock, [at(11)])
+    for index in 0..2 {
+      for resident in [house.ann, house.bo] { reply(resident, house.ceiling, :key, index: index) }
+    }
+
+    reply(ann, lock, :no)
+    offer(ann, 4, 10, 12)
+    if withdraws {
+      ann.send(Server.answers.withdraw(reserve_at(house.tap, 4, 10), ""))
+    } else {
+      ann.send(Server.offers.take_back(Seen.of(offered_times(ann)[0])))
+    }
+
+    expect answered(ann, house.ceiling) == "- key" and answered(ann, lock) == "no"
+    expect answered(house.bo, house.ceiling) == "key key"
+  })
+}
+
+test "taking back part of a visit's hours drops the yeses that overlap the rest of it" {
+  play(() => {
+    house = cast()
+    ask_about(house.ceiling, [at(11)])
+    reply(house.ann, house.ceiling, :home)
+    offer(house.ann, 4, 10, 12)
+    house.ann.send(Server.answers.set_entry(reserve_at(house.tap, 4, 10), :key))
+    offer(house.ann, 4, 10, 11, entry: :key)
+    house.ann.send(Server.offers.take_back(Seen.of(offered_times(house.ann)[0])))
+    expect answered(house.ann, house.ceiling) == "-"
+  })
+}
