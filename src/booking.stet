@@ -2,6 +2,7 @@
 import calls { Seen }
 import time
 import server/backend { Staff, Tx }
+import ../share/answer { Answer }
 import ../share/flat { Flat }
 import ../share/job { Job }
 import ../share/notice_hours { notice_text }
@@ -10,6 +11,7 @@ import ./access { Viewer }
 import ./finder { Door, Obstacle }
 import ./house_clock { HouseClock }
 import ./periods { Period, covers }
+import ./request { Question }
 import ./state { Repair, State }
 import ./visit { Ending, Visit }
 
@@ -146,6 +148,7 @@ fn check_flat(db: State, viewer: Viewer, repair_id: Str, flat: Flat, period: Per
 
 spec fn suits(db: State, repair_id: Str, flat: Flat, period: Period, now: Moment) -> Bool {
   period.start - now >= db.notice(flat).duration()
+    and db.answer(flat, repair_id, period) != some(:no)
     and covers(db.offered(flat), period)
     and every id: Text {
       if db.visits.row(id) is some(other) and other.is_standing(now) and other.flats.has(flat) {
@@ -159,6 +162,7 @@ pub fn explain(db: State, flat: Flat, obstacle: Obstacle) -> Text {
   match obstacle {
     :too_soon => "That's too soon. The notice for {name} is {notice_text(db.notice(flat).hours)}."
     :taken => "{name} has another visit then."
+    :declined => "{name} has said no to that time."
     :not_offered => "That time isn't on offer from {name}."
   }
 }
@@ -171,10 +175,29 @@ pub fn doors(db: State, viewer: Viewer, repair_id: Str, job: Job, now: Moment) -
 // A repair's own visit isn't in its way, since a new one would replace that.
 fn door(db: State, viewer: Viewer, repair_id: Str, flat: Flat, now: Moment) -> Door {
   others = db.visits_to(flat, now).values().filter(other => other.repair_id != repair_id)
+  answers = answers_for(db, viewer, repair_id, flat)
   Door {
     flat,
     offers: access.offers(db, viewer, flat),
     notice: db.notice(flat).duration(),
     busy: others.map(other => other.period),
+    noes: answers.filter((_, answer) => answer is :no).keys(),
   }
+}
+
+// What a flat has said about each time in the repair's request.
+pub fn answers_for(db: State, viewer: Viewer, repair_id: Str, flat: Flat) -> Map<Period, Answer> {
+  claim if viewer.may_see(flat) {
+    every period: Period { result.get(period) == db.answer(flat, repair_id, period) }
+  }
+
+  request = db.requests.get(repair_id) else return Map()
+  replies = access.replies(db, viewer, flat)
+  var answers = Map<Period, Answer>()
+  for period in request.times {
+    question = Question { repair_id, request_id: request.id, period }
+    if replies.get(question) is some(reply) { answers[period] = reply.answer }
+  }
+
+  answers
 }

@@ -3,21 +3,30 @@ import ../share/flat { Flat }
 import ../share/slot { step }
 import ./periods { Offer, Period, covers }
 
-// All that decides when someone can get into one flat. `busy` has its other visits.
-pub data Door { flat: Flat, offers: List<Offer>, notice: Duration, busy: List<Period> }
+// All that decides when someone can get into one flat. `busy` has its other visits, and `noes` the
+// times that it has said no to for this repair.
+pub data Door {
+  flat: Flat,
+  offers: List<Offer>,
+  notice: Duration,
+  busy: List<Period>,
+  noes: List<Period> = [],
+}
 
-pub type Obstacle = too_soon | taken | not_offered
+pub type Obstacle = too_soon | taken | declined | not_offered
 
 // Returns why a visit that's reserved `now` can't be in this period, or none if it can. It's only
 // `:not_offered` if an offer is all that's missing.
 pub fn Door.obstacle(self, period: Period, now: Moment) -> Obstacle? {
   claim (result is none)
     == (period.start - now >= @notice
+      and not @noes.has(period)
       and covers(@offers, period)
       and every other in @busy { other.end <= period.start or period.end <= other.start })
 
   if period.start - now < @notice { return :too_soon }
   if @busy.any(other => other.overlaps(period)) { return :taken }
+  if @noes.has(period) { return :declined }
   if not covers(@offers, period) { return :not_offered }
   none
 }
@@ -54,13 +63,20 @@ pub fn openings(doors: [Door], length: Duration, now: Moment) -> List<Period> {
 pub data NearMiss { flat: Flat, period: Period }
 
 // The first near miss for each flat that has one, so that the landlord knows whom to ask, and what.
-pub fn near_misses(doors: [Door], length: Duration, now: Moment) -> List<NearMiss> {
+// No flat is asked about any part of a time that `declined` gives for it.
+pub fn near_misses(
+  doors: [Door],
+  length: Duration,
+  now: Moment,
+  declined: fn(Flat) -> List<Period>,
+) -> List<NearMiss> {
   require length > 0s
 
   doors.filter_map(door => {
-    others = doors.filter(other => other.flat != door.flat)
-    period = try openings(others, length, now)
-      .first_where(it => { door.obstacle(it, now) == some(:not_offered) })
+    (others, noes) = (doors.filter(other => other.flat != door.flat), declined(door.flat))
+    period = try openings(others, length, now).first_where(it => {
+      door.obstacle(it, now) == some(:not_offered) and not noes.any(no => no.overlaps(it))
+    })
 
     NearMiss { flat: door.flat, period }
   })

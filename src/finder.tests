@@ -27,8 +27,8 @@ test "a visit can follow straight on from another" {
 test "a near miss names the flat to ask, for a time that its notice and its visits allow" {
   third = door(3, [], notice: 10h, busy: [hours(10, 11)])
   doors = [door(1, [home(8, 14)]), door(2, [home(9, 17)]), third]
-  expect near_misses(doors, 2h, midnight) == [NearMiss { flat: 3, period: hours(11, 13) }]
-  expect near_misses([door(1, [])], 2h, midnight).is_empty()
+  expect near_misses(doors, 2h, midnight, _ => []) == [NearMiss { flat: 3, period: hours(11, 13) }]
+  expect near_misses([door(1, [])], 2h, midnight, _ => []).is_empty()
 }
 
 // A flat's day, hour by hour. `closed` and `busy` list the hours that aren't free.

@@ -1,6 +1,7 @@
 // Times are on Thursday 4 March, unless a test gives a day.
 import calls { ExportCall, Seen }
 import server/scenarios { TestClient, move_clock }
+import ../share/slot { clock_text, day_text }
 import ./account { landlord }
 import ./answers
 import ./booking { history, reserve_at }
@@ -12,6 +13,7 @@ import ./offers { offer, offered_times }
 import ./people { tenant }
 import ./repairs { add_repair }
 import ./requests { ask_about, at, card_of, cast }
+import ./suggestions
 
 with scenarios
 
@@ -135,5 +137,49 @@ test "taking back part of a visit's hours drops the yeses that overlap the rest 
     offer(house.ann, 4, 10, 11, entry: :key)
     house.ann.send(Server.offers.take_back(Seen.of(offered_times(house.ann)[0])))
     expect answered(house.ann, house.ceiling) == "-"
+  })
+}
+
+// The times that the landlord can choose from, in the first week that has any.
+pub fn suggested(repair_id: Str) -> List<Text> {
+  landlord().send(Server.suggestions.for_repair(repair_id, none)).stretches.flat_map(stretch => {
+    stretch.starts.map(from => Text("{day_text(stretch.slot.day)} {clock_text(from)}"))
+  })
+}
+
+test "while a no stands, its time isn't suggested or reserved for that repair, even if it's offered" {
+  play(() => {
+    house = cast()
+    ask_about(house.tap, [at(10)])
+    reply(house.ann, house.tap, :no)
+    for resident in [house.ann, house.bo] { offer(resident, 4, 10, 13) }
+    expect suggested(house.tap) == ["Thu 4 Mar 10:30", "Thu 4 Mar 11:00"]
+    expect reserve_at(house.tap, 4, 10) fails e and e.message == "Flat 1 has said no to that time."
+    expect suggested(house.ceiling)[0] == "Thu 4 Mar 10:00"
+
+    landlord().send(Server.requests.drop(house.tap, card_of(house.ann, house.tap).id))
+    _ = reserve_at(house.tap, 4, 10)
+  })
+}
+
+fn hinted(repair_id: Str) -> List<Text> {
+  landlord()
+    .send(Server.suggestions.for_repair(repair_id, none)).hints
+    .filter_map(hint => Text("{hint.flat}: {(try hint.if_offered).hours_text()}"))
+}
+
+test "while a no stands, no hint asks that flat about any part of its time" {
+  play(() => {
+    (house, pipe) = (cast(), add_repair("Pipe", [1, 2], minutes: 60))
+    wiring = add_repair("Wiring", [1, 3])
+    offer(house.ann, 4, 9, 17)
+    expect hinted(house.ceiling) == ["2: 09:00–11:00"]
+    ask_about(house.ceiling, [at(9)])
+    reply(house.bo, house.ceiling, :no)
+    expect hinted(house.ceiling) == ["2: 11:00–13:00"] and hinted(pipe) == ["2: 11:00–12:00"]
+    expect hinted(wiring) == ["3: 09:00–11:00"]
+
+    ask_about(house.ceiling, [at(14)])
+    expect hinted(house.ceiling) == ["2: 09:00–11:00"]
   })
 }

@@ -1,8 +1,10 @@
 // The rules about requests. Each says whether a change, from `before` to `after`, keeps to it.
 import server/saved_state { Tx }
-import ../share/flat { all_flats }
+import ../share/flat { Flat, all_flats }
+import ./request { Question, Reply }
 import ./rules { is_by_tenant, is_move_out }
 import ./state { State }
+import ./visit { Visit }
 import ./visit_rules { all_new_visits, replies_of }
 
 // An answer is saved under whoever gave it. The landlord only clears them, at a move out.
@@ -23,6 +25,19 @@ pub fn requests_start_afresh(before: State, after: State) -> Bool {
     old_request?.id != id
       and all_flats.all(flat => replies_of(after, flat).all((it, _) => it.request_id != id))
   })
+}
+
+pub fn noes_are_heeded(before: State, after: State) -> Bool {
+  all_new_visits(before, after, (_, visit) => {
+    visit.flats.all(flat => reply_to(before, flat, visit)?.answer != some(:no))
+  })
+}
+
+// What a flat had said, if it was being asked about a new visit's repair and time.
+pub fn reply_to(before: State, flat: Flat, visit: Visit) -> Reply? {
+  request_id = try before.requests.get(visit.repair_id)?.id
+  question = Question { repair_id: visit.repair_id, request_id, period: visit.period }
+  if before.is_asking(question) { copy replies_of(before, flat).get(question) } else { none }
 }
 
 // So an answer is only ever used for the job that was asked about, by those who were asked.

@@ -2,7 +2,7 @@
 // has also asked flat 2 about the tap at hour 70.
 import server/private_rows { Private }
 import ../share/answer { Answer }
-import ./periods { hours }
+import ./periods { by_key, hours }
 import ./request { Question, Reply, Request }
 import ./rules { ask, broken_from, close, move_out, sample }
 import ./visit_rules { tap_visit }
@@ -57,6 +57,27 @@ test "a request starts with no answers, and its times never change" {
   var ended = sample()
   save_reply(edit ended, question, :key)
   expect broken_from(ended, "landlord", it => ask(edit it, "tap")) == rule
+}
+
+// Bo's answer about hour 70, which he has also offered if `is_offered`.
+fn sample_with_answer(answer: Answer, is_offered: Bool) -> State {
+  var db = sample_with_request()
+  save_reply(edit db, question, answer)
+  if is_offered { db.offers.put(2, Private("2", [by_key(20, 80)].list())) }
+  db
+}
+
+fn broken_by_reserving(db: State, visit: Visit) -> Text {
+  broken_from(db, "landlord", it => {
+    it.requests.remove(visit.repair_id)
+    it.visits.put("new", visit)
+  })
+}
+
+test "no time is reserved over a flat's no" {
+  db = sample_with_answer(:no, true)
+  expect broken_by_reserving(db, tap_visit(70)) == "no time is reserved over a flat's no"
+  expect broken_by_reserving(db, tap_visit(71)) == ""
 }
 
 type Sequel = reserved | closed | retitled | widened | lengthened | tenant_left

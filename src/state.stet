@@ -7,6 +7,7 @@ import server/members
 import server/private_rows { Private }
 import server/saved_state
 import server/store
+import ../share/answer { Answer }
 import ../share/flat { Flat }
 import ../share/house { House }
 import ../share/job { Job }
@@ -244,6 +245,12 @@ pub State is saved_state.Stored {
     )
     proved require replied
 
+    heeded = tx.keeps_rule(
+      "no time is reserved over a flat's no",
+      request_rules.noes_are_heeded(before, after),
+    )
+    proved require heeded
+
     same_clock = tx.keeps_rule(
       "the time zone doesn't change while an asked time is to come",
       request_rules.clock_is_fixed_under_requests(before, after, tx),
@@ -312,6 +319,13 @@ pub spec fn State.lent_for(self, flat: Flat) -> [Text] {
 pub spec fn State.replied(self, flat: Flat) -> Replies {
   stored = @replies.row(flat) else return Map()
   stored.read(private_rows.read_as(stored.owner)) else Map()
+}
+
+// What a flat says about a time that it's being asked about for this repair.
+pub spec fn State.answer(self, flat: Flat, repair_id: Str, period: Period) -> Answer? {
+  request = @requests.row(repair_id) else return none
+  if not request.times.has(period) { return none }
+  @replied(flat).get(Question { repair_id, request_id: request.id, period })?.answer
 }
 
 pub spec fn State.admits(self, flat: Flat, id: Str, visit: Visit) -> Bool {

@@ -9,6 +9,7 @@ import ./calendar { Week }
 import ./finder
 import ./house_clock { HouseClock }
 import ./lent_keys
+import ./periods { Period }
 import ./state { State }
 
 // A stretch of one day that suits every flat, and the times in it at which a visit could start.
@@ -45,7 +46,7 @@ export query for_repair(
     stretches: stretches(slots.filter(it => first <= it.day <= last)),
     next: slots.first_where(it => last < it.day),
     hints: if slots.is_empty() {
-      hints(with_lent_hours_busy(db, viewer, doors, now), job.length(), clock, now)
+      hints(db, viewer, with_lent_hours_busy(db, viewer, doors, now), job.length(), now)
     } else {
       []
     },
@@ -89,8 +90,15 @@ fn with_lent_hours_busy(
   })
 }
 
-fn hints(doors: [finder.Door], length: Duration, clock: HouseClock, now: Moment) -> List<Hint> {
-  near_misses = finder.near_misses(doors, length, now)
+fn hints(
+  db: State,
+  viewer: Viewer,
+  doors: [finder.Door],
+  length: Duration,
+  now: Moment,
+) -> List<Hint> {
+  clock = HouseClock(db.house)
+  near_misses = finder.near_misses(doors, length, now, flat => declined(db, viewer, flat))
   doors.map(door => Hint {
     flat: door.flat,
     has_offered: not finder.openings([copy door], length, now).is_empty(),
@@ -98,4 +106,11 @@ fn hints(doors: [finder.Door], length: Duration, clock: HouseClock, now: Moment)
       .first_where(it => it.flat == door.flat)
       .map(it => clock.slot(it.period)),
   })
+}
+
+// The times that a flat's no stands to, for any repair.
+fn declined(db: State, viewer: Viewer, flat: Flat) -> List<Period> {
+  access.replies(db, viewer, flat)
+    .filter((question, reply) => reply.answer is :no and db.is_asking(question))
+    .map((question, _) => question.period)
 }
