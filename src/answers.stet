@@ -69,7 +69,9 @@ export mutation set_entry(user: User, edit db: State, edit tx: Tx, visit_id: Tex
       and db.visits.row(visit_id) is some(it)
       and it.ending is none
       and (is_offered(db.offered(own.flat), it.period, entry)
-        or (entry is :key and db.lent_for(own.flat).has(visit_id)))
+        or (entry is :key and db.lent_for(own.flat).has(visit_id))
+        or it.entry_by_yes(db.replied(own.flat)) == some(entry))
+      and if it.entry_by_yes(db.replied(own.flat)) is some(said) { said == entry }
   }
 
   // It lets nobody in at any other time, and lends the key for no other visit.
@@ -92,7 +94,8 @@ export mutation set_entry(user: User, edit db: State, edit tx: Tx, visit_id: Tex
       and db.tenancies.row(user.id) is some(own)
       and db.visits.row(visit_id) is some(it) {
     was_lent = (old db).lent_for(own.flat).has(visit_id)
-    if lent_keys.entry_for((old db).offered(own.flat), was_lent, it.period) == some(:key) {
+    yes = it.entry_by_yes((old db).replied(own.flat))
+    if lent_keys.entry_for((old db).offered(own.flat), was_lent, yes, it.period) == some(:key) {
       identical(db, old db)
     } else {
       every kept in db.offered(own.flat) { not kept.period.overlaps(it.period) }
@@ -102,9 +105,10 @@ export mutation set_entry(user: User, edit db: State, edit tx: Tx, visit_id: Tex
   viewer = access.viewer(db, user)
   flat = viewer.own_flat()
   visit = access.standing_visit(db, viewer, visit_id, tx.now)
+  if visit.entry_by_yes(access.replies(db, viewer, flat)) == some(entry) { return }
   match entry {
     :home => offers.put_in(edit db, edit tx, viewer, flat, [Offer { period: visit.period, entry }])
-    :key => offers.lend_key(edit db, edit tx, viewer, flat, visit_id, visit.period)
+    :key => offers.lend_key(edit db, edit tx, viewer, flat, visit_id, visit)
   }
 }
 

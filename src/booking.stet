@@ -11,9 +11,9 @@ import ./access { Viewer }
 import ./finder { Door, Obstacle }
 import ./house_clock { HouseClock }
 import ./periods { Period, covers }
-import ./request { Question }
+import ./request { Question, Reply }
 import ./state { Repair, State }
-import ./visit { Ending, Visit }
+import ./visit { Ending, Visit, Yes }
 
 // What the landlord had in front of them. With the count of visits here, a screen that's out of
 // date can't move a visit that it never showed.
@@ -80,11 +80,13 @@ fn checked_visit(
   repair_id = seen.value.repair_id
   job = open_job(db, landlord, seen)
   period = period_from(HouseClock(db.house).moment(day, from), job)
-  check_flats(db, access.as_landlord(landlord), repair_id, job, period, now)
+  viewer = access.as_landlord(landlord)
+  check_flats(db, viewer, repair_id, job, period, now)
   if db.visits_for(repair_id, now).any((_, earlier) => earlier.period == period) {
     fail calls.invalid("The visit is at that time already.")
   }
 
+  request_id = db.request_about(repair_id, period)
   Visit {
     repair_id,
     title: job.title,
@@ -92,7 +94,20 @@ fn checked_visit(
     period,
     reserved_at: now,
     is_first: db.visit_count(repair_id) == 0,
+    yeses: if request_id is some(id) {
+      yeses_to(db, viewer, job.flats, Question { repair_id, request_id: id, period })
+    } else {
+      []
+    },
+    request_id,
   }
+}
+
+fn yeses_to(db: State, viewer: Viewer, flats: [Flat], question: Question) -> List<Yes> {
+  flats.filter_map(flat => {
+    Reply { answer, by, at } = try access.replies(db, viewer, flat).get(question)
+    if answer is :no { none } else { Yes { flat, by, at } }
+  })
 }
 
 // Fails unless the repair is open, and as the landlord saw it.
@@ -128,7 +143,9 @@ spec fn may_reserve(db: State, plan: Plan, day: time.Date, from: ClockTime, now:
     }
 }
 
-pub fn period_from(start: Moment, job: Job) -> Period { Period { start, end: start + job.length() } }
+pub fn period_from(start: Moment, job: Job) -> Period {
+  Period { start, end: start + job.length() }
+}
 
 fn check_flats(db: State, viewer: Viewer, repair_id: Str, job: Job, period: Period, now: Moment) {
   claim succeeds == every flat in job.flats { suits(db, repair_id, flat, period, now) }
@@ -149,7 +166,7 @@ fn check_flat(db: State, viewer: Viewer, repair_id: Str, flat: Flat, period: Per
 spec fn suits(db: State, repair_id: Str, flat: Flat, period: Period, now: Moment) -> Bool {
   period.start - now >= db.notice(flat).duration()
     and db.answer(flat, repair_id, period) != some(:no)
-    and covers(db.offered(flat), period)
+    and (covers(db.offered(flat), period) or db.answer(flat, repair_id, period) is not none)
     and every id: Text {
       if db.visits.row(id) is some(other) and other.is_standing(now) and other.flats.has(flat) {
         other.repair_id == repair_id or not other.period.overlaps(period)
@@ -181,6 +198,7 @@ fn door(db: State, viewer: Viewer, repair_id: Str, flat: Flat, now: Moment) -> D
     offers: access.offers(db, viewer, flat),
     notice: db.notice(flat).duration(),
     busy: others.map(other => other.period),
+    yeses: answers.filter((_, answer) => answer is not :no).keys(),
     noes: answers.filter((_, answer) => answer is :no).keys(),
   }
 }

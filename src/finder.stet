@@ -3,13 +3,14 @@ import ../share/flat { Flat }
 import ../share/slot { step }
 import ./periods { Offer, Period, covers }
 
-// All that decides when someone can get into one flat. `busy` has its other visits, and `noes` the
-// times that it has said no to for this repair.
+// All that decides when someone can get into one flat. `busy` has its other visits, and
+// `yeses` and `noes` its answers to the times that it's being asked about for this repair.
 pub data Door {
   flat: Flat,
   offers: List<Offer>,
   notice: Duration,
   busy: List<Period>,
+  yeses: List<Period> = [],
   noes: List<Period> = [],
 }
 
@@ -21,13 +22,13 @@ pub fn Door.obstacle(self, period: Period, now: Moment) -> Obstacle? {
   claim (result is none)
     == (period.start - now >= @notice
       and not @noes.has(period)
-      and covers(@offers, period)
+      and (covers(@offers, period) or @yeses.has(period))
       and every other in @busy { other.end <= period.start or period.end <= other.start })
 
   if period.start - now < @notice { return :too_soon }
   if @busy.any(other => other.overlaps(period)) { return :taken }
   if @noes.has(period) { return :declined }
-  if not covers(@offers, period) { return :not_offered }
+  if not covers(@offers, period) and not @yeses.has(period) { return :not_offered }
   none
 }
 
@@ -39,12 +40,12 @@ pub fn openings(doors: [Door], length: Duration, now: Moment) -> List<Period> {
     every door in doors { door.obstacle(period, now) is none }
   }
 
-  // Nobody is ever called on at a time that they didn't offer.
+  // Nobody is ever called on at a time that they didn't offer or say yes to.
   claim every period in result {
-    every door in doors { covers(door.offers, period) }
+    every door in doors { covers(door.offers, period) or door.yeses.has(period) }
   }
 
-  // A visit has to be inside one of the first flat's offers, so those are the only places to look.
+  // The first flat has to agree too, so its offers and yeses are the only places to look.
   first = doors.first() else return []
   var found = List<Period>()
   for offer in first.offers {
@@ -53,6 +54,13 @@ pub fn openings(doors: [Door], length: Duration, now: Moment) -> List<Period> {
       period = Period { start, end: start + length }
       if doors.all(door => door.obstacle(period, now) is none) { found.push(period) }
       start += 1m * step
+    }
+  }
+
+  for period in first.yeses {
+    is_new = period.end - period.start == length and not found.has(period)
+    if is_new and doors.all(door => door.obstacle(period, now) is none) {
+      found.insert(found.partition_point(it => it.start < period.start), period)
     }
   }
 

@@ -24,6 +24,14 @@ test "a visit can follow straight on from another" {
   expect starts([door(1, [home(9, 14)], busy: [hours(10, 12)])], 1h) == [9.0, 12.0, 12.5, 13.0]
 }
 
+test "a yes adds just its own time, in order and only once, and a no takes one away" {
+  first = Door { ..door(1, [home(9, 12)]), yeses: [hours(14, 16), hours(6, 8), hours(10, 12)] }
+  second = Door { ..door(2, [home(0, 15)]), noes: [hours(9, 11)] }
+  expect starts([copy first], 2h) == [6.0, 9.0, 9.5, 10.0, 14.0]
+  expect starts([first, second], 2h) == [6.0, 9.5, 10.0]
+  expect starts([second, first], 2h) == [6.0, 9.5, 10.0]
+}
+
 test "a near miss names the flat to ask, for a time that its notice and its visits allow" {
   third = door(3, [], notice: 10h, busy: [hours(10, 11)])
   doors = [door(1, [home(8, 14)]), door(2, [home(9, 17)]), third]

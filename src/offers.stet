@@ -45,7 +45,17 @@ pub fn put_in(edit db: State, edit tx: Tx, viewer: Viewer, flat: Flat, added: [O
   claim every id: Text { db.visits.row(id) == (old db).visits.row(id) }
 
   earlier = access.offers(db, viewer, flat)
-  var offers = copy earlier
+  var offers = copy earlier, replies = access.replies(db, viewer, flat)
+
+  // The other way in ends a visit's yes. The offers that it outranked mustn't step in for the rest.
+  for question in db.reserved_questions() {
+    said = replies.get(question)?.answer.entry() else continue
+    if added.any(offer => offer.entry != said and offer.period.overlaps(question.period)) {
+      replies.swap_remove(question)
+      offers = periods.without(offers, question.period)
+    }
+  }
+
   for at, offer in added {
     invariant adds_only(earlier, added[..at], offers)
     invariant if periods.in_order(earlier) { periods.in_order(offers) }
@@ -54,24 +64,26 @@ pub fn put_in(edit db: State, edit tx: Tx, viewer: Viewer, flat: Flat, added: [O
   }
 
   lent = access.keys_lent(db, viewer, flat)
-  review_ways_in(db, edit tx, viewer, flat, offers, lent)
-  replace(edit db, edit tx, flat, offers, lent, access.replies(db, viewer, flat))
+  review_ways_in(db, edit tx, viewer, flat, offers, lent, replies)
+  replace(edit db, edit tx, flat, offers, lent, replies)
 }
 
 // Allows the key for this visit alone, unless that's its way in already.
-pub fn lend_key(edit db: State, edit tx: Tx, viewer: Viewer, flat: Flat, id: Str, period: Period) {
+pub fn lend_key(edit db: State, edit tx: Tx, viewer: Viewer, flat: Flat, id: Str, visit: Visit) {
   earlier = access.offers(db, viewer, flat)
-  var lent = access.keys_lent(db, viewer, flat)
-  if entry_for(earlier, lent.has(id), period) == some(:key) { return }
+  var lent = access.keys_lent(db, viewer, flat), replies = access.replies(db, viewer, flat)
+  yes = visit.entry_by_yes(replies)
+  if entry_for(earlier, lent.has(id), yes, visit.period) == some(:key) { return }
 
-  offers = periods.without(earlier, period)
+  offers = periods.without(earlier, visit.period)
   lent.push(id)
-  review_ways_in(db, edit tx, viewer, flat, offers, lent)
-  replace(edit db, edit tx, flat, offers, lent, access.replies(db, viewer, flat))
+  if visit.question() is some(question) { replies.swap_remove(question) }
+  review_ways_in(db, edit tx, viewer, flat, offers, lent, replies)
+  replace(edit db, edit tx, flat, offers, lent, replies)
 }
 
-// Fails if these offers and keys would leave a visit with no way in, and mails any that they
-// change.
+// Fails if these offers, keys and answers would leave a visit with no way in, and mails any that
+// they change.
 fn review_ways_in(
   db: State,
   edit tx: Tx,
@@ -79,14 +91,17 @@ fn review_ways_in(
   flat: Flat,
   offers: [Offer],
   lent: [Text],
+  replies: Replies,
 ) {
   (earlier, lent_earlier) = (access.offers(db, viewer, flat), access.keys_lent(db, viewer, flat))
+  replies_earlier = access.replies(db, viewer, flat)
   for id, visit in db.visits_to(flat, tx.now) {
-    entry = entry_for(offers, lent.has(id), visit.period) else fail calls.invalid(
+    (yes, yes_earlier) = (visit.entry_by_yes(replies), visit.entry_by_yes(replies_earlier))
+    entry = entry_for(offers, lent.has(id), yes, visit.period) else fail calls.invalid(
       "That would change the way in partway through “{visit.title}”. Include all of that visit, or none of it."
     )
 
-    if entry_for(earlier, lent_earlier.has(id), visit.period) != some(entry) {
+    if entry_for(earlier, lent_earlier.has(id), yes_earlier, visit.period) != some(entry) {
       news.tell_of_new_way_in(db, edit tx, flat, id)
     }
   }
@@ -135,7 +150,11 @@ fn offer_as_seen(
 ) -> Offer {
   (clock, lent) = (HouseClock(db.house), lent_keys.hours(db, viewer, flat, now))
   offers = access.offers(db, viewer, flat) + lent
-  offer = offers.first_where(it => clock.slot(it.period) == seen.value.slot)
+
+  // A yes may have the same hours as an offer with the other way in.
+  matching = offers.filter(it => clock.slot(it.period) == seen.value.slot)
+  offer = matching.first_where(it => it.entry == seen.value.entry)
+    else matching.first()
     else fail calls.not_found("That time has been changed or taken back already.")
 
   seen.check_unchanged(OfferedTime(clock, offer, lent.has(offer), db.visits_to(flat, now), now))
@@ -174,7 +193,8 @@ pub fn take_out(
     .filter(id => db.visits.get(id) is some(visit) and not visit.period.overlaps(gap))
 
   // A visit that's only partly in the gap is withdrawn from as a whole.
-  withdrawn = db.visits_to(flat, tx.now).values().map(it => it.period).filter(it => it.overlaps(gap))
+  withdrawn =
+    db.visits_to(flat, tx.now).values().map(it => it.period).filter(it => it.overlaps(gap))
   var replies = access.replies(db, viewer, flat)
   replies.retain((question, reply) => {
     reply.answer is :no
@@ -232,7 +252,7 @@ pub fn replace(
       or ((old db).visits.row(id) is some(was)
         and was.is_standing(tx.now)
         and was.flats.has(flat)
-        and not admits(offers, lent.has(id), was.period)
+        and not admits(offers, lent.has(id), was.entry_by_yes(replies), was.period)
         and db.visits.row(id) == some(Visit {
           ..was,
           ending: Ending { cause: :withdrawn(flat), by: tx.user_id, at: tx.now, reason },
@@ -246,11 +266,14 @@ pub fn replace(
   }
 
   var left_out = db.visits_to(flat, tx.now)
-  left_out.retain((id, visit) => not admits(offers, lent.has(id), visit.period))
+  left_out.retain(
+    (id, visit) => not admits(offers, lent.has(id), visit.entry_by_yes(replies), visit.period)
+  )
   db.call_off(left_out, Ending { cause: :withdrawn(flat), by: tx.user_id, at: tx.now, reason })
 
   kept = periods.still_needed(offers, revivable_periods(db, flat, tx.now), tx.now)
   still_lent = keys_still_needed(db, offers, lent)
+  still_said = replies_still_needed(db, replies)
 
   // No visit to come needed a dropped one, since an offer lasts as long as any visit inside it.
   prove every period: Period {
@@ -259,17 +282,20 @@ pub fn replace(
 
   prove every id: Text {
     if db.visits.row(id) is some(visit) and visit.is_standing(tx.now) and visit.flats.has(flat) {
-      admits(offers, lent.has(id), visit.period) and admits(kept, still_lent.has(id), visit.period)
+      admits(offers, lent.has(id), visit.entry_by_yes(replies), visit.period)
+        and admits(kept, still_lent.has(id), visit.entry_by_yes(still_said), visit.period)
     }
   }
 
   db.offers.put(flat, Private("{flat}", kept))
   db.lent_keys.put(flat, Private("{flat}", still_lent))
-  db.replies.put(flat, Private("{flat}", replies_still_needed(db, replies)))
+  db.replies.put(flat, Private("{flat}", still_said))
 }
 
+// The answers to a request that has ended count for nothing, unless a visit was reserved on them.
 fn replies_still_needed(db: State, replies: Replies) -> Replies {
-  replies.filter((question, _) => db.is_asking(question))
+  reserved = db.reserved_questions()
+  replies.filter((question, _) => db.is_asking(question) or reserved.has(question))
 }
 
 // A visit that's inside an ordinary offer again mustn't fall back on a lent key later.

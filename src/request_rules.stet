@@ -35,9 +35,9 @@ pub fn noes_are_heeded(before: State, after: State) -> Bool {
 
 // What a flat had said, if it was being asked about a new visit's repair and time.
 pub fn reply_to(before: State, flat: Flat, visit: Visit) -> Reply? {
-  request_id = try before.requests.get(visit.repair_id)?.id
+  request_id = try before.request_about(visit.repair_id, visit.period)
   question = Question { repair_id: visit.repair_id, request_id, period: visit.period }
-  if before.is_asking(question) { copy replies_of(before, flat).get(question) } else { none }
+  copy replies_of(before, flat).get(question)
 }
 
 // So an answer is only ever used for the job that was asked about, by those who were asked.

@@ -5,6 +5,7 @@ import ../share/answer { Answer }
 import ./periods { by_key, hours }
 import ./request { Question, Reply, Request }
 import ./rules { ask, broken_from, close, move_out, sample }
+import ./visit { Yes }
 import ./visit_rules { tap_visit }
 
 fn sample_with_request() -> State {
@@ -74,9 +75,35 @@ fn broken_by_reserving(db: State, visit: Visit) -> Text {
   })
 }
 
+fn asked_visit() -> Visit { Visit { ..tap_visit(70), request_id: "asked" } }
+
+test "a new visit can only use a yes to its own repair and time, from a request that hadn't ended" {
+  (db, afresh) =
+    (sample_with_answer(:key, false), "permission never carries over to a changed time")
+  yes = Yes { flat: 2, by: "bo", at: Moment.epoch() }
+  expect broken_by_reserving(db, Visit { ..asked_visit(), yeses: [yes] }) == ""
+  expect broken_by_reserving(db, Visit { ..asked_visit(), yeses: [Yes { ..yes, by: "al" }] })
+    == afresh
+  expect broken_by_reserving(db, Visit { ..asked_visit(), period: hours(71, 72) }) == afresh
+  expect broken_by_reserving(db, tap_visit(71)).contains("inside an offer from every flat")
+  expect broken_by_reserving(sample_with_request(), asked_visit())
+    .contains("inside an offer from every flat")
+
+  // Nor can it pass over a yes, to get in the way that was offered.
+  expect broken_by_reserving(sample_with_answer(:home, true), tap_visit(70)) == afresh
+
+  var ended = copy db
+  ended.requests.remove("tap")
+  expect broken_by_reserving(ended, asked_visit()) == afresh
+
+  ended.visits.put("new", asked_visit())
+  expect broken_from(ended, "bo", it => it.replies.remove(2))
+    == "a visit only stands while its time is on offer"
+}
+
 test "no time is reserved over a flat's no" {
   db = sample_with_answer(:no, true)
-  expect broken_by_reserving(db, tap_visit(70)) == "no time is reserved over a flat's no"
+  expect broken_by_reserving(db, asked_visit()) == "no time is reserved over a flat's no"
   expect broken_by_reserving(db, tap_visit(71)) == ""
 }
 

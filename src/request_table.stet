@@ -13,11 +13,26 @@ pub fn State.requests_to(self, flat: Flat) -> Map<Text, Request> {
   requests
 }
 
+// The id of the repair's request, if that asks about this time.
+pub fn State.request_about(self, repair_id: Str, period: Period) -> Text? {
+  request = try @requests.get(repair_id)
+  if request.times.has(period) { request.id } else { none }
+}
+
 // Whether it's from a request that hasn't ended.
 pub fn State.is_asking(self, question: Question) -> Bool {
-  @requests.get(question.repair_id) is some(request)
-    and request.id == question.request_id
-    and request.times.has(question.period)
+  @request_about(question.repair_id, question.period) == question.request_id
+}
+
+// The asked times that became visits, and that aren't off or over for good.
+pub fn State.reserved_questions(self) -> List<Question> {
+  claim every id: Text {
+    if @visits.row(id) is some(visit) and visit.can_stand() and visit.question() is some(question) {
+      result.has(question)
+    }
+  }
+
+  @visits.all().values().filter(visit => visit.can_stand()).filter_map(visit => visit.question())
 }
 
 pub fn State.has_asked_time_to_come(self, now: Moment) -> Bool {

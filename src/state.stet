@@ -329,7 +329,8 @@ pub spec fn State.answer(self, flat: Flat, repair_id: Str, period: Period) -> An
 }
 
 pub spec fn State.admits(self, flat: Flat, id: Str, visit: Visit) -> Bool {
-  lent_keys.admits(@offered(flat), @lent_for(flat).has(id), visit.period)
+  yes = visit.entry_by_yes(@replied(flat))
+  lent_keys.admits(@offered(flat), @lent_for(flat).has(id), yes, visit.period)
 }
 
 // What's true of every State that's saved.

@@ -1,8 +1,10 @@
 // One visit for a repair. Its time never changes: a changed time is another visit.
+import ../share/entry { Entry }
 import ../share/flat { Flat }
 import ../share/job { Job, NeededFlats, Title }
 import ../share/status { Status }
 import ./periods { Period }
+import ./request { Question, Replies }
 
 pub data Yes { flat: Flat, by: Text, at: Moment }
 
@@ -22,6 +24,28 @@ pub data Visit {
 
   // Once something has been done that relies on its being over, no clock can bring it back.
   stays_over: Bool = false,
+
+  // The request that asked about this time, if one did. The yeses to that are now for this visit.
+  request_id: Text? = none,
+}
+
+pub fn Visit.question(self) -> Question? {
+  Question { repair_id: @repair_id, request_id: try @request_id, period: @period }
+}
+
+// The way in that a flat gave with its yes, if it was asked about this visit's time and said one.
+pub fn Visit.entry_by_yes(self, replies: Replies) -> Entry? {
+  // The rules and the code both call this, so only this claim would notice a mistake in it.
+  claim if result is some(entry) {
+    any question, reply in replies {
+      question.repair_id == @repair_id
+        and question.period == @period
+        and question.request_id == @request_id
+        and reply.answer.entry() == some(entry)
+    }
+  }
+
+  (try replies.get(try @question())).answer.entry()
 }
 
 pub fn Visit.has_passed(self, now: Moment) -> Bool { @stays_over or @period.end <= now }

@@ -59,17 +59,19 @@ pub spec fn is_true(db: State, card: VisitCard, now: Moment) -> Bool {
     }
 }
 
-// The way in is on offer to any visit, or else it's the key, and that was lent for this very one.
+// The way in is that of the flat's yes to this very time, if it gave one. Otherwise it's on offer to
+// any visit, or else it's the key, and that was lent for this very one.
 spec fn is_permitted(db: State, id: Str, visit: Visit, way_in: WayIn) -> Bool {
-  offers = db.offered(way_in.flat)
+  (offers, yes) = (db.offered(way_in.flat), visit.entry_by_yes(db.replied(way_in.flat)))
   visit.flats.has(way_in.flat)
     and way_in.is_awaited == visit.is_waiting_for(way_in.flat)
     and (if way_in.is_for_one_visit {
-      way_in.entry is :key and db.lent_for(way_in.flat).has(id)
+      yes is not none or (way_in.entry is :key and db.lent_for(way_in.flat).has(id))
     } else {
       periods.is_offered(offers, visit.period, way_in.entry)
     })
-    and if db.is_valid() {
+    and (if yes is some(entry) { way_in.entry == entry })
+    and if yes is none and db.is_valid() {
       every offer in offers {
         offer.entry == way_in.entry or not offer.period.overlaps(visit.period)
       }
@@ -160,9 +162,10 @@ fn ways_in(db: State, viewer: Viewer, id: Str, visit: Visit) -> List<WayIn> {
 
   visit.flats.filter(flat => viewer.may_see(flat)).map(flat => {
     (offers, lent) = (access.offers(db, viewer, flat), access.keys_lent(db, viewer, flat))
-    entry = lent_keys.entry_for(offers, lent.has(id), visit.period)
+    yes = visit.entry_by_yes(access.replies(db, viewer, flat))
+    entry = lent_keys.entry_for(offers, lent.has(id), yes, visit.period)
       else panic("the rules keep a visit inside an offer")
-    is_for_one_visit = not periods.covers(offers, visit.period)
+    is_for_one_visit = periods.entry_during(offers, visit.period) != some(entry)
     WayIn { flat, entry, is_for_one_visit, is_awaited: visit.is_waiting_for(flat) }
   })
 }

@@ -6,10 +6,11 @@ import ./lent_keys
 import ./past_visits
 import ./periods { Offer, covers }
 import ./request { Replies }
+import ./request_rules { reply_to }
 import ./roles { landlord_rank }
 import ./rules { is_by_tenant, is_move_out }
 import ./state { State }
-import ./visit { Visit }
+import ./visit { Visit, Yes }
 
 // ## Reserving a visit
 
@@ -49,8 +50,16 @@ pub proof fn clash_is_mutual() {
 
 pub fn permission_starts_afresh(before: State, after: State) -> Bool {
   all_new_visits(before, after, (_, visit) => {
-    visit.yeses.is_empty() and (not visit.is_first or before.visit_count(visit.repair_id) == 0)
+    visit.request_id == before.request_about(visit.repair_id, visit.period)
+      and visit.yeses.all(yes => was_given(before, visit, yes))
+      and (not visit.is_first or before.visit_count(visit.repair_id) == 0)
   })
+}
+
+// Whether the flat said this yes when it was asked about the visit's very repair and time.
+fn was_given(db: State, visit: Visit, yes: Yes) -> Bool {
+  reply = reply_to(db, yes.flat, visit) else return false
+  reply.answer is not :no and reply.by == yes.by and reply.at == yes.at
 }
 
 pub fn all_new_visits(before: State, after: State, rule: fn(Text, Visit) -> Bool) -> Bool {
@@ -61,11 +70,15 @@ pub fn all_new_visits(before: State, after: State, rule: fn(Text, Visit) -> Bool
 
 // ## Staying inside the offers
 // This takes two rules, since it can be broken by saving a visit or by changing a flat's offers.
-// A key that's lent only counts for the second, so it never lets a new visit in.
+// A key that's lent only counts for the second, so it never lets a new visit in. A yes counts
+// for both, and `permission_starts_afresh` keeps one from an ended request out of the first.
 
 pub fn starts_inside_offers(before: State, after: State) -> Bool {
   all_new_visits(before, after, (_, visit) => {
-    visit.flats.all(flat => covers(offers_of(after, flat), visit.period))
+    visit.flats.all(flat => {
+      covers(offers_of(after, flat), visit.period)
+        or visit.entry_by_yes(replies_of(after, flat)) is not none
+    })
   })
 }
 
@@ -75,6 +88,7 @@ pub fn stays_inside_offers(before: State, after: State, tx: Tx) -> Bool {
       before.lent_keys,
       (flat, _, _) => admits_all(after, flat, tx.now),
     )
+    and after.replies.all_changes(before.replies, (flat, _, _) => admits_all(after, flat, tx.now))
 }
 
 fn admits_all(db: State, flat: Flat, now: Moment) -> Bool {
@@ -84,7 +98,8 @@ fn admits_all(db: State, flat: Flat, now: Moment) -> Bool {
 pub fn admits(db: State, flat: Flat, id: Str, visit: Visit) -> Bool {
   claim result == db.admits(flat, id, visit)
 
-  lent_keys.admits(offers_of(db, flat), keys_lent_by(db, flat).has(id), visit.period)
+  yes = if visit.request_id is none { none } else { visit.entry_by_yes(replies_of(db, flat)) }
+  lent_keys.admits(offers_of(db, flat), keys_lent_by(db, flat).has(id), yes, visit.period)
 }
 
 fn keys_lent_by(db: State, flat: Flat) -> List<Text> {
