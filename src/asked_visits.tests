@@ -1,5 +1,6 @@
 // Visits that are reserved on a yes to an asked time. Times are on Thursday 4 March.
 import calls { Seen }
+import test_tabs { css }
 import server/scenarios { TestClient, kill, move_clock, start }
 import ../share/entry { Entry }
 import ./account { landlord }
@@ -15,7 +16,7 @@ import ./replies { answered, reply, suggested }
 import ./requests { Cast, End, ask_about, asked, at, bring_about, card_of, cast, edit_job }
 import ./repairs
 
-with scenarios
+with scenarios, test_tabs
 
 // The way into each flat for the repair's latest visit.
 fn ways_in(repair_id: Str) -> List<Text> {
@@ -217,5 +218,22 @@ test "a visit on a yes comes back after a fast clock, unless the flat has since 
     offer(ann, 4, from, 14)
     move_clock(-75h)
     expect ways_in(tap) == if from == 12 { ["use the key, for this visit only"] } else { [] }
+  })
+}
+
+test "the tenant's screens show a yes's way in beside the offer that it outranks" {
+  play(() => {
+    (ann, _, _) = key_over_home()
+    tab = ann.open_tab("/")
+    expect tab.texts(css(".way-in")) == ["Getting in: use the key, for this visit only"]
+    for (from, to) in [(9, 10), (12, 17)] { offer(ann, 4, from, to, entry: :key) }
+    tab.visit("/calendar")
+    expect tab.texts(css(".offers small")) == [
+      "use the key",
+      "someone will be home. Reserved for Tap (10:00–12:00)",
+      "use the key, for this visit only. Reserved for Tap (10:00–12:00)",
+      "use the key",
+    ]
+    expect tab.texts(css(".bar.booked")) == ["Tap"]
   })
 }

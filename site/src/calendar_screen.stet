@@ -63,7 +63,7 @@ view OwnOffers(week: Week) {
       <p class="empty">"Nothing yet, so no visit can be reserved for your flat on these days."</p>
     }
     <ul class="list offers">
-      for offer in @offered key offer.slot.text() { <OfferRow offer={offer}/> }
+      for offer in @offered key (offer.slot.text(), offer.entry.name) { <OfferRow offer={offer}/> }
     </ul>
   </section>
 }

@@ -81,7 +81,7 @@ view FlatLane(day: time.Date, lane: Lane, house: House, is_editable: Bool, on.pi
     }
     on.pointercancel={@drag = none}
   >
-    for offer in lane.offers key offer.slot.from {
+    for offer in lane.offers key (offer.slot.from, offer.entry.name) {
       way_in = offer.entry.text(offer.is_for_one_visit)
       <Bar
         class="offer by-{offer.entry.name}"
@@ -92,15 +92,22 @@ view FlatLane(day: time.Date, lane: Lane, house: House, is_editable: Bool, on.pi
         <span class.sr-only={not offer.visits.is_empty()}>{offer.slot.hours_text()}</span>
         <span class="sr-only">", {way_in}"</span>
       </Bar>
-      // A visit whose key is lent may be in several offers, so it's drawn over the last of them.
-      for visit in offer.visits if visit.slot.to <= offer.slot.to key visit.slot.from {
-        <VisitBar visit={visit}/>
-      }
     }
+    for visit in visits_in(lane) key visit.slot.from { <VisitBar visit={visit}/> }
     if @dragged is some(picked) {
       <Bar class="dragged" at={picked}><span>{picked.hours_text()}</span></Bar>
     }
   </div>
+}
+
+// A visit that has a lent key or a yes may be in several offers.
+fn visits_in(lane: Lane) -> List<BookedTime> {
+  var visits = List<BookedTime>()
+  for visit in lane.offers.flat_map(offer => copy offer.visits) {
+    if not visits.has(visit) { visits.push(visit) }
+  }
+
+  visits
 }
 
 view VisitBar(visit: BookedTime) {
