@@ -4,12 +4,13 @@ import server/access_test { Customer }
 import server/request_search
 import server/scenarios { StoredRow, TestClient, anonymous, checkpoint, stored_rows, wait }
 import server/two_worlds
+import ../share/answer { Answer }
 import ../share/job { Job }
 import ./account { landlord }
 import ./answers
 import ./booking { leaking_ceiling, reserve_at, reserving, visits_of }
 import ./main { play }
-import ./news { mails_to }
+import ./news { mails_to, once_mail_has_gone }
 import ./notice { agree_notice, terms }
 import ./offers { NewOffer, march, offer, offered_times }
 import ./people { id_of, tenant }
@@ -182,6 +183,31 @@ test "a neighbour can't tell that a flat has lent its key, even by withdrawing" 
     if withdraws { bo.send(Server.answers.withdraw(shared, "")) }
     expect mails_to("bo", since).is_empty()
     take_back_last_offer(bo)
+  })
+}
+
+// Bo's yes makes the time ready, his no leaves it with a no, and his notice may rule it out.
+test "a neighbour can't tell what a flat has answered, or its notice, even by answering"
+    with scenarios {
+  set_time_limit(10m)
+  secret = each(some(Answer.key), some(Answer.no), none)
+  two_worlds.run(play, worlds => {
+    (ann, bo, ceiling) = leaking_ceiling()
+    _ = reserve_at(ceiling, 3, 10)
+    ask_about(ceiling, [at(10)])
+    if secret is none { bo.send(Server.notice.propose(2, 96)) }
+    (owner, since) = (landlord(), once_mail_has_gone())
+    if secret is some(answer) {
+      call = replying(bo, ceiling, answer)
+      _ = worlds.secretly(owner: bo, outsiders: [ann], () => bo.post_call(call))
+    } else {
+      call = Server.notice.accept(Seen.of(terms(owner, 2)))
+      _ = worlds.secretly(owner: owner, outsiders: [ann], () => owner.post_call(call))
+    }
+
+    reply(ann, ceiling, :home)
+    expect mails_to("ann", since).is_empty()
+    take_back_last_offer(ann)
   })
 }
 

@@ -174,7 +174,18 @@ spec fn suits(db: State, repair_id: Str, flat: Flat, period: Period, now: Moment
     }
 }
 
-pub fn explain(db: State, flat: Flat, obstacle: Obstacle) -> Text {
+// Why a flat's notice or another visit doesn't allow this time, or none if they all do.
+pub fn ruled_out(db: State, doors: [Door], period: Period, now: Moment) -> Text? {
+  for door in doors {
+    if door.obstacle(period, now) is some(obstacle) and obstacle is :too_soon | :taken {
+      return explain(db, door.flat, obstacle)
+    }
+  }
+
+  none
+}
+
+fn explain(db: State, flat: Flat, obstacle: Obstacle) -> Text {
   name = db.house.flat_name(flat)
   match obstacle {
     :too_soon => "That's too soon. The notice for {name} is {notice_text(db.notice(flat).hours)}."

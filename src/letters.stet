@@ -3,6 +3,7 @@ import ../share/flat { Flat }
 import ../share/house { House }
 import ../share/job { Job, length_text }
 import ../share/notice_hours { NoticeHours, notice_text }
+import ./progress { Progress }
 import ./request_cards { RequestCard }
 import ./visit_card { VisitCard, WayIn }
 
@@ -56,6 +57,23 @@ pub fn about_request(house: House, card: RequestCard) -> Letter {
       "Your landlord asks whether someone may come in at these times. None is reserved yet.",
       card.times.map(it => it.slot.text()).join("\n"),
     ]),
+  }
+}
+
+// If it was held up, the answers may have changed again.
+pub fn about_answers(house: House, job: Job, request: Progress) -> Letter {
+  ready = request.times.filter(it => it.is_ready).map(it => it.slot.text()).join("\n")
+  (heading, news): (Text, Text) = if not ready.is_empty() {
+    ("Ready to reserve", "These times are ready. Notice counts from when you reserve one.")
+  } else if request.has_only_noes() {
+    ("Every time has a no", "Every time that you asked about has a no.")
+  } else {
+    ("Answers changed", "A flat has answered, but things have changed since, and no time is ready.")
+  }
+
+  Letter {
+    subject: "{heading}: {one_line(job.title)}",
+    text: paragraphs([describe(house, job), news, ready]),
   }
 }
 

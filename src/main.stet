@@ -33,8 +33,8 @@ claim never uses private_rows.read_as except [
   state.State.invariants,
 ]
 
-// So a query can only ask as its own caller.
-claim never uses access.reader_of_mail except [news.send_queued]
+// So a query can only ask as its own caller. These two return nothing, and only deal in mail.
+claim never uses access.reader_of_mail except [news.send_queued, news.tell_of_answer]
 
 // Only a move out removes someone who has joined. The rules would take it for a cancelled
 // invitation if anything else did, and removed their name too.

@@ -15,6 +15,7 @@ import ./access { Viewer }
 import ./house_clock { HouseClock }
 import ./letters { Letter }
 import ./mail_settings { Mailer }
+import ./progress
 import ./request { Request }
 import ./request_cards
 import ./roles { landlord_rank }
@@ -28,6 +29,7 @@ type Topic =
   | visit(Text)
   | new_details(visit_id: Text)
   | request(request_id: Text)
+  | answers(repair_id: Text, request_id: Text)
   | invitation(flat: Flat, name: Text, email: Text)
   | new_notice(flat: Flat, from: NoticeHours, to: NoticeHours)
   | request_ended(flat: Flat, title: Text, times: List<Text>)
@@ -105,6 +107,19 @@ pub fn tell_of_new_way_in(db: State, edit tx: Tx, flat: Flat, visit_id: Str) {
   tell(db, edit tx, [flat], :visit(visit_id))
 }
 
+// Tells the landlord if an answer has made a time ready, or has left every time with a no. It looks
+// at every flat as they would, so it gives nothing back to the tenant who answered.
+pub fn tell_of_answer(before: State, after: State, edit tx: Tx, repair_id: Str) {
+  landlord = tx.members.list().items.first_where(it => it.role >= landlord_rank) else return
+  viewer = access.reader_of_mail(after, landlord) else return
+  was = progress.of(before, viewer, repair_id, tx.now) else return
+  now = progress.of(after, viewer, repair_id, tx.now) else return
+  is_newly_ready = now.times.any(it => it.is_ready and not was.is_ready(it.slot))
+  if is_newly_ready or (now.has_only_noes() and not was.has_only_noes()) {
+    tell(after, edit tx, [], :answers(repair_id, now.request_id))
+  }
+}
+
 // A repeated invitation may change no row, so `queue_for_change` can't do this.
 pub fn tell_of_invitation(db: State, edit tx: Tx, flat: Flat, name: Str, email: Str) {
   tell(db, edit tx, [flat], :invitation(flat, name, email))
@@ -115,7 +130,7 @@ pub fn tell_of_invitation(db: State, edit tx: Tx, flat: Flat, name: Str, email: 
 fn tell(db: State, edit tx: Tx, flats: [Flat], topic: Topic) {
   for member in tx.members.list().items {
     is_concerned = if member.role >= landlord_rank {
-      topic is :repair(_) | :visit(_) | :new_notice(_, _, _)
+      topic is :repair(_) | :visit(_) | :answers(_, _) | :new_notice(_, _, _)
     } else {
       flats.any(flat => db.lives_in(member.id, flat))
     }
@@ -170,6 +185,7 @@ fn write(db: State, member: Member, topic: Topic, now: Moment) -> Letter? {
           and db.repairs.row(id) is some(repair)
           and repair.job.flats.has(own.flat)
       }
+      :answers(_, _) => false
       :invitation(flat, _, _) | :new_notice(flat, _, _) | :request_ended(flat, _, _) => flat == own.flat
     }
   }
@@ -194,6 +210,11 @@ fn write(db: State, member: Member, topic: Topic, now: Moment) -> Letter? {
     :request(id) => {
       asked = request_cards.cards(db, viewer, now)
       letters.about_request(db.house, try asked.first_where(it => it.id == id))
+    }
+    :answers(repair_id, request_id) => {
+      request = try progress.of(db, viewer, repair_id, now)
+      if request.request_id != request_id { return none }
+      letters.about_answers(db.house, (try db.repairs.get(repair_id)).job, request)
     }
     :invitation(flat, _, _) | :new_notice(flat, _, _) | :request_ended(flat, _, _) if not viewer.may_see(flat) => none
     :invitation(flat, name, email) => letters.about_invitation(db.house, flat, name, email)

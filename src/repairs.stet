@@ -5,10 +5,11 @@ import ../share/flat { all_flats }
 import ../share/job { Job, NeededFlats }
 import ./access
 import ./booking { Plan }
+import ./progress { Progress }
 import ./state { Repair, State }
 import ./visit_card { VisitCard }
 
-pub data RepairDetails { plan: Plan, is_closed: Bool, visits: List<VisitCard> }
+pub data RepairDetails { plan: Plan, is_closed: Bool, visits: List<VisitCard>, request: Progress? }
 
 export query one(landlord: Staff, db: State, now: Now, id: Text) -> RepairDetails {
   claim if succeeds {
@@ -16,11 +17,13 @@ export query one(landlord: Staff, db: State, now: Now, id: Text) -> RepairDetail
   }
 
   repair = access.repair(db, landlord, id)
-  cards = visit_card.cards(db, access.as_landlord(landlord), now)
+  viewer = access.as_landlord(landlord)
+  cards = visit_card.cards(db, viewer, now)
   RepairDetails {
     plan: Plan(db, id, repair),
     is_closed: repair.is_closed,
     visits: cards.filter(card => card.repair_id == id),
+    request: progress.of(db, viewer, id, now),
   }
 }
 

@@ -3,6 +3,7 @@ import calls
 import server/backend { Tx, User }
 import ../share/answer { Answer }
 import ./access
+import ./news
 import ./offers
 import ./request { Question, Reply }
 import ./state { State }
@@ -34,5 +35,7 @@ export mutation give(
     offered = periods.without_except(offered, period, visits)
   }
 
+  earlier = copy db
   offers.replace(edit db, edit tx, flat, offered, access.keys_lent(db, viewer, flat), replies)
+  news.tell_of_answer(earlier, db, edit tx, repair_id)
 }

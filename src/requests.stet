@@ -69,13 +69,7 @@ fn objection(
     return "The visit is at that time already."
   }
 
-  for door in booking.doors(db, viewer, repair_id, job, now) {
-    if door.obstacle(period, now) is some(obstacle) and obstacle is :too_soon | :taken {
-      return booking.explain(db, door.flat, obstacle)
-    }
-  }
-
-  none
+  booking.ruled_out(db, booking.doors(db, viewer, repair_id, job, now), period, now)
 }
 
 export mutation drop(landlord: Staff, edit db: State, repair_id: Text, request_id: Text) {
