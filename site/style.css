@@ -79,3 +79,11 @@ main section { border-top: 1px solid var(--border) }
 .stretch { display: grid; grid-template-columns: 5.2rem 1fr auto; gap: .5rem; align-items: center; width: 100% }
 .stretch > .form-error { grid-column: 1 / -1 }
 .record small { display: block; color: var(--muted-foreground) }
+
+/* Requests */
+.request { --gap: .6rem; max-width: 46rem }
+.request h3 { font-size: 1.05rem; overflow-wrap: anywhere }
+.asked > li { flex-wrap: wrap }
+.asked > li > div:first-child { flex: 1 1 12rem }
+.asked .segmented { flex: none }
+.asked [aria-pressed="true"] { background: var(--primary); color: var(--primary-foreground) }

@@ -7,9 +7,11 @@ import ../../src/agenda { WaitingRepair }
 import ../../src/house_settings
 import ../../src/notice
 import ../../src/people
+import ../../src/request_cards
 import ../../src/visit_card { VisitCard }
 import ./job_facts { JobFacts }
 import ./layout { Shell }
+import ./request_panel { RequestPanel }
 import ./visit_panel { VisitPanel }
 import ../../share/slot
 
@@ -17,6 +19,7 @@ view AgendaScreen() at "/" in Shell {
   live me = await Server.account.me()
   live house = await Server.house_settings.details()
   live agenda = await Server.agenda.mine()
+  live requests = await Server.request_cards.mine()
   live tenants = await Server.people.tenants()
   live notices = await Server.notice.list()
   live is_landlord = @me.flat is none
@@ -49,6 +52,12 @@ view AgendaScreen() at "/" in Shell {
     <p class="alert warning">
       <a href="/flats">"A change of notice is waiting for your answer."</a>
     </p>
+  }
+  if not @requests.is_empty() {
+    <section class="requests">
+      <h2>"Would these times suit?"</h2>
+      for card in @requests { <RequestPanel card={card} house={@house}/> }
+    </section>
   }
   <div class="columns agenda">
     <section class="wide coming">
