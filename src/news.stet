@@ -1,6 +1,6 @@
-// Emails people about the repairs, visits, requests and flats that concern them. A job only names who and
-// what, and its mail is written as it's sent. So one that's held up never says that a visit is on
-// when it's off, and never reaches someone who has moved out.
+// Emails people about the repairs, visits, requests and flats that concern them. A job only names
+// who and what, and its mail is written as it's sent. So one that's held up never says that a visit
+// is on when it's off, and never reaches someone who has moved out.
 import error
 import json { Json }
 import logging
@@ -96,7 +96,9 @@ fn tell_of_end(before: State, after: State, edit tx: Tx, repair_id: Str, request
   job = before.repairs.get(repair_id)?.job else panic("a repair is never removed")
   clock = HouseClock(before.house)
   times = request.times.map(period => clock.slot(period).text())
-  for flat in job.flats { tell(after, edit tx, [flat], :request_ended(flat, job.title, times)) }
+  for flat in job.flats {
+    tell(after, edit tx, [flat], :request_ended(flat, job.title, copy times))
+  }
 }
 
 fn needs(repair: Repair?, flat: Flat) -> Bool {
@@ -136,7 +138,7 @@ fn tell(db: State, edit tx: Tx, flats: [Flat], topic: Topic) {
     }
 
     if is_concerned and not member.invited and member.id != tx.user_id {
-      Outbox {}.add(edit tx, member.id, Item { to: member.id, topic })
+      Outbox {}.add(edit tx, member.id, Item { to: member.id, topic: copy topic })
     }
   }
 }
@@ -186,7 +188,8 @@ fn write(db: State, member: Member, topic: Topic, now: Moment) -> Letter? {
           and repair.job.flats.has(own.flat)
       }
       :answers(_, _) => false
-      :invitation(flat, _, _) | :new_notice(flat, _, _) | :request_ended(flat, _, _) => flat == own.flat
+      :invitation(flat, _, _) | :new_notice(flat, _, _) | :request_ended(flat, _, _) =>
+        flat == own.flat
     }
   }
 
@@ -216,7 +219,8 @@ fn write(db: State, member: Member, topic: Topic, now: Moment) -> Letter? {
       if request.request_id != request_id { return none }
       letters.about_answers(db.house, (try db.repairs.get(repair_id)).job, request)
     }
-    :invitation(flat, _, _) | :new_notice(flat, _, _) | :request_ended(flat, _, _) if not viewer.may_see(flat) => none
+    :invitation(flat, _, _) | :new_notice(flat, _, _) | :request_ended(flat, _, _)
+      if not viewer.may_see(flat) => none
     :invitation(flat, name, email) => letters.about_invitation(db.house, flat, name, email)
     :new_notice(flat, from, to) =>
       letters.about_notice(db.house, flat, from, to, db.notice(flat).hours)

@@ -23,7 +23,9 @@ pub fn keep_unsound_visits_over(before: State, edit db: State, now: Moment) {
   }
 
   var unsound = db.revivable_visits(now)
-  unsound.retain((id, visit) => not is_sound(db, id, visit) or is_edited(before, db, visit.repair_id))
+  unsound.retain(
+    (id, visit) => not is_sound(db, id, visit) or is_edited(before, db, visit.repair_id)
+  )
   for id, visit in unsound {
     invariant db.visits.has_same_origin(old db.visits)
     invariant every key: Text {

@@ -1,6 +1,6 @@
 // Proves that what a tenant reads doesn't depend on a neighbour's offers, lent keys, answers or
-// notice. Nothing calls this code. There's a function for each query that a tenant may call and that
-// takes the State, so add one for any that's new.
+// notice. Nothing calls this code. There's a function for each query that a tenant may call and
+// that takes the State, so add one for any that's new.
 import time
 import server/backend { Now, User }
 import server/private_rows { Private }

@@ -15,7 +15,9 @@ pub data TimeProgress { slot: Slot, flats: List<FlatAnswer>, is_ready: Bool, rul
 
 pub data Progress { request_id: Text, times: List<TimeProgress> }
 
-pub fn Progress.is_ready(self, slot: Slot) -> Bool { @times.any(it => it.slot == slot and it.is_ready) }
+pub fn Progress.is_ready(self, slot: Slot) -> Bool {
+  @times.any(it => it.slot == slot and it.is_ready)
+}
 
 pub fn Progress.has_only_noes(self) -> Bool {
   @times.all(it => it.flats.any(flat => flat.answer == some(:no)))

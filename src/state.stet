@@ -55,7 +55,7 @@ pub type State {
   pub names: store.Table<Text, UserName> = store.Table(),     // by user id
   pub tenancies: store.Table<Text, Tenancy> = store.Table(),  // by user id
   pub notices: store.Table<Flat, Notice> = store.Table(),
-  pub repairs: store.Table<Text, Repair> = store.Table(),                              // by id
+  pub repairs: store.Table<Text, Repair> = store.Table(),  // by id
   pub visits: store.Table<Text, Visit, store.InMemory, VisitIndexes> = store.Table(),  // by id
   pub requests: store.Table<Text, Request> = store.Table(),  // by their repair's id
 
