@@ -87,3 +87,8 @@ main section { border-top: 1px solid var(--border) }
 .asked > li > div:first-child { flex: 1 1 12rem }
 .asked .segmented { flex: none }
 .asked [aria-pressed="true"] { background: var(--primary); color: var(--primary-foreground) }
+.ask { max-width: none }
+.ask .columns, .progress .columns { --column-width: 19rem }
+.asked-time { --gap: .6rem; max-width: 28rem }
+.asked-time h3 { font-size: 1.05rem }
+.asked-time .status { margin: 0; white-space: normal }

@@ -5,8 +5,10 @@ import ../../src/house_settings
 import ../../src/repairs
 import ../../src/suggestions
 import ../../src/visit_card { VisitCard }
+import ./ask_form { AskForm }
 import ./job_facts { JobFacts }
 import ./layout { Shell }
+import ./progress_panel { ProgressPanel }
 import ./time_finder { TimeFinder }
 import ./visit_panel { StatusBadge, VisitPanel }
 
@@ -16,6 +18,7 @@ view RepairScreen(id: Text, from: time.Date? = none) at "/repairs/{id}" in Shell
   live found = await Server.suggestions.for_repair(id, from)
   live standing = @repair.visits.filter(card => card.status.is_standing())
   live earlier = @repair.visits.filter(card => not card.status.is_standing())
+  var choices = ask_form.no_choices()
 
   <title>{@repair.plan.job.title}</title>
   <header>
@@ -37,6 +40,14 @@ view RepairScreen(id: Text, from: time.Date? = none) at "/repairs/{id}" in Shell
   for card in @standing {
     <VisitPanel card={card} house={@house} is_landlord={true} is_brief={true}/>
   }
+  if @repair.request is some(request) {
+    <ProgressPanel
+      plan={@repair.plan}
+      request={request}
+      house={@house}
+      has_visit={not @standing.is_empty()}
+    />
+  }
   if @repair.is_closed {
     <p class="alert">"This repair is closed."</p>
   } else {
@@ -54,6 +65,15 @@ view RepairScreen(id: Text, from: time.Date? = none) at "/repairs/{id}" in Shell
         found={@found}
         house={@house}
         has_visit={not @standing.is_empty()}
+        on.fill={Window.focus(ask_form.fill_in(edit @choices, value))}
+      />
+    </section>
+    <section>
+      <h2>"Ask about a time"</h2>
+      <AskForm
+        plan={@repair.plan}
+        has_request={@repair.request is not none}
+        choices={edit @choices}
       />
     </section>
   }

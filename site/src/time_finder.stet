@@ -1,6 +1,7 @@
 // Where the landlord picks a time for a repair, from those that suit every flat it needs.
 import calls
 import router
+import time
 import widgets/dialog
 import widgets/toasts
 import ../../share/house { House }
@@ -11,7 +12,8 @@ import ../../src/suggestions { Hint, Stretch, Suggestions }
 import ./job_facts { FlatTag }
 import ./week_chart { Legend, WeekChart, WeekPicker }
 
-pub view TimeFinder(plan: Plan, found: Suggestions, house: House, has_visit: Bool) {
+// `on.fill` hears a hint's time, for the form that asks the flats.
+pub view TimeFinder(plan: Plan, found: Suggestions, house: House, has_visit: Bool, on.fill: Slot) {
   <div class="columns finder">
     <div class="card stack">
       <WeekPicker
@@ -39,7 +41,7 @@ pub view TimeFinder(plan: Plan, found: Suggestions, house: House, has_visit: Boo
         <h3>"No {if has_visit { "other time" } else { "time" }} suits every flat yet"</h3>
         <ul class="list hints">
           for hint in found.hints {
-            <HintRow hint={hint} minutes={plan.job.minutes} house={house}/>
+            <HintRow hint={hint} minutes={plan.job.minutes} house={house} on.fill={on.fill(value)}/>
           }
         </ul>
       }
@@ -53,13 +55,7 @@ view StretchRow(plan: Plan, stretch: Stretch, has_visit: Bool) {
   live day = stretch.slot.day
 
   fn reserve(from: ClockTime) {
-    is_sure = not has_visit
-      or await dialog.confirm(
-        "Change the visit to {slot.day_text(@day)} at {slot.clock_text(from)}?",
-        detail: "Its present time is called off straight away, and the new one isn't confirmed until every flat says yes.",
-        accept: "Change the time",
-      )
-    if not is_sure { return }
+    if has_visit and not await confirm_change(@day, from) { return }
     await Server.booking.reserve(@decision.seen, @day, from)
     toasts.show("Reserved. The tenants will be told.", kind: :success)
   }
@@ -79,7 +75,15 @@ view StretchRow(plan: Plan, stretch: Stretch, has_visit: Bool) {
   </li>
 }
 
-view HintRow(hint: Hint, minutes: Int, house: House) {
+pub fn confirm_change(day: time.Date, from: ClockTime) -> Bool {
+  await dialog.confirm(
+    "Change the visit to {slot.day_text(day)} at {slot.clock_text(from)}?",
+    detail: "Its present time is called off straight away, and the new one isn't confirmed until every flat has said yes to it.",
+    accept: "Change the time",
+  )
+}
+
+view HintRow(hint: Hint, minutes: Int, house: House, on.fill: Slot) {
   <li>
     <div>
       <FlatTag flat={hint.flat} house={house}/>
@@ -92,5 +96,14 @@ view HintRow(hint: Hint, minutes: Int, house: House) {
         if hint.if_offered is some(wanted) { " Ask them about {wanted.text()}, which would work." }
       </small>
     </div>
+    if hint.if_offered is some(wanted) {
+      <button
+        class="small"
+        aria-label="Fill in {wanted.text()} for {house.flat_name(hint.flat)}"
+        on.click={on.fill(wanted)}
+      >
+        "Fill in"
+      </button>
+    }
   </li>
 }
