@@ -83,7 +83,8 @@ main section { border-top: 1px solid var(--border) }
 /* Requests */
 .request { --gap: .6rem; max-width: 46rem }
 .request h3 { font-size: 1.05rem; overflow-wrap: anywhere }
-.asked > li { flex-wrap: wrap }
+.request > p, .asked { margin-block: 0 }
+.asked > li { flex-wrap: wrap; align-items: center }
 .asked > li > div:first-child { flex: 1 1 12rem }
 .asked .segmented { flex: none }
 .asked [aria-pressed="true"] { background: var(--primary); color: var(--primary-foreground) }
