@@ -1,5 +1,6 @@
 // A slow, plain version of the rules in NOTES.md, for one Wednesday in whole hours. It shares no
 // logic with the server, which races.tests compares it with.
+import ../share/answer { Answer }
 import ../share/entry { Entry }
 import ../share/flat { Flat }
 import ../share/status { Status }
@@ -20,7 +21,8 @@ pub fn Fault.flats(self) -> List<Flat> {
   }
 }
 
-// A step that names a fault is about its latest visit, as the screens last showed it.
+// A step that names a fault is about its latest visit or its request, as the screens last showed
+// it.
 pub type Step =
   | reserve(Fault, Hour)
   | say_yes(Fault, Flat)
@@ -31,8 +33,12 @@ pub type Step =
   | offer(Flat, first: Hour, last: Hour, Entry)
   | take_back(Flat, Hour)
   | move_out(Flat)
+  | ask(Fault, Hour, Hour?)
+  | answer(Fault, Flat, is_second: Bool, Answer)
+  | drop(Fault)
 
-// `is_history` is for one that's over even if the clock is set back.
+// `is_history` is for one that's over even if the clock is set back. `said` has the ways in that
+// yeses to its asked time gave.
 pub data PlainVisit {
   fault: Fault,
   from: Int,
@@ -40,7 +46,11 @@ pub data PlainVisit {
   awaited: List<Flat>,
   is_off: Bool = false,
   is_history: Bool = false,
+  said: Map<Flat, Entry> = Map(),
 }
+
+// The answers go by flat and starting hour.
+pub data PlainRequest { number: Int, starts: List<Int>, answers: Map<(Flat, Int), Answer> = Map() }
 
 // What a flat's diary says of an hour. `only_for` is the one visit that may use it, if any is.
 pub data Mark { entry: Entry, only_for: Int? = none }
@@ -55,6 +65,8 @@ pub data PlainHouse {
   visits: List<PlainVisit> = [],
   closed: Set<Fault> = Set(),
   empty: Set<Flat> = Set(),
+  requests: Map<Fault, PlainRequest> = Map(),
+  requests_so_far: Int = 0,
 }
 
 // Returns whether the step is accepted. `seen` is the house as its sender's screen showed it.
@@ -73,8 +85,10 @@ pub fn PlainHouse.apply(edit self, step: Step, seen: PlainHouse) -> Bool {
     :set_entry(fault, flat, entry) => {
       index = @answerable(fault, flat, seen) else return false
       (from, to) = (@visits[index].from, @visits[index].to)
+      if @visits[index].said.get(flat) == some(entry) { return true }
       if entry is :home { return @fill(flat, from, to, Mark { entry }) }
-      @entry(flat, from, to) == some(:key) or @fill(flat, from, to, Mark { entry, only_for: index })
+      @way_in(flat, @visits[index]) == some(:key)
+        or @fill(flat, from, to, Mark { entry, only_for: index })
     }
     :cancel(fault) => {
       index = @answerable(fault, none, seen) else return false
@@ -85,6 +99,7 @@ pub fn PlainHouse.apply(edit self, step: Step, seen: PlainHouse) -> Bool {
       if is_closed and @coming().any(it => it.fault == fault) { return false }
       if is_closed { @closed.add(fault) } else { _ = @closed.swap_remove(fault) }
       if is_closed { @end_visits(fault) }
+      if is_closed { @requests.swap_remove(fault) }
       true
     }
     :offer(flat, first, last, entry) => {
@@ -100,24 +115,59 @@ pub fn PlainHouse.apply(edit self, step: Step, seen: PlainHouse) -> Bool {
       if @empty.has(flat) { return false }
       @empty.add(flat)
       @notices[flat] = max(@notice(flat), 24)
+      @requests.retain((fault, _) => not fault.flats().has(flat))
       @fill(flat, 0, 24, none)
     }
+    :ask(fault, first, second) => {
+      starts: List<Int> = if second is some(hour) {
+        [min(first, hour), max(first, hour)]
+      } else {
+        [first]
+      }
+
+      if starts is [one, other] and other - one < fault.hours { return false }
+      if @count(fault) != seen.count(fault) or not starts.all(from => @is_free(fault, from)) {
+        return false
+      }
+
+      @requests_so_far += 1
+      @requests[fault] = PlainRequest { number: @requests_so_far, starts }
+      true
+    }
+    :answer(fault, flat, is_second, answer) => @is_asking_as_seen(fault, seen)
+      and @answer(fault, flat, if is_second { 1 } else { 0 }, answer)
+    :drop(fault) => @is_asking_as_seen(fault, seen) and @requests.swap_remove(fault) is not none
   }
 }
 
-fn PlainHouse.reserve(edit self, fault: Fault, from: Int) -> Bool {
+fn PlainHouse.is_asking_as_seen(self, fault: Fault, seen: PlainHouse) -> Bool {
+  @requests.has(fault) and @requests.get(fault)?.number == seen.requests.get(fault)?.number
+}
+
+fn PlainHouse.answer(edit self, fault: Fault, flat: Flat, index: Int, answer: Answer) -> Bool {
+  from = copy (@requests[fault].starts.get(index) else return false)
+  if @empty.has(flat) or not fault.flats().has(flat) or not @has_notice(flat, from) { return false }
+  @requests[fault].answers[(flat, from)] = answer
+  for hour in from..from + fault.hours {
+    has_visit = @coming().any(it => it.fault.flats().has(flat) and it.from <= hour < it.to)
+    if answer is :no and not has_visit { @diary.swap_remove((flat, hour)) }
+  }
+
+  @tidy(flat)
+  true
+}
+
+pub fn PlainHouse.has_notice(self, flat: Flat, from: Int) -> Bool { from - @now > @notice(flat) }
+
+pub fn PlainHouse.could_reserve(self, fault: Fault, from: Int) -> Bool {
+  var trial = copy self
+  trial.reserve(fault, from)
+}
+
+// Whether the fault could have a new visit then, if every flat were willing.
+fn PlainHouse.is_free(self, fault: Fault, from: Int) -> Bool {
   (to, flats) = (from + fault.hours, fault.flats())
-  if @closed.has(fault) { return false }
-  if flats.any(flat => from - @now <= @notice(flat) or @entry(flat, from, to) is none) {
-    return false
-  }
-
-  if @diary.any(
-    ((flat, hour), mark) => flats.has(flat) and from <= hour < to and mark.only_for is not none
-  ) {
-    return false
-  }
-
+  if @closed.has(fault) or not flats.all(flat => @has_notice(flat, from)) { return false }
   for other in @coming() {
     if other.fault == fault {
       if other.from == from { return false }
@@ -126,9 +176,36 @@ fn PlainHouse.reserve(edit self, fault: Fault, from: Int) -> Bool {
     }
   }
 
-  is_first = @count(fault) == 0
+  true
+}
+
+fn PlainHouse.reserve(edit self, fault: Fault, from: Int) -> Bool {
+  (to, flats) = (from + fault.hours, fault.flats())
+  if not @is_free(fault, from) { return false }
+  var said = Map<Flat, Entry>()
+  for flat in flats {
+    match @requests.get(fault)?.answers.get((flat, from)) {
+      some(:no) => return false
+      some(:home) => said[flat] = :home
+      some(:key) => said[flat] = :key
+      none => {
+        is_lent = @diary.any(
+          ((own, hour), mark) => own == flat and from <= hour < to and mark.only_for is not none
+        )
+        if is_lent or @entry(flat, from, to) is none { return false }
+      }
+    }
+  }
+
+  awaited: List<Flat> = if @count(fault) == 0 {
+    []
+  } else {
+    flats.filter(flat => not said.has(flat))
+  }
+
   @end_visits(fault)
-  @visits.push(PlainVisit { fault, from, to, awaited: if is_first { [] } else { flats } })
+  @requests.swap_remove(fault)
+  @visits.push(PlainVisit { fault, from, to, awaited, said })
   true
 }
 
@@ -151,6 +228,15 @@ fn PlainHouse.end_visit(edit self, index: Int) {
 // Writes in a flat's diary, or rubs it out. Only rubbing out may cost the flat a visit.
 fn PlainHouse.fill(edit self, flat: Flat, from: Int, to: Int, mark: Mark?) -> Bool {
   var next = copy self
+  for edit visit in next.visits {
+    if visit.is_off or visit.is_history or visit.to <= from or to <= visit.from { continue }
+    if not visit.said.has(flat) or visit.said.get(flat) == mark?.entry { continue }
+    visit.said.swap_remove(flat)
+    if mark is none { continue }
+    for hour in visit.from..visit.to { next.diary.swap_remove((flat, hour)) }
+  }
+
+  if mark is none { next.drop_yeses(flat, from, to) }
   for hour in from..to {
     if mark is some(written) {
       next.diary[(flat, hour)] = written
@@ -161,17 +247,29 @@ fn PlainHouse.fill(edit self, flat: Flat, from: Int, to: Int, mark: Mark?) -> Bo
 
   for index, visit in @visits {
     if visit.is_off or not visit.fault.flats().has(flat) { continue }
-    if next.entry(flat, visit.from, visit.to) is not none { continue }
+    if next.way_in(flat, next.visits[index]) is not none { continue }
     if mark is not none and @is_coming(visit) { return false }
+    if @is_coming(visit) { next.drop_yeses(flat, visit.from, visit.to) }
     next.end_visit(index)
   }
 
-  for run in next.all_runs(flat) {
-    if run.to <= @now { next.throw_away(flat, run) }
-  }
-
+  next.tidy(flat)
   self = next
   true
+}
+
+fn PlainHouse.drop_yeses(edit self, flat: Flat, from: Int, to: Int) {
+  for fault in @requests.keys() {
+    @requests[fault].answers.retain(((own, start), answer) => {
+      own != flat or answer is :no or to <= start or start + fault.hours <= from
+    })
+  }
+}
+
+fn PlainHouse.tidy(edit self, flat: Flat) {
+  for run in @all_runs(flat) {
+    if run.to <= @now { @throw_away(flat, run) }
+  }
 }
 
 // An offer that's over is thrown away, unless a visit in it could come back. A visit that's only
@@ -181,6 +279,7 @@ fn PlainHouse.throw_away(edit self, flat: Flat, run: Run) {
   for index, visit in @visits {
     if visit.is_off or visit.is_history or not visit.fault.flats().has(flat) { continue }
     if run.from <= visit.from and visit.to <= run.to { return }
+    if visit.said.has(flat) { continue }
     for hour in visit.from..visit.to { held[hour] = index }
   }
 
@@ -216,8 +315,13 @@ pub fn PlainHouse.status(self, visit: PlainVisit) -> Status {
   }
 }
 
+pub fn PlainHouse.way_in(self, flat: Flat, visit: PlainVisit) -> Entry? {
+  if visit.said.get(flat) is some(entry) { return entry }
+  @entry(flat, visit.from, visit.to)
+}
+
 // The way in, if every one of these hours is offered with the same one.
-pub fn PlainHouse.entry(self, flat: Flat, from: Int, to: Int) -> Entry? {
+fn PlainHouse.entry(self, flat: Flat, from: Int, to: Int) -> Entry? {
   first = try @diary.get((flat, from))?.entry
   for hour in from..to {
     if @diary.get((flat, hour))?.entry != some(first) { return none }
@@ -226,9 +330,19 @@ pub fn PlainHouse.entry(self, flat: Flat, from: Int, to: Int) -> Entry? {
   first
 }
 
-// The flat's offers that aren't over.
+// The flat's offers that aren't over, and any hours that only a yes gives with their way in.
 pub fn PlainHouse.runs(self, flat: Flat) -> List<Run> {
-  @all_runs(flat).filter(run => @now < run.to)
+  var by_yes = PlainHouse { now: @now, notices: Map() }
+  for index, visit in @visits {
+    entry = visit.said.get(flat) else continue
+    for hour in visit.from..visit.to {
+      if @is_coming(visit) and @diary.get((flat, hour))?.entry != some(entry) {
+        by_yes.diary[(flat, hour)] = Mark { entry, only_for: index }
+      }
+    }
+  }
+
+  (@all_runs(flat) + by_yes.all_runs(flat)).filter(run => @now < run.to).sorted_by(run => run.from)
 }
 
 fn PlainHouse.all_runs(self, flat: Flat) -> List<Run> {

@@ -15,6 +15,9 @@ import ./offers { NewOffer, march, offered_times }
 import ./people { tenant }
 import ./plain_house { Fault, PlainHouse, Run, Step }
 import ./repairs { add_repair }
+import ./replies
+import ./request_cards
+import ./requests
 import ./visit_card { VisitCard }
 
 with scenarios
@@ -30,10 +33,14 @@ table Pause    | hours: Int {
 data Round { first: Step, second: Step?, third: Step?, then: Pause }
 type Rounds = List<Round> where it.size <= 8
 
-test "steps that are taken together are answered as if they came one by one" (rounds: Rounds) {
+test "steps that are taken together are answered as if they came one by one" (
+  rounds: Rounds,
+  is_asking: Bool,
+) {
   set_time_limit(5m)
   play(() => {
     var scene = Scene.new()
+    if is_asking { scene.do_all(asking) }
     for round in rounds {
       _ = scene.race([some(round.first), round.second, round.third].filter_map(step => step))
       scene.pass(round.then.hours)
@@ -119,6 +126,85 @@ test "whatever follows, a key that's lent for one visit lets in no other" {
     for step in [Step.cancel(:ceiling), :reserve(:tap, 10), :reserve(:tap, 11)] {
       _ = scene.race([step])
     }
+  })
+}
+
+// Flat 1 has said yes to the key for the ceiling at 9, where it offers to be home, and for the
+// wiring at 9. Flat 2 has said no to the wiring at 13.
+const asking: List<Step> = [
+  :ask(:ceiling, 9, none),
+  :ask(:wiring, 9, 13),
+  :answer(:ceiling, 1, false, :key),
+  :answer(:wiring, 1, false, :key),
+  :answer(:wiring, 2, true, :no),
+]
+
+const while_asking: List<Step> = [
+  :reserve(:ceiling, 9),
+  :reserve(:wiring, 9),
+  :reserve(:wiring, 13),
+  :answer(:ceiling, 1, false, :no),
+  :answer(:ceiling, 2, false, :home),
+  :answer(:wiring, 2, true, :home),
+  :ask(:ceiling, 9, none),
+  :drop(:ceiling),
+  :withdraw(:ceiling, 1),
+  :take_back(1, 9),
+  :offer(2, 13, 13, :key),
+  :move_out(3),
+]
+
+test "each pair of steps that clash over a request is answered rightly, in both orders" {
+  set_time_limit(10m)
+  (first, second) = (each(while_asking), each(while_asking))
+  play(() => {
+    var scene = Scene.new()
+    scene.do_all(asking)
+    _ = scene.race([first, second], gap: 1s)
+    for step in [Step.reserve(:wiring, 13), :reserve(:ceiling, 9)] { _ = scene.race([step]) }
+  })
+}
+
+// What may follow once the ceiling is reserved from 9 to 11, with a yes from each flat to the way
+// in that it doesn't offer.
+const after_yeses: List<Step> = [
+  :cancel(:ceiling),
+  :withdraw(:ceiling, 2),
+  :reserve(:ceiling, 10),
+  :set_entry(:ceiling, 1, :home),
+  :set_entry(:ceiling, 2, :key),
+  :offer(1, 10, 11, :key),
+  :offer(1, 10, 11, :home),
+  :offer(1, 9, 11, :key),
+  :take_back(1, 10),
+  :answer(:wiring, 1, false, :no),
+]
+
+// With the clock 26 hours fast that visit is under way, and with 27 it's over.
+test "whatever follows, a yes lets in its own visit in the way that was said, and no other" {
+  set_time_limit(10m)
+  (error, first, second) = (each(0, 26, 27), each(after_yeses), each(after_yeses))
+  play(() => {
+    var scene = Scene.new()
+    scene.do_all(asking + [Step.answer(:ceiling, 2, false, :home), :reserve(:ceiling, 9)].list())
+    scene.pass(error)
+    for step in [first, second] { _ = scene.race([step]) }
+    scene.pass(-error)
+    for step in [Step.cancel(:ceiling), :reserve(:tap, 10)] { _ = scene.race([step]) }
+  })
+}
+
+// Each input runs the tasks in another order.
+test "of a no and a reservation that race, just one is accepted" (_order: u32) {
+  set_time_limit(5m)
+  play(() => {
+    var scene = Scene.new()
+    scene.do_all(asking)
+    var steps: List<Step> = [:answer(:ceiling, 1, false, :no), :reserve(:ceiling, 9)]
+    if Sim.below(2) == 1 { steps.reverse() }
+    steps.push(:answer(:ceiling, 2, false, :home))
+    accepted = scene.race(steps, gap: 1ms * Sim.below(3))
+    expect accepted[0] != accepted[1]
   })
 }
 
@@ -242,6 +328,21 @@ fn Scene.prepare(self, step: Step) -> Attempt? {
     }
     :move_out(flat) =>
       (none, Server.people.move_out(@tenants[flat - 1].send(Server.people.tenants())[0].id))
+    :ask(fault, first, second) => {
+      starts: requests.Starts = if second is some(hour) {
+        [requests.at(first, day: 3), requests.at(hour, day: 3)]
+      } else {
+        [requests.at(first, day: 3)]
+      }
+
+      (none, Server.requests.ask(Seen.of(@details(fault).plan), starts))
+    }
+    :answer(fault, flat, is_second, answer) => {
+      (request_id, index) = (try @details(fault).request?.request_id, if is_second { 1 } else { 0 })
+      (flat, Server.replies.give(@repairs[Int(fault)], request_id, index, answer))
+    }
+    :drop(fault) =>
+      (none, Server.requests.drop(@repairs[Int(fault)], try @details(fault).request?.request_id))
   }
 
   Attempt { step, sender: if flat is some(own) { @tenants[own - 1] } else { @owner }, call }
@@ -255,19 +356,32 @@ fn Scene.visit_id(self, fault: Fault) -> Text? { @details(fault).visits.last()?.
 
 // ## What everyone is shown
 
-// A line for each visit, offer and closed repair that the landlord or a tenant is shown.
+// A line for each visit, offer, asked time and closed repair that the landlord or a tenant is
+// shown.
 fn Scene.screens(self) -> List<Text> {
   var lines = List<Text>()
   for fault in Fault.all {
     details = @details(fault)
     if details.is_closed { lines.push("{fault.name} is closed") }
     for card in details.visits { lines.push(card_line("landlord", card)) }
+    request = details.request else continue
+    for it in request.times {
+      said = it.flats.map(flat => Text(flat.answer?.name else "-")).join(" ")
+      lines.push("{fault.name} at {it.slot.from / 60} has {said}, ready {it.is_ready}")
+    }
   }
 
   for flat in all_flats {
     resident = copy @tenants[flat - 1]
     for card in resident.send(Server.agenda.mine()).coming {
       lines.push(card_line("t{flat}", card))
+    }
+
+    for card in resident.send(Server.request_cards.mine()) {
+      for it in card.times {
+        said = Text(it.answer?.name else "-")
+        lines.push("t{flat} is asked {card.job.title} {it.slot.from / 60} {said} {it.may_answer}")
+      }
     }
 
     for it in offered_times(resident) {
@@ -293,6 +407,20 @@ fn screens_for(house: PlainHouse) -> List<Text> {
     for flat in flats { lines.push(plain_line("t{flat}", house, visit, [flat])) }
   }
 
+  for fault, request in house.requests {
+    is_ahead = request.starts.any(from => house.now < from + fault.hours)
+    for from in request.starts {
+      said = fault.flats().map(flat => Text(request.answers.get((flat, from))?.name else "-"))
+      lines.push(
+        "{fault.name} at {from} has {said.join(" ")}, ready {house.could_reserve(fault, from)}"
+      )
+      if not is_ahead { continue }
+      for i, flat in fault.flats() {
+        lines.push("t{flat} is asked {fault.name} {from} {said[i]} {house.has_notice(flat, from)}")
+      }
+    }
+  }
+
   for flat in all_flats {
     for run in house.runs(flat) {
       Run { from, to, mark } = run
@@ -310,7 +438,7 @@ fn plain_line(
   flats: [Flat],
 ) -> Text {
   ways = flats.map(flat => {
-    entry = house.entry(flat, visit.from, visit.to) else panic("a visit to come is on offer")
+    entry = house.way_in(flat, visit) else panic("a visit to come is on offer")
     Text("{flat} {entry.name} {visit.awaited.has(flat)}")
   })
 
