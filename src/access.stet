@@ -6,7 +6,7 @@ import server/members { Member }
 import server/private_rows
 import ../share/flat { Flat, all_flats }
 import ./periods { Offer }
-import ./request { Replies, Request }
+import ./request { Question, Replies, Request }
 import ./roles { landlord_rank }
 import ./state { Notice, Repair, Side, State }
 import ./tenancy { Tenancy }
@@ -101,10 +101,19 @@ pub fn keys_lent(db: State, viewer: Viewer, flat: Flat) -> List<Text> {
 
 // A flat's answers to asked times. It's empty for a neighbour.
 pub fn replies(db: State, viewer: Viewer, flat: Flat) -> Replies {
-  claim if viewer.tenancy is some(tenancy) and tenancy.flat != flat {
-    result.is_empty()
+  claim every question: Question {
+    if viewer.tenancy is some(tenancy) and tenancy.flat != flat {
+      result.get(question) is none
+    } else {
+      result.get(question) == db.reply(flat, question)
+    }
+  }
+
+  // A loop over it goes in the same order each time, which privacy.stet needs to know.
+  claim if viewer.may_see(flat) and db.replies.row(flat) is some(row) {
+    row.read(private_rows.read_as(row.owner)) is some(saved) and identical(result, saved)
   } else {
-    result == db.replied(flat)
+    identical(result, Map())
   }
 
   if not viewer.may_see(flat) { return Map() }

@@ -5,6 +5,7 @@ import ../share/entry { Entry }
 import ./access
 import ./lent_keys
 import ./offers
+import ./past_visits
 import ./periods { Offer, adds_only, is_offered }
 import ./roles { landlord_rank }
 import ./state { State }
@@ -70,8 +71,8 @@ export mutation set_entry(user: User, edit db: State, edit tx: Tx, visit_id: Tex
       and it.ending is none
       and (is_offered(db.offered(own.flat), it.period, entry)
         or (entry is :key and db.lent_for(own.flat).has(visit_id))
-        or it.entry_by_yes(db.replied(own.flat)) == some(entry))
-      and if it.entry_by_yes(db.replied(own.flat)) is some(said) { said == entry }
+        or db.yes_to(own.flat, it) == some(entry))
+      and if db.yes_to(own.flat, it) is some(said) { said == entry }
   }
 
   // It lets nobody in at any other time, and lends the key for no other visit.
@@ -94,12 +95,22 @@ export mutation set_entry(user: User, edit db: State, edit tx: Tx, visit_id: Tex
       and db.tenancies.row(user.id) is some(own)
       and db.visits.row(visit_id) is some(it) {
     was_lent = (old db).lent_for(own.flat).has(visit_id)
-    yes = it.entry_by_yes((old db).replied(own.flat))
+    yes = (old db).yes_to(own.flat, it)
     if lent_keys.entry_for((old db).offered(own.flat), was_lent, yes, it.period) == some(:key) {
       identical(db, old db)
     } else {
       every kept in db.offered(own.flat) { not kept.period.overlaps(it.period) }
     }
+  }
+
+  // The proofs of the rules go by these two.
+  claim if succeeds and db.tenancies.row(user.id) is some(own) {
+    offers.adds_no_answer(old db, db, own.flat)
+      and (identical(db, old db) or offers.is_own_change(old db, db, own.flat, tx.now))
+  }
+
+  claim if succeeds and past_visits.all_could_go_ahead(old db) {
+    past_visits.coming_are_sound(db, tx.now)
   }
 
   viewer = access.viewer(db, user)

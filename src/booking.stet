@@ -2,7 +2,6 @@
 import calls { Seen }
 import time
 import server/backend { Staff, Tx }
-import ../share/answer { Answer }
 import ../share/flat { Flat }
 import ../share/job { Job }
 import ../share/notice_hours { notice_text }
@@ -10,10 +9,12 @@ import ../share/slot { ClockTime }
 import ./access { Viewer }
 import ./finder { Door, Obstacle }
 import ./house_clock { HouseClock }
+import ./past_visits
 import ./periods { Period, covers }
-import ./request { Question, Reply }
+import ./request { Question, Replies, Reply, Request }
 import ./state { Repair, State }
 import ./visit { Ending, Visit, Yes }
+import ./visit_rules
 
 // What the landlord had in front of them. With the count of visits here, a screen that's out of
 // date can't move a visit that it never showed.
@@ -49,6 +50,13 @@ export mutation reserve(
     }
   }
 
+  // A flat's yes to that time sets its way in, and is the fresh one that a later visit needs.
+  claim every id: Text {
+    if (old db).visits.row(id) is none and db.visits.row(id) is some(visit) {
+      has_yeses(old db, visit)
+    }
+  }
+
   // No other repair loses its visit.
   claim every id: Text {
     if (old db).visits.row(id) is some(other) and other.repair_id != seen.value.repair_id {
@@ -56,11 +64,35 @@ export mutation reserve(
     }
   }
 
+  // The proofs of the rules go by these two.
+  claim every id: Text {
+    every other_id: Text {
+      if (old db).visits.row(id) is none
+          and db.visits.row(id) is some(visit)
+          and db.visits.row(other_id) is some(other)
+          and other_id != id
+          and other.is_standing(tx.now) {
+        not visit_rules.clash(visit, other)
+      }
+    }
+  }
+
+  claim if succeeds and past_visits.all_could_go_ahead(old db) {
+    past_visits.coming_are_sound(db, tx.now)
+  }
+
   visit = checked_visit(db, landlord, seen, day, from, tx.now)
   replaced = db.visits_for(visit.repair_id, tx.now)
   db.call_off(replaced, Ending { cause: :time_changed, by: tx.user_id, at: tx.now })
   db.requests.remove(visit.repair_id)
   db.visits.insert(tx.new_id(), visit)
+
+  // No flat's permission has changed.
+  prove every flat: Flat {
+    every id: Text {
+      every it: Visit { db.admits(flat, id, it) == (old db).admits(flat, id, it) }
+    }
+  }
 }
 
 // The visit that the landlord asked for, if it can be reserved.
@@ -75,6 +107,13 @@ fn checked_visit(
   claim succeeds == may_reserve(db, seen.value, day, from, now)
   claim if succeeds {
     is_as_chosen(db, result, seen.value, day, from) and result.is_standing(now)
+  }
+
+  claim if succeeds { has_yeses(db, result) }
+  claim every id: Text {
+    if succeeds {
+      every flat in result.flats { db.admits(flat, id, result) }
+    }
   }
 
   repair_id = seen.value.repair_id
@@ -104,6 +143,21 @@ fn checked_visit(
 }
 
 fn yeses_to(db: State, viewer: Viewer, flats: [Flat], question: Question) -> List<Yes> {
+  claim every yes in result {
+    db.reply(yes.flat, question) is some(reply)
+      and reply.answer is not :no
+      and reply.by == yes.by
+      and reply.at == yes.at
+  }
+
+  claim every flat in flats {
+    if viewer.may_see(flat)
+        and db.reply(flat, question) is some(reply)
+        and reply.answer is not :no {
+      any yes in result { yes.flat == flat }
+    }
+  }
+
   flats.filter_map(flat => {
     Reply { answer, by, at } = try access.replies(db, viewer, flat).get(question)
     if answer is :no { none } else { Yes { flat, by, at } }
@@ -124,6 +178,14 @@ spec fn is_as_chosen(db: State, visit: Visit, plan: Plan, day: time.Date, from: 
     and HouseClock(db.house).moment(day, from) returns start
     and visit.period.start == start
     and visit.ending is none
+}
+
+spec fn has_yeses(db: State, visit: Visit) -> Bool {
+  every flat in visit.flats {
+    said = db.answer(flat, visit.repair_id, visit.period)?.entry()
+    db.yes_to(flat, visit) == said
+      and visit.yeses.any(yes => yes.flat == flat) == (said is not none)
+  }
 }
 
 // Whether the plan is up to date, and the time suits every flat and isn't the visit's already.
@@ -163,19 +225,30 @@ fn check_flat(db: State, viewer: Viewer, repair_id: Str, flat: Flat, period: Per
   fail calls.invalid(explain(db, flat, obstacle))
 }
 
-spec fn suits(db: State, repair_id: Str, flat: Flat, period: Period, now: Moment) -> Bool {
-  period.start - now >= db.notice(flat).duration()
-    and db.answer(flat, repair_id, period) != some(:no)
-    and (covers(db.offered(flat), period) or db.answer(flat, repair_id, period) is not none)
-    and every id: Text {
-      if db.visits.row(id) is some(other) and other.is_standing(now) and other.flats.has(flat) {
-        other.repair_id == repair_id or not other.period.overlaps(period)
-      }
+// The flat has said yes, or has offered the time and not answered.
+pub spec fn suits(db: State, repair_id: Str, flat: Flat, period: Period, now: Moment) -> Bool {
+  is_free(db, repair_id, flat, period, now)
+    and if db.answer(flat, repair_id, period) is some(answer) {
+      answer is not :no
+    } else {
+      covers(db.offered(flat), period)
     }
+}
+
+// Whether the flat's notice and its other visits allow it.
+pub spec fn is_free(db: State, repair_id: Str, flat: Flat, period: Period, now: Moment) -> Bool {
+  period.start - now >= db.notice(flat).duration() and every id: Text {
+    if db.visits.row(id) is some(other) and other.is_standing(now) and other.flats.has(flat) {
+      other.repair_id == repair_id or not other.period.overlaps(period)
+    }
+  }
 }
 
 // Why a flat's notice or another visit doesn't allow this time, or none if they all do.
 pub fn ruled_out(db: State, doors: [Door], period: Period, now: Moment) -> Text? {
+  claim (result is none)
+    == every door in doors { door.obstacle(period, now) is not some(:too_soon | :taken) }
+
   for door in doors {
     if door.obstacle(period, now) is some(obstacle) and obstacle is :too_soon | :taken {
       return explain(db, door.flat, obstacle)
@@ -197,36 +270,60 @@ fn explain(db: State, flat: Flat, obstacle: Obstacle) -> Text {
 
 // The job's flats, leaving out any that the viewer may not see.
 pub fn doors(db: State, viewer: Viewer, repair_id: Str, job: Job, now: Moment) -> List<Door> {
+  claim if viewer.is_landlord() {
+    (every found in result {
+      job.flats.has(found.flat) and is_true(db, found, repair_id, now)
+    })
+      and every flat in job.flats {
+        any found in result { found.flat == flat }
+      }
+  }
+
   job.flats.filter(flat => viewer.may_see(flat)).map(flat => door(db, viewer, repair_id, flat, now))
 }
 
 // A repair's own visit isn't in its way, since a new one would replace that.
 fn door(db: State, viewer: Viewer, repair_id: Str, flat: Flat, now: Moment) -> Door {
+  claim result.flat == flat
+  claim if viewer.is_landlord() { is_true(db, result, repair_id, now) }
+
   others = db.visits_to(flat, now).values().filter(other => other.repair_id != repair_id)
-  answers = answers_for(db, viewer, repair_id, flat)
+  (yeses, noes) = answered(db.requests.get(repair_id), access.replies(db, viewer, flat), repair_id)
   Door {
     flat,
     offers: access.offers(db, viewer, flat),
     notice: db.notice(flat).duration(),
     busy: others.map(other => other.period),
-    yeses: answers.filter((_, answer) => answer is not :no).keys(),
-    noes: answers.filter((_, answer) => answer is :no).keys(),
+    yeses,
+    noes,
   }
 }
 
-// What a flat has said about each time in the repair's request.
-pub fn answers_for(db: State, viewer: Viewer, repair_id: Str, flat: Flat) -> Map<Period, Answer> {
-  claim if viewer.may_see(flat) {
-    every period: Period { result.get(period) == db.answer(flat, repair_id, period) }
+// The asked times that a flat has said yes to, and no to.
+fn answered(request: Request?, replies: Replies, repair_id: Str) -> (List<Period>, List<Period>) {
+  claim every period: Period {
+    said = if request is some(it) and it.times.has(period) {
+      it.answer(replies, repair_id, period)
+    } else {
+      none
+    }
+
+    result.0.has(period) == (said is some(:home | :key))
+      and result.1.has(period) == (said is some(:no))
   }
 
-  request = db.requests.get(repair_id) else return Map()
-  replies = access.replies(db, viewer, flat)
-  var answers = Map<Period, Answer>()
-  for period in request.times {
-    question = Question { repair_id, request_id: request.id, period }
-    if replies.get(question) is some(reply) { answers[period] = reply.answer }
-  }
+  asked = request else return ([], [])
+  (
+    asked.times.filter(it => asked.answer(replies, repair_id, it) is some(:home | :key)),
+    asked.times.filter(it => asked.answer(replies, repair_id, it) is some(:no)),
+  )
+}
 
-  answers
+// Whether the door's obstacles are just those that its flat has for this repair.
+pub spec fn is_true(db: State, door: Door, repair_id: Str, now: Moment) -> Bool {
+  every period: Period {
+    (door.obstacle(period, now) is none) == suits(db, repair_id, door.flat, period, now)
+      and (door.obstacle(period, now) is some(:too_soon | :taken))
+        != is_free(db, repair_id, door.flat, period, now)
+  }
 }

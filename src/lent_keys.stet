@@ -36,13 +36,14 @@ pub fn entry_for(offers: [Offer], is_key_lent: Bool, yes: Entry?, period: Period
 pub fn hours(db: State, viewer: Viewer, flat: Flat, now: Moment) -> List<Offer> {
   (offers, lent) = (access.offers(db, viewer, flat), access.keys_lent(db, viewer, flat))
   replies = access.replies(db, viewer, flat)
-  db.visits_to(flat, now)
-    .filter_map((id, visit) => {
-      yes = visit.entry_by_yes(replies)
-      if yes is none and not lent.has(id) { return none }
-      Offer { period: visit.period, entry: yes else :key }
+  var visits = db.visits_to(flat, now)
+  visits.retain((id, visit) => lent.has(id) or visit.entry_by_yes(replies) is not none)
+  visits.values().flat_map(visit => {
+    not_on_offer(offers, Offer {
+      period: visit.period,
+      entry: visit.entry_by_yes(replies) else :key,
     })
-    .flat_map(allowed => not_on_offer(offers, allowed))
+  })
 }
 
 // Any part of the visit that the flat has offered with the same way in is just an ordinary offer.

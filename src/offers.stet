@@ -11,8 +11,9 @@ import ./calendar { OfferedTime }
 import ./house_clock { HouseClock }
 import ./lent_keys { admits, entry_for }
 import ./news
+import ./past_visits
 import ./periods { Offer, Period, adds_only, covers }
-import ./request { Replies }
+import ./request { Question, Replies }
 import ./state { State }
 import ./visit { Ending, Visit }
 
@@ -43,19 +44,33 @@ pub fn put_in(edit db: State, edit tx: Tx, viewer: Viewer, flat: Flat, added: [O
   claim if succeeds { adds_only((old db).offered(flat), added, db.offered(flat)) }
   claim every id in db.lent_for(flat) { (old db).lent_for(flat).has(id) }
   claim every id: Text { db.visits.row(id) == (old db).visits.row(id) }
+  claim adds_no_answer(old db, db, flat)
+  claim if succeeds { is_own_change(old db, db, flat, tx.now) }
+  claim if (old db).is_valid() { db.is_valid() }
 
-  earlier = access.offers(db, viewer, flat)
-  var offers = copy earlier, replies = access.replies(db, viewer, flat)
-
-  // The other way in ends a visit's yes. The offers that it outranked mustn't step in for the rest.
-  for question in db.reserved_questions() {
-    said = replies.get(question)?.answer.entry() else continue
-    if added.any(offer => offer.entry != said and offer.period.overlaps(question.period)) {
-      replies.swap_remove(question)
-      offers = periods.without(offers, question.period)
+  // A yes with the other way in gives way.
+  claim every id: Text {
+    if succeeds
+        and db.visits.row(id) is some(visit)
+        and visit.can_stand()
+        and db.yes_to(flat, visit) is some(said) {
+      every offer in added {
+        offer.entry == said or not offer.period.overlaps(visit.period)
+      }
     }
   }
 
+  earlier = access.offers(db, viewer, flat)
+  var replies = access.replies(db, viewer, flat)
+
+  // The other way in ends a visit's yes. The offers that it outranked mustn't step in for the rest.
+  overruled = db.reserved_questions().filter(question => {
+    replies.get(question)?.answer.entry() is some(said)
+      and added.any(offer => offer.entry != said and offer.period.overlaps(question.period))
+  })
+
+  replies.retain((question, _) => not overruled.has(question))
+  var offers = periods.without_all(earlier, overruled.map(question => question.period))
   for at, offer in added {
     invariant adds_only(earlier, added[..at], offers)
     invariant if periods.in_order(earlier) { periods.in_order(offers) }
@@ -70,6 +85,14 @@ pub fn put_in(edit db: State, edit tx: Tx, viewer: Viewer, flat: Flat, added: [O
 
 // Allows the key for this visit alone, unless that's its way in already.
 pub fn lend_key(edit db: State, edit tx: Tx, viewer: Viewer, flat: Flat, id: Str, visit: Visit) {
+  claim every other: Text { db.visits.row(other) == (old db).visits.row(other) }
+  claim adds_no_answer(old db, db, flat)
+  claim if succeeds {
+    identical(db, old db) or is_own_change(old db, db, flat, tx.now)
+  }
+
+  claim if succeeds and viewer.may_see(flat) { db.yes_to(flat, visit) is none | some(:key) }
+
   earlier = access.offers(db, viewer, flat)
   var lent = access.keys_lent(db, viewer, flat), replies = access.replies(db, viewer, flat)
   yes = visit.entry_by_yes(replies)
@@ -93,6 +116,15 @@ fn review_ways_in(
   lent: [Text],
   replies: Replies,
 ) {
+  claim every id: Text {
+    if succeeds
+        and db.visits.row(id) is some(it)
+        and it.is_standing(tx.now)
+        and it.flats.has(flat) {
+      admits(offers, lent.has(id), it.entry_by_yes(replies), it.period)
+    }
+  }
+
   (earlier, lent_earlier) = (access.offers(db, viewer, flat), access.keys_lent(db, viewer, flat))
   replies_earlier = access.replies(db, viewer, flat)
   for id, visit in db.visits_to(flat, tx.now) {
@@ -135,6 +167,15 @@ export mutation take_back(user: User, edit db: State, edit tx: Tx, seen: Seen<Of
     }
   }
 
+  // The proofs of the rules go by these two.
+  claim if succeeds and db.tenancies.row(user.id) is some(own) {
+    is_own_change(old db, db, own.flat, tx.now)
+  }
+
+  claim if succeeds and past_visits.all_could_go_ahead(old db) {
+    past_visits.coming_are_sound(db, tx.now)
+  }
+
   viewer = access.viewer(db, user)
   flat = viewer.own_flat()
   offer = offer_as_seen(db, viewer, flat, seen, tx.now)
@@ -171,12 +212,7 @@ pub fn take_out(
   reason: Str = "",
 ) {
   claim is_taken_out(old db, db, flat, gap)
-  claim every id: Text {
-    if db.visits.row(id) is some(visit) and visit.is_standing(tx.now) and visit.flats.has(flat) {
-      db.admits(flat, id, visit)
-    }
-  }
-
+  claim is_own_change(old db, db, flat, tx.now)
   claim every id: Text {
     db.visits.row(id) == (old db).visits.row(id)
       or ((old db).visits.row(id) is some(was)
@@ -210,11 +246,43 @@ pub spec fn is_taken_out(before: State, after: State, flat: Flat, gap: Period) -
     not kept.period.overlaps(gap)
       and periods.is_offered(before.offered(flat), kept.period, kept.entry)
   })
-    and every id in after.lent_for(flat) {
+    and (every id in after.lent_for(flat) {
       before.lent_for(flat).has(id)
         and before.visits.row(id) is some(visit)
         and not visit.period.overlaps(gap)
+    })
+    and adds_no_answer(before, after, flat)
+    and every question: Question {
+      if after.reply(flat, question) is some(reply) and question.period.overlaps(gap) {
+        reply.answer is :no
+      }
     }
+}
+
+// Whether no other flat's rows have changed, and this one lets in each visit that it has to come.
+pub spec fn is_own_change(before: State, after: State, flat: Flat, now: Moment) -> Bool {
+  after.offers.differs_only_at(before.offers, flat)
+    and after.lent_keys.differs_only_at(before.lent_keys, flat)
+    and after.replies.differs_only_at(before.replies, flat)
+    and after.visits.has_same_origin(before.visits)
+    and (every other: Flat {
+      every id: Text {
+        every visit: Visit {
+          other == flat or after.admits(other, id, visit) == before.admits(other, id, visit)
+        }
+      }
+    })
+    and every id: Text {
+      if after.visits.row(id) is some(visit) and visit.is_standing(now) and visit.flats.has(flat) {
+        after.admits(flat, id, visit)
+      }
+    }
+}
+
+pub spec fn adds_no_answer(before: State, after: State, flat: Flat) -> Bool {
+  every question: Question {
+    if after.reply(flat, question) is some(reply) { before.reply(flat, question) == some(reply) }
+  }
 }
 
 // Saves a flat's offers, lent keys and answers for one of its tenants, and withdraws from any visit
@@ -229,6 +297,11 @@ pub fn replace(
   reason: Str = "",
 ) {
   claim every id in db.lent_for(flat) { lent.has(id) }
+  claim every question: Question {
+    db.reply(flat, question) == replies.get(question)
+      or (db.reply(flat, question) is none and not db.is_asking(question))
+  }
+
   claim every offer in db.offered(flat) { offers.has(offer) }
   claim every offer in offers {
     if tx.now < offer.period.end { db.offered(flat).has(offer) }
@@ -245,8 +318,7 @@ pub fn replace(
   }
 
   claim if periods.in_order(offers) { periods.in_order(db.offered(flat)) }
-  claim db.offers.differs_only_at(old db.offers, flat)
-  claim db.lent_keys.differs_only_at(old db.lent_keys, flat)
+  claim is_own_change(old db, db, flat, tx.now)
   claim every id: Text {
     db.visits.row(id) == (old db).visits.row(id)
       or ((old db).visits.row(id) is some(was)
@@ -257,12 +329,6 @@ pub fn replace(
           ..was,
           ending: Ending { cause: :withdrawn(flat), by: tx.user_id, at: tx.now, reason },
         }))
-  }
-
-  claim every id: Text {
-    if db.visits.row(id) is some(visit) and visit.is_standing(tx.now) and visit.flats.has(flat) {
-      db.admits(flat, id, visit)
-    }
   }
 
   var left_out = db.visits_to(flat, tx.now)
@@ -294,8 +360,21 @@ pub fn replace(
 
 // The answers to a request that has ended count for nothing, unless a visit was reserved on them.
 fn replies_still_needed(db: State, replies: Replies) -> Replies {
+  claim every question: Question {
+    result.get(question) == replies.get(question)
+      or (result.get(question) is none and not db.is_asking(question))
+  }
+
+  claim every id: Text {
+    if db.visits.row(id) is some(visit) and visit.can_stand() {
+      visit.entry_by_yes(result) == visit.entry_by_yes(replies)
+    }
+  }
+
   reserved = db.reserved_questions()
-  replies.filter((question, _) => db.is_asking(question) or reserved.has(question))
+  var needed = copy replies
+  needed.retain((question, _) => db.is_asking(question) or reserved.has(question))
+  needed
 }
 
 // A visit that's inside an ordinary offer again mustn't fall back on a lent key later.

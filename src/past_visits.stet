@@ -22,6 +22,9 @@ pub fn keep_unsound_visits_over(before: State, edit db: State, now: Moment) {
     }
   }
 
+  claim if coming_are_sound(old db, now) { all_could_go_ahead(db) }
+
+  proof visit_rules.clash_is_mutual()
   var unsound = db.revivable_visits(now)
   unsound.retain(
     (id, visit) => not is_sound(db, id, visit) or is_edited(before, db, visit.repair_id)
@@ -75,5 +78,22 @@ spec fn could_go_ahead(db: State, id: Str, visit: Visit) -> Bool {
 pub spec fn all_could_go_ahead(db: State) -> Bool {
   every id: Text {
     if db.visits.row(id) is some(visit) and visit.can_stand() { could_go_ahead(db, id, visit) }
+  }
+}
+
+// A mutation's share of that. `keep_unsound_visits_over` then deals with the visits that are over.
+pub spec fn coming_are_sound(db: State, now: Moment) -> Bool {
+  every id: Text {
+    if db.visits.row(id) is some(visit) and visit.is_standing(now) {
+      db.repairs.row(visit.repair_id) is some(repair)
+        and not repair.is_closed
+        and visit.is_for(repair.job)
+        and (every flat in visit.flats { db.admits(flat, id, visit) })
+        and every other_id: Text {
+          if db.visits.row(other_id) is some(other) and other_id != id and other.is_standing(now) {
+            not clash(visit, other)
+          }
+        }
+    }
   }
 }

@@ -18,6 +18,8 @@ pub fn Period.overlaps(self, other: Period) -> Bool {
   @start < other.end and other.start < @end
 }
 
+pub spec fn Period.includes(self, moment: Moment) -> Bool { @start <= moment < @end }
+
 // Whether `period` lies wholly inside one of the offers.
 pub fn covers(offers: [Offer], period: Period) -> Bool {
   claim result == any offer in offers {
@@ -108,22 +110,62 @@ pub fn without(offers: [Offer], gap: Period) -> List<Offer> {
 
 // Takes `gap` out of the offers, apart from any of it that's in one of `spared`.
 pub fn without_except(offers: [Offer], gap: Period, spared: [Period]) -> List<Offer> {
-  var pieces: List<Period> = [gap]
-  for period in spared { pieces = pieces.flat_map(piece => piece.outside(period)) }
-
-  var kept = offers.list()
-  for piece in pieces { kept = without(kept, piece) }
-  kept
-}
-
-fn Period.outside(self, other: Period) -> List<Period> {
-  var parts = List<Period>()
-  if @start < other.start {
-    parts.push(Period { start: @start, end: min(@end, other.start) })
+  claim if in_order(offers) { in_order(result) }
+  claim every kept in result { is_offered(offers, kept.period, kept.entry) }
+  claim every kept in result {
+    every moment: Moment {
+      if kept.period.includes(moment) and gap.includes(moment) {
+        any period in spared { period.includes(moment) }
+      }
+    }
   }
 
-  if other.end < @end {
-    parts.push(Period { start: max(@start, other.end), end: @end })
+  var pieces: List<Period> = [gap]
+  for at, period in spared {
+    invariant every moment: Moment {
+      (any piece in pieces { piece.includes(moment) })
+        == (gap.includes(moment) and every done in spared[..at] { not done.includes(moment) })
+    }
+
+    pieces = outside(pieces, period)
+  }
+
+  without_all(offers, pieces)
+}
+
+pub fn without_all(offers: [Offer], gaps: [Period]) -> List<Offer> {
+  claim if in_order(offers) { in_order(result) }
+  claim every kept in result { is_offered(offers, kept.period, kept.entry) }
+  claim every kept in result {
+    every gap in gaps { not kept.period.overlaps(gap) }
+  }
+
+  var left = offers.list()
+  for at, gap in gaps {
+    invariant if in_order(offers) { in_order(left) }
+    invariant every kept in left { is_offered(offers, kept.period, kept.entry) }
+    invariant every kept in left {
+      every done in gaps[..at] { not kept.period.overlaps(done) }
+    }
+
+    left = without(left, gap)
+  }
+
+  left
+}
+
+// The parts of these periods that aren't in `other`.
+fn outside(periods: [Period], other: Period) -> List<Period> {
+  claim every moment: Moment {
+    (any part in result { part.includes(moment) })
+      == (not other.includes(moment) and any period in periods { period.includes(moment) })
+  }
+
+  var parts = List<Period>()
+  for period in periods {
+    Period { start, end } = period
+    if start < other.start { parts.push(Period { start, end: min(end, other.start) }) }
+    if other.end < end { parts.push(Period { start: max(start, other.end), end }) }
   }
 
   parts

@@ -27,6 +27,17 @@ pub fn Progress.has_only_noes(self) -> Bool {
 pub fn of(db: State, viewer: Viewer, repair_id: Str, now: Moment) -> Progress? {
   claim if result is not none { viewer.is_landlord() }
 
+  // A time is ready just when it suits every flat, which is what a reservation goes by.
+  claim if result is some(shown) {
+    db.requests.row(repair_id) is some(asked)
+      and db.repairs.row(repair_id) is some(it)
+      and shown.times.size == asked.times.size
+      and every i in 0..asked.times.size {
+        shown.times[i].is_ready
+          == every flat in it.job.flats { booking.suits(db, repair_id, flat, asked.times[i], now) }
+      }
+  }
+
   if not viewer.is_landlord() { return none }
   (request, repair) = (try db.requests.get(repair_id), try db.repairs.get(repair_id))
   (doors, clock) = (booking.doors(db, viewer, repair_id, repair.job, now), HouseClock(db.house))
@@ -34,7 +45,7 @@ pub fn of(db: State, viewer: Viewer, repair_id: Str, now: Moment) -> Progress? {
     slot: clock.slot(period),
     flats: doors.map(door => FlatAnswer {
       flat: door.flat,
-      answer: copy booking.answers_for(db, viewer, repair_id, door.flat).get(period),
+      answer: request.answer(access.replies(db, viewer, door.flat), repair_id, period),
       is_offered: covers(door.offers, period),
     }),
     is_ready: doors.all(door => door.obstacle(period, now) is none),

@@ -2,12 +2,14 @@
 import calls
 import server/backend { Tx, User }
 import ../share/answer { Answer }
+import ../share/flat { Flat }
 import ./access
 import ./news
 import ./offers
 import ./request { Question, Reply }
+import ./roles { landlord_rank }
 import ./state { State }
-import ./periods
+import ./periods { Period }
 
 // `index` is the time's place in the request. Those never change, however old the tenant's screen
 // is.
@@ -20,6 +22,25 @@ export mutation give(
   index: Int,
   answer: Answer,
 ) {
+  // The rules would all hold if every answer were refused. Nothing of a neighbour's comes into
+  // this.
+  claim succeeds == may_answer(old db, user, repair_id, request_id, index, tx.now)
+  claim if succeeds {
+    db.tenancies.row(user.id) is some(own)
+      and db.requests.row(repair_id)?.times.get(index) is some(asked)
+      and db.answer(own.flat, repair_id, asked) == some(answer)
+      and (every question: Question {
+        question == Question { repair_id, request_id, period: asked }
+          or db.reply(own.flat, question) is none
+          or db.reply(own.flat, question) == (old db).reply(own.flat, question)
+      })
+      and if answer is :no {
+        is_off_offer(old db, db, own.flat, asked, tx.now)
+      } else {
+        has_same_offers(old db, db, own.flat, tx.now)
+      }
+  }
+
   viewer = access.viewer(db, user)
   flat = viewer.own_flat()
   request = access.request(db, viewer, repair_id, request_id)
@@ -38,4 +59,46 @@ export mutation give(
   earlier = copy db
   offers.replace(edit db, edit tx, flat, offered, access.keys_lent(db, viewer, flat), replies)
   news.tell_of_answer(earlier, db, edit tx, repair_id)
+}
+
+spec fn may_answer(
+  db: State,
+  user: User,
+  repair_id: Str,
+  request_id: Str,
+  index: Int,
+  now: Moment,
+) -> Bool {
+  user.role < landlord_rank
+    and db.tenancies.row(user.id) is some(own)
+    and db.repairs.row(repair_id) is some(repair)
+    and repair.job.flats.has(own.flat)
+    and db.requests.row(repair_id) is some(request)
+    and request.id == request_id
+    and 0 <= index < request.times.size
+    and request.times[index].start - now >= db.notice(own.flat).duration()
+}
+
+// Apart from those that are over, which any change may drop.
+spec fn has_same_offers(before: State, after: State, flat: Flat, now: Moment) -> Bool {
+  (every offer in after.offered(flat) { before.offered(flat).has(offer) })
+    and every offer in before.offered(flat) {
+      offer.period.end <= now or after.offered(flat).has(offer)
+    }
+}
+
+// Whether nothing new is on offer, and no moment of `gap` is unless the flat has a visit then.
+spec fn is_off_offer(before: State, after: State, flat: Flat, gap: Period, now: Moment) -> Bool {
+  every kept in after.offered(flat) {
+    periods.is_offered(before.offered(flat), kept.period, kept.entry) and every moment: Moment {
+      if kept.period.includes(moment) and gap.includes(moment) {
+        any id: Text {
+          before.visits.row(id) is some(visit)
+            and visit.is_standing(now)
+            and visit.flats.has(flat)
+            and visit.period.includes(moment)
+        }
+      }
+    }
+  }
 }

@@ -19,3 +19,8 @@ pub data Question { repair_id: Text, request_id: Text, period: Period }
 
 pub data Reply { answer: Answer, by: Text, at: Moment }
 pub type Replies = Map<Question, Reply>
+
+// What a flat's `replies` say about one of this request's times.
+pub fn Request.answer(self, replies: Replies, repair_id: Str, period: Period) -> Answer? {
+  replies.get(Question { repair_id, request_id: @id, period })?.answer
+}

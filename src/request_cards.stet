@@ -5,7 +5,7 @@ import ../share/job { Job }
 import ../share/slot { Slot }
 import ./access { Viewer }
 import ./house_clock { HouseClock }
-import ./request { Question }
+import ./roles { landlord_rank }
 import ./state { State }
 
 // The answer is the reader's own flat's, and `may_answer` only goes by that flat's notice.
@@ -24,19 +24,37 @@ export query mine(user: User, db: State, now: Now) -> List<RequestCard> {
     }
   }
 
+  // Nobody's flat is asked without their being shown the request.
+  claim every id: Text {
+    if user.role < landlord_rank
+        and db.requests.row(id) is some(request)
+        and not request.has_passed(now)
+        and db.repairs.row(id) is some(repair)
+        and access.is_concerned(db, user, repair.job.flats) {
+      succeeds and any card in result { card.repair_id == id }
+    }
+  }
+
   cards(db, access.viewer(db, user), now)
 }
 
 pub fn cards(db: State, viewer: Viewer, now: Moment) -> List<RequestCard> {
+  claim every card in result {
+    db.requests.row(card.repair_id)?.id == card.id
+      and db.repairs.row(card.repair_id)?.job == card.job
+      and viewer.is_among(card.job.flats)
+  }
+
   flat = viewer.tenancy?.flat else return []
   (clock, replies) = (HouseClock(db.house), access.replies(db, viewer, flat))
+  (requests, notice) = (db.requests.all().to_map(), db.notice(flat))
   access.repairs(db, viewer).filter_map((repair_id, repair) => {
-    request = try db.requests.get(repair_id)
+    request = try requests.get(repair_id)
     if request.has_passed(now) { return none }
     times = request.times.map(period => AskedTime {
       slot: clock.slot(period),
-      answer: replies.get(Question { repair_id, request_id: request.id, period })?.answer,
-      may_answer: db.notice(flat).allows(period, now),
+      answer: request.answer(replies, repair_id, period),
+      may_answer: notice.allows(period, now),
     })
 
     RequestCard { id: request.id, repair_id, job: repair.job, times }

@@ -43,9 +43,10 @@ pub fn reply_to(before: State, flat: Flat, visit: Visit) -> Reply? {
 // So an answer is only ever used for the job that was asked about, by those who were asked.
 pub fn requests_end_when_overtaken(before: State, after: State) -> Bool {
   ends_with_edit = after.repairs.all_changes(before.repairs, (id, old_repair, new_repair) => {
-    (some(was), some(now)) = (old_repair, new_repair) else return not after.requests.has(id)
+    was = old_repair else return true
     not after.requests.has(id)
-      or (was.is_closed == now.is_closed
+      or (new_repair is some(now)
+        and was.is_closed == now.is_closed
         and was.job.title == now.job.title
         and was.job.flats == now.job.flats
         and was.job.minutes == now.job.minutes)

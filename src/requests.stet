@@ -9,7 +9,7 @@ import ./booking { Plan }
 import ./house_clock { HouseClock }
 import ./periods { Period }
 import ./request { Request }
-import ./state { State }
+import ./state { Repair, State }
 
 pub data Start { day: time.Date, from: ClockTime }
 pub type Starts = List<Start> where 1 <= it.size <= 3, "Choose from one to three times."
@@ -26,12 +26,22 @@ export mutation ask(
   // Asking holds no hours, and leaves a visit to come standing.
   claim identical(db, State { ..old db, requests: db.requests })
   claim db.requests.differs_only_at(old db.requests, seen.value.repair_id)
+  claim if succeeds {
+    Plan { repair_id: id, job: seen_job, .. } = seen.value
+    db.repairs.row(id) == some(Repair { job: seen_job, is_closed: false })
+      and db.requests.row(id) is some(request)
+      and request.times.size == starts.size
+      and every period in request.times { may_ask(old db, id, seen_job, period, tx.now) }
+  }
 
   repair_id = seen.value.repair_id
   job = booking.open_job(db, landlord, seen)
   (viewer, clock) = (access.as_landlord(landlord), HouseClock(db.house))
   var times = List<Period>()
-  for start in starts {
+  for done, start in starts {
+    invariant times.size == done
+    invariant every asked in times { may_ask(db, repair_id, job, asked, tx.now) }
+
     period = within_limits(clock, start, job, tx.now)
     if objection(db, viewer, repair_id, job, period, tx.now) is some(reason) {
       fail calls.invalid("{clock.slot(period).text()}: {reason}")
@@ -42,6 +52,16 @@ export mutation ask(
   }
 
   db.requests.put(repair_id, Request { id: tx.new_id(), times: times.sorted_by(it => it.start) })
+}
+
+spec fn may_ask(db: State, repair_id: Str, job: Job, period: Period, now: Moment) -> Bool {
+  period.end - period.start == job.length()
+    and (every flat in job.flats { booking.is_free(db, repair_id, flat, period, now) })
+    and every id: Text {
+      if db.visits.row(id) is some(own) and own.is_standing(now) and own.repair_id == repair_id {
+        own.period != period
+      }
+    }
 }
 
 fn within_limits(clock: HouseClock, start: Start, job: Job, now: Moment) -> Period {
@@ -65,6 +85,10 @@ fn objection(
   period: Period,
   now: Moment,
 ) -> Text? {
+  claim if result is none and viewer.is_landlord() and period.end - period.start == job.length() {
+    may_ask(db, repair_id, job, period, now)
+  }
+
   if db.visits_for(repair_id, now).any((_, visit) => visit.period == period) {
     return "The visit is at that time already."
   }

@@ -8,6 +8,7 @@ import server/private_rows { Private }
 import server/saved_state
 import server/store
 import ../share/answer { Answer }
+import ../share/entry { Entry }
 import ../share/flat { Flat }
 import ../share/house { House }
 import ../share/job { Job }
@@ -16,7 +17,7 @@ import ./lent_keys
 import ./news
 import ./past_visits
 import ./periods { Offer, Period }
-import ./request { Question, Replies, Request }
+import ./request { Question, Replies, Reply, Request }
 import ./request_rules
 import ./roles { landlord_rank }
 import ./rules
@@ -315,22 +316,29 @@ pub spec fn State.lent_for(self, flat: Flat) -> [Text] {
   stored.read(private_rows.read_as(stored.owner)) else []
 }
 
-// A flat's answers to asked times. Code gets them from access.replies.
-pub spec fn State.replied(self, flat: Flat) -> Replies {
-  stored = @replies.row(flat) else return Map()
-  stored.read(private_rows.read_as(stored.owner)) else Map()
+// A flat's saved answer. Code gets them from access.replies.
+pub spec fn State.reply(self, flat: Flat, question: Question) -> Reply? {
+  stored = try @replies.row(flat)
+  replies = try stored.read(private_rows.read_as(stored.owner))
+  copy replies.get(question)
 }
 
 // What a flat says about a time that it's being asked about for this repair.
 pub spec fn State.answer(self, flat: Flat, repair_id: Str, period: Period) -> Answer? {
-  request = @requests.row(repair_id) else return none
+  request = try @requests.row(repair_id)
   if not request.times.has(period) { return none }
-  @replied(flat).get(Question { repair_id, request_id: request.id, period })?.answer
+  @reply(flat, Question { repair_id, request_id: request.id, period })?.answer
+}
+
+// The way in that a flat gave with its yes to this visit's own repair, request and time.
+pub spec fn State.yes_to(self, flat: Flat, visit: Visit) -> Entry? {
+  request_id = try visit.request_id
+  question = Question { repair_id: visit.repair_id, request_id, period: visit.period }
+  (try @reply(flat, question)).answer.entry()
 }
 
 pub spec fn State.admits(self, flat: Flat, id: Str, visit: Visit) -> Bool {
-  yes = visit.entry_by_yes(@replied(flat))
-  lent_keys.admits(@offered(flat), @lent_for(flat).has(id), yes, visit.period)
+  lent_keys.admits(@offered(flat), @lent_for(flat).has(id), @yes_to(flat, visit), visit.period)
 }
 
 // What's true of every State that's saved.

@@ -35,16 +35,6 @@ pub fn Visit.question(self) -> Question? {
 
 // The way in that a flat gave with its yes, if it was asked about this visit's time and said one.
 pub fn Visit.entry_by_yes(self, replies: Replies) -> Entry? {
-  // The rules and the code both call this, so only this claim would notice a mistake in it.
-  claim if result is some(entry) {
-    any question, reply in replies {
-      question.repair_id == @repair_id
-        and question.period == @period
-        and question.request_id == @request_id
-        and reply.answer.entry() == some(entry)
-    }
-  }
-
   (try replies.get(try @question())).answer.entry()
 }
 

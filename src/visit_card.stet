@@ -62,7 +62,7 @@ pub spec fn is_true(db: State, card: VisitCard, now: Moment) -> Bool {
 // The way in is that of the flat's yes to this very time, if it gave one. Otherwise it's on offer
 // to any visit, or else it's the key, and that was lent for this very one.
 spec fn is_permitted(db: State, id: Str, visit: Visit, way_in: WayIn) -> Bool {
-  (offers, yes) = (db.offered(way_in.flat), visit.entry_by_yes(db.replied(way_in.flat)))
+  (offers, yes) = (db.offered(way_in.flat), db.yes_to(way_in.flat, visit))
   visit.flats.has(way_in.flat)
     and way_in.is_awaited == visit.is_waiting_for(way_in.flat)
     and (if way_in.is_for_one_visit {

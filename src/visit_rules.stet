@@ -5,7 +5,7 @@ import ../share/flat { Flat }
 import ./lent_keys
 import ./past_visits
 import ./periods { Offer, covers }
-import ./request { Replies }
+import ./request { Question, Replies }
 import ./request_rules { reply_to }
 import ./roles { landlord_rank }
 import ./rules { is_by_tenant, is_move_out }
@@ -92,6 +92,12 @@ pub fn stays_inside_offers(before: State, after: State, tx: Tx) -> Bool {
 }
 
 fn admits_all(db: State, flat: Flat, now: Moment) -> Bool {
+  claim result == every id: Text {
+    if db.visits.row(id) is some(visit) and visit.is_standing(now) and visit.flats.has(flat) {
+      db.admits(flat, id, visit)
+    }
+  }
+
   db.visits_to(flat, now).all((id, visit) => admits(db, flat, id, visit))
 }
 
@@ -110,7 +116,7 @@ fn keys_lent_by(db: State, flat: Flat) -> List<Text> {
 }
 
 pub fn replies_of(db: State, flat: Flat) -> Replies {
-  claim result == db.replied(flat)
+  claim every question: Question { result.get(question) == db.reply(flat, question) }
 
   stored = db.replies.get(flat) else return Map()
   stored.read(private_rows.read_as(stored.owner)) else panic("its owner can read it")
