@@ -104,6 +104,23 @@ test "a request is refused whole if one time won't do, and the last request stay
   })
 }
 
+// The page can't send these, so they're written out.
+test "a request has one to three times" {
+  hours = List.filled_by(each(0, 1, 3, 4), i => 7 + 2 * i)
+  play(() => {
+    Cast { ann, tap, .. } = cast()
+    job = `{"title":"Tap","flats":[1],"minutes":120,"worker":"","note":""}`
+    plan = "\{\"repair_id\":\"{tap}\",\"job\":{job},\"visits_so_far\":0}"
+    starts = hours.map(hour => Text("\{\"day\":\"2027-03-04\",\"from\":{hour * 60}}")).join(",")
+    reply = landlord()
+      .with_header("idempotency-key", "once")
+      .post("/_calls/requests/ask", "\{\"seen\":{plan},\"starts\":[{starts}]}")
+    is_allowed = hours.size is 1 | 3
+    expect reply.status() == if is_allowed { 200 } else { 400 }
+    expect asked(ann).size == if is_allowed { hours.size } else { 0 }
+  })
+}
+
 test "a closed repair's flats can't be asked, nor from a screen that's out of date" {
   play(() => {
     Cast { ann, tap, .. } = cast()
