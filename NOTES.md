@@ -17,10 +17,10 @@ Visits:
 - Nobody gets less notice than was agreed for their flat.
 - A flat's notice only changes when one side has proposed it and the other accepts, except that a move out raises a short one to 24 hours.
 - No flat has two visits at once, no repair has two visits to come, and a closed repair has none.
-- A flat's offers never overlap, and the way in that's shown for a visit is the one that its flat offered.
+- A flat's ordinary offers never overlap, and the way in that's shown for a visit is the one that its flat offered, or gave with its yes.
 - A key that's allowed for one visit never lets anyone in for another, even the same repair's at a changed time.
 - A cancellation, a changed time or a neighbour's withdrawal takes the hours of such a key out of a flat's offers, and no others.
-- When a tenant moves out, their flat's offers are cleared and its coming visits are called off, even if a flatmate stays.
+- When a tenant moves out, their flat's offers and answers are cleared and its coming visits are called off, even if a flatmate stays.
 - A tenant can withdraw until the visit ends. If any does, the visit is off for everyone, and it never comes back.
 - A visit's time never changes. A changed time is a new visit, which isn't confirmed until every flat has said yes to it.
 

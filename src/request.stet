@@ -1,7 +1,8 @@
 // The landlord's request that a repair's flats answer about some times, and their answers.
 //
 // A flat's answers are saved with its offers, and only its own tenants change them. Each names the
-// request that it's for, so once that has ended it counts for nothing, and there's nothing to undo.
+// request that it's for, so there's nothing to undo when that ends. From then on it only counts for
+// a visit that was reserved on it, and any other is thrown away at the flat's next change.
 import ../share/answer { Answer }
 import ./periods { Period }
 
