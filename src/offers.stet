@@ -48,6 +48,10 @@ pub fn put_in(edit db: State, edit tx: Tx, viewer: Viewer, flat: Flat, added: [O
   claim if succeeds { is_own_change(old db, db, flat, tx.now) }
   claim if (old db).is_valid() { db.is_valid() }
 
+  claim if succeeds and added.last() is some(last) and tx.now < last.period.end {
+    periods.is_offered(db.offered(flat), last.period, last.entry)
+  }
+
   // A yes with the other way in gives way.
   claim every id: Text {
     if succeeds
@@ -73,6 +77,7 @@ pub fn put_in(edit db: State, edit tx: Tx, viewer: Viewer, flat: Flat, added: [O
   var offers = periods.without_all(earlier, overruled.map(question => question.period))
   for at, offer in added {
     invariant adds_only(earlier, added[..at], offers)
+    invariant at == 0 or periods.is_offered(offers, added[at - 1].period, added[at - 1].entry)
     invariant if periods.in_order(earlier) { periods.in_order(offers) }
 
     offers = periods.with_offer(offers, offer)

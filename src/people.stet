@@ -14,8 +14,10 @@ import ./news
 import ./notice
 import ./offers
 import ./roles { landlord_rank }
+import ./rules
 import ./state { database, State }
 import ./tenancy { Tenancy }
+import ./visit { Ending }
 
 // If the role went to whoever came first, a stranger could take over a new server.
 pub fn add_landlord() {
@@ -91,6 +93,15 @@ export mutation move_out(landlord: Staff, edit db: State, edit tx: Tx, id: Text)
     if db.visits.row(visit_id) is some(visit) and visit.flats.has(flat) {
       not visit.is_standing(tx.now)
     }
+  }
+
+  // Only this flat's visits are put down to the move out.
+  prove rules.is_move_out(old db, db, flat)
+  prove every visit_id: Text {
+    db.visits.row(visit_id) == (old db).visits.row(visit_id)
+      or (db.visits.row(visit_id) is some(visit)
+        and visit.flats.has(flat)
+        and visit.ending == some(Ending { cause: :tenant_left, by: tx.user_id, at: tx.now }))
   }
 }
 
