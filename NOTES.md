@@ -1,7 +1,7 @@
 # Notes
 
 ## Open questions about the spec
-- **Should a no outlast its request where the flat had a visit in those hours?** Today it doesn't. A no leaves a visit's hours on offer, and goes when its request ends. So if that visit is called off and the request ends too, those hours can be reserved like any other offer, without a new yes for a repair's first visit. The alternative is to take them out of the offers once the visit is off.
+- **Should a no cancel the flat's earlier yes to another repair in the same hours?** Today it does, since hours with a no let in no new visit until they're offered again or get a yes. So a tenant who says yes to one repair, and then no to another at that time, has to say that yes again. The alternative is to let it stand, so that someone could come in during hours whose latest answer was no.
 
 ## Rules that must always hold
 Who may see and do what:
@@ -13,13 +13,14 @@ Who may see and do what:
 
 Visits:
 - A visit lies wholly inside a period offered by every flat it needs, from when it's reserved until it's over or called off. A yes to an asked time is such an offer, for that repair and time alone.
-- A visit is as long as its repair, and needs the same flats.
-- Nobody gets less notice than was agreed for their flat.
+- A visit is as long as its repair, and needs the same flats. The landlord can add a flat to both, but never takes one off a visit.
+- Adding a neighbour's flat never moves a visit, or changes another flat's way in or its yes.
+- Nobody gets less notice than was agreed for their flat. For one that's added to a visit, that counts from when it's added.
 - A flat's notice only changes when one side has proposed it and the other accepts, except that a move out raises a short one to 24 hours.
 - No flat has two visits at once, no repair has two visits to come, and a closed repair has none.
 - A flat's ordinary offers never overlap, and the way in that's shown for a visit is the one that its flat offered, or gave with its yes.
 - A key that's allowed for one visit never lets anyone in for another, even the same repair's at a changed time.
-- A cancellation, a changed time or a neighbour's withdrawal takes the hours of such a key out of a flat's offers, and no others.
+- A cancellation, a changed time or a neighbour's withdrawal takes the hours that were for that visit alone out of a flat's offers, and no others.
 - When a tenant moves out, their flat's offers and answers are cleared and its coming visits are called off, even if a flatmate stays.
 - A tenant can withdraw until the visit ends. If any does, the visit is off for everyone, and it never comes back.
 - A visit's time never changes. A changed time is a new visit, which isn't confirmed until every flat has said yes to it.
@@ -27,11 +28,13 @@ Visits:
 Asking the flats about a time:
 - A yes to an asked time lets in that repair, at that time, in the way that was said, and nothing else. It changes no ordinary offer, and is gone once its visit is off.
 - Asking never gets round a flat's notice, its no or its withdrawal. Notice counts from the reservation, a time isn't suggested or reserved for a repair while a flat's no to it stands, and withdrawing or taking back an offer drops the flat's yeses to asked times that overlap it.
+- Hours that a flat has said no to let in no new visit until it offers them again or says yes. Any that a visit is in are for that visit alone, with the same way in. They go when it's off, even if the request has ended or the answer has changed.
 - Beyond the times that the landlord chose, a request tells a tenant nothing of a neighbour's answers, offers or notice. Only the landlord sees which times are ready.
 - A repair has one request at most. It ends, and its unused answers go, when any time is reserved for the repair, when the landlord asks again, drops it, closes the repair or changes its title, flats or length, and when a tenant of those flats moves out.
 - Asking holds no hours, and neither asking nor answering calls off a visit.
 
 Mail:
+- A flat is never added to a visit without its tenants being mailed. They each get one mail, as for a new visit, and none asking for times. The other flats' tenants each get one that says which flats were added, and covers any other change in that edit.
 - When who's coming or the note changes under a visit that's neither off nor over, the tenants of every flat that it needs are mailed.
 - Each invitation to a flat, a repeated one too, is mailed to its tenants with the name and address, even if that person has gone by then. It needs no approval.
 - Each accepted change of notice is mailed to the flat's tenants and the landlord, apart from whoever accepted it, with the old notice and the new.
@@ -55,14 +58,18 @@ Mail:
 - Changing a visit's time calls off the old one at once. A flat can say yes to the new one until it ends.
 - A tenant can switch a visit between being home and the key without calling it off, and the landlord is emailed. An offer that would change the way in for only part of a visit is refused.
 - "Use the key instead" allows the key for that visit alone, and changes nothing if the way in is the key already. Once the visit is off, or stays over, its hours aren't on offer at all. A switch that an earlier release saved is an ordinary offer.
-- Those hours are an ordinary offer again after "I'll be home instead", and so is any part that the flat offers afresh. Taking back either part withdraws from the visit.
+- Those hours are an ordinary offer again after "I'll be home instead", apart from any that the flat has said no to. So is any part that the flat offers afresh. Taking back either part withdraws from the visit.
 - A request has one to three times that don't overlap, each of the repair's length. It's refused whole if one is outside the usual limits, too soon for a flat's notice, clashes with another repair's visit to those flats, or is the repair's current time.
 - A flat answers each time with "I'll be home", "Use the key" or "No", and can change that until its own notice rules the time out. The latest answer from any of its tenants counts, even one who joined after the asking. A request leaves a tenant's first screen once all its times have passed.
-- A no takes those hours out of the flat's ordinary offers, except where it has a visit to come, and changing it to a yes doesn't put them back. While it stands, no hint for any repair asks that flat about any part of that time.
+- A no takes those hours out of the flat's ordinary offers, and changing it to a yes doesn't put them back. It also drops the flat's earlier yeses to other asked times that overlap it. While it stands, no hint for any repair asks that flat about any part of that time.
+- Hours that a no leaves to a visit are shown as "for this visit only". Any part that the flat offers afresh is an ordinary offer again, but switching the way in, even with "I'll be home instead", isn't offering them. Hours that an earlier release left on offer after a no are an ordinary offer, until the flat says no again.
 - A time is ready when each flat has said yes, or has offered it and not answered, and notice and other visits still allow it.
 - A yes sets the flat's way in for that visit, even where its ordinary offers give the other. The calendar then lists both, and taking back either withdraws from the visit. It says "for this visit only" unless those hours are on ordinary offer with the same way in. Switching, or offering afresh, goes as it does after "Use the key instead".
 - A mail about a request or its answers that's held up says how things stand when it's sent, and isn't sent if the request has ended by then. A further no isn't mailed once every time has one. The mail that a request has ended doesn't say why.
-- A flat is mailed for times when a repair that needs it is entered or reopened, or it's added to an open one.
-- While a repair has a visit to come, only its note and who's coming can be edited. The visit keeps its status and its yeses. The mail about that gives the details as they are when it's sent, or says that the visit is off or over by then.
+- A flat is mailed for times when a repair that needs it is entered or reopened, or it's added to an open one that has no visit to come.
+- While a repair has a visit to come, the landlord can add flats to it, and edit its note and who's coming. Anything else means cancelling first. An edit is saved or refused whole, and a refusal says why.
+- A flat is only added to a visit if it has one ordinary offer around it, no other visit then, and its notice allows. So none is added to one that's under way. The record shows which were added, and when.
+- A repair's first visit stays confirmed when a flat is added. A later one isn't confirmed until that flat has said yes too, and the others' yeses stand.
+- A new note or a change of who's coming leaves a visit's status and yeses alone. The mail about an edit gives the details as they are when it's sent, or says that the visit is off or over by then.
 - A new tenant doesn't see visits that were over or off before they were invited, including one that was held later but that a fast clock made seem over. A new tenant gets no mail about repairs until they've accepted.
 - The time zone starts as London's, and can't change while any flat has times on offer, or an asked time is to come. The record follows the house's current zone.
