@@ -23,3 +23,9 @@ pub fn House.flat_name(self, flat: Flat) -> Text {
     else => @flat_3
   }
 }
+
+// "Flat 2 was added", or "Flat 2 and Flat 3 were added"
+pub fn House.were_added(self, flats: [Flat]) -> Text {
+  names = flats.map(flat => @flat_name(flat)).join(" and ")
+  if flats.size == 1 { "{names} was added" } else { "{names} were added" }
+}

@@ -19,7 +19,7 @@ import ./repairs
 with scenarios, test_tabs
 
 // The way into each flat for the repair's latest visit.
-fn ways_in(repair_id: Str) -> List<Text> {
+pub fn ways_in(repair_id: Str) -> List<Text> {
   latest = visits_of(repair_id).last() else panic("no visit")
   latest.ways_in.map(it => if it.is_awaited {
     "awaited"

@@ -225,6 +225,16 @@ fn check_flat(db: State, viewer: Viewer, repair_id: Str, flat: Flat, period: Per
   fail calls.invalid(explain(db, flat, obstacle))
 }
 
+// For a flat that's added to a visit, that's a new one, so it has to suit as a reservation would.
+pub fn check_added_flat(db: State, landlord: Staff, visit: Visit, flat: Flat, now: Moment) {
+  claim succeeds == suits(db, visit.repair_id, flat, visit.period, now)
+
+  its_door = door(db, access.as_landlord(landlord), visit.repair_id, flat, now)
+  obstacle = its_door.obstacle(visit.period, now) else return
+  (name, when) = (db.house.flat_name(flat), HouseClock(db.house).slot(visit.period).text())
+  fail calls.invalid("{name} can't be added to the visit on {when}. {explain(db, flat, obstacle)}")
+}
+
 // The flat has said yes, or has offered the time and not answered.
 pub spec fn suits(db: State, repair_id: Str, flat: Flat, period: Period, now: Moment) -> Bool {
   is_free(db, repair_id, flat, period, now)

@@ -96,14 +96,14 @@ test "a changed time is a new visit, which isn't confirmed" {
   })
 }
 
-test "a repair can't grow or be closed under its visit, and a closed one can't be booked" {
+test "a repair can't lengthen, lose a flat or be closed under its visit, and a closed one can't be booked" {
   play(() => {
     (_, _, ceiling) = leaking_ceiling()
     _ = reserve_at(ceiling, 3, 10)
     (owner, job) = (landlord(), Job { title: "Ceiling", flats: [1, 2], minutes: 120 })
     for edited in [
       Job { ..job, minutes: 180 },
-      Job { ..job, flats: [1, 2, 3] },
+      Job { ..job, flats: [1] },
       Job { ..job, title: "Refit" },
     ] {
       expect owner.send(Server.repairs.update(ceiling, Edit.of(job, edited))) fails e

@@ -18,35 +18,63 @@ pub fn about_repair(house: House, job: Job) -> Letter {
 }
 
 pub fn about_visit(house: House, card: VisitCard) -> Letter {
-  news: Text = match card.status {
-    :confirmed => "This visit is confirmed. A tenant can withdraw until it's over."
-    :unconfirmed => "This is a new time. Nobody may come in until every flat has said yes to it."
-    :called_off => "This visit is off, so nobody may come in. {card.why_off}"
-    :over | :missed => "This visit's time has passed."
-  }
-
   Letter {
     subject: "{card.status.label()}: {one_line(card.job.title)}, {card.slot.text()}",
-    text: paragraphs([
-      "{card.slot.text()}\n{describe(house, card.job)}",
-      news,
-      card.ways_in.map(way_in => way_in_line(house, way_in)).join("\n"),
-    ]),
+    text: describe_visit(house, card),
   }
 }
 
 // If it was held up until the visit was off or over, it says that in place of the details.
 pub fn about_new_details(house: House, card: VisitCard) -> Letter {
+  Letter {
+    subject: "Details changed: {one_line(card.job.title)}, {card.slot.text()}",
+    text: paragraphs([details_changed(card), describe_visit(house, card)]),
+  }
+}
+
+// This is for the flats that the visit needed already.
+pub fn about_added_flats(
+  house: House,
+  card: VisitCard,
+  flats: [Flat],
+  has_new_details: Bool,
+) -> Letter {
+  added = house.were_added(flats)
+  Letter {
+    subject: "{one_line(added)}: {one_line(card.job.title)}, {card.slot.text()}",
+    text: paragraphs([
+      "{added} to this visit. That doesn't change its time, your way in or any yes of yours.",
+      if has_new_details { details_changed(card) } else { "" },
+      describe_visit(house, card, is_time_new: false),
+    ]),
+  }
+}
+
+fn details_changed(card: VisitCard) -> Text {
   var news = "The details of this visit have changed."
   if card.status.is_standing() {
     if card.job.worker.is_blank() { news.add(" Your landlord hasn't said who's coming.") }
     if card.job.note.is_blank() { news.add(" There's no note.") }
   }
 
-  Letter {
-    subject: "Details changed: {one_line(card.job.title)}, {card.slot.text()}",
-    text: paragraphs([news, about_visit(house, card).text]),
+  news
+}
+
+fn describe_visit(house: House, card: VisitCard, is_time_new: Bool = true) -> Text {
+  news: Text = match card.status {
+    :confirmed => "This visit is confirmed. A tenant can withdraw until it's over."
+    :unconfirmed if is_time_new =>
+      "This is a new time. Nobody may come in until every flat has said yes to it."
+    :unconfirmed => "Nobody may come in until every flat has said yes to it."
+    :called_off => "This visit is off, so nobody may come in. {card.why_off}"
+    :over | :missed => "This visit's time has passed."
   }
+
+  paragraphs([
+    "{card.slot.text()}\n{describe(house, card.job)}",
+    news,
+    card.ways_in.map(way_in => way_in_line(house, way_in)).join("\n"),
+  ])
 }
 
 pub fn about_request(house: House, card: RequestCard) -> Letter {

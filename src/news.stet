@@ -21,6 +21,7 @@ import ./request_cards
 import ./roles { landlord_rank }
 import ./rules { is_move_out }
 import ./state { database, Repair, State }
+import ./visit { Visit }
 import ./visit_card { VisitCard }
 
 // The last three hold their own facts, which may have left the State by the time that they're sent.
@@ -28,6 +29,7 @@ type Topic =
   | repair(Text)
   | visit(Text)
   | new_details(visit_id: Text)
+  | added_flats(visit_id: Text, flats: List<Flat>, has_new_details: Bool)
   | request(request_id: Text)
   | answers(repair_id: Text, request_id: Text)
   | invitation(flat: Flat, name: Text, email: Text)
@@ -46,12 +48,15 @@ Outbox is jobs.Queue {
   Value = Item
 }
 
-// This runs as part of every change, so no mutation can reserve or call off a visit in silence.
+// This runs as part of every change, so no mutation can reserve a visit, add a flat to it or call
+// it off in silence.
 pub fn queue_for_change(before: State, after: State, edit tx: Tx) {
   _ = after.repairs.all_changes(before.repairs, (id, old_repair, new_repair) => {
     newly_needed = all_flats.filter(flat => needs(new_repair, flat) and not needs(old_repair, flat))
-    if not newly_needed.is_empty() { tell(after, edit tx, newly_needed, :repair(id)) }
-    if old_repair is not none and old_repair?.job != new_repair?.job {
+    if not newly_needed.is_empty() {
+      // Flats that are added to a visit have a mail of their own, which covers the whole edit.
+      if after.visits_for(id, tx.now).is_empty() { tell(after, edit tx, newly_needed, :repair(id)) }
+    } else if old_repair is not none and old_repair?.job != new_repair?.job {
       for visit_id, visit in after.visits_for(id, tx.now) {
         tell(after, edit tx, visit.flats, :new_details(visit_id))
       }
@@ -61,11 +66,7 @@ pub fn queue_for_change(before: State, after: State, edit tx: Tx) {
   })
 
   _ = after.visits.all_changes(before.visits, (id, old_visit, new_visit) => {
-    if new_visit is some(visit)
-        and old_visit.map(it => it.status(tx.now)) != some(visit.status(tx.now)) {
-      tell(after, edit tx, visit.flats, :visit(id))
-    }
-
+    if new_visit is some(visit) { tell_of_visit(before, after, edit tx, id, old_visit, visit) }
     true
   })
 
@@ -86,6 +87,29 @@ pub fn queue_for_change(before: State, after: State, edit tx: Tx) {
       tell(after, edit tx, [flat], :new_notice(flat, from, to))
     }
   }
+}
+
+fn tell_of_visit(
+  before: State,
+  after: State,
+  edit tx: Tx,
+  id: Str,
+  old_visit: Visit?,
+  visit: Visit,
+) {
+  if old_visit is some(was) and was.flats != visit.flats {
+    added = was.lacks(visit.flats)
+    has_new_details = details(before, visit.repair_id) != details(after, visit.repair_id)
+    tell(after, edit tx, added, :visit(id))
+    tell(after, edit tx, was.flats, :added_flats(id, added, has_new_details))
+  } else if old_visit.map(it => it.status(tx.now)) != some(visit.status(tx.now)) {
+    tell(after, edit tx, visit.flats, :visit(id))
+  }
+}
+
+fn details(db: State, repair_id: Str) -> (Text, Text) {
+  job = db.repairs.get(repair_id)?.job else panic("a repair is never removed")
+  (job.worker, job.note)
 }
 
 // It's about the job as it was asked, since an edit may have taken a flat off it. A reservation has
@@ -180,7 +204,7 @@ fn write(db: State, member: Member, topic: Topic, now: Moment) -> Letter? {
   claim if result is not none and member.role < landlord_rank {
     db.tenancies.row(member.id) is some(own) and match topic {
       :repair(id) => db.repairs.row(id) is some(repair) and repair.job.flats.has(own.flat)
-      :visit(id) | :new_details(id) =>
+      :visit(id) | :new_details(id) | :added_flats(id, _, _) =>
         db.visits.row(id) is some(visit) and visit.flats.has(own.flat)
       :request(request_id) => any id: Text {
         db.requests.row(id)?.id == request_id
@@ -210,6 +234,8 @@ fn write(db: State, member: Member, topic: Topic, now: Moment) -> Letter? {
     }
     :visit(id) => letters.about_visit(db.house, try card(db, viewer, id, now))
     :new_details(id) => letters.about_new_details(db.house, try card(db, viewer, id, now))
+    :added_flats(id, flats, has_new_details) =>
+      letters.about_added_flats(db.house, try card(db, viewer, id, now), flats, has_new_details)
     :request(id) => {
       asked = request_cards.cards(db, viewer, now)
       letters.about_request(db.house, try asked.first_where(it => it.id == id))

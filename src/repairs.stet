@@ -7,6 +7,7 @@ import ./access
 import ./booking { Plan }
 import ./progress { Progress }
 import ./state { Repair, State }
+import ./visit { Addition, Visit }
 import ./visit_card { VisitCard }
 
 pub data RepairDetails { plan: Plan, is_closed: Bool, visits: List<VisitCard>, request: Progress? }
@@ -34,6 +35,7 @@ export mutation add(_: Staff, edit db: State, edit tx: Tx, job: Job) -> Text {
   id
 }
 
+// A flat that's added to the repair is added to its visit too, if it has one to come.
 // allow(mass-assignment): every field of a Job is the landlord's to set.
 export mutation update(
   landlord: Staff,
@@ -44,15 +46,41 @@ export mutation update(
 ) -> Job {
   repair = access.repair(db, landlord, id)
   job = tidied(change.over(repair.job))
-  if db.visits_for(id, tx.now).any((_, visit) => not visit.is_for(job)) {
+  if job != Job { ..repair.job, worker: job.worker, note: job.note } { db.requests.remove(id) }
+  if standing_visit(db, id, tx.now) is some((visit_id, visit)) {
+    fitted = fitted_to(db, landlord, visit, job, tx.now)
+    if fitted != visit { db.visits.put(visit_id, fitted) }
+  }
+
+  db.repairs.put(id, Repair { ..repair, job })
+  job
+}
+
+fn standing_visit(db: State, repair_id: Str, now: Moment) -> (Text, Visit)? {
+  visits = db.visits_for(repair_id, now)
+  id = try visits.keys().first()
+  if visits.any((other, _) => other != id) { panic("no repair has two visits to come") }
+  (id, visits[id])
+}
+
+// The visit with any flats that its edited job adds. Fails if it can't take that edit.
+fn fitted_to(db: State, landlord: Staff, visit: Visit, job: Job, now: Moment) -> Visit {
+  added = visit.lacks(job.flats)
+  fitted = if added.is_empty() {
+    copy visit
+  } else {
+    additions = visit.additions + [Addition { flats: added, at: now }].list()
+    Visit { ..visit, flats: job.flats, additions }
+  }
+
+  if not fitted.is_for(job) or not visit.flats.all(flat => job.flats.has(flat)) {
     fail calls.invalid(
-      "Tenants have been told the title, the flats and the length. Cancel the visit to change those."
+      "Tenants have been told of the visit. Cancel the visit to change the title or the length, or to take a flat off."
     )
   }
 
-  if job != Job { ..repair.job, worker: job.worker, note: job.note } { db.requests.remove(id) }
-  db.repairs.put(id, Repair { ..repair, job })
-  job
+  for flat in added { booking.check_added_flat(db, landlord, visit, flat, now) }
+  fitted
 }
 
 // Puts the flats in order, with each one once.

@@ -224,10 +224,11 @@ test "only the landlord asks about a time" {
   expect broken_by("ann", db => ask(edit db, "ceiling")) == for_the_landlord
 }
 
-test "a repair's title, flats and length don't change under its visit" {
+test "a repair's title, flats and length stay those of its visit" {
   wider = Repair { job: Job { title: "Ceiling", flats: [1, 2, 3], minutes: 120 } }
-  expect broken_by("landlord", db => db.repairs.put("ceiling", wider)).contains("under its visit")
-  expect broken_by("landlord", db => db.repairs.remove("ceiling")).contains("under its visit")
+  expect broken_by("landlord", db => db.repairs.put("ceiling", wider))
+    .contains("those of its visit")
+  expect broken_by("landlord", db => db.repairs.remove("ceiling")).contains("those of its visit")
 }
 
 test "a repair isn't closed while it has a visit to come" {

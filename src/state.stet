@@ -141,7 +141,7 @@ pub State is saved_state.Stored {
     proved require agreed
 
     matched = tx.keeps_rule(
-      "a repair's title, flats and length don't change under its visit",
+      "a repair's title, flats and length stay those of its visit",
       rules.repairs_match_visits(before, after, tx),
     )
     proved require matched
@@ -199,10 +199,22 @@ pub State is saved_state.Stored {
     proved require still_inside
 
     fixed = tx.keeps_rule(
-      "a visit's time and flats never change",
+      "a visit's time never changes, and no flat comes off it",
       visit_rules.time_is_fixed(before, after),
     )
     proved require fixed
+
+    added = tx.keeps_rule(
+      "only the landlord adds a flat to a visit, along with its repair, and it's recorded",
+      visit_rules.landlord_adds_flats(before, after, tx),
+    )
+    proved require added
+
+    allowed = tx.keeps_rule(
+      "a flat is only added to a visit that its offers, its notice and its other visits allow",
+      visit_rules.added_flats_allow_it(before, after, tx),
+    )
+    proved require allowed
 
     off = tx.keeps_rule(
       "a visit that's off or over stays that way",

@@ -11,6 +11,9 @@ pub data Yes { flat: Flat, by: Text, at: Moment }
 pub type Cause = withdrawn(Flat) | cancelled | time_changed | tenant_left
 pub data Ending { cause: Cause, by: Text, at: Moment, reason: Text = "" }
 
+// The flats that one edit added to a visit after it was reserved.
+pub data Addition { flats: List<Flat>, at: Moment }
+
 // It keeps the title and the flats that were agreed to, since the repair may be edited afterwards.
 pub data Visit {
   repair_id: Text,
@@ -27,6 +30,9 @@ pub data Visit {
 
   // The request that asked about this time, if one did. The yeses to that are now for this visit.
   request_id: Text? = none,
+
+  // `flats` includes these.
+  additions: List<Addition> = [],
 }
 
 pub fn Visit.question(self) -> Question? {
@@ -84,4 +90,14 @@ pub fn Visit.is_for(self, job: Job) -> Bool {
   }
 
   @title == job.title and @flats == job.flats and @period.end - @period.start == job.length()
+}
+
+// Those of `flats` that it doesn't need yet.
+pub fn Visit.lacks(self, flats: [Flat]) -> List<Flat> {
+  // The rules and the code both call this, so only this claim would notice a mistake in it.
+  claim every flat: Flat {
+    result.has(flat) == (flats.has(flat) and not @flats.has(flat))
+  }
+
+  flats.filter(flat => not @flats.has(flat))
 }

@@ -10,7 +10,7 @@ import ./request_rules { reply_to }
 import ./roles { landlord_rank }
 import ./rules { is_by_tenant, is_move_out }
 import ./state { State }
-import ./visit { Visit, Yes }
+import ./visit { Addition, Visit, Yes }
 
 // ## Reserving a visit
 
@@ -26,6 +26,7 @@ pub fn landlord_reserves_whole_job(before: State, after: State, tx: Tx) -> Bool 
 pub fn notice_is_given(before: State, after: State, tx: Tx) -> Bool {
   all_new_visits(before, after, (_, visit) => {
     visit.reserved_at == tx.now
+      and visit.additions.is_empty()
       and visit.flats.all(flat => visit.period.start - tx.now >= before.notice(flat).duration())
   })
 }
@@ -134,8 +135,35 @@ pub fn offers_of(db: State, flat: Flat) -> List<Offer> {
 pub fn time_is_fixed(before: State, after: State) -> Bool {
   after.visits.all_changes(before.visits, (_, old_visit, new_visit) => {
     was = old_visit else return true
-    new_visit is some(now)
-      and now == Visit { ..was, yeses: now.yeses, ending: now.ending, stays_over: now.stays_over }
+    now = new_visit else return false
+    Visit { flats, additions, yeses, ending, stays_over, .. } = now
+    now == Visit { ..was, flats, additions, yeses, ending, stays_over }
+      and was.flats.all(flat => flats.has(flat))
+  })
+}
+
+// Adding flats changes nothing else about a visit, and the record says which they were.
+pub fn landlord_adds_flats(before: State, after: State, tx: Tx) -> Bool {
+  after.visits.all_changes(before.visits, (_, old_visit, new_visit) => {
+    (some(was), some(now)) = (old_visit, new_visit) else return true
+    if now.flats == was.flats { return now.additions == was.additions }
+    additions = was.additions + [Addition { flats: was.lacks(now.flats), at: tx.now }].list()
+    tx.role >= landlord_rank
+      and now == Visit { ..was, flats: now.flats, additions }
+      and after.repairs.get(now.repair_id) is some(repair)
+      and now.is_for(repair.job)
+  })
+}
+
+pub fn added_flats_allow_it(before: State, after: State, tx: Tx) -> Bool {
+  after.visits.all_changes(before.visits, (id, old_visit, new_visit) => {
+    (some(was), some(now)) = (old_visit, new_visit) else return true
+    was.lacks(now.flats).all(flat => {
+      covers(offers_of(after, flat), now.period)
+        and now.period.start - tx.now >= before.notice(flat).duration()
+        and after.visits_to(flat, tx.now)
+          .all((other_id, other) => other_id == id or not other.period.overlaps(now.period))
+    })
   })
 }
 

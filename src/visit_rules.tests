@@ -5,6 +5,7 @@ import ./periods { home, hours }
 import ./rules {
   broken_by, broken_from, ceiling_visit, close, lend_key, sample, sample_with_landlord_in_flat_1,
 }
+import ./state { Notice }
 import ./visit { Cause, Ending, Yes }
 
 // A first visit for the tap in flat 2, which takes an hour.
@@ -95,10 +96,55 @@ test "a lent key keeps its own visit standing, and lets in no other" {
 
 test "a visit can't be moved, removed or brought back" {
   moved = Visit { ..ceiling_visit(), period: hours(40, 42) }
-  expect broken_by("landlord", db => db.visits.put("visit", moved)).contains("never change")
-  expect broken_by("landlord", db => db.visits.remove("visit")).contains("never change")
+  expect broken_by("landlord", db => db.visits.put("visit", moved)).contains("never changes")
+  expect broken_by("landlord", db => db.visits.remove("visit")).contains("never changes")
   expect broken_by("landlord", db => db.visits.put("withdrawn", ceiling_visit()))
     .contains("stays that way")
+}
+
+// Adds flat 3 to the ceiling and its visit, and then lets `spoil` change that visit.
+fn broken_by_adding_flat(before: State, user_id: Str, spoil: fn(edit Visit)) -> Text {
+  additions = [Addition { flats: [3], at: Moment.epoch() }].list()
+  var visit = Visit { ..ceiling_visit(), flats: [1, 2, 3], additions }
+  spoil(edit visit)
+  broken_from(before, user_id, db => {
+    _ = db.repairs.update("ceiling", repair => { repair.job.flats = visit.flats })
+    db.visits.put("visit", visit)
+  })
+}
+
+fn sample_with_offer_from_cy() -> State {
+  var db = sample()
+  db.offers.put(3, Private("3", [home(30, 33)].list()))
+  db
+}
+
+test "only the landlord adds a flat to a visit, along with its repair, and it's recorded" {
+  (db, rule) = (sample_with_offer_from_cy(), "only the landlord adds a flat")
+  expect broken_by_adding_flat(db, "landlord", _ => {}) == ""
+  expect broken_by_adding_flat(db, "cy", _ => {}).contains("only the landlord")
+  expect broken_by_adding_flat(db, "landlord", it => { it.flats = [1, 3] })
+    .contains("no flat comes off it")
+  expect broken_by_adding_flat(db, "landlord", it => it.additions.clear()).contains(rule)
+  expect broken_by_adding_flat(db, "landlord", it => { it.additions[0].at -= 1h }).contains(rule)
+  expect broken_by_adding_flat(db, "landlord", it => { it.flats = [1, 2] }).contains(rule)
+
+  additions = [Addition { flats: [3], at: Moment.epoch() }].list()
+  without_repair = Visit { ..ceiling_visit(), flats: [1, 2, 3], additions }
+  expect broken_from(db, "landlord", it => it.visits.put("visit", without_repair)).contains(rule)
+}
+
+type Hitch = not_offered | too_soon | taken
+
+test "a flat is only added to a visit that its offers, its notice and its other visits allow" {
+  var db = sample_with_offer_from_cy()
+  match each(Hitch.all) {
+    :not_offered => db.offers.put(3, Private("3", [home(31, 33)].list()))
+    :too_soon => db.notices.put(3, Notice { hours: 31 })
+    :taken => db.visits.put("other", Visit { ..tap_visit(31), flats: [3] })
+  }
+
+  expect broken_by_adding_flat(db, "landlord", _ => {}).contains("a flat is only added to a visit")
 }
 
 fn say_yes_for_flat_1(edit db: State, by: Str, at: Moment = Moment.epoch()) {

@@ -1,0 +1,251 @@
+// The landlord adds a flat to a visit that's been reserved. Times are on Thursday 4 March.
+import calls { Edit }
+import server/scenarios { Checkpoint, TestClient, kill, move_clock, start, stored_rows }
+import ../share/job { Job, NeededFlats }
+import ./account { landlord }
+import ./agenda
+import ./answers
+import ./asked_visits { ways_in }
+import ./booking { history, reserve_at }
+import ./lent_keys { hours_offered }
+import ./main { play }
+import ./new_details { set_details }
+import ./news { mails_to, once_mail_has_gone }
+import ./notice { agree_notice }
+import ./offers { offer }
+import ./people { tenant }
+import ./record
+import ./repairs { add_repair }
+import ./replies { reply }
+import ./requests { ask_about, asked, at, edit_job }
+
+with scenarios
+
+// Ann, Bo and Cy live in flats 1, 2 and 3, and offer 9 to 17, with only Bo allowing the key. The
+// leak needs flat 1, and Sam is coming at 10.
+pub data Leak { ann: TestClient, bo: TestClient, cy: TestClient, leak: Text, visit: Text }
+
+pub fn reserved_leak() -> Leak {
+  (ann, bo, cy) = (tenant("ann", 1), tenant("bo", 2), tenant("cy", 3))
+  for resident in [ann, cy] { offer(resident, 4, 9, 17) }
+  offer(bo, 4, 9, 17, entry: :key)
+  leak = add_repair("Leak", [1])
+  set_details(leak, "Sam")
+  Leak { ann, bo, cy, visit: reserve_at(leak, 4, 10), leak }
+}
+
+pub fn set_flats(repair_id: Str, flats: NeededFlats) {
+  edit_job(repair_id, job => { job.flats = flats })
+}
+
+fn sees_nothing(resident: TestClient) -> Bool {
+  shown = resident.send(Server.agenda.mine())
+  shown.coming.is_empty()
+    and shown.called_off.is_empty()
+    and shown.waiting.all(it => it.last_visit is none)
+    and resident.send(Server.record.mine()).visits.is_empty()
+}
+
+fn nobody_is_mailed(since: Checkpoint) -> Bool {
+  ["ann", "bo", "cy", "landlord"].all(name => mails_to(name, since).is_empty())
+}
+
+test "an added flat joins the same visit, and each tenant of its flats gets one mail" {
+  play(() => {
+    Leak { bo, cy, leak, visit, .. } = reserved_leak()
+    _ = tenant("bea", 2)
+    since = once_mail_has_gone()
+    set_flats(leak, [1, 2])
+    for name in ["bo", "bea"] {
+      expect mails_to(name, since) is [letter]
+        and letter.contains("Thu 4 Mar, 10:00–12:00")
+        and letter.contains("Who's coming: Sam")
+        and letter.contains("This visit is confirmed.")
+        and letter.contains("Flat 2: use the key")
+        and not letter.contains("will be home")
+    }
+
+    expect mails_to("ann", since) is [letter]
+      and letter.contains("Flat 2 was added to this visit.")
+      and not letter.contains("have changed")
+      and not letter.contains("use the key")
+    for name in ["cy", "landlord"] { expect mails_to(name, since).is_empty() }
+
+    if each(false, true) {
+      kill()
+      start([])
+    }
+
+    expect history(leak) == ["Thu 4 Mar, 10:00–12:00 confirmed"]
+    expect ways_in(leak) == ["someone will be home", "use the key"]
+    expect bo.send(Server.agenda.mine()).coming is [card] and card.id == visit
+    expect sees_nothing(cy) and cy.send(Server.agenda.mine()).waiting.is_empty()
+  })
+}
+
+test "one mail covers the whole edit, and a lent key stays lent" {
+  play(() => {
+    Leak { ann, leak, visit, .. } = reserved_leak()
+    ann.send(Server.answers.set_entry(visit, :key))
+    since = once_mail_has_gone()
+    edit_job(leak, job => { (job.flats, job.worker) = ([3, 1, 2], "Lee") })
+    for name in ["ann", "bo", "cy"] {
+      expect mails_to(name, since) is [letter]
+        and letter.contains("Who's coming: Lee")
+        and letter.contains("Flat 2 and Flat 3 were added") == (name == "ann")
+        and letter.contains("The details of this visit have changed.") == (name == "ann")
+    }
+
+    expect ways_in(leak)
+      == ["use the key, for this visit only", "use the key", "someone will be home"]
+  })
+}
+
+test "an added flat can switch its way in, and withdraw" {
+  play(() => {
+    Leak { ann, bo, leak, visit, .. } = reserved_leak()
+    set_flats(leak, [1, 2])
+    since = once_mail_has_gone()
+    bo.send(Server.answers.set_entry(visit, :home))
+    expect mails_to("landlord", since) is [letter]
+      and letter.contains("Flat 2: someone will be home")
+
+    bo.send(Server.answers.withdraw(visit, ""))
+    expect ann.send(Server.agenda.mine()).called_off.size == 1
+    expect hours_offered(bo) == ["09:00–10:00 key", "12:00–17:00 key"]
+    expect hours_offered(ann) == ["09:00–17:00 home"]
+    expect landlord().send(Server.agenda.mine()).waiting is [waiting]
+      and waiting.job.flats == [1, 2]
+  })
+}
+
+fn saved_rows() -> List<scenarios.StoredRow> {
+  ["repairs", "visits", "requests"].flat_map(stored_rows)
+}
+
+test "an edit that does more than add flats, or isn't the landlord's, is refused whole" {
+  play(() => {
+    Leak { ann, leak, .. } = reserved_leak()
+    ask_about(leak, [at(14, day: 5)])
+    (since, before) = (once_mail_has_gone(), saved_rows())
+    job = landlord().send(Server.repairs.one(leak)).plan.job
+    wider = Job { ..job, flats: [1, 2] }
+    for edited in [
+      Job { ..wider, minutes: 180 },
+      Job { ..wider, title: "Flood" },
+      Job { ..job, flats: [2] },
+    ] {
+      expect landlord().send(Server.repairs.update(leak, Edit.of(job, edited))) fails e
+        and e.message.contains("Cancel the visit")
+    }
+
+    expect ann.send(Server.repairs.update(leak, Edit.of(job, wider))) fails e
+      and e.kind is :forbidden
+    expect saved_rows() == before and nobody_is_mailed(since)
+  })
+}
+
+const not_on_offer = "That time isn't on offer from Flat 3."
+
+table Hitch    | reason: Str {
+  two_ways_in  | not_on_offer
+  said_no      | not_on_offer
+  yes_to_other | not_on_offer
+  moved_out    | not_on_offer
+  other_visit  | "Flat 3 has another visit then."
+  long_notice  | "That's too soon. The notice for Flat 3 is 4 days."
+}
+
+test "a flat isn't added unless a new visit then would suit it, and nor is any other in that edit" {
+  hitch = each(Hitch.all)
+  play(() => {
+    Leak { cy, leak, .. } = reserved_leak()
+    tap = add_repair("Tap", [3])
+    match hitch {
+      :two_ways_in => offer(cy, 4, 11, 17, entry: :key)
+      :said_no | :yes_to_other => {
+        ask_about(tap, [at(if hitch is :said_no { 11 } else { 10 })])
+        reply(cy, tap, :no)
+        if hitch is :yes_to_other { reply(cy, tap, :key) }
+      }
+      :moved_out => landlord().send(Server.people.move_out(people.id_of("cy")))
+      :other_visit => { _ = reserve_at(tap, 4, 11) }
+      :long_notice => agree_notice(cy, 3, 96)
+    }
+
+    ask_about(leak, [at(14, day: 5)])
+    (since, before) = (once_mail_has_gone(), saved_rows())
+    expect edit_job(leak, job => { (job.flats, job.worker) = ([1, 2, 3], "Lee") }) fails e
+      and e.message
+        == "Flat 3 can't be added to the visit on Thu 4 Mar, 10:00–12:00. {hitch.reason}"
+    expect saved_rows() == before and nobody_is_mailed(since)
+  })
+}
+
+test "only the added flat's notice counts, from when it's added" {
+  play(() => {
+    Leak { bo, leak, .. } = reserved_leak()
+    agree_notice(bo, 2, 2)
+    move_clock(70h)
+    expect set_flats(leak, [1, 3]) fails e and e.message.contains("notice for Flat 3 is 24 hours")
+    set_flats(leak, [1, 2])
+    expect ways_in(leak) == ["someone will be home", "use the key"]
+  })
+}
+
+test "a later visit waits for the added flat's yes, and keeps the others'" {
+  play(() => {
+    Leak { ann, bo, leak, .. } = reserved_leak()
+    ask_about(leak, [at(14)])
+    reply(ann, leak, :key)
+    visit = reserve_at(leak, 4, 14)
+    since = once_mail_has_gone()
+    set_flats(leak, [1, 2])
+    expect history(leak)[1] == "Thu 4 Mar, 14:00–16:00 unconfirmed"
+    expect ways_in(leak) == ["use the key, for this visit only", "awaited"]
+    expect mails_to("bo", since) is [letter] and letter.contains("Flat 2: hasn't said yes yet")
+    expect mails_to("ann", since) is [letter]
+      and letter.contains("Flat 2 was added")
+      and letter.contains("Nobody may come in until every flat has said yes")
+      and not letter.contains("new time")
+
+    bo.send(Server.answers.say_yes(visit))
+    expect history(leak)[1] == "Thu 4 Mar, 14:00–16:00 confirmed"
+    expect bo.send(Server.record.mine()).visits is [row] and row.id == visit
+  })
+}
+
+test "adding a flat ends the repair's request, which only those who were asked are told" {
+  play(() => {
+    Leak { ann, bo, leak, .. } = reserved_leak()
+    ask_about(leak, [at(14, day: 5)])
+    reply(ann, leak, :home)
+    since = once_mail_has_gone()
+    set_flats(leak, [1, 2])
+    expect history(leak) == ["Thu 4 Mar, 10:00–12:00 confirmed"]
+    expect asked(ann).is_empty() and asked(bo).is_empty()
+    letters = mails_to("ann", since)
+    expect letters.size == 2
+    for words in ["Flat 2 was added", "has ended"] {
+      expect letters.count(it => it.contains(words)) == 1
+    }
+
+    expect mails_to("bo", since) is [letter] and letter.contains("This visit is confirmed.")
+  })
+}
+
+test "once the visit is off or over, an added flat is asked for times, and isn't shown it" {
+  play(() => {
+    Leak { bo, leak, visit, .. } = reserved_leak()
+    if each(false, true) {
+      landlord().send(Server.answers.cancel(visit, ""))
+    } else {
+      move_clock(75h)
+    }
+
+    since = once_mail_has_gone()
+    set_flats(leak, [1, 2])
+    expect mails_to("bo", since) is [letter] and letter.contains("Please offer some times")
+    expect mails_to("ann", since).is_empty() and sees_nothing(bo)
+  })
+}
