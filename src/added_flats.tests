@@ -1,5 +1,6 @@
 // The landlord adds a flat to a visit that's been reserved. Times are on Thursday 4 March.
 import calls { Edit }
+import test_tabs { css }
 import server/scenarios { Checkpoint, TestClient, kill, move_clock, start, stored_rows }
 import ../share/job { Job, NeededFlats }
 import ./account { landlord }
@@ -19,7 +20,7 @@ import ./repairs { add_repair }
 import ./replies { reply }
 import ./requests { ask_about, asked, at, edit_job }
 
-with scenarios
+with scenarios, test_tabs
 
 // Ann, Bo and Cy live in flats 1, 2 and 3, and offer 9 to 17, with only Bo allowing the key. The
 // leak needs flat 1, and Sam is coming at 10.
@@ -52,7 +53,7 @@ fn nobody_is_mailed(since: Checkpoint) -> Bool {
 
 test "an added flat joins the same visit, and each tenant of its flats gets one mail" {
   play(() => {
-    Leak { bo, cy, leak, visit, .. } = reserved_leak()
+    Leak { ann, bo, cy, leak, visit } = reserved_leak()
     _ = tenant("bea", 2)
     since = once_mail_has_gone()
     set_flats(leak, [1, 2])
@@ -79,6 +80,11 @@ test "an added flat joins the same visit, and each tenant of its flats gets one 
     expect history(leak) == ["Thu 4 Mar, 10:00–12:00 confirmed"]
     expect ways_in(leak) == ["someone will be home", "use the key"]
     expect bo.send(Server.agenda.mine()).coming is [card] and card.id == visit
+    for person in [landlord(), ann, bo] {
+      expect person.send(Server.record.mine()).visits is [row]
+        and row.details == "Mon 1 Mar, 09:00: Flat 2 was added."
+    }
+
     expect sees_nothing(cy) and cy.send(Server.agenda.mine()).waiting.is_empty()
   })
 }
@@ -247,5 +253,51 @@ test "once the visit is off or over, an added flat is asked for times, and isn't
     set_flats(leak, [1, 2])
     expect mails_to("bo", since) is [letter] and letter.contains("Please offer some times")
     expect mails_to("ann", since).is_empty() and sees_nothing(bo)
+  })
+}
+
+test "the record has each addition, in its place among the yeses" {
+  play(() => {
+    Leak { ann, bo, cy, leak, .. } = reserved_leak()
+    visit = reserve_at(leak, 4, 14)
+    ann.send(Server.answers.say_yes(visit))
+    move_clock(1h)
+    set_flats(leak, [1, 3])
+    move_clock(1h)
+    cy.send(Server.answers.say_yes(visit))
+    move_clock(1h)
+    set_flats(leak, [1, 2, 3])
+    expect landlord().send(Server.record.mine()).visits[1].details.lines() == [
+      "Mon 1 Mar, 09:00: ann said yes.",
+      "Mon 1 Mar, 10:00: Flat 3 was added.",
+      "Mon 1 Mar, 11:00: cy said yes.",
+      "Mon 1 Mar, 12:00: Flat 2 was added.",
+    ]
+
+    tab = bo.open_tab("/record")
+    expect tab.texts(css("tbody td:first-child small")) == ["Flat 1, Flat 2, Flat 3"]
+    expect tab.has_text(css("tbody .note"), "Mon 1 Mar, 12:00: Flat 2 was added.")
+    expect not tab.has_text(css("tbody .note"), "said yes")
+  })
+}
+
+test "the landlord ticks another flat on the edit page, and is told why if that's refused" {
+  play(() => {
+    Leak { bo, cy, leak, visit, .. } = reserved_leak()
+    agree_notice(cy, 3, 96)
+    tab = landlord().open_tab("/repairs/{leak}/edit")
+    expect tab.has_text(css("main > .alert"), "has a visit on Thu 4 Mar, 10:00–12:00.")
+    for flat in ["Flat 2", "Flat 3"] { tab.click(flat) }
+    tab.click("Save")
+    expect tab.has_text(css("form"), "The notice for Flat 3 is 4 days.")
+    tab.click("Flat 3")
+    tab.click("Save")
+    expect tab.texts(css(".ways-in li > span"))
+      == ["Flat 1", "someone will be home", "Flat 2", "use the key"]
+    expect bo.open_tab("/").texts(css(".way-in")) == ["Getting in: use the key"]
+
+    landlord().send(Server.answers.cancel(visit, ""))
+    tab.visit("/repairs/{leak}/edit")
+    expect tab.count(css("main > .alert")) == 0
   })
 }

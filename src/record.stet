@@ -1,4 +1,5 @@
-// The record of every visit: when it was reserved, who said yes, and what became of it.
+// The record of every visit: when it was reserved, which flats were added, who said yes, and what
+// became of it.
 import fields
 import server/backend { Now, User }
 import ../share/slot { clock_text, day_text }
@@ -6,7 +7,7 @@ import ./access { Viewer }
 import ./house_clock { HouseClock }
 import ./roles { landlord_rank }
 import ./state { State }
-import ./visit { Ending, Visit }
+import ./visit { Addition, Ending, Visit, Yes }
 import ./visit_card
 
 // The table sorts by `start` and `reserved_at`, and shows `when` and `reserved` in their place.
@@ -69,14 +70,24 @@ fn closed_repairs(db: State, viewer: Viewer) -> List<ClosedRepair> {
 }
 
 fn details(db: State, viewer: Viewer, clock: HouseClock, visit: Visit) -> Text {
-  var lines = visit.yeses
-    .filter(yes => viewer.may_see(yes.flat))
-    .map(yes => Text("{stamp(clock, yes.at)}: {db.name_of(yes.by)} said yes."))
+  yeses = visit.yeses.filter(yes => viewer.may_see(yes.flat))
+  var lines = events(db, clock, yeses, visit.additions)
   if visit.ending is some(ending) {
     lines.push("{stamp(clock, ending.at)}: {visit_card.why_off(db, viewer, ending)}")
   }
 
   lines.join("\n")
+}
+
+// Each addition goes before the first yes that came after it.
+fn events(db: State, clock: HouseClock, yeses: [Yes], additions: [Addition]) -> List<Text> {
+  var found = yeses.map(yes => (yes.at, Text("{db.name_of(yes.by)} said yes.")))
+  for addition in additions {
+    place = found.find_where(((at, _)) => addition.at < at) else found.size
+    found.insert(place, (addition.at, "{db.house.were_added(addition.flats)}."))
+  }
+
+  found.map(((at, words)) => "{stamp(clock, at)}: {words}")
 }
 
 // A tenant's record doesn't show a neighbour's yes, or who withdrew for them and why.
@@ -89,6 +100,7 @@ pub proof fn details_hide_neighbours(
 ) {
   require one.yeses.filter(yes => viewer.may_see(yes.flat))
     == other.yeses.filter(yes => viewer.may_see(yes.flat))
+  require one.additions == other.additions
   require one.ending == other.ending or differ_in_secret(viewer, one.ending, other.ending)
   claim details(db, viewer, clock, one) == details(db, viewer, clock, other)
 }

@@ -40,6 +40,11 @@ view EditRepair(id: Text) at "/repairs/{id}/edit" in Shell {
 
   <title>"Edit repair"</title>
   <h1>"Edit repair"</h1>
+  if @repair.visits.first_where(card => card.status.is_standing()) is some(card) {
+    <p class="alert">
+      "This repair has a visit on {card.slot.text()}. You can add a flat that has offered that time. To take a flat off, or change the title or the length, cancel the visit first."
+    </p>
+  }
   <form
     class="card"
     edits={edit @draft}
