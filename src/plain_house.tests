@@ -2,7 +2,7 @@
 // logic with the server, which races.tests compares it with.
 import ../share/answer { Answer }
 import ../share/entry { Entry }
-import ../share/flat { Flat }
+import ../share/flat { Flat, all_flats }
 import ../share/status { Status }
 
 pub type Hour = Int where 9 <= it <= 13
@@ -13,7 +13,7 @@ pub table Fault | hours: Int {
   wiring        | 1
 }
 
-pub fn Fault.flats(self) -> List<Flat> {
+pub fn Fault.first_flats(self) -> List<Flat> {
   match self {
     :ceiling => [1, 2]
     :tap => [1]
@@ -36,11 +36,13 @@ pub type Step =
   | ask(Fault, Hour, Hour?)
   | answer(Fault, Flat, is_second: Bool, Answer)
   | drop(Fault)
+  | tick_or_untick(Fault, Flat)
 
 // `is_history` is for one that's over even if the clock is set back. `said` has the ways in that
 // yeses to its asked time gave.
 pub data PlainVisit {
   fault: Fault,
+  flats: List<Flat>,
   from: Int,
   to: Int,
   awaited: List<Flat>,
@@ -67,12 +69,17 @@ pub data PlainHouse {
   empty: Set<Flat> = Set(),
   requests: Map<Fault, PlainRequest> = Map(),
   requests_so_far: Int = 0,
+  edited_flats: Map<Fault, List<Flat>> = Map(),
+}
+
+pub fn PlainHouse.flats(self, fault: Fault) -> List<Flat> {
+  @edited_flats.get(fault) else fault.first_flats()
 }
 
 // Returns whether the step is accepted. `seen` is the house as its sender's screen showed it.
 pub fn PlainHouse.apply(edit self, step: Step, seen: PlainHouse) -> Bool {
   match step {
-    :reserve(fault, hour) => @count(fault) == seen.count(fault) and @reserve(fault, hour)
+    :reserve(fault, hour) => @is_as_seen(fault, seen) and @reserve(fault, hour)
     :say_yes(fault, flat) => {
       index = @answerable(fault, flat, seen) else return false
       @visits[index].awaited.retain(other => other != flat)
@@ -115,7 +122,10 @@ pub fn PlainHouse.apply(edit self, step: Step, seen: PlainHouse) -> Bool {
       if @empty.has(flat) { return false }
       @empty.add(flat)
       @notices[flat] = max(@notice(flat), 24)
-      @requests.retain((fault, _) => not fault.flats().has(flat))
+      for fault in Fault.all {
+        if @flats(fault).has(flat) { @requests.swap_remove(fault) }
+      }
+
       @fill(flat, 0, 24, none)
     }
     :ask(fault, first, second) => {
@@ -126,7 +136,7 @@ pub fn PlainHouse.apply(edit self, step: Step, seen: PlainHouse) -> Bool {
       }
 
       if starts is [one, other] and other - one < fault.hours { return false }
-      if @count(fault) != seen.count(fault) or not starts.all(from => @is_free(fault, from)) {
+      if not @is_as_seen(fault, seen) or not starts.all(from => @is_free(fault, from)) {
         return false
       }
 
@@ -137,7 +147,38 @@ pub fn PlainHouse.apply(edit self, step: Step, seen: PlainHouse) -> Bool {
     :answer(fault, flat, is_second, answer) => @is_asking_as_seen(fault, seen)
       and @answer(fault, flat, if is_second { 1 } else { 0 }, answer)
     :drop(fault) => @is_asking_as_seen(fault, seen) and @requests.swap_remove(fault) is not none
+    :tick_or_untick(fault, flat) =>
+      @flats(fault) == seen.flats(fault) and @tick_or_untick(fault, flat)
   }
+}
+
+fn PlainHouse.is_as_seen(self, fault: Fault, seen: PlainHouse) -> Bool {
+  @count(fault) == seen.count(fault) and @flats(fault) == seen.flats(fault)
+}
+
+fn PlainHouse.tick_or_untick(edit self, fault: Fault, flat: Flat) -> Bool {
+  flats = all_flats.filter(it => @flats(fault).has(it) != (it == flat))
+  if @visits.find_where(it => it.fault == fault and @is_coming(it)) is some(index) {
+    (from, to) = (@visits[index].from, @visits[index].to)
+    is_busy = @coming().any(it => it.flats.has(flat) and it.from < to and from < it.to)
+    if is_busy or not flats.has(flat) or not @has_notice(flat, from) { return false }
+    if not @is_open_to_any(flat, from, to) { return false }
+    @visits[index].flats = flats
+    if @count(fault) > 1 { @visits[index].awaited.push(flat) }
+  } else {
+    @end_visits(fault)
+  }
+
+  @edited_flats[fault] = flats
+  @requests.swap_remove(fault)
+  true
+}
+
+fn PlainHouse.is_open_to_any(self, flat: Flat, from: Int, to: Int) -> Bool {
+  is_for_one = @diary.any(
+    ((own, hour), mark) => own == flat and from <= hour < to and mark.only_for is not none
+  )
+  not is_for_one and @entry(flat, from, to) is not none
 }
 
 fn PlainHouse.is_asking_as_seen(self, fault: Fault, seen: PlainHouse) -> Bool {
@@ -146,10 +187,10 @@ fn PlainHouse.is_asking_as_seen(self, fault: Fault, seen: PlainHouse) -> Bool {
 
 fn PlainHouse.answer(edit self, fault: Fault, flat: Flat, index: Int, answer: Answer) -> Bool {
   from = copy (@requests[fault].starts.get(index) else return false)
-  if @empty.has(flat) or not fault.flats().has(flat) or not @has_notice(flat, from) { return false }
+  if @empty.has(flat) or not @flats(fault).has(flat) or not @has_notice(flat, from) { return false }
   @requests[fault].answers[(flat, from)] = answer
   for hour in from..from + fault.hours {
-    has_visit = @coming().any(it => it.fault.flats().has(flat) and it.from <= hour < it.to)
+    has_visit = @coming().any(it => it.flats.has(flat) and it.from <= hour < it.to)
     if answer is :no and not has_visit { @diary.swap_remove((flat, hour)) }
   }
 
@@ -166,12 +207,12 @@ pub fn PlainHouse.could_reserve(self, fault: Fault, from: Int) -> Bool {
 
 // Whether the fault could have a new visit then, if every flat were willing.
 fn PlainHouse.is_free(self, fault: Fault, from: Int) -> Bool {
-  (to, flats) = (from + fault.hours, fault.flats())
+  (to, flats) = (from + fault.hours, @flats(fault))
   if @closed.has(fault) or not flats.all(flat => @has_notice(flat, from)) { return false }
   for other in @coming() {
     if other.fault == fault {
       if other.from == from { return false }
-    } else if other.from < to and from < other.to and other.fault.flats().any(it => flats.has(it)) {
+    } else if other.from < to and from < other.to and other.flats.any(it => flats.has(it)) {
       return false
     }
   }
@@ -180,7 +221,7 @@ fn PlainHouse.is_free(self, fault: Fault, from: Int) -> Bool {
 }
 
 fn PlainHouse.reserve(edit self, fault: Fault, from: Int) -> Bool {
-  (to, flats) = (from + fault.hours, fault.flats())
+  (to, flats) = (from + fault.hours, @flats(fault))
   if not @is_free(fault, from) { return false }
   var said = Map<Flat, Entry>()
   for flat in flats {
@@ -188,12 +229,7 @@ fn PlainHouse.reserve(edit self, fault: Fault, from: Int) -> Bool {
       some(:no) => return false
       some(:home) => said[flat] = :home
       some(:key) => said[flat] = :key
-      none => {
-        is_lent = @diary.any(
-          ((own, hour), mark) => own == flat and from <= hour < to and mark.only_for is not none
-        )
-        if is_lent or @entry(flat, from, to) is none { return false }
-      }
+      none => if not @is_open_to_any(flat, from, to) { return false }
     }
   }
 
@@ -205,7 +241,7 @@ fn PlainHouse.reserve(edit self, fault: Fault, from: Int) -> Bool {
 
   @end_visits(fault)
   @requests.swap_remove(fault)
-  @visits.push(PlainVisit { fault, from, to, awaited, said })
+  @visits.push(PlainVisit { fault, flats, from, to, awaited, said })
   true
 }
 
@@ -246,7 +282,7 @@ fn PlainHouse.fill(edit self, flat: Flat, from: Int, to: Int, mark: Mark?) -> Bo
   }
 
   for index, visit in @visits {
-    if visit.is_off or not visit.fault.flats().has(flat) { continue }
+    if visit.is_off or not visit.flats.has(flat) { continue }
     if next.way_in(flat, next.visits[index]) is not none { continue }
     if mark is not none and @is_coming(visit) { return false }
     if @is_coming(visit) { next.drop_yeses(flat, visit.from, visit.to) }
@@ -277,7 +313,7 @@ fn PlainHouse.tidy(edit self, flat: Flat) {
 fn PlainHouse.throw_away(edit self, flat: Flat, run: Run) {
   var held = Map<Int, Int>()  // each hour's visit
   for index, visit in @visits {
-    if visit.is_off or visit.is_history or not visit.fault.flats().has(flat) { continue }
+    if visit.is_off or visit.is_history or not visit.flats.has(flat) { continue }
     if run.from <= visit.from and visit.to <= run.to { return }
     if visit.said.has(flat) { continue }
     for hour in visit.from..visit.to { held[hour] = index }
@@ -295,7 +331,7 @@ fn PlainHouse.throw_away(edit self, flat: Flat, run: Run) {
 // The visit that a screen's button is for, if the flat may still answer. The landlord has no flat.
 fn PlainHouse.answerable(self, fault: Fault, flat: Flat?, seen: PlainHouse) -> Int? {
   index = try seen.visits.find_last_where(it => it.fault == fault)
-  if flat is some(own) and (@empty.has(own) or not fault.flats().has(own)) { return none }
+  if flat is some(own) and (@empty.has(own) or not @flats(fault).has(own)) { return none }
   if @is_coming(@visits[index]) { index } else { none }
 }
 
@@ -363,6 +399,6 @@ fn PlainHouse.run_at(self, flat: Flat, hour: Int) -> Run? {
 
 fn PlainHouse.shown_in(self, flat: Flat, run: Run) -> Set<(Fault, Int, Status)> {
   inside =
-    @coming().filter(it => it.fault.flats().has(flat) and run.from < it.to and it.from < run.to)
+    @coming().filter(it => it.flats.has(flat) and run.from < it.to and it.from < run.to)
   Set.of(inside.map(it => (it.fault, it.from, @status(it))))
 }

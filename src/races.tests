@@ -1,14 +1,15 @@
 // Several people act at once, from screens that all show the same moment. Whatever they do, the
 // server has to answer as plain_house.tests does for some order of their steps.
-import calls { ExportCall, Seen }
+import calls { Edit, ExportCall, Seen }
 import sim
 import tasks
-import server/scenarios { TestClient, move_clock, wait }
+import server/scenarios { Call, TestClient, move_clock, wait }
 import ../share/flat { Flat, all_flats }
+import ../share/job { Job, NeededFlats }
 import ./account { landlord }
 import ./agenda
 import ./answers
-import ./booking
+import ./booking { Plan }
 import ./main { play }
 import ./notice { agree_notice }
 import ./offers { NewOffer, march, offered_times }
@@ -194,6 +195,48 @@ test "whatever follows, a yes lets in its own visit in the way that was said, an
   })
 }
 
+// The ceiling's visit is a later one, from 10 to 12, and the tap's is a first, from 12 to 13.
+const around_adding: List<Step> = [
+  :tick_or_untick(:ceiling, 3),
+  :tick_or_untick(:tap, 3),
+  :tick_or_untick(:ceiling, 2),
+  :say_yes(:ceiling, 3),
+  :withdraw(:ceiling, 3),
+  :set_entry(:ceiling, 3, :key),
+  :cancel(:ceiling),
+  :reserve(:ceiling, 9),
+  :ask(:ceiling, 9, none),
+  :offer(3, 11, 12, :key),
+  :take_back(3, 9),
+  :move_out(3),
+]
+
+// With the clock 2 hours fast flat 3's notice rules out the ceiling's visit, and with 28 it's over.
+test "each pair of steps that clash with adding a flat is answered rightly, in both orders" {
+  set_time_limit(10m)
+  (error, first, second) = (each(0, 2, 28), each(around_adding), each(around_adding))
+  play(() => {
+    var scene = Scene.new()
+    scene.pass(error)
+    _ = scene.race([first, second], gap: 1s)
+    scene.pass(-error)
+    for step in [Step.say_yes(:ceiling, 2), :tick_or_untick(:ceiling, 3)] { _ = scene.race([step]) }
+  })
+}
+
+// Each input runs the tasks in another order.
+test "of adding a flat and taking back its offer at once, just one is accepted" (_order: u32) {
+  set_time_limit(5m)
+  play(() => {
+    var scene = Scene.new()
+    var steps: List<Step> = [:tick_or_untick(:ceiling, 3), :take_back(3, 9)]
+    if Sim.below(2) == 1 { steps.reverse() }
+    steps.push(:say_yes(:ceiling, 2))
+    accepted = scene.race(steps, gap: 1ms * Sim.below(3))
+    expect accepted[0] != accepted[1]
+  })
+}
+
 // Each input runs the tasks in another order.
 test "of a no and a reservation that race, just one is accepted" (_order: u32) {
   set_time_limit(5m)
@@ -231,7 +274,7 @@ fn Scene.new() -> Scene {
   var scene = Scene {
     owner: landlord(),
     tenants: all_flats.map(flat => tenant("t{flat}", flat)),
-    repairs: Fault.all.map(it => add_repair(it.name, it.flats(), minutes: it.hours * 60)),
+    repairs: Fault.all.map(it => add_repair(it.name, it.first_flats(), minutes: it.hours * 60)),
     plain: PlainHouse { now: -39, notices: Map.of_pairs([(1, 1), (2, 2), (3, 24)]) },
   }
 
@@ -263,7 +306,7 @@ fn Scene.race(edit self, steps: [Step], gap: Duration = 0s) -> List<Bool> {
   attempts = steps.filter_map(step => @prepare(step))
   statuses = tasks.map_index(attempts.size, i => {
     wait(gap * i)
-    attempts[i].sender.post_call(attempts[i].call).status()
+    attempts[i].call.send().status()
   })
 
   expect statuses.all(status => status < 500)
@@ -304,7 +347,7 @@ fn endings(
 
 // ## Sending steps
 
-data Attempt { step: Step, sender: TestClient, call: ExportCall<()> }
+data Attempt { step: Step, call: Call }
 
 // Returns none if no screen has a button for the step.
 fn Scene.prepare(self, step: Step) -> Attempt? {
@@ -343,9 +386,16 @@ fn Scene.prepare(self, step: Step) -> Attempt? {
     }
     :drop(fault) =>
       (none, Server.requests.drop(@repairs[Int(fault)], try @details(fault).request?.request_id))
+    :tick_or_untick(fault, flat) => {
+      Plan { repair_id, job, .. } = @details(fault).plan
+      flats = try NeededFlats.of(all_flats.filter(it => job.flats.has(it) != (it == flat)))
+      update = Server.repairs.update(repair_id, Edit.of(job, Job { ..job, flats }))
+      return Attempt { step, call: @owner.new_call(update) }
+    }
   }
 
-  Attempt { step, sender: if flat is some(own) { @tenants[own - 1] } else { @owner }, call }
+  sender = if flat is some(own) { @tenants[own - 1] } else { @owner }
+  Attempt { step, call: sender.new_call(call) }
 }
 
 fn Scene.details(self, fault: Fault) -> repairs.RepairDetails {
@@ -402,7 +452,7 @@ fn screens_for(house: PlainHouse) -> List<Text> {
   var lines = List<Text>()
   for fault in house.closed { lines.push("{fault.name} is closed") }
   for visit in house.visits {
-    flats = if house.status(visit).is_standing() { visit.fault.flats() } else { [] }
+    flats = if house.status(visit).is_standing() { visit.flats } else { [] }
     lines.push(plain_line("landlord", house, visit, flats))
     for flat in flats { lines.push(plain_line("t{flat}", house, visit, [flat])) }
   }
@@ -410,12 +460,12 @@ fn screens_for(house: PlainHouse) -> List<Text> {
   for fault, request in house.requests {
     is_ahead = request.starts.any(from => house.now < from + fault.hours)
     for from in request.starts {
-      said = fault.flats().map(flat => Text(request.answers.get((flat, from))?.name else "-"))
+      said = house.flats(fault).map(flat => Text(request.answers.get((flat, from))?.name else "-"))
       lines.push(
         "{fault.name} at {from} has {said.join(" ")}, ready {house.could_reserve(fault, from)}"
       )
       if not is_ahead { continue }
-      for i, flat in fault.flats() {
+      for i, flat in house.flats(fault) {
         lines.push("t{flat} is asked {fault.name} {from} {said[i]} {house.has_notice(flat, from)}")
       }
     }
