@@ -5,6 +5,7 @@ import server/backend { Staff, User }
 import server/members { Member }
 import server/private_rows
 import ../share/flat { Flat, all_flats }
+import ./holds { Holds }
 import ./periods { Offer }
 import ./request { Question, Replies, Request }
 import ./roles { landlord_rank }
@@ -86,17 +87,19 @@ pub fn offers(db: State, viewer: Viewer, flat: Flat) -> List<Offer> {
   stored.read(private_rows.read_as(stored.owner)) else panic("its owner can read it")
 }
 
-// The ids of the visits that a flat has lent its key for. It's empty for a neighbour.
-pub fn keys_lent(db: State, viewer: Viewer, flat: Flat) -> List<Text> {
-  claim if viewer.tenancy is some(tenancy) and tenancy.flat != flat {
-    result.is_empty()
-  } else {
-    result == db.lent_for(flat)
+// A flat's holds for single visits. It's empty for a neighbour.
+pub fn holds(db: State, viewer: Viewer, flat: Flat) -> Holds {
+  claim every id: Text {
+    if viewer.tenancy is some(tenancy) and tenancy.flat != flat {
+      result.get(id) is none
+    } else {
+      result.get(id) == db.hold(flat, id)
+    }
   }
 
-  if not viewer.may_see(flat) { return [] }
-  stored = db.lent_keys.get(flat) else return []
-  stored.read(private_rows.read_as(stored.owner)) else panic("its owner can read it")
+  if not viewer.may_see(flat) { return Map() }
+  stored = db.holds.get(flat) else return Map()
+  stored.read(private_rows.read_as(stored.owner))?.holds else panic("its owner can read it")
 }
 
 // A flat's answers to asked times. It's empty for a neighbour.

@@ -3,7 +3,7 @@
 import server/backend { Staff, Tx, User }
 import ../share/entry { Entry }
 import ./access
-import ./lent_keys
+import ./holds
 import ./offers
 import ./past_visits
 import ./periods { Offer, adds_only, is_offered }
@@ -70,7 +70,7 @@ export mutation set_entry(user: User, edit db: State, edit tx: Tx, visit_id: Tex
       and db.visits.row(visit_id) is some(it)
       and it.ending is none
       and (is_offered(db.offered(own.flat), it.period, entry)
-        or (entry is :key and db.lent_for(own.flat).has(visit_id))
+        or db.hold(own.flat, visit_id)?.entry == entry
         or db.yes_to(own.flat, it) == some(entry))
       and if db.yes_to(own.flat, it) is some(said) { said == entry }
   }
@@ -84,8 +84,8 @@ export mutation set_entry(user: User, edit db: State, edit tx: Tx, visit_id: Tex
       [Offer { period: it.period, entry }],
       db.offered(own.flat),
     )
-      and every id in db.lent_for(own.flat) {
-        id == visit_id or (old db).lent_for(own.flat).has(id)
+      and every id: Text {
+        id == visit_id or offers.adds_no_hold(old db, db, own.flat, id)
       }
   }
 
@@ -94,9 +94,9 @@ export mutation set_entry(user: User, edit db: State, edit tx: Tx, visit_id: Tex
       and entry is :key
       and db.tenancies.row(user.id) is some(own)
       and db.visits.row(visit_id) is some(it) {
-    was_lent = (old db).lent_for(own.flat).has(visit_id)
+    held = (old db).hold(own.flat, visit_id)?.entry
     yes = (old db).yes_to(own.flat, it)
-    if lent_keys.entry_for((old db).offered(own.flat), was_lent, yes, it.period) == some(:key) {
+    if holds.entry_for((old db).offered(own.flat), held, yes, it.period) == some(:key) {
       identical(db, old db)
     } else {
       every kept in db.offered(own.flat) { not kept.period.overlaps(it.period) }

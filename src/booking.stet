@@ -232,7 +232,10 @@ pub fn check_added_flat(db: State, landlord: Staff, visit: Visit, flat: Flat, no
   its_door = door(db, access.as_landlord(landlord), visit.repair_id, flat, now)
   obstacle = its_door.obstacle(visit.period, now) else return
   (name, when) = (db.house.flat_name(flat), HouseClock(db.house).slot(visit.period).text())
-  fail calls.invalid("{name} can't be added to the visit on {when}. {explain(db, flat, obstacle)}", field: "flats")
+  fail calls.invalid(
+    "{name} can't be added to the visit on {when}. {explain(db, flat, obstacle)}",
+    field: "flats",
+  )
 }
 
 // The flat has said yes, or has offered the time and not answered.

@@ -5,8 +5,8 @@ import ../share/entry { Entry }
 import ../share/flat { Flat }
 import ../share/slot { Slot, weeks_ahead }
 import ./access { Viewer }
+import ./holds
 import ./house_clock { HouseClock }
-import ./lent_keys
 import ./periods { Offer }
 import ./state { State }
 import ./visit { Visit }
@@ -65,11 +65,11 @@ pub fn week_for(db: State, viewer: Viewer, flats: [Flat], from: time.Date?, now:
   last = 7 * weeks_ahead
   first = time.days_between(today, from else today).clamp(0, last)
   lanes = flats.map(flat => {
-    (visits, lent) = (db.visits_to(flat, now), lent_keys.hours(db, viewer, flat, now))
-    offers = (access.offers(db, viewer, flat) + lent)
+    (visits, held) = (db.visits_to(flat, now), holds.hours(db, viewer, flat, now))
+    offers = (access.offers(db, viewer, flat) + held)
       .filter(offer => now < offer.period.end)
       .sorted_by(offer => offer.period.start)
-    Lane { flat, offers: offers.map(it => OfferedTime(clock, it, lent.has(it), visits, now)) }
+    Lane { flat, offers: offers.map(it => OfferedTime(clock, it, held.has(it), visits, now)) }
   })
 
   Week {

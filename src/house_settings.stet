@@ -28,7 +28,7 @@ export mutation update(landlord: Staff, edit db: State, edit tx: Tx, change: Edi
     access.offers(db, viewer, flat).any(offer => tx.now < offer.period.end)
   })
 
-  // A visit whose key is lent has hours of its own.
+  // A visit may have hours that are held for it alone.
   has_visits = not db.standing_visits(tx.now).is_empty()
   if (has_offers or has_visits) and edited.time_zone != db.house.time_zone {
     fail calls.invalid(

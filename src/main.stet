@@ -25,7 +25,7 @@ import ./state { database }
 // Only access.stet, the rules and past_visits.stet can look at when a flat's tenants are in or
 // out.
 claim never uses private_rows.read_as except [
-  access.keys_lent,
+  access.holds,
   access.offers,
   access.replies,
   past_visits.keep_unsound_visits_over,

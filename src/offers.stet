@@ -8,8 +8,8 @@ import ../share/flat { Flat }
 import ../share/slot { ClockTime, weeks_ahead }
 import ./access { Viewer }
 import ./calendar { OfferedTime }
+import ./holds { Hold, Holds, SavedHolds, admits, entry_for }
 import ./house_clock { HouseClock }
-import ./lent_keys { admits, entry_for }
 import ./news
 import ./past_visits
 import ./periods { Offer, Period, adds_only, covers }
@@ -31,7 +31,7 @@ export mutation add(user: User, edit db: State, edit tx: Tx, offer: NewOffer) {
         weekly_offers(HouseClock(db.house), offer, tx.now),
         db.offered(own.flat),
       )
-      and every id in db.lent_for(own.flat) { (old db).lent_for(own.flat).has(id) }
+      and every id: Text { adds_no_hold(old db, db, own.flat, id) }
   }
 
   viewer = access.viewer(db, user)
@@ -42,7 +42,7 @@ export mutation add(user: User, edit db: State, edit tx: Tx, offer: NewOffer) {
 // Adds to a flat's offers. That can change the way in for a visit, but never calls one off.
 pub fn put_in(edit db: State, edit tx: Tx, viewer: Viewer, flat: Flat, added: [Offer]) {
   claim if succeeds { adds_only((old db).offered(flat), added, db.offered(flat)) }
-  claim every id in db.lent_for(flat) { (old db).lent_for(flat).has(id) }
+  claim every id: Text { adds_no_hold(old db, db, flat, id) }
   claim every id: Text { db.visits.row(id) == (old db).visits.row(id) }
   claim adds_no_answer(old db, db, flat)
   claim if succeeds { is_own_change(old db, db, flat, tx.now) }
@@ -83,9 +83,9 @@ pub fn put_in(edit db: State, edit tx: Tx, viewer: Viewer, flat: Flat, added: [O
     offers = periods.with_offer(offers, offer)
   }
 
-  lent = access.keys_lent(db, viewer, flat)
-  review_ways_in(db, edit tx, viewer, flat, offers, lent, replies)
-  replace(edit db, edit tx, flat, offers, lent, replies)
+  held = access.holds(db, viewer, flat)
+  review_ways_in(db, edit tx, viewer, flat, offers, held, replies)
+  replace(edit db, edit tx, flat, offers, held, replies)
 }
 
 // Allows the key for this visit alone, unless that's its way in already.
@@ -99,18 +99,18 @@ pub fn lend_key(edit db: State, edit tx: Tx, viewer: Viewer, flat: Flat, id: Str
   claim if succeeds and viewer.may_see(flat) { db.yes_to(flat, visit) is none | some(:key) }
 
   earlier = access.offers(db, viewer, flat)
-  var lent = access.keys_lent(db, viewer, flat), replies = access.replies(db, viewer, flat)
+  var held = access.holds(db, viewer, flat), replies = access.replies(db, viewer, flat)
   yes = visit.entry_by_yes(replies)
-  if entry_for(earlier, lent.has(id), yes, visit.period) == some(:key) { return }
+  if entry_for(earlier, held.get(id)?.entry, yes, visit.period) == some(:key) { return }
 
   offers = periods.without(earlier, visit.period)
-  lent.push(id)
+  held[id] = Hold { entry: :key }
   if visit.question() is some(question) { replies.swap_remove(question) }
-  review_ways_in(db, edit tx, viewer, flat, offers, lent, replies)
-  replace(edit db, edit tx, flat, offers, lent, replies)
+  review_ways_in(db, edit tx, viewer, flat, offers, held, replies)
+  replace(edit db, edit tx, flat, offers, held, replies)
 }
 
-// Fails if these offers, keys and answers would leave a visit with no way in, and mails any that
+// Fails if these offers, holds and answers would leave a visit with no way in, and mails any that
 // they change.
 fn review_ways_in(
   db: State,
@@ -118,7 +118,7 @@ fn review_ways_in(
   viewer: Viewer,
   flat: Flat,
   offers: [Offer],
-  lent: [Text],
+  held: Holds,
   replies: Replies,
 ) {
   claim every id: Text {
@@ -126,19 +126,19 @@ fn review_ways_in(
         and db.visits.row(id) is some(it)
         and it.is_standing(tx.now)
         and it.flats.has(flat) {
-      admits(offers, lent.has(id), it.entry_by_yes(replies), it.period)
+      admits(offers, held.get(id)?.entry, it.entry_by_yes(replies), it.period)
     }
   }
 
-  (earlier, lent_earlier) = (access.offers(db, viewer, flat), access.keys_lent(db, viewer, flat))
+  (earlier, held_earlier) = (access.offers(db, viewer, flat), access.holds(db, viewer, flat))
   replies_earlier = access.replies(db, viewer, flat)
   for id, visit in db.visits_to(flat, tx.now) {
     (yes, yes_earlier) = (visit.entry_by_yes(replies), visit.entry_by_yes(replies_earlier))
-    entry = entry_for(offers, lent.has(id), yes, visit.period) else fail calls.invalid(
+    entry = entry_for(offers, held.get(id)?.entry, yes, visit.period) else fail calls.invalid(
       "That would change the way in partway through “{visit.title}”. Include all of that visit, or none of it."
     )
 
-    if entry_for(earlier, lent_earlier.has(id), yes_earlier, visit.period) != some(entry) {
+    if entry_for(earlier, held_earlier.get(id)?.entry, yes_earlier, visit.period) != some(entry) {
       news.tell_of_new_way_in(db, edit tx, flat, id)
     }
   }
@@ -166,7 +166,7 @@ export mutation take_back(user: User, edit db: State, edit tx: Tx, seen: Seen<Of
   claim if succeeds {
     db.tenancies.row(user.id) is some(own) and any offer: Offer {
       ((old db).offered(own.flat).has(offer)
-          or lent_keys.hours(old db, access.viewer(old db, user), own.flat, tx.now).has(offer))
+          or holds.hours(old db, access.viewer(old db, user), own.flat, tx.now).has(offer))
         and HouseClock(db.house).slot(offer.period) == seen.value.slot
         and is_taken_out(old db, db, own.flat, offer.period)
     }
@@ -194,8 +194,8 @@ fn offer_as_seen(
   seen: Seen<OfferedTime>,
   now: Moment,
 ) -> Offer {
-  (clock, lent) = (HouseClock(db.house), lent_keys.hours(db, viewer, flat, now))
-  offers = access.offers(db, viewer, flat) + lent
+  (clock, held) = (HouseClock(db.house), holds.hours(db, viewer, flat, now))
+  offers = access.offers(db, viewer, flat) + held
 
   // A yes may have the same hours as an offer with the other way in.
   matching = offers.filter(it => clock.slot(it.period) == seen.value.slot)
@@ -203,7 +203,7 @@ fn offer_as_seen(
     else matching.first()
     else fail calls.not_found("That time has been changed or taken back already.")
 
-  seen.check_unchanged(OfferedTime(clock, offer, lent.has(offer), db.visits_to(flat, now), now))
+  seen.check_unchanged(OfferedTime(clock, offer, held.has(offer), db.visits_to(flat, now), now))
   offer
 }
 
@@ -230,8 +230,8 @@ pub fn take_out(
   }
 
   offers = periods.without(access.offers(db, viewer, flat), gap)
-  lent = access.keys_lent(db, viewer, flat)
-    .filter(id => db.visits.get(id) is some(visit) and not visit.period.overlaps(gap))
+  var held = access.holds(db, viewer, flat)
+  held.retain((id, _) => db.visits.get(id) is some(visit) and not visit.period.overlaps(gap))
 
   // A visit that's only partly in the gap is withdrawn from as a whole.
   withdrawn =
@@ -242,7 +242,7 @@ pub fn take_out(
       or not (question.period.overlaps(gap) or withdrawn.any(it => question.period.overlaps(it)))
   })
 
-  replace(edit db, edit tx, flat, offers, lent, replies, reason: reason)
+  replace(edit db, edit tx, flat, offers, held, replies, reason: reason)
 }
 
 // Whether the flat lets nobody in during `gap`, and has allowed nothing new.
@@ -251,10 +251,12 @@ pub spec fn is_taken_out(before: State, after: State, flat: Flat, gap: Period) -
     not kept.period.overlaps(gap)
       and periods.is_offered(before.offered(flat), kept.period, kept.entry)
   })
-    and (every id in after.lent_for(flat) {
-      before.lent_for(flat).has(id)
-        and before.visits.row(id) is some(visit)
-        and not visit.period.overlaps(gap)
+    and (every id: Text {
+      if after.hold(flat, id) is some(hold) {
+        before.hold(flat, id) == some(hold)
+          and before.visits.row(id) is some(visit)
+          and not visit.period.overlaps(gap)
+      }
     })
     and adds_no_answer(before, after, flat)
     and every question: Question {
@@ -267,7 +269,7 @@ pub spec fn is_taken_out(before: State, after: State, flat: Flat, gap: Period) -
 // Whether no other flat's rows have changed, and this one lets in each visit that it has to come.
 pub spec fn is_own_change(before: State, after: State, flat: Flat, now: Moment) -> Bool {
   after.offers.differs_only_at(before.offers, flat)
-    and after.lent_keys.differs_only_at(before.lent_keys, flat)
+    and after.holds.differs_only_at(before.holds, flat)
     and after.replies.differs_only_at(before.replies, flat)
     and after.visits.has_same_origin(before.visits)
     and (every other: Flat {
@@ -290,18 +292,25 @@ pub spec fn adds_no_answer(before: State, after: State, flat: Flat) -> Bool {
   }
 }
 
-// Saves a flat's offers, lent keys and answers for one of its tenants, and withdraws from any visit
+pub spec fn adds_no_hold(before: State, after: State, flat: Flat, visit_id: Str) -> Bool {
+  if after.hold(flat, visit_id) is some(hold) { before.hold(flat, visit_id)?.entry == hold.entry }
+}
+
+// Saves a flat's offers, holds and answers for one of its tenants, and withdraws from any visit
 // that they leave out.
 pub fn replace(
   edit db: State,
   edit tx: Tx,
   flat: Flat,
   offers: [Offer],
-  lent: [Text],
+  held: Holds,
   replies: Replies,
   reason: Str = "",
 ) {
-  claim every id in db.lent_for(flat) { lent.has(id) }
+  claim every id: Text {
+    db.hold(flat, id) is none or db.hold(flat, id) == held.get(id)
+  }
+
   claim every question: Question {
     db.reply(flat, question) == replies.get(question)
       or (db.reply(flat, question) is none and not db.is_asking(question))
@@ -329,7 +338,7 @@ pub fn replace(
       or ((old db).visits.row(id) is some(was)
         and was.is_standing(tx.now)
         and was.flats.has(flat)
-        and not admits(offers, lent.has(id), was.entry_by_yes(replies), was.period)
+        and not admits(offers, held.get(id)?.entry, was.entry_by_yes(replies), was.period)
         and db.visits.row(id) == some(Visit {
           ..was,
           ending: Ending { cause: :withdrawn(flat), by: tx.user_id, at: tx.now, reason },
@@ -338,12 +347,17 @@ pub fn replace(
 
   var left_out = db.visits_to(flat, tx.now)
   left_out.retain(
-    (id, visit) => not admits(offers, lent.has(id), visit.entry_by_yes(replies), visit.period)
+    (id, visit) => not admits(
+      offers,
+      held.get(id)?.entry,
+      visit.entry_by_yes(replies),
+      visit.period,
+    )
   )
   db.call_off(left_out, Ending { cause: :withdrawn(flat), by: tx.user_id, at: tx.now, reason })
 
   kept = periods.still_needed(offers, revivable_periods(db, flat, tx.now), tx.now)
-  still_lent = keys_still_needed(db, offers, lent)
+  still_held = holds_still_needed(db, offers, held)
   still_said = replies_still_needed(db, replies)
 
   // No visit to come needed a dropped one, since an offer lasts as long as any visit inside it.
@@ -353,13 +367,13 @@ pub fn replace(
 
   prove every id: Text {
     if db.visits.row(id) is some(visit) and visit.is_standing(tx.now) and visit.flats.has(flat) {
-      admits(offers, lent.has(id), visit.entry_by_yes(replies), visit.period)
-        and admits(kept, still_lent.has(id), visit.entry_by_yes(still_said), visit.period)
+      admits(offers, held.get(id)?.entry, visit.entry_by_yes(replies), visit.period)
+        and admits(kept, still_held.get(id)?.entry, visit.entry_by_yes(still_said), visit.period)
     }
   }
 
   db.offers.put(flat, Private("{flat}", kept))
-  db.lent_keys.put(flat, Private("{flat}", still_lent))
+  db.holds.put(flat, Private("{flat}", SavedHolds { holds: still_held }))
   db.replies.put(flat, Private("{flat}", still_said))
 }
 
@@ -382,19 +396,22 @@ fn replies_still_needed(db: State, replies: Replies) -> Replies {
   needed
 }
 
-// A visit that's inside an ordinary offer again mustn't fall back on a lent key later.
-fn keys_still_needed(db: State, offers: [Offer], lent: [Text]) -> List<Text> {
+// A visit that's inside an ordinary offer again mustn't fall back on a hold later.
+fn holds_still_needed(db: State, offers: [Offer], held: Holds) -> Holds {
   claim every id: Text {
-    result.has(id)
-      == (lent.has(id)
-        and db.visits.row(id) is some(visit)
-        and visit.can_stand()
-        and not covers(offers, visit.period))
+    if db.visits.row(id) is some(visit) and visit.can_stand() and not covers(offers, visit.period) {
+      result.get(id) == held.get(id)
+    } else {
+      result.get(id) is none
+    }
   }
 
-  lent.filter(id => {
+  var needed = copy held
+  needed.retain((id, _) => {
     db.visits.get(id) is some(visit) and visit.can_stand() and not covers(offers, visit.period)
   })
+
+  needed
 }
 
 // The times of the flat's visits that are over, but could come back.
@@ -420,6 +437,6 @@ pub fn clear_for_next_tenant(edit db: State, edit tx: Tx, flat: Flat) {
   visits = db.visits_to(flat, tx.now)
   db.call_off(visits, ending)
   db.offers.remove(flat)
-  db.lent_keys.remove(flat)
+  db.holds.remove(flat)
   db.replies.remove(flat)
 }

@@ -398,7 +398,6 @@ fn PlainHouse.run_at(self, flat: Flat, hour: Int) -> Run? {
 }
 
 fn PlainHouse.shown_in(self, flat: Flat, run: Run) -> Set<(Fault, Int, Status)> {
-  inside =
-    @coming().filter(it => it.flats.has(flat) and run.from < it.to and it.from < run.to)
+  inside = @coming().filter(it => it.flats.has(flat) and run.from < it.to and it.from < run.to)
   Set.of(inside.map(it => (it.fault, it.from, @status(it))))
 }

@@ -1,4 +1,4 @@
-// Proves that what a tenant reads doesn't depend on a neighbour's offers, lent keys, answers or
+// Proves that what a tenant reads doesn't depend on a neighbour's offers, holds, answers or
 // notice. Nothing calls this code. There's a function for each query that a tenant may call and
 // that takes the State, so add one for any that's new.
 import time
@@ -10,6 +10,7 @@ import ./access
 import ./account
 import ./agenda
 import ./calendar
+import ./holds { SavedHolds }
 import ./house_clock { HouseClock }
 import ./house_settings
 import ./notice
@@ -26,7 +27,7 @@ import ./visit_card
 pub data Secrets {
   flat: Flat,
   offers: Private<List<Offer>>?,
-  lent: Private<List<Text>>?,
+  held: Private<SavedHolds>?,
   replies: Private<Replies>?,
   notice: Notice,
 }
@@ -123,14 +124,14 @@ fn keeps<T: Owned, E>(
   query: fn(State) -> T fails E,
 ) -> ProofOnly<Bool> {
   // This doesn't ask access.stet, or a mistake there would change the claim along with the code.
-  Secrets { flat, offers, lent, replies, notice: other_notice } = secrets
+  Secrets { flat, offers, held, replies, notice: other_notice } = secrets
   if user.role >= landlord_rank or db.tenancies.get(user.id)?.flat == flat {
     return proof_only(true)
   }
 
   before = outcome(() => query(db))
   if offers is some(other) { db.offers.put(flat, other) } else { db.offers.remove(flat) }
-  if lent is some(other) { db.lent_keys.put(flat, other) } else { db.lent_keys.remove(flat) }
+  if held is some(other) { db.holds.put(flat, other) } else { db.holds.remove(flat) }
   if replies is some(other) { db.replies.put(flat, other) } else { db.replies.remove(flat) }
   db.notices.put(flat, other_notice)
   after = outcome(() => query(db))

@@ -57,7 +57,7 @@ export mutation give(
   }
 
   earlier = copy db
-  offers.replace(edit db, edit tx, flat, offered, access.keys_lent(db, viewer, flat), replies)
+  offers.replace(edit db, edit tx, flat, offered, access.holds(db, viewer, flat), replies)
   news.tell_of_answer(earlier, db, edit tx, repair_id)
 }
 

@@ -56,7 +56,7 @@ pub fn move_out_ends_permission(before: State, after: State, tx: Tx) -> Bool {
   all_flats.all(flat => {
     not is_move_out(before, after, flat)
       or (not after.offers.has(flat)
-        and not after.lent_keys.has(flat)
+        and not after.holds.has(flat)
         and not after.replies.has(flat)
         and after.visits_to(flat, tx.now).is_empty()
         and after.notice(flat).hours >= usual_notice
@@ -110,9 +110,9 @@ pub fn offers_are_own(before: State, after: State, tx: Tx) -> Bool {
   })
 }
 
-pub fn keys_are_own(before: State, after: State, tx: Tx) -> Bool {
-  after.lent_keys.all_changes(before.lent_keys, (flat, _, lent) => {
-    is_by_tenant(before, tx, flat) or (lent is none and is_move_out(before, after, flat))
+pub fn holds_are_own(before: State, after: State, tx: Tx) -> Bool {
+  after.holds.all_changes(before.holds, (flat, _, held) => {
+    is_by_tenant(before, tx, flat) or (held is none and is_move_out(before, after, flat))
   })
 }
 

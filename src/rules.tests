@@ -5,6 +5,7 @@ import server/password_reset
 import server/private_rows { Private }
 import server/saved_state
 import ../share/job { Job }
+import ./holds { Hold, SavedHolds }
 import ./periods { Offer, by_key, home, hours }
 import ./request { Replies, Request }
 import ./state { Proposal, Repair }
@@ -175,13 +176,15 @@ test "only a flat's tenants offer times for it" {
 }
 
 pub fn lend_key(edit db: State, visit_id: Str) {
-  db.lent_keys.put(1, Private("1", [Text(visit_id)].list()))
+  db.holds.put(1, Private("1", SavedHolds {
+    holds: Map.of_pairs([(Text(visit_id), Hold { entry: :key })]),
+  }))
 }
 
 test "only a flat's tenants lend its key" {
   expect broken_by("ann", db => lend_key(edit db, "visit")) == ""
   expect broken_by(each("bo", "landlord", ""), db => lend_key(edit db, "visit"))
-    == "only a flat's tenants lend its key"
+    == "only a flat's tenants lend its key, or hold its hours for a visit"
 }
 
 test "a flat's offers are in order, and never overlap" {

@@ -13,7 +13,7 @@ import ../share/flat { Flat }
 import ../share/house { House }
 import ../share/job { Job }
 import ../share/notice_hours { NoticeHours, usual_notice }
-import ./lent_keys
+import ./holds { Hold, SavedHolds }
 import ./news
 import ./past_visits
 import ./periods { Offer, Period }
@@ -62,11 +62,11 @@ pub type State {
 
   // These tell when a home will be empty, so they're private. A row's owner is its flat's number.
   pub offers: store.Table<Flat, Private<List<Offer>>> = store.Table(),
-  pub lent_keys: store.Table<Flat, Private<List<Text>>> = store.Table(),  // the visits' ids
+  pub holds: store.Table<Flat, Private<SavedHolds>> = store.Table(),
   pub replies: store.Table<Flat, Private<Replies>> = store.Table(),
 }
 
-pub State is store.Tables
+pub State is store.Tables { holds as "lent_keys" }
 
 pub const database = saved_state.Database<State>.new()
 
@@ -102,7 +102,7 @@ pub State is saved_state.Stored {
       visits: _,
       requests: _,
       offers: _,
-      lent_keys: _,
+      holds: _,
       replies: _,
     } = after
 
@@ -158,9 +158,11 @@ pub State is saved_state.Stored {
     )
     proved require offered
 
-    lent =
-      tx.keeps_rule("only a flat's tenants lend its key", rules.keys_are_own(before, after, tx))
-    proved require lent
+    held = tx.keeps_rule(
+      "only a flat's tenants lend its key, or hold its hours for a visit",
+      rules.holds_are_own(before, after, tx),
+    )
+    proved require held
 
     reserved = tx.keeps_rule(
       "only the landlord reserves a visit, and it's for the whole job of an open repair",
@@ -322,10 +324,11 @@ pub spec fn State.offered(self, flat: Flat) -> [Offer] {
   stored.read(private_rows.read_as(stored.owner)) else []
 }
 
-// The visits that a flat has lent its key for. Code gets them from access.keys_lent.
-pub spec fn State.lent_for(self, flat: Flat) -> [Text] {
-  stored = @lent_keys.row(flat) else return []
-  stored.read(private_rows.read_as(stored.owner)) else []
+// A flat's hold for one visit. Code gets them from access.holds.
+pub spec fn State.hold(self, flat: Flat, visit_id: Str) -> Hold? {
+  stored = try @holds.row(flat)
+  saved = try stored.read(private_rows.read_as(stored.owner))
+  copy saved.holds.get(visit_id)
 }
 
 // A flat's saved answer. Code gets them from access.replies.
@@ -350,7 +353,7 @@ pub spec fn State.yes_to(self, flat: Flat, visit: Visit) -> Entry? {
 }
 
 pub spec fn State.admits(self, flat: Flat, id: Str, visit: Visit) -> Bool {
-  lent_keys.admits(@offered(flat), @lent_for(flat).has(id), @yes_to(flat, visit), visit.period)
+  holds.admits(@offered(flat), @hold(flat, id)?.entry, @yes_to(flat, visit), visit.period)
 }
 
 // What's true of every State that's saved.

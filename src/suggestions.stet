@@ -7,8 +7,8 @@ import ./access { Viewer }
 import ./booking
 import ./calendar { Week }
 import ./finder
+import ./holds
 import ./house_clock { HouseClock }
-import ./lent_keys
 import ./periods { Period }
 import ./state { State }
 
@@ -46,7 +46,7 @@ export query for_repair(
     stretches: stretches(slots.filter(it => first <= it.day <= last)),
     next: slots.first_where(it => last < it.day),
     hints: if slots.is_empty() {
-      hints(db, viewer, with_lent_hours_busy(db, viewer, doors, now), job.length(), now)
+      hints(db, viewer, with_held_hours_busy(db, viewer, doors, now), job.length(), now)
     } else {
       []
     },
@@ -78,15 +78,15 @@ fn stretches(slots: [Slot]) -> List<Stretch> {
 }
 
 // So that no flat is asked about hours that it has given to one visit alone.
-fn with_lent_hours_busy(
+fn with_held_hours_busy(
   db: State,
   viewer: Viewer,
   doors: [finder.Door],
   now: Moment,
 ) -> List<finder.Door> {
   doors.map(door => {
-    lent = lent_keys.hours(db, viewer, door.flat, now).map(offer => offer.period)
-    finder.Door { ..door, busy: door.busy + lent }
+    held = holds.hours(db, viewer, door.flat, now).map(offer => offer.period)
+    finder.Door { ..door, busy: door.busy + held }
   })
 }
 

@@ -5,8 +5,8 @@ import ../share/job { Job }
 import ../share/slot { Slot }
 import ../share/status { Status }
 import ./access { Viewer }
+import ./holds
 import ./house_clock { HouseClock }
-import ./lent_keys
 import ./periods
 import ./state { State }
 import ./visit { Ending, Visit }
@@ -60,13 +60,13 @@ pub spec fn is_true(db: State, card: VisitCard, now: Moment) -> Bool {
 }
 
 // The way in is that of the flat's yes to this very time, if it gave one. Otherwise it's on offer
-// to any visit, or else it's the key, and that was lent for this very one.
+// to any visit, or else the flat holds those hours for this very one, with that way in.
 spec fn is_permitted(db: State, id: Str, visit: Visit, way_in: WayIn) -> Bool {
   (offers, yes) = (db.offered(way_in.flat), db.yes_to(way_in.flat, visit))
   visit.flats.has(way_in.flat)
     and way_in.is_awaited == visit.is_waiting_for(way_in.flat)
     and (if way_in.is_for_one_visit {
-      yes is not none or (way_in.entry is :key and db.lent_for(way_in.flat).has(id))
+      yes is not none or db.hold(way_in.flat, id)?.entry == way_in.entry
     } else {
       periods.is_offered(offers, visit.period, way_in.entry)
     })
@@ -161,9 +161,9 @@ fn ways_in(db: State, viewer: Viewer, id: Str, visit: Visit) -> List<WayIn> {
   claim every way_in in result { is_permitted(db, id, visit, way_in) }
 
   visit.flats.filter(flat => viewer.may_see(flat)).map(flat => {
-    (offers, lent) = (access.offers(db, viewer, flat), access.keys_lent(db, viewer, flat))
+    (offers, held) = (access.offers(db, viewer, flat), access.holds(db, viewer, flat))
     yes = visit.entry_by_yes(access.replies(db, viewer, flat))
-    entry = lent_keys.entry_for(offers, lent.has(id), yes, visit.period)
+    entry = holds.entry_for(offers, held.get(id)?.entry, yes, visit.period)
       else panic("the rules keep a visit inside an offer")
     is_for_one_visit = periods.entry_during(offers, visit.period) != some(entry)
     WayIn { flat, entry, is_for_one_visit, is_awaited: visit.is_waiting_for(flat) }

@@ -1,8 +1,9 @@
 // The rules about visits. Each says whether a change, from `before` to `after`, keeps to it.
 import server/private_rows
 import server/saved_state { Tx }
+import ../share/entry { Entry }
 import ../share/flat { Flat }
-import ./lent_keys
+import ./holds
 import ./past_visits
 import ./periods { Offer, covers }
 import ./request { Question, Replies }
@@ -71,7 +72,7 @@ pub fn all_new_visits(before: State, after: State, rule: fn(Text, Visit) -> Bool
 
 // ## Staying inside the offers
 // This takes two rules, since it can be broken by saving a visit or by changing a flat's offers.
-// A key that's lent only counts for the second, so it never lets a new visit in. A yes counts
+// A hold only counts for the second, so it never lets a new visit in. A yes counts
 // for both, and `permission_starts_afresh` keeps one from an ended request out of the first.
 
 pub fn starts_inside_offers(before: State, after: State) -> Bool {
@@ -85,10 +86,7 @@ pub fn starts_inside_offers(before: State, after: State) -> Bool {
 
 pub fn stays_inside_offers(before: State, after: State, tx: Tx) -> Bool {
   after.offers.all_changes(before.offers, (flat, _, _) => admits_all(after, flat, tx.now))
-    and after.lent_keys.all_changes(
-      before.lent_keys,
-      (flat, _, _) => admits_all(after, flat, tx.now),
-    )
+    and after.holds.all_changes(before.holds, (flat, _, _) => admits_all(after, flat, tx.now))
     and after.replies.all_changes(before.replies, (flat, _, _) => admits_all(after, flat, tx.now))
 }
 
@@ -106,14 +104,15 @@ pub fn admits(db: State, flat: Flat, id: Str, visit: Visit) -> Bool {
   claim result == db.admits(flat, id, visit)
 
   yes = if visit.request_id is none { none } else { visit.entry_by_yes(replies_of(db, flat)) }
-  lent_keys.admits(offers_of(db, flat), keys_lent_by(db, flat).has(id), yes, visit.period)
+  holds.admits(offers_of(db, flat), held_entry(db, flat, id), yes, visit.period)
 }
 
-fn keys_lent_by(db: State, flat: Flat) -> List<Text> {
-  claim result == db.lent_for(flat)
+fn held_entry(db: State, flat: Flat, visit_id: Str) -> Entry? {
+  claim result == db.hold(flat, visit_id)?.entry
 
-  stored = db.lent_keys.get(flat) else return []
-  stored.read(private_rows.read_as(stored.owner)) else panic("its owner can read it")
+  stored = try db.holds.get(flat)
+  saved = stored.read(private_rows.read_as(stored.owner)) else panic("its owner can read it")
+  saved.holds.get(visit_id)?.entry
 }
 
 pub fn replies_of(db: State, flat: Flat) -> Replies {

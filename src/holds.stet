@@ -1,0 +1,73 @@
+// A flat can hold hours for one visit alone, as "Use the key instead" does. They come out of its
+// saved offers, and a Hold is saved in their place. A new visit needs an offer, so no other can use
+// those hours, and there's nothing to undo when that one's called off.
+//
+// A yes to an asked time is for one visit too. It leaves the saved offers as they are, and outranks
+// them for as long as it's there. Below, `yes` is the way in that it gave, and `held` is a Hold's.
+import server/store
+import ../share/entry { Entry }
+import ../share/flat { Flat }
+import ./access { Viewer }
+import ./periods { Offer, Period, covers }
+import ./state { State }
+
+// It's for whichever of its visit's hours aren't on ordinary offer.
+pub data Hold { entry: Entry }
+
+pub type Holds = Map<Text, Hold>  // by the visit's id
+
+pub data SavedHolds { holds: Holds }
+
+// Earlier releases only saved the ids of the visits that the key was lent for.
+pub SavedHolds is store.Row {
+  version = 2
+  fn upgrade(take lent: List<Text>) -> SavedHolds {
+    SavedHolds { holds: Map.of(lent, id => (id, Hold { entry: :key })) }
+  }
+}
+
+// Whether a flat lets in a visit that's been reserved for `period`.
+pub fn admits(offers: [Offer], held: Entry?, yes: Entry?, period: Period) -> Bool {
+  // The rules and the code both call this, so only this claim would notice a mistake in it.
+  claim result
+    == (yes is not none
+      or covers(offers, period)
+      or (held is some(entry)
+        and every offer in offers { offer.entry == entry or not offer.period.overlaps(period) }))
+
+  yes is not none
+    or covers(offers, period)
+    or (held is not none
+      and not offers.any(offer => offer.entry != held and offer.period.overlaps(period)))
+}
+
+// How that visit gets in, or none if it doesn't.
+pub fn entry_for(offers: [Offer], held: Entry?, yes: Entry?, period: Period) -> Entry? {
+  if yes is not none { return yes }
+  if periods.entry_during(offers, period) is some(entry) { return entry }
+  if admits(offers, held, yes, period) { held } else { none }
+}
+
+// The hours that a flat has on offer only to the visit that's in them.
+pub fn hours(db: State, viewer: Viewer, flat: Flat, now: Moment) -> List<Offer> {
+  (offers, held) = (access.offers(db, viewer, flat), access.holds(db, viewer, flat))
+  replies = access.replies(db, viewer, flat)
+  db.visits_to(flat, now)
+    .filter_map((id, visit) => Offer {
+      period: visit.period,
+      entry: visit.entry_by_yes(replies) else try held.get(id)?.entry,
+    })
+    .flat_map(allowed => not_on_offer(offers, allowed))
+}
+
+// Any part of the visit that the flat has offered with the same way in is just an ordinary offer.
+fn not_on_offer(offers: [Offer], allowed: Offer) -> List<Offer> {
+  var left: List<Offer> = [allowed]
+  for offer in offers {
+    if offer.entry == allowed.entry and offer.period.overlaps(allowed.period) {
+      left = periods.without(left, offer.period)
+    }
+  }
+
+  left
+}
