@@ -116,11 +116,7 @@ export mutation set_entry(user: User, edit db: State, edit tx: Tx, visit_id: Tex
   viewer = access.viewer(db, user)
   flat = viewer.own_flat()
   visit = access.standing_visit(db, viewer, visit_id, tx.now)
-  if visit.entry_by_yes(access.replies(db, viewer, flat)) == some(entry) { return }
-  match entry {
-    :home => offers.put_in(edit db, edit tx, viewer, flat, [Offer { period: visit.period, entry }])
-    :key => offers.lend_key(edit db, edit tx, viewer, flat, visit_id, visit)
-  }
+  offers.switch_way_in(edit db, edit tx, viewer, flat, visit_id, visit, entry)
 }
 
 export mutation cancel(

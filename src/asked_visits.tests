@@ -28,7 +28,7 @@ pub fn ways_in(repair_id: Str) -> List<Text> {
   })
 }
 
-fn is_not_on_offer(repair_id: Str, hour: Int) -> Bool {
+pub fn is_not_on_offer(repair_id: Str, hour: Int) -> Bool {
   _ = reserve_at(repair_id, 4, hour) catch e { return e.message.contains("isn't on offer") }
   false
 }
@@ -96,7 +96,7 @@ test "a yes is the fresh one that a later visit needs, and outranks the way in t
     ask_about(ceiling, [at(11)])
     reply(bo, ceiling, :no)
     expect history(ceiling) == ["Thu 4 Mar, 10:00–12:00 confirmed"]
-    expect hours_offered(bo) == ["09:00–12:00 home", "13:00–17:00 home"]
+    expect hours_offered(bo) == ["09:00–11:00 home", "11:00–12:00 home", "13:00–17:00 home"]
     move_clock(1h)
     reply(bo, ceiling, :key)
     move_clock(1h)

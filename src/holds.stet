@@ -1,6 +1,6 @@
-// A flat can hold hours for one visit alone, as "Use the key instead" does. They come out of its
-// saved offers, and a Hold is saved in their place. A new visit needs an offer, so no other can use
-// those hours, and there's nothing to undo when that one's called off.
+// "Use the key instead", or a no to some of a visit's hours, holds them for that visit alone. They
+// come out of the flat's saved offers, and a Hold is saved in their place. A new visit needs an
+// offer, so no other can use those hours, and there's nothing to undo when that one's called off.
 //
 // A yes to an asked time is for one visit too. It leaves the saved offers as they are, and outranks
 // them for as long as it's there. Below, `yes` is the way in that it gave, and `held` is a Hold's.
@@ -11,8 +11,9 @@ import ./access { Viewer }
 import ./periods { Offer, Period, covers }
 import ./state { State }
 
-// It's for whichever of its visit's hours aren't on ordinary offer.
-pub data Hold { entry: Entry }
+// It's for whichever of its visit's hours aren't on ordinary offer. `declined` has the times
+// that the flat has said no to and not offered since, which "I'll be home instead" mustn't offer.
+pub data Hold { entry: Entry, declined: List<Period> = [] }
 
 pub type Holds = Map<Text, Hold>  // by the visit's id
 
@@ -46,6 +47,34 @@ pub fn entry_for(offers: [Offer], held: Entry?, yes: Entry?, period: Period) -> 
   if yes is not none { return yes }
   if periods.entry_during(offers, period) is some(entry) { return entry }
   if admits(offers, held, yes, period) { held } else { none }
+}
+
+// A flat's holds once it has said no to `gap`. Each of its visits then keeps the way in that it
+// had.
+pub fn after_no(db: State, viewer: Viewer, flat: Flat, gap: Period, now: Moment) -> Holds {
+  (offers, replies) = (access.offers(db, viewer, flat), access.replies(db, viewer, flat))
+  earlier = access.holds(db, viewer, flat)
+  var held = copy earlier
+  for id, visit in db.visits_to(flat, now) {
+    if not visit.period.overlaps(gap) { continue }
+    entry = entry_for(offers, earlier.get(id)?.entry, visit.entry_by_yes(replies), visit.period)
+      else panic("the rules keep a visit inside an offer")
+    var declined = periods.outside(earlier.get(id)?.declined else [], gap)
+    declined.push(gap)
+    held[id] = Hold { entry, declined }
+  }
+
+  held
+}
+
+// Offering a time afresh takes back a no to it.
+pub fn after_offers(held: Holds, added: [Offer]) -> Holds {
+  var updated = copy held
+  for _, edit hold in updated {
+    for offer in added { hold.declined = periods.outside(hold.declined, offer.period) }
+  }
+
+  updated
 }
 
 // The hours that a flat has on offer only to the visit that's in them.

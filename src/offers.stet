@@ -40,7 +40,7 @@ export mutation add(user: User, edit db: State, edit tx: Tx, offer: NewOffer) {
 }
 
 // Adds to a flat's offers. That can change the way in for a visit, but never calls one off.
-pub fn put_in(edit db: State, edit tx: Tx, viewer: Viewer, flat: Flat, added: [Offer]) {
+fn put_in(edit db: State, edit tx: Tx, viewer: Viewer, flat: Flat, added: [Offer]) {
   claim if succeeds { adds_only((old db).offered(flat), added, db.offered(flat)) }
   claim every id: Text { adds_no_hold(old db, db, flat, id) }
   claim every id: Text { db.visits.row(id) == (old db).visits.row(id) }
@@ -74,37 +74,47 @@ pub fn put_in(edit db: State, edit tx: Tx, viewer: Viewer, flat: Flat, added: [O
   })
 
   replies.retain((question, _) => not overruled.has(question))
-  var offers = periods.without_all(earlier, overruled.map(question => question.period))
-  for at, offer in added {
-    invariant adds_only(earlier, added[..at], offers)
-    invariant at == 0 or periods.is_offered(offers, added[at - 1].period, added[at - 1].entry)
-    invariant if periods.in_order(earlier) { periods.in_order(offers) }
-
-    offers = periods.with_offer(offers, offer)
-  }
-
-  held = access.holds(db, viewer, flat)
+  left = periods.without_all(earlier, overruled.map(question => question.period))
+  offers = periods.with_offers(left, added)
+  held = holds.after_offers(access.holds(db, viewer, flat), added)
   review_ways_in(db, edit tx, viewer, flat, offers, held, replies)
   replace(edit db, edit tx, flat, offers, held, replies)
 }
 
-// Allows the key for this visit alone, unless that's its way in already.
-pub fn lend_key(edit db: State, edit tx: Tx, viewer: Viewer, flat: Flat, id: Str, visit: Visit) {
+// Changes the way in for one visit. The key is for that visit alone. Being home is an ordinary
+// offer, apart from any hours that the flat has said no to.
+pub fn switch_way_in(
+  edit db: State,
+  edit tx: Tx,
+  viewer: Viewer,
+  flat: Flat,
+  id: Str,
+  visit: Visit,
+  entry: Entry,
+) {
   claim every other: Text { db.visits.row(other) == (old db).visits.row(other) }
   claim adds_no_answer(old db, db, flat)
   claim if succeeds {
     identical(db, old db) or is_own_change(old db, db, flat, tx.now)
   }
 
-  claim if succeeds and viewer.may_see(flat) { db.yes_to(flat, visit) is none | some(:key) }
+  claim if succeeds and viewer.may_see(flat) and db.yes_to(flat, visit) is some(said) {
+    said == entry
+  }
 
   earlier = access.offers(db, viewer, flat)
   var held = access.holds(db, viewer, flat), replies = access.replies(db, viewer, flat)
   yes = visit.entry_by_yes(replies)
-  if entry_for(earlier, held.get(id)?.entry, yes, visit.period) == some(:key) { return }
+  if entry_for(earlier, held.get(id)?.entry, yes, visit.period) == some(entry) { return }
 
-  offers = periods.without(earlier, visit.period)
-  held[id] = Hold { entry: :key }
+  declined = copy (held.get(id)?.declined else [])
+  var offers = periods.without(earlier, visit.period)
+  if entry is :home {
+    at_home = periods.without_all([Offer { period: visit.period, entry }], declined)
+    offers = periods.with_offers(offers, at_home)
+  }
+
+  held[id] = Hold { entry, declined }
   if visit.question() is some(question) { replies.swap_remove(question) }
   review_ways_in(db, edit tx, viewer, flat, offers, held, replies)
   replace(edit db, edit tx, flat, offers, held, replies)

@@ -108,31 +108,6 @@ pub fn without(offers: [Offer], gap: Period) -> List<Offer> {
   kept
 }
 
-// Takes `gap` out of the offers, apart from any of it that's in one of `spared`.
-pub fn without_except(offers: [Offer], gap: Period, spared: [Period]) -> List<Offer> {
-  claim if in_order(offers) { in_order(result) }
-  claim every kept in result { is_offered(offers, kept.period, kept.entry) }
-  claim every kept in result {
-    every moment: Moment {
-      if kept.period.includes(moment) and gap.includes(moment) {
-        any period in spared { period.includes(moment) }
-      }
-    }
-  }
-
-  var pieces: List<Period> = [gap]
-  for at, period in spared {
-    invariant every moment: Moment {
-      (any piece in pieces { piece.includes(moment) })
-        == (gap.includes(moment) and every done in spared[..at] { not done.includes(moment) })
-    }
-
-    pieces = outside(pieces, period)
-  }
-
-  without_all(offers, pieces)
-}
-
 pub fn without_all(offers: [Offer], gaps: [Period]) -> List<Offer> {
   claim if in_order(offers) { in_order(result) }
   claim every kept in result { is_offered(offers, kept.period, kept.entry) }
@@ -155,7 +130,7 @@ pub fn without_all(offers: [Offer], gaps: [Period]) -> List<Offer> {
 }
 
 // The parts of these periods that aren't in `other`.
-fn outside(periods: [Period], other: Period) -> List<Period> {
+pub fn outside(periods: [Period], other: Period) -> List<Period> {
   claim every moment: Moment {
     (any part in result { part.includes(moment) })
       == (not other.includes(moment) and any period in periods { period.includes(moment) })
@@ -227,6 +202,23 @@ pub fn with_offer(offers: [Offer], added: Offer) -> List<Offer> {
 
   updated.push(Offer { period, entry: added.entry })
   sorted(updated)
+}
+
+pub fn with_offers(offers: [Offer], added: [Offer]) -> List<Offer> {
+  claim adds_only(offers, added, result)
+  claim if in_order(offers) { in_order(result) }
+  claim if added.last() is some(last) { is_offered(result, last.period, last.entry) }
+
+  var updated = offers.list()
+  for at, offer in added {
+    invariant adds_only(offers, added[..at], updated)
+    invariant at == 0 or is_offered(updated, added[at - 1].period, added[at - 1].entry)
+    invariant if in_order(offers) { in_order(updated) }
+
+    updated = with_offer(updated, offer)
+  }
+
+  updated
 }
 
 fn sorted(offers: [Offer]) -> List<Offer> {

@@ -57,27 +57,3 @@ fn runs_in(diary: [Entry?]) -> List<Offer> {
 
   runs
 }
-
-test "sparing parts of a gap keeps just those hours of it" (
-  offered: List<Change>,
-  gap: Change,
-  spared: List<Change>,
-) {
-  var offers = List<Offer>(), diary = List<Entry?>.filled(12, none)
-  for change in offered {
-    entry = change.entry else continue
-    offers = with_offer(offers, Offer { period: change.period(), entry })
-    for hour in 0..12 {
-      if change.has(hour) { diary[hour] = entry }
-    }
-  }
-
-  for hour in 0..12 {
-    if gap.has(hour) and not spared.any(it => it.has(hour)) { diary[hour] = none }
-  }
-
-  expect without_except(offers, gap.period(), spared.map(it => it.period())) == runs_in(diary)
-}
-
-fn Change.has(self, hour: Int) -> Bool { min(@first, @last) <= hour <= max(@first, @last) }
-fn Change.period(self) -> Period { hours(min(@first, @last), max(@first, @last) + 1) }

@@ -39,7 +39,7 @@ pub type Step =
   | tick_or_untick(Fault, Flat)
 
 // `is_history` is for one that's over even if the clock is set back. `said` has the ways in that
-// yeses to its asked time gave.
+// yeses to its asked time gave, and `declined` its hours that a flat has said no to.
 pub data PlainVisit {
   fault: Fault,
   flats: List<Flat>,
@@ -49,6 +49,7 @@ pub data PlainVisit {
   is_off: Bool = false,
   is_history: Bool = false,
   said: Map<Flat, Entry> = Map(),
+  declined: Set<(Flat, Int)> = Set(),
 }
 
 // The answers go by flat and starting hour.
@@ -92,10 +93,8 @@ pub fn PlainHouse.apply(edit self, step: Step, seen: PlainHouse) -> Bool {
     :set_entry(fault, flat, entry) => {
       index = @answerable(fault, flat, seen) else return false
       (from, to) = (@visits[index].from, @visits[index].to)
-      if @visits[index].said.get(flat) == some(entry) { return true }
-      if entry is :home { return @fill(flat, from, to, Mark { entry }) }
-      @way_in(flat, @visits[index]) == some(:key)
-        or @fill(flat, from, to, Mark { entry, only_for: index })
+      @way_in(flat, @visits[index]) == some(entry)
+        or @fill(flat, from, to, Mark { entry, only_for: if entry is :key { index } else { none } })
     }
     :cancel(fault) => {
       index = @answerable(fault, none, seen) else return false
@@ -110,8 +109,16 @@ pub fn PlainHouse.apply(edit self, step: Step, seen: PlainHouse) -> Bool {
       true
     }
     :offer(flat, first, last, entry) => {
-      to = max(first, last) + 1
-      not @empty.has(flat) and @now < to and @fill(flat, min(first, last), to, Mark { entry })
+      (from, to) = (min(first, last), max(first, last) + 1)
+      if @empty.has(flat) or to <= @now { return false }
+      var next = copy self
+      for edit visit in next.visits {
+        for hour in from..to { visit.declined.swap_remove((flat, hour)) }
+      }
+
+      if not next.fill(flat, from, to, Mark { entry }) { return false }
+      self = next
+      true
     }
     :take_back(flat, hour) => {
       run = seen.run_at(flat, hour) else return false
@@ -189,13 +196,24 @@ fn PlainHouse.answer(edit self, fault: Fault, flat: Flat, index: Int, answer: An
   from = copy (@requests[fault].starts.get(index) else return false)
   if @empty.has(flat) or not @flats(fault).has(flat) or not @has_notice(flat, from) { return false }
   @requests[fault].answers[(flat, from)] = answer
-  for hour in from..from + fault.hours {
-    has_visit = @coming().any(it => it.flats.has(flat) and it.from <= hour < it.to)
-    if answer is :no and not has_visit { @diary.swap_remove((flat, hour)) }
+  if answer is :no {
+    for hour in from..from + fault.hours { @decline(flat, hour) }
   }
 
   @tidy(flat)
   true
+}
+
+// Only a visit that's in the hour already may use it. One with a yes needs nothing in the diary.
+fn PlainHouse.decline(edit self, flat: Flat, hour: Int) {
+  was = @diary.swap_remove((flat, hour))
+  index = @visits.find_where(
+    it => @is_coming(it) and it.flats.has(flat) and it.from <= hour < it.to
+  ) else return
+  @visits[index].declined.add((flat, hour))
+  if was is some(mark) and not @visits[index].said.has(flat) {
+    @diary[(flat, hour)] = Mark { ..mark, only_for: index }
+  }
 }
 
 pub fn PlainHouse.has_notice(self, flat: Flat, from: Int) -> Bool { from - @now > @notice(flat) }
@@ -275,7 +293,8 @@ fn PlainHouse.fill(edit self, flat: Flat, from: Int, to: Int, mark: Mark?) -> Bo
   if mark is none { next.drop_yeses(flat, from, to) }
   for hour in from..to {
     if mark is some(written) {
-      next.diary[(flat, hour)] = written
+      declined_in = @visits.find_where(it => @is_coming(it) and it.declined.has((flat, hour)))
+      next.diary[(flat, hour)] = Mark { ..written, only_for: declined_in else written.only_for }
     } else {
       _ = next.diary.swap_remove((flat, hour))
     }

@@ -195,6 +195,37 @@ test "whatever follows, a yes lets in its own visit in the way that was said, an
   })
 }
 
+// What may follow once flats 1 and 2 have said no to 11, in the ceiling's visit from 10 to 12.
+const after_noes: List<Step> = [
+  :cancel(:ceiling),
+  :drop(:wiring),
+  :reserve(:ceiling, 9),
+  :answer(:wiring, 1, false, :home),
+  :set_entry(:ceiling, 1, :home),
+  :set_entry(:ceiling, 1, :key),
+  :set_entry(:ceiling, 2, :home),
+  :offer(1, 11, 11, :home),
+  :offer(1, 11, 11, :key),
+  :offer(1, 9, 10, :home),
+  :take_back(1, 10),
+  :take_back(1, 11),
+]
+
+// With the clock 27 hours fast that visit is under way, and with 28 it's over.
+test "whatever follows, hours with a no are for the visit that was in them, until they're offered" {
+  set_time_limit(10m)
+  (error, first, second) = (each(0, 27, 28), each(after_noes), each(after_noes))
+  play(() => {
+    var scene = Scene.new()
+    scene.do_all([:cancel(:ceiling), :ask(:wiring, 11, none), :reserve(:ceiling, 10)])
+    scene.do_all([:answer(:wiring, 1, false, :no), :answer(:wiring, 2, false, :no)])
+    scene.pass(error)
+    for step in [first, second] { _ = scene.race([step]) }
+    scene.pass(-error)
+    for step in [Step.cancel(:ceiling), :reserve(:tap, 11)] { _ = scene.race([step]) }
+  })
+}
+
 // The ceiling's visit is a later one, from 10 to 12, and the tap's is a first, from 12 to 13.
 const around_adding: List<Step> = [
   :tick_or_untick(:ceiling, 3),

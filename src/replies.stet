@@ -4,6 +4,7 @@ import server/backend { Tx, User }
 import ../share/answer { Answer }
 import ../share/flat { Flat }
 import ./access
+import ./holds
 import ./news
 import ./offers
 import ./request { Question, Reply }
@@ -35,7 +36,7 @@ export mutation give(
           or db.reply(own.flat, question) == (old db).reply(own.flat, question)
       })
       and if answer is :no {
-        is_off_offer(old db, db, own.flat, asked, tx.now)
+        is_off_offer(old db, db, own.flat, asked)
       } else {
         has_same_offers(old db, db, own.flat, tx.now)
       }
@@ -50,14 +51,15 @@ export mutation give(
   }
 
   var replies = access.replies(db, viewer, flat), offered = access.offers(db, viewer, flat)
+  var held = access.holds(db, viewer, flat)
   replies[Question { repair_id, request_id, period }] = Reply { answer, by: tx.user_id, at: tx.now }
   if answer is :no {
-    visits = db.visits_to(flat, tx.now).values().map(visit => visit.period)
-    offered = periods.without_except(offered, period, visits)
+    offered = periods.without(offered, period)
+    held = holds.after_no(db, viewer, flat, period, tx.now)
   }
 
   earlier = copy db
-  offers.replace(edit db, edit tx, flat, offered, access.holds(db, viewer, flat), replies)
+  offers.replace(edit db, edit tx, flat, offered, held, replies)
   news.tell_of_answer(earlier, db, edit tx, repair_id)
 }
 
@@ -87,18 +89,10 @@ spec fn has_same_offers(before: State, after: State, flat: Flat, now: Moment) ->
     }
 }
 
-// Whether nothing new is on offer, and no moment of `gap` is unless the flat has a visit then.
-spec fn is_off_offer(before: State, after: State, flat: Flat, gap: Period, now: Moment) -> Bool {
+// Whether nothing new is on offer, and no moment of `gap` is.
+spec fn is_off_offer(before: State, after: State, flat: Flat, gap: Period) -> Bool {
   every kept in after.offered(flat) {
-    periods.is_offered(before.offered(flat), kept.period, kept.entry) and every moment: Moment {
-      if kept.period.includes(moment) and gap.includes(moment) {
-        any id: Text {
-          before.visits.row(id) is some(visit)
-            and visit.is_standing(now)
-            and visit.flats.has(flat)
-            and visit.period.includes(moment)
-        }
-      }
-    }
+    periods.is_offered(before.offered(flat), kept.period, kept.entry)
+      and not kept.period.overlaps(gap)
   }
 }

@@ -85,7 +85,7 @@ test "a flat can answer until its own notice rules the time out, whatever its ne
   })
 }
 
-test "a no takes those hours out of the offers, except where the flat has a visit" {
+test "a no takes those hours out of the offers, and leaves a visit just its own" {
   play(() => {
     (ann, wiring) = (cast().ann, add_repair("Wiring", [1], minutes: 360))
     offer(ann, 4, 7, 12)
@@ -95,7 +95,8 @@ test "a no takes those hours out of the offers, except where the flat has a visi
     _ = (reserve_at(lock, 4, 8), reserve_at(bell, 4, 12))
     reply(ann, wiring, :no)
     left = hours_offered(ann)
-    expect left == ["07:00–10:00 home", "12:00–13:00 key", "15:00–19:00 key"]
+    expect left == ["07:00–09:00 home", "09:00–10:00 home", "12:00–13:00 key", "15:00–19:00 key"]
+    expect offered_times(ann).map(it => it.is_for_one_visit) == [false, true, true, false]
     expect history(lock) + history(bell)
       == ["Thu 4 Mar, 08:00–10:00 confirmed", "Thu 4 Mar, 12:00–13:00 confirmed"]
     reply(ann, wiring, :home)

@@ -1,0 +1,130 @@
+// Hours that a flat says no to while a visit is in them. Times are on Thursday 4 March.
+import test_tabs { css }
+import server/scenarios { TestClient, kill, start }
+import ./account { landlord }
+import ./added_flats { Leak, reserved_leak }
+import ./answers
+import ./asked_visits { is_not_on_offer, ways_in }
+import ./booking { history, reserve_at }
+import ./lent_keys { hours_offered }
+import ./main { play }
+import ./news { mails_to, once_mail_has_gone }
+import ./offers { offer }
+import ./repairs { add_repair }
+import ./replies { reply }
+import ./requests { ask_about, at, card_of }
+
+with scenarios, test_tabs
+
+// Ann has said no to 11 to 13, which has the second hour of the leak's visit.
+fn declined_at_eleven() -> Leak {
+  house = reserved_leak()
+  ask_about(house.leak, [at(11)])
+  reply(house.ann, house.leak, :no)
+  house
+}
+
+fn drop_request(resident: TestClient, repair_id: Str) {
+  landlord().send(Server.requests.drop(repair_id, card_of(resident, repair_id).id))
+}
+
+fn cancel(visit: Str) { landlord().send(Server.answers.cancel(visit, "")) }
+
+test "the hours go when their visit is off, whatever has become of the request or the answer" {
+  play(() => {
+    Leak { ann, leak, visit, .. } = declined_at_eleven()
+    expect history(leak) == ["Thu 4 Mar, 10:00–12:00 confirmed"]
+    expect ways_in(leak) == ["someone will be home, for this visit only"]
+    if each(false, true) { reply(ann, leak, :home) }
+    drop_request(ann, leak)
+    kill()
+    start([])
+    cancel(visit)
+    expect hours_offered(ann) == ["09:00–11:00 home", "13:00–17:00 home"]
+  })
+}
+
+test "a part that's offered afresh outlasts the visit, if it has the same way in" {
+  play(() => {
+    Leak { ann, leak, visit, .. } = declined_at_eleven()
+    drop_request(ann, leak)
+    expect offer(ann, 4, 11, 12, entry: :key) fails e and e.message.contains("partway through")
+    offer(ann, 4, 11, 12)
+    expect ways_in(leak) == ["someone will be home"]
+    cancel(visit)
+    expect hours_offered(ann) == ["09:00–12:00 home", "13:00–17:00 home"]
+  })
+}
+
+test "the hours don't let in the same repair at a changed time" {
+  play(() => {
+    Leak { ann, leak, .. } = reserved_leak()
+    ask_about(leak, [at(9)])
+    reply(ann, leak, :no)
+    drop_request(ann, leak)
+    offer(ann, 4, 9, 10)
+    expect is_not_on_offer(leak, 9)
+    _ = reserve_at(leak, 4, 11)
+    expect hours_offered(ann) == ["09:00–10:00 home", "11:00–17:00 home"]
+  })
+}
+
+test "a no can't be got round by cancelling another repair's visit, and dropping the request" {
+  play(() => {
+    (bo, tap, window) = (reserved_leak().bo, add_repair("Tap", [2]), add_repair("Window", [2]))
+    ask_about(tap, [at(14)])
+    (visit, since) = (reserve_at(window, 4, 14), once_mail_has_gone())
+    reply(bo, tap, :no)
+    expect history(window) == ["Thu 4 Mar, 14:00–16:00 confirmed"]
+    expect ways_in(window) == ["use the key, for this visit only"]
+    expect mails_to("landlord", since) is [letter] and letter.contains("has a no")
+    cancel(visit)
+    drop_request(bo, tap)
+    expect is_not_on_offer(tap, 14)
+    expect hours_offered(bo) == ["09:00–14:00 key", "16:00–17:00 key"]
+  })
+}
+
+test "switching the way in doesn't offer the hours again, unless they've been offered since the no" {
+  (is_via_key, is_offered) = each((false, false), (true, false), (true, true))
+  play(() => {
+    Leak { ann, leak, visit, .. } = declined_at_eleven()
+    if is_via_key { ann.send(Server.answers.set_entry(visit, :key)) }
+    if is_offered { offer(ann, 4, 11, 12, entry: :key) }
+    ann.send(Server.answers.set_entry(visit, :home))
+    expect ways_in(leak)[0].starts_with("someone will be home")
+    cancel(visit)
+    expect hours_offered(ann)
+      == ["09:00–{if is_offered { 12 } else { 11 }}:00 home", "13:00–17:00 home"]
+  })
+}
+
+test "a visit on a yes keeps that way in, and the offer under it goes" {
+  switches = each(false, true)
+  play(() => {
+    (ann, tap, lock) = (reserved_leak().ann, add_repair("Tap", [1]), add_repair("Lock", [1]))
+    ask_about(tap, [at(13)])
+    ask_about(lock, [at(14)])
+    reply(ann, tap, :key)
+    visit = reserve_at(tap, 4, 13)
+    reply(ann, lock, :no)
+    expect ways_in(tap) == ["use the key, for this visit only"]
+    if switches { ann.send(Server.answers.set_entry(visit, :home)) }
+    cancel(visit)
+    expect hours_offered(ann) == ["09:00–14:00 home", "16:00–17:00 home"]
+  })
+}
+
+test "the tenant's calendar shows which hours are for this visit only" {
+  play(() => {
+    tab = declined_at_eleven().ann.open_tab("/calendar")
+    expect tab.texts(css(".offers b"))
+      == ["Thu 4 Mar, 09:00–11:00", "Thu 4 Mar, 11:00–12:00", "Thu 4 Mar, 13:00–17:00"]
+    expect tab.texts(css(".offers small")) == [
+      "someone will be home. Reserved for Leak (10:00–12:00)",
+      "someone will be home, for this visit only. Reserved for Leak (10:00–12:00)",
+      "someone will be home",
+    ]
+    expect tab.texts(css(".bar.booked")) == ["Leak"]
+  })
+}
