@@ -11,7 +11,7 @@ import ./main { play }
 import ./news { mails_to, once_mail_has_gone }
 import ./offers { offer }
 import ./repairs { add_repair }
-import ./replies { reply }
+import ./replies { answered, reply }
 import ./requests { ask_about, at, card_of }
 
 with scenarios, test_tabs
@@ -112,6 +112,21 @@ test "a visit on a yes keeps that way in, and the offer under it goes" {
     if switches { ann.send(Server.answers.set_entry(visit, :home)) }
     cancel(visit)
     expect hours_offered(ann) == ["09:00–14:00 home", "16:00–17:00 home"]
+  })
+}
+
+test "a no drops the flat's earlier yeses that overlap it, and a later yes stands" {
+  play(() => {
+    (bo, tap, window) = (reserved_leak().bo, add_repair("Tap", [2]), add_repair("Window", [2]))
+    ask_about(tap, [at(12), at(14)])
+    ask_about(window, [at(15), at(18)])
+    for index in 0..2 { reply(bo, tap, :key, index: index) }
+    reply(bo, window, :home, index: 1)
+    reply(bo, window, :no)
+    expect answered(bo, tap) == "key -" and answered(bo, window) == "no home"
+    expect is_not_on_offer(tap, 14)
+    reply(bo, tap, :key, index: 1)
+    _ = reserve_at(tap, 4, 14)
   })
 }
 

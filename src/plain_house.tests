@@ -198,6 +198,7 @@ fn PlainHouse.answer(edit self, fault: Fault, flat: Flat, index: Int, answer: An
   @requests[fault].answers[(flat, from)] = answer
   if answer is :no {
     for hour in from..from + fault.hours { @decline(flat, hour) }
+    @drop_yeses(flat, from, from + fault.hours)
   }
 
   @tidy(flat)

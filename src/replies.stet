@@ -56,6 +56,11 @@ export mutation give(
   if answer is :no {
     offered = periods.without(offered, period)
     held = holds.after_no(db, viewer, flat, period, tx.now)
+
+    // An earlier yes to another repair would still let a new visit into those hours.
+    replies.retain((question, reply) => {
+      reply.answer is :no or not question.period.overlaps(period) or not db.is_asking(question)
+    })
   }
 
   earlier = copy db

@@ -111,11 +111,11 @@ test "withdrawing or taking back an offer drops the flat's yeses that overlap it
     (ann, lock) = (copy house.ann, add_repair("Lock", [1]))
     ask_about(house.ceiling, [at(9), at(12)])
     ask_about(lock, [at(11)])
+    reply(ann, lock, :no)
     for index in 0..2 {
       for resident in [house.ann, house.bo] { reply(resident, house.ceiling, :key, index: index) }
     }
 
-    reply(ann, lock, :no)
     offer(ann, 4, 10, 12)
     if withdraws {
       ann.send(Server.answers.withdraw(reserve_at(house.tap, 4, 10), ""))

@@ -19,7 +19,7 @@ pub view RequestPanel(card: RequestCard, house: House) {
       }
     </ul>
     <small class="muted">
-      "None of these is reserved yet. A yes is for this repair alone, at exactly that time. A no takes those hours out of your offers, but doesn't call off a visit that you have then. Your neighbours can't see your answers."
+      "None of these is reserved yet. A yes is for this repair alone, at exactly that time. A no takes back your offers and earlier yeses for those hours, but doesn't call off a visit that you have then. Your neighbours can't see your answers."
     </small>
   </article>
 }
