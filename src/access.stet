@@ -97,6 +97,13 @@ pub fn holds(db: State, viewer: Viewer, flat: Flat) -> Holds {
     }
   }
 
+  // privacy.stet needs to know this.
+  claim if viewer.may_see(flat) and db.holds.row(flat) is some(row) {
+    row.read(private_rows.read_as(row.owner)) is some(saved) and identical(result, saved.holds)
+  } else {
+    identical(result, Map())
+  }
+
   if not viewer.may_see(flat) { return Map() }
   stored = db.holds.get(flat) else return Map()
   stored.read(private_rows.read_as(stored.owner))?.holds else panic("its owner can read it")

@@ -56,6 +56,15 @@ export mutation withdraw(user: User, edit db: State, edit tx: Tx, visit_id: Text
     offers.is_taken_out(old db, db, own.flat, it.period)
   }
 
+  // The proofs of the rules go by these two.
+  claim if succeeds and db.tenancies.row(user.id) is some(own) {
+    offers.is_own_change(old db, db, own.flat, tx.now)
+  }
+
+  claim if succeeds and past_visits.all_could_go_ahead(old db) {
+    past_visits.coming_are_sound(db, tx.now)
+  }
+
   viewer = access.viewer(db, user)
   flat = viewer.own_flat()
   visit = access.standing_visit(db, viewer, visit_id, tx.now)
@@ -87,6 +96,13 @@ export mutation set_entry(user: User, edit db: State, edit tx: Tx, visit_id: Tex
       and every id: Text {
         id == visit_id or offers.adds_no_hold(old db, db, own.flat, id)
       }
+  }
+
+  // Nor does it put hours that the flat has said no to back on offer.
+  claim if succeeds
+      and db.tenancies.row(user.id) is some(own)
+      and (old db).hold(own.flat, visit_id) is some(hold) {
+    offers.adds_nothing_in(old db, db, own.flat, hold.declined)
   }
 
   // Asking for the key leaves none of those hours to another visit, unless it changes nothing.

@@ -52,6 +52,15 @@ pub fn entry_for(offers: [Offer], held: Entry?, yes: Entry?, period: Period) -> 
 // A flat's holds once it has said no to `gap`. Each of its visits then keeps the way in that it
 // had.
 pub fn after_no(db: State, viewer: Viewer, flat: Flat, gap: Period, now: Moment) -> Holds {
+  claim every id: Text {
+    if db.visits.row(id) is some(visit)
+        and visit.is_standing(now)
+        and visit.flats.has(flat)
+        and visit.period.overlaps(gap) {
+      result.get(id) is some(hold) and hold.declined.has(gap)
+    }
+  }
+
   (offers, replies) = (access.offers(db, viewer, flat), access.replies(db, viewer, flat))
   earlier = access.holds(db, viewer, flat)
   var held = copy earlier
@@ -69,6 +78,8 @@ pub fn after_no(db: State, viewer: Viewer, flat: Flat, gap: Period, now: Moment)
 
 // Offering a time afresh takes back a no to it.
 pub fn after_offers(held: Holds, added: [Offer]) -> Holds {
+  claim every id: Text { result.get(id)?.entry == held.get(id)?.entry }
+
   var updated = copy held
   for _, edit hold in updated {
     for offer in added { hold.declined = periods.outside(hold.declined, offer.period) }

@@ -226,6 +226,15 @@ fn write(db: State, member: Member, topic: Topic, now: Moment) -> Letter? {
     result is not none
   }
 
+  // So is news of a visit to come, or of a flat that's added to it, for anyone that it needs.
+  claim if topic is :visit(id) | :added_flats(id, _, _)
+      and db.visits.row(id) is some(visit)
+      and visit.is_standing(now)
+      and db.tenancies.row(member.id) is some(own)
+      and visit.flats.has(own.flat) {
+    result is not none
+  }
+
   viewer = try access.reader_of_mail(db, member)
   match topic {
     :repair(id) => {

@@ -98,9 +98,24 @@ pub fn switch_way_in(
     identical(db, old db) or is_own_change(old db, db, flat, tx.now)
   }
 
-  claim if succeeds and viewer.may_see(flat) and db.yes_to(flat, visit) is some(said) {
-    said == entry
+  claim if succeeds and db.yes_to(flat, visit) is some(said) { said == entry }
+  claim if succeeds {
+    periods.is_offered(db.offered(flat), visit.period, entry)
+      or db.hold(flat, id)?.entry == entry
+      or db.yes_to(flat, visit) == entry
   }
+
+  claim every other: Text { other == id or adds_no_hold(old db, db, flat, other) }
+  claim adds_only((old db).offered(flat), [Offer { period: visit.period, entry }], db.offered(flat))
+  claim if (old db).hold(flat, id) is some(hold) {
+    adds_nothing_in(old db, db, flat, hold.declined)
+  }
+
+  claim if (old db).is_valid() { db.is_valid() }
+  proved require viewer.may_see(flat)
+  proved require db.visits.row(id) == some(visit)
+    and visit.is_standing(tx.now)
+    and visit.flats.has(flat)
 
   earlier = access.offers(db, viewer, flat)
   var held = access.holds(db, viewer, flat), replies = access.replies(db, viewer, flat)
@@ -112,6 +127,13 @@ pub fn switch_way_in(
   if entry is :home {
     at_home = periods.without_all([Offer { period: visit.period, entry }], declined)
     offers = periods.with_offers(offers, at_home)
+  }
+
+  // Any offer that's now around the visit has the new way in.
+  prove every offer in offers {
+    if offer.period.contains(visit.period) {
+      periods.lets_in(offers, visit.period.start, offer.entry) and offer.entry == entry
+    }
   }
 
   held[id] = Hold { entry, declined }
@@ -302,6 +324,17 @@ pub spec fn adds_no_answer(before: State, after: State, flat: Flat) -> Bool {
   }
 }
 
+pub spec fn adds_nothing_in(before: State, after: State, flat: Flat, gaps: [Period]) -> Bool {
+  every moment: Moment {
+    every entry: Entry {
+      if periods.lets_in(after.offered(flat), moment, entry)
+          and any gap in gaps { gap.includes(moment) } {
+        periods.lets_in(before.offered(flat), moment, entry)
+      }
+    }
+  }
+}
+
 pub spec fn adds_no_hold(before: State, after: State, flat: Flat, visit_id: Str) -> Bool {
   if after.hold(flat, visit_id) is some(hold) { before.hold(flat, visit_id)?.entry == hold.entry }
 }
@@ -319,6 +352,12 @@ pub fn replace(
 ) {
   claim every id: Text {
     db.hold(flat, id) is none or db.hold(flat, id) == held.get(id)
+  }
+
+  claim every id: Text {
+    if db.visits.row(id) is some(visit) and visit.can_stand() and not covers(offers, visit.period) {
+      db.hold(flat, id) == held.get(id)
+    }
   }
 
   claim every question: Question {

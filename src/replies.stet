@@ -42,6 +42,33 @@ export mutation give(
       }
   }
 
+  // After a no, the flat has no yes that would let a new visit into any of those hours.
+  claim every other_id: Text {
+    every other: Period {
+      if succeeds
+          and answer is :no
+          and db.tenancies.row(user.id) is some(own)
+          and db.requests.row(repair_id)?.times.get(index) is some(asked)
+          and other.overlaps(asked) {
+        db.answer(own.flat, other_id, other) is none | some(:no)
+      }
+    }
+  }
+
+  // A visit that's in them has the no saved with it, which `set_entry` goes by.
+  claim every id: Text {
+    if succeeds
+        and answer is :no
+        and db.tenancies.row(user.id) is some(own)
+        and db.requests.row(repair_id)?.times.get(index) is some(asked)
+        and db.visits.row(id) is some(visit)
+        and visit.is_standing(tx.now)
+        and visit.flats.has(own.flat)
+        and visit.period.overlaps(asked) {
+      db.hold(own.flat, id) is some(hold) and hold.declined.has(asked)
+    }
+  }
+
   viewer = access.viewer(db, user)
   flat = viewer.own_flat()
   request = access.request(db, viewer, repair_id, request_id)
