@@ -1,7 +1,9 @@
 // The landlord adds a flat to a visit that's been reserved. Times are on Thursday 4 March.
 import calls { Edit }
 import test_tabs { css }
-import server/scenarios { Checkpoint, TestClient, kill, move_clock, start, stored_rows }
+import server/scenarios {
+  Checkpoint, TestClient, checkpoint, kill, move_clock, set_peer, start, stored_rows, wait,
+}
 import ../share/job { Job, NeededFlats }
 import ./account { landlord }
 import ./agenda
@@ -104,6 +106,31 @@ test "one mail covers the whole edit, and a lent key stays lent" {
 
     expect ways_in(leak)
       == ["use the key, for this visit only", "use the key", "someone will be home"]
+  })
+}
+
+test "both mails outlast a crash and a relay that's down, and say if the visit is off by then" {
+  is_off = each(false, true)
+  play(() => {
+    Leak { cy, leak, visit, .. } = reserved_leak()
+    wait(30s)
+    set_peer("smtp", :down)
+    set_flats(leak, [1, 2, 3])
+    if is_off { cy.send(Server.answers.withdraw(visit, "I'm on nights.")) }
+    kill()
+    start([])
+    wait(5m)
+    set_peer("smtp", :ok)
+    since = checkpoint()
+    wait(20m)
+    for name in ["ann", "bo"] {
+      letters = mails_to(name, since)
+      expect letters.size == if is_off { 2 } else { 1 }
+      expect letters.count(it => it.contains("were added")) == if name == "ann" { 1 } else { 0 }
+      for letter in letters {
+        expect letter.contains("This visit is off") == is_off and not letter.contains("nights")
+      }
+    }
   })
 }
 
