@@ -54,7 +54,7 @@ Mail:
 - A move out also drops any notice that's been proposed, and nobody is mailed if it raises a short one. Cancelling an invitation changes nothing about its flat.
 - An empty flat has nobody to give permission, so the landlord leaves it off the repair.
 - If the server's clock is set back, a visit that had seemed over stands again. It stays over if, meanwhile, its repair was closed, given another visit or edited in any way, or a flat's offer no longer covers it. Offers with no visit in them may be lost while the clock is fast.
-- A change of notice holds for visits reserved after it's accepted. Notice counts from when a visit is reserved, even if a flat says yes later.
+- A change of notice holds for visits that are reserved, or that the flat is added to, after it's accepted. Notice counts from when a visit is reserved, or the flat is added to it, even if a flat says yes later.
 - Changing a visit's time calls off the old one at once. A flat can say yes to the new one until it ends.
 - A tenant can switch a visit between being home and the key without calling it off, and the landlord is emailed. An offer that would change the way in for only part of a visit is refused.
 - "Use the key instead" allows the key for that visit alone, and changes nothing if the way in is the key already. Once the visit is off, or stays over, its hours aren't on offer at all. A switch that an earlier release saved is an ordinary offer.

@@ -1,6 +1,6 @@
 # All Three Flats
 
-A repair calendar for a house with three flats. Tenants offer times when they'll be home or the key may be used. The landlord enters a repair, is shown the times that suit every flat it needs, and reserves one. If none does, the app says which flat to ask, and about when. The landlord can ask the flats about up to three times, and reserve one on their yeses. Everyone concerned is emailed, and any tenant can withdraw. NOTES.md has the rules, and any open question.
+A repair calendar for a house with three flats. Tenants offer times when they'll be home or the key may be used. The landlord enters a repair, is shown the times that suit every flat it needs, and reserves one. If none does, the app says which flat to ask, and about when. The landlord can ask the flats about up to three times, and reserve one on their yeses. They can add a flat to a visit that's reserved. Everyone concerned is emailed, and any tenant can withdraw. NOTES.md has the rules, and any open question.
 
     ADMIN_EMAIL=you@example.com ADMIN_PASSWORD=… stet run --watch    # needs Node 22.15 or later
 
@@ -8,21 +8,23 @@ Open http://127.0.0.1:8081 and sign in as the landlord. Under Flats, check the t
 
 ## What's proved
 `stet prove` shows these for every mutation, including any that's added later. The server also checks them at each change.
-- A visit is only reserved for its repair's whole length, and only if each flat that it needs has one offer around it, or has said yes to that very repair and time in a request that hasn't ended. It's never reserved over a flat's no in that request. Until it's over, a change of offers calls it off unless it's still inside one, still has that yes, or the flat has lent its key for that very visit. A key that's lent doesn't count as an offer for any other.
+- A visit is only reserved for its repair's whole length, and only if each flat that it needs has one offer around it, or has said yes to that very repair and time in a request that hasn't ended. It's never reserved over a flat's no in that request. Until it's over, a change of offers calls it off unless it's still inside one, still has that yes, or the flat holds those hours for that very visit, by lending its key or after a no. Such hours don't count as an offer for any other.
 - It's reserved at least each flat's agreed notice ahead. That notice only changes when one side accepts the other's proposal, or when a move out raises a shorter one to 24 hours.
+- Only the landlord adds a flat to a visit, along with its repair, and only if that flat has one offer around it, no other visit then, and its agreed notice from that moment. Which flats were added, and when, is saved with the visit, and nothing else about it changes. No flat ever comes off one.
 - No flat has two visits at once, no repair has two to come, and a closed repair has none.
 - A visit's saved time never changes, and one that's off stays off. A repair's later visits start with nobody's yes, apart from those given to that very time in its request. The time zone doesn't change while a time is on offer, or an asked time is to come.
 - Only a flat's tenants offer, lend the key, answer a request, say yes or withdraw for it, and each answer, yes or withdrawal is saved under whoever sent it. A landlord's account can do none of those, even if it had a tenancy. It can only clear a flat's offers and answers, at a move out.
 - Only the landlord asks or drops a request. It ends with any reservation for its repair, with closing that or changing its title, flats or length, and with a move out from its flats. No answer is saved for one that has ended.
-- A move out leaves its flat with no offers, no key lent, no answers, no visit to come, no proposed notice and at least 24 hours' agreed notice.
-- Even if the server's clock is set back, a visit that's to come has an offer, a lent key or a yes from each flat, is its open repair's only one, and clashes with no other. One whose repair is edited while it seems over stays over.
+- A move out leaves its flat with no offers, no hours held, no answers, no visit to come, no proposed notice and at least 24 hours' agreed notice.
+- Even if the server's clock is set back, a visit that's to come has an offer, held hours or a yes from each flat, is its open repair's only one, and clashes with no other. One whose repair is edited while it seems over stays over.
 - A flat's saved offers never overlap. A new release checks that of the older data too.
 
 Refusing everything would keep those rules, so it also shows what these calls do:
 - A tenant's withdrawal or yes is accepted just when the visit needs their flat and is neither off nor over. A withdrawal calls it off and takes its time out of their offers. That, or taking back an offer, leaves the flat no yes to an asked time that overlaps those hours.
 - A reservation is accepted just when the landlord's screen is up to date, the repair is open, and the time is a new one that's free and far enough ahead for each flat, which has said yes to it, or has offered it and not answered. The visit is for the repair and time that they chose, and no other repair loses its visit. Each flat's yes becomes its way in, and its yes to the visit.
+- An edit that adds flats to a visit, sent from an up-to-date screen, is accepted just when it keeps the title, the length and the other flats, and each added flat has offered that time, is free then and gets its notice. No edit moves a visit, calls off one that's to come, or changes anyone's offers, way in or yes to a visit.
 - A request is only accepted for an open repair, at times of its length that each flat's notice and other visits allow, and that aren't its visit's already. It changes no offer and no visit.
-- An answer is accepted just when it's from a tenant of the repair's flats, the request hasn't ended, and their own notice allows that time. A yes changes no offer that's still to come. A no leaves none of those hours on offer, except where the flat has a visit to come.
+- An answer is accepted just when it's from a tenant of the repair's flats, the request hasn't ended, and their own notice allows that time. A yes changes no offer that's still to come. A no leaves none of those hours on offer to a new visit, and leaves the flat no yes to an asked time that overlaps them. It's saved with any visit that's in them, and switching that visit's way in doesn't offer the hours that are saved there. That they stay saved until they're offered afresh is only tested.
 - Cancelling a visit touches no other, and a move out is refused for someone who has only been invited.
 - Offering a time, changing the way in or taking an offer back saves no time, and no use of the key, beyond what was there and what the tenant asked for. The first two never call a visit off.
 - "Use the key instead" lends the key for that visit alone, and leaves none of its hours on offer to another. If the way in is the key already, it changes nothing.
@@ -30,19 +32,19 @@ Refusing everything would keep those rules, so it also shows what these calls do
 
 And it shows these of what the server sends:
 - The first screen lists every visit to come that needs the reader's flat, with its repair's details and their own way in. It calls one confirmed just when it's neither off nor over, and either it's the repair's first or every flat has said yes.
-- On the first screen and a repair's, each way in is the one in its flat's yes to that visit's asked time, while it has that. Otherwise it's one that the flat offered for the whole visit, or the key that it lent for that visit, and the flat has offered no other for any part of it.
+- On the first screen and a repair's, each way in is the one in its flat's yes to that visit's asked time, while it has that. Otherwise it's one that the flat offered for the whole visit, or the one that it holds for that visit, and the flat has offered no other for any part of it.
 - A tenant is sent every request to their flat that has a time to come, and no request to any other. On a repair's screen, a time is ready just when it suits every flat as a reservation would need. A tenant is never mailed about the answers.
 - The visits that a tenant may see leave out those that were over or off when they were invited, and include any of their flat's that's called off later, whatever the clock said. It's only tested that an invitation saves what had ended, and that screens and mails show the visits that are off. A tenancy from an earlier release still goes by the clock.
 - A tenant's first screen and record have only repairs and visits that need their flat, and they're only mailed about those and their own flat, and never asked for times for a closed repair. The visits there have no neighbour's way in, and don't say which neighbour withdrew or why. The record's details leave out a neighbour's yes.
-- A mail that's been queued about an invitation, a change of notice or a request's end is written for its reader as long as they live in that flat, whatever else has happened. Queueing it for the right people is only tested.
-- Whatever a neighbour's offers, lent keys, answers and notice are, a tenant gets the same requests, week chart, record, list of notices, house details and account, or the same refusal. On the first screen that's proved of each visit and each earliest time, and only tested of the reply as a whole.
+- A mail that's been queued about an invitation, a change of notice or a request's end is written for its reader as long as they live in that flat, whatever else has happened. So is one about a visit to come, or a flat that's added to it. Queueing it for the right people is only tested.
+- Whatever a neighbour's offers, held hours, answers and notice are, a tenant gets the same requests, week chart, record, list of notices, house details and account, or the same refusal. On the first screen that's proved of each visit and each earliest time, and only tested of the reply as a whole.
 - Someone who isn't a landlord and has no tenancy is refused the first screen, the chart, the record, the notices and the house's details.
 - The search only finds times that suit each flat it's given.
 
 ### Where the proofs stop
 - They take Stet's store and accounts on trust, including who the caller is. They cover calls that end without a panic, and "accepted" doesn't cover a full disk.
 - They end at the server's reply. What the page draws from it, and a mail's words, are only tested.
-- "The time that they chose" and "what the tenant asked for" are the instants that src/house_clock.stet, `weekly_offers` and `lent_keys.hours` work out, and those are only tested.
+- "The time that they chose" and "what the tenant asked for" are the instants that src/house_clock.stet, `weekly_offers` and `holds.hours` work out, and those are only tested.
 - The rules know a move out as a tenancy that ends while its name stays in the record. A cancelled invitation takes the name too, and leaves the flat alone. Stet's accounts refuse to cancel one that's been accepted.
 - "Over" is by the server's clock. While that's fast, a visit can be taken for over too soon, and while it's slow, one can be reserved at less than the real notice. The proof about setting it back starts from a new server. In data from an earlier release, past visits are brought into line at the first change.
 - What a tenant is sent is proved of today's queries. A new one can't read a neighbour's offers, but needs claims of its own for the rest.
@@ -56,11 +58,12 @@ And it shows these of what the server sends:
 - That the search misses no time, and that changing some offers loses no others, against plain versions. Also that the landlord's suggested times are the search's.
 - That a visit which could still go ahead does stand again when a fast clock is put right.
 - That a withdrawal leaves the flat's other visits alone, and that everyone concerned is mailed.
+- That an added flat's tenants and the other flats' each get one mail, that the record shows the addition, and that a later visit waits for the added flat's yes.
 - That a change of who's coming or of the note, an invitation and an accepted notice are each mailed to just those that they concern.
-- That a request is refused for times that overlap or are outside the usual limits, and has the times that the landlord chose. That a no keeps every other hour, and that no answer calls off a visit.
+- That a request is refused for times that overlap or are outside the usual limits, and has the times that the landlord chose. That a no keeps every other hour, and that no answer calls off a visit or changes its way in.
 - That hints keep clear of a flat's no, and that taking back part of a visit's hours drops the yeses that overlap the rest of it.
 - That a request, its end, a ready time and a no to every time are each mailed to just those that they concern.
-- That the hours of a lent key or a yes are shown on the calendar, are left out of the hints about whom to ask, and become an ordinary offer again when the flat says so.
+- That the hours of a lent key or a yes, and those that a no leaves to a visit, are shown on the calendar, are left out of the hints about whom to ask, and become an ordinary offer again when the flat says so.
 - That offers, changes of the way in or of notice, repairs, requests and invitations are accepted when they should be.
 - That no other reply, such as a refused change, tells a neighbour when a flat is in or out, how it lets people in, what it answered, why it withdrew or what its own repairs are. They do know the time of a visit that they share, and whether it's confirmed. Ids and the time that a reply takes aren't hidden.
 - That a tenant's list of people has only their flat's, and that someone who has moved out is signed out.
@@ -69,12 +72,13 @@ And it shows these of what the server sends:
 
 ## Limits
 - The app can't tell when a job is entered again as a new repair. That gets a new first visit, which the flats' offers confirm with no fresh yes.
+- A flat can only be added to a visit on an ordinary offer. The landlord can't ask it about that time in the app.
 - The record follows the house's current time zone. A visit that was at 14:00 in London reads 09:00 after a change to New York.
 - "A flat's tenants" means the accounts that the landlord has invited to it, which could include a second one of their own. That account could offer the key and accept an hour's notice. The flat's other tenants are mailed about its invitation and the notice, but aren't asked to approve.
 - Nothing limits how often a signed-in tenant calls, and each change of the way in mails the landlord, as does each answer that makes a time ready again.
 
 ## Finding your way
-- src/ is the server. Start with state.stet, which has the data and lists the rules, and access.stet, which says who sees what. finder.stet has the search, request.stet says how answers are kept, and privacy.stet has the proofs about neighbours.
+- src/ is the server. Start with state.stet, which has the data and lists the rules, and access.stet, which says who sees what. finder.stet has the search, request.stet says how answers are kept, holds.stet how hours are kept for one visit, and privacy.stet has the proofs about neighbours.
 - site/ is the page, and share/ has what both sides use.
 - `stet test` runs the .tests files, and `stet accept` records the saved types after they change.
 - The page uses Stet's look, data table, combobox, dialogs, toasts and tooltips. A request's times are cards and not a data table, since there are at most three, each with its own buttons. The week chart is drawn by hand, since no part has a time axis. An offer's hours are two selects and not the range slider, since a drag on the chart already does that job. There are no tabs, since each section has its own address.
