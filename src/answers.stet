@@ -132,6 +132,7 @@ export mutation set_entry(user: User, edit db: State, edit tx: Tx, visit_id: Tex
   viewer = access.viewer(db, user)
   flat = viewer.own_flat()
   visit = access.standing_visit(db, viewer, visit_id, tx.now)
+  if holds.way_in(db, viewer, flat, visit_id, visit) == some(entry) { return }
   offers.switch_way_in(edit db, edit tx, viewer, flat, visit_id, visit, entry)
 }
 

@@ -121,6 +121,9 @@ fn checked_visit(
   period = period_from(HouseClock(db.house).moment(day, from), job)
   viewer = access.as_landlord(landlord)
   check_flats(db, viewer, repair_id, job, period, now)
+
+  // It's still to come, since a job has a flat, and that has some notice.
+  prove suits(db, repair_id, job.flats[0], period, now) and now < period.end
   if db.visits_for(repair_id, now).any((_, earlier) => earlier.period == period) {
     fail calls.invalid("The visit is at that time already.")
   }

@@ -10,6 +10,7 @@ import ../share/flat { Flat }
 import ./access { Viewer }
 import ./periods { Offer, Period, covers }
 import ./state { State }
+import ./visit { Visit }
 
 // It's for whichever of its visit's hours aren't on ordinary offer. `declined` has the times
 // that the flat has said no to and not offered since, which "I'll be home instead" mustn't offer.
@@ -49,6 +50,18 @@ pub fn entry_for(offers: [Offer], held: Entry?, yes: Entry?, period: Period) -> 
   if admits(offers, held, yes, period) { held } else { none }
 }
 
+// How a visit gets into this flat, as things stand.
+pub fn way_in(db: State, viewer: Viewer, flat: Flat, id: Str, visit: Visit) -> Entry? {
+  claim if viewer.may_see(flat) {
+    result
+      == entry_for(db.offered(flat), db.hold(flat, id)?.entry, db.yes_to(flat, visit), visit.period)
+  }
+
+  held = access.holds(db, viewer, flat).get(id)?.entry
+  yes = visit.entry_by_yes(access.replies(db, viewer, flat))
+  entry_for(access.offers(db, viewer, flat), held, yes, visit.period)
+}
+
 // A flat's holds once it has said no to `gap`. Each of its visits then keeps the way in that it
 // had.
 pub fn after_no(db: State, viewer: Viewer, flat: Flat, gap: Period, now: Moment) -> Holds {
@@ -61,14 +74,11 @@ pub fn after_no(db: State, viewer: Viewer, flat: Flat, gap: Period, now: Moment)
     }
   }
 
-  (offers, replies) = (access.offers(db, viewer, flat), access.replies(db, viewer, flat))
-  earlier = access.holds(db, viewer, flat)
-  var held = copy earlier
+  var held = access.holds(db, viewer, flat)
   for id, visit in db.visits_to(flat, now) {
     if not visit.period.overlaps(gap) { continue }
-    entry = entry_for(offers, earlier.get(id)?.entry, visit.entry_by_yes(replies), visit.period)
-      else panic("the rules keep a visit inside an offer")
-    var declined = periods.outside(earlier.get(id)?.declined else [], gap)
+    entry = way_in(db, viewer, flat, id, visit) else panic("the rules keep a visit inside an offer")
+    var declined = periods.outside(held.get(id)?.declined else [], gap)
     declined.push(gap)
     held[id] = Hold { entry, declined }
   }

@@ -94,15 +94,14 @@ pub fn switch_way_in(
 ) {
   claim every other: Text { db.visits.row(other) == (old db).visits.row(other) }
   claim adds_no_answer(old db, db, flat)
-  claim if succeeds {
-    identical(db, old db) or is_own_change(old db, db, flat, tx.now)
+  claim if succeeds { is_own_change(old db, db, flat, tx.now) }
+  claim if succeeds and entry is :key {
+    every kept in db.offered(flat) { not kept.period.overlaps(visit.period) }
   }
 
   claim if succeeds and db.yes_to(flat, visit) is some(said) { said == entry }
   claim if succeeds {
-    periods.is_offered(db.offered(flat), visit.period, entry)
-      or db.hold(flat, id)?.entry == entry
-      or db.yes_to(flat, visit) == entry
+    periods.is_offered(db.offered(flat), visit.period, entry) or db.hold(flat, id)?.entry == entry
   }
 
   claim every other: Text { other == id or adds_no_hold(old db, db, flat, other) }
@@ -117,13 +116,9 @@ pub fn switch_way_in(
     and visit.is_standing(tx.now)
     and visit.flats.has(flat)
 
-  earlier = access.offers(db, viewer, flat)
   var held = access.holds(db, viewer, flat), replies = access.replies(db, viewer, flat)
-  yes = visit.entry_by_yes(replies)
-  if entry_for(earlier, held.get(id)?.entry, yes, visit.period) == some(entry) { return }
-
   declined = copy (held.get(id)?.declined else [])
-  var offers = periods.without(earlier, visit.period)
+  var offers = periods.without(access.offers(db, viewer, flat), visit.period)
   if entry is :home {
     at_home = periods.without_all([Offer { period: visit.period, entry }], declined)
     offers = periods.with_offers(offers, at_home)

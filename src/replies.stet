@@ -7,6 +7,7 @@ import ./access
 import ./holds
 import ./news
 import ./offers
+import ./past_visits
 import ./request { Question, Reply }
 import ./roles { landlord_rank }
 import ./state { State }
@@ -67,6 +68,15 @@ export mutation give(
         and visit.period.overlaps(asked) {
       db.hold(own.flat, id) is some(hold) and hold.declined.has(asked)
     }
+  }
+
+  // The proofs of the rules go by these two.
+  claim if succeeds and db.tenancies.row(user.id) is some(own) {
+    offers.is_own_change(old db, db, own.flat, tx.now)
+  }
+
+  claim if succeeds and past_visits.all_could_go_ahead(old db) {
+    past_visits.coming_are_sound(db, tx.now)
   }
 
   viewer = access.viewer(db, user)
