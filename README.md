@@ -1,53 +1,66 @@
 # All Three Flats
 
-A repair calendar for a house with three flats. Tenants offer times when they'll be home or the key may be used. The landlord enters a repair, is shown the times that suit every flat it needs, and reserves one. If none does, the app says which flat to ask, and about when. The landlord can ask the flats about up to three times, and reserve one on their yeses. They can add a flat to a visit that's reserved. Everyone concerned is emailed, and any tenant can withdraw. NOTES.md has the rules, and any open question.
+A repair calendar for a house with three flats. Tenants offer times when they'll be home or the key may be used. The landlord enters a repair, is shown the times that suit every flat it needs, and reserves one. If none does, the app says which flat to ask, and about when. The landlord can ask the flats about up to three times, and reserve one on their yeses. They can add a flat to a visit that's reserved. Everyone concerned is emailed, and any tenant can withdraw. NOTES.md has the rules, and any open question. REVIEWS.md has the known bugs.
 
     ADMIN_EMAIL=you@example.com ADMIN_PASSWORD=… stet run --watch    # needs Node 22.15 or later
 
 Open http://127.0.0.1:8081 and sign in as the landlord. Under Flats, check the time zone and invite the tenants. `stet run` prints each mail, with its link, in place of sending it.
 
 ## What's proved
-`stet prove` shows these for every mutation, including any that's added later. The server also checks them at each change.
-- A visit is only reserved for its repair's whole length, and only if each flat that it needs has one offer around it, or has said yes to that very repair and time in a request that hasn't ended. It's never reserved over a flat's no in that request. Until it's over, a change of offers calls it off unless it's still inside one, still has that yes, or the flat holds those hours for that very visit, by lending its key or after a no. Such hours don't count as an offer for any other.
-- It's reserved at least each flat's agreed notice ahead. That notice only changes when one side accepts the other's proposal, or when a move out raises a shorter one to 24 hours.
-- Only the landlord adds a flat to a visit, along with its repair, and only if that flat has one offer around it, no other visit then, and its agreed notice from that moment. Which flats were added, and when, is saved with the visit, and nothing else about it changes. No flat ever comes off one.
+`stet prove` shows all of these. A *request* is the landlord asking the flats about some times, and a flat's *way in* is someone being home, or the key. Hours are *held* when they're for one visit alone, after "Use the key instead" or a no.
+
+### Rules that no change can break
+These cover any feature that's added later, and the server also checks them at each change.
+- A visit is reserved for its repair's whole length. Each flat that it needs has one offer around it, or has said yes to that very repair and time in a request that hasn't ended. It's never reserved over a flat's no in that request.
+- Until it's over, a visit only stands while each flat still has that offer or that yes, or holds the hours for it. Held hours don't count as an offer for any other visit.
+- A visit is reserved at least each flat's agreed notice ahead. That notice only changes when one side accepts the other's proposal, or when a move out raises a shorter one to 24 hours.
+- Only the landlord adds a flat to a visit, and only if that flat has one offer around it, no other visit then, and its notice from that moment. The repair gets the flat too, and the visit records which was added, and when. No flat ever comes off a visit.
 - No flat has two visits at once, no repair has two to come, and a closed repair has none.
-- A visit's saved time never changes, and one that's off stays off. A repair's later visits start with nobody's yes, apart from those given to that very time in its request. The time zone doesn't change while a time is on offer, or an asked time is to come.
-- Only a flat's tenants offer, lend the key, answer a request, say yes or withdraw for it, and each answer, yes or withdrawal is saved under whoever sent it. A landlord's account can do none of those, even if it had a tenancy. It can only clear a flat's offers and answers, at a move out.
-- Only the landlord asks or drops a request. It ends with any reservation for its repair, with closing that or changing its title, flats or length, and with a move out from its flats. No answer is saved for one that has ended.
-- A move out leaves its flat with no offers, no hours held, no answers, no visit to come, no proposed notice and at least 24 hours' agreed notice.
+- A visit's time never changes, and one that's off stays off. A repair's later visits start with nobody's yes, apart from those given to that very time in its request.
+- The time zone doesn't change while a time is on offer, or an asked time is to come.
+- Only a flat's tenants offer, lend the key, answer a request, say yes or withdraw for it. Each answer, yes or withdrawal is saved under the account that sent it. The landlord can only clear a flat's offers and answers, at a move out.
+- Only the landlord makes or drops a request. It ends when its repair is reserved, closed or given another title, flats or length, and when a tenant of those flats moves out. It can't be answered after that.
+- A move out leaves its flat with no offers, held hours, answers, visits to come or proposed notice, and with at least 24 hours' notice.
 - Even if the server's clock is set back, a visit that's to come has an offer, held hours or a yes from each flat, is its open repair's only one, and clashes with no other. One whose repair is edited while it seems over stays over.
-- A flat's saved offers never overlap. A new release checks that of the older data too.
+- A flat's ordinary offers never overlap. A new release checks that of the older data too.
 
-Refusing everything would keep those rules, so it also shows what these calls do:
-- A tenant's withdrawal or yes is accepted just when the visit needs their flat and is neither off nor over. A withdrawal calls it off and takes its time out of their offers. That, or taking back an offer, leaves the flat no yes to an asked time that overlaps those hours.
-- A reservation is accepted just when the landlord's screen is up to date, the repair is open, and the time is a new one that's free and far enough ahead for each flat, which has said yes to it, or has offered it and not answered. The visit is for the repair and time that they chose, and no other repair loses its visit. Each flat's yes becomes its way in, and its yes to the visit.
-- An edit that adds flats to a visit, sent from an up-to-date screen, is accepted just when it keeps the title, the length and the other flats, and each added flat has offered that time, is free then and gets its notice. No edit moves a visit, calls off one that's to come, or changes anyone's offers, way in or yes to a visit.
-- A request is only accepted for an open repair, at times of its length that each flat's notice and other visits allow, and that aren't its visit's already. It changes no offer and no visit.
-- An answer is accepted just when it's from a tenant of the repair's flats, the request hasn't ended, and their own notice allows that time. A yes changes no offer that's still to come. A no leaves none of those hours on offer to a new visit, and leaves the flat no yes to an asked time that overlaps them. It's saved with any visit that's in them, and switching that visit's way in doesn't offer the hours that are saved there. That they stay saved until they're offered afresh is only tested.
-- Cancelling a visit touches no other, and a move out is refused for someone who has only been invited.
-- Offering a time, changing the way in or taking an offer back saves no time, and no use of the key, beyond what was there and what the tenant asked for. The first two never call a visit off.
-- "Use the key instead" lends the key for that visit alone, and leaves none of its hours on offer to another. If the way in is the key already, it changes nothing.
-- When a flat changes its offers, one that's over is kept only if a visit in it could come back, should the clock be set back.
+### What each action does
+- **Withdrawing from a visit, or saying yes to it,** is accepted just when it needs the tenant's flat and is neither off nor over. A withdrawal calls it off, takes its time out of their offers, and drops their yeses to asked times that overlap it. Taking back an offer drops such yeses too.
+- **Reserving** is accepted just when the landlord's screen is up to date, the repair is open, and the time is a new one that suits every flat. It suits a flat that's free then, gets its notice, and has either said yes to it, or offered it and not answered. The visit is for the repair and time that were sent, and no other repair loses its visit. A flat's yes gives its way in, and counts as its yes to the visit.
+- **Adding flats to a visit,** from an up-to-date screen, is accepted just when the edit keeps the title, the length and the other flats, and each added flat has offered that time, is free then and gets its notice. No edit moves a visit, calls off one that's to come, or changes anyone's offers, way in or yes to a visit. But adding a flat to a repair's later visit leaves it unconfirmed until that flat says yes, which is only tested.
+- **Asking** is only accepted for an open repair, at times of its length that each flat's notice and other visits allow, and that aren't its visit's already. It changes no offer and no visit.
+- **An answer** is accepted just when it's from a tenant of the repair's flats, the request hasn't ended, and their own notice allows that time. A yes changes no offer that's still to come.
+- **A no** takes its hours out of the flat's offers, and drops its yeses to asked times that overlap them. That the hours then stay off offer is only partly proved:
+  - For a visit that's already in them, the no is saved with it, and switching its way in doesn't offer the hours saved there. That they stay saved until they're offered afresh is only tested.
+  - For a visit that's reserved in them later, on a yes, it isn't true today. "I'll be home instead" puts them back on offer, which is bug 1 in REVIEWS.md.
+- **Offering a time or taking one back** allows no time, and no use of the key, beyond what was there and what the tenant asked for. Offering never calls a visit off.
+- **Switching the way in** never calls a visit off, and offers no time outside that visit. "I'll be home instead" can put its hours on offer to any repair. "Use the key instead" lends the key for that visit alone, and leaves none of its hours on offer to another, or changes nothing if the way in is the key already.
+- **Cancelling** a visit touches no other.
+- **A move out** is refused for someone who has only been invited.
+- When a flat changes its offers, those that are over are dropped, unless a visit in one could come back if the clock were set back.
 
-And it shows these of what the server sends:
+### What people are shown
 - The first screen lists every visit to come that needs the reader's flat, with its repair's details and their own way in. It calls one confirmed just when it's neither off nor over, and either it's the repair's first or every flat has said yes.
-- On the first screen and a repair's, each way in is the one in its flat's yes to that visit's asked time, while it has that. Otherwise it's one that the flat offered for the whole visit, or the one that it holds for that visit, and the flat has offered no other for any part of it.
-- A tenant is sent every request to their flat that has a time to come, and no request to any other. On a repair's screen, a time is ready just when it suits every flat as a reservation would need. A tenant is never mailed about the answers.
-- The visits that a tenant may see leave out those that were over or off when they were invited, and include any of their flat's that's called off later, whatever the clock said. It's only tested that an invitation saves what had ended, and that screens and mails show the visits that are off. A tenancy from an earlier release still goes by the clock.
-- A tenant's first screen and record have only repairs and visits that need their flat, and they're only mailed about those and their own flat, and never asked for times for a closed repair. The visits there have no neighbour's way in, and don't say which neighbour withdrew or why. The record's details leave out a neighbour's yes.
-- A mail that's been queued about an invitation, a change of notice or a request's end is written for its reader as long as they live in that flat, whatever else has happened. So is one about a visit to come, or a flat that's added to it. Queueing it for the right people is only tested.
-- Whatever a neighbour's offers, held hours, answers and notice are, a tenant gets the same requests, week chart, record, list of notices, house details and account, or the same refusal. On the first screen that's proved of each visit and each earliest time, and only tested of the reply as a whole.
-- Someone who isn't a landlord and has no tenancy is refused the first screen, the chart, the record, the notices and the house's details.
+- On the first screen and a repair's, a flat's way in is the one that it gave with its yes to that asked time. With no such yes, it's the one that the flat has offered or holds for the visit, and the flat has offered no other for any part of it.
+- A tenant is shown every request to their flat that has a time to come, and no other. The landlord is shown a time as ready just when it suits every flat. The dates, hours and answers that are shown on a request are only tested.
+- A tenant's first screen and record have only repairs and visits that need their flat. They don't give a neighbour's way in, or say which neighbour withdrew or why, and the record leaves out a neighbour's yes.
+- A new tenant can't see visits that were over or off when they were invited. They can see any of their flat's that's called off later, whatever the clock said. It's only tested that an invitation records which had ended, and that screens and mails show the visits that are off. For a tenant from an earlier release, this still goes by the clock.
+- Whatever a neighbour's offers, held hours, answers and notice are, a tenant gets the same requests, week chart, record, notices, house details and account, or the same refusal. On the first screen that's proved of each visit and each earliest time, and only tested of the screen as a whole.
+- Anyone who isn't the landlord or a tenant is refused the first screen, the chart, the record, the notices and the house's details.
 - The search only finds times that suit each flat it's given.
+
+### Mail
+That anyone is mailed at all, even about their flat being added to a visit, is only tested. These are proved of a mail that's waiting to be sent:
+- A tenant only gets one about their own flat, or a repair, visit or request that needs it. They never get one about the answers, or one that asks for times for a closed repair.
+- One about an invitation, a change of notice, a request's end, a visit to come or a flat that's added to it is never skipped as out of date, as long as its reader lives in a flat that it concerns.
 
 ### Where the proofs stop
 - They take Stet's store and accounts on trust, including who the caller is. They cover calls that end without a panic, and "accepted" doesn't cover a full disk.
-- They end at the server's reply. What the page draws from it, and a mail's words, are only tested.
-- "The time that they chose" and "what the tenant asked for" are the instants that src/house_clock.stet, `weekly_offers` and `holds.hours` work out, and those are only tested.
-- The rules know a move out as a tenancy that ends while its name stays in the record. A cancelled invitation takes the name too, and leaves the flat alone. Stet's accounts refuse to cancel one that's been accepted.
+- They cover the server alone. What the page draws, what it sends when a button is pressed, and a mail's words are only tested. Bug 2 in REVIEWS.md is of that kind.
+- Turning the day and hours that someone chose into a saved time is only tested. That's done by src/house_clock.stet, `weekly_offers` and `holds.hours`.
+- The rules about a move out don't apply to a cancelled invitation, which leaves the flat alone. They tell the two apart by whether the person's name stays in the record, and trust Stet's accounts to refuse to cancel an invitation that's been accepted.
 - "Over" is by the server's clock. While that's fast, a visit can be taken for over too soon, and while it's slow, one can be reserved at less than the real notice. The proof about setting it back starts from a new server. In data from an earlier release, past visits are brought into line at the first change.
-- What a tenant is sent is proved of today's queries. A new one can't read a neighbour's offers, but needs claims of its own for the rest.
+- What a tenant is shown is proved of today's queries. A new one can't read a neighbour's offers, but needs claims of its own for the rest.
 
 ## What's checked, but not proved
 - At each change, the server checks that a new request has an id that no saved answer has, and that its times never change. That's why an ended request's answers can't count for a later one.
