@@ -1,7 +1,7 @@
 # Notes
 
 ## Open questions about the spec
-- **Should a no cancel the flat's earlier yes to another repair in the same hours?** Today it does, since hours with a no let in no new visit until they're offered again or get a yes. So a tenant who says yes to one repair, and then no to another at that time, has to say that yes again. The alternative is to let it stand, so that someone could come in during hours whose latest answer was no.
+None.
 
 ## Rules that must always hold
 Who may see and do what:
