@@ -1,12 +1,19 @@
 // The time that the landlord has chosen on a repair's page, while things change around it.
+import calls { Seen }
 import test_tabs { BrowserTab, css }
-import server/scenarios { TestClient, wait }
+import server/scenarios { TestClient, move_clock, wait }
+import ../share/entry { Entry }
+import ../share/slot { Slot }
 import ./account { landlord }
 import ./added_flats { reserved_leak }
-import ./booking { history, reserve_at }
+import ./answers
+import ./booking { history, reserve_at, reserving, visits_of }
 import ./main { play }
-import ./offers { offer }
+import ./offers { march, offer, offered_times }
+import ./people { tenant }
 import ./repairs { add_repair }
+import ./suggestions
+import ./calendar
 
 with scenarios, test_tabs
 
@@ -59,4 +66,93 @@ test "the chosen time stays chosen when the notice rules out the day's first" {
     tab.click("Reserve in Tue 2 Mar, 10:00–17:00")
     expect history(tap) == ["Tue 2 Mar, 14:00–16:00 confirmed"]
   })
+}
+
+type Hour = Int where 9 <= it <= 15
+
+// What others may do meanwhile, on the chosen day unless it says otherwise.
+type Change =
+  | offer(first: Hour, last: Hour, Entry)
+  | offer_day_before
+  | offer_this_week
+  | take_back_first
+  | reserve_window(Hour)
+  | cancel_window
+  | notice_reaches(Hour)
+
+type Changes = List<Change> where it.size <= 4
+
+// The page opens on the week of the first time that suits, so a far day's week may change too.
+test "whatever changes, Reserve books the chosen time while it suits, and otherwise nothing" (
+  hour: Hour,
+  changes: Changes,
+  is_far: Bool,
+  has_visit: Bool,
+) {
+  set_time_limit(5m)
+  play(() => {
+    (bo, tap, window) = (tenant("bo", 2), add_repair("Tap", [2]), add_repair("Window", [2]))
+    day = if is_far { 15 } else { 4 }
+    if has_visit {
+      offer(bo, 25, 9, 11)
+      _ = reserve_at(tap, 25, 9)
+    }
+
+    offer(bo, day, 9, 17, entry: :key)
+    (chosen, earlier) =
+      (Slot { day: march(day), from: hour * 60, to: hour * 60 + 120 }, history(tap))
+    tab = landlord().open_tab("/repairs/{tap}")
+    tab.type(css(".stretch select"), chosen.hours_text())
+    for change in changes {
+      make(change, bo, window, day)
+      wait(1m)
+      lost: List<Text> = ["{chosen.text()} no longer suits. Choose another time."]
+      expect warnings(tab) == if stretch_with(tap, chosen) is none { lost } else { [] }
+    }
+
+    if stretch_with(tap, chosen) is some(stretch) {
+      expect tab.value("Time in {stretch.text()}") == "{chosen.from}"
+      tab.click("Reserve in {stretch.text()}")
+      if has_visit { tab.click("Change the time") }
+      expect visits_of(tap).last()?.slot == chosen
+    } else {
+      for row in 1..=tab.count(css(".stretch")) {
+        tab.click(css(".stretches li:nth-child({row}) button"))
+        expect tab.count(css("dialog[open]")) == 0
+      }
+
+      expect history(tap) == earlier
+    }
+  })
+}
+
+// One that's refused changes nothing.
+fn make(change: Change, bo: TestClient, window: Str, day: Int) {
+  _ = {
+    match change {
+      :offer(first, last, entry) =>
+        offer(bo, day, min(first, last) - 1, max(first, last) + 3, entry: entry)
+      :offer_day_before => offer(bo, day - 1, 9, 17)
+      :offer_this_week => offer(bo, 5, 9, 17)
+      :take_back_first => if offered_times(bo, day: day).first() is some(first) {
+        bo.send(Server.offers.take_back(Seen.of(first)))
+      }
+      :reserve_window(hour) => landlord().send(reserving(window, day, hour))
+      :cancel_window => if visits_of(window).last() is some(visit) {
+        landlord().send(Server.answers.cancel(visit.id, ""))
+      }
+      :notice_reaches(hour) => {
+        week = bo.send(Server.calendar.week(none))
+        move_clock(24h * (day - 1 - week.today.day) + 1m * (hour * 60 - week.minutes_now))
+      }
+    }
+  } catch e {
+    expect e.kind is :invalid
+  }
+}
+
+// The stretch that has this time, if the server says that it suits.
+fn stretch_with(repair_id: Str, chosen: Slot) -> Slot? {
+  found = landlord().send(Server.suggestions.for_repair(repair_id, chosen.day))
+  found.stretches.first_where(it => it.slot.day == chosen.day and it.starts.has(chosen.from))?.slot
 }
