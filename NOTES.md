@@ -23,6 +23,7 @@ Visits:
 - A cancellation, a changed time or a neighbour's withdrawal takes the hours that were for that visit alone out of a flat's offers, and no others.
 - When a tenant moves out, their flat's offers and answers are cleared and its coming visits are called off, even if a flatmate stays.
 - A tenant can withdraw until the visit ends. If any does, the visit is off for everyone, and it never comes back.
+- Reserve never swaps the time that the landlord chose for another. Their latest choice stays chosen while it suits. Once it doesn't, the page names it, and no other takes its place until they choose one.
 - A visit's time never changes. A changed time is a new visit, which isn't confirmed until every flat has said yes to it.
 
 Asking the flats about a time:
@@ -46,6 +47,7 @@ Mail:
 ## Other rules
 - Times are on the hour or half hour, from 07:00 to 21:00 on the house's clock, up to 26 weeks ahead. A job of several days is entered as a repair for each day.
 - An offer is permission for a repair's first visit, which is confirmed as soon as it's reserved, even if the same job was entered before. Any later visit for that repair needs a fresh yes from each flat too, which a yes to that time in a request gives. The record shows who gave it, and when.
+- Each stretch of times starts on its first, and going to its list or pressing its Reserve keeps that as a choice. Once a time is chosen, that day's other stretches show "Choose a time" until they get a choice of their own. Every stretch does once the latest choice stops suiting. Choices outlast a turn of the week, but not a reload.
 - A visit has one way in for each flat, so it can't straddle "home until noon, then use the key". Periods with the same way in join when they touch.
 - Any tenant of a flat offers, agrees or withdraws for the whole flat.
 - Each flat's notice starts at 24 hours. The landlord or the flat proposes another, and the other side accepts it.

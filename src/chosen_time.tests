@@ -12,6 +12,7 @@ import ./main { play }
 import ./offers { march, offer, offered_times }
 import ./people { tenant }
 import ./repairs { add_repair }
+import ./requests { edit_job }
 import ./suggestions
 import ./calendar
 
@@ -65,6 +66,100 @@ test "the chosen time stays chosen when the notice rules out the day's first" {
     wait(35m)
     tab.click("Reserve in Tue 2 Mar, 10:00–17:00")
     expect history(tap) == ["Tue 2 Mar, 14:00–16:00 confirmed"]
+  })
+}
+
+test "of two stretches that join, the later choice stays, and each keeps its own until then" {
+  play(() => {
+    (bo, tap, window) = (reserved_leak().bo, add_repair("Tap", [2]), add_repair("Window", [2]))
+    offer(bo, 5, 9, 17)
+    visit = reserve_at(window, 4, 12)
+    tab = landlord().open_tab("/repairs/{tap}")
+    tab.type("Time in Thu 4 Mar, 14:00–17:00", "15:00–17:00")
+    expect selections(tab) == ["", "900", "540"]
+    tab.type("Time in Thu 4 Mar, 09:00–12:00", "10:00–12:00")
+    tab.type("Time in Fri 5 Mar, 09:00–17:00", "11:00–13:00")
+    expect selections(tab) == ["600", "900", "660"]
+    landlord().send(Server.answers.cancel(visit, ""))
+    wait(3s)
+    expect selections(tab) == ["600", "660"]
+
+    // The choice that it outlasted doesn't step in, and a later one on another day stays.
+    _ = reserve_at(window, 4, 10)
+    wait(3s)
+    expect selections(tab) == ["", "660"]
+    expect warnings(tab) == ["Thu 4 Mar, 10:00–12:00 no longer suits. Choose another time."]
+  })
+}
+
+// What each stretch's list shows, in minutes since midnight.
+fn selections(tab: BrowserTab) -> List<Text> {
+  rows = tab.count(css(".stretch"))
+  List.filled_by(rows, i => tab.value(css(".stretches li:nth-child({i + 1}) select")))
+}
+
+test "a list's first time is chosen by picking it, or by a Reserve that's refused" {
+  is_pressed = each(false, true)
+  play(() => {
+    (tap, window) = (add_repair("Tap", [2]), add_repair("Window", [2]))
+    _ = reserved_leak()
+    tab = landlord().open_tab("/repairs/{tap}")
+    if is_pressed { tab.set_network(:late_request(2s)) }
+    tab.click("{if is_pressed { "Reserve" } else { "Time" }} in Thu 4 Mar, 09:00–17:00")
+    _ = reserve_at(window, 4, 9)
+    tab.set_network(:ok)
+    wait(10s)
+    tab.click("Reserve in Thu 4 Mar, 11:00–17:00")
+    expect tab.is_visible("Choose a time first.") and history(tap).is_empty()
+    expect warnings(tab) == ["Thu 4 Mar, 09:00–11:00 no longer suits. Choose another time."]
+  })
+}
+
+test "the chosen time is kept, and watched, while another week is shown" {
+  play(() => {
+    (_, _, tab) = tap_chosen()
+    tab.click("Later week")
+    expect warnings(tab).is_empty()
+    tab.click("Earlier week")
+    expect selections(tab) == ["840"]
+    tab.click("Later week")
+    _ = reserve_at(add_repair("Window", [2]), 4, 15)
+    wait(3s)
+    expect warnings(tab) == ["Thu 4 Mar, 14:00–16:00 no longer suits. Choose another time."]
+  })
+}
+
+test "a longer job, or a reservation in another tab, isn't taken for the chosen time" {
+  is_reserved = each(false, true)
+  play(() => {
+    (_, tap, tab) = tap_chosen()
+    if is_reserved {
+      _ = reserve_at(tap, 4, 14)
+    } else {
+      edit_job(tap, job => { job.minutes = 180 })
+    }
+
+    wait(3s)
+    why = if is_reserved {
+      "is now the visit's time."
+    } else {
+      "no longer suits. Choose another time."
+    }
+
+    expect warnings(tab) == ["Thu 4 Mar, 14:00–16:00 {why}"] and selections(tab) == [""]
+  })
+}
+
+test "a visit is moved to the chosen time, even if its stretch changes while that's confirmed" {
+  play(() => {
+    (bo, tap, tab) = tap_chosen()
+    tab.click("Reserve in Thu 4 Mar, 09:00–17:00")
+    tab.type("Time in Thu 4 Mar, 09:00–17:00", "11:00–13:00")
+    tab.click("Reserve in Thu 4 Mar, 09:00–17:00")
+    offer(bo, 4, 7, 9, entry: :key)
+    wait(3s)
+    tab.click("Change the time")
+    expect history(tap)[1] == "Thu 4 Mar, 11:00–13:00 unconfirmed" and warnings(tab).is_empty()
   })
 }
 

@@ -18,9 +18,16 @@ pub data Stretch { slot: Slot, starts: List<Int> }
 // `if_offered` would work if this flat offered it.
 pub data Hint { key flat: Flat, has_offered: Bool, if_offered: Slot? }
 
-// `stretches` has this week's, and `next` is the first time after those. There are only `hints` if
-// no time works in any week.
-pub data Suggestions { week: Week, stretches: List<Stretch>, next: Slot?, hints: List<Hint> }
+// `stretches` has this week's, and `next` is the first time after those. With `other_weeks`, the
+// page can tell whether any chosen time still suits. There are only `hints` if no time works in any
+// week.
+pub data Suggestions {
+  week: Week,
+  stretches: List<Stretch>,
+  other_weeks: List<Stretch>,
+  next: Slot?,
+  hints: List<Hint>,
+}
 
 // Without `from`, it's the seven days from today, or from the first time that works if that's
 // later.
@@ -44,6 +51,7 @@ export query for_repair(
   Suggestions {
     week,
     stretches: stretches(slots.filter(it => first <= it.day <= last)),
+    other_weeks: stretches(slots.filter(it => it.day < first or last < it.day)),
     next: slots.first_where(it => last < it.day),
     hints: if slots.is_empty() {
       hints(db, viewer, with_held_hours_busy(db, viewer, doors, now), job.length(), now)

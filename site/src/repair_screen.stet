@@ -64,7 +64,7 @@ view RepairScreen(id: Text, from: time.Date? = none) at "/repairs/{id}" in Shell
         plan={@repair.plan}
         found={@found}
         house={@house}
-        has_visit={not @standing.is_empty()}
+        visit={@standing.first()?.slot}
         on.fill={Window.focus(ask_form.fill_in(edit @choices, value))}
       />
     </section>

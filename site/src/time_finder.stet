@@ -9,27 +9,80 @@ import ../../share/job { length_text }
 import ../../share/slot { ClockTime, Slot }
 import ../../src/booking { Plan }
 import ../../src/suggestions { Hint, Stretch, Suggestions }
+import ./chosen_times { selected, time_in, times_in }
 import ./job_facts { FlatTag }
 import ./week_chart { Legend, WeekChart, WeekPicker }
 
-// `on.fill` hears a hint's time, for the form that asks the flats.
-pub view TimeFinder(plan: Plan, found: Suggestions, house: House, has_visit: Bool, on.fill: Slot) {
+// `visit` is the time of the repair's visit to come. `on.fill` hears a hint's time, for the form
+// that asks the flats.
+pub view TimeFinder(plan: Plan, found: Suggestions, house: House, visit: Slot?, on.fill: Slot) {
+  var chosen: List<Slot> = []
+  live decision = calls.deciding_on(plan)
+  live has_visit = visit is not none
+  live lost = @chosen.filter(choice => {
+    not (found.stretches + found.other_weeks).any(it => times_in(it, plan.job.minutes).has(choice))
+  })
+
+  fn turn_to(first: time.Date) { router.replace("/repairs/{plan.repair_id}?from={first}") }
+
+  // Otherwise a later week is only shown for as long as no earlier time suits.
+  fn stay_on_week() {
+    if found.week.earlier is not none { turn_to(found.week.days[0].date) }
+  }
+
+  // It replaces whatever was chosen from the same `times`.
+  fn choose(choice: Slot, times: [Slot]) {
+    @chosen = @chosen.filter(it => not times.has(it) and not @lost.has(it)) + [choice].list()
+    stay_on_week()
+  }
+
+  // Picking the time that a list shows already makes no event, so going to the list or pressing its
+  // Reserve has to count. It ranks below every other choice, since Tab may just be passing through.
+  fn keep(shown: Slot) {
+    if @chosen.has(shown) { return }
+    @chosen.insert(0, shown)
+    stay_on_week()
+  }
+
+  fn reserve(choice: Slot) {
+    keep(choice)
+    from = ClockTime.of(choice.from) else panic("it's inside an offer, or was asked for as one")
+    if @has_visit and not await confirm_change(choice.day, from) { return }
+    await Server.booking.reserve(@decision.seen, choice.day, from)
+    @chosen = []
+    toasts.show("Reserved. The tenants will be told.", kind: :success)
+  }
+
   <div class="columns finder">
     <div class="card stack">
-      <WeekPicker
-        week={found.week}
-        on.turn={router.replace("/repairs/{plan.repair_id}?from={value}")}
-      />
+      <WeekPicker week={found.week} on.turn={turn_to(value)}/>
       <WeekChart week={found.week} house={house} fits={found.stretches.map(it => it.slot)}/>
       <Legend flats={plan.job.flats} house={house} has_fits={true}/>
     </div>
     <div class="card stack choices">
+      for choice in @lost key choice.text() {
+        <p class="alert warning" role="alert">
+          if visit == choice {
+            "{choice.text()} is now the visit's time."
+          } else {
+            "{choice.text()} no longer suits. Choose another time."
+          }
+        </p>
+      }
       if found.hints.is_empty() {
         <h3>"Times that suit every flat"</h3>
         if found.stretches.is_empty() { <p class="muted">"There are none in these seven days."</p> }
         <ul class="list stretches">
-          for stretch in found.stretches key stretch.slot.text() {
-            <StretchRow plan={plan} stretch={stretch} has_visit={has_visit}/>
+          for stretch in found.stretches key row_key(found.stretches, stretch.slot) {
+            times = times_in(stretch, plan.job.minutes)
+            <StretchRow
+              stretch={stretch.slot}
+              times={times}
+              shown={selected(times, @chosen, @lost)}
+              on.look={keep(value)}
+              on.choose={choose(time_in(stretch, value, plan.job.minutes), times)}
+              on.reserve={await reserve(value)}
+            />
           }
         </ul>
         if found.next is some(next) {
@@ -38,7 +91,7 @@ pub view TimeFinder(plan: Plan, found: Suggestions, house: House, has_visit: Boo
           </a>
         }
       } else {
-        <h3>"No {if has_visit { "other time" } else { "time" }} suits every flat yet"</h3>
+        <h3>"No {if @has_visit { "other time" } else { "time" }} suits every flat yet"</h3>
         <ul class="list hints">
           for hint in found.hints {
             <HintRow hint={hint} minutes={plan.job.minutes} house={house} on.fill={on.fill(value)}/>
@@ -50,27 +103,39 @@ pub view TimeFinder(plan: Plan, found: Suggestions, house: House, has_visit: Boo
   </div>
 }
 
-view StretchRow(plan: Plan, stretch: Stretch, has_visit: Bool) {
-  live decision = calls.deciding_on(plan)
-  live day = stretch.slot.day
+// Its day and its place in that day. A row then keeps the focus, and any question that it's asking,
+// as its stretch grows or shrinks.
+fn row_key(stretches: [Stretch], own: Slot) -> (Text, Int) {
+  ("{own.day}", stretches.count(it => it.slot.day == own.day and it.slot.from < own.from))
+}
 
-  fn reserve(from: ClockTime) {
-    if has_visit and not await confirm_change(@day, from) { return }
-    await Server.booking.reserve(@decision.seen, @day, from)
-    toasts.show("Reserved. The tenants will be told.", kind: :success)
-  }
-
+view StretchRow(
+  stretch: Slot,
+  times: List<Slot>,
+  shown: Slot?,
+  on.look: Slot,
+  on.choose: Int,
+  on.reserve: Slot,
+) {
   <li>
-    <form class="stretch" data-never-store="" on.submit={await reserve(form)}>
-      <b>{slot.day_text(@day)}</b>
-      <select name="from" aria-label="Time in {stretch.slot.text()}">
-        for from in stretch.starts {
-          <option value="{from}">
-            {Slot { day: @day, from, to: from + plan.job.minutes }.hours_text()}
-          </option>
+    <form
+      class="stretch"
+      data-never-store=""
+      on.submit={await on.reserve(shown else fail calls.invalid("Choose a time first."))}
+    >
+      <b>{slot.day_text(stretch.day)}</b>
+      <select
+        aria-label="Time in {stretch.text()}"
+        value={shown?.from}
+        on.focus={if shown is some(it) { on.look(it) }}
+        on.change={if value is some(from) { on.choose(from) }}
+      >
+        if shown is none { <option value="">"Choose a time"</option> }
+        for option in times key option.from {
+          <option value="{option.from}">{option.hours_text()}</option>
         }
       </select>
-      <button aria-label="Reserve in {stretch.slot.text()}">"Reserve"</button>
+      <button aria-label="Reserve in {stretch.text()}">"Reserve"</button>
     </form>
   </li>
 }
