@@ -24,11 +24,11 @@ fn declined_at_eleven() -> Leak {
   house
 }
 
-fn drop_request(resident: TestClient, repair_id: Str) {
+pub fn drop_request(resident: TestClient, repair_id: Str) {
   landlord().send(Server.requests.drop(repair_id, card_of(resident, repair_id).id))
 }
 
-fn cancel(visit: Str) { landlord().send(Server.answers.cancel(visit, "")) }
+pub fn cancel(visit: Str) { landlord().send(Server.answers.cancel(visit, "")) }
 
 test "the hours go when their visit is off, whatever has become of the request or the answer" {
   play(() => {

@@ -1,0 +1,53 @@
+// What "I'll be home instead" leaves on offer. Times are on Thursday 4 March, unless they say.
+import server/scenarios { TestClient }
+import ../share/entry { Entry }
+import ./added_flats { reserved_leak }
+import ./answers
+import ./asked_visits { is_not_on_offer, ways_in }
+import ./booking { history, reserve_at }
+import ./declined_hours { cancel, drop_request }
+import ./lent_keys { hours_offered }
+import ./main { play }
+import ./news { mails_to, once_mail_has_gone }
+import ./repairs { add_repair }
+import ./replies { reply }
+import ./requests { ask_about, at }
+
+with scenarios
+
+fn switch(resident: TestClient, visit: Str, entries: [Entry]) {
+  for entry in entries { resident.send(Server.answers.set_entry(visit, entry)) }
+}
+
+test "hours with a no to one repair stay off offer when another's visit in them is switched" {
+  play(() => {
+    (bo, tap, window) = (reserved_leak().bo, add_repair("Tap", [2]), add_repair("Window", [2]))
+    for repair_id in [tap, window] { ask_about(repair_id, [at(14)]) }
+    reply(bo, tap, :no)
+    reply(bo, window, :key)
+    (visit, since) = (reserve_at(window, 4, 14), once_mail_has_gone())
+    switch(bo, visit, [:home])
+    expect history(window) == ["Thu 4 Mar, 14:00–16:00 confirmed"]
+    expect ways_in(window) == ["someone will be home, for this visit only"]
+    expect mails_to("landlord", since) is [letter]
+      and letter.contains("Flat 2: someone will be home")
+
+    cancel(visit)
+    drop_request(bo, tap)
+    expect hours_offered(bo) == ["09:00–14:00 key", "16:00–17:00 key"]
+    expect is_not_on_offer(tap, 14)
+  })
+}
+
+test "they stay off offer when the no is changed to a yes, and that visit is switched" {
+  play(() => {
+    (bo, tap) = (reserved_leak().bo, add_repair("Tap", [2]))
+    ask_about(tap, [at(14)])
+    reply(bo, tap, :no)
+    reply(bo, tap, :key)
+    visit = reserve_at(tap, 4, 14)
+    switch(bo, visit, [:home])
+    cancel(visit)
+    expect hours_offered(bo) == ["09:00–14:00 key", "16:00–17:00 key"]
+  })
+}
