@@ -1,7 +1,8 @@
 // What "I'll be home instead" leaves on offer. Times are on Thursday 4 March, unless they say.
-import server/scenarios { TestClient }
+import test_tabs { css }
+import server/scenarios { TestClient, kill, start }
 import ../share/entry { Entry }
-import ./added_flats { reserved_leak }
+import ./added_flats { Leak, reserved_leak }
 import ./answers
 import ./asked_visits { is_not_on_offer, ways_in }
 import ./booking { history, reserve_at }
@@ -9,11 +10,12 @@ import ./declined_hours { cancel, drop_request }
 import ./lent_keys { hours_offered }
 import ./main { play }
 import ./news { mails_to, once_mail_has_gone }
+import ./offers { offer, offered }
 import ./repairs { add_repair }
 import ./replies { reply }
 import ./requests { ask_about, at }
 
-with scenarios
+with scenarios, test_tabs
 
 fn switch(resident: TestClient, visit: Str, entries: [Entry]) {
   for entry in entries { resident.send(Server.answers.set_entry(visit, entry)) }
@@ -49,5 +51,48 @@ test "they stay off offer when the no is changed to a yes, and that visit is swi
     switch(bo, visit, [:home])
     cancel(visit)
     expect hours_offered(bo) == ["09:00–14:00 key", "16:00–17:00 key"]
+  })
+}
+
+test "a yes's hours go with its visit however often it's switched, apart from any offered afresh" {
+  is_offered = each(false, true)
+  play(() => {
+    (bo, tap, window) = (reserved_leak().bo, add_repair("Tap", [2]), add_repair("Window", [2]))
+    ask_about(tap, [at(14, day: 5)])
+    reply(bo, tap, :key)
+    visit = reserve_at(tap, 5, 14)
+    switch(bo, visit, [:home, :key, :home])
+    if is_offered { offer(bo, 5, 14, 15) }
+    kill()
+    start([])
+    cancel(visit)
+    expect offered(bo, day: 5) == if is_offered { ["Fri 5 Mar, 14:00–15:00 home"] } else { [] }
+    expect reserve_at(window, 5, 14) fails e and e.message.contains("isn't on offer")
+  })
+}
+
+test "only the hours that were on offer, or were until the key was lent, are offered as home" {
+  play(() => {
+    Leak { ann, bo, visit: leak_visit, .. } = reserved_leak()
+    tap = add_repair("Tap", [2])
+    ask_about(tap, [at(16)])
+    reply(bo, tap, :key)
+    visit = reserve_at(tap, 4, 16)
+    switch(bo, visit, [:home])
+    if each(false, true) { switch(bo, visit, [:key, :home]) }
+    tab = bo.open_tab("/")
+    expect tab.texts(css(".way-in")) == ["Getting in: someone will be home, for this visit only"]
+    tab.visit("/calendar")
+    expect tab.texts(css(".offers small")) == [
+      "use the key",
+      "someone will be home. Reserved for Tap (16:00–18:00)",
+      "someone will be home, for this visit only. Reserved for Tap (16:00–18:00)",
+    ]
+
+    cancel(visit)
+    expect hours_offered(bo) == ["09:00–16:00 key", "16:00–17:00 home"]
+    switch(ann, leak_visit, [:key, :home])
+    cancel(leak_visit)
+    expect hours_offered(ann) == ["09:00–17:00 home"]
   })
 }
