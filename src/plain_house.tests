@@ -39,7 +39,7 @@ pub type Step =
   | tick_or_untick(Fault, Flat)
 
 // `is_history` is for one that's over even if the clock is set back. `said` has the ways in that
-// yeses to its asked time gave, and `declined` its hours that a flat has said no to.
+// yeses to its asked time gave, and `lent` its hours that a flat had on offer until it lent the key.
 pub data PlainVisit {
   fault: Fault,
   flats: List<Flat>,
@@ -49,7 +49,7 @@ pub data PlainVisit {
   is_off: Bool = false,
   is_history: Bool = false,
   said: Map<Flat, Entry> = Map(),
-  declined: Set<(Flat, Int)> = Set(),
+  lent: Set<(Flat, Int)> = Set(),
 }
 
 // The answers go by flat and starting hour.
@@ -92,9 +92,8 @@ pub fn PlainHouse.apply(edit self, step: Step, seen: PlainHouse) -> Bool {
     }
     :set_entry(fault, flat, entry) => {
       index = @answerable(fault, flat, seen) else return false
-      (from, to) = (@visits[index].from, @visits[index].to)
-      @way_in(flat, @visits[index]) == some(entry)
-        or @fill(flat, from, to, Mark { entry, only_for: if entry is :key { index } else { none } })
+      if @way_in(flat, @visits[index]) != some(entry) { @switch(flat, index, entry) }
+      true
     }
     :cancel(fault) => {
       index = @answerable(fault, none, seen) else return false
@@ -110,15 +109,7 @@ pub fn PlainHouse.apply(edit self, step: Step, seen: PlainHouse) -> Bool {
     }
     :offer(flat, first, last, entry) => {
       (from, to) = (min(first, last), max(first, last) + 1)
-      if @empty.has(flat) or to <= @now { return false }
-      var next = copy self
-      for edit visit in next.visits {
-        for hour in from..to { visit.declined.swap_remove((flat, hour)) }
-      }
-
-      if not next.fill(flat, from, to, Mark { entry }) { return false }
-      self = next
-      true
+      not @empty.has(flat) and @now < to and @fill(flat, from, to, Mark { entry })
     }
     :take_back(flat, hour) => {
       run = seen.run_at(flat, hour) else return false
@@ -157,6 +148,21 @@ pub fn PlainHouse.apply(edit self, step: Step, seen: PlainHouse) -> Bool {
     :tick_or_untick(fault, flat) =>
       @flats(fault) == seen.flats(fault) and @tick_or_untick(fault, flat)
   }
+}
+
+// An hour is only open to any visit afterwards if someone is home, and it was open until now or
+// until the key was lent.
+fn PlainHouse.switch(edit self, flat: Flat, index: Int, entry: Entry) {
+  @visits[index].said.swap_remove(flat)
+  for hour in @visits[index].from..@visits[index].to {
+    was_open = @visits[index].lent.has((flat, hour)) or @is_open_to_any(flat, hour, hour + 1)
+    @visits[index].lent.swap_remove((flat, hour))
+    if was_open and entry is :key { @visits[index].lent.add((flat, hour)) }
+    is_open = was_open and entry is :home
+    @diary[(flat, hour)] = Mark { entry, only_for: if is_open { none } else { index } }
+  }
+
+  @tidy(flat)
 }
 
 fn PlainHouse.is_as_seen(self, fault: Fault, seen: PlainHouse) -> Bool {
@@ -211,7 +217,7 @@ fn PlainHouse.decline(edit self, flat: Flat, hour: Int) {
   index = @visits.find_where(
     it => @is_coming(it) and it.flats.has(flat) and it.from <= hour < it.to
   ) else return
-  @visits[index].declined.add((flat, hour))
+  @visits[index].lent.swap_remove((flat, hour))
   if was is some(mark) and not @visits[index].said.has(flat) {
     @diary[(flat, hour)] = Mark { ..mark, only_for: index }
   }
@@ -294,8 +300,7 @@ fn PlainHouse.fill(edit self, flat: Flat, from: Int, to: Int, mark: Mark?) -> Bo
   if mark is none { next.drop_yeses(flat, from, to) }
   for hour in from..to {
     if mark is some(written) {
-      declined_in = @visits.find_where(it => @is_coming(it) and it.declined.has((flat, hour)))
-      next.diary[(flat, hour)] = Mark { ..written, only_for: declined_in else written.only_for }
+      next.diary[(flat, hour)] = written
     } else {
       _ = next.diary.swap_remove((flat, hour))
     }

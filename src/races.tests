@@ -226,6 +226,37 @@ test "whatever follows, hours with a no are for the visit that was in them, unti
   })
 }
 
+// What may follow once the ceiling is reserved from 9 to 11 on two yeses. Flat 1 had said no to 9
+// before that, and flat 2 has nothing on offer.
+const after_bare_yeses: List<Step> = [
+  :set_entry(:ceiling, 1, :home),
+  :set_entry(:ceiling, 1, :key),
+  :set_entry(:ceiling, 2, :home),
+  :set_entry(:ceiling, 2, :key),
+  :offer(1, 9, 9, :key),
+  :offer(2, 10, 11, :home),
+  :answer(:wiring, 1, false, :no),
+  :take_back(1, 10),
+]
+
+// With the clock 26 hours fast that visit is under way.
+test "whatever follows, being home instead offers only the hours that were on offer" {
+  set_time_limit(10m)
+  (error, first, second) = (each(0, 26), each(after_bare_yeses), each(after_bare_yeses))
+  play(() => {
+    var scene = Scene.new()
+    scene.do_all([:take_back(2, 9), :ask(:wiring, 9, none), :answer(:wiring, 1, false, :no)])
+    scene.do_all([:ask(:wiring, 10, none), :ask(:ceiling, 9, none)])
+    scene.do_all([:answer(:ceiling, 1, false, :key), :answer(:ceiling, 2, false, :home)])
+    scene.do_all([:reserve(:ceiling, 9)])
+    scene.pass(error)
+    for step in [first, second] { _ = scene.race([step]) }
+    scene.pass(-error)
+    for flat in [1, 2] { _ = scene.race([:set_entry(:ceiling, flat, :home)]) }
+    for step in [Step.cancel(:ceiling), :reserve(:tap, 9)] { _ = scene.race([step]) }
+  })
+}
+
 // The ceiling's visit is a later one, from 10 to 12, and the tap's is a first, from 12 to 13.
 const around_adding: List<Step> = [
   :tick_or_untick(:ceiling, 3),

@@ -4,13 +4,15 @@ import server/scenarios { TestClient, kill, start }
 import ../share/entry { Entry }
 import ./added_flats { Leak, reserved_leak }
 import ./answers
+import ./agenda
 import ./asked_visits { is_not_on_offer, ways_in }
 import ./booking { history, reserve_at }
 import ./declined_hours { cancel, drop_request }
 import ./lent_keys { hours_offered }
 import ./main { play }
 import ./news { mails_to, once_mail_has_gone }
-import ./offers { offer, offered }
+import ./offers { offer, offered, offered_times }
+import ./people { tenant }
 import ./repairs { add_repair }
 import ./replies { reply }
 import ./requests { ask_about, at }
@@ -95,4 +97,70 @@ test "only the hours that were on offer, or were until the key was lent, are off
     cancel(leak_visit)
     expect hours_offered(ann) == ["09:00–17:00 home"]
   })
+}
+
+type Hour = Int where 9 <= it <= 13
+
+// Bo offers two hours, says no to the window, or switches the tap's visit.
+type Move = offer(Hour, Entry) | no_to_window | switch(Entry)
+type Moves = List<Move> where it.size <= 6
+
+// This goes by what Bo has said, and knows nothing of how a switch works.
+test "no run of switches offers an hour that the flat hadn't offered, or has since refused" (
+  before: Moves,
+  yes: Entry?,
+  after: Moves,
+  window_hour: Hour,
+) {
+  set_time_limit(5m)
+  play(() => {
+    (bo, tap, window) = (tenant("bo", 2), add_repair("Tap", [2]), add_repair("Window", [2]))
+    ask_about(tap, [at(11)])
+    ask_about(window, [at(window_hour)])
+    var willing = Set<Int>()
+    for move in before { make(move, bo, window, window_hour, edit willing) }
+    if yes is some(entry) {
+      reply(bo, tap, if entry is :home { :home } else { :key })
+    } else {
+      make(:offer(11, :home), bo, window, window_hour, edit willing)
+    }
+
+    visit = reserve_at(tap, 4, 11)
+    for move in after {
+      make(move, bo, window, window_hour, edit willing)
+      expect open_hours(bo).all(hour => willing.has(hour))
+    }
+
+    // Nor are any lost, as long as someone ends up being home.
+    switch(bo, visit, [:home])
+    cancel(visit)
+    expect open_hours(bo) == willing.keys().sorted()
+  })
+}
+
+fn make(move: Move, bo: TestClient, window: Str, window_hour: Int, edit willing: Set<Int>) {
+  match move {
+    :offer(from, entry) => {
+      offer(bo, 4, from, from + 2, entry: entry) catch e {
+        expect e.message.contains("partway through")
+        return
+      }
+
+      for hour in from..from + 2 { willing.add(hour) }
+    }
+    :no_to_window => {
+      reply(bo, window, :no)
+      for hour in window_hour..window_hour + 2 { willing.swap_remove(hour) }
+    }
+    :switch(entry) => for card in bo.send(Server.agenda.mine()).coming {
+      switch(bo, card.id, [entry])
+    }
+  }
+}
+
+// The hours that any repair could use.
+fn open_hours(resident: TestClient) -> List<Int> {
+  offered_times(resident)
+    .filter(it => not it.is_for_one_visit)
+    .flat_map(it => List.filled_by((it.slot.to - it.slot.from) / 60, i => it.slot.from / 60 + i))
 }
