@@ -20,6 +20,7 @@ Visits:
 - No flat has two visits at once, no repair has two visits to come, and a closed repair has none.
 - A flat's ordinary offers never overlap, and the way in that's shown for a visit is the one that its flat offered, or gave with its yes.
 - A key that's allowed for one visit never lets anyone in for another, even the same repair's at a changed time.
+- Switching the way in never puts on offer an hour that the flat hadn't offered, or has since refused.
 - A cancellation, a changed time or a neighbour's withdrawal takes the hours that were for that visit alone out of a flat's offers, and no others.
 - When a tenant moves out, their flat's offers and answers are cleared and its coming visits are called off, even if a flatmate stays.
 - A tenant can withdraw until the visit ends. If any does, the visit is off for everyone, and it never comes back.
@@ -60,13 +61,14 @@ Mail:
 - Changing a visit's time calls off the old one at once. A flat can say yes to the new one until it ends.
 - A tenant can switch a visit between being home and the key without calling it off, and the landlord is emailed. An offer that would change the way in for only part of a visit is refused.
 - "Use the key instead" allows the key for that visit alone, and changes nothing if the way in is the key already. Once the visit is off, or stays over, its hours aren't on offer at all. A switch that an earlier release saved is an ordinary offer.
-- Those hours are an ordinary offer again after "I'll be home instead", apart from any that the flat has said no to. So is any part that the flat offers afresh. Taking back either part withdraws from the visit.
+- "I'll be home instead" offers nothing new. A visit's hours that are on ordinary offer, or were until the key was lent and have had no no since, become an ordinary offer with someone home. Its other hours are for that visit alone, are shown so, and go when it's off, however often it's switched. Any part that the flat offers afresh is an ordinary offer. Taking back either part withdraws from the visit.
+- An earlier release didn't record which hours a lent key took off offer. They count as all of its visit's that have had no no, or as none if the flat said yes to that visit and its time was asked about.
 - A request has one to three times that don't overlap, each of the repair's length. It's refused whole if one is outside the usual limits, too soon for a flat's notice, clashes with another repair's visit to those flats, or is the repair's current time.
 - A flat answers each time with "I'll be home", "Use the key" or "No", and can change that until its own notice rules the time out. The latest answer from any of its tenants counts, even one who joined after the asking. A request leaves a tenant's first screen once all its times have passed.
 - A no takes those hours out of the flat's ordinary offers, and changing it to a yes doesn't put them back. It also drops the flat's earlier yeses to other asked times that overlap it. While it stands, no hint for any repair asks that flat about any part of that time.
 - Hours that a no leaves to a visit are shown as "for this visit only". Any part that the flat offers afresh is an ordinary offer again, but switching the way in, even with "I'll be home instead", isn't offering them. Hours that an earlier release left on offer after a no are an ordinary offer, until the flat says no again.
 - A time is ready when each flat has said yes, or has offered it and not answered, and notice and other visits still allow it.
-- A yes sets the flat's way in for that visit, even where its ordinary offers give the other. The calendar then lists both, and taking back either withdraws from the visit. It says "for this visit only" unless those hours are on ordinary offer with the same way in. Switching, or offering afresh, goes as it does after "Use the key instead".
+- A yes sets the flat's way in for that visit, even where its ordinary offers give the other. The calendar then lists both, and taking back either withdraws from the visit. It says "for this visit only" unless those hours are on ordinary offer with the same way in. Switching, or offering afresh, goes as it does for any visit.
 - A mail about a request or its answers that's held up says how things stand when it's sent, and isn't sent if the request has ended by then. A further no isn't mailed once every time has one. The mail that a request has ended doesn't say why.
 - A flat is mailed for times when a repair that needs it is entered or reopened, or it's added to an open one that has no visit to come.
 - While a repair has a visit to come, the landlord can add flats to it, and edit its note and who's coming. Anything else means cancelling first. An edit is saved or refused whole, and a refusal says why.

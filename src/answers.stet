@@ -98,11 +98,9 @@ export mutation set_entry(user: User, edit db: State, edit tx: Tx, visit_id: Tex
       }
   }
 
-  // Nor does it put hours that the flat has said no to back on offer.
-  claim if succeeds
-      and db.tenancies.row(user.id) is some(own)
-      and (old db).hold(own.flat, visit_id) is some(hold) {
-    offers.adds_nothing_in(old db, db, own.flat, hold.declined)
+  // Nor does it put an hour on offer that the flat hadn't offered, now or at a later switch.
+  claim if succeeds and db.tenancies.row(user.id) is some(own) {
+    offers.allows_no_more(old db, db, own.flat)
   }
 
   // Asking for the key leaves none of those hours to another visit, unless it changes nothing.

@@ -1,6 +1,7 @@
 // "Use the key instead", or a no to some of a visit's hours, holds them for that visit alone. They
 // come out of the flat's saved offers, and a Hold is saved in their place. A new visit needs an
 // offer, so no other can use those hours, and there's nothing to undo when that one's called off.
+// "I'll be home instead" gives back just the hours that lending the key took, and holds the rest.
 //
 // A yes to an asked time is for one visit too. It leaves the saved offers as they are, and outranks
 // them for as long as it's there. Below, `yes` is the way in that it gave, and `held` is a Hold's.
@@ -12,9 +13,50 @@ import ./periods { Offer, Period, covers }
 import ./state { State }
 import ./visit { Visit }
 
-// It's for whichever of its visit's hours aren't on ordinary offer. `declined` has the times
-// that the flat has said no to and not offered since, which "I'll be home instead" mustn't offer.
-pub data Hold { entry: Entry, declined: List<Period> = [] }
+// It's for whichever of its visit's hours aren't on ordinary offer.
+pub data Hold { entry: Entry, lent: Lent }
+
+// The hours that were on ordinary offer until the key was lent, and that have had no no since.
+// Earlier releases didn't record them, but only the times that had a no.
+pub type Lent = hours(List<Period>) | unrecorded(declined: List<Period>)
+
+pub Hold is store.Row {
+  version = 2
+  fn upgrade(take old: HoldV1) -> Hold {
+    lent: Lent = if old.entry is :key { :unrecorded(old.declined) } else { :hours([]) }
+    Hold { entry: old.entry, lent }
+  }
+}
+
+data HoldV1 { entry: Entry, declined: List<Period> = [] }
+pub HoldV1 is store.Row
+
+// If they weren't recorded, a flat that gave the visit no yes must have offered all its hours. One
+// that gave a yes to an asked time may have offered none.
+pub spec fn Hold.has_lent(self, flat: Flat, visit: Visit, moment: Moment) -> Bool {
+  visit.period.includes(moment) and match @lent {
+    :hours(lent) => any period in lent { period.includes(moment) }
+    :unrecorded(declined) => not may_be_on_yes(flat, visit)
+      and not any period in declined { period.includes(moment) }
+  }
+}
+
+fn may_be_on_yes(flat: Flat, visit: Visit) -> Bool {
+  visit.request_id is not none and visit.yeses.any(yes => yes.flat == flat)
+}
+
+pub fn lent_hours(held: Holds, flat: Flat, id: Str, visit: Visit) -> List<Period> {
+  claim every moment: Moment {
+    (any period in result { period.includes(moment) })
+      == (held.get(id) is some(hold) and hold.has_lent(flat, visit, moment))
+  }
+
+  match held.get(id)?.lent else return [] {
+    :hours(lent) => periods.inside(lent, visit.period)
+    :unrecorded(_) if may_be_on_yes(flat, visit) => []
+    :unrecorded(declined) => periods.outside_all([visit.period], declined)
+  }
+}
 
 pub type Holds = Map<Text, Hold>  // by the visit's id
 
@@ -24,7 +66,7 @@ pub data SavedHolds { holds: Holds }
 pub SavedHolds is store.Row {
   version = 2
   fn upgrade(take lent: List<Text>) -> SavedHolds {
-    SavedHolds { holds: Map.of(lent, id => (id, Hold { entry: :key })) }
+    SavedHolds { holds: Map.of(lent, id => (id, Hold { entry: :key, lent: :unrecorded([]) })) }
   }
 }
 
@@ -70,7 +112,9 @@ pub fn after_no(db: State, viewer: Viewer, flat: Flat, gap: Period, now: Moment)
         and visit.is_standing(now)
         and visit.flats.has(flat)
         and visit.period.overlaps(gap) {
-      result.get(id) is some(hold) and hold.declined.has(gap)
+      result.get(id) is some(hold) and every moment: Moment {
+        not (gap.includes(moment) and hold.has_lent(flat, visit, moment))
+      }
     }
   }
 
@@ -78,24 +122,10 @@ pub fn after_no(db: State, viewer: Viewer, flat: Flat, gap: Period, now: Moment)
   for id, visit in db.visits_to(flat, now) {
     if not visit.period.overlaps(gap) { continue }
     entry = way_in(db, viewer, flat, id, visit) else panic("the rules keep a visit inside an offer")
-    var declined = periods.outside(held.get(id)?.declined else [], gap)
-    declined.push(gap)
-    held[id] = Hold { entry, declined }
+    held[id] = Hold { entry, lent: :hours(periods.outside(lent_hours(held, flat, id, visit), gap)) }
   }
 
   held
-}
-
-// Offering a time afresh takes back a no to it.
-pub fn after_offers(held: Holds, added: [Offer]) -> Holds {
-  claim every id: Text { result.get(id)?.entry == held.get(id)?.entry }
-
-  var updated = copy held
-  for _, edit hold in updated {
-    for offer in added { hold.declined = periods.outside(hold.declined, offer.period) }
-  }
-
-  updated
 }
 
 // The hours that a flat has on offer only to the visit that's in them.

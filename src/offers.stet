@@ -76,13 +76,13 @@ fn put_in(edit db: State, edit tx: Tx, viewer: Viewer, flat: Flat, added: [Offer
   replies.retain((question, _) => not overruled.has(question))
   left = periods.without_all(earlier, overruled.map(question => question.period))
   offers = periods.with_offers(left, added)
-  held = holds.after_offers(access.holds(db, viewer, flat), added)
+  held = access.holds(db, viewer, flat)
   review_ways_in(db, edit tx, viewer, flat, offers, held, replies)
   replace(edit db, edit tx, flat, offers, held, replies)
 }
 
-// Changes the way in for one visit. The key is for that visit alone. Being home is an ordinary
-// offer, apart from any hours that the flat has said no to.
+// Changes the way in for one visit. The key is for that visit alone. So is being home, apart from
+// the hours that are on ordinary offer, or were until the key was lent.
 pub fn switch_way_in(
   edit db: State,
   edit tx: Tx,
@@ -106,10 +106,7 @@ pub fn switch_way_in(
 
   claim every other: Text { other == id or adds_no_hold(old db, db, flat, other) }
   claim adds_only((old db).offered(flat), [Offer { period: visit.period, entry }], db.offered(flat))
-  claim if (old db).hold(flat, id) is some(hold) {
-    adds_nothing_in(old db, db, flat, hold.declined)
-  }
-
+  claim allows_no_more(old db, db, flat)
   claim if (old db).is_valid() { db.is_valid() }
   proved require viewer.may_see(flat)
   proved require db.visits.row(id) == some(visit)
@@ -117,11 +114,12 @@ pub fn switch_way_in(
     and visit.flats.has(flat)
 
   var held = access.holds(db, viewer, flat), replies = access.replies(db, viewer, flat)
-  declined = copy (held.get(id)?.declined else [])
-  var offers = periods.without(access.offers(db, viewer, flat), visit.period)
+  var offers = access.offers(db, viewer, flat)
+  own_hours = periods.inside(offers.map(it => it.period), visit.period)
+    + holds.lent_hours(held, flat, id, visit)
+  offers = periods.without(offers, visit.period)
   if entry is :home {
-    at_home = periods.without_all([Offer { period: visit.period, entry }], declined)
-    offers = periods.with_offers(offers, at_home)
+    offers = periods.with_offers(offers, own_hours.map(period => Offer { period, entry }))
   }
 
   // Any offer that's now around the visit has the new way in.
@@ -131,7 +129,7 @@ pub fn switch_way_in(
     }
   }
 
-  held[id] = Hold { entry, declined }
+  held[id] = Hold { entry, lent: :hours(if entry is :key { own_hours } else { [] }) }
   if visit.question() is some(question) { replies.swap_remove(question) }
   review_ways_in(db, edit tx, viewer, flat, offers, held, replies)
   replace(edit db, edit tx, flat, offers, held, replies)
@@ -319,14 +317,9 @@ pub spec fn adds_no_answer(before: State, after: State, flat: Flat) -> Bool {
   }
 }
 
-pub spec fn adds_nothing_in(before: State, after: State, flat: Flat, gaps: [Period]) -> Bool {
+pub spec fn allows_no_more(before: State, after: State, flat: Flat) -> Bool {
   every moment: Moment {
-    every entry: Entry {
-      if periods.lets_in(after.offered(flat), moment, entry)
-          and any gap in gaps { gap.includes(moment) } {
-        periods.lets_in(before.offered(flat), moment, entry)
-      }
-    }
+    if after.has_offered(flat, moment) { before.has_offered(flat, moment) }
   }
 }
 

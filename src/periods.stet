@@ -146,6 +146,30 @@ pub fn outside(periods: [Period], other: Period) -> List<Period> {
   parts
 }
 
+pub fn outside_all(periods: [Period], others: [Period]) -> List<Period> {
+  claim every moment: Moment {
+    (any part in result { part.includes(moment) })
+      == ((any period in periods { period.includes(moment) })
+        and not any other in others { other.includes(moment) })
+  }
+
+  var parts = periods.list()
+  for other in others { parts = outside(parts, other) }
+  parts
+}
+
+// The parts of these periods that are in `other`.
+pub fn inside(periods: [Period], other: Period) -> List<Period> {
+  claim every moment: Moment {
+    (any part in result { part.includes(moment) })
+      == (other.includes(moment) and any period in periods { period.includes(moment) })
+  }
+
+  periods
+    .filter(it => it.overlaps(other))
+    .map(it => Period { start: max(it.start, other.start), end: min(it.end, other.end) })
+}
+
 // Drops the offers that are over, so that they don't pile up. But the clock may be fast, so it
 // keeps any with one of `visits` in it.
 pub fn still_needed(offers: [Offer], visits: [Period], now: Moment) -> List<Offer> {

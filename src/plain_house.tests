@@ -39,7 +39,8 @@ pub type Step =
   | tick_or_untick(Fault, Flat)
 
 // `is_history` is for one that's over even if the clock is set back. `said` has the ways in that
-// yeses to its asked time gave, and `lent` its hours that a flat had on offer until it lent the key.
+// yeses to its asked time gave, and `lent` its hours that a flat had on offer until it lent the
+// key.
 pub data PlainVisit {
   fault: Fault,
   flats: List<Flat>,

@@ -56,17 +56,14 @@ export mutation give(
     }
   }
 
-  // A visit that's in them has the no saved with it, which `set_entry` goes by.
-  claim every id: Text {
+  // Nor can a switch of the way in give them back, for a visit that's in them now or later.
+  claim every moment: Moment {
     if succeeds
         and answer is :no
         and db.tenancies.row(user.id) is some(own)
         and db.requests.row(repair_id)?.times.get(index) is some(asked)
-        and db.visits.row(id) is some(visit)
-        and visit.is_standing(tx.now)
-        and visit.flats.has(own.flat)
-        and visit.period.overlaps(asked) {
-      db.hold(own.flat, id) is some(hold) and hold.declined.has(asked)
+        and asked.includes(moment) {
+      not db.has_offered(own.flat, moment)
     }
   }
 

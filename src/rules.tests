@@ -177,7 +177,7 @@ test "only a flat's tenants offer times for it" {
 
 pub fn lend_key(edit db: State, visit_id: Str) {
   db.holds.put(1, Private("1", SavedHolds {
-    holds: Map.of_pairs([(Text(visit_id), Hold { entry: :key })]),
+    holds: Map.of_pairs([(Text(visit_id), Hold { entry: :key, lent: :hours([]) })]),
   }))
 }
 

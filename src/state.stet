@@ -331,6 +331,17 @@ pub spec fn State.hold(self, flat: Flat, visit_id: Str) -> Hold? {
   copy saved.holds.get(visit_id)
 }
 
+// Whether the moment is on ordinary offer, or "I'll be home instead" would put it back there.
+pub spec fn State.has_offered(self, flat: Flat, moment: Moment) -> Bool {
+  (any offer in @offered(flat) { offer.period.includes(moment) }) or any id: Text {
+    @hold(flat, id) is some(hold)
+      and @visits.row(id) is some(visit)
+      and visit.can_stand()
+      and visit.flats.has(flat)
+      and hold.has_lent(flat, visit, moment)
+  }
+}
+
 // A flat's saved answer. Code gets them from access.replies.
 pub spec fn State.reply(self, flat: Flat, question: Question) -> Reply? {
   stored = try @replies.row(flat)
