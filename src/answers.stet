@@ -54,6 +54,7 @@ export mutation withdraw(user: User, edit db: State, edit tx: Tx, visit_id: Text
       and db.tenancies.row(user.id) is some(own)
       and db.visits.row(visit_id) is some(it) {
     offers.is_taken_out(old db, db, own.flat, it.period)
+      and offers.stays_out(db, own.flat, it.period)
   }
 
   // The proofs of the rules go by these two.

@@ -118,6 +118,16 @@ pub fn after_no(db: State, viewer: Viewer, flat: Flat, gap: Period, now: Moment)
     }
   }
 
+  claim every id: Text {
+    every moment: Moment {
+      if result.get(id) is some(hold)
+          and db.visits.row(id) is some(visit)
+          and hold.has_lent(flat, visit, moment) {
+        db.hold(flat, id) is some(was) and was.has_lent(flat, visit, moment)
+      }
+    }
+  }
+
   var held = access.holds(db, viewer, flat)
   for id, visit in db.visits_to(flat, now) {
     if not visit.period.overlaps(gap) { continue }

@@ -194,10 +194,12 @@ export mutation take_back(user: User, edit db: State, edit tx: Tx, seen: Seen<Of
           or holds.hours(old db, access.viewer(old db, user), own.flat, tx.now).has(offer))
         and HouseClock(db.house).slot(offer.period) == seen.value.slot
         and is_taken_out(old db, db, own.flat, offer.period)
+        and stays_out(db, own.flat, offer.period)
     }
   }
 
-  // The proofs of the rules go by these two.
+  // The proofs of the rules go by these three.
+  claim every id: Text { db.visits.row(id)?.flats == (old db).visits.row(id)?.flats }
   claim if succeeds and db.tenancies.row(user.id) is some(own) {
     is_own_change(old db, db, own.flat, tx.now)
   }
@@ -242,6 +244,7 @@ pub fn take_out(
   reason: Str = "",
 ) {
   claim is_taken_out(old db, db, flat, gap)
+  claim stays_out(db, flat, gap)
   claim is_own_change(old db, db, flat, tx.now)
   claim every id: Text {
     db.visits.row(id) == (old db).visits.row(id)
@@ -315,6 +318,11 @@ pub spec fn adds_no_answer(before: State, after: State, flat: Flat) -> Bool {
   every question: Question {
     if after.reply(flat, question) is some(reply) { before.reply(flat, question) == some(reply) }
   }
+}
+
+// Whether no part of `gap` is on offer, and no switch of the way in could put it back.
+pub spec fn stays_out(db: State, flat: Flat, gap: Period) -> Bool {
+  every moment: Moment { not (gap.includes(moment) and db.has_offered(flat, moment)) }
 }
 
 pub spec fn allows_no_more(before: State, after: State, flat: Flat) -> Bool {

@@ -57,14 +57,16 @@ export mutation give(
   }
 
   // Nor can a switch of the way in give them back, for a visit that's in them now or later.
-  claim every moment: Moment {
-    if succeeds
-        and answer is :no
-        and db.tenancies.row(user.id) is some(own)
-        and db.requests.row(repair_id)?.times.get(index) is some(asked)
-        and asked.includes(moment) {
-      not db.has_offered(own.flat, moment)
-    }
+  claim if succeeds
+      and answer is :no
+      and db.tenancies.row(user.id) is some(own)
+      and db.requests.row(repair_id)?.times.get(index) is some(asked) {
+    offers.stays_out(db, own.flat, asked)
+  }
+
+  // No answer, not even a yes, gives a switch any more hours to put on offer.
+  claim if succeeds and db.tenancies.row(user.id) is some(own) {
+    offers.allows_no_more(old db, db, own.flat)
   }
 
   // The proofs of the rules go by these two.
