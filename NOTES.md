@@ -43,6 +43,7 @@ Mail:
 - Each tenant of a repair's flats gets one mail about a request. They get one when it ends too, unless that's by a reservation or a new request, or all its times have passed.
 - The landlord is mailed when an answer makes a time ready, or leaves every time with a no.
 - These mails go only to people who have joined and haven't moved out, and are tried until the relay takes them.
+- A tenant is never told that nobody may come in while their flat has a visit in any of those hours. A mail that says a visit is off gives each other that's then confirmed or awaiting a yes, with its repair, time and status, and their way in or that their yes is awaited. Its subject says that there's another visit.
 - No mail tells a tenant anything about a neighbour that their screens wouldn't.
 
 ## Other rules

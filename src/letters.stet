@@ -17,18 +17,19 @@ pub fn about_repair(house: House, job: Job) -> Letter {
   }
 }
 
-pub fn about_visit(house: House, card: VisitCard) -> Letter {
+// In each of these, `others` has the visits that the reader's flat has in an off visit's hours.
+pub fn about_visit(house: House, card: VisitCard, others: [VisitCard]) -> Letter {
   Letter {
-    subject: "{card.status.label()}: {one_line(card.job.title)}, {card.slot.text()}",
-    text: describe_visit(house, card),
+    subject: visit_subject(card.status.label(), card, others),
+    text: describe_visit(house, card, others),
   }
 }
 
 // If it was held up until the visit was off or over, it says that in place of the details.
-pub fn about_new_details(house: House, card: VisitCard) -> Letter {
+pub fn about_new_details(house: House, card: VisitCard, others: [VisitCard]) -> Letter {
   Letter {
-    subject: "Details changed: {one_line(card.job.title)}, {card.slot.text()}",
-    text: paragraphs([details_changed(card), describe_visit(house, card)]),
+    subject: visit_subject("Details changed", card, others),
+    text: paragraphs([details_changed(card), describe_visit(house, card, others)]),
   }
 }
 
@@ -36,18 +37,25 @@ pub fn about_new_details(house: House, card: VisitCard) -> Letter {
 pub fn about_added_flats(
   house: House,
   card: VisitCard,
+  others: [VisitCard],
   flats: [Flat],
   has_new_details: Bool,
 ) -> Letter {
   added = house.were_added(flats)
   Letter {
-    subject: "{one_line(added)}: {one_line(card.job.title)}, {card.slot.text()}",
+    subject: visit_subject(added, card, others),
     text: paragraphs([
       "{added} to this visit. That doesn't change its time, your way in or any yes of yours.",
       if has_new_details { details_changed(card) } else { "" },
-      describe_visit(house, card, is_time_new: false),
+      describe_visit(house, card, others, is_time_new: false),
     ]),
   }
+}
+
+// The warning comes early, since an inbox may cut a subject short.
+fn visit_subject(heading: Str, card: VisitCard, others: [VisitCard]) -> Text {
+  warning = if others.is_empty() { "" } else { " (but there's another visit)" }
+  one_line("{heading}{warning}: {card.job.title}, {card.slot.text()}")
 }
 
 fn details_changed(card: VisitCard) -> Text {
@@ -60,21 +68,32 @@ fn details_changed(card: VisitCard) -> Text {
   news
 }
 
-fn describe_visit(house: House, card: VisitCard, is_time_new: Bool = true) -> Text {
+fn describe_visit(
+  house: House,
+  card: VisitCard,
+  others: [VisitCard],
+  is_time_new: Bool = true,
+) -> Text {
   news: Text = match card.status {
     :confirmed => "This visit is confirmed. A tenant can withdraw until it's over."
     :unconfirmed if is_time_new =>
       "This is a new time. Nobody may come in until every flat has said yes to it."
     :unconfirmed => "Nobody may come in until every flat has said yes to it."
-    :called_off => "This visit is off, so nobody may come in. {card.why_off}"
+    :called_off if others.is_empty() => "This visit is off, so nobody may come in. {card.why_off}"
+    :called_off => "This visit is off. {card.why_off}\n\n{describe_others(house, others)}"
     :over | :missed => "This visit's time has passed."
   }
 
-  paragraphs([
-    "{card.slot.text()}\n{describe(house, card.job)}",
-    news,
-    card.ways_in.map(way_in => way_in_line(house, way_in)).join("\n"),
-  ])
+  paragraphs(["{card.slot.text()}\n{describe(house, card.job)}", news, ways_in_lines(house, card)])
+}
+
+fn describe_others(house: House, others: [VisitCard]) -> Text {
+  what = if others.size == 1 { "another visit" } else { "other visits" }
+  visits = others.map(it => {
+    Text("{it.status.label()}: {it.job.title}, {it.slot.text()}\n{ways_in_lines(house, it)}")
+  })
+
+  "But your flat has {what} in those hours:\n\n{paragraphs(visits)}"
 }
 
 pub fn about_request(house: House, card: RequestCard) -> Letter {
@@ -156,6 +175,10 @@ fn describe(house: House, job: Job) -> Text {
   if not job.worker.is_blank() { lines.push("Who's coming: {job.worker}") }
   if not job.note.is_blank() { lines.push(job.note) }
   lines.join("\n")
+}
+
+fn ways_in_lines(house: House, card: VisitCard) -> Text {
+  card.ways_in.map(way_in => way_in_line(house, way_in)).join("\n")
 }
 
 fn way_in_line(house: House, way_in: WayIn) -> Text {

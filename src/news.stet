@@ -241,10 +241,18 @@ fn write(db: State, member: Member, topic: Topic, now: Moment) -> Letter? {
       repair = try access.repairs(db, viewer).get(id)
       if repair.is_closed { none } else { letters.about_repair(db.house, repair.job) }
     }
-    :visit(id) => letters.about_visit(db.house, try card(db, viewer, id, now))
-    :new_details(id) => letters.about_new_details(db.house, try card(db, viewer, id, now))
-    :added_flats(id, flats, has_new_details) =>
-      letters.about_added_flats(db.house, try card(db, viewer, id, now), flats, has_new_details)
+    :visit(id) => {
+      (card, others) = try cards_about(db, viewer, id, now)
+      letters.about_visit(db.house, card, others)
+    }
+    :new_details(id) => {
+      (card, others) = try cards_about(db, viewer, id, now)
+      letters.about_new_details(db.house, card, others)
+    }
+    :added_flats(id, flats, has_new_details) => {
+      (card, others) = try cards_about(db, viewer, id, now)
+      letters.about_added_flats(db.house, card, others, flats, has_new_details)
+    }
     :request(id) => {
       asked = request_cards.cards(db, viewer, now)
       letters.about_request(db.house, try asked.first_where(it => it.id == id))
@@ -263,6 +271,43 @@ fn write(db: State, member: Member, topic: Topic, now: Moment) -> Letter? {
   }
 }
 
-fn card(db: State, viewer: Viewer, visit_id: Str, now: Moment) -> VisitCard? {
-  copy visit_card.cards(db, viewer, now).first_where(it => it.id == visit_id)
+// A visit, and if it's off, the others that a tenant's flat has in its hours, in order of time.
+fn cards_about(
+  db: State,
+  viewer: Viewer,
+  visit_id: Str,
+  now: Moment,
+) -> (VisitCard, List<VisitCard>)? {
+  claim if result is some((_, others)) {
+    every other in others {
+      visit_card.is_true(db, other, now)
+        and visit_card.is_for(db, viewer, other, now)
+        and takes_place_of(db, other.id, visit_id, now)
+    }
+  }
+
+  // No tenant is told that a visit is off without hearing of each that still needs them then.
+  claim every id: Text {
+    if result is some((_, others))
+        and viewer.tenancy is some(own)
+        and db.visits.row(id)?.flats.has(own.flat) == true
+        and takes_place_of(db, id, visit_id, now) {
+      any other in others { other.id == id }
+    }
+  }
+
+  cards = visit_card.cards(db, viewer, now)
+  (card, visit) = (try cards.first_where(it => it.id == visit_id), try db.visits.get(visit_id))
+  if visit.ending is none or viewer.is_landlord() { return (card, []) }
+  standing = db.standing_visits(now)
+  others = cards.filter(it => standing.get(it.id)?.period.overlaps(visit.period) == true)
+  (card, others.sorted_by(it => it.slot.from))
+}
+
+spec fn takes_place_of(db: State, id: Str, off_id: Str, now: Moment) -> Bool {
+  db.visits.row(off_id) is some(off)
+    and off.ending is not none
+    and db.visits.row(id) is some(other)
+    and other.is_standing(now)
+    and other.period.overlaps(off.period)
 }

@@ -2,7 +2,6 @@
 // Thursday 4 March.
 import server/scenarios { Checkpoint, checkpoint, last_as_reply, set_peer, wait }
 import ../share/entry { Entry }
-import ./account { landlord }
 import ./added_flats { Leak, reserved_leak, set_flats }
 import ./agenda { Agenda }
 import ./answers
