@@ -1,15 +1,20 @@
 // "My times" lists a flat's yeses to asked times.
 import calls { Seen }
 import test_tabs { BrowserTab, css }
-import server/scenarios { TestClient, wait }
+import server/scenarios { TestClient, move_clock, wait }
+import ../share/answer { Answer }
+import ./account { landlord }
 import ./added_flats { Leak, reserved_leak }
 import ./booking { reserve_at }
 import ./declined_hours { drop_request }
 import ./main { play }
-import ./offers { offered_times }
+import ./offers { march, offer, offered_times }
+import ./people { tenant }
 import ./repairs { add_repair }
 import ./replies { reply }
 import ./requests { ask_about, at }
+import ./suggestions
+import ./calendar
 
 with scenarios, test_tabs
 
@@ -53,4 +58,89 @@ test "it goes when its request is dropped, and its hours are listed once if it's
       == if is_reserved { ["Fri 5 Mar, 14:00–16:00"] } else { [] }
     expect tab.count(css(".yeses li")) == 0 and says_none_can_be_reserved(tab) != is_reserved
   })
+}
+
+// Two of these are on either side of the first week's end.
+table Day | number: Int {
+  tuesday | 2
+  sunday  | 7
+  monday  | 8
+}
+
+// Each repair is asked about 14:00 on Tuesday, Sunday and Monday. `reach` sets the clock to the
+// start of that day's time, or to its end.
+type Act =
+  | answer(is_window: Bool, Day, Answer)
+  | drop(is_window: Bool)
+  | reserve(is_window: Bool, Day)
+  | offer(Day)
+  | reach(Day, is_end: Bool)
+
+type Acts = List<Act> where it.size <= 6
+
+test "whatever has happened, the page agrees with what the landlord is shown of the flat" (
+  first: Day,
+  acts: Acts,
+) {
+  set_time_limit(5m)
+  play(() => {
+    (bo, repairs) = (tenant("bo", 2), [add_repair("Tap", [2]), add_repair("Window", [2])])
+    for id in repairs {
+      ask_about(id, [at(14, day: 2), at(14, day: 7), at(14, day: 8)])
+    }
+
+    reply(bo, repairs[1], :home, index: Int(first))
+    for act in acts {
+      _ = perform(act, bo, repairs) catch e { expect e.kind is :invalid | :not_found }
+    }
+
+    for from in [1, 8] { expect_to_agree(bo, repairs, from) }
+  })
+}
+
+fn perform(act: Act, bo: TestClient, repairs: [Text]) {
+  match act {
+    :answer(is_window, day, answer) => {
+      (id, request_id) = request_of(repairs, is_window)
+      bo.send(Server.replies.give(id, request_id, Int(day), answer))
+    }
+    :drop(is_window) => {
+      (id, request_id) = request_of(repairs, is_window)
+      landlord().send(Server.requests.drop(id, request_id))
+    }
+    :reserve(is_window, day) => {
+      _ = reserve_at(request_of(repairs, is_window).0, day.number, 14)
+    }
+    :offer(day) => offer(bo, day.number, 9, 17)
+    :reach(day, is_end) => {
+      week = bo.send(Server.calendar.week(none))
+      minutes = (if is_end { 16 } else { 14 }) * 60 - week.minutes_now
+      move_clock(24h * (day.number - week.today.day) + 1m * minutes)
+    }
+  }
+}
+
+fn request_of(repairs: [Text], is_window: Bool) -> (Text, Text) {
+  id = repairs[if is_window { 1 } else { 0 }]
+  (id, landlord().send(Server.repairs.one(id)).request?.request_id else "none")
+}
+
+fn expect_to_agree(bo: TestClient, repairs: [Text], from: Int) {
+  tab = bo.open_tab("/calendar?from={march(from)}")
+  var yeses = List<(Int, Text)>()
+  for id in repairs {
+    details = landlord().send(Server.repairs.one(id))
+    found = landlord().send(Server.suggestions.for_repair(id, march(from)))
+    expect found.stretches.is_empty() or not says_none_can_be_reserved(tab)
+    for asked in details.request?.times else [] {
+      entry = asked.flats[0].answer?.entry() else continue
+      is_past = asked.slot.day == found.week.today and found.week.minutes_now >= 16 * 60
+      if is_past or not found.week.days.any(it => it.date == asked.slot.day) { continue }
+      way_in = "{entry.label()}, for {details.plan.job.title} alone. It's not reserved yet"
+      yeses.push((asked.slot.day.day, "{asked.slot.text()} {way_in}"))
+    }
+  }
+
+  expect tab.texts(css(".yeses li > div")) == yeses.sorted_by(it => it.0).map(it => copy it.1)
+  expect says_none_can_be_reserved(tab) == (tab.count(css("section li")) == 0)
 }
