@@ -32,6 +32,7 @@ Asking the flats about a time:
 - Asking never gets round a flat's notice, its no or its withdrawal. Notice counts from the reservation, a time isn't suggested or reserved for a repair while a flat's no to it stands, and withdrawing or taking back an offer drops the flat's yeses to asked times that overlap it.
 - Hours that a flat has said no to let in no new visit until it offers them again or says yes. Any that a visit is in are for that visit alone, with the same way in. They go when it's off, even if the request has ended or the answer has changed.
 - Beyond the times that the landlord chose, a request tells a tenant nothing of a neighbour's answers, offers or notice. Only the landlord sees which times are ready.
+- A tenant is never told that no visit can be reserved while a yes of their flat's allows one. "My times" lists each of its yeses to an asked time in the days shown, with the repair, hours and way in, until it's dropped, changed to a no, reserved or over.
 - A repair has one request at most. It ends, and its unused answers go, when any time is reserved for the repair, when the landlord asks again, drops it, closes the repair or changes its title, flats or length, and when a tenant of those flats moves out.
 - Asking holds no hours, and neither asking nor answering calls off a visit.
 

@@ -84,6 +84,7 @@ main section { border-top: 1px solid var(--border) }
 .request { --gap: .6rem; max-width: 46rem }
 .request h3 { font-size: 1.05rem; overflow-wrap: anywhere }
 .request > p, .asked { margin-block: 0 }
+.yeses > li { align-items: center }
 .asked > li { flex-wrap: wrap; align-items: center }
 .asked > li > div:first-child { flex: 1 1 12rem }
 .asked .segmented { flex: none }

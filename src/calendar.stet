@@ -1,4 +1,4 @@
-// Seven days of offers, with a lane for each flat that the viewer may see.
+// Seven days of offers, with a lane for each flat that the viewer may see, and a tenant's yeses.
 import time
 import server/backend { Now, User }
 import ../share/entry { Entry }
@@ -8,13 +8,18 @@ import ./access { Viewer }
 import ./holds
 import ./house_clock { HouseClock }
 import ./periods { Offer }
+import ./request_cards { RequestCard }
 import ./state { State }
 import ./visit { Visit }
 
 pub data BookedTime { title: Text, slot: Slot, is_confirmed: Bool }
 pub data OfferedTime { slot: Slot, entry: Entry, is_for_one_visit: Bool, visits: List<BookedTime> }
 pub data Lane { key flat: Flat, offers: List<OfferedTime> }
-pub data Day { key date: time.Date, lanes: List<Lane> }
+
+// A flat's yes to an asked time that's neither reserved nor over.
+pub data OpenYes { repair_id: Text, title: Text, slot: Slot, entry: Entry }
+
+pub data Day { key date: time.Date, lanes: List<Lane>, yeses: List<OpenYes> }
 
 // `earlier` and `later` are the first days of the weeks on either side, if there are any.
 pub data Week {
@@ -72,8 +77,9 @@ pub fn week_for(db: State, viewer: Viewer, flats: [Flat], from: time.Date?, now:
     Lane { flat, offers: offers.map(it => OfferedTime(clock, it, held.has(it), visits, now)) }
   })
 
+  yeses = open_yeses(request_cards.cards(db, viewer, now))
   Week {
-    days: List.filled_by(7, index => day_of(lanes, days_after(today, first + index))),
+    days: List.filled_by(7, index => day_of(lanes, yeses, days_after(today, first + index))),
     today,
     minutes_now: clock.minutes(now),
     earlier: if first > 0 { days_after(today, max(0, first - 7)) } else { none },
@@ -81,16 +87,30 @@ pub fn week_for(db: State, viewer: Viewer, flats: [Flat], from: time.Date?, now:
   }
 }
 
+fn open_yeses(cards: [RequestCard]) -> List<OpenYes> {
+  yeses = cards.flat_map(card => {
+    card.times.filter(it => not it.has_passed).filter_map(it => OpenYes {
+      repair_id: card.repair_id,
+      title: card.job.title,
+      slot: it.slot,
+      entry: try it.answer?.entry(),
+    })
+  })
+
+  yeses.sorted_by(yes => yes.slot.from)
+}
+
 fn days_after(today: time.Date, count: Int) -> time.Date {
   today.plus_days(count) else panic("the year 9999 is far off")
 }
 
-fn day_of(lanes: [Lane], date: time.Date) -> Day {
+fn day_of(lanes: [Lane], yeses: [OpenYes], date: time.Date) -> Day {
   Day {
     date,
     lanes: lanes.map(lane => Lane {
       flat: lane.flat,
       offers: lane.offers.filter(offer => offer.slot.day == date),
     }),
+    yeses: yeses.filter(yes => yes.slot.day == date),
   }
 }

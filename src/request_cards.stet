@@ -9,7 +9,7 @@ import ./roles { landlord_rank }
 import ./state { State }
 
 // The answer is the reader's own flat's, and `may_answer` only goes by that flat's notice.
-pub data AskedTime { slot: Slot, answer: Answer?, may_answer: Bool }
+pub data AskedTime { slot: Slot, answer: Answer?, may_answer: Bool, has_passed: Bool }
 
 pub data RequestCard { key id: Text, repair_id: Text, job: Job, times: List<AskedTime> }
 
@@ -45,6 +45,28 @@ pub fn cards(db: State, viewer: Viewer, now: Moment) -> List<RequestCard> {
       and viewer.is_among(card.job.flats)
   }
 
+  // The proof of `mine` goes by this.
+  claim every id: Text {
+    if viewer.tenancy is some(own)
+        and db.requests.row(id) is some(request)
+        and not request.has_passed(now)
+        and db.repairs.row(id) is some(repair)
+        and repair.job.flats.has(own.flat) {
+      any card in result { card.repair_id == id }
+    }
+  }
+
+  // A card has each asked time, with the flat's own answer.
+  claim every card in result {
+    viewer.tenancy is some(own)
+      and db.requests.row(card.repair_id) is some(request)
+      and card.times.size == request.times.size
+      and every i in 0..request.times.size {
+        card.times[i].answer == db.answer(own.flat, card.repair_id, request.times[i])
+          and card.times[i].has_passed == (request.times[i].end <= now)
+      }
+  }
+
   flat = viewer.tenancy?.flat else return []
   (clock, replies) = (HouseClock(db.house), access.replies(db, viewer, flat))
   (requests, notice) = (db.requests.all().to_map(), db.notice(flat))
@@ -55,6 +77,7 @@ pub fn cards(db: State, viewer: Viewer, now: Moment) -> List<RequestCard> {
       slot: clock.slot(period),
       answer: request.answer(replies, repair_id, period),
       may_answer: notice.allows(period, now),
+      has_passed: period.end <= now,
     })
 
     RequestCard { id: request.id, repair_id, job: repair.job, times }

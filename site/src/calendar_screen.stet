@@ -6,7 +6,7 @@ import time
 import widgets/dialog
 import ../../share/slot { Slot }
 import ../../src/account
-import ../../src/calendar { OfferedTime, Week }
+import ../../src/calendar { OfferedTime, OpenYes, Week }
 import ../../src/house_settings
 import ../../src/offers
 import ./layout { Shell }
@@ -56,16 +56,42 @@ view CalendarScreen(from: time.Date? = none) at "/calendar" in Shell {
 
 view OwnOffers(week: Week) {
   live offered = week.days.flat_map(day => day.lanes.flat_map(lane => copy lane.offers))
+  live yeses = week.days.flat_map(day => copy day.yeses)
 
   <section>
     <h2>"On offer in these seven days"</h2>
-    if @offered.is_empty() {
+    if @offered.is_empty() and @yeses.is_empty() {
       <p class="empty">"Nothing yet, so no visit can be reserved for your flat on these days."</p>
     }
     <ul class="list offers">
       for offer in @offered key (offer.slot.text(), offer.entry.name) { <OfferRow offer={offer}/> }
     </ul>
+    if not @yeses.is_empty() {
+      <h3>"Asked times that your flat has said yes to"</h3>
+      <ul class="list yeses">
+        for yes in @yeses key (yes.repair_id, yes.slot.text()) { <YesRow yes={yes}/> }
+      </ul>
+    }
   </section>
+}
+
+view YesRow(yes: OpenYes) {
+  <li>
+    <EntryIcon entry={yes.entry}/>
+    <div>
+      <b>{yes.slot.text()}</b>
+      <small class="sentence">
+        "{yes.entry.label()}, for {yes.title} alone. It's not reserved yet"
+      </small>
+    </div>
+    <a
+      class="button ghost small"
+      href="/"
+      aria-label="Change your answer for {yes.title}, {yes.slot.text()}"
+    >
+      "Change"
+    </a>
+  </li>
 }
 
 view OfferRow(offer: OfferedTime) {
