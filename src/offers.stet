@@ -332,7 +332,7 @@ pub spec fn allows_no_more(before: State, after: State, flat: Flat) -> Bool {
 }
 
 pub spec fn adds_no_hold(before: State, after: State, flat: Flat, visit_id: Str) -> Bool {
-  if after.hold(flat, visit_id) is some(hold) { before.hold(flat, visit_id)?.entry == hold.entry }
+  if after.hold(flat, visit_id) is some(hold) { before.hold(flat, visit_id) == some(hold) }
 }
 
 // Saves a flat's offers, holds and answers for one of its tenants, and withdraws from any visit
