@@ -32,7 +32,8 @@ pub view TimeFinder(plan: Plan, found: Suggestions, house: House, visit: Slot?, 
 
   // It replaces whatever was chosen from the same `times`.
   fn choose(choice: Slot, times: [Slot]) {
-    @chosen = @chosen.filter(it => not times.has(it) and not @lost.has(it)) + [choice].list()
+    others = @chosen.filter(it => it != choice and not times.has(it) and not @lost.has(it))
+    @chosen = others + [choice].list()
     stay_on_week()
   }
 
