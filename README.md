@@ -1,13 +1,13 @@
 # All Three Flats
 
-A repair calendar for a house with three flats. Tenants offer times when they'll be home or the key may be used. The landlord enters a repair, is shown the times that suit every flat it needs, and reserves one. If none does, the app says which flat to ask, and about when. The landlord can ask the flats about up to three times, and reserve one on their yeses. They can add a flat to a visit that's reserved. Everyone concerned is emailed, and any tenant can withdraw. NOTES.md has the rules, and any open question. REVIEWS.md has the known bugs.
+A repair calendar for a house with three flats. Tenants offer times when they'll be home or the key may be used. The landlord enters a repair, is shown the times that suit every flat it needs, and reserves one. If none does, the app says which flat to ask, and about when. The landlord can ask the flats about up to three times, and reserve one on their yeses. They can add a flat to a visit that's reserved. Everyone concerned is emailed, and any tenant can withdraw. NOTES.md has the rules, and any open question. REVIEWS.md has the gaps that are left for the owner to decide.
 
     ADMIN_EMAIL=you@example.com ADMIN_PASSWORD=… stet run --watch    # needs Node 22.15 or later
 
 Open http://127.0.0.1:8081 and sign in as the landlord. Under Flats, check the time zone and invite the tenants. `stet run` prints each mail, with its link, in place of sending it.
 
 ## What's proved
-`stet prove` shows all of these. A *request* is the landlord asking the flats about some times, and a flat's *way in* is someone being home, or the key. Hours are *held* when they're for one visit alone, after "Use the key instead" or a no.
+`stet prove` shows all of these. A *request* is the landlord asking the flats about some times, and a flat's *way in* is someone being home, or the key. Hours are *held* when they're for one visit alone, after a switch of the way in or a no. Hours are *lent* if they were on offer until "Use the key instead" held them.
 
 ### Rules that no change can break
 These cover any feature that's added later, and the server also checks them at each change.
@@ -25,16 +25,14 @@ These cover any feature that's added later, and the server also checks them at e
 - A flat's ordinary offers never overlap. A new release checks that of the older data too.
 
 ### What each action does
-- **Withdrawing from a visit, or saying yes to it,** is accepted just when it needs the tenant's flat and is neither off nor over. A withdrawal calls it off, takes its time out of their offers, and drops their yeses to asked times that overlap it. Taking back an offer drops such yeses too.
+- **Withdrawing from a visit, or saying yes to it,** is accepted just when it needs the tenant's flat and is neither off nor over. A withdrawal calls it off, takes its time out of their offers, and drops their yeses to asked times that overlap it. Taking back an offer drops such yeses too. After either, none of those hours is on offer or lent.
 - **Reserving** is accepted just when the landlord's screen is up to date, the repair is open, and the time is a new one that suits every flat. It suits a flat that's free then, gets its notice, and has either said yes to it, or offered it and not answered. The visit is for the repair and time that were sent, and no other repair loses its visit. A flat's yes gives its way in, and counts as its yes to the visit.
 - **Adding flats to a visit,** from an up-to-date screen, is accepted just when the edit keeps the title, the length and the other flats, and each added flat has offered that time, is free then and gets its notice. No edit moves a visit, calls off one that's to come, or changes anyone's offers, way in or yes to a visit. But adding a flat to a repair's later visit leaves it unconfirmed until that flat says yes, which is only tested.
 - **Asking** is only accepted for an open repair, at times of its length that each flat's notice and other visits allow, and that aren't its visit's already. It changes no offer and no visit.
 - **An answer** is accepted just when it's from a tenant of the repair's flats, the request hasn't ended, and their own notice allows that time. A yes changes no offer that's still to come.
-- **A no** takes its hours out of the flat's offers, and drops its yeses to asked times that overlap them. That the hours then stay off offer is only partly proved:
-  - For a visit that's already in them, the no is saved with it, and switching its way in doesn't offer the hours saved there. That they stay saved until they're offered afresh is only tested.
-  - For a visit that's reserved in them later, on a yes, it isn't true today. "I'll be home instead" puts them back on offer, which is bug 1 in REVIEWS.md.
-- **Offering a time or taking one back** allows no time, and no use of the key, beyond what was there and what the tenant asked for. Offering never calls a visit off.
-- **Switching the way in** never calls a visit off, and offers no time outside that visit. "I'll be home instead" can put its hours on offer to any repair. "Use the key instead" lends the key for that visit alone, and leaves none of its hours on offer to another, or changes nothing if the way in is the key already.
+- **A no** leaves none of its hours on offer or lent, and drops its yeses to asked times that overlap them. No answer, not even a yes, adds an hour to either.
+- **Offering a time or taking one back** allows no time, and no use of the key, beyond what was there and what the tenant asked for. Offering never calls a visit off, or makes an hour lent.
+- **Switching the way in** never calls a visit off, and offers no time outside that visit. However often it's switched, the only hours that end up on offer or lent are those that were one or the other already. That "I'll be home instead" does put all of those in the visit on offer is only tested. "Use the key instead" lends the key for that visit alone, and leaves none of its hours on offer to another, or changes nothing if the way in is the key already.
 - **Cancelling** a visit touches no other.
 - **A move out** is refused for someone who has only been invited.
 - When a flat changes its offers, those that are over are dropped, unless a visit in one could come back if the clock were set back.
@@ -48,15 +46,18 @@ These cover any feature that's added later, and the server also checks them at e
 - Whatever a neighbour's offers, held hours, answers and notice are, a tenant gets the same requests, week chart, record, notices, house details and account, or the same refusal. On the first screen that's proved of each visit and each earliest time, and only tested of the screen as a whole.
 - Anyone who isn't the landlord or a tenant is refused the first screen, the chart, the record, the notices and the house's details.
 - The search only finds times that suit each flat it's given.
+- On a repair's page, the list that has the landlord's latest choice shows it, and no list shows any time once that's known not to suit. Remembering the choice, noticing that it no longer suits, and what Reserve then sends are only tested.
 
 ### Mail
 That anyone is mailed at all, even about their flat being added to a visit, is only tested. These are proved of a mail that's waiting to be sent:
 - A tenant only gets one about their own flat, or a repair, visit or request that needs it. They never get one about the answers, or one that asks for times for a closed repair.
 - One about an invitation, a change of notice, a request's end, a visit to come or a flat that's added to it is never skipped as out of date, as long as its reader lives in a flat that it concerns.
+- For a tenant's mail about a visit that's off, the other visits that are found are just those that their flat has to come in its hours, with no neighbour's way in. That the mail then gives them is only tested.
 
 ### Where the proofs stop
 - They take Stet's store and accounts on trust, including who the caller is. They cover calls that end without a panic, and "accepted" doesn't cover a full disk.
-- They cover the server alone. What the page draws, what it sends when a button is pressed, and a mail's words are only tested. Bug 2 in REVIEWS.md is of that kind.
+- Apart from the one about a chosen time, they cover the server alone. What the page draws, what it sends when a button is pressed, and a mail's words are only tested.
+- An earlier release didn't record which hours were lent, so for its keys the proofs take the rule in NOTES.md as given.
 - Turning the day and hours that someone chose into a saved time is only tested. That's done by src/house_clock.stet, `weekly_offers` and `holds.hours`.
 - The rules about a move out don't apply to a cancelled invitation, which leaves the flat alone. They tell the two apart by whether the person's name stays in the record, and trust Stet's accounts to refuse to cancel an invitation that's been accepted.
 - "Over" is by the server's clock. While that's fast, a visit can be taken for over too soon, and while it's slow, one can be reserved at less than the real notice. The proof about setting it back starts from a new server. In data from an earlier release, past visits are brought into line at the first change.
@@ -77,6 +78,7 @@ That anyone is mailed at all, even about their flat being added to a visit, is o
 - That hints keep clear of a flat's no, and that taking back part of a visit's hours drops the yeses that overlap the rest of it.
 - That a request, its end, a ready time and a no to every time are each mailed to just those that they concern.
 - That the hours of a lent key or a yes, and those that a no leaves to a visit, are shown on the calendar, are left out of the hints about whom to ask, and become an ordinary offer again when the flat says so.
+- That "My times" lists each yes that's neither reserved nor over, and only says that no visit can be reserved when it lists nothing. A drawn test compares it with what the landlord is shown.
 - That offers, changes of the way in or of notice, repairs, requests and invitations are accepted when they should be.
 - That no other reply, such as a refused change, tells a neighbour when a flat is in or out, how it lets people in, what it answered, why it withdrew or what its own repairs are. They do know the time of a visit that they share, and whether it's confirmed. Ids and the time that a reply takes aren't hidden.
 - That a tenant's list of people has only their flat's, and that someone who has moved out is signed out.
@@ -85,6 +87,7 @@ That anyone is mailed at all, even about their flat being added to a visit, is o
 
 ## Limits
 - The app can't tell when a job is entered again as a new repair. That gets a new first visit, which the flats' offers confirm with no fresh yes.
+- Hours that an earlier release's "I'll be home instead" put on offer can't be told from any other offer, and stay until the flat takes them back.
 - A flat can only be added to a visit on an ordinary offer. The landlord can't ask it about that time in the app.
 - The record follows the house's current time zone. A visit that was at 14:00 in London reads 09:00 after a change to New York.
 - "A flat's tenants" means the accounts that the landlord has invited to it, which could include a second one of their own. That account could offer the key and accept an hour's notice. The flat's other tenants are mailed about its invitation and the notice, but aren't asked to approve.
@@ -92,7 +95,7 @@ That anyone is mailed at all, even about their flat being added to a visit, is o
 
 ## Finding your way
 - src/ is the server. Start with state.stet, which has the data and lists the rules, and access.stet, which says who sees what. finder.stet has the search, request.stet says how answers are kept, holds.stet how hours are kept for one visit, and privacy.stet has the proofs about neighbours.
-- site/ is the page, and share/ has what both sides use.
+- site/ is the page, and share/ has what both sides use. site/src/chosen_times.stet says which time each Reserve books.
 - `stet test` runs the .tests files, and `stet accept` records the saved types after they change.
 - The page uses Stet's look, data table, combobox, dialogs, toasts and tooltips. A request's times are cards and not a data table, since there are at most three, each with its own buttons. The week chart is drawn by hand, since no part has a time axis. An offer's hours are two selects and not the range slider, since a drag on the chart already does that job. There are no tabs, since each section has its own address.
 

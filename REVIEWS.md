@@ -1,5 +1,7 @@
 # Reviews
 
+Bugs 1 to 4 and gap 4 below have been fixed, and the question that gap 8 mentions was settled as built. The other gaps are open.
+
 ## 9 January 2027, after "Add a flat to a reserved visit"
 I read the server and the page, and tried these:
 - **The built server, with a mail relay:** control characters and the longest text in titles and notes, dates from year 0 to 9999, the 26-week limit, odd addresses, a stranger and a tenant making the landlord's calls, a mailbox that refuses mail, 40 races between adding a flat and reserving it, a kill and restart, and the last release's data.
