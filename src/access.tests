@@ -6,22 +6,24 @@ import server/scenarios { StoredRow, TestClient, anonymous, checkpoint, stored_r
 import server/two_worlds
 import ../share/answer { Answer }
 import ../share/job { Job }
-import ./account { landlord }
+import ./account
 import ./answers
-import ./booking { leaking_ceiling, reserve_at, reserving, visits_of }
 import ./main { play }
-import ./news { mails_to, once_mail_has_gone }
-import ./notice { agree_notice, terms }
-import ./offers { NewOffer, march, offer, offered_times }
-import ./people { id_of, tenant }
-import ./repairs { add_repair }
-import ./replies { reply, replying }
-import ./requests { ask_about, asking, at, card_of }
+import ./notice
+import ./offers { NewOffer }
+import ./people
+import ./repairs
+import ./requests
 import ./agenda
 import ./calendar
 import ./house_settings
 import ./record
 import ./request_cards
+import ./scenes {
+  add_repair, agree_notice, ask_about, asking, at, card_of, id_of, landlord, leaking_ceiling,
+  mails_to, march, offer, offered_times, once_mail_has_gone, reply, replying, reserve_at, reserving,
+  tenant, terms, visits_of,
+}
 
 // This fails if a tenant can see or change what's another flat's, or use what's only for the
 // landlord. It finds each export by itself.

@@ -4,42 +4,20 @@ import test_tabs { css }
 import server/scenarios {
   Checkpoint, TestClient, checkpoint, kill, move_clock, set_peer, start, stored_rows, wait,
 }
-import ../share/job { Job, NeededFlats }
-import ./account { landlord }
+import ../share/job { Job }
 import ./agenda
 import ./answers
-import ./asked_visits { ways_in }
-import ./booking { history, reserve_at }
-import ./lent_keys { hours_offered }
 import ./main { play }
-import ./new_details { set_details }
-import ./news { mails_to, once_mail_has_gone }
-import ./notice { agree_notice }
-import ./offers { offer }
-import ./people { tenant }
+import ./people
 import ./record
-import ./repairs { add_repair }
-import ./replies { reply }
-import ./requests { ask_about, asked, at, edit_job }
+import ./repairs
+import ./scenes {
+  Leak, add_repair, agree_notice, ask_about, asked, at, edit_job, history, hours_offered, id_of,
+  landlord, mails_to, offer, once_mail_has_gone, reply, reserve_at, reserved_leak, set_flats,
+  tenant, ways_in,
+}
 
 with scenarios, test_tabs
-
-// Ann, Bo and Cy live in flats 1, 2 and 3, and offer 9 to 17, with only Bo allowing the key. The
-// leak needs flat 1, and Sam is coming at 10.
-pub data Leak { ann: TestClient, bo: TestClient, cy: TestClient, leak: Text, visit: Text }
-
-pub fn reserved_leak() -> Leak {
-  (ann, bo, cy) = (tenant("ann", 1), tenant("bo", 2), tenant("cy", 3))
-  for resident in [ann, cy] { offer(resident, 4, 9, 17) }
-  offer(bo, 4, 9, 17, entry: :key)
-  leak = add_repair("Leak", [1])
-  set_details(leak, "Sam")
-  Leak { ann, bo, cy, visit: reserve_at(leak, 4, 10), leak }
-}
-
-pub fn set_flats(repair_id: Str, flats: NeededFlats) {
-  edit_job(repair_id, job => { job.flats = flats })
-}
 
 fn sees_nothing(resident: TestClient) -> Bool {
   shown = resident.send(Server.agenda.mine())
@@ -201,7 +179,7 @@ test "a flat isn't added unless a new visit then would suit it, and nor is any o
         reply(cy, tap, :no)
         if hitch is :yes_to_other { reply(cy, tap, :key) }
       }
-      :moved_out => landlord().send(Server.people.move_out(people.id_of("cy")))
+      :moved_out => landlord().send(Server.people.move_out(id_of("cy")))
       :other_visit => { _ = reserve_at(tap, 4, 11) }
       :long_notice => agree_notice(cy, 3, 96)
     }

@@ -1,14 +1,12 @@
 import test_tabs { css }
 import server/scenarios { becomes_true, wait }
 import ../share/job { Job }
-import ./account { landlord }
-import ./booking { leaking_ceiling, reserve_at }
 import ./main { play }
-import ./offers { offer }
-import ./people { id_of, tenant }
-import ./repairs { add_repair }
+import ./people
+import ./repairs
 import ./answers
 import ./notice
+import ./scenes { add_repair, id_of, landlord, leaking_ceiling, offer, reserve_at, tenant }
 
 with scenarios, test_tabs
 

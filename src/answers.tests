@@ -1,13 +1,14 @@
 import calls { Seen }
 import tasks
 import server/scenarios { move_clock, wait }
-import ./account { landlord }
-import ./booking { history, leaking_ceiling, reserve_at, reserving, visits_of }
 import ./main { play }
-import ./offers { offer, offered, offered_times }
-import ./people { id_of, tenant }
-import ./repairs { add_repair }
+import ./offers
+import ./people
 import ./agenda
+import ./scenes {
+  add_repair, history, id_of, landlord, leaking_ceiling, offer, offered, offered_times, reserve_at,
+  reserving, tenant, visits_of,
+}
 
 with scenarios
 

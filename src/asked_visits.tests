@@ -3,35 +3,19 @@ import calls { Seen }
 import test_tabs { css }
 import server/scenarios { TestClient, kill, move_clock, start }
 import ../share/entry { Entry }
-import ./account { landlord }
 import ./answers
-import ./booking { history, reserve_at, visits_of }
-import ./lent_keys { hours_offered }
+import ./booking
 import ./main { play }
-import ./news { mails_to, once_mail_has_gone }
-import ./notice { agree_notice }
-import ./offers { offer, offered_times }
+import ./offers
 import ./record
-import ./replies { answered, reply, suggested }
-import ./requests { Cast, End, ask_about, asked, at, bring_about, card_of, cast, edit_job }
 import ./repairs
+import ./scenes {
+  Cast, End, agree_notice, answered, ask_about, asked, at, bring_about, card_of, cast, edit_job,
+  history, hours_offered, is_not_on_offer, landlord, mails_to, offer, offered_times,
+  once_mail_has_gone, reply, reserve_at, suggested, ways_in,
+}
 
 with scenarios, test_tabs
-
-// The way into each flat for the repair's latest visit.
-pub fn ways_in(repair_id: Str) -> List<Text> {
-  latest = visits_of(repair_id).last() else panic("no visit")
-  latest.ways_in.map(it => if it.is_awaited {
-    "awaited"
-  } else {
-    it.entry.text(it.is_for_one_visit)
-  })
-}
-
-pub fn is_not_on_offer(repair_id: Str, hour: Int) -> Bool {
-  _ = reserve_at(repair_id, 4, hour) catch e { return e.message.contains("isn't on offer") }
-  false
-}
 
 test "a yes makes up for a missing offer, for one visit alone" {
   play(() => {

@@ -1,45 +1,14 @@
-import calls { Edit, ExportCall }
+import calls { Edit }
 import tasks
-import server/scenarios { TestClient, kill, start, wait }
-import ./account { landlord }
+import server/scenarios { kill, start, wait }
 import ./main { play }
-import ./notice { agree_notice }
-import ./offers { march, offer }
-import ./people { tenant }
-import ./repairs { add_repair }
-import ./visit_card { VisitCard }
+import ./repairs
+import ./scenes {
+  add_repair, agree_notice, history, landlord, leaking_ceiling, offer, reserve_at, reserving,
+  tenant,
+}
 
 with scenarios
-
-// Ann is below Bo, and their ceiling takes two hours. It fits on Wednesday 3 March from 10 to 13,
-// and on Thursday from 14 to 17.
-pub fn leaking_ceiling() -> (TestClient, TestClient, Text) {
-  (ann, bo) = (tenant("ann", 1), tenant("bo", 2))
-  offer(ann, 3, 9, 13)
-  offer(bo, 3, 10, 17, entry: :key)
-  offer(ann, 4, 14, 17)
-  offer(bo, 4, 8, 18)
-  (ann, bo, add_repair("Ceiling", [1, 2]))
-}
-
-pub fn reserving(repair_id: Str, day: Int, hour: Int) -> ExportCall<()> {
-  plan = landlord().send(Server.repairs.one(repair_id)).plan
-  Server.booking.reserve(Seen.of(plan), march(day), hour * 60)
-}
-
-// Returns the new visit's id.
-pub fn reserve_at(repair_id: Str, day: Int, hour: Int) -> Text {
-  landlord().send(reserving(repair_id, day, hour))
-  copy (visits_of(repair_id).last() else panic("not saved")).id
-}
-
-pub fn visits_of(repair_id: Str) -> List<VisitCard> {
-  landlord().send(Server.repairs.one(repair_id)).visits
-}
-
-pub fn history(repair_id: Str) -> List<Text> {
-  visits_of(repair_id).map(it => "{it.slot.text()} {it.status.name}")
-}
 
 test "a visit has to be wholly inside every flat's offer" {
   play(() => {

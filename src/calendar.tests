@@ -1,10 +1,9 @@
 import test_tabs { css, open_blank_tab }
 import server/scenarios { wait }
-import ./account { landlord, sign_in_by_form }
-import ./booking { history, leaking_ceiling, reserve_at }
 import ./main { play }
-import ./offers { offer, offered }
-import ./people { tenant }
+import ./scenes {
+  history, landlord, leaking_ceiling, offer, offered, reserve_at, sign_in_by_form, tenant,
+}
 
 with scenarios, test_tabs
 

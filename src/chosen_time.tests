@@ -4,17 +4,15 @@ import test_tabs { BrowserTab, css }
 import server/scenarios { TestClient, move_clock, wait }
 import ../share/entry { Entry }
 import ../share/slot { Slot }
-import ./account { landlord }
-import ./added_flats { reserved_leak }
 import ./answers
-import ./booking { history, reserve_at, reserving, visits_of }
 import ./main { play }
-import ./offers { march, offer, offered_times }
-import ./people { tenant }
-import ./repairs { add_repair }
-import ./requests { edit_job }
+import ./offers
 import ./suggestions
 import ./calendar
+import ./scenes {
+  add_repair, edit_job, history, landlord, march, offer, offered_times, reserve_at, reserved_leak,
+  reserving, tenant, visits_of,
+}
 
 with scenarios, test_tabs
 

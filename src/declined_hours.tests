@@ -1,18 +1,12 @@
 // Hours that a flat says no to while a visit is in them. Times are on Thursday 4 March.
 import test_tabs { css }
-import server/scenarios { TestClient, kill, start }
-import ./account { landlord }
-import ./added_flats { Leak, reserved_leak }
+import server/scenarios { kill, start }
 import ./answers
-import ./asked_visits { is_not_on_offer, ways_in }
-import ./booking { history, reserve_at }
-import ./lent_keys { hours_offered }
 import ./main { play }
-import ./news { mails_to, once_mail_has_gone }
-import ./offers { offer }
-import ./repairs { add_repair }
-import ./replies { answered, reply }
-import ./requests { ask_about, at, card_of }
+import ./scenes {
+  Leak, add_repair, answered, ask_about, at, cancel, drop_request, history, hours_offered,
+  is_not_on_offer, mails_to, offer, once_mail_has_gone, reply, reserve_at, reserved_leak, ways_in,
+}
 
 with scenarios, test_tabs
 
@@ -23,12 +17,6 @@ fn declined_at_eleven() -> Leak {
   reply(house.ann, house.leak, :no)
   house
 }
-
-pub fn drop_request(resident: TestClient, repair_id: Str) {
-  landlord().send(Server.requests.drop(repair_id, card_of(resident, repair_id).id))
-}
-
-pub fn cancel(visit: Str) { landlord().send(Server.answers.cancel(visit, "")) }
 
 test "the hours go when their visit is off, whatever has become of the request or the answer" {
   play(() => {

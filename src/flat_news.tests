@@ -2,11 +2,12 @@
 import calls { Seen }
 import server/scenarios { checkpoint, kill, set_peer, start, wait }
 import ../share/flat { Flat }
-import ./account { landlord, signed_in }
 import ./main { play }
-import ./news { mails_to, once_mail_has_gone }
-import ./notice { agree_notice, terms }
-import ./people { id_of, tenant }
+import ./notice
+import ./people
+import ./scenes {
+  agree_notice, id_of, landlord, mails_to, once_mail_has_gone, signed_in, tenant, terms,
+}
 
 with scenarios
 

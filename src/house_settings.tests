@@ -1,9 +1,7 @@
 import test_tabs { css }
 import server/scenarios { wait }
-import ./account { landlord }
 import ./main { play }
-import ./offers { offer, offered }
-import ./people { tenant }
+import ./scenes { landlord, offer, offered, tenant }
 
 fn set_time_zone(time_zone: Str) {
   saved = landlord().send(Server.house_settings.details())

@@ -3,16 +3,14 @@ import calls { Edit, Seen }
 import test_tabs { css }
 import server/scenarios { TestClient, checkpoint, kill, start, wait }
 import ../share/house { House }
-import ./account { landlord }
 import ./agenda
 import ./answers
-import ./booking { history, reserve_at }
 import ./house_settings
 import ./main { play }
-import ./news { mails_to }
-import ./offers { offer, offered_times }
-import ./people { tenant }
-import ./repairs { add_repair }
+import ./offers
+import ./scenes {
+  add_repair, history, hours_offered, landlord, mails_to, offer, offered_times, reserve_at, tenant,
+}
 import ./suggestions
 
 with scenarios, test_tabs
@@ -24,10 +22,6 @@ fn lent_at_ten(repair_id: Str) -> (TestClient, Text) {
   visit = reserve_at(repair_id, 4, 10)
   ann.send(Server.answers.set_entry(visit, :key))
   (ann, visit)
-}
-
-pub fn hours_offered(resident: TestClient) -> List<Text> {
-  offered_times(resident).map(it => "{it.slot.hours_text()} {it.entry.name}")
 }
 
 test "the key's hours leave the offers when its visit is cancelled, even after a restart" {

@@ -3,18 +3,17 @@ import calls { Seen }
 import test_tabs { BrowserTab, css }
 import server/scenarios { TestClient, move_clock, wait }
 import ../share/answer { Answer }
-import ./account { landlord }
-import ./added_flats { Leak, reserved_leak }
-import ./booking { reserve_at }
-import ./declined_hours { drop_request }
 import ./main { play }
-import ./offers { march, offer, offered_times }
-import ./people { tenant }
-import ./repairs { add_repair }
-import ./replies { reply }
-import ./requests { ask_about, at }
+import ./offers
+import ./repairs
+import ./replies
+import ./requests
 import ./suggestions
 import ./calendar
+import ./scenes {
+  Leak, add_repair, ask_about, at, drop_request, landlord, march, offer, offered_times, reply,
+  reserve_at, reserved_leak, tenant,
+}
 
 with scenarios, test_tabs
 

@@ -2,21 +2,16 @@
 import calls { Edit }
 import server/scenarios { checkpoint, move_clock, set_peer, wait }
 import ../share/job { Job }
-import ./account { landlord }
 import ./agenda
 import ./answers
-import ./booking { history, leaking_ceiling, reserve_at, visits_of }
 import ./main { play }
-import ./news { mails_to, once_mail_has_gone }
-import ./people { tenant }
-import ./repairs { add_repair }
+import ./repairs
+import ./scenes {
+  add_repair, history, landlord, leaking_ceiling, mails_to, once_mail_has_gone, reserve_at,
+  set_details, tenant, visits_of,
+}
 
 with scenarios
-
-pub fn set_details(repair_id: Str, worker: Str, note: Str = "") {
-  job = landlord().send(Server.repairs.one(repair_id)).plan.job
-  _ = landlord().send(Server.repairs.update(repair_id, Edit.of(job, Job { ..job, worker, note })))
-}
 
 test "each flat is mailed when who's coming changes, but only while there's a visit" {
   play(() => {

@@ -1,26 +1,13 @@
 import calls { Edit }
-import server/scenarios { Checkpoint, checkpoint, kill, last_as_reply, set_peer, start, wait }
+import server/scenarios { checkpoint, kill, set_peer, start, wait }
 import ../share/job { Job }
-import ./account { landlord }
 import ./answers
-import ./booking { leaking_ceiling, reserve_at }
 import ./main { play }
-import ./offers { offer }
-import ./people { tenant }
-import ./repairs { add_repair }
+import ./people
+import ./repairs
+import ./scenes { add_repair, landlord, leaking_ceiling, mails_to, offer, reserve_at, tenant }
 
 with scenarios
-
-// The text of each mail that someone has been sent, once there's been time for it to go.
-pub fn mails_to(name: Str, since: Checkpoint) -> List<Text> {
-  wait(30s)
-  since.outgoing_calls("MAIL {name}@example.com").map(call => Text(last_as_reply([copy call]).body))
-}
-
-pub fn once_mail_has_gone() -> Checkpoint {
-  wait(30s)
-  checkpoint()
-}
 
 test "a new repair asks its flats for times, and nobody else" {
   play(() => {

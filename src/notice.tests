@@ -1,17 +1,8 @@
 import test_tabs { css }
-import server/scenarios { TestClient }
-import ./account { landlord }
+import server/scenarios
 import ./main { play }
-import ./people { id_of, tenant }
-
-pub fn terms(person: TestClient, flat: Flat) -> FlatNotice {
-  person.send(Server.notice.list()).first_where(it => it.flat == flat) else panic("not listed")
-}
-
-pub fn agree_notice(resident: TestClient, flat: Flat, hours: NoticeHours) {
-  resident.send(Server.notice.propose(flat, hours))
-  landlord().send(Server.notice.accept(Seen.of(terms(landlord(), flat))))
-}
+import ./people
+import ./scenes { agree_notice, id_of, landlord, tenant, terms }
 
 test "a tenant proposes a notice, which holds once the landlord accepts" with scenarios, test_tabs {
   play(() => {

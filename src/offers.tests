@@ -1,31 +1,8 @@
-// A scene starts on Monday 1 March 2027, just after 09:00, and the house's clock is London's.
-import server/scenarios { TestClient, wait }
+import server/scenarios { wait }
 import ../share/house { House }
-import ./account { landlord }
 import ./main { play }
-import ./people { id_of, tenant }
-
-pub fn march(day: Int) -> time.Date { time.Date { year: 2027, month: 3, day } }
-
-// Offers whole hours on a day in March.
-pub fn offer(resident: TestClient, day: Int, from: Int, to: Int, entry: Entry = :home) {
-  resident.send(Server.offers.add(NewOffer {
-    day: march(day),
-    from: from * 60,
-    to: to * 60,
-    entry,
-  }))
-}
-
-// What they see on offer in the seven days from a day in March.
-pub fn offered_times(person: TestClient, day: Int = 1) -> List<OfferedTime> {
-  person.send(Server.calendar.week(march(day))).days
-    .flat_map(it => it.lanes.flat_map(lane => copy lane.offers))
-}
-
-pub fn offered(person: TestClient, day: Int = 1) -> List<Text> {
-  offered_times(person, day: day).map(it => "{it.slot.text()} {it.entry.name}")
-}
+import ./people
+import ./scenes { id_of, landlord, march, offer, offered, offered_times, tenant }
 
 test "flatmates share their offers, which the landlord sees and a neighbour doesn't"
     with scenarios {

@@ -2,16 +2,13 @@
 // Thursday 4 March.
 import server/scenarios { Checkpoint, checkpoint, last_as_reply, set_peer, wait }
 import ../share/entry { Entry }
-import ./added_flats { Leak, reserved_leak, set_flats }
 import ./agenda { Agenda }
 import ./answers
-import ./booking { reserve_at, visits_of }
-import ./declined_hours { cancel }
 import ./letters { Letter }
 import ./main { play }
-import ./new_details { set_details }
-import ./offers { offer }
-import ./repairs { add_repair }
+import ./scenes {
+  Leak, add_repair, cancel, offer, reserve_at, reserved_leak, set_details, set_flats, visits_of,
+}
 
 with scenarios
 

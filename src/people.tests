@@ -1,22 +1,9 @@
 import test_tabs { css }
-import server/scenarios { TestClient, anonymous, checkpoint }
-import ./account { landlord, mailed_code, signed_in }
+import server/scenarios { anonymous, checkpoint }
+import ./account
 import ./main { play }
-import ./offers { offer, offered }
 import ./reset
-
-// Has the landlord invite someone to a flat, and signs them in.
-pub fn tenant(name: Str, flat: Flat) -> TestClient {
-  since = checkpoint()
-  landlord().send(Server.people.invite(flat, name, "{name}@example.com"))
-  anonymous().send(Server.reset.set_password(mailed_code(name, since), "a-password"))
-  signed_in(name)
-}
-
-pub fn id_of(name: Str) -> Text {
-  everyone = landlord().send(Server.people.tenants())
-  copy (everyone.first_where(it => it.name == name) else panic("not listed")).id
-}
+import ./scenes { id_of, landlord, mailed_code, offer, offered, signed_in, tenant }
 
 test "the landlord invites a tenant, and later moves them out" with scenarios, test_tabs {
   play(() => {

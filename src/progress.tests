@@ -1,12 +1,8 @@
 // The landlord's side of a request, on the repair's screen.
 import test_tabs { css }
 import server/scenarios { becomes_true }
-import ./account { landlord }
-import ./booking { history, reserve_at }
 import ./main { play }
-import ./offers { offer }
-import ./replies { reply }
-import ./requests { ask_about, asked, at, cast }
+import ./scenes { ask_about, asked, at, cast, history, landlord, offer, reply, reserve_at }
 
 with scenarios, test_tabs
 

@@ -6,19 +6,18 @@ import tasks
 import server/scenarios { Call, TestClient, move_clock, wait }
 import ../share/flat { Flat, all_flats }
 import ../share/job { Job, NeededFlats }
-import ./account { landlord }
 import ./agenda
 import ./answers
 import ./booking { Plan }
 import ./main { play }
-import ./notice { agree_notice }
-import ./offers { NewOffer, march, offered_times }
-import ./people { tenant }
+import ./offers { NewOffer }
+import ./people
 import ./plain_house { Fault, PlainHouse, Run, Step }
-import ./repairs { add_repair }
+import ./repairs
 import ./replies
 import ./request_cards
 import ./requests
+import ./scenes { add_repair, agree_notice, at, landlord, march, offered_times, tenant }
 import ./visit_card { VisitCard }
 
 with scenarios
@@ -435,9 +434,9 @@ fn Scene.prepare(self, step: Step) -> Attempt? {
       (none, Server.people.move_out(@tenants[flat - 1].send(Server.people.tenants())[0].id))
     :ask(fault, first, second) => {
       starts: requests.Starts = if second is some(hour) {
-        [requests.at(first, day: 3), requests.at(hour, day: 3)]
+        [at(first, day: 3), at(hour, day: 3)]
       } else {
-        [requests.at(first, day: 3)]
+        [at(first, day: 3)]
       }
 
       (none, Server.requests.ask(Seen.of(@details(fault).plan), starts))

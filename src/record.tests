@@ -1,11 +1,9 @@
 import test_tabs { css }
 import server/scenarios { wait }
-import ./account { landlord }
 import ./answers
-import ./booking { leaking_ceiling, reserve_at }
 import ./main { play }
-import ./people { tenant }
 import ./repairs
+import ./scenes { landlord, leaking_ceiling, reserve_at, tenant }
 
 with scenarios, test_tabs
 

@@ -1,13 +1,7 @@
 import test_tabs { css }
 import server/scenarios
-import ../share/flat { Flat }
-import ./account { landlord }
 import ./main { play }
-import ./people { tenant }
-
-pub fn add_repair(title: Str, flats: List<Flat>, minutes: Int = 120) -> Text {
-  landlord().send(Server.repairs.add(Job { title, flats, minutes }))
-}
+import ./scenes { add_repair, landlord, tenant }
 
 test "the landlord enters a repair, edits it and closes it" with scenarios, test_tabs {
   play(() => {

@@ -1,39 +1,17 @@
 // Times are on Thursday 4 March, unless a test gives a day.
-import calls { ExportCall, Seen }
-import server/scenarios { TestClient, move_clock }
-import ../share/slot { clock_text, day_text }
-import ./account { landlord }
+import calls { Seen }
+import server/scenarios { move_clock }
 import ./answers
-import ./booking { history, reserve_at }
-import ./lent_keys { hours_offered }
 import ./main { play }
-import ./new_details { set_details }
-import ./notice { agree_notice }
-import ./offers { offer, offered_times }
-import ./people { tenant }
-import ./repairs { add_repair }
-import ./requests { ask_about, at, card_of, cast }
+import ./offers
+import ./requests
+import ./scenes {
+  add_repair, agree_notice, answered, ask_about, at, card_of, cast, history, hours_offered,
+  landlord, offer, offered_times, reply, replying, reserve_at, set_details, suggested, tenant,
+}
 import ./suggestions
 
 with scenarios
-
-pub fn replying(
-  resident: TestClient,
-  repair_id: Str,
-  answer: Answer,
-  index: Int = 0,
-) -> ExportCall<()> {
-  Server.replies.give(repair_id, card_of(resident, repair_id).id, index, answer)
-}
-
-pub fn reply(resident: TestClient, repair_id: Str, answer: Answer, index: Int = 0) {
-  resident.send(replying(resident, repair_id, answer, index: index))
-}
-
-// What their screen shows for each time, with "-" for no answer.
-pub fn answered(resident: TestClient, repair_id: Str) -> Text {
-  card_of(resident, repair_id).times.map(it => Text(it.answer?.name else "-")).join(" ")
-}
 
 test "a tenant answers for their own flat, and a yes changes no ordinary offer" {
   play(() => {
@@ -138,13 +116,6 @@ test "taking back part of a visit's hours drops the yeses that overlap the rest 
     offer(house.ann, 4, 10, 11, entry: :key)
     house.ann.send(Server.offers.take_back(Seen.of(offered_times(house.ann)[0])))
     expect answered(house.ann, house.ceiling) == "-"
-  })
-}
-
-// The times that the landlord can choose from, in the first week that has any.
-pub fn suggested(repair_id: Str) -> List<Text> {
-  landlord().send(Server.suggestions.for_repair(repair_id, none)).stretches.flat_map(stretch => {
-    stretch.starts.map(from => Text("{day_text(stretch.slot.day)} {clock_text(from)}"))
   })
 }
 

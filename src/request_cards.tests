@@ -1,10 +1,7 @@
 import test_tabs { css }
 import server/scenarios { becomes_true, move_clock }
-import ./account { landlord }
 import ./main { play }
-import ./new_details { set_details }
-import ./replies { answered }
-import ./requests { ask_about, at, cast }
+import ./scenes { answered, ask_about, at, cast, landlord, set_details }
 
 with scenarios, test_tabs
 

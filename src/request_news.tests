@@ -1,17 +1,12 @@
 // Who is mailed about a request.
 import server/scenarios { checkpoint, move_clock, set_peer, wait }
 import ../share/answer { Answer }
-import ./account { landlord }
-import ./booking { reserve_at }
 import ./main { play }
-import ./new_details { set_details }
-import ./news { mails_to, once_mail_has_gone }
-import ./notice { agree_notice }
-import ./offers { offer }
-import ./people { tenant }
 import ./repairs
-import ./replies { reply }
-import ./requests { End, ask_about, at, bring_about, card_of, cast }
+import ./scenes {
+  End, agree_notice, ask_about, at, bring_about, card_of, cast, landlord, mails_to, offer,
+  once_mail_has_gone, reply, reserve_at, set_details, tenant,
+}
 
 with scenarios
 

@@ -1,53 +1,18 @@
 // Times are on Thursday 4 March, unless a test gives a day.
-import calls { Edit, ExportCall }
-import server/scenarios { TestClient, move_clock }
+import calls { Edit }
+import server/scenarios { move_clock }
 import ../share/house { House }
-import ./account { landlord }
-import ./booking { history, reserve_at }
 import ./main { play }
-import ./new_details { set_details }
-import ./notice { agree_notice }
-import ./offers { march, offer }
-import ./people { id_of, tenant }
-import ./repairs { add_repair }
-import ./request_cards { RequestCard }
+import ./people
+import ./repairs
 import ./answers
 import ./house_settings
+import ./scenes {
+  Cast, End, agree_notice, ask_about, asked, asking, at, bring_about, card_of, cast, history, id_of,
+  landlord, offer, reserve_at, set_details,
+}
 
 with scenarios
-
-// Ann, Bo and Cy live in flats 1, 2 and 3. The tap needs flat 1, and the ceiling flats 1 and 2.
-pub data Cast { ann: TestClient, bo: TestClient, cy: TestClient, tap: Text, ceiling: Text }
-
-pub fn cast() -> Cast {
-  Cast {
-    ann: tenant("ann", 1),
-    bo: tenant("bo", 2),
-    cy: tenant("cy", 3),
-    tap: add_repair("Tap", [1]),
-    ceiling: add_repair("Ceiling", [1, 2]),
-  }
-}
-
-pub fn at(hour: Int, day: Int = 4) -> Start { Start { day: march(day), from: hour * 60 } }
-
-pub fn asking(repair_id: Str, starts: Starts) -> ExportCall<()> {
-  Server.requests.ask(Seen.of(landlord().send(Server.repairs.one(repair_id)).plan), starts)
-}
-
-pub fn ask_about(repair_id: Str, starts: Starts) { landlord().send(asking(repair_id, starts)) }
-
-pub fn card_of(resident: TestClient, repair_id: Str) -> RequestCard {
-  cards = resident.send(Server.request_cards.mine())
-  cards.first_where(it => it.repair_id == repair_id) else panic("not asked")
-}
-
-// A line for each time that they're asked about.
-pub fn asked(resident: TestClient) -> List<Text> {
-  resident.send(Server.request_cards.mine()).flat_map(card => {
-    card.times.map(it => Text("{card.job.title} {it.slot.text()}"))
-  })
-}
 
 test "a repair's flats are asked, in order of time, until the landlord asks again or drops it" {
   play(() => {
@@ -141,27 +106,6 @@ test "asking holds no hours" {
     _ = reserve_at(tap, 4, 10)
     expect history(tap) == ["Thu 4 Mar, 10:00–12:00 confirmed"] and asked(ann).size == 1
   })
-}
-
-pub fn edit_job(repair_id: Str, change: fn(edit Job)) {
-  saved = landlord().send(Server.repairs.one(repair_id)).plan.job
-  var job = copy saved
-  change(edit job)
-  _ = landlord().send(Server.repairs.update(repair_id, Edit.of(saved, job)))
-}
-
-// The ways to end the ceiling's request that its tenants are mailed about.
-pub type End = dropped | lengthened | retitled | narrowed | closed | bo_leaves
-
-pub fn bring_about(end: End, ceiling: Str, request_id: Str) {
-  match end {
-    :dropped => landlord().send(Server.requests.drop(ceiling, request_id))
-    :lengthened => edit_job(ceiling, job => { job.minutes = 180 })
-    :retitled => edit_job(ceiling, job => { job.title = "Damp" })
-    :narrowed => edit_job(ceiling, job => { job.flats = [2, 3] })
-    :closed => landlord().send(Server.repairs.set_closed(ceiling, true))
-    :bo_leaves => landlord().send(Server.people.move_out(id_of("bo")))
-  }
 }
 
 test "a request ends with a change of job or a move out, and another repair's goes on" {

@@ -1,13 +1,12 @@
 import calls { Seen }
 import test_tabs { css }
 import server/scenarios { becomes_true }
-import ./account { landlord }
-import ./booking { history, leaking_ceiling, reserve_at }
 import ./main { play }
-import ./notice { agree_notice }
-import ./offers { offer, offered_times }
-import ./people { tenant }
-import ./repairs { add_repair }
+import ./offers
+import ./scenes {
+  add_repair, agree_notice, history, landlord, leaking_ceiling, offer, offered_times, reserve_at,
+  tenant,
+}
 
 with scenarios, test_tabs
 

@@ -2,20 +2,14 @@
 import test_tabs { css }
 import server/scenarios { TestClient, kill, start }
 import ../share/entry { Entry }
-import ./added_flats { Leak, reserved_leak }
 import ./answers
 import ./agenda
-import ./asked_visits { is_not_on_offer, ways_in }
-import ./booking { history, reserve_at }
-import ./declined_hours { cancel, drop_request }
-import ./lent_keys { hours_offered }
 import ./main { play }
-import ./news { mails_to, once_mail_has_gone }
-import ./offers { offer, offered, offered_times }
-import ./people { tenant }
-import ./repairs { add_repair }
-import ./replies { reply }
-import ./requests { ask_about, at }
+import ./scenes {
+  Leak, add_repair, ask_about, at, cancel, drop_request, history, hours_offered, is_not_on_offer,
+  mails_to, offer, offered, offered_times, once_mail_has_gone, reply, reserve_at, reserved_leak,
+  tenant, ways_in,
+}
 
 with scenarios, test_tabs
 

@@ -2,17 +2,16 @@
 import calls { Edit }
 import server/scenarios { TestClient, checkpoint, move_clock, wait }
 import ../share/job { Job }
-import ./account { landlord, signed_in }
 import ./agenda
 import ./answers
-import ./booking { history, leaking_ceiling, reserve_at }
 import ./main { play }
-import ./new_details { set_details }
-import ./news { mails_to }
-import ./offers { offer }
-import ./people { id_of, tenant }
+import ./people
 import ./record
-import ./repairs { add_repair }
+import ./repairs
+import ./scenes {
+  add_repair, history, id_of, landlord, leaking_ceiling, mails_to, offer, reserve_at, set_details,
+  signed_in, tenant,
+}
 
 with scenarios
 
