@@ -2,7 +2,7 @@ import calls { ExportCall, Seen }
 import json
 import server/access_test { Customer }
 import server/request_search
-import server/scenarios { StoredRow, TestClient, anonymous, checkpoint, stored_rows, wait }
+import server/scenarios { TestClient, anonymous, checkpoint, wait }
 import server/two_worlds
 import ../share/answer { Answer }
 import ../share/job { Job }
@@ -21,8 +21,8 @@ import ./record
 import ./request_cards
 import ./scenes {
   add_repair, agree_notice, ask_about, asking, at, card_of, id_of, landlord, leaking_ceiling,
-  mails_to, march, offer, offered_times, once_mail_has_gone, reply, replying, reserve_at, reserving,
-  tenant, terms, visits_of,
+  mails_to, march, move_out, offer, offered_times, once_mail_has_gone, reply, replying, reserve_at,
+  reserving, saved_rows, tenant, terms, visits_of,
 }
 
 // This fails if a tenant can see or change what's another flat's, or use what's only for the
@@ -91,13 +91,6 @@ fn works_only_for(
   expect saved_rows() != before
 }
 
-fn saved_rows() -> List<StoredRow> {
-  [
-    "tenancies", "names", "notices", "repairs", "visits", "requests", "offers", "lent_keys",
-    "replies",
-  ].flat_map(stored_rows)
-}
-
 test "someone who has moved out loses all that they could see, and is mailed no more"
     with scenarios {
   play(() => {
@@ -105,7 +98,7 @@ test "someone who has moved out loses all that they could see, and is mailed no 
     al = tenant("al", 1)
     _ = reserve_at(ceiling, 3, 10)
     expect read_everything(al).all(status => status == 200)
-    landlord().send(Server.people.move_out(id_of("al")))
+    move_out("al")
     since = checkpoint()
     expect read_everything(al).all(status => status == 401)
     expect anonymous().send(Server.account.sign_in("al@example.com", "a-password")) fails _
@@ -175,8 +168,7 @@ test "a neighbour can't tell that a flat has lent its key, even by withdrawing" 
   two_worlds.run(play, worlds => {
     (ann, bo, ceiling) = leaking_ceiling()
     (shared, own) = (reserve_at(ceiling, 3, 10), reserve_at(add_repair("Tap", [1]), 4, 14))
-    wait(30s)
-    since = checkpoint()
+    since = once_mail_has_gone()
     _ = worlds.secretly(owner: ann, outsiders: [bo], () => {
       ann.send(Server.answers.set_entry(own, :key))
       ann.post_call(Server.answers.set_entry(shared, :key))

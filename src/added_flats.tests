@@ -2,19 +2,18 @@
 import calls { Edit }
 import test_tabs { css }
 import server/scenarios {
-  Checkpoint, TestClient, checkpoint, kill, move_clock, set_peer, start, stored_rows, wait,
+  Checkpoint, TestClient, checkpoint, kill, move_clock, set_peer, start, wait,
 }
 import ../share/job { Job }
 import ./agenda
 import ./answers
 import ./main { play }
-import ./people
 import ./record
 import ./repairs
 import ./scenes {
-  Leak, add_repair, agree_notice, ask_about, asked, at, edit_job, history, hours_offered, id_of,
-  landlord, mails_to, offer, once_mail_has_gone, reply, reserve_at, reserved_leak, set_flats,
-  tenant, ways_in,
+  Leak, add_repair, agree_notice, ask_about, asked, at, cancel, edit_job, history, hours_offered,
+  landlord, mails_to, move_out, offer, once_mail_has_gone, reply, reserve_at, reserved_leak,
+  saved_rows, set_flats, tenant, ways_in,
 }
 
 with scenarios, test_tabs
@@ -130,10 +129,6 @@ test "an added flat can switch its way in, and withdraw" {
   })
 }
 
-fn saved_rows() -> List<scenarios.StoredRow> {
-  ["repairs", "visits", "requests"].flat_map(stored_rows)
-}
-
 test "an edit that does more than add flats, or isn't the landlord's, is refused whole" {
   play(() => {
     Leak { ann, leak, .. } = reserved_leak()
@@ -179,7 +174,7 @@ test "a flat isn't added unless a new visit then would suit it, and nor is any o
         reply(cy, tap, :no)
         if hitch is :yes_to_other { reply(cy, tap, :key) }
       }
-      :moved_out => landlord().send(Server.people.move_out(id_of("cy")))
+      :moved_out => move_out("cy")
       :other_visit => { _ = reserve_at(tap, 4, 11) }
       :long_notice => agree_notice(cy, 3, 96)
     }
@@ -248,11 +243,7 @@ test "adding a flat ends the repair's request, which only those who were asked a
 test "once the visit is off or over, an added flat is asked for times, and isn't shown it" {
   play(() => {
     Leak { bo, leak, visit, .. } = reserved_leak()
-    if each(false, true) {
-      landlord().send(Server.answers.cancel(visit, ""))
-    } else {
-      move_clock(75h)
-    }
+    if each(false, true) { cancel(visit) } else { move_clock(75h) }
 
     since = once_mail_has_gone()
     set_flats(leak, [1, 2])
@@ -301,7 +292,7 @@ test "the landlord ticks another flat on the edit page, and is told why if that'
       == ["Flat 1", "someone will be home", "Flat 2", "use the key"]
     expect bo.open_tab("/").texts(css(".way-in")) == ["Getting in: use the key"]
 
-    landlord().send(Server.answers.cancel(visit, ""))
+    cancel(visit)
     tab.visit("/repairs/{leak}/edit")
     expect tab.count(css("main > .alert")) == 0
   })

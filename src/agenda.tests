@@ -2,11 +2,10 @@ import test_tabs { css }
 import server/scenarios { becomes_true, wait }
 import ../share/job { Job }
 import ./main { play }
-import ./people
 import ./repairs
 import ./answers
 import ./notice
-import ./scenes { add_repair, id_of, landlord, leaking_ceiling, offer, reserve_at, tenant }
+import ./scenes { add_repair, landlord, leaking_ceiling, move_out, offer, reserve_at, tenant }
 
 with scenarios, test_tabs
 
@@ -104,7 +103,7 @@ test "a visit leaves the list when it's over, and a new tenant doesn't see the l
     expect office.is_visible("No repair is waiting for a time.")
     expect office.has_text(css(".status"), "The visit on Wed 3 Mar is over.")
 
-    landlord().send(Server.people.move_out(id_of("ann")))
+    move_out("ann")
     agenda = tenant("di", 1).send(Server.agenda.mine())
     expect agenda.called_off.is_empty() and agenda.waiting.all(it => it.last_visit is none)
   })

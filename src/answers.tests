@@ -3,11 +3,10 @@ import tasks
 import server/scenarios { move_clock, wait }
 import ./main { play }
 import ./offers
-import ./people
 import ./agenda
 import ./scenes {
-  add_repair, history, id_of, landlord, leaking_ceiling, offer, offered, offered_times, reserve_at,
-  reserving, tenant, visits_of,
+  add_repair, history, landlord, leaking_ceiling, move_out, offer, offered, offered_times,
+  reserve_at, reserving, tenant, visits_of,
 }
 
 with scenarios
@@ -116,7 +115,7 @@ test "a move out calls off that flat's visits, and no others" {
     (_, _, ceiling) = leaking_ceiling()
     tap = add_repair("Tap", [1])
     _ = (reserve_at(ceiling, 3, 10), reserve_at(tap, 4, 14))
-    landlord().send(Server.people.move_out(id_of("bo")))
+    move_out("bo")
     expect visits_of(ceiling)[0].status is :called_off and visits_of(tap)[0].status is :confirmed
   })
 }

@@ -10,8 +10,8 @@ import ./offers
 import ./record
 import ./repairs
 import ./scenes {
-  Cast, End, agree_notice, answered, ask_about, asked, at, bring_about, card_of, cast, edit_job,
-  history, hours_offered, is_not_on_offer, landlord, mails_to, offer, offered_times,
+  Cast, End, agree_notice, answered, ask_about, asked, at, cancel, card_of, cast, edit_job,
+  end_request, history, hours_offered, is_not_on_offer, landlord, mails_to, offer, offered_times,
   once_mail_has_gone, reply, reserve_at, suggested, ways_in,
 }
 
@@ -33,7 +33,7 @@ test "a yes makes up for a missing offer, for one visit alone" {
     expect ways_in(ceiling) == ["someone will be home", "use the key, for this visit only"]
     expect hours_offered(bo) == ["10:00–12:00 key"]
 
-    landlord().send(Server.answers.cancel(visit, ""))
+    cancel(visit)
     expect hours_offered(bo).is_empty() and hours_offered(ann) == ["09:00–17:00 home"]
     expect is_not_on_offer(ceiling, 10)
   })
@@ -58,7 +58,7 @@ test "the yeses go with their request, even if the repair is put back as it was"
     house = cast()
     ask_about(house.ceiling, [at(10)])
     for resident in [house.ann, house.bo] { reply(resident, house.ceiling, :home) }
-    bring_about(each(End.all), house.ceiling, card_of(house.ann, house.ceiling).id)
+    end_request(each(End.all), house.ceiling, card_of(house.ann, house.ceiling).id)
     landlord().send(Server.repairs.set_closed(house.ceiling, false))
     edit_job(house.ceiling, job => {
       (job.title, job.flats, job.minutes) = ("Ceiling", [1, 2], 120)
@@ -126,7 +126,7 @@ test "of two repairs with a yes to one time, the second gets it after a cancella
       ann.send(Server.answers.withdraw(visit, ""))
       expect answered(ann, ceiling) == "-" and is_not_on_offer(ceiling, 10)
     } else {
-      landlord().send(Server.answers.cancel(visit, ""))
+      cancel(visit)
       expect suggested(ceiling) == ["Thu 4 Mar 10:00"]
     }
   })
@@ -149,7 +149,7 @@ test "the way in that a yes gave outlasts other offers, and leaves the ordinary 
     ann.send(Server.answers.set_entry(visit, :key))
     expect ways_in(tap) == ["use the key, for this visit only"]
     expect hours_offered(ann) == ["09:00–18:00 home", "10:00–12:00 key"]
-    landlord().send(Server.answers.cancel(visit, ""))
+    cancel(visit)
     expect hours_offered(ann) == ["09:00–18:00 home"]
   })
 }
@@ -177,7 +177,7 @@ test "a yes to being home can be switched to the key, and neither outlasts the v
     (visit, entry) = (reserve_at(tap, 4, 10), each(Entry.all))
     ann.send(Server.answers.set_entry(visit, entry))
     expect ways_in(tap) == ["{entry.label()}, for this visit only"]
-    landlord().send(Server.answers.cancel(visit, ""))
+    cancel(visit)
     expect hours_offered(ann).is_empty()
   })
 }

@@ -1,17 +1,15 @@
 // The time that the landlord has chosen on a repair's page, while things change around it.
 import calls { Seen }
 import test_tabs { BrowserTab, css }
-import server/scenarios { TestClient, move_clock, wait }
+import server/scenarios { TestClient, wait }
 import ../share/entry { Entry }
 import ../share/slot { Slot }
-import ./answers
 import ./main { play }
 import ./offers
 import ./suggestions
-import ./calendar
 import ./scenes {
-  add_repair, edit_job, history, landlord, march, offer, offered_times, reserve_at, reserved_leak,
-  reserving, tenant, visits_of,
+  add_repair, cancel, edit_job, history, landlord, march, offer, offered_times, reserve_at,
+  reserved_leak, reserving, set_clock, tenant, visits_of,
 }
 
 with scenarios, test_tabs
@@ -78,7 +76,7 @@ test "of two stretches that join, the later choice stays, and each keeps its own
     tab.type("Time in Thu 4 Mar, 09:00–12:00", "10:00–12:00")
     tab.type("Time in Fri 5 Mar, 09:00–17:00", "11:00–13:00")
     expect selections(tab) == ["600", "900", "660"]
-    landlord().send(Server.answers.cancel(visit, ""))
+    cancel(visit)
     wait(3s)
     expect selections(tab) == ["600", "660"]
 
@@ -231,13 +229,8 @@ fn make(change: Change, bo: TestClient, window: Str, day: Int) {
         bo.send(Server.offers.take_back(Seen.of(first)))
       }
       :reserve_window(hour) => landlord().send(reserving(window, day, hour))
-      :cancel_window => if visits_of(window).last() is some(visit) {
-        landlord().send(Server.answers.cancel(visit.id, ""))
-      }
-      :notice_reaches(hour) => {
-        week = bo.send(Server.calendar.week(none))
-        move_clock(24h * (day - 1 - week.today.day) + 1m * (hour * 60 - week.minutes_now))
-      }
+      :cancel_window => if visits_of(window).last() is some(visit) { cancel(visit.id) }
+      :notice_reaches(hour) => set_clock(day - 1, hour)
     }
   } catch e {
     expect e.kind is :invalid

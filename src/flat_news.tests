@@ -6,7 +6,7 @@ import ./main { play }
 import ./notice
 import ./people
 import ./scenes {
-  agree_notice, id_of, landlord, mails_to, once_mail_has_gone, signed_in, tenant, terms,
+  agree_notice, id_of, landlord, mails_to, move_out, once_mail_has_gone, signed_in, tenant, terms,
 }
 
 with scenarios
@@ -54,7 +54,7 @@ test "held-up news outlasts a restart and its cause, but doesn't follow someone 
     set_peer("smtp", :down)
     agree_notice(cy, 1, 1)
     landlord().send(Server.people.invite(1, "Di", "di@example.com"))
-    for name in ["cy", "al"] { landlord().send(Server.people.move_out(id_of(name))) }
+    for name in ["cy", "al"] { move_out(name) }
     kill()
     set_peer("smtp", :ok)
     since = checkpoint()

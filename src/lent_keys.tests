@@ -1,7 +1,7 @@
 // All of these are on Thursday 4 March.
 import calls { Edit, Seen }
 import test_tabs { css }
-import server/scenarios { TestClient, checkpoint, kill, start, wait }
+import server/scenarios { TestClient, kill, start }
 import ../share/house { House }
 import ./agenda
 import ./answers
@@ -9,7 +9,8 @@ import ./house_settings
 import ./main { play }
 import ./offers
 import ./scenes {
-  add_repair, history, hours_offered, landlord, mails_to, offer, offered_times, reserve_at, tenant,
+  add_repair, cancel, history, hours_offered, landlord, mails_to, offer, offered_times,
+  once_mail_has_gone, reserve_at, tenant,
 }
 import ./suggestions
 
@@ -29,7 +30,7 @@ test "the key's hours leave the offers when its visit is cancelled, even after a
     (ann, visit) = lent_at_ten(add_repair("Tap", [1]))
     kill()
     start([])
-    landlord().send(Server.answers.cancel(visit, ""))
+    cancel(visit)
 
     window = add_repair("Window", [1])
     expect reserve_at(window, 4, 10) fails e
@@ -72,7 +73,7 @@ test "the hours are an ordinary offer again once the flat says that it will be h
   play(() => {
     (ann, visit) = lent_at_ten(add_repair("Tap", [1]))
     ann.send(Server.answers.set_entry(visit, :home))
-    landlord().send(Server.answers.cancel(visit, ""))
+    cancel(visit)
     expect hours_offered(ann) == ["09:00–17:00 home"]
   })
 }
@@ -87,7 +88,7 @@ test "a part that's offered afresh outlasts the visit" {
 
     // A second press, from an old screen, doesn't undo that.
     if each(false, true) { ann.send(Server.answers.set_entry(visit, :key)) }
-    landlord().send(Server.answers.cancel(visit, ""))
+    cancel(visit)
     expect hours_offered(ann) == ["09:00–10:00 home", "10:00–11:00 key", "12:00–17:00 home"]
   })
 }
@@ -97,12 +98,11 @@ test "asking for the key changes nothing if it's the way in already" {
     (ann, window) = (tenant("ann", 1), add_repair("Window", [1]))
     offer(ann, 4, 9, 17, entry: :key)
     visit = reserve_at(add_repair("Tap", [1]), 4, 10)
-    wait(30s)
-    since = checkpoint()
+    since = once_mail_has_gone()
     ann.send(Server.answers.set_entry(visit, :key))
     expect mails_to("landlord", since).is_empty()
 
-    landlord().send(Server.answers.cancel(visit, ""))
+    cancel(visit)
     expect hours_offered(ann) == ["09:00–17:00 key"]
     _ = reserve_at(window, 4, 10)
     expect history(window) == ["Thu 4 Mar, 10:00–12:00 confirmed"]

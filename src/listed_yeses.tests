@@ -1,7 +1,7 @@
 // "My times" lists a flat's yeses to asked times.
 import calls { Seen }
 import test_tabs { BrowserTab, css }
-import server/scenarios { TestClient, move_clock, wait }
+import server/scenarios { TestClient, wait }
 import ../share/answer { Answer }
 import ./main { play }
 import ./offers
@@ -9,10 +9,9 @@ import ./repairs
 import ./replies
 import ./requests
 import ./suggestions
-import ./calendar
 import ./scenes {
   Leak, add_repair, ask_about, at, drop_request, landlord, march, offer, offered_times, reply,
-  reserve_at, reserved_leak, tenant,
+  reserve_at, reserved_leak, set_clock, tenant,
 }
 
 with scenarios, test_tabs
@@ -111,11 +110,7 @@ fn perform(act: Act, bo: TestClient, repairs: [Text]) {
       _ = reserve_at(request_of(repairs, is_window).0, day.number, 14)
     }
     :offer(day) => offer(bo, day.number, 9, 17)
-    :reach(day, is_end) => {
-      week = bo.send(Server.calendar.week(none))
-      minutes = (if is_end { 16 } else { 14 }) * 60 - week.minutes_now
-      move_clock(24h * (day.number - week.today.day) + 1m * minutes)
-    }
+    :reach(day, is_end) => set_clock(day.number, if is_end { 16 } else { 14 })
   }
 }
 

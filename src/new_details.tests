@@ -7,7 +7,7 @@ import ./answers
 import ./main { play }
 import ./repairs
 import ./scenes {
-  add_repair, history, landlord, leaking_ceiling, mails_to, once_mail_has_gone, reserve_at,
+  add_repair, cancel, history, landlord, leaking_ceiling, mails_to, once_mail_has_gone, reserve_at,
   set_details, tenant, visits_of,
 }
 
@@ -33,7 +33,7 @@ test "each flat is mailed when who's coming changes, but only while there's a vi
     set_details(ceiling, "Lee")
     for name in ["ann", "bo", "landlord"] { expect mails_to(name, unchanged).is_empty() }
 
-    landlord().send(Server.answers.cancel(visit, ""))
+    cancel(visit)
     cancelled = once_mail_has_gone()
     set_details(ceiling, "Kim")
     for name in ["ann", "bo", "landlord"] { expect mails_to(name, cancelled).is_empty() }
@@ -47,7 +47,7 @@ test "a held-up mail has the latest details, or none if the visit is off by then
     wait(30s)
     set_peer("smtp", :down)
     set_details(ceiling, "Lee")
-    if is_off { landlord().send(Server.answers.cancel(visit, "")) }
+    if is_off { cancel(visit) }
     set_details(ceiling, "", note: "Water off")
     wait(5m)
     set_peer("smtp", :ok)

@@ -1,11 +1,12 @@
-import calls { Edit }
 import server/scenarios { checkpoint, kill, set_peer, start, wait }
-import ../share/job { Job }
 import ./answers
 import ./main { play }
 import ./people
 import ./repairs
-import ./scenes { add_repair, landlord, leaking_ceiling, mails_to, offer, reserve_at, tenant }
+import ./scenes {
+  add_repair, landlord, leaking_ceiling, mails_to, offer, once_mail_has_gone, reserve_at, set_flats,
+  tenant,
+}
 
 with scenarios
 
@@ -23,9 +24,8 @@ test "a flat that's added to a repair is asked for times, and the others aren't 
   play(() => {
     (_, _, ceiling) = leaking_ceiling()
     _ = tenant("cy", 3)
-    wait(30s)
-    (since, job) = (checkpoint(), Job { title: "Ceiling", flats: [1, 2], minutes: 120 })
-    _ = landlord().send(Server.repairs.update(ceiling, Edit.of(job, Job { ..job, flats: [1, 3] })))
+    since = once_mail_has_gone()
+    set_flats(ceiling, [1, 3])
     expect mails_to("cy", since).size == 1 and mails_to("ann", since).is_empty()
   })
 }
@@ -33,8 +33,7 @@ test "a flat that's added to a repair is asked for times, and the others aren't 
 test "each tenant is told of a visit, with only their own way in, even across a restart" {
   play(() => {
     (_, _, ceiling) = leaking_ceiling()
-    wait(30s)
-    since = checkpoint()
+    since = once_mail_has_gone()
     _ = reserve_at(ceiling, 3, 10)
     kill()
     start([])
@@ -49,8 +48,7 @@ test "a withdrawal is mailed to everyone else, and its reason to the landlord" {
   play(() => {
     (_, bo, ceiling) = leaking_ceiling()
     visit = reserve_at(ceiling, 3, 10)
-    wait(30s)
-    since = checkpoint()
+    since = once_mail_has_gone()
     bo.send(Server.answers.withdraw(visit, "I'm on nights."))
     expect mails_to("landlord", since) is [full]
       and full.contains("bo withdrew for Flat 2: “I'm on nights.”")
@@ -65,8 +63,7 @@ test "a changed time asks for a yes, and the last yes is mailed as a confirmatio
   play(() => {
     (ann, bo, ceiling) = leaking_ceiling()
     _ = reserve_at(ceiling, 3, 10)
-    wait(30s)
-    since = checkpoint()
+    since = once_mail_has_gone()
     visit = reserve_at(ceiling, 4, 14)
     expect mails_to("ann", since).count(it => it.contains("This is a new time.")) == 1
     ann.send(Server.answers.say_yes(visit))
@@ -80,8 +77,7 @@ test "the landlord is told when the key may no longer be used" {
   play(() => {
     (_, bo, ceiling) = leaking_ceiling()
     _ = reserve_at(ceiling, 3, 10)
-    wait(30s)
-    since = checkpoint()
+    since = once_mail_has_gone()
     offer(bo, 3, 8, 18, entry: :key)
     expect mails_to("landlord", since).is_empty()
     offer(bo, 3, 8, 18, entry: :home)
@@ -94,8 +90,7 @@ test "the landlord is told when the key may no longer be used" {
 test "someone who hasn't accepted their invitation isn't told about the flat" {
   play(() => {
     landlord().send(Server.people.invite(1, "Ann", "typo@example.com"))
-    wait(30s)
-    since = checkpoint()
+    since = once_mail_has_gone()
     _ = add_repair("Ceiling", [1])
     expect mails_to("typo", since).is_empty()
   })
@@ -136,10 +131,10 @@ test "a withdrawal reaches the landlord even if the relay refuses it at first" {
 test "nobody is asked for times while a repair is closed, and they are once it's reopened" {
   play(() => {
     (owner, _) = (landlord(), tenant("ann", 1))
-    (tap, job) = (add_repair("Tap", [2]), Job { title: "Tap", flats: [2], minutes: 120 })
+    tap = add_repair("Tap", [2])
     owner.send(Server.repairs.set_closed(tap, true))
     since = checkpoint()
-    _ = owner.send(Server.repairs.update(tap, Edit.of(job, Job { ..job, flats: [1, 2] })))
+    set_flats(tap, [1, 2])
     expect mails_to("ann", since).is_empty()
     owner.send(Server.repairs.set_closed(tap, false))
     expect mails_to("ann", since) is [letter] and letter.contains("Please offer")

@@ -1,8 +1,7 @@
 import test_tabs { css }
 import server/scenarios
 import ./main { play }
-import ./people
-import ./scenes { agree_notice, id_of, landlord, tenant, terms }
+import ./scenes { agree_notice, landlord, move_out, tenant, terms }
 
 test "a tenant proposes a notice, which holds once the landlord accepts" with scenarios, test_tabs {
   play(() => {
@@ -41,7 +40,7 @@ test "a move out ends a short notice, but doesn't shorten a long one" with scena
   play(() => {
     agree_notice(tenant("ann", 1), 1, 2)
     agree_notice(tenant("bo", 2), 2, 72)
-    for name in ["ann", "bo"] { landlord().send(Server.people.move_out(id_of(name))) }
+    for name in ["ann", "bo"] { move_out(name) }
     expect landlord().send(Server.notice.list()).map(it => it.agreed) == [24, 72, 24]
   })
 }

@@ -1,8 +1,7 @@
 import server/scenarios { wait }
 import ../share/house { House }
 import ./main { play }
-import ./people
-import ./scenes { id_of, landlord, march, offer, offered, offered_times, tenant }
+import ./scenes { landlord, march, move_out, offer, offered, offered_times, tenant }
 
 test "flatmates share their offers, which the landlord sees and a neighbour doesn't"
     with scenarios {
@@ -69,7 +68,7 @@ test "an offer goes when it's over, or when a tenant moves out" with scenarios {
     offer(ann, 2, 9, 10)
     wait(1h)
     expect offered(ann) == ["Tue 2 Mar, 09:00–10:00 home"]
-    landlord().send(Server.people.move_out(id_of("ann")))
+    move_out("ann")
     expect offered(tenant("di", 1)).is_empty()
   })
 }

@@ -1,13 +1,14 @@
 // A mail that a visit is off, when the reader's flat has another in those hours. Times are on
 // Thursday 4 March.
-import server/scenarios { Checkpoint, checkpoint, last_as_reply, set_peer, wait }
+import server/scenarios { Checkpoint, checkpoint, set_peer, wait }
 import ../share/entry { Entry }
 import ./agenda { Agenda }
 import ./answers
 import ./letters { Letter }
 import ./main { play }
 import ./scenes {
-  Leak, add_repair, cancel, offer, reserve_at, reserved_leak, set_details, set_flats, visits_of,
+  Leak, add_repair, cancel, letters_to, offer, reserve_at, reserved_leak, set_details, set_flats,
+  visits_of,
 }
 
 with scenarios
@@ -15,12 +16,7 @@ with scenarios
 // The mails that say a visit is off, once there's been time for held-up ones to go.
 fn off_mails_to(name: Str, since: Checkpoint) -> List<Letter> {
   wait(1h)
-  since.outgoing_calls("MAIL {name}@example.com")
-    .map(call => {
-      mail = last_as_reply([copy call])
-      Letter { subject: mail.header("subject"), text: mail.body.replace("\r", "") }
-    })
-    .filter(letter => letter.text.contains("This visit is off"))
+  letters_to(name, since).filter(letter => letter.text.contains("This visit is off"))
 }
 
 // Ann allows the key all day. The leak's visit was cancelled while the relay was down, and that has

@@ -4,10 +4,10 @@ import server/scenarios { move_clock }
 import ./answers
 import ./main { play }
 import ./offers
-import ./requests
 import ./scenes {
-  add_repair, agree_notice, answered, ask_about, at, card_of, cast, history, hours_offered,
-  landlord, offer, offered_times, reply, replying, reserve_at, set_details, suggested, tenant,
+  add_repair, agree_notice, answered, ask_about, at, card_of, cast, drop_request, history,
+  hours_offered, landlord, offer, offered_times, reply, replying, reserve_at, set_details,
+  suggested, tenant,
 }
 import ./suggestions
 
@@ -129,7 +129,7 @@ test "while a no stands, its time isn't suggested or reserved for that repair, e
     expect reserve_at(house.tap, 4, 10) fails e and e.message == "Flat 1 has said no to that time."
     expect suggested(house.ceiling)[0] == "Thu 4 Mar 10:00"
 
-    landlord().send(Server.requests.drop(house.tap, card_of(house.ann, house.tap).id))
+    drop_request(house.ann, house.tap)
     _ = reserve_at(house.tap, 4, 10)
   })
 }

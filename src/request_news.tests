@@ -4,7 +4,7 @@ import ../share/answer { Answer }
 import ./main { play }
 import ./repairs
 import ./scenes {
-  End, agree_notice, ask_about, at, bring_about, card_of, cast, landlord, mails_to, offer,
+  End, agree_notice, ask_about, at, card_of, cast, end_request, landlord, mails_to, offer,
   once_mail_has_gone, reply, reserve_at, set_details, tenant,
 }
 
@@ -36,7 +36,7 @@ test "those who were asked get one mail when a request ends, unless its times ha
     since = once_mail_has_gone()
     request_id = card_of(house.ann, house.ceiling).id
     move_clock(if has_passed { 75h } else { 74h })
-    bring_about(end, house.ceiling, request_id)
+    end_request(end, house.ceiling, request_id)
     for name in ["ann", "bo"] {
       if has_passed or (name == "bo" and end is :bo_leaves) {
         expect mails_to(name, since).is_empty()

@@ -5,11 +5,10 @@ import ../share/house { House }
 import ./main { play }
 import ./people
 import ./repairs
-import ./answers
 import ./house_settings
 import ./scenes {
-  Cast, End, agree_notice, ask_about, asked, asking, at, bring_about, card_of, cast, history, id_of,
-  landlord, offer, reserve_at, set_details,
+  Cast, End, agree_notice, ask_about, asked, asking, at, cancel, card_of, cast, drop_request,
+  end_request, history, id_of, landlord, move_out, offer, reserve_at, set_details,
 }
 
 with scenarios
@@ -25,7 +24,7 @@ test "a repair's flats are asked, in order of time, until the landlord asks agai
     ask_about(ceiling, [at(7), at(9), at(19)])
     expect landlord().send(from_an_old_screen) fails e and e.message == "That request has ended."
     expect asked(ann).size == 3
-    landlord().send(Server.requests.drop(ceiling, card_of(ann, ceiling).id))
+    drop_request(ann, ceiling)
     expect asked(ann).is_empty()
   })
 }
@@ -91,7 +90,7 @@ test "a closed repair's flats can't be asked, nor from a screen that's out of da
     Cast { ann, tap, .. } = cast()
     from_an_old_screen = asking(tap, [at(10)])
     offer(ann, 5, 9, 17)
-    landlord().send(Server.answers.cancel(reserve_at(tap, 5, 9), ""))
+    cancel(reserve_at(tap, 5, 9))
     expect landlord().send(from_an_old_screen) fails e and e.code == "changed_elsewhere"
     landlord().send(Server.repairs.set_closed(tap, true))
     expect ask_about(tap, [at(10)]) fails e and e.message == "This repair has been closed."
@@ -112,7 +111,7 @@ test "a request ends with a change of job or a move out, and another repair's go
   play(() => {
     house = cast()
     for repair_id in [house.tap, house.ceiling] { ask_about(repair_id, [at(10)]) }
-    bring_about(each(End.all), house.ceiling, card_of(house.ann, house.ceiling).id)
+    end_request(each(End.all), house.ceiling, card_of(house.ann, house.ceiling).id)
     landlord().send(Server.repairs.set_closed(house.ceiling, false))
     expect asked(house.ann) == ["Tap Thu 4 Mar, 10:00–12:00"] and asked(house.cy).is_empty()
   })
@@ -124,7 +123,7 @@ test "a request outlasts new details and other flats' changes, and ends with any
     ask_about(tap, [at(10)])
     set_details(tap, "Lee", note: "Water off")
     landlord().send(Server.repairs.set_closed(tap, false))
-    landlord().send(Server.people.move_out(id_of("bo")))
+    move_out("bo")
     landlord().send(Server.people.invite(1, "di", "di@example.com"))
     landlord().send(Server.people.cancel_invitation(id_of("di")))
     expect card_of(ann, tap).job.worker == "Lee"

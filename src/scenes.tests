@@ -5,7 +5,8 @@ import calls { Edit, ExportCall, Seen }
 import test_tabs { BrowserTab }
 import time
 import server/scenarios {
-  Checkpoint, TestClient, anonymous, as_user, becomes_true, checkpoint, last_as_reply, wait,
+  Checkpoint, StoredRow, TestClient, anonymous, as_user, becomes_true, checkpoint, last_as_reply,
+  move_clock, stored_rows, wait,
 }
 import ../share/answer { Answer }
 import ../share/entry { Entry }
@@ -17,6 +18,7 @@ import ./account
 import ./answers
 import ./booking
 import ./calendar { OfferedTime }
+import ./letters { Letter }
 import ./notice { FlatNotice }
 import ./offers { NewOffer }
 import ./people
@@ -65,6 +67,8 @@ pub fn id_of(name: Str) -> Text {
   copy (everyone.first_where(it => it.name == name) else panic("not listed")).id
 }
 
+pub fn move_out(name: Str) { landlord().send(Server.people.move_out(id_of(name))) }
+
 pub fn terms(person: TestClient, flat: Flat) -> FlatNotice {
   person.send(Server.notice.list()).first_where(it => it.flat == flat) else panic("not listed")
 }
@@ -98,8 +102,9 @@ pub fn offered(person: TestClient, day: Int = 1) -> List<Text> {
   offered_times(person, day: day).map(it => "{it.slot.text()} {it.entry.name}")
 }
 
+// The same, leaving out the day if it's Thursday 4 March, as it is in most scenes.
 pub fn hours_offered(resident: TestClient) -> List<Text> {
-  offered_times(resident).map(it => "{it.slot.hours_text()} {it.entry.name}")
+  offered(resident).map(line => line.replace("Thu 4 Mar, ", ""))
 }
 
 // ## Repairs
@@ -116,8 +121,7 @@ pub fn edit_job(repair_id: Str, change: fn(edit Job)) {
 }
 
 pub fn set_details(repair_id: Str, worker: Str, note: Str = "") {
-  job = landlord().send(Server.repairs.one(repair_id)).plan.job
-  _ = landlord().send(Server.repairs.update(repair_id, Edit.of(job, Job { ..job, worker, note })))
+  edit_job(repair_id, job => { (job.worker, job.note) = (worker, note) })
 }
 
 pub fn set_flats(repair_id: Str, flats: NeededFlats) {
@@ -186,14 +190,14 @@ pub fn drop_request(resident: TestClient, repair_id: Str) {
 // The ways to end the ceiling's request that its tenants are mailed about.
 pub type End = dropped | lengthened | retitled | narrowed | closed | bo_leaves
 
-pub fn bring_about(end: End, ceiling: Str, request_id: Str) {
+pub fn end_request(end: End, ceiling: Str, request_id: Str) {
   match end {
     :dropped => landlord().send(Server.requests.drop(ceiling, request_id))
     :lengthened => edit_job(ceiling, job => { job.minutes = 180 })
     :retitled => edit_job(ceiling, job => { job.title = "Damp" })
     :narrowed => edit_job(ceiling, job => { job.flats = [2, 3] })
     :closed => landlord().send(Server.repairs.set_closed(ceiling, true))
-    :bo_leaves => landlord().send(Server.people.move_out(id_of("bo")))
+    :bo_leaves => move_out("bo")
   }
 }
 
@@ -234,10 +238,33 @@ pub fn once_mail_has_gone() -> Checkpoint {
   checkpoint()
 }
 
-// The text of each mail that someone has been sent, once there's been time for it to go.
-pub fn mails_to(name: Str, since: Checkpoint) -> List<Text> {
+// Each mail that someone has been sent, once there's been time for it to go.
+pub fn letters_to(name: Str, since: Checkpoint) -> List<Letter> {
   wait(30s)
-  since.outgoing_calls("MAIL {name}@example.com").map(call => Text(last_as_reply([copy call]).body))
+  since.outgoing_calls("MAIL {name}@example.com").map(call => {
+    mail = last_as_reply([copy call])
+    Letter { subject: mail.header("subject"), text: mail.body.replace("\r", "") }
+  })
+}
+
+// Just their texts.
+pub fn mails_to(name: Str, since: Checkpoint) -> List<Text> {
+  letters_to(name, since).map(letter => copy letter.text)
+}
+
+// ## The clock and the store
+
+// Moves the server's clock, forward or back.
+pub fn set_clock(day: Int, hour: Int) {
+  week = landlord().send(Server.calendar.week(none))
+  move_clock(24h * (day - week.today.day) + 1m * (hour * 60 - week.minutes_now))
+}
+
+pub fn saved_rows() -> List<StoredRow> {
+  [
+    "tenancies", "names", "notices", "repairs", "visits", "requests", "offers", "lent_keys",
+    "replies",
+  ].flat_map(stored_rows)
 }
 
 // ## Houses to start from

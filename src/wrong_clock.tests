@@ -1,16 +1,13 @@
 // The server's clock may be wrong for a while, and then be put right.
-import calls { Edit }
-import server/scenarios { TestClient, checkpoint, move_clock, wait }
-import ../share/job { Job }
+import server/scenarios { TestClient, move_clock }
 import ./agenda
 import ./answers
 import ./main { play }
-import ./people
 import ./record
 import ./repairs
 import ./scenes {
-  add_repair, history, id_of, landlord, leaking_ceiling, mails_to, offer, reserve_at, set_details,
-  signed_in, tenant,
+  add_repair, cancel, history, landlord, leaking_ceiling, mails_to, move_out, offer,
+  once_mail_has_gone, reserve_at, set_details, set_flats, signed_in, tenant,
 }
 
 with scenarios
@@ -35,13 +32,10 @@ test "setting the clock back doesn't bring back a visit that people have moved o
     (_, bo, ceiling) = leaking_ceiling()
     visit = reserve_at(ceiling, 3, 10)
     move_clock(51h)
-    (owner, job) = (landlord(), Job { title: "Ceiling", flats: [1, 2], minutes: 120 })
     match each(Sequel.all) {
-      :tenant_leaves => owner.send(Server.people.move_out(id_of("ann")))
-      :repair_is_closed => owner.send(Server.repairs.set_closed(ceiling, true))
-      :repair_is_edited => {
-        _ = owner.send(Server.repairs.update(ceiling, Edit.of(job, Job { ..job, flats: [3] })))
-      }
+      :tenant_leaves => move_out("ann")
+      :repair_is_closed => landlord().send(Server.repairs.set_closed(ceiling, true))
+      :repair_is_edited => set_flats(ceiling, [3])
       :next_visit => { _ = reserve_at(ceiling, 4, 14) }
     }
 
@@ -74,9 +68,8 @@ test "a tenant who was invited while the clock was fast is told when a visit is 
     move_clock(-240h)
     offer(ann, 3, 9, 12)
     visit = reserve_at(add_repair("Tap", [1]), 3, 9)
-    wait(30s)
-    since = checkpoint()
-    landlord().send(Server.answers.cancel(visit, ""))
+    since = once_mail_has_gone()
+    cancel(visit)
     expect mails_to("ann", since) is [letter] and letter.contains("This visit is off")
     expect ann.send(Server.agenda.mine()).called_off.size == 1
   })
@@ -86,7 +79,7 @@ test "a tenant who was invited while the clock was slow can't read why the last 
   play(() => {
     (ann, _, ceiling) = leaking_ceiling()
     ann.send(Server.answers.withdraw(reserve_at(ceiling, 3, 10), "I'm in hospital."))
-    landlord().send(Server.people.move_out(id_of("ann")))
+    move_out("ann")
     move_clock(-1h)
     expect tenant("di", 1).send(Server.record.mine()).visits.is_empty()
   })
@@ -117,9 +110,9 @@ test "a tenant's record has what ended after their invitation, and nothing from 
 fn end_visit(fate: Fate, neighbour: TestClient, repair_id: Str, visit: Str) {
   match fate {
     :withdrawn => neighbour.send(Server.answers.withdraw(visit, ""))
-    :cancelled => landlord().send(Server.answers.cancel(visit, ""))
+    :cancelled => cancel(visit)
     :moved => { _ = reserve_at(repair_id, 4, 14) }
-    :neighbour_left => landlord().send(Server.people.move_out(id_of("bo")))
+    :neighbour_left => move_out("bo")
     :held => {
       move_clock(51h)
       landlord().send(Server.repairs.set_closed(repair_id, true))
