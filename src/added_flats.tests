@@ -221,6 +221,26 @@ test "a later visit waits for the added flat's yes, and keeps the others'" {
   })
 }
 
+test "an added flat can turn down a changed time that its neighbour has said yes to" {
+  play(() => {
+    Leak { ann, bo, leak, .. } = reserved_leak()
+    set_flats(leak, [1, 2])
+    _ = reserve_at(leak, 4, 14)
+    (below, above) = (ann.open_tab("/"), bo.open_tab("/"))
+    below.click(css("button", text: "Yes, that suits"))
+    expect below.is_visible("Your flat has said yes. It's confirmed once every flat has.")
+
+    above.click(css("button", text: "No, not then"))
+    above.click("Keep the visit")
+    expect history(leak)[1] == "Thu 4 Mar, 14:00–16:00 unconfirmed"
+    above.click(css("button", text: "No, not then"))
+    above.click("Withdraw")
+    expect history(leak)[1] == "Thu 4 Mar, 14:00–16:00 called_off"
+    expect hours_offered(bo) == ["09:00–14:00 key", "16:00–17:00 key"]
+    expect hours_offered(ann) == ["09:00–17:00 home"]
+  })
+}
+
 test "adding a flat ends the repair's request, which only those who were asked are told" {
   play(() => {
     Leak { ann, bo, leak, .. } = reserved_leak()

@@ -8,8 +8,8 @@ import ./main { play }
 import ./offers
 import ./suggestions
 import ./scenes {
-  add_repair, cancel, edit_job, history, landlord, march, offer, offered_times, reserve_at,
-  reserved_leak, reserving, set_clock, tenant, visits_of,
+  Leak, add_repair, answered, ask_about, at, cancel, edit_job, history, landlord, march, offer,
+  offered_times, reply, reserve_at, reserved_leak, reserving, set_clock, tenant, visits_of, ways_in,
 }
 
 with scenarios, test_tabs
@@ -156,6 +156,29 @@ test "a visit is moved to the chosen time, even if its stretch changes while tha
     wait(3s)
     tab.click("Change the time")
     expect history(tap)[1] == "Thu 4 Mar, 11:00–13:00 unconfirmed" and warnings(tab).is_empty()
+  })
+}
+
+test "the chosen time outlasts a Reserve that's cancelled, and an asked time that's reserved" {
+  play(() => {
+    Leak { ann, leak, .. } = reserved_leak()
+    ask_about(leak, [at(14)])
+    reply(ann, leak, :key)
+    tab = landlord().open_tab("/repairs/{leak}")
+    tab.type("Time in Thu 4 Mar, 09:00–17:00", "12:00–14:00")
+    for button in ["Reserve in Thu 4 Mar, 09:00–17:00", "Reserve Thu 4 Mar, 14:00–16:00"] {
+      tab.click(button)
+      tab.click("Cancel")
+    }
+
+    expect history(leak) == ["Thu 4 Mar, 10:00–12:00 confirmed"]
+    expect answered(ann, leak) == "key" and selections(tab) == ["720"]
+
+    tab.click("Reserve Thu 4 Mar, 14:00–16:00")
+    tab.click("Change the time")
+    expect history(leak)[1] == "Thu 4 Mar, 14:00–16:00 confirmed"
+    expect ways_in(leak) == ["use the key, for this visit only"]
+    expect selections(tab) == ["720"] and warnings(tab).is_empty()
   })
 }
 

@@ -1,6 +1,6 @@
 // Hours that a flat says no to while a visit is in them. Times are on Thursday 4 March.
 import test_tabs { css }
-import server/scenarios { kill, start }
+import server/scenarios { kill, start, wait }
 import ./answers
 import ./main { play }
 import ./scenes {
@@ -129,5 +129,24 @@ test "the tenant's calendar shows which hours are for this visit only" {
       "someone will be home",
     ]
     expect tab.texts(css(".bar.booked")) == ["Leak"]
+  })
+}
+
+test "a no between two switches leaves its hour to the visit, and taking that back withdraws" {
+  play(() => {
+    Leak { ann, leak, .. } = reserved_leak()
+    tab = ann.open_tab("/")
+    tab.click("Use the key instead")
+    ask_about(leak, [at(11)])
+    wait(3s)
+    tab.click("No: Leak, Thu 4 Mar, 11:00–13:00")
+    tab.click("I'll be home instead")
+    expect hours_offered(ann) == ["09:00–11:00 home", "11:00–12:00 home", "13:00–17:00 home"]
+
+    tab.click("My times")
+    tab.click("Take back Thu 4 Mar, 11:00–12:00")
+    tab.click("Take it back")
+    expect history(leak) == ["Thu 4 Mar, 10:00–12:00 called_off"]
+    expect hours_offered(ann) == ["09:00–11:00 home", "13:00–17:00 home"]
   })
 }

@@ -11,7 +11,7 @@ import ./requests
 import ./suggestions
 import ./scenes {
   Leak, add_repair, ask_about, at, drop_request, landlord, march, offer, offered_times, reply,
-  reserve_at, reserved_leak, set_clock, tenant,
+  reserve_at, reserved_leak, set_clock, tenant, ways_in,
 }
 
 with scenarios, test_tabs
@@ -55,6 +55,28 @@ test "it goes when its request is dropped, and its hours are listed once if it's
     expect tab.texts(css("section li b"))
       == if is_reserved { ["Fri 5 Mar, 14:00–16:00"] } else { [] }
     expect tab.count(css(".yeses li")) == 0 and says_none_can_be_reserved(tab) != is_reserved
+  })
+}
+
+test "a day's yeses are listed by time, and one that's reserved outranks a later offer" {
+  play(() => {
+    (bo, tap, window) = (reserved_leak().bo, add_repair("Tap", [2]), add_repair("Window", [2]))
+    ask_about(tap, [at(14, day: 5)])
+    ask_about(window, [at(9, day: 5)])
+    reply(bo, tap, :key)
+    reply(bo, window, :home)
+    tab = bo.open_tab("/calendar")
+    yeses: List<Text> = [
+      "Fri 5 Mar, 09:00–11:00 someone will be home, for Window alone. It's not reserved yet",
+      "Fri 5 Mar, 14:00–16:00 use the key, for Tap alone. It's not reserved yet",
+    ]
+    expect tab.texts(css(".yeses li > div")) == yeses
+
+    offer(bo, 5, 9, 17)
+    _ = reserve_at(tap, 5, 14)
+    wait(3s)
+    expect ways_in(tap) == ["use the key, for this visit only"]
+    expect tab.texts(css(".yeses li > div")) == yeses[..1]
   })
 }
 

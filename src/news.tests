@@ -1,11 +1,13 @@
 import server/scenarios { checkpoint, kill, set_peer, start, wait }
 import ./answers
+import ./letters { Letter }
 import ./main { play }
+import ./offers { NewOffer }
 import ./people
 import ./repairs
 import ./scenes {
-  add_repair, landlord, leaking_ceiling, mails_to, offer, once_mail_has_gone, reserve_at, set_flats,
-  tenant,
+  add_repair, history, landlord, leaking_ceiling, letters_to, mails_to, march, offer,
+  once_mail_has_gone, reserve_at, reserved_leak, set_flats, tenant, ways_in,
 }
 
 with scenarios
@@ -87,6 +89,26 @@ test "the landlord is told when the key may no longer be used" {
   })
 }
 
+test "a weekly offer that changes two visits' way in is mailed to the landlord once for each" {
+  play(() => {
+    (house, lock) = (reserved_leak(), add_repair("Lock", [1]))
+    offer(house.ann, 11, 9, 17)
+    _ = reserve_at(lock, 11, 10)
+    since = once_mail_has_gone()
+    weekly = NewOffer { day: march(4), from: 9 * 60, to: 17 * 60, entry: :key, weeks: 2 }
+    house.ann.send(Server.offers.add(weekly))
+    expect history(house.leak) + history(lock)
+      == ["Thu 4 Mar, 10:00–12:00 confirmed", "Thu 11 Mar, 10:00–12:00 confirmed"]
+    expect ways_in(house.leak) + ways_in(lock) == ["use the key", "use the key"]
+
+    letters = letters_to("landlord", since)
+    expect letters.map(it => copy it.subject).sorted()
+      == ["Confirmed: Leak, Thu 4 Mar, 10:00–12:00", "Confirmed: Lock, Thu 11 Mar, 10:00–12:00"]
+    expect letters.all(it => it.text.contains("Flat 1: use the key"))
+    expect mails_to("ann", since).is_empty()
+  })
+}
+
 test "someone who hasn't accepted their invitation isn't told about the flat" {
   play(() => {
     landlord().send(Server.people.invite(1, "Ann", "typo@example.com"))
@@ -109,6 +131,34 @@ test "a tenant is told of a visit once the relay is back, even if that takes day
     since = checkpoint()
     wait(1h)
     expect mails_to("ann", since) is [letter] and letter.contains("Flat 1: use the key")
+  })
+}
+
+test "a mail that's held up until its visit is over says so, and gives no way in" {
+  set_time_limit(5m)
+  play(() => {
+    (_, tap) = (reserved_leak(), add_repair("Tap", [2]))
+    wait(30s)
+    set_peer("smtp", :down)
+    _ = reserve_at(tap, 4, 14)
+    wait(80h)
+    set_peer("smtp", :ok)
+    since = checkpoint()
+    wait(1h)
+    expect letters_to("bo", since) == [
+      Letter {
+        subject: "Over: Tap, Thu 4 Mar, 14:00–16:00",
+        text: """
+          Thu 4 Mar, 14:00–16:00
+          Tap (Flat 2)
+
+          This visit's time has passed.
+
+          https://app.example
+
+          """,
+      },
+    ]
   })
 }
 

@@ -1,7 +1,10 @@
 import test_tabs { css }
 import server/scenarios
 import ./main { play }
-import ./scenes { add_repair, landlord, tenant }
+import ./scenes {
+  Leak, add_repair, history, landlord, letters_to, offer, once_mail_has_gone, reserve_at,
+  reserved_leak, set_clock, set_flats, tenant,
+}
 
 test "the landlord enters a repair, edits it and closes it" with scenarios, test_tabs {
   play(() => {
@@ -26,6 +29,33 @@ test "the landlord enters a repair, edits it and closes it" with scenarios, test
     tab.click("Close repair")
     tab.click("Repairs")
     expect tab.is_visible("No repair is waiting for a time.")
+  })
+}
+
+test "a visit under way takes no more flats, and its repair is then closed and reopened"
+    with scenarios, test_tabs {
+  play(() => {
+    Leak { ann, leak, .. } = reserved_leak()
+    set_clock(4, 11)
+    expect set_flats(leak, [1, 2]) fails e
+      and e.message
+        == "Flat 2 can't be added to the visit on Thu 4 Mar, 10:00–12:00. That's too soon. The notice for Flat 2 is 24 hours."
+
+    set_clock(4, 13)
+    tab = landlord().open_tab("/")
+    expect tab.texts(css(".waiting h2 + .repair h3")) == ["Leak"]
+    expect tab.is_visible("Visited, and still open")
+      and tab.is_visible("No repair is waiting for a time.")
+    tab.click("Leak")
+    tab.click("Close repair")
+    expect tab.is_visible("This repair is closed.")
+
+    since = once_mail_has_gone()
+    tab.click("Reopen")
+    expect letters_to("ann", since) is [letter] and letter.subject == "Times wanted: Leak"
+    offer(ann, 8, 9, 17)
+    _ = reserve_at(leak, 8, 10)
+    expect history(leak) == ["Thu 4 Mar, 10:00–12:00 over", "Mon 8 Mar, 10:00–12:00 unconfirmed"]
   })
 }
 
