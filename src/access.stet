@@ -7,6 +7,7 @@ import server/private_rows
 import ../share/flat { Flat, all_flats }
 import ./holds { Holds }
 import ./periods { Offer }
+import ./permission { Permission, entry_for }
 import ./request { Question, Replies, Request }
 import ./roles { landlord_rank }
 import ./state { Notice, Repair, Side, State }
@@ -72,6 +73,25 @@ pub fn Viewer.flats(self) -> List<Flat> { all_flats.filter(flat => @may_see(flat
 // For what only a tenant may do, which is to give or withdraw permission.
 pub fn Viewer.own_flat(self) -> Flat {
   @tenancy?.flat else fail calls.forbidden("Only a flat's own tenants can answer for it.")
+}
+
+// All that a flat has allowed. It's empty for a neighbour.
+pub fn permission(db: State, viewer: Viewer, flat: Flat) -> Permission {
+  claim every id: Text {
+    every visit: Visit {
+      (held, yes) = (db.hold(flat, id)?.entry, db.yes_to(flat, visit))
+      if viewer.may_see(flat) {
+        result.way_in(id, visit) == entry_for(db.offered(flat), held, yes, visit.period)
+      }
+    }
+  }
+
+  Permission {
+    flat,
+    offers: offers(db, viewer, flat),
+    holds: holds(db, viewer, flat),
+    replies: replies(db, viewer, flat),
+  }
 }
 
 // A flat's offers, in order of time. It's empty for a neighbour.

@@ -7,6 +7,7 @@ import ./holds
 import ./offers
 import ./past_visits
 import ./periods { Offer, adds_only, is_offered }
+import ./permission
 import ./roles { landlord_rank }
 import ./state { State }
 import ./visit { Ending, Yes }
@@ -111,7 +112,7 @@ export mutation set_entry(user: User, edit db: State, edit tx: Tx, visit_id: Tex
       and db.visits.row(visit_id) is some(it) {
     held = (old db).hold(own.flat, visit_id)?.entry
     yes = (old db).yes_to(own.flat, it)
-    if holds.entry_for((old db).offered(own.flat), held, yes, it.period) == some(:key) {
+    if permission.entry_for((old db).offered(own.flat), held, yes, it.period) == some(:key) {
       identical(db, old db)
     } else {
       every kept in db.offered(own.flat) { not kept.period.overlaps(it.period) }
@@ -131,7 +132,7 @@ export mutation set_entry(user: User, edit db: State, edit tx: Tx, visit_id: Tex
   viewer = access.viewer(db, user)
   flat = viewer.own_flat()
   visit = access.standing_visit(db, viewer, visit_id, tx.now)
-  if holds.way_in(db, viewer, flat, visit_id, visit) == some(entry) { return }
+  if access.permission(db, viewer, flat).way_in(visit_id, visit) == some(entry) { return }
   offers.switch_way_in(edit db, edit tx, viewer, flat, visit_id, visit, entry)
 }
 

@@ -70,8 +70,9 @@ pub fn week_for(db: State, viewer: Viewer, flats: [Flat], from: time.Date?, now:
   last = 7 * weeks_ahead
   first = time.days_between(today, from else today).clamp(0, last)
   lanes = flats.map(flat => {
-    (visits, held) = (db.visits_to(flat, now), holds.hours(db, viewer, flat, now))
-    offers = (access.offers(db, viewer, flat) + held)
+    (allowed, visits) = (access.permission(db, viewer, flat), db.visits_to(flat, now))
+    held = allowed.held_hours(visits)
+    offers = (allowed.offers + held)
       .filter(offer => now < offer.period.end)
       .sorted_by(offer => offer.period.start)
     Lane { flat, offers: offers.map(it => OfferedTime(clock, it, held.has(it), visits, now)) }

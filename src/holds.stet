@@ -1,15 +1,9 @@
-// "Use the key instead", or a no to some of a visit's hours, holds them for that visit alone. They
-// come out of the flat's saved offers, and a Hold is saved in their place. A new visit needs an
-// offer, so no other can use those hours, and there's nothing to undo when that one's called off.
-// "I'll be home instead" gives back just the hours that lending the key took, and holds the rest.
-//
-// A yes to an asked time is for one visit too. It leaves the saved offers as they are, and outranks
-// them for as long as it's there. Below, `yes` is the way in that it gave, and `held` is a Hold's.
+// Hours that a flat holds for one visit, as they're saved. permission.stet says when it does.
 import server/store
 import ../share/entry { Entry }
 import ../share/flat { Flat }
 import ./access { Viewer }
-import ./periods { Offer, Period, covers }
+import ./periods { Period }
 import ./state { State }
 import ./visit { Visit }
 
@@ -70,40 +64,6 @@ pub SavedHolds is store.Row {
   }
 }
 
-// Whether a flat lets in a visit that's been reserved for `period`.
-pub fn admits(offers: [Offer], held: Entry?, yes: Entry?, period: Period) -> Bool {
-  // The rules and the code both call this, so only this claim would notice a mistake in it.
-  claim result
-    == (yes is not none
-      or covers(offers, period)
-      or (held is some(entry)
-        and every offer in offers { offer.entry == entry or not offer.period.overlaps(period) }))
-
-  yes is not none
-    or covers(offers, period)
-    or (held is not none
-      and not offers.any(offer => offer.entry != held and offer.period.overlaps(period)))
-}
-
-// How that visit gets in, or none if it doesn't.
-pub fn entry_for(offers: [Offer], held: Entry?, yes: Entry?, period: Period) -> Entry? {
-  if yes is not none { return yes }
-  if periods.entry_during(offers, period) is some(entry) { return entry }
-  if admits(offers, held, yes, period) { held } else { none }
-}
-
-// How a visit gets into this flat, as things stand.
-pub fn way_in(db: State, viewer: Viewer, flat: Flat, id: Str, visit: Visit) -> Entry? {
-  claim if viewer.may_see(flat) {
-    result
-      == entry_for(db.offered(flat), db.hold(flat, id)?.entry, db.yes_to(flat, visit), visit.period)
-  }
-
-  held = access.holds(db, viewer, flat).get(id)?.entry
-  yes = visit.entry_by_yes(access.replies(db, viewer, flat))
-  entry_for(access.offers(db, viewer, flat), held, yes, visit.period)
-}
-
 // A flat's holds once it has said no to `gap`. Each of its visits then keeps the way in that it
 // had.
 pub fn after_no(db: State, viewer: Viewer, flat: Flat, gap: Period, now: Moment) -> Holds {
@@ -128,36 +88,13 @@ pub fn after_no(db: State, viewer: Viewer, flat: Flat, gap: Period, now: Moment)
     }
   }
 
-  var held = access.holds(db, viewer, flat)
+  allowed = access.permission(db, viewer, flat)
+  var held = copy allowed.holds
   for id, visit in db.visits_to(flat, now) {
     if not visit.period.overlaps(gap) { continue }
-    entry = way_in(db, viewer, flat, id, visit) else panic("the rules keep a visit inside an offer")
+    entry = allowed.way_in(id, visit) else panic("the rules keep a visit inside an offer")
     held[id] = Hold { entry, lent: :hours(periods.outside(lent_hours(held, flat, id, visit), gap)) }
   }
 
   held
-}
-
-// The hours that a flat has on offer only to the visit that's in them.
-pub fn hours(db: State, viewer: Viewer, flat: Flat, now: Moment) -> List<Offer> {
-  (offers, held) = (access.offers(db, viewer, flat), access.holds(db, viewer, flat))
-  replies = access.replies(db, viewer, flat)
-  db.visits_to(flat, now)
-    .filter_map((id, visit) => Offer {
-      period: visit.period,
-      entry: visit.entry_by_yes(replies) else try held.get(id)?.entry,
-    })
-    .flat_map(allowed => not_on_offer(offers, allowed))
-}
-
-// Any part of the visit that the flat has offered with the same way in is just an ordinary offer.
-fn not_on_offer(offers: [Offer], allowed: Offer) -> List<Offer> {
-  var left: List<Offer> = [allowed]
-  for offer in offers {
-    if offer.entry == allowed.entry and offer.period.overlaps(allowed.period) {
-      left = periods.without(left, offer.period)
-    }
-  }
-
-  left
 }

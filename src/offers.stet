@@ -8,11 +8,12 @@ import ../share/flat { Flat }
 import ../share/slot { ClockTime, weeks_ahead }
 import ./access { Viewer }
 import ./calendar { OfferedTime }
-import ./holds { Hold, Holds, SavedHolds, admits, entry_for }
+import ./holds { Hold, Holds, SavedHolds }
 import ./house_clock { HouseClock }
 import ./news
 import ./past_visits
 import ./periods { Offer, Period, adds_only, covers }
+import ./permission { admits, entry_for }
 import ./request { Question, Replies }
 import ./state { State }
 import ./visit { Ending, Visit }
@@ -191,7 +192,9 @@ export mutation take_back(user: User, edit db: State, edit tx: Tx, seen: Seen<Of
   claim if succeeds {
     db.tenancies.row(user.id) is some(own) and any offer: Offer {
       ((old db).offered(own.flat).has(offer)
-          or holds.hours(old db, access.viewer(old db, user), own.flat, tx.now).has(offer))
+          or access.permission(old db, access.viewer(old db, user), own.flat)
+            .held_hours((old db).visits_to(own.flat, tx.now))
+            .has(offer))
         and HouseClock(db.house).slot(offer.period) == seen.value.slot
         and is_taken_out(old db, db, own.flat, offer.period)
         and stays_out(db, own.flat, offer.period)
@@ -221,8 +224,9 @@ fn offer_as_seen(
   seen: Seen<OfferedTime>,
   now: Moment,
 ) -> Offer {
-  (clock, held) = (HouseClock(db.house), holds.hours(db, viewer, flat, now))
-  offers = access.offers(db, viewer, flat) + held
+  (allowed, visits) = (access.permission(db, viewer, flat), db.visits_to(flat, now))
+  (clock, held) = (HouseClock(db.house), allowed.held_hours(visits))
+  offers = allowed.offers + held
 
   // A yes may have the same hours as an offer with the other way in.
   matching = offers.filter(it => clock.slot(it.period) == seen.value.slot)
@@ -230,7 +234,7 @@ fn offer_as_seen(
     else matching.first()
     else fail calls.not_found("That time has been changed or taken back already.")
 
-  seen.check_unchanged(OfferedTime(clock, offer, held.has(offer), db.visits_to(flat, now), now))
+  seen.check_unchanged(OfferedTime(clock, offer, held.has(offer), visits, now))
   offer
 }
 

@@ -17,6 +17,7 @@ import ./holds { Hold, SavedHolds }
 import ./news
 import ./past_visits
 import ./periods { Offer, Period }
+import ./permission
 import ./request { Question, Replies, Reply, Request }
 import ./request_rules
 import ./roles { landlord_rank }
@@ -364,7 +365,7 @@ pub spec fn State.yes_to(self, flat: Flat, visit: Visit) -> Entry? {
 }
 
 pub spec fn State.admits(self, flat: Flat, id: Str, visit: Visit) -> Bool {
-  holds.admits(@offered(flat), @hold(flat, id)?.entry, @yes_to(flat, visit), visit.period)
+  permission.admits(@offered(flat), @hold(flat, id)?.entry, @yes_to(flat, visit), visit.period)
 }
 
 // What's true of every State that's saved.

@@ -93,8 +93,8 @@ fn with_held_hours_busy(
   now: Moment,
 ) -> List<finder.Door> {
   doors.map(door => {
-    held = holds.hours(db, viewer, door.flat, now).map(offer => offer.period)
-    finder.Door { ..door, busy: door.busy + held }
+    held = access.permission(db, viewer, door.flat).held_hours(db.visits_to(door.flat, now))
+    finder.Door { ..door, busy: door.busy + held.map(offer => offer.period) }
   })
 }
 

@@ -161,11 +161,9 @@ fn ways_in(db: State, viewer: Viewer, id: Str, visit: Visit) -> List<WayIn> {
   claim every way_in in result { is_permitted(db, id, visit, way_in) }
 
   visit.flats.filter(flat => viewer.may_see(flat)).map(flat => {
-    (offers, held) = (access.offers(db, viewer, flat), access.holds(db, viewer, flat))
-    yes = visit.entry_by_yes(access.replies(db, viewer, flat))
-    entry = holds.entry_for(offers, held.get(id)?.entry, yes, visit.period)
-      else panic("the rules keep a visit inside an offer")
-    is_for_one_visit = periods.entry_during(offers, visit.period) != some(entry)
+    allowed = access.permission(db, viewer, flat)
+    entry = allowed.way_in(id, visit) else panic("the rules keep a visit inside an offer")
+    is_for_one_visit = periods.entry_during(allowed.offers, visit.period) != some(entry)
     WayIn { flat, entry, is_for_one_visit, is_awaited: visit.is_waiting_for(flat) }
   })
 }

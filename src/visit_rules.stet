@@ -6,6 +6,7 @@ import ../share/flat { Flat }
 import ./holds
 import ./past_visits
 import ./periods { Offer, covers }
+import ./permission
 import ./request { Question, Replies }
 import ./request_rules { reply_to }
 import ./roles { landlord_rank }
@@ -104,7 +105,7 @@ pub fn admits(db: State, flat: Flat, id: Str, visit: Visit) -> Bool {
   claim result == db.admits(flat, id, visit)
 
   yes = if visit.request_id is none { none } else { visit.entry_by_yes(replies_of(db, flat)) }
-  holds.admits(offers_of(db, flat), held_entry(db, flat, id), yes, visit.period)
+  permission.admits(offers_of(db, flat), held_entry(db, flat, id), yes, visit.period)
 }
 
 fn held_entry(db: State, flat: Flat, visit_id: Str) -> Entry? {
