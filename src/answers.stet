@@ -8,6 +8,9 @@ import ./offers
 import ./past_visits
 import ./periods { Offer, adds_only, is_offered }
 import ./permission
+import ./permission_specs {
+  adds_no_answer, adds_no_hold, allows_no_more, is_own_change, is_taken_out, stays_out,
+}
 import ./roles { landlord_rank }
 import ./state { State }
 import ./visit { Ending, Yes }
@@ -54,13 +57,12 @@ export mutation withdraw(user: User, edit db: State, edit tx: Tx, visit_id: Text
   claim if succeeds
       and db.tenancies.row(user.id) is some(own)
       and db.visits.row(visit_id) is some(it) {
-    offers.is_taken_out(old db, db, own.flat, it.period)
-      and offers.stays_out(db, own.flat, it.period)
+    is_taken_out(old db, db, own.flat, it.period) and stays_out(db, own.flat, it.period)
   }
 
   // The proofs of the rules go by these two.
   claim if succeeds and db.tenancies.row(user.id) is some(own) {
-    offers.is_own_change(old db, db, own.flat, tx.now)
+    is_own_change(old db, db, own.flat, tx.now)
   }
 
   claim if succeeds and past_visits.all_could_go_ahead(old db) {
@@ -94,15 +96,12 @@ export mutation set_entry(user: User, edit db: State, edit tx: Tx, visit_id: Tex
       (old db).offered(own.flat),
       [Offer { period: it.period, entry }],
       db.offered(own.flat),
-    )
-      and every id: Text {
-        id == visit_id or offers.adds_no_hold(old db, db, own.flat, id)
-      }
+    ) and every id: Text { id == visit_id or adds_no_hold(old db, db, own.flat, id) }
   }
 
   // Nor does it put an hour on offer that the flat hadn't offered, now or at a later switch.
   claim if succeeds and db.tenancies.row(user.id) is some(own) {
-    offers.allows_no_more(old db, db, own.flat)
+    allows_no_more(old db, db, own.flat)
   }
 
   // Asking for the key leaves none of those hours to another visit, unless it changes nothing.
@@ -121,8 +120,8 @@ export mutation set_entry(user: User, edit db: State, edit tx: Tx, visit_id: Tex
 
   // The proofs of the rules go by these two.
   claim if succeeds and db.tenancies.row(user.id) is some(own) {
-    offers.adds_no_answer(old db, db, own.flat)
-      and (identical(db, old db) or offers.is_own_change(old db, db, own.flat, tx.now))
+    adds_no_answer(old db, db, own.flat)
+      and (identical(db, old db) or is_own_change(old db, db, own.flat, tx.now))
   }
 
   claim if succeeds and past_visits.all_could_go_ahead(old db) {

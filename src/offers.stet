@@ -2,19 +2,21 @@
 import calls { Seen }
 import time
 import server/backend { Tx, User }
-import server/private_rows { Private }
 import ../share/entry { Entry }
 import ../share/flat { Flat }
 import ../share/slot { ClockTime, weeks_ahead }
 import ./access { Viewer }
 import ./calendar { OfferedTime }
-import ./holds { Hold, Holds, SavedHolds }
+import ./holds { Hold }
 import ./house_clock { HouseClock }
 import ./news
 import ./past_visits
-import ./periods { Offer, Period, adds_only, covers }
-import ./permission { admits, entry_for }
-import ./request { Question, Replies }
+import ./periods { Offer, Period, adds_only }
+import ./permission
+import ./permission_specs {
+  adds_no_answer, adds_no_hold, allows_no_more, is_own_change, is_taken_out, stays_out,
+}
+import ./saved_permission
 import ./state { State }
 import ./visit { Ending, Visit }
 
@@ -65,21 +67,18 @@ fn put_in(edit db: State, edit tx: Tx, viewer: Viewer, flat: Flat, added: [Offer
     }
   }
 
-  earlier = access.offers(db, viewer, flat)
-  var replies = access.replies(db, viewer, flat)
+  var allowed = access.permission(db, viewer, flat)
 
   // The other way in ends a visit's yes. The offers that it outranked mustn't step in for the rest.
   overruled = db.reserved_questions().filter(question => {
-    replies.get(question)?.answer.entry() is some(said)
+    allowed.replies.get(question)?.answer.entry() is some(said)
       and added.any(offer => offer.entry != said and offer.period.overlaps(question.period))
   })
 
-  replies.retain((question, _) => not overruled.has(question))
-  left = periods.without_all(earlier, overruled.map(question => question.period))
-  offers = periods.with_offers(left, added)
-  held = access.holds(db, viewer, flat)
-  review_ways_in(db, edit tx, viewer, flat, offers, held, replies)
-  replace(edit db, edit tx, flat, offers, held, replies)
+  allowed.replies.retain((question, _) => not overruled.has(question))
+  left = periods.without_all(allowed.offers, overruled.map(question => question.period))
+  allowed.offers = periods.with_offers(left, added)
+  saved_permission.save_keeping_visits(edit db, edit tx, viewer, allowed)
 }
 
 // Changes the way in for one visit. The key is for that visit alone. So is being home, apart from
@@ -114,60 +113,25 @@ pub fn switch_way_in(
     and visit.is_standing(tx.now)
     and visit.flats.has(flat)
 
-  var held = access.holds(db, viewer, flat), replies = access.replies(db, viewer, flat)
-  var offers = access.offers(db, viewer, flat)
-  own_hours = periods.inside(offers.map(it => it.period), visit.period)
-    + holds.lent_hours(held, flat, id, visit)
-  offers = periods.without(offers, visit.period)
+  var allowed = access.permission(db, viewer, flat)
+  own_hours = periods.inside(allowed.offers.map(it => it.period), visit.period)
+    + holds.lent_hours(allowed.holds, flat, id, visit)
+  allowed.offers = periods.without(allowed.offers, visit.period)
   if entry is :home {
-    offers = periods.with_offers(offers, own_hours.map(period => Offer { period, entry }))
+    allowed.offers =
+      periods.with_offers(allowed.offers, own_hours.map(period => Offer { period, entry }))
   }
 
   // Any offer that's now around the visit has the new way in.
-  prove every offer in offers {
+  prove every offer in allowed.offers {
     if offer.period.contains(visit.period) {
-      periods.lets_in(offers, visit.period.start, offer.entry) and offer.entry == entry
+      periods.lets_in(allowed.offers, visit.period.start, offer.entry) and offer.entry == entry
     }
   }
 
-  held[id] = Hold { entry, lent: :hours(if entry is :key { own_hours } else { [] }) }
-  if visit.question() is some(question) { replies.swap_remove(question) }
-  review_ways_in(db, edit tx, viewer, flat, offers, held, replies)
-  replace(edit db, edit tx, flat, offers, held, replies)
-}
-
-// Fails if these offers, holds and answers would leave a visit with no way in, and mails any that
-// they change.
-fn review_ways_in(
-  db: State,
-  edit tx: Tx,
-  viewer: Viewer,
-  flat: Flat,
-  offers: [Offer],
-  held: Holds,
-  replies: Replies,
-) {
-  claim every id: Text {
-    if succeeds
-        and db.visits.row(id) is some(it)
-        and it.is_standing(tx.now)
-        and it.flats.has(flat) {
-      admits(offers, held.get(id)?.entry, it.entry_by_yes(replies), it.period)
-    }
-  }
-
-  (earlier, held_earlier) = (access.offers(db, viewer, flat), access.holds(db, viewer, flat))
-  replies_earlier = access.replies(db, viewer, flat)
-  for id, visit in db.visits_to(flat, tx.now) {
-    (yes, yes_earlier) = (visit.entry_by_yes(replies), visit.entry_by_yes(replies_earlier))
-    entry = entry_for(offers, held.get(id)?.entry, yes, visit.period) else fail calls.invalid(
-      "That would change the way in partway through “{visit.title}”. Include all of that visit, or none of it."
-    )
-
-    if entry_for(earlier, held_earlier.get(id)?.entry, yes_earlier, visit.period) != some(entry) {
-      news.tell_of_new_way_in(db, edit tx, flat, id)
-    }
-  }
+  allowed.holds[id] = Hold { entry, lent: :hours(if entry is :key { own_hours } else { [] }) }
+  if visit.question() is some(question) { allowed.replies.swap_remove(question) }
+  saved_permission.save_keeping_visits(edit db, edit tx, viewer, allowed)
 }
 
 fn weekly_offers(clock: HouseClock, offer: NewOffer, now: Moment) -> List<Offer> {
@@ -261,231 +225,19 @@ pub fn take_out(
         }))
   }
 
-  offers = periods.without(access.offers(db, viewer, flat), gap)
-  var held = access.holds(db, viewer, flat)
-  held.retain((id, _) => db.visits.get(id) is some(visit) and not visit.period.overlaps(gap))
+  var allowed = access.permission(db, viewer, flat)
+  allowed.offers = periods.without(allowed.offers, gap)
+  allowed.holds.retain(
+    (id, _) => db.visits.get(id) is some(visit) and not visit.period.overlaps(gap)
+  )
 
   // A visit that's only partly in the gap is withdrawn from as a whole.
   withdrawn =
     db.visits_to(flat, tx.now).values().map(it => it.period).filter(it => it.overlaps(gap))
-  var replies = access.replies(db, viewer, flat)
-  replies.retain((question, reply) => {
+  allowed.replies.retain((question, reply) => {
     reply.answer is :no
       or not (question.period.overlaps(gap) or withdrawn.any(it => question.period.overlaps(it)))
   })
 
-  replace(edit db, edit tx, flat, offers, held, replies, reason: reason)
-}
-
-// Whether the flat lets nobody in during `gap`, and has allowed nothing new.
-pub spec fn is_taken_out(before: State, after: State, flat: Flat, gap: Period) -> Bool {
-  (every kept in after.offered(flat) {
-    not kept.period.overlaps(gap)
-      and periods.is_offered(before.offered(flat), kept.period, kept.entry)
-  })
-    and (every id: Text {
-      if after.hold(flat, id) is some(hold) {
-        before.hold(flat, id) == some(hold)
-          and before.visits.row(id) is some(visit)
-          and not visit.period.overlaps(gap)
-      }
-    })
-    and adds_no_answer(before, after, flat)
-    and every question: Question {
-      if after.reply(flat, question) is some(reply) and question.period.overlaps(gap) {
-        reply.answer is :no
-      }
-    }
-}
-
-// Whether no other flat's rows have changed, and this one lets in each visit that it has to come.
-pub spec fn is_own_change(before: State, after: State, flat: Flat, now: Moment) -> Bool {
-  after.offers.differs_only_at(before.offers, flat)
-    and after.holds.differs_only_at(before.holds, flat)
-    and after.replies.differs_only_at(before.replies, flat)
-    and after.visits.has_same_origin(before.visits)
-    and (every other: Flat {
-      every id: Text {
-        every visit: Visit {
-          other == flat or after.admits(other, id, visit) == before.admits(other, id, visit)
-        }
-      }
-    })
-    and every id: Text {
-      if after.visits.row(id) is some(visit) and visit.is_standing(now) and visit.flats.has(flat) {
-        after.admits(flat, id, visit)
-      }
-    }
-}
-
-pub spec fn adds_no_answer(before: State, after: State, flat: Flat) -> Bool {
-  every question: Question {
-    if after.reply(flat, question) is some(reply) { before.reply(flat, question) == some(reply) }
-  }
-}
-
-// Whether no part of `gap` is on offer, and no switch of the way in could put it back.
-pub spec fn stays_out(db: State, flat: Flat, gap: Period) -> Bool {
-  every moment: Moment { not (gap.includes(moment) and db.has_offered(flat, moment)) }
-}
-
-pub spec fn allows_no_more(before: State, after: State, flat: Flat) -> Bool {
-  every moment: Moment {
-    if after.has_offered(flat, moment) { before.has_offered(flat, moment) }
-  }
-}
-
-pub spec fn adds_no_hold(before: State, after: State, flat: Flat, visit_id: Str) -> Bool {
-  if after.hold(flat, visit_id) is some(hold) { before.hold(flat, visit_id) == some(hold) }
-}
-
-// Saves a flat's offers, holds and answers for one of its tenants, and withdraws from any visit
-// that they leave out.
-pub fn replace(
-  edit db: State,
-  edit tx: Tx,
-  flat: Flat,
-  offers: [Offer],
-  held: Holds,
-  replies: Replies,
-  reason: Str = "",
-) {
-  claim every id: Text {
-    db.hold(flat, id) is none or db.hold(flat, id) == held.get(id)
-  }
-
-  claim every id: Text {
-    if db.visits.row(id) is some(visit) and visit.can_stand() and not covers(offers, visit.period) {
-      db.hold(flat, id) == held.get(id)
-    }
-  }
-
-  claim every question: Question {
-    db.reply(flat, question) == replies.get(question)
-      or (db.reply(flat, question) is none and not db.is_asking(question))
-  }
-
-  claim every offer in db.offered(flat) { offers.has(offer) }
-  claim every offer in offers {
-    if tx.now < offer.period.end { db.offered(flat).has(offer) }
-  }
-
-  // An offer that's over is kept only while a visit in it could come back.
-  claim every offer in db.offered(flat) {
-    tx.now < offer.period.end or any id: Text {
-      db.visits.row(id) is some(visit)
-        and visit.can_stand()
-        and visit.flats.has(flat)
-        and offer.period.contains(visit.period)
-    }
-  }
-
-  claim if periods.in_order(offers) { periods.in_order(db.offered(flat)) }
-  claim is_own_change(old db, db, flat, tx.now)
-  claim every id: Text {
-    db.visits.row(id) == (old db).visits.row(id)
-      or ((old db).visits.row(id) is some(was)
-        and was.is_standing(tx.now)
-        and was.flats.has(flat)
-        and not admits(offers, held.get(id)?.entry, was.entry_by_yes(replies), was.period)
-        and db.visits.row(id) == some(Visit {
-          ..was,
-          ending: Ending { cause: :withdrawn(flat), by: tx.user_id, at: tx.now, reason },
-        }))
-  }
-
-  var left_out = db.visits_to(flat, tx.now)
-  left_out.retain(
-    (id, visit) => not admits(
-      offers,
-      held.get(id)?.entry,
-      visit.entry_by_yes(replies),
-      visit.period,
-    )
-  )
-  db.call_off(left_out, Ending { cause: :withdrawn(flat), by: tx.user_id, at: tx.now, reason })
-
-  kept = periods.still_needed(offers, revivable_periods(db, flat, tx.now), tx.now)
-  still_held = holds_still_needed(db, offers, held)
-  still_said = replies_still_needed(db, replies)
-
-  // No visit to come needed a dropped one, since an offer lasts as long as any visit inside it.
-  prove every period: Period {
-    if tx.now < period.end and covers(offers, period) { covers(kept, period) }
-  }
-
-  prove every id: Text {
-    if db.visits.row(id) is some(visit) and visit.is_standing(tx.now) and visit.flats.has(flat) {
-      admits(offers, held.get(id)?.entry, visit.entry_by_yes(replies), visit.period)
-        and admits(kept, still_held.get(id)?.entry, visit.entry_by_yes(still_said), visit.period)
-    }
-  }
-
-  db.offers.put(flat, Private("{flat}", kept))
-  db.holds.put(flat, Private("{flat}", SavedHolds { holds: still_held }))
-  db.replies.put(flat, Private("{flat}", still_said))
-}
-
-// The answers to a request that has ended count for nothing, unless a visit was reserved on them.
-fn replies_still_needed(db: State, replies: Replies) -> Replies {
-  claim every question: Question {
-    result.get(question) == replies.get(question)
-      or (result.get(question) is none and not db.is_asking(question))
-  }
-
-  claim every id: Text {
-    if db.visits.row(id) is some(visit) and visit.can_stand() {
-      visit.entry_by_yes(result) == visit.entry_by_yes(replies)
-    }
-  }
-
-  reserved = db.reserved_questions()
-  var needed = copy replies
-  needed.retain((question, _) => db.is_asking(question) or reserved.has(question))
-  needed
-}
-
-// A visit that's inside an ordinary offer again mustn't fall back on a hold later.
-fn holds_still_needed(db: State, offers: [Offer], held: Holds) -> Holds {
-  claim every id: Text {
-    if db.visits.row(id) is some(visit) and visit.can_stand() and not covers(offers, visit.period) {
-      result.get(id) == held.get(id)
-    } else {
-      result.get(id) is none
-    }
-  }
-
-  var needed = copy held
-  needed.retain((id, _) => {
-    db.visits.get(id) is some(visit) and visit.can_stand() and not covers(offers, visit.period)
-  })
-
-  needed
-}
-
-// The times of the flat's visits that are over, but could come back.
-fn revivable_periods(db: State, flat: Flat, now: Moment) -> List<Period> {
-  claim every period in result {
-    any id: Text {
-      db.visits.row(id) is some(visit)
-        and visit.can_stand()
-        and visit.flats.has(flat)
-        and visit.period == period
-    }
-  }
-
-  db.revivable_visits(now)
-    .values()
-    .filter(visit => visit.flats.has(flat))
-    .map(visit => visit.period)
-}
-
-// Whoever lives in the flat next hasn't agreed to anything.
-pub fn clear_for_next_tenant(edit db: State, edit tx: Tx, flat: Flat) {
-  ending = Ending { cause: :tenant_left, by: tx.user_id, at: tx.now }
-  visits = db.visits_to(flat, tx.now)
-  db.call_off(visits, ending)
-  db.offers.remove(flat)
-  db.holds.remove(flat)
-  db.replies.remove(flat)
+  saved_permission.save(edit db, edit tx, allowed, reason: reason)
 }

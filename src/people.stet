@@ -15,6 +15,7 @@ import ./notice
 import ./offers
 import ./roles { landlord_rank }
 import ./rules
+import ./saved_permission
 import ./state { database, State }
 import ./tenancy { Tenancy }
 import ./visit { Ending }
@@ -80,7 +81,7 @@ export mutation move_out(landlord: Staff, edit db: State, edit tx: Tx, id: Text)
   if not db.names.has(id) { panic("every account is added with a name") }
   close_account(landlord, edit tx, id)
   db.tenancies.remove(id)
-  offers.clear_for_next_tenant(edit db, edit tx, flat)
+  saved_permission.clear_for_next_tenant(edit db, edit tx, flat)
   db.end_requests_to(flat)
   notice.reset_for_next_tenant(edit db, flat)
 

@@ -8,8 +8,10 @@ import ./holds
 import ./news
 import ./offers
 import ./past_visits
+import ./permission_specs { allows_no_more, is_own_change, stays_out }
 import ./request { Question, Reply }
 import ./roles { landlord_rank }
+import ./saved_permission
 import ./state { State }
 import ./periods { Period }
 
@@ -61,17 +63,17 @@ export mutation give(
       and answer is :no
       and db.tenancies.row(user.id) is some(own)
       and db.requests.row(repair_id)?.times.get(index) is some(asked) {
-    offers.stays_out(db, own.flat, asked)
+    stays_out(db, own.flat, asked)
   }
 
   // No answer, not even a yes, gives a switch any more hours to put on offer.
   claim if succeeds and db.tenancies.row(user.id) is some(own) {
-    offers.allows_no_more(old db, db, own.flat)
+    allows_no_more(old db, db, own.flat)
   }
 
   // The proofs of the rules go by these two.
   claim if succeeds and db.tenancies.row(user.id) is some(own) {
-    offers.is_own_change(old db, db, own.flat, tx.now)
+    is_own_change(old db, db, own.flat, tx.now)
   }
 
   claim if succeeds and past_visits.all_could_go_ahead(old db) {
@@ -86,21 +88,25 @@ export mutation give(
     fail calls.invalid("It's too late to answer, since that time is inside your flat's notice.")
   }
 
-  var replies = access.replies(db, viewer, flat), offered = access.offers(db, viewer, flat)
-  var held = access.holds(db, viewer, flat)
-  replies[Question { repair_id, request_id, period }] = Reply { answer, by: tx.user_id, at: tx.now }
+  var allowed = access.permission(db, viewer, flat)
+  allowed.replies[Question { repair_id, request_id, period }] = Reply {
+    answer,
+    by: tx.user_id,
+    at: tx.now,
+  }
+
   if answer is :no {
-    offered = periods.without(offered, period)
-    held = holds.after_no(db, viewer, flat, period, tx.now)
+    allowed.offers = periods.without(allowed.offers, period)
+    allowed.holds = holds.after_no(db, viewer, flat, period, tx.now)
 
     // An earlier yes to another repair would still let a new visit into those hours.
-    replies.retain((question, reply) => {
+    allowed.replies.retain((question, reply) => {
       reply.answer is :no or not question.period.overlaps(period) or not db.is_asking(question)
     })
   }
 
   earlier = copy db
-  offers.replace(edit db, edit tx, flat, offered, held, replies)
+  saved_permission.save(edit db, edit tx, allowed)
   news.tell_of_answer(earlier, db, edit tx, repair_id)
 }
 
