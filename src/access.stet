@@ -108,7 +108,7 @@ pub fn offers(db: State, viewer: Viewer, flat: Flat) -> List<Offer> {
 }
 
 // A flat's holds for single visits. It's empty for a neighbour.
-pub fn holds(db: State, viewer: Viewer, flat: Flat) -> Holds {
+fn holds(db: State, viewer: Viewer, flat: Flat) -> Holds {
   claim every id: Text {
     if viewer.tenancy is some(tenancy) and tenancy.flat != flat {
       result.get(id) is none

@@ -12,6 +12,7 @@ import ./permission_specs {
   adds_no_answer, adds_no_hold, allows_no_more, is_own_change, is_taken_out, stays_out,
 }
 import ./roles { landlord_rank }
+import ./saved_permission
 import ./state { State }
 import ./visit { Ending, Yes }
 
@@ -70,9 +71,10 @@ export mutation withdraw(user: User, edit db: State, edit tx: Tx, visit_id: Text
   }
 
   viewer = access.viewer(db, user)
-  flat = viewer.own_flat()
+  var allowed = access.permission(db, viewer, viewer.own_flat())
   visit = access.standing_visit(db, viewer, visit_id, tx.now)
-  offers.take_out(edit db, edit tx, viewer, flat, visit.period, reason: reason)
+  allowed.take_out(db, visit.period, tx.now)
+  saved_permission.save(edit db, edit tx, allowed, reason: reason)
 }
 
 // For a tenant who can't be home after all, or who would rather be.
@@ -84,7 +86,7 @@ export mutation set_entry(user: User, edit db: State, edit tx: Tx, visit_id: Tex
       and it.ending is none
       and (is_offered(db.offered(own.flat), it.period, entry)
         or db.hold(own.flat, visit_id)?.entry == entry
-        or db.yes_to(own.flat, it) == some(entry))
+        or (db.yes_to(own.flat, it) == some(entry) and identical(db, old db)))
       and if db.yes_to(own.flat, it) is some(said) { said == entry }
   }
 
@@ -118,7 +120,8 @@ export mutation set_entry(user: User, edit db: State, edit tx: Tx, visit_id: Tex
     }
   }
 
-  // The proofs of the rules go by these two.
+  // The proofs of the rules go by these three.
+  claim if (old db).is_valid() { db.is_valid() }
   claim if succeeds and db.tenancies.row(user.id) is some(own) {
     adds_no_answer(old db, db, own.flat)
       and (identical(db, old db) or is_own_change(old db, db, own.flat, tx.now))
@@ -129,10 +132,11 @@ export mutation set_entry(user: User, edit db: State, edit tx: Tx, visit_id: Tex
   }
 
   viewer = access.viewer(db, user)
-  flat = viewer.own_flat()
+  var allowed = access.permission(db, viewer, viewer.own_flat())
   visit = access.standing_visit(db, viewer, visit_id, tx.now)
-  if access.permission(db, viewer, flat).way_in(visit_id, visit) == some(entry) { return }
-  offers.switch_way_in(edit db, edit tx, viewer, flat, visit_id, visit, entry)
+  if allowed.way_in(visit_id, visit) == some(entry) { return }
+  allowed.switch_way_in(visit_id, visit, entry)
+  saved_permission.save_keeping_visits(edit db, edit tx, viewer, allowed)
 }
 
 export mutation cancel(

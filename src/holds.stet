@@ -2,9 +2,9 @@
 import server/store
 import ../share/entry { Entry }
 import ../share/flat { Flat }
-import ./access { Viewer }
+import ./access
 import ./periods { Period }
-import ./state { State }
+import ./state
 import ./visit { Visit }
 
 // It's for whichever of its visit's hours aren't on ordinary offer.
@@ -62,39 +62,4 @@ pub SavedHolds is store.Row {
   fn upgrade(take lent: List<Text>) -> SavedHolds {
     SavedHolds { holds: Map.of(lent, id => (id, Hold { entry: :key, lent: :unrecorded([]) })) }
   }
-}
-
-// A flat's holds once it has said no to `gap`. Each of its visits then keeps the way in that it
-// had.
-pub fn after_no(db: State, viewer: Viewer, flat: Flat, gap: Period, now: Moment) -> Holds {
-  claim every id: Text {
-    if db.visits.row(id) is some(visit)
-        and visit.is_standing(now)
-        and visit.flats.has(flat)
-        and visit.period.overlaps(gap) {
-      result.get(id) is some(hold) and every moment: Moment {
-        not (gap.includes(moment) and hold.has_lent(flat, visit, moment))
-      }
-    }
-  }
-
-  claim every id: Text {
-    every moment: Moment {
-      if result.get(id) is some(hold)
-          and db.visits.row(id) is some(visit)
-          and hold.has_lent(flat, visit, moment) {
-        db.hold(flat, id) is some(was) and was.has_lent(flat, visit, moment)
-      }
-    }
-  }
-
-  allowed = access.permission(db, viewer, flat)
-  var held = copy allowed.holds
-  for id, visit in db.visits_to(flat, now) {
-    if not visit.period.overlaps(gap) { continue }
-    entry = allowed.way_in(id, visit) else panic("the rules keep a visit inside an offer")
-    held[id] = Hold { entry, lent: :hours(periods.outside(lent_hours(held, flat, id, visit), gap)) }
-  }
-
-  held
 }

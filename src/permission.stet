@@ -1,4 +1,4 @@
-// What a flat has allowed.
+// What a flat has allowed, and each way that its tenants change that.
 //
 // - Its offers let in any visit that lies wholly inside one.
 // - "Use the key instead", or a no to some of a visit's hours, holds them for that visit alone.
@@ -6,15 +6,20 @@
 //   no other can use those hours, and there's nothing to undo when that one's called off.
 // - A yes to an asked time is for one visit too. It leaves the offers as they are, and outranks
 //   them for as long as it's there.
+//
+// A mutation gets a Permission from access.permission, makes one of the changes below, and hands it
+// to saved_permission.stet, which also clears it at a move out. The mutations have the claims.
 import ../share/entry { Entry }
 import ../share/flat { Flat }
-import ./holds { Holds }
+import ./holds { Hold, Holds }
 import ./periods { Offer, Period, covers }
-import ./request { Replies }
+import ./request { Question, Replies, Reply }
+import ./state { State }
 import ./visit { Visit }
 
-// Code gets one from access.permission.
 pub data Permission { flat: Flat, offers: List<Offer>, holds: Holds, replies: Replies }
+
+// ## What it lets in
 
 // How a visit that's been reserved gets into the flat, or none if it doesn't.
 pub fn Permission.way_in(self, id: Str, visit: Visit) -> Entry? {
@@ -60,4 +65,103 @@ pub fn entry_for(offers: [Offer], held: Entry?, yes: Entry?, period: Period) -> 
   if yes is not none { return yes }
   if periods.entry_during(offers, period) is some(entry) { return entry }
   if admits(offers, held, yes, period) { held } else { none }
+}
+
+// ## How it changes
+// These only read `db` for its visits and requests.
+
+pub fn Permission.add_offers(edit self, db: State, added: [Offer]) {
+  // The other way in ends a visit's yes. The offers that it outranked mustn't step in for the rest.
+  overruled = db.reserved_questions().filter(question => {
+    @replies.get(question)?.answer.entry() is some(said)
+      and added.any(offer => offer.entry != said and offer.period.overlaps(question.period))
+  })
+
+  @replies.retain((question, _) => not overruled.has(question))
+  left = periods.without_all(@offers, overruled.map(question => question.period))
+  @offers = periods.with_offers(left, added)
+}
+
+// The key is for this visit alone. So is being home, apart from the hours that are on ordinary
+// offer, or were until the key was lent.
+pub fn Permission.switch_way_in(edit self, id: Str, visit: Visit, entry: Entry) {
+  own_hours = periods.inside(@offers.map(it => it.period), visit.period)
+    + holds.lent_hours(@holds, @flat, id, visit)
+  @offers = periods.without(@offers, visit.period)
+  if entry is :home {
+    @offers = periods.with_offers(@offers, own_hours.map(period => Offer { period, entry }))
+  }
+
+  // Any offer that's now around the visit has the new way in.
+  prove every offer in @offers {
+    if offer.period.contains(visit.period) {
+      periods.lets_in(@offers, visit.period.start, offer.entry) and offer.entry == entry
+    }
+  }
+
+  @holds[id] = Hold { entry, lent: :hours(if entry is :key { own_hours } else { [] }) }
+  if visit.question() is some(question) { @replies.swap_remove(question) }
+}
+
+// Ends all of it for `gap`, so that saving it withdraws from any visit that needs some of that.
+pub fn Permission.take_out(edit self, db: State, gap: Period, now: Moment) {
+  @offers = periods.without(@offers, gap)
+  @holds.retain((id, _) => db.visits.get(id) is some(visit) and not visit.period.overlaps(gap))
+
+  // A visit that's only partly in the gap is withdrawn from as a whole.
+  withdrawn = db.visits_to(@flat, now).values().map(it => it.period).filter(it => it.overlaps(gap))
+  @replies.retain((question, reply) => {
+    reply.answer is :no
+      or not (question.period.overlaps(gap) or withdrawn.any(it => question.period.overlaps(it)))
+  })
+}
+
+pub fn Permission.answer(edit self, db: State, question: Question, reply: Reply, now: Moment) {
+  if reply.answer is :no { @refuse(db, question.period, now) }
+  @replies[question] = reply
+}
+
+// A no lets no new visit into `gap`, but calls off none that's there already.
+fn Permission.refuse(edit self, db: State, gap: Period, now: Moment) {
+  @holds = @holds_after_no(db, gap, now)
+  @offers = periods.without(@offers, gap)
+
+  // An earlier yes to another repair would still let a new visit into those hours.
+  @replies.retain((question, reply) => {
+    reply.answer is :no or not question.period.overlaps(gap) or not db.is_asking(question)
+  })
+}
+
+// Each visit in `gap` is held with the way in that it had, and no switch gives those hours back.
+fn Permission.holds_after_no(self, db: State, gap: Period, now: Moment) -> Holds {
+  claim every id: Text {
+    if db.visits.row(id) is some(visit)
+        and visit.is_standing(now)
+        and visit.flats.has(@flat)
+        and visit.period.overlaps(gap) {
+      result.get(id) is some(hold) and every moment: Moment {
+        not (gap.includes(moment) and hold.has_lent(@flat, visit, moment))
+      }
+    }
+  }
+
+  claim every id: Text {
+    every moment: Moment {
+      if result.get(id) is some(hold)
+          and db.visits.row(id) is some(visit)
+          and hold.has_lent(@flat, visit, moment) {
+        @holds.get(id) is some(was) and was.has_lent(@flat, visit, moment)
+      }
+    }
+  }
+
+  var held = copy @holds
+  for id, visit in db.visits_to(@flat, now) {
+    if not visit.period.overlaps(gap) { continue }
+    entry = @way_in(id, visit) else panic("the rules keep a visit inside an offer")
+    lent = periods.outside(holds.lent_hours(held, @flat, id, visit), gap)
+    held[id] = Hold { entry, lent: :hours(lent) }
+  }
+
+  held
 }

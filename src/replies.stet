@@ -89,22 +89,8 @@ export mutation give(
   }
 
   var allowed = access.permission(db, viewer, flat)
-  allowed.replies[Question { repair_id, request_id, period }] = Reply {
-    answer,
-    by: tx.user_id,
-    at: tx.now,
-  }
-
-  if answer is :no {
-    allowed.offers = periods.without(allowed.offers, period)
-    allowed.holds = holds.after_no(db, viewer, flat, period, tx.now)
-
-    // An earlier yes to another repair would still let a new visit into those hours.
-    allowed.replies.retain((question, reply) => {
-      reply.answer is :no or not question.period.overlaps(period) or not db.is_asking(question)
-    })
-  }
-
+  question = Question { repair_id, request_id, period }
+  allowed.answer(db, question, Reply { answer, by: tx.user_id, at: tx.now }, tx.now)
   earlier = copy db
   saved_permission.save(edit db, edit tx, allowed)
   news.tell_of_answer(earlier, db, edit tx, repair_id)
