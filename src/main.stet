@@ -16,6 +16,7 @@ import server/private_rows
 import server/saved_state
 import ./access
 import ./news
+import ./outbox
 import ./past_visits
 import ./people
 import ./privacy
@@ -34,7 +35,7 @@ claim never uses private_rows.read_as except [
 ]
 
 // So a query can only ask as its own caller. These two return nothing, and only deal in mail.
-claim never uses access.reader_of_mail except [news.send_queued, news.tell_of_answer]
+claim never uses access.reader_of_mail except [outbox.send_queued, news.tell_of_answer]
 
 // Only a move out removes someone who has joined. The rules would take it for a cancelled
 // invitation if anything else did, and removed their name too.

@@ -11,6 +11,7 @@ import ./house_settings
 import ./news
 import ./notice
 import ./offers
+import ./outbox
 import ./people
 import ./record
 import ./repairs
@@ -48,7 +49,7 @@ pub fn add(edit router: backend.Router) {
   suggestions.add_routes(edit router)
   backend.add_sign_out(edit router, database)
   router.background(() => account_mail.send_links(database))
-  router.background(() => news.send_queued())
+  router.background(() => outbox.send_queued())
 }
 
 // Says who sent each request.
