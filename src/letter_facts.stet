@@ -1,13 +1,13 @@
 // Gathers the facts for a mail as it's sent, for letters.stet to put into words.
 import server/members { Member }
 import ./access { Viewer }
-import ./letters { Letter }
+import ./letters { Letter, VisitFacts }
 import ./outbox { Topic }
 import ./progress
 import ./request_cards
 import ./roles { landlord_rank }
 import ./state { State }
-import ./visit_card { VisitCard }
+import ./visit_card
 
 // A mail is written from what its reader could see on the page, and so gives nothing else away.
 pub fn write(db: State, member: Member, topic: Topic, now: Moment) -> Letter? {
@@ -51,17 +51,11 @@ pub fn write(db: State, member: Member, topic: Topic, now: Moment) -> Letter? {
       repair = try access.repairs(db, viewer).get(id)
       if repair.is_closed { none } else { letters.about_repair(db.house, repair.job) }
     }
-    :visit(id) => {
-      (card, others) = try cards_about(db, viewer, id, now)
-      letters.about_visit(db.house, card, others)
-    }
-    :new_details(id) => {
-      (card, others) = try cards_about(db, viewer, id, now)
-      letters.about_new_details(db.house, card, others)
-    }
+    :visit(id) => letters.about_visit(db.house, try visit_facts(db, viewer, id, now))
+    :new_details(id) => letters.about_new_details(db.house, try visit_facts(db, viewer, id, now))
     :added_flats(id, flats, has_new_details) => {
-      (card, others) = try cards_about(db, viewer, id, now)
-      letters.about_added_flats(db.house, card, others, flats, has_new_details)
+      visit = try visit_facts(db, viewer, id, now)
+      letters.about_added_flats(db.house, visit, flats, has_new_details)
     }
     :request(id) => {
       asked = request_cards.cards(db, viewer, now)
@@ -82,14 +76,9 @@ pub fn write(db: State, member: Member, topic: Topic, now: Moment) -> Letter? {
 }
 
 // A visit, and if it's off, the others that a tenant's flat has in its hours, in order of time.
-fn cards_about(
-  db: State,
-  viewer: Viewer,
-  visit_id: Str,
-  now: Moment,
-) -> (VisitCard, List<VisitCard>)? {
-  claim if result is some((_, others)) {
-    every other in others {
+fn visit_facts(db: State, viewer: Viewer, visit_id: Str, now: Moment) -> VisitFacts? {
+  claim if result is some(facts) {
+    every other in facts.others {
       visit_card.is_true(db, other, now)
         and visit_card.is_for(db, viewer, other, now)
         and takes_place_of(db, other.id, visit_id, now)
@@ -98,20 +87,20 @@ fn cards_about(
 
   // No tenant is told that a visit is off without hearing of each that still needs them then.
   claim every id: Text {
-    if result is some((_, others))
+    if result is some(facts)
         and viewer.tenancy is some(own)
         and db.visits.row(id)?.flats.has(own.flat) == true
         and takes_place_of(db, id, visit_id, now) {
-      any other in others { other.id == id }
+      any other in facts.others { other.id == id }
     }
   }
 
   cards = visit_card.cards(db, viewer, now)
   (card, visit) = (try cards.first_where(it => it.id == visit_id), try db.visits.get(visit_id))
-  if visit.ending is none or viewer.is_landlord() { return (card, []) }
+  if visit.ending is none or viewer.is_landlord() { return VisitFacts { card } }
   standing = db.standing_visits(now)
   others = cards.filter(it => standing.get(it.id)?.period.overlaps(visit.period) == true)
-  (card, others.sorted_by(it => it.slot.from))
+  VisitFacts { card, others: others.sorted_by(it => it.slot.from) }
 }
 
 spec fn takes_place_of(db: State, id: Str, off_id: Str, now: Moment) -> Bool {

@@ -17,45 +17,43 @@ pub fn about_repair(house: House, job: Job) -> Letter {
   }
 }
 
-// In each of these, `others` has the visits that the reader's flat has in an off visit's hours.
-pub fn about_visit(house: House, card: VisitCard, others: [VisitCard]) -> Letter {
-  Letter {
-    subject: visit_subject(card.status.label(), card, others),
-    text: describe_visit(house, card, others),
-  }
+// `others` has the visits that the reader's flat has in its hours, if it's off.
+pub data VisitFacts { card: VisitCard, others: List<VisitCard> = [] }
+
+pub fn about_visit(house: House, visit: VisitFacts) -> Letter {
+  Letter { subject: visit.subject(visit.card.status.label()), text: visit.describe(house) }
 }
 
 // If it was held up until the visit was off or over, it says that in place of the details.
-pub fn about_new_details(house: House, card: VisitCard, others: [VisitCard]) -> Letter {
+pub fn about_new_details(house: House, visit: VisitFacts) -> Letter {
   Letter {
-    subject: visit_subject("Details changed", card, others),
-    text: paragraphs([details_changed(card), describe_visit(house, card, others)]),
+    subject: visit.subject("Details changed"),
+    text: paragraphs([details_changed(visit.card), visit.describe(house)]),
   }
 }
 
 // This is for the flats that the visit needed already.
 pub fn about_added_flats(
   house: House,
-  card: VisitCard,
-  others: [VisitCard],
+  visit: VisitFacts,
   flats: [Flat],
   has_new_details: Bool,
 ) -> Letter {
   added = house.were_added(flats)
   Letter {
-    subject: visit_subject(added, card, others),
+    subject: visit.subject(added),
     text: paragraphs([
       "{added} to this visit. That doesn't change its time, your way in or any yes of yours.",
-      if has_new_details { details_changed(card) } else { "" },
-      describe_visit(house, card, others, is_time_new: false),
+      if has_new_details { details_changed(visit.card) } else { "" },
+      visit.describe(house, is_time_new: false),
     ]),
   }
 }
 
 // The warning comes early, since an inbox may cut a subject short.
-fn visit_subject(heading: Str, card: VisitCard, others: [VisitCard]) -> Text {
-  warning = if others.is_empty() { "" } else { " (but there's another visit)" }
-  one_line("{heading}{warning}: {card.job.title}, {card.slot.text()}")
+fn VisitFacts.subject(self, heading: Str) -> Text {
+  warning = if @others.is_empty() { "" } else { " (but there's another visit)" }
+  one_line("{heading}{warning}: {@card.job.title}, {@card.slot.text()}")
 }
 
 fn details_changed(card: VisitCard) -> Text {
@@ -68,12 +66,8 @@ fn details_changed(card: VisitCard) -> Text {
   news
 }
 
-fn describe_visit(
-  house: House,
-  card: VisitCard,
-  others: [VisitCard],
-  is_time_new: Bool = true,
-) -> Text {
+fn VisitFacts.describe(self, house: House, is_time_new: Bool = true) -> Text {
+  VisitFacts { card, others } = self
   news: Text = match card.status {
     :confirmed => "This visit is confirmed. A tenant can withdraw until it's over."
     :unconfirmed if is_time_new =>

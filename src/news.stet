@@ -1,6 +1,7 @@
 // Decides who's told about the repairs, visits, requests and flats that concern them. outbox.stet
 // then sends their mail.
 import server/saved_state { Tx }
+import server/store
 import ../share/flat { Flat, all_flats }
 import ./access
 import ./house_clock { HouseClock }
@@ -15,7 +16,7 @@ import ./visit { Visit }
 // This runs as part of every change, so no mutation can reserve a visit, add a flat to it or call
 // it off in silence.
 pub fn queue_for_change(before: State, after: State, edit tx: Tx) {
-  _ = after.repairs.all_changes(before.repairs, (id, old_repair, new_repair) => {
+  each_change(before.repairs, after.repairs, (id, old_repair, new_repair) => {
     newly_needed = all_flats.filter(flat => needs(new_repair, flat) and not needs(old_repair, flat))
     if not newly_needed.is_empty() {
       // Flats that are added to a visit have a mail of their own, which covers the whole edit.
@@ -25,23 +26,18 @@ pub fn queue_for_change(before: State, after: State, edit tx: Tx) {
         tell(after, edit tx, visit.flats, :new_details(visit_id))
       }
     }
-
-    true
   })
 
-  _ = after.visits.all_changes(before.visits, (id, old_visit, new_visit) => {
+  each_change(before.visits, after.visits, (id, old_visit, new_visit) => {
     if new_visit is some(visit) { tell_of_visit(before, after, edit tx, id, old_visit, visit) }
-    true
   })
 
-  _ = after.requests.all_changes(before.requests, (repair_id, old_request, new_request) => {
+  each_change(before.requests, after.requests, (repair_id, old_request, new_request) => {
     if new_request is some(request) and after.repairs.get(repair_id) is some(repair) {
       tell(after, edit tx, repair.job.flats, :request(request.id))
     } else if old_request is some(request) {
       tell_of_end(before, after, edit tx, repair_id, request)
     }
-
-    true
   })
 
   // Apart from a move out, which never shortens it, the rules only allow a change that's accepted.
@@ -51,6 +47,19 @@ pub fn queue_for_change(before: State, after: State, edit tx: Tx) {
       tell(after, edit tx, [flat], :new_notice(flat, from, to))
     }
   }
+}
+
+// Calls `act` with the id, old row and new row of each that this change added, edited or removed.
+// The store has no loop over those, but `all_changes` goes through them all while it's told true.
+fn each_change<Row: Copy + Owned + Equal, By: store.Indexes<Text, Row>>(
+  before: store.Table<Text, Row, store.InMemory, By>,
+  after: store.Table<Text, Row, store.InMemory, By>,
+  act: fn(Text, Row?, Row?),
+) {
+  _ = after.all_changes(before, (id, old_row, new_row) => {
+    act(id, old_row, new_row)
+    true
+  })
 }
 
 fn tell_of_visit(
