@@ -3,7 +3,7 @@ import server/backend { Now, User }
 import ../share/job { Job }
 import ../share/slot { Slot }
 import ./access { Viewer }
-import ./booking
+import ./door { doors_for }
 import ./finder
 import ./house_clock { HouseClock }
 import ./state { State }
@@ -68,6 +68,6 @@ spec fn may_list(db: State, viewer: Viewer, waiting: WaitingRepair, now: Moment)
 }
 
 pub fn earliest_slot(db: State, viewer: Viewer, repair_id: Str, job: Job, now: Moment) -> Slot? {
-  openings = finder.openings(booking.doors(db, viewer, repair_id, job, now), job.length(), now)
+  openings = finder.openings(doors_for(db, viewer, repair_id, job, now), job.length(), now)
   HouseClock(db.house).slot(try openings.first())
 }

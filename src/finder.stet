@@ -1,36 +1,8 @@
 // Finds the times that suit every flat that a repair needs.
 import ../share/flat { Flat }
 import ../share/slot { step }
-import ./periods { Offer, Period, covers }
-
-// All that decides when someone can get into one flat. `busy` has its other visits, and
-// `yeses` and `noes` its answers to the times that it's being asked about for this repair.
-pub data Door {
-  flat: Flat,
-  offers: List<Offer>,
-  notice: Duration,
-  busy: List<Period>,
-  yeses: List<Period> = [],
-  noes: List<Period> = [],
-}
-
-pub type Obstacle = too_soon | taken | declined | not_offered
-
-// Returns why a visit that's reserved `now` can't be in this period, or none if it can. It's only
-// `:not_offered` if an offer is all that's missing.
-pub fn Door.obstacle(self, period: Period, now: Moment) -> Obstacle? {
-  claim (result is none)
-    == (period.start - now >= @notice
-      and not @noes.has(period)
-      and (covers(@offers, period) or @yeses.has(period))
-      and every other in @busy { other.end <= period.start or period.end <= other.start })
-
-  if period.start - now < @notice { return :too_soon }
-  if @busy.any(other => other.overlaps(period)) { return :taken }
-  if @noes.has(period) { return :declined }
-  if not covers(@offers, period) and not @yeses.has(period) { return :not_offered }
-  none
-}
+import ./door { Door }
+import ./periods { Period, covers }
 
 // Every period of this length that could be reserved, in order. They start on the half hour.
 pub fn openings(doors: [Door], length: Duration, now: Moment) -> List<Period> {

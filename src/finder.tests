@@ -1,4 +1,4 @@
-import ./periods { by_key, home, hours }
+import ./periods { Offer, by_key, home, hours }
 
 const midnight = Moment.epoch()
 

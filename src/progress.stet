@@ -3,7 +3,7 @@ import ../share/answer { Answer }
 import ../share/flat { Flat }
 import ../share/slot { Slot }
 import ./access { Viewer }
-import ./booking
+import ./door { doors_for, ruled_out, suits }
 import ./house_clock { HouseClock }
 import ./periods { covers }
 import ./state { State }
@@ -34,13 +34,13 @@ pub fn of(db: State, viewer: Viewer, repair_id: Str, now: Moment) -> Progress? {
       and shown.times.size == asked.times.size
       and every i in 0..asked.times.size {
         shown.times[i].is_ready
-          == every flat in it.job.flats { booking.suits(db, repair_id, flat, asked.times[i], now) }
+          == every flat in it.job.flats { suits(db, repair_id, flat, asked.times[i], now) }
       }
   }
 
   if not viewer.is_landlord() { return none }
   (request, repair) = (try db.requests.get(repair_id), try db.repairs.get(repair_id))
-  (doors, clock) = (booking.doors(db, viewer, repair_id, repair.job, now), HouseClock(db.house))
+  (doors, clock) = (doors_for(db, viewer, repair_id, repair.job, now), HouseClock(db.house))
   times = request.times.map(period => TimeProgress {
     slot: clock.slot(period),
     flats: doors.map(door => FlatAnswer {
@@ -49,7 +49,7 @@ pub fn of(db: State, viewer: Viewer, repair_id: Str, now: Moment) -> Progress? {
       is_offered: covers(door.offers, period),
     }),
     is_ready: doors.all(door => door.obstacle(period, now) is none),
-    ruled_out: booking.ruled_out(db, doors, period, now),
+    ruled_out: ruled_out(db, doors, period, now),
   })
 
   Progress { request_id: request.id, times }

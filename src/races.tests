@@ -8,11 +8,12 @@ import ../share/flat { Flat, all_flats }
 import ../share/job { Job, NeededFlats }
 import ./agenda
 import ./answers
-import ./booking { Plan }
+import ./booking
 import ./main { play }
 import ./offers { NewOffer }
 import ./people
 import ./plain_house { Fault, PlainHouse, Run, Step }
+import ./plan { Plan }
 import ./repairs
 import ./replies
 import ./request_cards

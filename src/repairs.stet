@@ -4,9 +4,11 @@ import server/backend { Now, Staff, Tx }
 import ../share/flat { Flat, all_flats }
 import ../share/job { Job, NeededFlats }
 import ./access
-import ./booking { Plan }
+import ./door { is_free, suits }
+import ./house_clock { HouseClock }
 import ./past_visits
 import ./periods
+import ./plan { Plan }
 import ./progress { Progress }
 import ./state { Repair, State }
 import ./visit { Addition, Visit }
@@ -103,7 +105,7 @@ spec fn may_add_flats(db: State, visit: Visit, job: Job, now: Moment) -> Bool {
     and every flat in job.flats {
       visit.flats.has(flat)
         or (periods.covers(db.offered(flat), visit.period)
-          and booking.is_free(db, visit.repair_id, flat, visit.period, now))
+          and is_free(db, visit.repair_id, flat, visit.period, now))
     }
 }
 
@@ -158,8 +160,18 @@ fn fitted_to(db: State, landlord: Staff, visit: Visit, job: Job, now: Moment) ->
     )
   }
 
-  for flat in added { booking.check_added_flat(db, landlord, visit, flat, now) }
+  for flat in added { check_added_flat(db, landlord, visit, flat, now) }
   fitted
+}
+
+// For a flat that's added to a visit, that's a new one, so it has to suit as a reservation would.
+fn check_added_flat(db: State, landlord: Staff, visit: Visit, flat: Flat, now: Moment) {
+  claim succeeds == suits(db, visit.repair_id, flat, visit.period, now)
+
+  viewer = access.as_landlord(landlord)
+  reason = door.why_not(db, viewer, visit.repair_id, flat, visit.period, now) else return
+  (name, when) = (db.house.flat_name(flat), HouseClock(db.house).slot(visit.period).text())
+  fail calls.invalid("{name} can't be added to the visit on {when}. {reason}", field: "flats")
 }
 
 // Puts the flats in order, with each one once.

@@ -5,9 +5,10 @@ import server/backend { Staff, Tx }
 import ../share/job { Job }
 import ../share/slot { ClockTime, clock_text, day_ends, weeks_ahead }
 import ./access { Viewer }
-import ./booking { Plan }
+import ./door { doors_for, is_free, ruled_out }
 import ./house_clock { HouseClock }
 import ./periods { Period }
+import ./plan { Plan, open_job, period_from }
 import ./request { Request }
 import ./state { Repair, State }
 
@@ -35,7 +36,7 @@ export mutation ask(
   }
 
   repair_id = seen.value.repair_id
-  job = booking.open_job(db, landlord, seen)
+  job = open_job(db, landlord, seen)
   (viewer, clock) = (access.as_landlord(landlord), HouseClock(db.house))
   var times = List<Period>()
   for done, start in starts {
@@ -56,7 +57,7 @@ export mutation ask(
 
 spec fn may_ask(db: State, repair_id: Str, job: Job, period: Period, now: Moment) -> Bool {
   period.end - period.start == job.length()
-    and (every flat in job.flats { booking.is_free(db, repair_id, flat, period, now) })
+    and (every flat in job.flats { is_free(db, repair_id, flat, period, now) })
     and every id: Text {
       if db.visits.row(id) is some(own) and own.is_standing(now) and own.repair_id == repair_id {
         own.period != period
@@ -73,7 +74,7 @@ fn within_limits(clock: HouseClock, start: Start, job: Job, now: Moment) -> Peri
     fail calls.invalid("A visit has to end by {clock_text(day_ends)}.")
   }
 
-  booking.period_from(clock.moment(start.day, start.from), job)
+  period_from(clock.moment(start.day, start.from), job)
 }
 
 // Why this time couldn't be reserved even if every flat said yes, or none if it could.
@@ -93,7 +94,7 @@ fn objection(
     return "The visit is at that time already."
   }
 
-  booking.ruled_out(db, booking.doors(db, viewer, repair_id, job, now), period, now)
+  ruled_out(db, doors_for(db, viewer, repair_id, job, now), period, now)
 }
 
 export mutation drop(landlord: Staff, edit db: State, repair_id: Text, request_id: Text) {

@@ -4,8 +4,8 @@ import server/backend { Now, Staff }
 import ../share/flat { Flat }
 import ../share/slot { Slot }
 import ./access { Viewer }
-import ./booking
 import ./calendar { Week }
+import ./door { Door, doors_for }
 import ./finder
 import ./holds
 import ./house_clock { HouseClock }
@@ -40,7 +40,7 @@ export query for_repair(
 ) -> Suggestions {
   (job, clock) = (access.repair(db, landlord, id).job, HouseClock(db.house))
   viewer = access.as_landlord(landlord)
-  doors = booking.doors(db, viewer, id, job, now)
+  doors = doors_for(db, viewer, id, job, now)
   current = db.visits_for(id, now).values().first()?.period
   slots = finder.openings(doors, job.length(), now)
     .filter(period => some(period) != current)
@@ -86,25 +86,14 @@ fn stretches(slots: [Slot]) -> List<Stretch> {
 }
 
 // So that no flat is asked about hours that it has given to one visit alone.
-fn with_held_hours_busy(
-  db: State,
-  viewer: Viewer,
-  doors: [finder.Door],
-  now: Moment,
-) -> List<finder.Door> {
+fn with_held_hours_busy(db: State, viewer: Viewer, doors: [Door], now: Moment) -> List<Door> {
   doors.map(door => {
     held = access.permission(db, viewer, door.flat).held_hours(db.visits_to(door.flat, now))
-    finder.Door { ..door, busy: door.busy + held.map(offer => offer.period) }
+    Door { ..door, busy: door.busy + held.map(offer => offer.period) }
   })
 }
 
-fn hints(
-  db: State,
-  viewer: Viewer,
-  doors: [finder.Door],
-  length: Duration,
-  now: Moment,
-) -> List<Hint> {
+fn hints(db: State, viewer: Viewer, doors: [Door], length: Duration, now: Moment) -> List<Hint> {
   clock = HouseClock(db.house)
   near_misses = finder.near_misses(doors, length, now, flat => declined(db, viewer, flat))
   doors.map(door => Hint {

@@ -3,7 +3,7 @@ import calls
 import time
 import widgets/toasts
 import ../../share/slot { ClockTime, Slot, day_begins, day_ends }
-import ../../src/booking { Plan }
+import ../../src/plan { Plan }
 import ../../src/requests { Start, Starts }
 
 // One of the form's three times, which is left out while it has no day.

@@ -4,7 +4,8 @@ import widgets/dialog
 import widgets/toasts
 import ../../share/house { House }
 import ../../share/slot { ClockTime }
-import ../../src/booking { Plan }
+import ../../src/booking
+import ../../src/plan { Plan }
 import ../../src/progress { FlatAnswer, Progress, TimeProgress }
 import ../../src/requests
 import ./job_facts { FlatTag }

@@ -7,7 +7,8 @@ import widgets/toasts
 import ../../share/house { House }
 import ../../share/job { length_text }
 import ../../share/slot { ClockTime, Slot }
-import ../../src/booking { Plan }
+import ../../src/booking
+import ../../src/plan { Plan }
 import ../../src/suggestions { Hint, Stretch, Suggestions }
 import ./chosen_times { selected, time_in, times_in }
 import ./job_facts { FlatTag }
