@@ -176,6 +176,7 @@ test "the chosen time outlasts a Reserve that's cancelled, and an asked time tha
 
     tab.click("Reserve Thu 4 Mar, 14:00–16:00")
     tab.click("Change the time")
+    expect tab.is_visible("Reserved. The tenants will be told.")
     expect history(leak)[1] == "Thu 4 Mar, 14:00–16:00 confirmed"
     expect ways_in(leak) == ["use the key, for this visit only"]
     expect selections(tab) == ["720"] and warnings(tab).is_empty()

@@ -1,15 +1,11 @@
 // A repair's request as the landlord sees it, with every flat's answers.
-import calls
 import widgets/dialog
-import widgets/toasts
 import ../../share/house { House }
-import ../../share/slot { ClockTime }
-import ../../src/booking
 import ../../src/plan { Plan }
 import ../../src/progress { FlatAnswer, Progress, TimeProgress }
 import ../../src/requests
 import ./job_facts { FlatTag }
-import ./time_finder { confirm_change }
+import ./reserving { reserving }
 
 pub view ProgressPanel(plan: Plan, request: Progress, house: House, has_visit: Bool) {
   fn drop() {
@@ -38,14 +34,7 @@ pub view ProgressPanel(plan: Plan, request: Progress, house: House, has_visit: B
 }
 
 view TimeCard(plan: Plan, asked: TimeProgress, house: House, has_visit: Bool) {
-  live decision = calls.deciding_on(plan)
-
-  fn reserve() {
-    from = ClockTime.of(asked.slot.from) else panic("it was asked for as one")
-    if has_visit and not await confirm_change(asked.slot.day, from) { return }
-    await Server.booking.reserve(@decision.seen, asked.slot.day, from)
-    toasts.show("Reserved. The tenants will be told.", kind: :success)
-  }
+  live booking = reserving(plan, has_visit)
 
   <article class="card stack asked-time">
     <h3>{asked.slot.text()}</h3>
@@ -65,7 +54,7 @@ view TimeCard(plan: Plan, asked: TimeProgress, house: House, has_visit: Bool) {
         <button
           class="primary end"
           aria-label="Reserve {asked.slot.text()}"
-          on.click={await reserve()}
+          on.click={_ = await @booking.reserve(asked.slot)}
         >
           "Reserve"
         </button>

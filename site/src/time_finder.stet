@@ -2,27 +2,22 @@
 import calls
 import router
 import time
-import widgets/dialog
-import widgets/toasts
 import ../../share/house { House }
 import ../../share/job { length_text }
-import ../../share/slot { ClockTime, Slot }
-import ../../src/booking
+import ../../share/slot { Slot }
 import ../../src/plan { Plan }
 import ../../src/suggestions { Hint, Stretch, Suggestions }
-import ./chosen_times { selected, time_in, times_in }
+import ./chosen_times { chosen_times, time_in, times_in }
 import ./job_facts { FlatTag }
+import ./reserving { reserving }
 import ./week_chart { Legend, WeekChart, WeekPicker }
 
 // `visit` is the time of the repair's visit to come. `on.fill` hears a hint's time, for the form
 // that asks the flats.
 pub view TimeFinder(plan: Plan, found: Suggestions, house: House, visit: Slot?, on.fill: Slot) {
-  var chosen: List<Slot> = []
-  live decision = calls.deciding_on(plan)
   live has_visit = visit is not none
-  live lost = @chosen.filter(choice => {
-    not (found.stretches + found.other_weeks).any(it => times_in(it, plan.job.minutes).has(choice))
-  })
+  live chosen = chosen_times(found, plan.job.minutes)
+  live booking = reserving(plan, @has_visit)
 
   fn turn_to(first: time.Date) { router.replace("/repairs/{plan.repair_id}?from={first}") }
 
@@ -31,28 +26,13 @@ pub view TimeFinder(plan: Plan, found: Suggestions, house: House, visit: Slot?, 
     if found.week.earlier is not none { turn_to(found.week.days[0].date) }
   }
 
-  // It replaces whatever was chosen from the same `times`.
-  fn choose(choice: Slot, times: [Slot]) {
-    others = @chosen.filter(it => it != choice and not times.has(it) and not @lost.has(it))
-    @chosen = others + [choice].list()
-    stay_on_week()
-  }
-
-  // Picking the time that a list shows already makes no event, so going to the list or pressing its
-  // Reserve has to count. It ranks below every other choice, since Tab may just be passing through.
-  fn keep(shown: Slot) {
-    if @chosen.has(shown) { return }
-    @chosen.insert(0, shown)
-    stay_on_week()
+  fn look_at(shown: Slot) {
+    if @chosen.keep(shown) { stay_on_week() }
   }
 
   fn reserve(choice: Slot) {
-    keep(choice)
-    from = ClockTime.of(choice.from) else panic("it's inside an offer, or was asked for as one")
-    if @has_visit and not await confirm_change(choice.day, from) { return }
-    await Server.booking.reserve(@decision.seen, choice.day, from)
-    @chosen = []
-    toasts.show("Reserved. The tenants will be told.", kind: :success)
+    look_at(choice)
+    if await @booking.reserve(choice) { @chosen.clear() }
   }
 
   <div class="columns finder">
@@ -62,7 +42,7 @@ pub view TimeFinder(plan: Plan, found: Suggestions, house: House, visit: Slot?, 
       <Legend flats={plan.job.flats} house={house} has_fits={true}/>
     </div>
     <div class="card stack choices">
-      for choice in @lost key choice.text() {
+      for choice in @chosen.lost key choice.text() {
         <p class="alert warning" role="alert">
           if visit == choice {
             "{choice.text()} is now the visit's time."
@@ -80,9 +60,12 @@ pub view TimeFinder(plan: Plan, found: Suggestions, house: House, visit: Slot?, 
             <StretchRow
               stretch={stretch.slot}
               times={times}
-              shown={selected(times, @chosen, @lost)}
-              on.look={keep(value)}
-              on.choose={choose(time_in(stretch, value, plan.job.minutes), times)}
+              shown={@chosen.shown_in(times)}
+              on.look={look_at(value)}
+              on.choose={
+                @chosen.choose(time_in(stretch, value, plan.job.minutes), times)
+                stay_on_week()
+              }
               on.reserve={await reserve(value)}
             />
           }
@@ -140,14 +123,6 @@ view StretchRow(
       <button aria-label="Reserve in {stretch.text()}">"Reserve"</button>
     </form>
   </li>
-}
-
-pub fn confirm_change(day: time.Date, from: ClockTime) -> Bool {
-  await dialog.confirm(
-    "Change the visit to {slot.day_text(day)} at {slot.clock_text(from)}?",
-    detail: "Its present time is called off straight away, and the new one isn't confirmed until every flat has said yes to it.",
-    accept: "Change the time",
-  )
 }
 
 view HintRow(hint: Hint, minutes: Int, house: House, on.fill: Slot) {
