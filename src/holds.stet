@@ -48,7 +48,11 @@ pub fn lent_hours(held: Holds, flat: Flat, id: Str, visit: Visit) -> List<Period
   match held.get(id)?.lent else return [] {
     :hours(lent) => periods.inside(lent, visit.period)
     :unrecorded(_) if may_be_on_yes(flat, visit) => []
-    :unrecorded(declined) => periods.outside_all([visit.period], declined)
+    :unrecorded(declined) => {
+      var left: List<Period> = [visit.period]
+      for gap in declined { left = left.flat_map(it => it.without(gap)) }
+      left
+    }
   }
 }
 

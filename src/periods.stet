@@ -20,6 +20,25 @@ pub fn Period.overlaps(self, other: Period) -> Bool {
 
 pub spec fn Period.includes(self, moment: Moment) -> Bool { @start <= moment < @end }
 
+// What's left of it on either side of `gap`, in order.
+pub fn Period.without(self, gap: Period) -> List<Period> {
+  claim every moment: Moment {
+    (any part in result { part.includes(moment) })
+      == (@includes(moment) and not gap.includes(moment))
+  }
+
+  var parts = List<Period>()
+  if @start < gap.start {
+    parts.push(Period { start: @start, end: min(@end, gap.start) })
+  }
+
+  if gap.end < @end {
+    parts.push(Period { start: max(@start, gap.end), end: @end })
+  }
+
+  parts
+}
+
 // Whether `period` lies wholly inside one of the offers.
 pub fn covers(offers: [Offer], period: Period) -> Bool {
   claim result == any offer in offers {
@@ -95,13 +114,10 @@ pub fn without(offers: [Offer], gap: Period) -> List<Offer> {
 
   var kept = List<Offer>()
   for offer in offers {
-    Period { start, end } = offer.period
-    if start < gap.start {
-      kept.push(Offer { period: Period { start, end: min(end, gap.start) }, entry: offer.entry })
-    }
-
-    if gap.end < end {
-      kept.push(Offer { period: Period { start: max(start, gap.end), end }, entry: offer.entry })
+    if offer.period.overlaps(gap) {
+      for period in offer.period.without(gap) { kept.push(Offer { period, entry: offer.entry }) }
+    } else {
+      kept.push(offer)  // Most aren't cut, and this saves making a list for each.
     }
   }
 
@@ -127,35 +143,6 @@ pub fn without_all(offers: [Offer], gaps: [Period]) -> List<Offer> {
   }
 
   left
-}
-
-// The parts of these periods that aren't in `other`.
-pub fn outside(periods: [Period], other: Period) -> List<Period> {
-  claim every moment: Moment {
-    (any part in result { part.includes(moment) })
-      == (not other.includes(moment) and any period in periods { period.includes(moment) })
-  }
-
-  var parts = List<Period>()
-  for period in periods {
-    Period { start, end } = period
-    if start < other.start { parts.push(Period { start, end: min(end, other.start) }) }
-    if other.end < end { parts.push(Period { start: max(start, other.end), end }) }
-  }
-
-  parts
-}
-
-pub fn outside_all(periods: [Period], others: [Period]) -> List<Period> {
-  claim every moment: Moment {
-    (any part in result { part.includes(moment) })
-      == ((any period in periods { period.includes(moment) })
-        and not any other in others { other.includes(moment) })
-  }
-
-  var parts = periods.list()
-  for other in others { parts = outside(parts, other) }
-  parts
 }
 
 // The parts of these periods that are in `other`.

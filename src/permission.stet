@@ -159,7 +159,7 @@ fn Permission.holds_after_no(self, db: State, gap: Period, now: Moment) -> Holds
   for id, visit in db.visits_to(@flat, now) {
     if not visit.period.overlaps(gap) { continue }
     entry = @way_in(id, visit) else panic("the rules keep a visit inside an offer")
-    lent = periods.outside(holds.lent_hours(held, @flat, id, visit), gap)
+    lent = holds.lent_hours(held, @flat, id, visit).flat_map(it => it.without(gap))
     held[id] = Hold { entry, lent: :hours(lent) }
   }
 
