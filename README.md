@@ -58,7 +58,7 @@ That anyone is mailed at all, even about their flat being added to a visit, is o
 - They take Stet's store and accounts on trust, including who the caller is. They cover calls that end without a panic, and "accepted" doesn't cover a full disk.
 - Apart from the one about a chosen time, they cover the server alone. What the page draws, what it sends when a button is pressed, and a mail's words are only tested.
 - An earlier release didn't record which hours were lent, so for its keys the proofs take the rule in NOTES.md as given.
-- Turning the day and hours that someone chose into a saved time is only tested. That's done by src/house_clock.stet, `weekly_offers` and `holds.hours`.
+- Turning the day and hours that someone chose into a saved time is only tested. That's done by src/house_clock.stet, `weekly_offers` and `Permission.held_hours`.
 - The rules about a move out don't apply to a cancelled invitation, which leaves the flat alone. They tell the two apart by whether the person's name stays in the record, and trust Stet's accounts to refuse to cancel an invitation that's been accepted.
 - "Over" is by the server's clock. While that's fast, a visit can be taken for over too soon, and while it's slow, one can be reserved at less than the real notice. The proof about setting it back starts from a new server. In data from an earlier release, past visits are brought into line at the first change.
 - What a tenant is shown is proved of today's queries. A new one can't read a neighbour's offers, but needs claims of its own for the rest.
@@ -94,7 +94,7 @@ That anyone is mailed at all, even about their flat being added to a visit, is o
 - Nothing limits how often a signed-in tenant calls, and each change of the way in mails the landlord, as does each answer that makes a time ready again.
 
 ## Finding your way
-- src/ is the server. Start with state.stet, which has the data and lists the rules, and access.stet, which says who sees what. finder.stet has the search, request.stet says how answers are kept, holds.stet how hours are kept for one visit, and privacy.stet has the proofs about neighbours.
+- src/ is the server. Start with state.stet, which has the data and lists the rules, and access.stet, which says who sees what. finder.stet has the search, request_types.stet says how answers are kept, permission.stet what a flat has allowed, and privacy.stet has the proofs about neighbours.
 - site/ is the page, and share/ has what both sides use. site/src/chosen_times.stet says which time each Reserve books.
 - `stet test` runs the .tests files, and `stet accept` records the saved types after they change.
 - The page uses Stet's look, data table, combobox, dialogs, toasts and tooltips. A request's times are cards and not a data table, since there are at most three, each with its own buttons. The week chart is drawn by hand, since no part has a time axis. An offer's hours are two selects and not the range slider, since a drag on the chart already does that job. There are no tabs, since each section has its own address.

@@ -1,4 +1,4 @@
-// What a flat says about a time that it's asked about.
+// What a flat says about a time that it's asked about. It's sent to src/replies.stet.
 import ./entry { Entry }
 
 pub type Answer = home | key | no

@@ -8,7 +8,7 @@ import ../share/flat { Flat, all_flats }
 import ./holds { Holds }
 import ./periods { Offer }
 import ./permission { Permission, entry_for }
-import ./request { Question, Replies, Request }
+import ./request_types { Question, Replies, Request }
 import ./roles { landlord_rank }
 import ./state { Notice, Repair, Side, State }
 import ./tenancy { Tenancy }
@@ -234,7 +234,7 @@ fn Viewer.may_see_visit(self, id: Str, visit: Visit, now: Moment) -> Bool {
   visit.flats.has(tenancy.flat) and (visit.is_standing(now) or not tenancy.came_after(id, visit))
 }
 
-// A visit that can still be answered or cancelled.
+// The visit with this id. Fails unless the viewer may see it, and it's neither off nor over.
 pub fn standing_visit(db: State, viewer: Viewer, id: Str, now: Moment) -> Visit {
   claim succeeds
     == (db.visits.row(id) is some(it) and it.is_standing(now) and viewer.is_among(it.flats))

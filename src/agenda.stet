@@ -58,7 +58,7 @@ export query mine(user: User, db: State, now: Now) -> Agenda {
 }
 
 spec fn may_show(db: State, viewer: Viewer, card: VisitCard, now: Moment) -> Bool {
-  visit_card.is_true(db, card, now) and visit_card.is_for(db, viewer, card, now)
+  visit_card.is_as_saved(db, card, now) and visit_card.is_for(db, viewer, card, now)
 }
 
 spec fn may_list(db: State, viewer: Viewer, waiting: WaitingRepair, now: Moment) -> Bool {

@@ -1,5 +1,8 @@
 // What people do about a visit once it's reserved. A visit's time never changes, so its id says
 // exactly what a tenant is answering, however old their screen is.
+//
+// An `Answer` to an asked time is given in replies.stet, and not here. Both files keep their names,
+// since those are in their calls' addresses, which a page that's still open goes on using.
 import server/backend { Staff, Tx, User }
 import ../share/entry { Entry }
 import ./access
@@ -20,7 +23,7 @@ pub type Reason = Text where it.char_count() <= 300, "Keep this to 300 character
 
 // Whether the user lives in a flat that the visit needs, and it's neither off nor over. The rules
 // would all hold if every answer were refused, so each mutation here claims when it's accepted.
-spec fn may_answer(db: State, user: User, visit_id: Str, now: Moment) -> Bool {
+spec fn may_act_on(db: State, user: User, visit_id: Str, now: Moment) -> Bool {
   user.role < landlord_rank
     and db.tenancies.row(user.id) is some(own)
     and db.visits.row(visit_id) is some(visit)
@@ -31,7 +34,7 @@ spec fn may_answer(db: State, user: User, visit_id: Str, now: Moment) -> Bool {
 }
 
 export mutation say_yes(user: User, edit db: State, edit tx: Tx, visit_id: Text) {
-  claim succeeds == may_answer(old db, user, visit_id, tx.now)
+  claim succeeds == may_act_on(old db, user, visit_id, tx.now)
   claim db.visits.differs_only_at(old db.visits, visit_id)
   claim if succeeds {
     db.tenancies.row(user.id) is some(own)
@@ -50,7 +53,7 @@ export mutation say_yes(user: User, edit db: State, edit tx: Tx, visit_id: Text)
 
 // The time comes out of the flat's offers too, so that it can't just be reserved again.
 export mutation withdraw(user: User, edit db: State, edit tx: Tx, visit_id: Text, reason: Reason) {
-  claim succeeds == may_answer(old db, user, visit_id, tx.now)
+  claim succeeds == may_act_on(old db, user, visit_id, tx.now)
   claim if succeeds {
     db.visits.row(visit_id) is some(it) and it.status(tx.now) is :called_off
   }

@@ -11,7 +11,7 @@ import ./house_clock { HouseClock }
 import ./past_visits
 import ./periods { Period }
 import ./plan { Plan, open_job, period_from }
-import ./request { Question, Reply }
+import ./request_types { Question, Reply }
 import ./state { Repair, State }
 import ./visit { Ending, Visit, Yes }
 import ./visit_rules

@@ -4,7 +4,7 @@ import ../share/job { Job }
 import ../share/notice_hours { notice_text }
 import ./access { Viewer }
 import ./periods { Offer, Period, covers }
-import ./request { Replies, Request }
+import ./request_types { Replies, Request }
 import ./state { State }
 
 // All that decides when someone can get into one flat. `busy` has its other visits, and

@@ -79,7 +79,7 @@ pub fn write(db: State, member: Member, topic: Topic, now: Moment) -> Letter? {
 fn visit_facts(db: State, viewer: Viewer, visit_id: Str, now: Moment) -> VisitFacts? {
   claim if result is some(facts) {
     every other in facts.others {
-      visit_card.is_true(db, other, now)
+      visit_card.is_as_saved(db, other, now)
         and visit_card.is_for(db, viewer, other, now)
         and takes_place_of(db, other.id, visit_id, now)
     }

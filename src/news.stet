@@ -7,7 +7,7 @@ import ./access
 import ./house_clock { HouseClock }
 import ./outbox { Topic }
 import ./progress
-import ./request { Request }
+import ./request_types { Request }
 import ./roles { landlord_rank }
 import ./rules { is_move_out }
 import ./state { Repair, State }

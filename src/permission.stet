@@ -13,7 +13,7 @@ import ../share/entry { Entry }
 import ../share/flat { Flat }
 import ./holds { Hold, Holds }
 import ./periods { Offer, Period, covers }
-import ./request { Question, Replies, Reply }
+import ./request_types { Question, Replies, Reply }
 import ./state { State }
 import ./visit { Visit }
 

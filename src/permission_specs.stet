@@ -2,7 +2,7 @@
 // for themselves, so that a mistake in permission.stet can't change a claim along with the code.
 import ../share/flat { Flat }
 import ./periods { Period }
-import ./request { Question }
+import ./request_types { Question }
 import ./state { State }
 import ./visit { Visit }
 

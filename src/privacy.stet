@@ -16,8 +16,8 @@ import ./house_settings
 import ./notice
 import ./periods { Offer }
 import ./record
-import ./request { Replies }
 import ./request_cards
+import ./request_types { Replies }
 import ./roles { landlord_rank }
 import ./state { Notice, State }
 import ./visit { Visit }

@@ -18,7 +18,7 @@ pub data RepairDetails { plan: Plan, is_closed: Bool, visits: List<VisitCard>, r
 
 export query one(landlord: Staff, db: State, now: Now, id: Text) -> RepairDetails {
   claim if succeeds {
-    every card in result.visits { visit_card.is_true(db, card, now) }
+    every card in result.visits { visit_card.is_as_saved(db, card, now) }
   }
 
   repair = access.repair(db, landlord, id)
@@ -88,7 +88,7 @@ export mutation update(
   repair = access.repair(db, landlord, id)
   job = tidied(change.over(repair.job))
   if job != Job { ..repair.job, worker: job.worker, note: job.note } { db.requests.remove(id) }
-  if standing_visit(db, id, repair.job, tx.now) is some((visit_id, visit)) {
+  if only_visit_to_come(db, id, repair.job, tx.now) is some((visit_id, visit)) {
     fitted = fitted_to(db, landlord, visit, job, tx.now)
     if fitted != visit { db.visits.put(visit_id, fitted) }
   }
@@ -109,7 +109,8 @@ spec fn may_add_flats(db: State, visit: Visit, job: Job, now: Moment) -> Bool {
     }
 }
 
-fn standing_visit(db: State, repair_id: Str, job: Job, now: Moment) -> (Text, Visit)? {
+// The repair's visit that's neither off nor over, with its id.
+fn only_visit_to_come(db: State, repair_id: Str, job: Job, now: Moment) -> (Text, Visit)? {
   claim if result is some((id, visit)) {
     db.visits.row(id) == some(visit)
       and visit.repair_id == repair_id

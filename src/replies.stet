@@ -1,4 +1,6 @@
-// A tenant answers for their flat about a time that the landlord has asked about.
+// A tenant answers for their flat about a time that the landlord has asked about. Their `Answer`
+// is saved as a `Reply`, which adds who gave it and when. answers.stet says why that file's name
+// and this one's have to stay.
 import calls
 import server/backend { Tx, User }
 import ../share/answer { Answer }
@@ -9,7 +11,7 @@ import ./news
 import ./offers
 import ./past_visits
 import ./permission_specs { allows_no_more, is_own_change, stays_out }
-import ./request { Question, Reply }
+import ./request_types { Question, Reply }
 import ./roles { landlord_rank }
 import ./saved_permission
 import ./state { State }

@@ -1,7 +1,7 @@
 // The rules about requests. Each says whether a change, from `before` to `after`, keeps to it.
 import server/saved_state { Tx }
 import ../share/flat { Flat, all_flats }
-import ./request { Question, Reply }
+import ./request_types { Question, Reply }
 import ./rules { is_by_tenant, is_move_out }
 import ./state { State }
 import ./visit { Visit }

@@ -3,7 +3,7 @@
 import server/private_rows { Private }
 import ../share/answer { Answer }
 import ./periods { by_key, hours }
-import ./request { Question, Reply, Request }
+import ./request_types { Question, Reply, Request }
 import ./rules { ask, broken_from, move_out, sample }
 import ./visit { Yes }
 import ./visit_rules { tap_visit }

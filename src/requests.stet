@@ -9,7 +9,7 @@ import ./door { doors_for, is_free, ruled_out }
 import ./house_clock { HouseClock }
 import ./periods { Period }
 import ./plan { Plan, open_job, period_from }
-import ./request { Request }
+import ./request_types { Request }
 import ./state { Repair, State }
 
 pub data Start { day: time.Date, from: ClockTime }

@@ -7,7 +7,7 @@ import server/saved_state
 import ../share/job { Job }
 import ./holds { Hold, SavedHolds }
 import ./periods { Offer, by_key, home, hours }
-import ./request { Replies, Request }
+import ./request_types { Replies, Request }
 import ./state { Proposal, Repair }
 import ./tenancy { Tenancy }
 import ./visit { Ending, Visit }

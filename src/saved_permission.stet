@@ -9,7 +9,7 @@ import ./news
 import ./periods { Offer, Period, covers }
 import ./permission { Permission }
 import ./permission_specs { is_own_change }
-import ./request { Question, Replies }
+import ./request_types { Question, Replies }
 import ./state { State }
 import ./visit { Ending, Visit }
 

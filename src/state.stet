@@ -18,8 +18,8 @@ import ./news
 import ./past_visits
 import ./periods { Offer, Period }
 import ./permission
-import ./request { Question, Replies, Reply, Request }
 import ./request_rules
+import ./request_types { Question, Replies, Reply, Request }
 import ./roles { landlord_rank }
 import ./rules
 import ./tenancy { Tenancy }
@@ -67,6 +67,7 @@ pub type State {
   pub replies: store.Table<Flat, Private<Replies>> = store.Table(),
 }
 
+// Holds began as just lent keys. The table keeps that name on disk, so that saved data still opens.
 pub State is store.Tables { holds as "lent_keys" }
 
 pub const database = saved_state.Database<State>.new()

@@ -4,7 +4,7 @@ import ../share/flat { Flat }
 import ../share/job { Job, NeededFlats, Title }
 import ../share/status { Status }
 import ./periods { Period }
-import ./request { Question, Replies }
+import ./request_types { Question, Replies }
 
 pub data Yes { flat: Flat, by: Text, at: Moment }
 

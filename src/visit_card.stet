@@ -28,7 +28,7 @@ pub data VisitCard {
 
 // The visits that the viewer may see, in the order that they were reserved.
 pub fn cards(db: State, viewer: Viewer, now: Moment) -> List<VisitCard> {
-  claim every card in result { is_true(db, card, now) and is_for(db, viewer, card, now) }
+  claim every card in result { is_as_saved(db, card, now) and is_for(db, viewer, card, now) }
   claim every id: Text {
     if db.visits.row(id) is some(visit)
         and visit.is_standing(now)
@@ -43,7 +43,7 @@ pub fn cards(db: State, viewer: Viewer, now: Moment) -> List<VisitCard> {
 
 // Whether a card says what's saved: the visit's job and status, and for each way in, what its flat
 // offered.
-pub spec fn is_true(db: State, card: VisitCard, now: Moment) -> Bool {
+pub spec fn is_as_saved(db: State, card: VisitCard, now: Moment) -> Bool {
   visit = db.visits.row(card.id) else return false
   card.repair_id == visit.repair_id
     and (if visit.is_standing(now) and db.repairs.row(visit.repair_id) is some(repair) {
@@ -106,7 +106,7 @@ pub fn card_for(
   now: Moment,
 ) -> VisitCard {
   claim if db.visits.row(id) == some(visit) and identical(clock, HouseClock(db.house)) {
-    is_true(db, result, now)
+    is_as_saved(db, result, now)
   }
 
   claim if db.visits.row(id) == some(visit) and viewer.is_among(visit.flats) {

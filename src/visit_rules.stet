@@ -7,8 +7,8 @@ import ./holds
 import ./past_visits
 import ./periods { Offer, covers }
 import ./permission
-import ./request { Question, Replies }
 import ./request_rules { reply_to }
+import ./request_types { Question, Replies }
 import ./roles { landlord_rank }
 import ./rules { is_by_tenant, is_move_out }
 import ./state { State }
