@@ -77,21 +77,19 @@ pub fn Viewer.own_flat(self) -> Flat {
 
 // All that a flat has allowed. It's empty for a neighbour.
 pub fn permission(db: State, viewer: Viewer, flat: Flat) -> Permission {
-  claim every id: Text {
-    every visit: Visit {
-      (held, yes) = (db.hold(flat, id)?.entry, db.yes_to(flat, visit))
-      if viewer.may_see(flat) {
-        result.way_in(id, visit) == entry_for(db.offered(flat), held, yes, visit.period)
-      }
-    }
-  }
-
   Permission {
     flat,
     offers: offers(db, viewer, flat),
     holds: holds(db, viewer, flat),
     replies: replies(db, viewer, flat),
   }
+}
+
+// This stands apart from `permission`, since privacy.stet's proofs have to look inside that.
+pub proof fn way_in_is_as_saved(db: State, viewer: Viewer, flat: Flat, id: Text, visit: Visit) {
+  require viewer.may_see(flat)
+  claim permission(db, viewer, flat).way_in(id, visit)
+    == entry_for(db.offered(flat), db.hold(flat, id)?.entry, db.yes_to(flat, visit), visit.period)
 }
 
 // A flat's offers, in order of time. It's empty for a neighbour.

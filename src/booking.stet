@@ -56,7 +56,15 @@ export mutation reserve(
     }
   }
 
-  // The proofs of the rules go by these two.
+  // The proofs of the rules go by these three.
+  claim every id: Text {
+    if (old db).visits.row(id) is some(was) {
+      ending = Ending { cause: :time_changed, by: tx.user_id, at: tx.now }
+      db.visits.row(id) == some(was)
+        or (was.is_standing(tx.now) and db.visits.row(id) == some(Visit { ..was, ending }))
+    }
+  }
+
   claim every id: Text {
     every other_id: Text {
       if (old db).visits.row(id) is none

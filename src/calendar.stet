@@ -8,6 +8,7 @@ import ./access { Viewer }
 import ./holds
 import ./house_clock { HouseClock }
 import ./periods { Offer }
+import ./permission { Permission }
 import ./request_cards { RequestCard }
 import ./state { State }
 import ./visit { Visit }
@@ -69,13 +70,9 @@ pub fn week_for(db: State, viewer: Viewer, flats: [Flat], from: time.Date?, now:
   today = clock.day(now)
   last = 7 * weeks_ahead
   first = time.days_between(today, from else today).clamp(0, last)
-  lanes = flats.map(flat => {
-    (allowed, visits) = (access.permission(db, viewer, flat), db.visits_to(flat, now))
-    held = allowed.held_hours(visits)
-    offers = (allowed.offers + held)
-      .filter(offer => now < offer.period.end)
-      .sorted_by(offer => offer.period.start)
-    Lane { flat, offers: offers.map(it => OfferedTime(clock, it, held.has(it), visits, now)) }
+  lanes = flats.map(flat => Lane {
+    flat,
+    offers: offered_times(clock, access.permission(db, viewer, flat), db.visits_to(flat, now), now),
   })
 
   yeses = open_yeses(request_cards.cards(db, viewer, now))
@@ -86,6 +83,19 @@ pub fn week_for(db: State, viewer: Viewer, flats: [Flat], from: time.Date?, now:
     earlier: if first > 0 { days_after(today, max(0, first - 7)) } else { none },
     later: if first + 7 <= last { days_after(today, first + 7) } else { none },
   }
+}
+
+fn offered_times(
+  clock: HouseClock,
+  allowed: Permission,
+  visits: Map<Text, Visit>,
+  now: Moment,
+) -> List<OfferedTime> {
+  held = allowed.held_hours(visits)
+  (allowed.offers + held)
+    .filter(offer => now < offer.period.end)
+    .sorted_by(offer => offer.period.start)
+    .map(offer => OfferedTime(clock, offer, held.has(offer), visits, now))
 }
 
 fn open_yeses(cards: [RequestCard]) -> List<OpenYes> {

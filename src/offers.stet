@@ -54,10 +54,14 @@ export mutation add(user: User, edit db: State, edit tx: Tx, offer: NewOffer) {
     }
   }
 
-  // The proofs of the rules go by these two.
+  // The proofs of the rules go by these three.
   claim if (old db).is_valid() { db.is_valid() }
   claim if succeeds and db.tenancies.row(user.id) is some(own) {
     adds_no_answer(old db, db, own.flat) and is_own_change(old db, db, own.flat, tx.now)
+  }
+
+  claim if succeeds and past_visits.all_could_go_ahead(old db) {
+    past_visits.coming_are_sound(db, tx.now)
   }
 
   viewer = access.viewer(db, user)

@@ -1,5 +1,6 @@
 // A visit is over by the server's clock, which may be wrong. If that's set back, a visit comes back
 // as long as it could still go ahead as its tenants were told, and otherwise stays over.
+import ../share/flat { Flat }
 import ./state { State }
 import ./visit { Visit }
 import ./visit_rules { admits, clash }
@@ -23,6 +24,16 @@ pub fn keep_unsound_visits_over(before: State, edit db: State, now: Moment) {
   }
 
   claim if coming_are_sound(old db, now) { all_could_go_ahead(db) }
+
+  // The proof that visits stay inside the offers goes by this.
+  claim every flat: Flat {
+    every id: Text {
+      if db.visits.row(id) is some(visit) and visit.is_standing(now) {
+        (old db).visits.row(id) == some(visit)
+          and db.admits(flat, id, visit) == (old db).admits(flat, id, visit)
+      }
+    }
+  }
 
   proof visit_rules.clash_is_mutual()
   var unsound = db.revivable_visits(now)

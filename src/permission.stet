@@ -8,11 +8,11 @@
 //   them for as long as it's there.
 //
 // A mutation gets a Permission from access.permission, makes one of the changes below, and hands it
-// to saved_permission.stet, which also clears it at a move out. The mutations have the claims.
+// to saved_permission.stet, which also clears it at a move out.
 import ../share/entry { Entry }
 import ../share/flat { Flat }
 import ./holds { Hold, Holds }
-import ./periods { Offer, Period, covers }
+import ./periods { Offer, Period, adds_only, covers, in_order, is_offered }
 import ./request_types { Question, Replies, Reply }
 import ./state { State }
 import ./visit { Visit }
@@ -71,6 +71,20 @@ pub fn entry_for(offers: [Offer], held: Entry?, yes: Entry?, period: Period) -> 
 // These only read `db` for its visits and requests.
 
 pub fn Permission.add_offers(edit self, db: State, added: [Offer]) {
+  claim @flat == old @flat and identical(@holds, old @holds) and @adds_no_answer_to(old self)
+  claim adds_only(old @offers, added, @offers)
+  claim if in_order(old @offers) { in_order(@offers) }
+  claim if added.last() is some(last) { is_offered(@offers, last.period, last.entry) }
+  claim every id: Text {
+    if db.visits.row(id) is some(visit)
+        and visit.can_stand()
+        and visit.entry_by_yes(@replies) is some(said) {
+      every offer in added {
+        offer.entry == said or not offer.period.overlaps(visit.period)
+      }
+    }
+  }
+
   // The other way in ends a visit's yes. The offers that it outranked mustn't step in for the rest.
   overruled = db.reserved_questions().filter(question => {
     @replies.get(question)?.answer.entry() is some(said)
@@ -85,6 +99,23 @@ pub fn Permission.add_offers(edit self, db: State, added: [Offer]) {
 // The key is for this visit alone. So is being home, apart from the hours that are on ordinary
 // offer, or were until the key was lent.
 pub fn Permission.switch_way_in(edit self, id: Str, visit: Visit, entry: Entry) {
+  claim @flat == old @flat and @adds_no_answer_to(old self) and visit.entry_by_yes(@replies) is none
+  claim @holds.get(id)?.entry == entry
+  claim every other: Text { other == id or @holds.get(other) == (old @holds).get(other) }
+  claim adds_only(old @offers, [Offer { period: visit.period, entry }], @offers)
+  claim if in_order(old @offers) { in_order(@offers) }
+  claim every offer in @offers {
+    if offer.period.contains(visit.period) { offer.entry == entry }
+  }
+
+  claim if entry is :key {
+    every offer in @offers { not offer.period.overlaps(visit.period) }
+  }
+
+  claim every moment: Moment {
+    if @has_offered(id, visit, moment) { (old self).has_offered(id, visit, moment) }
+  }
+
   own_hours = periods.inside(@offers.map(it => it.period), visit.period)
     + holds.lent_hours(@holds, @flat, id, visit)
   @offers = periods.without(@offers, visit.period)
@@ -105,6 +136,25 @@ pub fn Permission.switch_way_in(edit self, id: Str, visit: Visit, entry: Entry) 
 
 // Ends all of it for `gap`, so that saving it withdraws from any visit that needs some of that.
 pub fn Permission.take_out(edit self, db: State, gap: Period, now: Moment) {
+  claim @flat == old @flat and @adds_no_answer_to(old self)
+  claim every kept in @offers {
+    not kept.period.overlaps(gap) and is_offered(old @offers, kept.period, kept.entry)
+  }
+
+  claim every id: Text {
+    if @holds.get(id) is some(hold) {
+      (old @holds).get(id) == some(hold)
+        and db.visits.row(id) is some(visit)
+        and not visit.period.overlaps(gap)
+    }
+  }
+
+  claim every question: Question {
+    if @replies.get(question) is some(reply) and question.period.overlaps(gap) {
+      reply.answer is :no
+    }
+  }
+
   @offers = periods.without(@offers, gap)
   @holds.retain((id, _) => db.visits.get(id) is some(visit) and not visit.period.overlaps(gap))
 
@@ -164,4 +214,16 @@ fn Permission.holds_after_no(self, db: State, gap: Period, now: Moment) -> Holds
   }
 
   held
+}
+
+spec fn Permission.adds_no_answer_to(self, earlier: Permission) -> Bool {
+  every question: Question {
+    if @replies.get(question) is some(reply) { earlier.replies.get(question) == some(reply) }
+  }
+}
+
+// Whether the moment is on ordinary offer, or was until the key was lent for this visit.
+spec fn Permission.has_offered(self, id: Str, visit: Visit, moment: Moment) -> Bool {
+  (any offer in @offers { offer.period.includes(moment) })
+    or (@holds.get(id) is some(hold) and hold.has_lent(@flat, visit, moment))
 }
