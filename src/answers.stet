@@ -6,8 +6,6 @@
 import server/backend { Staff, Tx, User }
 import ../share/entry { Entry }
 import ./access
-import ./holds
-import ./offers
 import ./past_visits
 import ./periods { Offer, adds_only, is_offered }
 import ./permission

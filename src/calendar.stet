@@ -5,7 +5,6 @@ import ../share/entry { Entry }
 import ../share/flat { Flat }
 import ../share/slot { Slot, weeks_ahead }
 import ./access { Viewer }
-import ./holds
 import ./house_clock { HouseClock }
 import ./periods { Offer }
 import ./permission { Permission }

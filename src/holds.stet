@@ -2,9 +2,7 @@
 import server/store
 import ../share/entry { Entry }
 import ../share/flat { Flat }
-import ./access
 import ./periods { Period }
-import ./state
 import ./visit { Visit }
 
 // It's for whichever of its visit's hours aren't on ordinary offer.

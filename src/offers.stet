@@ -6,9 +6,7 @@ import ../share/entry { Entry }
 import ../share/slot { ClockTime, weeks_ahead }
 import ./access
 import ./calendar { OfferedTime }
-import ./holds
 import ./house_clock { HouseClock }
-import ./news
 import ./past_visits
 import ./periods { Offer, adds_only }
 import ./permission { Permission }

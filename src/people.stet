@@ -12,7 +12,6 @@ import ./account { UserName }
 import ./account_mail
 import ./news
 import ./notice
-import ./offers
 import ./roles { landlord_rank }
 import ./rules
 import ./saved_permission

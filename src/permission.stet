@@ -35,13 +35,13 @@ pub fn Permission.held_hours(self, visits: Map<Text, Visit>) -> List<Offer> {
       period: visit.period,
       entry: visit.entry_by_yes(@replies) else try @holds.get(id)?.entry,
     })
-    .flat_map(allowed => not_on_offer(@offers, allowed))
+    .flat_map(held => not_on_offer(@offers, held))
 }
 
 // Any part of the visit that the flat has offered with the same way in is just an ordinary offer.
-fn not_on_offer(offers: [Offer], allowed: Offer) -> List<Offer> {
-  same = offers.filter(it => it.entry == allowed.entry and it.period.overlaps(allowed.period))
-  periods.without_all([allowed], same.map(it => it.period))
+fn not_on_offer(offers: [Offer], held: Offer) -> List<Offer> {
+  same = offers.filter(it => it.entry == held.entry and it.period.overlaps(held.period))
+  periods.without_all([held], same.map(it => it.period))
 }
 
 // Whether a flat lets in a visit that's been reserved for `period`. `held` is its Hold's way in,
@@ -70,6 +70,7 @@ pub fn entry_for(offers: [Offer], held: Entry?, yes: Entry?, period: Period) -> 
 // ## How it changes
 // These only read `db` for its visits and requests.
 
+// Each takes the place of whatever was offered for its time.
 pub fn Permission.add_offers(edit self, db: State, added: [Offer]) {
   claim @flat == old @flat and identical(@holds, old @holds) and @adds_no_answer_to(old self)
   claim adds_only(old @offers, added, @offers)
@@ -113,7 +114,7 @@ pub fn Permission.switch_way_in(edit self, id: Str, visit: Visit, entry: Entry) 
   }
 
   claim every moment: Moment {
-    if @has_offered(id, visit, moment) { (old self).has_offered(id, visit, moment) }
+    if @offers_or_lends(id, visit, moment) { (old self).offers_or_lends(id, visit, moment) }
   }
 
   own_hours = periods.inside(@offers.map(it => it.period), visit.period)
@@ -166,6 +167,7 @@ pub fn Permission.take_out(edit self, db: State, gap: Period, now: Moment) {
   })
 }
 
+// A yes changes nothing else.
 pub fn Permission.answer(edit self, db: State, question: Question, reply: Reply, now: Moment) {
   if reply.answer is :no { @refuse(db, question.period, now) }
   @replies[question] = reply
@@ -216,6 +218,8 @@ fn Permission.holds_after_no(self, db: State, gap: Period, now: Moment) -> Holds
   held
 }
 
+// ## What those claims go by
+
 spec fn Permission.adds_no_answer_to(self, earlier: Permission) -> Bool {
   every question: Question {
     if @replies.get(question) is some(reply) { earlier.replies.get(question) == some(reply) }
@@ -223,7 +227,7 @@ spec fn Permission.adds_no_answer_to(self, earlier: Permission) -> Bool {
 }
 
 // Whether the moment is on ordinary offer, or was until the key was lent for this visit.
-spec fn Permission.has_offered(self, id: Str, visit: Visit, moment: Moment) -> Bool {
+spec fn Permission.offers_or_lends(self, id: Str, visit: Visit, moment: Moment) -> Bool {
   (any offer in @offers { offer.period.includes(moment) })
     or (@holds.get(id) is some(hold) and hold.has_lent(@flat, visit, moment))
 }

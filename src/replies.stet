@@ -6,9 +6,7 @@ import server/backend { Tx, User }
 import ../share/answer { Answer }
 import ../share/flat { Flat }
 import ./access
-import ./holds
 import ./news
-import ./offers
 import ./past_visits
 import ./permission_specs { allows_no_more, is_own_change, stays_out }
 import ./request_types { Question, Reply }

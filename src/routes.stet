@@ -8,7 +8,6 @@ import ./answers
 import ./booking
 import ./calendar
 import ./house_settings
-import ./news
 import ./notice
 import ./offers
 import ./outbox

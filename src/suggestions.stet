@@ -7,7 +7,6 @@ import ./access { Viewer }
 import ./calendar { Week }
 import ./door { Door, doors_for }
 import ./finder
-import ./holds
 import ./house_clock { HouseClock }
 import ./periods { Period }
 import ./state { State }

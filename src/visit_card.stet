@@ -5,7 +5,6 @@ import ../share/job { Job }
 import ../share/slot { Slot }
 import ../share/status { Status }
 import ./access { Viewer }
-import ./holds
 import ./house_clock { HouseClock }
 import ./periods
 import ./state { State }

@@ -3,7 +3,6 @@ import server/private_rows
 import server/saved_state { Tx }
 import ../share/entry { Entry }
 import ../share/flat { Flat }
-import ./holds
 import ./past_visits
 import ./periods { Offer, covers }
 import ./permission
