@@ -9,7 +9,8 @@ import ./offers
 import ./suggestions
 import ./scenes {
   Leak, add_repair, answered, ask_about, at, cancel, edit_job, history, landlord, march, offer,
-  offered_times, reply, reserve_at, reserved_leak, reserving, set_clock, tenant, visits_of, ways_in,
+  offered_times, reply, reserve_at, reserved_leak, reserving, set_clock, set_details, tenant,
+  visits_of, ways_in,
 }
 
 with scenarios, test_tabs
@@ -180,6 +181,24 @@ test "the chosen time outlasts a Reserve that's cancelled, and an asked time tha
     expect history(leak)[1] == "Thu 4 Mar, 14:00–16:00 confirmed"
     expect ways_in(leak) == ["use the key, for this visit only"]
     expect selections(tab) == ["720"] and warnings(tab).is_empty()
+  })
+}
+
+test "either Reserve is stopped once if the repair is edited while the landlord is being asked" {
+  button = each("Reserve in Thu 4 Mar, 09:00–17:00", "Reserve Thu 4 Mar, 14:00–16:00")
+  play(() => {
+    leak = reserved_leak().leak
+    ask_about(leak, [at(14)])
+    tab = landlord().open_tab("/repairs/{leak}")
+    tab.click(button)
+    set_details(leak, "Lee")
+    wait(3s)
+    tab.click("Change the time")
+    expect history(leak).size == 1
+
+    tab.click(button)
+    tab.click("Change the time")
+    expect history(leak).size == 2 and tab.is_visible("Reserved. The tenants will be told.")
   })
 }
 
